@@ -1,0 +1,19 @@
+# Notes
+
+## Open questions
+SPEC.md leaves these open. Each has the answer that the package gives today.
+
+- **How is "near to far" measured?** In steps from the camera's chunk, |dx| + |dy| + |dz|, so a chunk always comes before any that it could hide. It isn't the straight distance: 19 chunks east comes before 10 east and 10 north.
+- **Can sight pass between two blocks that touch only along an edge or at a corner?** No. That gap has no width, so air connects only through the faces of cells.
+- **Are unloaded chunks listed, or only seen through?** They're listed, since one that sight reaches is never left out.
+- **Where does the walk end, if unloaded chunks are open?** At the sides of a box of chunks that the game gives each frame.
+- **How large is a chunk?** The game chooses, from 1 to 64 cells along an edge, so that a row fits one machine word.
+
+## Rules that must always hold
+1. A chunk that I could see along a straight line is never left out.
+2. A chunk that isn't loaded, or that I've edited since it was last refreshed, hides nothing.
+3. Removing a solid block never makes a chunk disappear from the list.
+4. No chunk is listed twice.
+5. Chunks come near to far.
+6. A chunk is left out if every way to it is sealed by solid ground, or doubles back along an axis.
+7. A refresh reads only the chunks that I've edited.
