@@ -1,0 +1,19 @@
+test "a pocket connects just the faces that it touches" {
+  touched = each(0..64)
+  links = Links.sealed().with_pocket(touched)
+  for a in Face.all {
+    for b in Face.all.filter(face => face != a) {
+      both = (1 << Int(a)) | (1 << Int(b))
+      expect links.connects(a, b) == ((touched & both) == both)
+    }
+  }
+}
+
+test "two pockets that touch the same face don't connect their other faces" {
+  links = Links.sealed().with_pocket(0b000011).with_pocket(0b000110)
+  expect links.connects(:low_x, :high_x) and links.connects(:high_x, :low_y)
+  expect not links.connects(:low_x, :low_y)
+}
+
+expect Links.sealed().with_pocket(0b111111) == Links.open()
+expect Links.open().bits.count_ones() == 15
