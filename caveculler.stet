@@ -2,7 +2,9 @@
 
 pub module
 
+import ./core/cells
 import ./core/links
 
+pub type Cells<n> = cells.Cells<n>
 pub type Face = links.Face
 pub type Links = links.Links
