@@ -1,0 +1,76 @@
+import random
+import ../model { plain_links }
+import ./links { Face }
+
+fn pairs_in(links: Links) -> Set<(Face, Face)> {
+  var pairs = Set<(Face, Face)>()
+  for a in Face.all {
+    for b in Face.all {
+      if a != b and links.connects(a, b) { pairs.add((a, b)) }
+    }
+  }
+
+  pairs
+}
+
+fn agrees_with_plain_flood<n>(cells: Cells<n>) -> Bool {
+  pairs_in(links_of(cells)) == plain_links(n, (x, y, z) => cells.is_solid(x, y, z))
+}
+
+// Random air starts to reach across a chunk at about 31%, so the answers vary most near there.
+fn speckled<n>(seed: Int) -> Cells<n> {
+  var rng = random.new(seed)
+  air_percent = rng.between(15, 45)
+  Cells<n>.of((_, _, _) => rng.below(100) >= air_percent)
+}
+
+test "every chunk with an edge of 1 or 2 agrees with a plain flood" {
+  for air in 0..256 {
+    expect agrees_with_plain_flood(Cells<1>.of_rows((_, _) => u64(air)))
+    expect agrees_with_plain_flood(Cells<2>.of_rows((y, z) => u64(air >> (z * 4 + y * 2))))
+  }
+}
+
+test "speckled chunks agree with a plain flood" (seed: Int) {
+  expect agrees_with_plain_flood(speckled<3>(seed))
+  expect agrees_with_plain_flood(speckled<5>(seed))
+  expect agrees_with_plain_flood(speckled<16>(seed))
+}
+
+test "large speckled chunks agree with a plain flood" {
+  seed = each(0..3)
+  expect agrees_with_plain_flood(speckled<33>(seed))
+  expect agrees_with_plain_flood(speckled<64>(seed))
+}
+
+test "nearly empty chunks, which fill the queue, agree with a plain flood" (solids: List<u8>) {
+  cells = Cells<4>.of((x, y, z) => solids.any(at => Int(at % 64) == z * 16 + y * 4 + x))
+  expect agrees_with_plain_flood(cells)
+}
+
+test "a floor parts the top from the bottom, until it has a hole" {
+  var cells = Cells<16>.of((_, y, _) => y == 7)
+  expect not links_of(cells).connects(:low_y, :high_y)
+  expect pairs_in(links_of(cells)).size == 2 * 14
+  cells.set_solid(9, 7, 4, false)
+  expect links_of(cells) == Links.open()
+}
+
+test "air that touches only along an edge isn't connected" {
+  cells = Cells<16>.of((x, y, z) => not (z == 5 and y == (if x < 8 { 5 } else { 6 })))
+  expect links_of(cells) == Links.sealed()
+}
+
+test "a passage that winds back and forth is followed to its end" {
+  // It runs along x at each odd z up to 61, turns at alternate ends, and opens at low_z and high_y.
+  var cells = Cells<64>.solid()
+  for z in 1..62 by 2 {
+    for x in 1..63 { cells.set_solid(x, 9, z, false) }
+    cells.set_solid(if z % 4 == 1 { 1 } else { 62 }, 9, z - 1, false)
+  }
+
+  for y in 9..64 { cells.set_solid(62, y, 61, false) }
+  expect pairs_in(links_of(cells)) == Set.of([(Face.low_z, Face.high_y), (:high_y, :low_z)])
+  cells.set_solid(30, 9, 31, true)
+  expect links_of(cells) == Links.sealed()
+}
