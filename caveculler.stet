@@ -1,8 +1,13 @@
 // Tells a block game which chunks can't be seen through solid ground.
+//
+// Give a Culler each chunk's cells as it loads, and tell it which chunks are edited. It keeps only
+// which faces of each chunk connect through air.
 
 pub module
 
 import ./core/cells
+import ./core/flood { links_of }
+import ./core/grid { Grid }
 import ./core/links
 import ./core/space
 
@@ -11,3 +16,47 @@ pub type Chunk = space.Chunk
 pub type Face = links.Face
 pub type Links = links.Links
 pub type Region = space.Region
+
+// What's known of one world. A chunk that's unloaded or outdated is open in the grid, so the walk
+// doesn't have to ask which it is.
+pub type Culler { grid: Grid, outdated: Set<Chunk> }
+
+// A world in which nothing is loaded, so nothing is hidden.
+pub fn Culler.new() -> Culler { Culler { grid: Grid.new(), outdated: Set() } }
+
+// Records a chunk's cells as they are now, whether it's new or outdated.
+pub fn Culler.load<n>(edit self, chunk: Chunk, chunk_cells: Cells<n>) {
+  require 1 <= n <= cells.max_edge
+
+  @grid.set(chunk, links_of(chunk_cells))
+  @outdated.swap_remove(chunk)
+}
+
+// Forgets a chunk, which is then open.
+pub fn Culler.unload(edit self, chunk: Chunk) {
+  @grid.set(chunk, Links.open())
+  @outdated.swap_remove(chunk)
+}
+
+// Notes that a chunk's cells have changed. It's open until it's refreshed or loaded again. Its
+// neighbors needn't be marked, even for a block on its side.
+pub fn Culler.mark_edited(edit self, chunk: Chunk) {
+  if @outdated.add(chunk) { @grid.set(chunk, Links.open()) }
+}
+
+// Asks once for the cells of each outdated chunk, and of no other. If there are none, the chunk is
+// unloaded. If `cells_of` fails, that chunk and those not yet asked for stay outdated.
+pub fn Culler.refresh<n, E>(edit self, cells_of: fn(Chunk) -> Cells<n>? fails E) fails E {
+  require 1 <= n <= cells.max_edge
+
+  for chunk in @outdated_chunks() {
+    if cells_of(chunk) is some(current) { @load(chunk, current) } else { @unload(chunk) }
+  }
+}
+
+// The chunks that are waiting for a refresh. To spread that over several frames, load a few in
+// each.
+pub fn Culler.outdated_chunks(self) -> List<Chunk> { @outdated.keys() }
+
+// Which faces of a chunk are taken to connect.
+pub fn Culler.links(self, chunk: Chunk) -> Links { @grid.get(chunk) }

@@ -1,0 +1,83 @@
+const rock = Cells<4>.solid()
+
+fn sealed_row() -> Culler {
+  var culler = Culler.new()
+  for x in 0..3 { culler.load(Chunk(i32(x), 0, 0), rock) }
+  culler
+}
+
+test "a chunk is open until it's loaded, while it's outdated, and once it's unloaded" {
+  var culler = Culler.new()
+  chunk = Chunk(-3, 7, 100)
+  expect culler.links(chunk) == Links.open()
+  culler.load(chunk, rock)
+  expect culler.links(chunk) == Links.sealed()
+  culler.mark_edited(chunk)
+  expect culler.links(chunk) == Links.open()
+  culler.refresh(_ => some(rock))
+  expect culler.links(chunk) == Links.sealed()
+  culler.unload(chunk)
+  expect culler.links(chunk) == Links.open()
+}
+
+data DiskError {}
+
+test "a refresh that fails leaves the rest outdated and open" {
+  var culler = sealed_row()
+  for x in 0..3 { culler.mark_edited(Chunk(i32(x), 0, 0)) }
+  expect culler.refresh(chunk => if chunk.x == 1 {
+    fail DiskError {}
+  } else {
+    some(rock)
+  }) fails DiskError {}
+
+  expect Set.of(culler.outdated_chunks()) == Set.of([Chunk(1, 0, 0), Chunk(2, 0, 0)])
+  expect culler.links(Chunk(0, 0, 0)) == Links.sealed()
+  expect culler.outdated_chunks().all(chunk => culler.links(chunk) == Links.open())
+}
+
+// With only three chunks, steps often name the same one.
+type Place = i32 where 0 <= it < 3
+type Step = load(Place) | unload(Place) | mark_edited(Place) | refresh | refresh_without(Place)
+type State = unloaded | current | outdated
+
+test "only current chunks block, and only outdated ones are refreshed" (steps: List<Step>) {
+  var culler = sealed_row(), model = [State.current; 3]
+  for step in steps {
+    match step {
+      :load(x) => {
+        culler.load(Chunk(x, 0, 0), rock)
+        model[x] = :current
+      }
+      :unload(x) => {
+        culler.unload(Chunk(x, 0, 0))
+        model[x] = :unloaded
+      }
+      :mark_edited(x) => {
+        culler.mark_edited(Chunk(x, 0, 0))
+        model[x] = :outdated
+      }
+      :refresh | :refresh_without(_) => {
+        missing = if step is :refresh_without(x) { Int(x) } else { -1 }
+        var reads = [0; 3]
+        culler.refresh(chunk => {
+          reads[chunk.x] += 1
+          if chunk.x == missing { none } else { some(rock) }
+        })
+
+        for x in 0..3 {
+          expect reads[x] == Int(model[x] == :outdated)
+          if model[x] == :outdated {
+            model[x] = if x == missing { :unloaded } else { :current }
+          }
+        }
+      }
+    }
+
+    for x, state in model {
+      chunk = Chunk(i32(x), 0, 0)
+      expect culler.links(chunk) == if state == :current { Links.sealed() } else { Links.open() }
+      expect culler.outdated_chunks().count(each => each == chunk) == Int(state == :outdated)
+    }
+  }
+}
