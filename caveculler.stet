@@ -1,7 +1,7 @@
 // Tells a block game which chunks can't be seen through solid ground.
 //
 // Give a Culler each chunk's cells as it loads, and tell it which chunks are edited. It keeps only
-// which faces of each chunk connect through air.
+// which faces of each chunk connect through air. Each frame, ask it which chunks may be visible.
 
 pub module
 
@@ -10,6 +10,7 @@ import ./core/flood { links_of }
 import ./core/grid { Grid }
 import ./core/links
 import ./core/space
+import ./core/walk { walk }
 
 pub type Cells<n> = cells.Cells<n>
 pub type Chunk = space.Chunk
@@ -60,3 +61,18 @@ pub fn Culler.outdated_chunks(self) -> List<Chunk> { @outdated.keys() }
 
 // Which faces of a chunk are taken to connect.
 pub fn Culler.links(self, chunk: Chunk) -> Links { @grid.get(chunk) }
+
+// The chunks of the view that may be visible from anywhere in the camera's chunk, loaded or not.
+// They're in order of |dx| + |dy| + |dz| from that chunk, so each comes before any that it could
+// hide. The camera may be outside the view, and nothing outside the view hides anything.
+pub fn Culler.visible(self, camera: Chunk, view: Region) -> List<Chunk> {
+  var chunks = List<Chunk>()
+  @visible_into(camera, view, edit chunks)
+  chunks
+}
+
+// Like `visible`, but replaces what's in a list, so that each frame can reuse the last one's
+// memory.
+pub fn Culler.visible_into(self, camera: Chunk, view: Region, edit chunks: List<Chunk>) {
+  walk(@grid, camera, view, edit chunks)
+}

@@ -1,7 +1,7 @@
 // Slow and obvious versions of what the package does, written from SPEC.md. They call none of its
 // code, and use only its types.
 
-import ./caveculler { Face }
+import ./caveculler { Chunk, Face, Region }
 
 pub type Point = (Int, Int, Int)
 
@@ -49,4 +49,65 @@ pub fn beyond(point: Point, face: Face) -> Point {
     :low_z => (x, y, z - 1)
     :high_z => (x, y, z + 1)
   }
+}
+
+table opposite(face: Face) -> Face {
+  :low_x  => :high_x
+  :high_x => :low_x
+  :low_y  => :high_y
+  :high_y => :low_y
+  :low_z  => :high_z
+  :high_z => :low_z
+}
+
+// Where a path has got to, the face that it came in by, and each way that it has ever gone.
+type Path = (Point, Face?, [Bool; 6])
+
+// Follows every path from the camera that never doubles back, and returns the chunks of the view
+// that they reach. Chunks outside the view are open.
+pub fn plain_visible(
+  camera: Chunk,
+  view: Region,
+  connects: fn(Chunk, Face, Face) -> Bool,
+) -> Set<Chunk> {
+  start = point_of(camera)
+  (low, high) = (point_of(view.low), point_of(view.high))
+
+  // A path that goes past both the camera and the view could only come back by doubling back.
+  outer_low = (min(low.0, start.0), min(low.1, start.1), min(low.2, start.2))
+  outer_high = (max(high.0, start.0), max(high.1, start.1), max(high.2, start.2))
+
+  var to_follow: List<Path> = [(start, none, [false; 6])]
+  var followed = Set<Path>(), visible = Set<Chunk>()
+  while to_follow.pop() is some((at, came_in_by, gone)) {
+    chunk = Chunk { x: i32(at.0), y: i32(at.1), z: i32(at.2) }
+    is_in_view = is_between(at, low, high)
+    if is_in_view { visible.add(chunk) }
+
+    for face in Face.all {
+      if gone[Int(opposite(face))] { continue }
+      if is_in_view and came_in_by is some(entry) and not connects(chunk, entry, face) { continue }
+
+      var now_gone = gone
+      now_gone[Int(face)] = true
+      next: Path = (beyond(at, face), opposite(face), now_gone)
+      if is_between(next.0, outer_low, outer_high) and followed.add(next) { to_follow.push(next) }
+    }
+  }
+
+  visible
+}
+
+// Whether a list has just the expected chunks, each once, from near to far.
+pub fn lists_in_order(listed: [Chunk], expected: Set<Chunk>, camera: Chunk) -> Bool {
+  from = point_of(camera)
+  distances =
+    listed.map(at => (at.x - from.0).abs() + (at.y - from.1).abs() + (at.z - from.2).abs())
+  listed.size == expected.size and Set.of(listed) == expected and distances.is_sorted()
+}
+
+fn point_of(chunk: Chunk) -> Point { (Int(chunk.x), Int(chunk.y), Int(chunk.z)) }
+
+fn is_between(at: Point, low: Point, high: Point) -> Bool {
+  low.0 <= at.0 <= high.0 and low.1 <= at.1 <= high.1 and low.2 <= at.2 <= high.2
 }

@@ -15,21 +15,25 @@ internal data Strip { blocked: [u64; pair_count] }
 internal data Panel { strips: [Strip; panel_width] }
 
 // A panel's position, counted in panels.
-internal data PanelKey { x: i32, y: i32, z: i32 }
+data PanelKey { x: i32, y: i32, z: i32 }
 
 const open_strip = Strip { blocked: [0; pair_count] }
 
-internal const open_panel = Panel { strips: [open_strip; panel_width] }
+const open_panel = Panel { strips: [open_strip; panel_width] }
 
 // Only a panel that blocks something is kept, so memory follows the chunks that are loaded.
-pub type Grid { internal panels: Map<PanelKey, Box<Panel>> }
+pub type Grid { panels: Map<PanelKey, Box<Panel>> }
 
 // In a new grid, every chunk is open.
 pub fn Grid.new() -> Grid { Grid { panels: Map() } }
 
 pub fn Grid.get(self, chunk: Chunk) -> Links {
-  panel = @panels.get(panel_of(chunk)) else return Links.open()
-  panel.strips[place_in_panel(chunk.z)].get(place_in_strip(chunk.x))
+  @panel_at(chunk).strips[place_in_panel(chunk.z)].get(place_in_strip(chunk.x))
+}
+
+// The panel that a chunk is in.
+internal fn Grid.panel_at(self, chunk: Chunk) -> read Panel {
+  if @panels.get(panel_of(chunk)) is some(panel) { panel } else { open_panel }
 }
 
 pub fn Grid.set(edit self, chunk: Chunk, links: Links) {
@@ -41,9 +45,7 @@ pub fn Grid.set(edit self, chunk: Chunk, links: Links) {
   if links == Links.open() and panel.strips == open_panel.strips { @panels.swap_remove(key) }
 }
 
-internal fn panel_of(chunk: Chunk) -> PanelKey {
-  PanelKey { x: chunk.x >> 6, y: chunk.y, z: chunk.z >> 4 }
-}
+fn panel_of(chunk: Chunk) -> PanelKey { PanelKey { x: chunk.x >> 6, y: chunk.y, z: chunk.z >> 4 } }
 
 internal type Lane = Int where 0 <= it < strip_length
 

@@ -1,0 +1,85 @@
+import random { Rng }
+import ../model { lists_in_order, plain_visible }
+import ./links { Links }
+
+fn walked(grid: Grid, camera: Chunk, view: Region) -> List<Chunk> {
+  var chunks = List.filled(5, Chunk(7, 7, 7))  // This stands for the last frame's list.
+  walk(grid, camera, view, edit chunks)
+  chunks
+}
+
+fn agrees_with_plain_walk(grid: Grid, camera: Chunk, view: Region) -> Bool {
+  expected = plain_visible(camera, view, (chunk, a, b) => grid.get(chunk).connects(a, b))
+  lists_in_order(walked(grid, camera, view), expected, camera)
+}
+
+// Fills the view, and a margin around it that mustn't matter.
+fn random_grid(edit rng: Rng, view: Region, open_percent: Int) -> Grid {
+  var grid = Grid.new()
+  for x in view.low.x - 1..=view.high.x + 1 {
+    for y in view.low.y - 1..=view.high.y + 1 {
+      for z in view.low.z - 1..=view.high.z + 1 {
+        var bits: u16 = 0
+        for pair in 0..15 { bits |= u16(Int(rng.below(100) < open_percent)) << pair }
+        grid.set(Chunk(i32(x), i32(y), i32(z)), Links { bits })
+      }
+    }
+  }
+
+  grid
+}
+
+fn random_chunk(edit rng: Rng, region: Region, margin: Int) -> Chunk {
+  Chunk(
+    i32(rng.between(region.low.x - margin, region.high.x + margin)),
+    i32(rng.between(region.low.y - margin, region.high.y + margin)),
+    i32(rng.between(region.low.z - margin, region.high.z + margin)),
+  )
+}
+
+// Tries cameras both inside and outside a view of at most the given size.
+fn agrees_on_random_world(seed: Int, largest: Chunk, open_percents: [Int]) -> Bool {
+  var rng = random.new(seed)
+  low = random_chunk(edit rng, Region.between(Chunk(-70, -3, -20), Chunk(1, 1, 1)), 0)
+  size = random_chunk(edit rng, Region.between(Chunk(1, 1, 1), largest), 0)
+  view = Region.between(low, Chunk(low.x + size.x - 1, low.y + size.y - 1, low.z + size.z - 1))
+  grid = random_grid(edit rng, view, open_percents[rng.below(open_percents.size)])
+  [0, 0, 2].all(margin => agrees_with_plain_walk(grid, random_chunk(edit rng, view, margin), view))
+}
+
+test "small views agree with a plain walk" (seed: Int) {
+  expect agrees_on_random_world(seed, Chunk(8, 8, 8), [15, 35, 50, 80])
+}
+
+test "views that are several strips long agree with a plain walk" (seed: Int) {
+  expect agrees_on_random_world(seed, Chunk(200, 3, 3), [60, 90, 98, 100])
+}
+
+test "views that are several panels deep agree with a plain walk" (seed: Int) {
+  expect agrees_on_random_world(seed, Chunk(4, 3, 50), [60, 90, 98])
+}
+
+test "the camera can be on either side of a seam between strips" {
+  camera = Chunk(each(-65, -64, -1, 0, 63, 64), 0, each(-1, 0))
+  view = Region.between(Chunk(-128, 0, -1), Chunk(127, 1, 0))
+  var rng = random.new(1)
+  expect agrees_with_plain_walk(random_grid(edit rng, view, 97), camera, view)
+}
+
+test "a walk reaches the ends of the world" {
+  ends = [i32.min_value(), i32.max_value()]
+  camera = Chunk(each(ends), each(ends), each(ends))
+  view = Region.around(camera, 2)
+  expect agrees_with_plain_walk(Grid.new(), camera, view)
+  expect walked(Grid.new(), camera, view).size == 27
+}
+
+test "a camera that's very far from the view costs nothing more" {
+  camera = Chunk(i32.min_value(), 0, 0)
+  view = Region.around(Chunk(i32.max_value(), 0, 0), 1)
+  expect lists_in_order(
+    walked(Grid.new(), camera, view),
+    Set.of(walked(Grid.new(), view.low, view)),
+    camera,
+  )
+}
