@@ -1,0 +1,63 @@
+// Times the package on a view of 65 by 24 by 65 chunks, each of 16 cells along an edge.
+
+import caveculler { Cells, Chunk, Culler, Region }
+import random
+import extra/timing
+import ../demo/terrain { Terrain, edge }
+
+fn main() {
+  view = Region.around(Chunk(0, 0, 0), 32).with_heights(-12, 11)
+  world = Terrain(view, 4000)
+
+  var culler = Culler.new()
+  start = Clock.monotonic()
+  for chunk, cells in world.chunks { culler.load(chunk, cells) }
+  Console.print("loaded {world.chunks.size} chunks of ground in {Clock.monotonic() - start}")
+
+  unloaded = Culler.new()
+  (on_surface, in_caves) = (cameras_at(1), cameras_at(-6))
+  Console.print("from the surface, {culler.visible(on_surface[0], view).size} chunks are listed")
+  Console.print("from underground, {culler.visible(in_caves[0], view).size}")
+  Console.print("with nothing loaded, {unloaded.visible(on_surface[0], view).size}\n")
+
+  mixed = world.chunks.filter((_, cells) => cells != Cells<edge>.solid()).keys().first_items(4000)
+  var rng = random.new(1)
+  speckled = List.filled_by(64, _ => Cells<edge>.of((_, _, _) => rng.chance(0.72)))
+
+  var listed = List<Chunk>(), edited = copy culler
+  report = timing.run((edit bench) => {
+    for (name, cameras) in [("surface", on_surface), ("underground", in_caves)] {
+      bench.time("frame, {name}", timing.inputs(cameras), camera => {
+        culler.visible_into(camera, view, edit listed)
+        listed.size
+      })
+    }
+
+    bench.time("frame, nothing loaded", timing.inputs(on_surface), camera => {
+      unloaded.visible_into(camera, view, edit listed)
+      listed.size
+    })
+
+    bench.time(
+      "frame, surface, new list",
+      timing.inputs(on_surface),
+      camera => culler.visible(camera, view).size,
+    )
+    bench.time("refresh a cave or hillside", timing.inputs(mixed), chunk => {
+      edited.mark_edited(chunk)
+      edited.refresh(outdated => world.chunks.get(outdated))
+      edited.links(chunk)
+    })
+
+    bench.time("load random noise", timing.inputs(speckled), cells => {
+      edited.load(Chunk(0, 0, 0), cells)
+      edited.links(Chunk(0, 0, 0))
+    })
+  })
+
+  Console.print(report.text())
+}
+
+fn cameras_at(y: i32) -> List<Chunk> {
+  List.filled_by(64, at => Chunk(i32(at % 8), y, i32(at / 8)))
+}
