@@ -22,6 +22,9 @@ internal fn list_near_to_far(sightings: [Sighting], edit chunks: List<Chunk>) {
       edit place = places[sighting.distance(lane)]
       chunks[place] = Chunk { ..sighting.origin, x: sighting.origin.x + i32(lane) }
       place += 1
+
+      // The writes go to more places at once than the processor follows by itself.
+      chunks.prefetch(place + 8)
     }
   }
 }
