@@ -21,13 +21,20 @@ pub type Region = space.Region
 // What's known of one world. A chunk that's unloaded or outdated is open in the grid, so the walk
 // doesn't have to ask which it is.
 pub type Culler { grid: Grid, outdated: Set<Chunk> }
+  claim every chunk in @outdated { @grid.get(chunk) == Links.open() }
 
 // A world in which nothing is loaded, so nothing is hidden.
-pub fn Culler.new() -> Culler { Culler { grid: Grid.new(), outdated: Set() } }
+pub fn Culler.new() -> Culler {
+  claim every chunk: Chunk { result.links(chunk) == Links.open() }
+
+  Culler { grid: Grid.new(), outdated: Set() }
+}
 
 // Records a chunk's cells as they are now, whether it's new or outdated.
 pub fn Culler.load<n>(edit self, chunk: Chunk, chunk_cells: Cells<n>) {
   require 1 <= n <= cells.max_edge
+  claim @links(chunk) == links_of(chunk_cells) and not @outdated.has(chunk)
+  claim differ_only_at(old self, self, chunk)
 
   @grid.set(chunk, links_of(chunk_cells))
   @outdated.swap_remove(chunk)
@@ -35,6 +42,9 @@ pub fn Culler.load<n>(edit self, chunk: Chunk, chunk_cells: Cells<n>) {
 
 // Forgets a chunk, which is then open.
 pub fn Culler.unload(edit self, chunk: Chunk) {
+  claim @links(chunk) == Links.open() and not @outdated.has(chunk)
+  claim differ_only_at(old self, self, chunk)
+
   @grid.set(chunk, Links.open())
   @outdated.swap_remove(chunk)
 }
@@ -42,6 +52,9 @@ pub fn Culler.unload(edit self, chunk: Chunk) {
 // Notes that a chunk's cells have changed. It's open until it's refreshed or loaded again. Its
 // neighbors needn't be marked, even for a block on its side.
 pub fn Culler.mark_edited(edit self, chunk: Chunk) {
+  claim @links(chunk) == Links.open() and @outdated.has(chunk)
+  claim differ_only_at(old self, self, chunk)
+
   if @outdated.add(chunk) { @grid.set(chunk, Links.open()) }
 }
 
@@ -49,8 +62,15 @@ pub fn Culler.mark_edited(edit self, chunk: Chunk) {
 // unloaded. If `cells_of` fails, that chunk and those not yet asked for stay outdated.
 pub fn Culler.refresh<n, E>(edit self, cells_of: fn(Chunk) -> Cells<n>? fails E) fails E {
   require 1 <= n <= cells.max_edge
+  claim if succeeds { @outdated.is_empty() }
+  claim every chunk: Chunk {
+    (old @outdated).has(chunk) or @links(chunk) == (old self).links(chunk)
+  }
 
-  for chunk in @outdated_chunks() {
+  due = @outdated_chunks()
+  for at, chunk in due {
+    invariant every each in @outdated { due[at..].has(each) }
+
     if cells_of(chunk) is some(current) { @load(chunk, current) } else { @unload(chunk) }
   }
 }
@@ -75,4 +95,12 @@ pub fn Culler.visible(self, camera: Chunk, view: Region) -> List<Chunk> {
 // memory.
 pub fn Culler.visible_into(self, camera: Chunk, view: Region, edit chunks: List<Chunk>) {
   walk(@grid, camera, view, edit chunks)
+}
+
+spec fn differ_only_at(before: Culler, after: Culler, chunk: Chunk) -> Bool {
+  every other: Chunk {
+    other == chunk
+      or (after.links(other) == before.links(other)
+        and after.outdated.has(other) == before.outdated.has(other))
+  }
 }

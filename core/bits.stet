@@ -1,5 +1,21 @@
-// Spreads set bits along a row, a whole word at a time. Each claim gives a bit in terms of the one
-// before it, which leaves just one possible answer.
+// Operations on a row of bits. The claim of each spread gives a bit in terms of the one before it,
+// which leaves just one possible answer.
+
+internal inline fn is_set(word: u64, at: Int) -> Bool {
+  require 0 <= at < 64
+  claim result == has_bit(word, at)
+
+  ((word >> at) & 1) == 1
+}
+
+internal inline fn with_bit(word: u64, at: Int, value: Bool) -> u64 {
+  require 0 <= at < 64
+  claim every k in 0..64 {
+    has_bit(result, k) == if k == at { value } else { has_bit(word, k) }
+  }
+
+  (word & ~(u64(1) << at)) | (u64(Int(value)) << at)
+}
 
 // Spreads the seeds toward the high end, for as far as each next bit is open.
 internal inline fn spread_up(seeds: u64, open: u64) -> u64 {

@@ -1,6 +1,7 @@
 // The links of every chunk in an unbounded world, laid out so that a walk can read those of 64
 // chunks at once.
 
+import ./bits { is_set, with_bit }
 import ./links { Links, pair_count }
 import ./space { Chunk }
 
@@ -25,7 +26,11 @@ const open_panel = Panel { strips: [open_strip; panel_width] }
 pub type Grid { panels: Map<PanelKey, Box<Panel>> }
 
 // In a new grid, every chunk is open.
-pub fn Grid.new() -> Grid { Grid { panels: Map() } }
+pub fn Grid.new() -> Grid {
+  claim every chunk: Chunk { result.get(chunk) == Links.open() }
+
+  Grid { panels: Map() }
+}
 
 pub fn Grid.get(self, chunk: Chunk) -> Links {
   @panel_at(chunk).strips[place_in_panel(chunk.z)].get(place_in_strip(chunk.x))
@@ -37,6 +42,9 @@ internal fn Grid.panel_at(self, chunk: Chunk) -> read Panel {
 }
 
 pub fn Grid.set(edit self, chunk: Chunk, links: Links) {
+  claim @get(chunk) == links
+  claim every other: Chunk { other == chunk or @get(other) == (old self).get(other) }
+
   key = panel_of(chunk)
   if links == Links.open() and not @panels.has(key) { return }
 
@@ -53,14 +61,41 @@ internal fn place_in_strip(x: Int) -> Lane { x.floor_mod(strip_length) }
 internal fn place_in_panel(z: Int) -> Int { z.floor_mod(panel_width) }
 
 fn Strip.get(self, lane: Lane) -> Links {
-  var bits: u16 = 0
-  for pair in 0..pair_count { bits |= u16((~@blocked[pair] >> lane) & 1) << pair }
-  Links { bits }
+  claim every pair in 0..pair_count { has_bit(result.bits, pair) != has_bit(@blocked[pair], lane) }
+
+  var bits: u64 = 0
+  for pair in 0..pair_count {
+    invariant bits < 1 << pair_count
+    invariant every done in 0..pair { has_bit(bits, done) != has_bit(@blocked[done], lane) }
+
+    bits = with_bit(bits, pair, not is_set(@blocked[pair], lane))
+  }
+
+  Links { bits: u16(bits) }
 }
 
 fn Strip.set(edit self, lane: Lane, links: Links) {
+  claim @get(lane) == links
+  claim every other: Lane { other == lane or @get(other) == (old self).get(other) }
+
   for pair in 0..pair_count {
-    is_blocked = u64((~links.bits >> pair) & 1)
-    @blocked[pair] = (@blocked[pair] & ~(u64(1) << lane)) | (is_blocked << lane)
+    invariant every done in 0..pair { has_bit(@blocked[done], lane) != has_bit(links.bits, done) }
+    invariant every each in 0..pair_count {
+      every other: Lane {
+        other == lane or has_bit(@blocked[each], other) == has_bit(old @blocked[each], other)
+      }
+    }
+
+    @blocked[pair] = with_bit(@blocked[pair], lane, not is_set(links.bits, pair))
   }
+
+  proof same_pairs_are_equal(@get(lane), links)
+  prove every other: Lane { other == lane or @get(other) == (old self).get(other) } by {
+    if other != lane { same_pairs_are_equal(@get(other), (old self).get(other)) }
+  }
+}
+
+proof fn same_pairs_are_equal(a: Links, b: Links) {
+  require every pair in 0..15 { has_bit(a.bits, pair) == has_bit(b.bits, pair) }
+  claim a == b
 }
