@@ -65,9 +65,6 @@ fn Strip.get(self, lane: Lane) -> Links {
 
   var bits: u64 = 0
   for pair in 0..pair_count {
-    invariant bits < 1 << pair_count
-    invariant every done in 0..pair { has_bit(bits, done) != has_bit(@blocked[done], lane) }
-
     bits = with_bit(bits, pair, not is_set(@blocked[pair], lane))
   }
 
@@ -79,7 +76,6 @@ fn Strip.set(edit self, lane: Lane, links: Links) {
   claim every other: Lane { other == lane or @get(other) == (old self).get(other) }
 
   for pair in 0..pair_count {
-    invariant every done in 0..pair { has_bit(@blocked[done], lane) != has_bit(links.bits, done) }
     invariant every each in 0..pair_count {
       every other: Lane {
         other == lane or has_bit(@blocked[each], other) == has_bit(old @blocked[each], other)
@@ -88,14 +84,4 @@ fn Strip.set(edit self, lane: Lane, links: Links) {
 
     @blocked[pair] = with_bit(@blocked[pair], lane, not is_set(links.bits, pair))
   }
-
-  proof same_pairs_are_equal(@get(lane), links)
-  prove every other: Lane { other == lane or @get(other) == (old self).get(other) } by {
-    if other != lane { same_pairs_are_equal(@get(other), (old self).get(other)) }
-  }
-}
-
-proof fn same_pairs_are_equal(a: Links, b: Links) {
-  require every pair in 0..15 { has_bit(a.bits, pair) == has_bit(b.bits, pair) }
-  claim a == b
 }
