@@ -83,3 +83,13 @@ test "a camera that's very far from the view costs nothing more" {
     camera,
   )
 }
+
+test "a view of a hundred thousand chunks agrees with a plain walk" {
+  set_time_limit(120s)
+  var rng = random.new(2)
+  view = Region.around(Chunk(40, 0, -7), 32).with_heights(-12, 11)
+  grid = random_grid(edit rng, view, 50)
+  camera = Chunk(40, 1, -7)
+  expect 10_000 < walked(grid, camera, view).size < 100_000
+  expect agrees_with_plain_walk(grid, camera, view)
+}
