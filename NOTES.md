@@ -17,3 +17,11 @@ SPEC.md leaves these open. Each has the answer that the package gives today.
 5. Chunks come near to far.
 6. A chunk is left out if every way to it is sealed by solid ground, or doubles back along an axis.
 7. A refresh reads only the chunks that I've edited.
+
+## Other rules
+- Sight leaves the camera's chunk by every face, even if the camera is inside rock. So that chunk and its six neighbors are always listed, if they're in the view.
+- The camera may be outside the view, as when it flies above the world. Chunks outside the view are never listed, and hide nothing even if they're loaded.
+- Chunks at the same distance come in no promised order.
+- A chunk's coordinates are 32-bit, and a view around a camera stops at their ends.
+- Marking a chunk that isn't loaded makes it outdated too. A refresh that gets no cells for a chunk unloads it.
+- If getting a chunk's cells fails, the refresh stops there, and the chunks that it hasn't flooded stay outdated.
