@@ -11,7 +11,8 @@ pub fn links_of<n>(cells: Cells<n>) -> Links {
 
   // Most chunks of a world are all rock or all sky.
   var air_in_any: u64 = 0, air_in_all = whole_row<n>()
-  for row in cells.rows {
+  for at in 0..n * n {
+    row = cells.row(at)
     air_in_any |= row
     air_in_all &= row
   }
@@ -19,7 +20,9 @@ pub fn links_of<n>(cells: Cells<n>) -> Links {
   if air_in_any == 0 { return Links.sealed() }
   if air_in_all == whole_row<n>() { return Links.open() }
 
-  var flood = Flood<n> { dry: cells.rows, seeds: [0; n * n], queue: [0; n * n] }
+  var flood = Flood<n> { dry: [0; n * n], seeds: [0; n * n], queue: [0; n * n] }
+  for at in 0..n * n { flood.dry[at] = cells.row(at) }
+
   var links = Links.sealed()
   for z in 0..n {
     for y in 0..n {
