@@ -66,6 +66,24 @@ pub fn Cells.set_solid<n>(edit self, x: Int, y: Int, z: Int, is_solid: Bool) {
   @set_row(z * n + y, if is_solid { row & ~(u64(1) << x) } else { row | (u64(1) << x) })
 }
 
+internal inline fn Cells.is_all_solid<n>(self) -> Bool {
+  var air: u16 = 0
+  for piece in @pieces { air |= piece }
+  air == 0
+}
+
+internal inline fn Cells.is_all_air<n>(self) -> Bool {
+  require 1 <= n <= max_edge
+
+  var solid: u16 = 0
+  for at, piece in @pieces {
+    is_whole = n % piece_width == 0 or at % pieces_in_row<n>() < n / piece_width
+    solid |= piece ^ if is_whole { 0xffff } else { (u16(1) << (n % piece_width)) - 1 }
+  }
+
+  solid == 0
+}
+
 // The mask of the air in the row at `z * n + y`.
 internal inline fn Cells.row<n>(self, at: Int) -> u64 {
   require n <= max_edge, 0 <= at < n * n

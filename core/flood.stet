@@ -3,22 +3,48 @@
 import ./bits { spread_down, spread_up }
 import ./cells { Cells, max_edge, whole_row }
 import ./links { Faces, Links }
+import ./vector_flood { links_by_vectors }
+
+// Below this edge, a chunk has so few rows that it's quicker to flood them one at a time.
+const least_vector_edge = 5
 
 // Finds which pairs of faces have a pocket of air that touches both.
-pub fn links_of<n>(cells: Cells<n>) -> Links {
+pub simd fn links_of<n>(cells: Cells<n>) -> Links {
   require 1 <= n <= max_edge
   claim never allocates
 
-  // Most chunks of a world are all rock or all sky.
-  var air_in_any: u64 = 0, air_in_all = whole_row<n>()
-  for at in 0..n * n {
-    row = cells.row(at)
-    air_in_any |= row
-    air_in_all &= row
+  // Many chunks of a world are all rock or all sky.
+  if cells.is_all_solid() { return Links.sealed() }
+  if cells.is_all_air() { return Links.open() }
+
+  if n == vector_flood.edge {
+    links_by_vectors(cells.pieces)
+  } else if least_vector_edge <= n < vector_flood.edge {
+    links_by_vectors(stretched(cells))
+  } else {
+    links_by_rows(cells)
+  }
+}
+
+// Fills out a small chunk by repeating its last cell along each axis, which changes no link.
+inline fn stretched<n>(cells: Cells<n>) -> [u16; vector_flood.edge * vector_flood.edge] {
+  require 1 <= n < vector_flood.edge
+
+  edge = vector_flood.edge
+  var rows = [u16(0); vector_flood.edge * vector_flood.edge]
+  for z in 0..edge {
+    for y in 0..edge {
+      rows[z * edge + y] = cells.pieces[min(z, n - 1) * n + min(y, n - 1)]
+    }
   }
 
-  if air_in_any == 0 { return Links.sealed() }
-  if air_in_all == whole_row<n>() { return Links.open() }
+  for edit row in rows { row |= 0 -% (row & (u16(1) << (n - 1))) }
+  rows
+}
+
+// Floods each pocket a row at a time.
+fn links_by_rows<n>(cells: Cells<n>) -> Links {
+  require 1 <= n <= max_edge
 
   var flood = Flood<n> { dry: [0; n * n], seeds: [0; n * n], queue: [0; n * n] }
   for at in 0..n * n { flood.dry[at] = cells.row(at) }

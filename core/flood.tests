@@ -37,6 +37,45 @@ test "speckled chunks agree with a plain flood" (seed: Int) {
   expect agrees_with_plain_flood(speckled<16>(seed))
 }
 
+test "speckled chunks that are stretched to fill a vector agree with a plain flood" (seed: Int) {
+  expect agrees_with_plain_flood(speckled<6>(seed))
+  expect agrees_with_plain_flood(speckled<15>(seed))
+}
+
+test "chunks that are all air, or all but one cell, agree with a plain flood" {
+  hole = each(0..3)
+  expect agrees_with_plain_flood(Cells<7>.of((x, y, z) => x + y + z < hole))
+  expect agrees_with_plain_flood(Cells<16>.of((x, y, z) => x + y + z >= hole))
+  expect agrees_with_plain_flood(Cells<17>.of((x, _, _) => x >= 17 - hole))
+}
+
+// Thin passages that wander at random. They make a few pockets, some of which nearly touch.
+fn wormy<n>(edit rng: random.Rng) -> Cells<n> {
+  var cells = Cells<n>.solid()
+  for _ in 0..rng.between(1, 12) {
+    var at = [rng.below(n), rng.below(n), rng.below(n)]
+    for _ in 0..rng.between(1, 12) {
+      (axis, step) = (rng.below(3), 2 * rng.below(2) - 1)
+      for _ in 0..rng.below(n) {
+        cells.set_solid(at[0], at[1], at[2], false)
+        at[axis] = (at[axis] + step).clamp(0, n - 1)
+      }
+    }
+  }
+
+  cells
+}
+
+test "thin passages agree with a plain flood, and the two floods with each other" (seed: Int) {
+  var rng = random.new(seed)
+  expect agrees_with_plain_flood(wormy<16>(edit rng))
+  for _ in 0..20 {
+    (full, stretched) = (wormy<16>(edit rng), wormy<11>(edit rng))
+    expect links_of(full) == links_by_rows(full)
+    expect links_of(stretched) == links_by_rows(stretched)
+  }
+}
+
 test "large speckled chunks agree with a plain flood" {
   seed = each(0..3)
   expect agrees_with_plain_flood(speckled<33>(seed))

@@ -69,6 +69,31 @@ internal fn Links.with_pocket(self, touched: Faces) -> Links {
   Links { bits: @bits | u16(pairs) }
 }
 
+const pairs_by_faces: [u16; 64] = tabulate_pockets()
+
+fn tabulate_pockets() -> [u16; 64] {
+  var pairs = [u16(0); 64]
+  for faces in 0..64 { pairs[faces] = Links.sealed().with_pocket(faces).bits }
+  pairs
+}
+
+// The bits of the pairs that have both of their faces in a set.
+internal inline fn pairs_among(faces: Faces) -> u16 { pairs_by_faces[faces] }
+
+// The bits of the five pairs that a face is in.
+internal inline fn pairs_with(face: Face) -> u16 {
+  all_pairs ^ pairs_among(0b111111 ^ (1 << Int(face)))
+}
+
+const earlier_faces: List<Face> = Face.all.flat_map(later => Face.all[..Int(later)].list())
+
+// The first face of the first pair in a set of pairs. It's never high_z.
+internal inline fn first_face_of(pairs: u16) -> Face {
+  require 0 < pairs <= all_pairs
+
+  earlier_faces[pairs.trailing_zeros()]
+}
+
 spec fn has_face(faces: Faces, face: Face) -> Bool { ((faces >> Int(face)) & 1) == 1 }
 
 // No two pairs share a bit, and a pair has the same bit from either end.

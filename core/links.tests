@@ -17,3 +17,12 @@ test "two pockets that touch the same face don't connect their other faces" {
 
 expect Links.sealed().with_pocket(0b111111) == Links.open()
 expect Links.open().bits.count_ones() == 15
+
+test "a face is in five pairs, and is the first face of those with a later one" {
+  (a, b) = (each(Face.all), each(Face.all))
+  expect pairs_with(a).count_ones() == 5
+  if Int(a) < Int(b) {
+    expect (pairs_with(a) & pairs_with(b)) == u16(1) << pair_of(a, b)
+    expect first_face_of(u16(1) << pair_of(a, b)) == a
+  }
+}
