@@ -10,7 +10,8 @@
 import ./bits { spread_down, spread_up }
 import ./grid { Grid, Strip, panel_width, place_in_panel, place_in_strip, strip_length }
 import ./links { Face, Pair, pair_of }
-import ./sightings { Sighting, list_near_to_far }
+import ./listing { list_near_to_far }
+import ./sightings { Sheet, Sightings, Step }
 import ./space { Chunk, Region }
 
 // Replaces what's in `chunks` with those of the view that can be reached, from near to far. All
@@ -20,7 +21,7 @@ pub fn walk(grid: Grid, camera: Chunk, view: Region, edit chunks: List<Chunk>) {
   ys = legs(camera.y, view.low.y, view.high.y, :low_y, :high_y)
   zs = legs(camera.z, view.low.z, view.high.z, :low_z, :high_z)
 
-  var found = List<Sighting>()
+  var found = Sightings.new(view.low)
   for x in xs {
     for y in ys {
       for z in zs { sweep(grid, Octant.new(x, y, z), edit found) }
@@ -32,8 +33,6 @@ pub fn walk(grid: Grid, camera: Chunk, view: Region, edit chunks: List<Chunk>) {
 
 // The part of the view that's on one side of the camera along one axis, from near to far.
 data Leg { first: i32, step: Step, count: Size, start: Start, enters: Face, leaves: Face }
-
-type Step = Int where -1 <= it <= 1
 
 type Start =
   // The leg's first chunk is level with the camera.
@@ -129,7 +128,7 @@ fn spans_of(leg: Leg) -> List<Span> {
 data Flow { x: u64, y: u64, z: u64 }
 
 // Sweeps one octant, a layer of y at a time.
-fn sweep(grid: Grid, octant: Octant, edit found: List<Sighting>) {
+fn sweep(grid: Grid, octant: Octant, edit found: Sightings) {
   spans = spans_of(octant.x)
   depth = octant.z.count
 
@@ -166,7 +165,7 @@ fn sweep_span(
   span: Span,
   edit from_x: [Bool],
   edit from_y: [u64],
-  edit found: List<Sighting>,
+  edit found: Sightings,
 ) {
   require from_x.size == octant.z.count, from_y.size == octant.z.count
 
@@ -180,7 +179,7 @@ fn sweep_span(
 
   var camera = if has_camera { span.first_lane } else { 0 }
   var from_z = if octant.z.start == :at_side { span.lanes } else { 0 }
-  var start: Size = 0
+  var seen_rows = List.filled(octant.z.count, u64(0)), start: Size = 0
   while start < octant.z.count {
     end = start + octant.z.run_length(start, panel_width)
     panel = grid.panel_at(Chunk(x, y, octant.z.at(start)))
@@ -199,20 +198,21 @@ fn sweep_span(
       from_y[row] = leaving.y
       from_z = leaving.z
       camera = 0
-
-      if row >= octant.z.skipped() and (seen & reported) != 0 {
-        near = place_in_strip(x)
-        found.push(Sighting {
-          lanes: seen & reported,
-          origin: Chunk(i32(x - near), y, z),
-          step: i8(octant.x.step),
-          origin_distance: span.steps + layer + row - octant.x.step * near,
-        })
-      }
+      if row >= octant.z.skipped() { seen_rows[row] = seen & reported }
     }
 
     start = end
   }
+
+  near = place_in_strip(x)
+  sheet = Sheet {
+    origin: Chunk(i32(x - near), y, octant.z.first),
+    x_step: octant.x.step,
+    z_step: octant.z.step,
+    distance: span.steps + layer - octant.x.step * near,
+  }
+
+  found.add(sheet, seen_rows, reported)
 }
 
 // Carries sight through one strip. Returns the chunks that it reaches, and where it leaves them.

@@ -74,6 +74,26 @@ test "a walk reaches the ends of the world" {
   expect walked(Grid.new(), camera, view).size == 27
 }
 
+test "views that are higher or deeper than a box of the listing agree with a plain walk" {
+  set_time_limit(120s)
+  (high, camera) = each(
+    (Chunk(1, 8300, 0), Chunk(0, 8200, 0)),
+    (Chunk(1, 0, 8300), Chunk(0, 0, 8200)),
+    (Chunk(1, 0, 8300), Chunk(1, 0, 3)),
+    (Chunk(0, 1, 8300), Chunk(-1, 0, 8191)),
+  )
+
+  var rng = random.new(3)
+  view = Region.between(Chunk(0, 0, 0), high)
+  var grid = Grid.new()
+  for _ in 0..each(0, 2) {
+    grid.set(random_chunk(edit rng, view, 0), Links { bits: 0x5555 })
+  }
+
+  expect walked(grid, camera, view).size > 8192
+  expect agrees_with_plain_walk(grid, camera, view)
+}
+
 test "a camera that's very far from the view costs nothing more" {
   camera = Chunk(i32.min_value(), 0, 0)
   view = Region.around(Chunk(i32.max_value(), 0, 0), 1)
