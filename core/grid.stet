@@ -37,8 +37,14 @@ pub fn Grid.get(self, chunk: Chunk) -> Links {
 }
 
 // The panel that a chunk is in.
-internal fn Grid.panel_at(self, chunk: Chunk) -> read Panel {
+fn Grid.panel_at(self, chunk: Chunk) -> read Panel {
   if @panels.get(panel_of(chunk)) is some(panel) { panel } else { open_panel }
+}
+
+// The same, unless all of its chunks are open.
+internal fn Grid.find_panel(self, chunk: Chunk) -> read Panel? {
+  panel = try @panels.get(panel_of(chunk))
+  panel
 }
 
 pub fn Grid.set(edit self, chunk: Chunk, links: Links) {

@@ -17,7 +17,7 @@ const all_pairs: u16 = (1 << pair_count) - 1
 pub data Links { bits: u16 } where bits <= all_pairs
 
 // Numbers the pairs of different faces, in either order.
-internal fn pair_of(a: Face, b: Face) -> Pair {
+internal inline fn pair_of(a: Face, b: Face) -> Pair {
   require a != b
 
   later = max(Int(a), Int(b))

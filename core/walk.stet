@@ -3,13 +3,9 @@
 // A path that never doubles back moves away from the camera at each step, and so stays in one
 // octant. There a chunk can be entered by just three faces, from three chunks that are nearer. So
 // the walk needs no queue: it sweeps each octant from its corner, a strip of 64 chunks at a time.
-//
-// A chunk is left by every face that links to *any* face that it was entered by. A search that
-// stopped at the first way into a chunk would lose sight lines that come in by another.
 
-import ./bits { spread_down, spread_up }
-import ./grid { Grid, Strip, panel_width, place_in_panel, place_in_strip, strip_length }
-import ./links { Face, Pair, pair_of }
+import ./crossing { Heading, cross_open, cross_strips, into_next_lane, into_next_strip }
+import ./grid { Grid, panel_width, place_in_panel, place_in_strip, strip_length }
 import ./listing { list_near_to_far }
 import ./sightings { Sheet, Sightings, Step }
 import ./space { Chunk, Region }
@@ -17,14 +13,17 @@ import ./space { Chunk, Region }
 // Replaces what's in `chunks` with those of the view that can be reached, from near to far. All
 // that's outside the view is open.
 pub fn walk(grid: Grid, camera: Chunk, view: Region, edit chunks: List<Chunk>) {
-  xs = legs(camera.x, view.low.x, view.high.x, :low_x, :high_x)
-  ys = legs(camera.y, view.low.y, view.high.y, :low_y, :high_y)
-  zs = legs(camera.z, view.low.z, view.high.z, :low_z, :high_z)
+  xs = legs(camera.x, view.low.x, view.high.x)
+  ys = legs(camera.y, view.low.y, view.high.y)
+  zs = legs(camera.z, view.low.z, view.high.z)
 
-  var found = Sightings.new(view.low)
+  var found = Sightings.new(view.low), light = Light {}
   for x in xs {
+    spans = spans_of(x)
     for y in ys {
-      for z in zs { sweep(grid, Octant.new(x, y, z), edit found) }
+      for z in zs {
+        sweep(grid, Octant { x, y, z }, spans, edit light, edit found)
+      }
     }
   }
 
@@ -32,7 +31,7 @@ pub fn walk(grid: Grid, camera: Chunk, view: Region, edit chunks: List<Chunk>) {
 }
 
 // The part of the view that's on one side of the camera along one axis, from near to far.
-data Leg { first: i32, step: Step, count: Size, start: Start, enters: Face, leaves: Face }
+data Leg { first: i32, step: Step, count: Size, start: Start }
 
 type Start =
   // The leg's first chunk is level with the camera.
@@ -42,7 +41,7 @@ type Start =
   // The camera is outside the view, and sight falls on the whole of the side that faces it.
   | at_side
 
-fn legs(camera: i32, low: i32, high: i32, low_face: Face, high_face: Face) -> List<Leg> {
+fn legs(camera: i32, low: i32, high: i32) -> List<Leg> {
   require low <= high
 
   first = camera.clamp(low, high)
@@ -51,8 +50,6 @@ fn legs(camera: i32, low: i32, high: i32, low_face: Face, high_face: Face) -> Li
     step: 1,
     count: Int(high) - first + 1,
     start: if camera < low { :at_side } else { :at_camera },
-    enters: low_face,
-    leaves: high_face,
   }
 
   falling = Leg {
@@ -60,8 +57,6 @@ fn legs(camera: i32, low: i32, high: i32, low_face: Face, high_face: Face) -> Li
     step: -1,
     count: Int(first) - low + 1,
     start: if camera > high { :at_side } else { :at_camera_again },
-    enters: high_face,
-    leaves: low_face,
   }
 
   if camera <= low { [rising] } else if camera > high { [falling] } else { [rising, falling] }
@@ -81,28 +76,10 @@ fn Leg.run_length(self, steps: Size, block_size: Int) -> Size {
   min(@count - steps, if @step > 0 { block_size - place } else { place + 1 })
 }
 
-// The pairs that lead out of a chunk along one axis, from the face that each axis enters it by.
-data Exit { from_x: Pair, from_y: Pair, from_z: Pair }
+data Octant { x: Leg, y: Leg, z: Leg }
 
-data Octant { x: Leg, y: Leg, z: Leg, to_x: Exit, to_y: Exit, to_z: Exit }
-
-fn Octant.new(x: Leg, y: Leg, z: Leg) -> Octant {
-  Octant {
-    x,
-    y,
-    z,
-    to_x: exit_by(x.leaves, x, y, z),
-    to_y: exit_by(y.leaves, x, y, z),
-    to_z: exit_by(z.leaves, x, y, z),
-  }
-}
-
-fn exit_by(face: Face, x: Leg, y: Leg, z: Leg) -> Exit {
-  Exit {
-    from_x: pair_of(x.enters, face),
-    from_y: pair_of(y.enters, face),
-    from_z: pair_of(z.enters, face),
-  }
+fn Octant.heading(self) -> Heading {
+  Int(@x.step > 0) | (Int(@y.step > 0) << 1) | (Int(@z.step > 0) << 2)
 }
 
 // The part of the x leg that's in one strip, as masks of its lanes.
@@ -124,129 +101,107 @@ fn spans_of(leg: Leg) -> List<Span> {
   spans
 }
 
-// For each axis, a mask of the chunks of a strip that sight crosses a face of along that axis.
-data Flow { x: u64, y: u64, z: u64 }
+// Masks of lanes, for each row of the z leg. The octants share these only to save allocating them.
+data Light {
+  // Where sight enters the span that's being swept, from the last one.
+  along_x: List<u64> = [],
+  // Where it enters each span of this layer, from the last one.
+  along_y: List<u64> = [],
+  // What it has reached in the span.
+  seen: List<u64> = [],
+}
 
 // Sweeps one octant, a layer of y at a time.
-fn sweep(grid: Grid, octant: Octant, edit found: Sightings) {
-  spans = spans_of(octant.x)
+simd fn sweep(grid: Grid, octant: Octant, spans: [Span], edit light: Light, edit found: Sightings) {
   depth = octant.z.count
-
-  // What the last layer passed on to each strip of this one, and the last span to each of this one.
-  var from_y = List<u64>(), from_x = List.filled(depth, false)
+  light.along_x.grow_to(depth, 0)
+  light.seen.grow_to(depth, 0)
+  light.along_y.clear()
   for span in spans {
-    from_y.grow_by(depth, if octant.y.start == :at_side { span.lanes } else { 0 })
+    light.along_y.grow_by(depth, if octant.y.start == :at_side { span.lanes } else { 0 })
   }
 
+  edit along_x = light.along_x[..depth]
+  edit seen = light.seen[..depth]
   is_lit_from_side = octant.x.start == :at_side or octant.z.start == :at_side
   for layer in 0..octant.y.count {
-    from_x.fill(octant.x.start == :at_side)
+    along_x.fill(if octant.x.start == :at_side { spans[0].first_lane } else { 0 })
     for index, span in spans {
-      sweep_span(
-        grid,
-        octant,
-        layer,
-        span,
-        edit from_x,
-        edit from_y[index * depth..(index + 1) * depth],
-        edit found,
-      )
+      edit along_y = light.along_y[index * depth..(index + 1) * depth]
+      sweep_span(grid, octant, layer, span, edit along_x, edit along_y, edit seen)
+      if layer >= octant.y.skipped() { report(octant, layer, span, edit seen, edit found) }
     }
 
-    if not is_lit_from_side and from_y.all(lanes => lanes == 0) { return }
+    if not is_lit_from_side and light.along_y.all(lanes => lanes == 0) { return }
   }
 }
 
 // Sweeps along z through one span of one layer.
-fn sweep_span(
+inline fn sweep_span(
   grid: Grid,
   octant: Octant,
   layer: Size,
   span: Span,
-  edit from_x: [Bool],
-  edit from_y: [u64],
-  edit found: Sightings,
+  edit along_x: [u64],
+  edit along_y: [u64],
+  edit seen: [u64],
 ) {
-  require from_x.size == octant.z.count, from_y.size == octant.z.count
+  require seen.size == octant.z.count, along_x.size == seen.size, along_y.size == seen.size
 
   (x, y) = (octant.x.at(span.steps), octant.y.at(layer))
   is_rising = octant.x.step > 0
-  last_lane = if is_rising { u64(1) << (strip_length - 1) } else { 1 }
-  reported = if layer < octant.y.skipped() { 0 } else { span.reported }
   has_camera = layer == 0
     and span.steps == 0
     and [octant.x, octant.y, octant.z].all(leg => leg.start != :at_side)
 
+  // Nothing says where in its chunk the camera is, so sight leaves that chunk by every face.
   var camera = if has_camera { span.first_lane } else { 0 }
-  var from_z = if octant.z.start == :at_side { span.lanes } else { 0 }
-  var seen_rows = List.filled(octant.z.count, u64(0)), start: Size = 0
-  while start < octant.z.count {
-    end = start + octant.z.run_length(start, panel_width)
-    panel = grid.panel_at(Chunk(x, y, octant.z.at(start)))
-    for row in start..end {
-      entering = Flow {
-        x: if from_x[row] { span.first_lane } else { 0 },
-        y: from_y[row],
-        z: from_z,
-      }
+  if has_camera { along_x[0] = into_next_lane(camera, is_rising) & span.lanes }
 
-      if (entering.x | entering.y | entering.z | camera) == 0 { continue }
+  var along_z = if octant.z.start == :at_side { span.lanes } else { 0 }
+  var start: Size = 0
+  while start < seen.size {
+    end = start + if camera != 0 { 1 } else { octant.z.run_length(start, panel_width) }
+    edit xs = along_x[start..end]
+    edit ys = along_y[start..end]
+    edit reached = seen[start..end]
+    z = min(octant.z.at(start), octant.z.at(end - 1))
+    if along_z == 0 and ys.all(lanes => lanes == 0) and xs.all(lanes => lanes == 0) {
+      reached.fill(0)
+    } else if grid.find_panel(Chunk(x, y, z)) is some(panel) {
+      strips = panel.strips[place_in_panel(z)..place_in_panel(z) + end - start]
+      along_z =
+        cross_strips(strips, octant.heading(), span.lanes, edit xs, edit ys, along_z, edit reached)
+    } else {
+      along_z = cross_open(is_rising, span.lanes, edit xs, edit ys, along_z, edit reached)
+    }
 
-      z = octant.z.at(row)
-      (seen, leaving) = cross(panel.strips[place_in_panel(z)], octant, span, entering, camera)
-      from_x[row] = (leaving.x & last_lane) != 0
-      from_y[row] = leaving.y
-      from_z = leaving.z
-      camera = 0
-      if row >= octant.z.skipped() { seen_rows[row] = seen & reported }
+    if camera != 0 {
+      xs[0] |= into_next_strip(camera, is_rising)
+      ys[0] |= camera
+      reached[0] |= camera
+      along_z |= replace(edit camera, 0)
     }
 
     start = end
   }
+}
 
+// Adds what was seen in a span, apart from the chunks that another octant reports.
+inline fn report(octant: Octant, layer: Size, span: Span, edit seen: [u64], edit found: Sightings) {
+  seen[..octant.z.skipped()].fill(0)
+  if span.reported != span.lanes {
+    for edit row in seen { row &= span.reported }
+  }
+
+  x = octant.x.at(span.steps)
   near = place_in_strip(x)
   sheet = Sheet {
-    origin: Chunk(i32(x - near), y, octant.z.first),
+    origin: Chunk(i32(x - near), octant.y.at(layer), octant.z.first),
     x_step: octant.x.step,
     z_step: octant.z.step,
     distance: span.steps + layer - octant.x.step * near,
   }
 
-  found.add(sheet, seen_rows, reported)
-}
-
-// Carries sight through one strip. Returns the chunks that it reaches, and where it leaves them.
-// Nothing says where in its chunk the camera is, so sight leaves that chunk by every face.
-inline fn cross(
-  strip: Strip,
-  octant: Octant,
-  span: Span,
-  entering: Flow,
-  camera: u64,
-) -> (u64, Flow) {
-  // Sight that leaves a chunk along x goes on through each next one that's open from end to end.
-  turning = camera | passing(strip, octant.to_x, entering)
-  straight = ~strip.blocked[octant.to_x.from_x]
-  along = if octant.x.step > 0 {
-    spread_up(turning, straight)
-  } else {
-    spread_down(turning, straight)
-  }
-
-  next = if octant.x.step > 0 { along <<% 1 } else { along >> 1 }
-  entered = Flow { ..entering, x: entering.x | (next & span.lanes) }
-  leaving = Flow {
-    x: along,
-    y: camera | passing(strip, octant.to_y, entered),
-    z: camera | passing(strip, octant.to_z, entered),
-  }
-
-  (camera | entered.x | entered.y | entered.z, leaving)
-}
-
-// The chunks in which a face that sight came in by links to the exit.
-inline fn passing(strip: Strip, exit: Exit, entered: Flow) -> u64 {
-  (entered.x & ~strip.blocked[exit.from_x])
-    | (entered.y & ~strip.blocked[exit.from_y])
-    | (entered.z & ~strip.blocked[exit.from_z])
+  found.add(sheet, seen, span.reported)
 }
