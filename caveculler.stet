@@ -9,6 +9,7 @@ import ./core/cells
 import ./core/flood { links_of }
 import ./core/grid { Grid }
 import ./core/links
+import ./core/outlook { Outlook }
 import ./core/space
 import ./core/walk { walk }
 
@@ -20,14 +21,14 @@ pub type Region = space.Region
 
 // What's known of one world. A chunk that's unloaded or outdated is open in the grid, so the walk
 // doesn't have to ask which it is.
-pub type Culler { grid: Grid, outdated: Set<Chunk> }
+pub type Culler { grid: Grid, outdated: Set<Chunk>, outlook: Outlook }
   claim every chunk in @outdated { @grid.get(chunk) == Links.open() }
 
 // A world in which nothing is loaded, so nothing is hidden.
 pub fn Culler.new() -> Culler {
   claim every chunk: Chunk { result.links(chunk) == Links.open() }
 
-  Culler { grid: Grid.new(), outdated: Set() }
+  Culler { grid: Grid.new(), outdated: Set(), outlook: Outlook.new() }
 }
 
 // Records a chunk's cells as they are now, whether it's new or outdated.
@@ -36,6 +37,7 @@ pub fn Culler.load<n>(edit self, chunk: Chunk, chunk_cells: Cells<n>) {
   claim @links(chunk) == links_of(chunk_cells) and not @outdated.has(chunk)
   claim differ_only_at(old self, self, chunk)
 
+  @outlook.note_change(@grid, chunk)
   @grid.set(chunk, links_of(chunk_cells))
   @outdated.swap_remove(chunk)
 }
@@ -45,6 +47,7 @@ pub fn Culler.unload(edit self, chunk: Chunk) {
   claim @links(chunk) == Links.open() and not @outdated.has(chunk)
   claim differ_only_at(old self, self, chunk)
 
+  @outlook.note_change(@grid, chunk)
   @grid.set(chunk, Links.open())
   @outdated.swap_remove(chunk)
 }
@@ -55,7 +58,10 @@ pub fn Culler.mark_edited(edit self, chunk: Chunk) {
   claim @links(chunk) == Links.open() and @outdated.has(chunk)
   claim differ_only_at(old self, self, chunk)
 
-  if @outdated.add(chunk) { @grid.set(chunk, Links.open()) }
+  if @outdated.add(chunk) {
+    @outlook.note_change(@grid, chunk)
+    @grid.set(chunk, Links.open())
+  }
 }
 
 // Asks once for the cells of each outdated chunk, and of no other. If there are none, the chunk is
@@ -96,6 +102,14 @@ pub fn Culler.visible(self, camera: Chunk, view: Region) -> List<Chunk> {
 pub fn Culler.visible_into(self, camera: Chunk, view: Region, edit chunks: List<Chunk>) {
   walk(@grid, camera, view, edit chunks)
 }
+
+// Makes `seen()` the list that `visible` would return, which is the quickest way to get one each
+// frame. It only walks again for another camera or view, or if a link that matters has changed.
+// Only one list is kept, so use `visible_into` for a second camera.
+pub fn Culler.look(edit self, camera: Chunk, view: Region) { @outlook.update(@grid, camera, view) }
+
+// The chunks that were visible at the last `look`, which is an empty list before the first.
+pub fn Culler.seen(self) -> [Chunk] { @outlook.chunks }
 
 spec fn differ_only_at(before: Culler, after: Culler, chunk: Chunk) -> Bool {
   every other: Chunk {

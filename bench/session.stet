@@ -1,5 +1,7 @@
 // Times a game's session: a camera travels over hills and down through caves for 20,000 frames, in
 // a view of 65 by 24 by 65 chunks. Each frame edits a few blocks, and reads the visible list.
+//
+// With --plain, it asks `visible_into` for a new list each frame, in place of `look`.
 
 import caveculler { Chunk, Culler, Region }
 import random
@@ -35,10 +37,11 @@ fn Tally.read(edit self, chunks: [Chunk]) {
 }
 
 fn main() {
+  is_plain = Env.args().any(arg => arg == "--plain")
   var world = World.new(), tally = Tally {}
   path = List.filled_by(frames, camera_at)
   var stopwatch = Stopwatch { since: Clock.monotonic() }
-  for _ in 0..sessions { play(edit world, path, edit tally, edit stopwatch) }
+  for _ in 0..sessions { play(edit world, path, is_plain, edit tally, edit stopwatch) }
 
   Console.print("{tally.listed / (sessions * frames)} chunks a frame, checksum {tally.checksum}")
   var total = 0s
@@ -50,8 +53,14 @@ fn main() {
   Console.print("a session: {total.ms() / sessions} ms")
 }
 
-fn play(edit world: World, path: [Cell], edit tally: Tally, edit stopwatch: Stopwatch) {
-  var culler = Culler.new(), view = view_from(path[0].chunk()), visible = List<Chunk>()
+fn play(
+  edit world: World,
+  path: [Cell],
+  is_plain: Bool,
+  edit tally: Tally,
+  edit stopwatch: Stopwatch,
+) {
+  var culler = Culler.new(), view = view_from(path[0].chunk()), own_list = List<Chunk>()
   var rng = random.new(2), replaced = List<(Cell, Block)>()
   each_chunk(view, none, chunk => culler.load(chunk, world.cells(chunk)))
   stopwatch.lap(:loading)
@@ -78,9 +87,14 @@ fn play(edit world: World, path: [Cell], edit tally: Tally, edit stopwatch: Stop
     culler.refresh(chunk => some(world.cells(chunk)))
     stopwatch.lap(:refreshing)
 
-    culler.visible_into(camera.chunk(), view, edit visible)
+    if is_plain {
+      culler.visible_into(camera.chunk(), view, edit own_list)
+    } else {
+      culler.look(camera.chunk(), view)
+    }
+
     stopwatch.lap(:listing)
-    tally.read(visible)
+    tally.read(if is_plain { own_list[..] } else { culler.seen() })
     stopwatch.lap(:reading)
   }
 

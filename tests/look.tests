@@ -1,0 +1,68 @@
+// The list that `look` keeps has to be the one that a new walk would give, whatever came before.
+
+import caveculler { Cells, Chunk, Culler, Region }
+import random { Rng }
+
+fn any_cells(edit rng: Rng) -> Cells<3> {
+  air_percent = rng.between(0, 60)
+  Cells<3>.of((_, _, _) => rng.below(100) >= air_percent)
+}
+
+fn any_chunk(edit rng: Rng, radius: Int) -> Chunk {
+  Chunk(
+    i32(rng.between(-radius, radius)),
+    i32(rng.between(-radius, radius)),
+    i32(rng.between(-radius, radius)),
+  )
+}
+
+fn change_a_chunk(edit culler: Culler, edit rng: Rng) {
+  chunk = any_chunk(edit rng, rng.between(1, 3))
+  match rng.below(8) {
+    0 => culler.unload(chunk)
+    1 => culler.mark_edited(chunk)
+    2 => culler.refresh(_ => if rng.chance(0.9) { some(any_cells(edit rng)) } else { none })
+    else => culler.load(chunk, any_cells(edit rng))
+  }
+}
+
+test "after any changes, a look sees what a new walk does" (seed: Int) {
+  var rng = random.new(seed), culler = Culler.new()
+  var camera = Chunk(0, 0, 0), view = Region.around(camera, 2)
+  for _ in 0..150 {
+    // Most frames change a chunk or two, and a few change more than are kept track of.
+    changes = if rng.chance(0.03) { 400 } else { rng.below(3) }
+    for _ in 0..changes { change_a_chunk(edit culler, edit rng) }
+    if rng.chance(0.05) { camera = any_chunk(edit rng, rng.between(1, 3)) }
+    if rng.chance(0.03) { view = Region.around(any_chunk(edit rng, 1), 2) }
+
+    culler.look(camera, view)
+    expect culler.seen() == culler.visible(camera, view)
+  }
+}
+
+test "what's seen stays as it was until the next look" {
+  (camera, wall) = (Chunk(0, 0, 0), Chunk(1, 0, 0))
+  view = Region.between(camera, Chunk(2, 0, 0))
+  var culler = Culler.new()
+  expect culler.seen().is_empty()
+  culler.look(camera, view)
+  culler.load(wall, Cells<3>.solid())
+  expect culler.seen().size == 3
+  culler.look(camera, view)
+  expect culler.seen() == [camera, wall]
+  culler.mark_edited(wall)
+  culler.look(camera, view)
+  expect culler.seen().size == 3
+}
+
+test "a change that comes after too many to keep track of isn't missed" {
+  (camera, wall) = (Chunk(0, 0, 0), Chunk(150, 0, 0))
+  view = Region.between(camera, Chunk(200, 0, 0))
+  var culler = Culler.new()
+  culler.look(camera, view)
+  for x in 1..=each(63, 64, 65, 100) { culler.load(Chunk(i32(x), 0, 0), Cells<3>.air()) }
+  culler.load(wall, Cells<3>.solid())
+  culler.look(camera, view)
+  expect culler.seen().last() == wall
+}
