@@ -5,6 +5,7 @@
 
 pub module
 
+import parallel
 import ./core/cells
 import ./core/flood { links_of }
 import ./core/grid { Grid }
@@ -37,9 +38,16 @@ pub fn Culler.load<n>(edit self, chunk: Chunk, chunk_cells: Cells<n>) {
   claim @links(chunk) == links_of(chunk_cells) and not @outdated.has(chunk)
   claim differ_only_at(old self, self, chunk)
 
-  @outlook.note_change(@grid, chunk)
-  @grid.set(chunk, links_of(chunk_cells))
-  @outdated.swap_remove(chunk)
+  @record(chunk, links_of(chunk_cells))
+}
+
+// Loads many chunks, such as those that have just come into view. It makes and floods their cells
+// on all the cores that are idle, so `cells_of` may only read.
+pub fn Culler.load_all<n>(edit self, chunks: [Chunk], cells_of: pure fn(Chunk) -> Cells<n>) {
+  require 1 <= n <= cells.max_edge
+
+  found = parallel.map(chunks, chunk => links_of(cells_of(chunk)).bits)
+  for at, chunk in chunks { @record(chunk, Links { bits: found[at] }) }
 }
 
 // Forgets a chunk, which is then open.
@@ -47,8 +55,16 @@ pub fn Culler.unload(edit self, chunk: Chunk) {
   claim @links(chunk) == Links.open() and not @outdated.has(chunk)
   claim differ_only_at(old self, self, chunk)
 
+  @record(chunk, Links.open())
+}
+
+// Stores a chunk's links as current.
+fn Culler.record(edit self, chunk: Chunk, current: Links) {
+  claim @links(chunk) == current and not @outdated.has(chunk)
+  claim differ_only_at(old self, self, chunk)
+
   @outlook.note_change(@grid, chunk)
-  @grid.set(chunk, Links.open())
+  @grid.set(chunk, current)
   @outdated.swap_remove(chunk)
 }
 

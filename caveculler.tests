@@ -20,6 +20,29 @@ test "a chunk is open until it's loaded, while it's outdated, and once it's unlo
   expect culler.links(chunk) == Links.open()
 }
 
+test "loading many chunks at once is like loading each in turn" (loads: List<(Place, u8)>) {
+  var together = sealed_row(), in_turn = sealed_row(), world = Map<Chunk, Cells<2>>()
+  for (x, air) in loads {
+    world[Chunk(x, 0, 0)] = Cells<2>.of_rows((y, z) => u64(air >> (z * 4 + y * 2)))
+  }
+
+  together.mark_edited(Chunk(1, 0, 0))
+  in_turn.mark_edited(Chunk(1, 0, 0))
+  (camera, view) = (Chunk(-1, 0, 0), Region.between(Chunk(0, 0, 0), Chunk(3, 0, 0)))
+  together.look(camera, view)
+
+  chunks = loads.map(((x, _)) => Chunk(x, 0, 0))
+  together.load_all(chunks, chunk => world[chunk])
+  for chunk in chunks { in_turn.load(chunk, world[chunk]) }
+  for x in 0..3 {
+    expect together.links(Chunk(i32(x), 0, 0)) == in_turn.links(Chunk(i32(x), 0, 0))
+  }
+
+  together.look(camera, view)
+  expect together.seen() == in_turn.visible(camera, view)
+  expect together.outdated_chunks() == in_turn.outdated_chunks()
+}
+
 data DiskError {}
 
 test "a refresh that fails leaves the rest outdated and open" {

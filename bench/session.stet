@@ -1,7 +1,7 @@
 // Times a game's session: a camera travels over hills and down through caves for 20,000 frames, in
 // a view of 65 by 24 by 65 chunks. Each frame edits a few blocks, and reads the visible list.
 //
-// With --plain, it asks `visible_into` for a new list each frame, in place of `look`.
+// With --plain, it calls `load` and `visible_into` in place of `load_all` and `look`.
 
 import caveculler { Chunk, Culler, Region }
 import random
@@ -62,14 +62,14 @@ fn play(
 ) {
   var culler = Culler.new(), view = view_from(path[0].chunk()), own_list = List<Chunk>()
   var rng = random.new(2), replaced = List<(Cell, Block)>()
-  each_chunk(view, none, chunk => culler.load(chunk, world.cells(chunk)))
+  load(edit culler, world, chunks_of(view, none), is_plain)
   stopwatch.lap(:loading)
 
   for camera in path {
     last_view = replace(edit view, view_from(camera.chunk()))
     if view != last_view {
-      each_chunk(last_view, view, chunk => culler.unload(chunk))
-      each_chunk(view, last_view, chunk => culler.load(chunk, world.cells(chunk)))
+      for chunk in chunks_of(last_view, view) { culler.unload(chunk) }
+      load(edit culler, world, chunks_of(view, last_view), is_plain)
       stopwatch.lap(:loading)
     }
 
@@ -103,6 +103,14 @@ fn play(
   stopwatch.since = Clock.monotonic()
 }
 
+fn load(edit culler: Culler, world: World, chunks: [Chunk], is_plain: Bool) {
+  if is_plain {
+    for chunk in chunks { culler.load(chunk, world.cells(chunk)) }
+  } else {
+    culler.load_all(chunks, chunk => world.cells(chunk))
+  }
+}
+
 // The camera weaves along, and spends about half of its time under the ground.
 fn camera_at(frame: Int) -> Cell {
   time = F64(frame)
@@ -114,12 +122,15 @@ fn camera_at(frame: Int) -> Cell {
 
 fn view_from(camera: Chunk) -> Region { Region.around(camera, 32).with_heights(lowest, highest) }
 
-// Visits the chunks of a view that another view, of the same heights, doesn't have.
-fn each_chunk(view: Region, other: Region?, visit: fn(Chunk)) {
+// The chunks of a view that another view, of the same heights, doesn't have.
+fn chunks_of(view: Region, other: Region?) -> List<Chunk> {
+  var chunks = List<Chunk>()
   for z in view.low.z..=view.high.z {
     for x in view.low.x..=view.high.x {
       if other is some(region) and region.has(Chunk(i32(x), lowest, i32(z))) { continue }
-      for y in lowest..=highest { visit(Chunk(i32(x), i32(y), i32(z))) }
+      for y in lowest..=highest { chunks.push(Chunk(i32(x), i32(y), i32(z))) }
     }
   }
+
+  chunks
 }
