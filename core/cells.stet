@@ -62,8 +62,9 @@ pub fn Cells.is_solid<n>(self, x: Int, y: Int, z: Int) -> Bool {
 pub fn Cells.set_solid<n>(edit self, x: Int, y: Int, z: Int, is_solid: Bool) {
   require n <= max_edge, 0 <= x < n, 0 <= y < n, 0 <= z < n
 
-  row = @row(z * n + y)
-  @set_row(z * n + y, if is_solid { row & ~(u64(1) << x) } else { row | (u64(1) << x) })
+  edit piece = @pieces[(z * n + y) * pieces_in_row<n>() + x / piece_width]
+  bit = u16(1) << (x % piece_width)
+  piece = if is_solid { piece & ~bit } else { piece | bit }
 }
 
 internal inline fn Cells.is_all_solid<n>(self) -> Bool {

@@ -37,15 +37,20 @@ type Sorted {
 }
 
 // Replaces what's in `chunks` with the sighted chunks.
-internal fn list_near_to_far(found: Sightings, edit chunks: List<Chunk>) {
-  room = found.chunk_count + chunks_at_once
+internal fn list_near_to_far(take found: Sightings, edit chunks: List<Chunk>) {
+  total = found.chunk_count
+  var waiting = List<Sorted>()
+  for (key, batch) in take found.into_batches() { waiting.push(Sorted.new(key, batch)) }
+  waiting.sort_by(sorted => -sorted.near)
+
+  // The list is most of the package's memory, so it isn't left to double.
+  room = total + chunks_at_once
   chunks.truncate(room)
+  chunks.reserve_exact(room - chunks.size)
   chunks.grow_to(room, Chunk(0, 0, 0))
 
-  var waiting = found.batches.map((key, batch) => Sorted.new(key, batch))
-  waiting.sort_by(sorted => -sorted.near)
   var active = List<Sorted>(), picked = List<Code>(), listed: Size = 0, distance = 0
-  while listed < found.chunk_count {
+  while listed < total {
     while waiting.last() is some(next) and next.near <= distance {
       active.push(waiting.remove(waiting.size - 1))
     }
@@ -58,7 +63,7 @@ internal fn list_near_to_far(found: Sightings, edit chunks: List<Chunk>) {
     active.retain(sorted => distance < sorted.far + sorted.ends.size)
   }
 
-  chunks.truncate(found.chunk_count)
+  chunks.truncate(total)
 }
 
 // This is a counting sort.

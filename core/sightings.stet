@@ -36,12 +36,16 @@ internal data Batch {
 internal type Sightings {
   // The boxes are counted from this corner of the view.
   low: Chunk,
-  internal readonly batches: Map<BatchKey, Batch>,
+  batches: Map<BatchKey, Batch>,
   internal readonly chunk_count: Size,
 }
 
 internal fn Sightings.new(low: Chunk) -> Sightings {
   Sightings { low, batches: Map(), chunk_count: 0 }
+}
+
+internal fn Sightings.into_batches(take self) -> List<(BatchKey, Batch)> {
+  (take @batches).into_list()
 }
 
 // Adds the masks of a sheet's rows. `lanes` are those that are in the view, on this side of the
