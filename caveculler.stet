@@ -45,6 +45,9 @@ pub fn Culler.load<n>(edit self, chunk: Chunk, chunk_cells: Cells<n>) {
 // on all the cores that are idle, so `cells_of` may only read.
 pub fn Culler.load_all<n>(edit self, chunks: [Chunk], cells_of: pure fn(Chunk) -> Cells<n>) {
   require 1 <= n <= cells.max_edge
+  claim every chunk: Chunk {
+    chunks.has(chunk) or @links(chunk) == (old self).links(chunk)
+  }
 
   found = parallel.map(chunks, chunk => links_of(cells_of(chunk)).bits)
   for at, chunk in chunks { @record(chunk, Links { bits: found[at] }) }
@@ -122,7 +125,11 @@ pub fn Culler.visible_into(self, camera: Chunk, view: Region, edit chunks: List<
 // Makes `seen()` the list that `visible` would return, which is the quickest way to get one each
 // frame. It only walks again for another camera or view, or if a link that matters has changed.
 // Only one list is kept, so use `visible_into` for a second camera.
-pub fn Culler.look(edit self, camera: Chunk, view: Region) { @outlook.update(@grid, camera, view) }
+pub fn Culler.look(edit self, camera: Chunk, view: Region) {
+  claim every chunk: Chunk { @links(chunk) == (old self).links(chunk) }
+
+  @outlook.update(@grid, camera, view)
+}
 
 // The chunks that were visible at the last `look`, which is an empty list before the first.
 pub fn Culler.seen(self) -> [Chunk] { @outlook.chunks }

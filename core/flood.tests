@@ -1,6 +1,8 @@
 import random
 import ../model { plain_links }
+import ../demo/terrain { Terrain }
 import ./links { Face }
+import ./space { Chunk, Region }
 
 fn pairs_in(links: Links) -> Set<(Face, Face)> {
   var pairs = Set<(Face, Face)>()
@@ -74,6 +76,12 @@ test "thin passages agree with a plain flood, and the two floods with each other
     expect links_of(full) == links_by_rows(full)
     expect links_of(stretched) == links_by_rows(stretched)
   }
+}
+
+test "hills and caves agree with a plain flood" {
+  world = Terrain(Region.between(Chunk(0, -4, 0), Chunk(3, 1, 3)), 20)
+  expect Set.of(world.chunks.map((_, cells) => links_of(cells).bits)).size > 15
+  expect world.chunks.all((_, cells) => agrees_with_plain_flood(cells))
 }
 
 test "large speckled chunks agree with a plain flood" {
