@@ -22,6 +22,8 @@ SPEC.md leaves these open. Each has the answer that the package gives today.
 - Sight leaves the camera's chunk by every face, even if the camera is inside rock. So that chunk and its six neighbors are always listed, if they're in the view.
 - The camera may be outside the view, as when it flies above the world. Chunks outside the view are never listed, and hide nothing even if they're loaded.
 - Chunks at the same distance come in no promised order.
+- `seen()` is empty before the first look, and doesn't follow loads or edits until the next one.
+- `load_all` may ask for its chunks' cells in any order, and several at once.
 - A chunk's coordinates are 32-bit, and a view around a camera stops at their ends.
 - Marking a chunk that isn't loaded makes it outdated too. A refresh that gets no cells for a chunk unloads it.
 - If getting a chunk's cells fails, the refresh stops there, and the chunks that it hasn't flooded stay outdated.
