@@ -1,53 +1,65 @@
 // Tries the rules of NOTES.md on worlds of blocks, through just what a game can call.
 
+import arrays
 import caveculler { Cells, Chunk, Culler, Region }
 import random { Rng }
 
-const edge = 4
-
 // A game's blocks, and the culler that it keeps informed. Chunks that it lacks are air.
-type World { chunks: Map<Chunk, Cells<edge>>, culler: Culler, view: Region }
+type World<edge> { chunks: Map<Chunk, Cells<edge>>, culler: Culler, view: Region }
 
 type Cell = [Int; 3]
 
-fn chunk_of(cell: Cell) -> Chunk {
+fn chunk_of(cell: Cell, edge: Int) -> Chunk {
   Chunk(i32(cell[0].floor_div(edge)), i32(cell[1].floor_div(edge)), i32(cell[2].floor_div(edge)))
 }
 
-fn World.is_solid(self, cell: Cell) -> Bool {
-  cells = @chunks.get(chunk_of(cell)) else return false
+fn World.is_solid<edge>(self, cell: Cell) -> Bool {
+  cells = @chunks.get(chunk_of(cell, edge)) else return false
   cells.is_solid(cell[0].floor_mod(edge), cell[1].floor_mod(edge), cell[2].floor_mod(edge))
 }
 
-fn World.set_solid(edit self, cell: Cell, is_solid: Bool) {
-  edit cells = @chunks.get(chunk_of(cell)) else return
+fn World.set_solid<edge>(edit self, cell: Cell, is_solid: Bool) {
+  edit cells = @chunks.get(chunk_of(cell, edge)) else return
   cells.set_solid(
     cell[0].floor_mod(edge),
     cell[1].floor_mod(edge),
     cell[2].floor_mod(edge),
     is_solid,
   )
-  @culler.mark_edited(chunk_of(cell))
+  @culler.mark_edited(chunk_of(cell, edge))
 }
 
-fn World.refresh(edit self) { @culler.refresh(chunk => @chunks.get(chunk)) }
+fn World.refresh<edge>(edit self) { @culler.refresh(chunk => @chunks.get(chunk)) }
 
-fn World.visible(self, camera: Cell) -> Set<Chunk> {
+fn World.visible<edge>(self, camera: Cell) -> Set<Chunk> {
   listed = @culler.visible(Chunk.containing(camera[0], camera[1], camera[2], edge), @view)
   distinct = Set.of(listed)
   expect distinct.size == listed.size
   distinct
 }
 
-// Seven chunks each way around the origin. A few aren't loaded, and the rest are speckled with air.
-fn new_world(edit rng: Rng, air_percent: Int, unloaded_percent: Int) -> World {
-  var world = World { chunks: Map(), culler: Culler.new(), view: Region.around(Chunk(0, 0, 0), 3) }
-  for x in -3..=3 {
-    for y in -3..=3 {
-      for z in -3..=3 {
+// Seven chunks each way around the origin.
+const small_view = Region.around(Chunk(0, 0, 0), 3)
+
+// Fills a view. A few chunks aren't loaded, and the rest are speckled with air.
+fn new_world<edge>(
+  edit rng: Rng,
+  view: Region,
+  air_percent: Int,
+  unloaded_percent: Int,
+) -> World<edge> {
+  var world = World<edge> { chunks: Map(), culler: Culler.new(), view }
+  for x in view.low.x..=view.high.x {
+    for y in view.low.y..=view.high.y {
+      for z in view.low.z..=view.high.z {
         if rng.below(100) < unloaded_percent { continue }
         chunk = Chunk(i32(x), i32(y), i32(z))
-        world.chunks[chunk] = Cells<edge>.of((_, _, _) => rng.below(100) >= air_percent)
+        world.chunks[chunk] = if air_percent == 0 {
+          Cells<edge>.solid()
+        } else {
+          Cells<edge>.of((_, _, _) => rng.below(100) >= air_percent)
+        }
+
         world.culler.load(chunk, world.chunks[chunk])
       }
     }
@@ -57,8 +69,33 @@ fn new_world(edit rng: Rng, air_percent: Int, unloaded_percent: Int) -> World {
 }
 
 // It may be a little outside the view.
-fn random_cell(edit rng: Rng) -> Cell {
-  [rng.between(-15, 18), rng.between(-15, 18), rng.between(-15, 18)]
+fn World.random_cell<edge>(self, edit rng: Rng) -> Cell {
+  (low, high) = (@view.low, @view.high)
+  along = [(low.x, high.x), (low.y, high.y), (low.z, high.z)]
+  arrays.map(along, ((from, to)) => rng.between(from * edge - 3, (to + 1) * edge + 2))
+}
+
+// The cells that a straight line crosses, from a random point in one cell to one in another. It's
+// worked out exactly, in eighths of a cell. Where it meets an edge or a corner, it passes on a
+// random side.
+fn line_between(edit rng: Rng, from: Cell, to: Cell) -> List<Cell> {
+  var lengths = [0; 3], to_wall = [0; 3]
+  for axis in 0..3 {
+    to_wall[axis] = rng.between(0, 8)
+    lengths[axis] = max(1, to_wall[axis] + 8 * ((to[axis] - from[axis]).abs() - 1) + rng.below(9))
+  }
+
+  // Each length divides this, so the times at which the line meets a wall are exact.
+  duration = lengths[0] * lengths[1] * lengths[2]
+  var cell = from, line: List<Cell> = [from]
+  loop {
+    var axes = [0, 1, 2].filter(axis => cell[axis] != to[axis])
+    rng.shuffle(edit axes)
+    axis = axes.min_by(each => to_wall[each] * duration / lengths[each]) else return line
+    cell[axis] += (to[axis] - from[axis]).sign()
+    to_wall[axis] += 8
+    line.push(cell)
+  }
 }
 
 // The cells that a straight line crosses, from a random point in the first of them. It's worked out
@@ -82,53 +119,93 @@ fn random_line(edit rng: Rng, from: Cell) -> List<Cell> {
 }
 
 // Sight reaches each cell of a line up to the first solid one, and that one too.
-fn World.lists_all_along(self, line: [Cell], visible: Set<Chunk>) -> Bool {
+fn World.lists_all_along<edge>(self, line: [Cell], visible: Set<Chunk>) -> Bool {
   for cell in line {
-    if @view.has(chunk_of(cell)) and not visible.has(chunk_of(cell)) { return false }
+    chunk = chunk_of(cell, edge)
+    if @view.has(chunk) and not visible.has(chunk) { return false }
     if @is_solid(cell) { break }
   }
 
   true
 }
 
-test "a chunk that a line of sight reaches is listed, before and after a refresh" (seed: Int) {
-  var rng = random.new(seed)
-  var world = new_world(edit rng, rng.between(0, 30), rng.between(0, 10))
-  camera = random_cell(edit rng)
+fn World.check_lines_of_sight<edge>(edit self, edit rng: Rng) {
+  camera = @random_cell(edit rng)
 
-  // Speckled rock would stop every line at once, so each has a tunnel dug along some of it.
+  // Rock would stop every line at once, so each has a tunnel dug along some or all of it.
   var lines = List<List<Cell>>()
-  for _ in 0..6 {
-    line = random_line(edit rng, camera)
-    for cell in line.first_items(rng.between(10, 100)) { world.set_solid(cell, false) }
+  for number in 0..6 {
+    line = if number % 2 == 0 {
+      random_line(edit rng, camera)
+    } else {
+      line_between(edit rng, camera, @random_cell(edit rng))
+    }
+
+    for cell in line.first_items(rng.between(10, 10 + 2 * line.size)) { @set_solid(cell, false) }
     lines.push(line)
-    expect world.lists_all_along(line, world.visible(camera))
-    if rng.chance(0.5) { world.refresh() }
+    expect @lists_all_along(line, @visible(camera))
+    if rng.chance(0.5) { @refresh() }
   }
 
-  world.refresh()
+  @refresh()
   for _ in 0..40 { lines.push(random_line(edit rng, camera)) }
-  visible = world.visible(camera)
-  expect lines.all(line => world.lists_all_along(line, visible))
+  visible = @visible(camera)
+  expect lines.all(line => @lists_all_along(line, visible))
 }
 
-test "removing a block never shrinks the visible set" (seed: Int) {
+test "a chunk that a line of sight reaches is listed, before and after a refresh" (seed: Int) {
   var rng = random.new(seed)
-  var world = new_world(edit rng, rng.between(15, 35), 2)
-  camera = random_cell(edit rng)
+  var world = new_world<4>(edit rng, small_view, rng.between(0, 30), rng.between(0, 10))
+  world.check_lines_of_sight(edit rng)
+}
+
+// In solid rock, a tunnel is the only way to its chunks, so a link that's lost always shows.
+test "a line of sight is followed through chunks that are flooded in vectors" (seed: Int) {
+  var rng = random.new(seed)
+  var whole = new_world<16>(edit rng, small_view, 0, 0)
+  whole.check_lines_of_sight(edit rng)
+  var stretched = new_world<9>(edit rng, small_view, 0, 0)
+  stretched.check_lines_of_sight(edit rng)
+  var speckled = new_world<16>(edit rng, Region.around(Chunk(0, 0, 0), 1), rng.between(5, 30), 0)
+  speckled.check_lines_of_sight(edit rng)
+}
+
+test "a line of sight is followed across strips and panels" (seed: Int) {
+  set_time_limit(120s)
+  var rng = random.new(seed)
+  view = Region.between(Chunk(-70, -1, -18), Chunk(70, 0, 2))
+  var world = new_world<5>(edit rng, view, 0, 0)
+  world.check_lines_of_sight(edit rng)
+}
+
+fn World.check_removing_blocks<edge>(edit self, edit rng: Rng) {
+  camera = @random_cell(edit rng)
   for _ in 0..100 {
-    before = world.visible(camera)
-    world.set_solid(random_cell(edit rng), false)
-    while_outdated = world.visible(camera)
-    world.refresh()
-    after = world.visible(camera)
+    before = @visible(camera)
+    @set_solid(@random_cell(edit rng), false)
+    while_outdated = @visible(camera)
+    @refresh()
+    after = @visible(camera)
     expect after.has_all(before) and while_outdated.has_all(after)
   }
 }
 
-fn solid_world() -> World {
+test "removing a block never shrinks the visible set" (seed: Int) {
+  var rng = random.new(seed)
+  var world = new_world<4>(edit rng, small_view, rng.between(15, 35), 2)
+  world.check_removing_blocks(edit rng)
+}
+
+test "nor does removing one from a chunk that's flooded in vectors" (seed: Int) {
+  set_time_limit(120s)
+  var rng = random.new(seed)
+  var world = new_world<6>(edit rng, Region.around(Chunk(0, 0, 0), 2), rng.between(15, 35), 2)
+  world.check_removing_blocks(edit rng)
+}
+
+fn solid_world() -> World<4> {
   var rng = random.new(0)
-  new_world(edit rng, 0, 0)
+  new_world<4>(edit rng, small_view, 0, 0)
 }
 
 test "a buried camera sees its own chunk and the six around it" {
