@@ -41,6 +41,35 @@ test "after any changes, a look sees what a new walk does" (seed: Int) {
   }
 }
 
+// One chunk thick, so that most of what's changed is in sight and decides what's behind it.
+test "so it does in a long view, after each way to change a chunk" (seed: Int) {
+  var rng = random.new(seed), culler = Culler.new()
+  view = Region.between(Chunk(-70, 0, 15), Chunk(70, 0, 16))
+  var camera = Chunk(0, 0, 15)
+  for _ in 0..100 {
+    count = if rng.chance(0.05) { rng.between(60, 70) } else { 1 }
+    chunks =
+      List.filled_by(count, _ => Chunk(i32(rng.between(-72, 72)), 0, i32(rng.between(14, 17))))
+    cells = if rng.chance(0.5) { Cells<3>.air() } else { any_cells(edit rng) }
+    match rng.below(5) {
+      0 => for chunk in chunks { culler.unload(chunk) }
+      1 => for chunk in chunks { culler.mark_edited(chunk) }
+      2 => for chunk in chunks { culler.load(chunk, cells) }
+      3 => culler.load_all(chunks, _ => cells)
+      else => culler.refresh(_ => some(cells))
+    }
+
+    if rng.chance(0.1) {
+      camera = Chunk(i32(rng.between(-72, 72)), i32(rng.below(2)), 15)
+    }
+
+    if rng.chance(0.8) {
+      culler.look(camera, view)
+      expect culler.seen() == culler.visible(camera, view)
+    }
+  }
+}
+
 test "what's seen stays as it was until the next look" {
   (camera, wall) = (Chunk(0, 0, 0), Chunk(1, 0, 0))
   view = Region.between(camera, Chunk(2, 0, 0))
