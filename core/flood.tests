@@ -1,5 +1,5 @@
 import random
-import ../model { plain_links }
+import ../trial/model { plain_links }
 import ../demo/terrain { Terrain }
 import ./links { Face }
 import ./space { Chunk, Region }

@@ -1,5 +1,5 @@
 import random { Rng }
-import ../model { lists_in_order, plain_visible }
+import ../trial/model { lists_in_order, plain_visible }
 import ./links { Links }
 
 fn walked(grid: Grid, camera: Chunk, view: Region) -> List<Chunk> {

@@ -1,7 +1,7 @@
 // Slow and obvious versions of what the package does, written from SPEC.md. They call none of its
 // code, and use only its types.
 
-import ./caveculler { Chunk, Face, Region }
+import caveculler { Chunk, Face, Region }
 
 pub type Point = (Int, Int, Int)
 

@@ -1,0 +1,116 @@
+// Compares the package with the plain versions in model.stet, as a real build: with real vectors,
+// and on several cores. It prints how many comparisons agreed, and fails at the first that doesn't.
+
+import caveculler { Cells, Chunk, Culler, Face, Region }
+import random { Rng }
+import ./model { lists_in_order, plain_links, plain_visible }
+
+data Disagreement { what: Text, seed: Int }
+
+Disagreement is Shown {
+  fn text(self) -> Text { "{@what} differs from the plain version, with seed {@seed}" }
+}
+
+fn main() {
+  // These are on both sides of each change of method, and of each further piece in a row.
+  floods = check_floods<1>(20)
+    + check_floods<4>(2000)
+    + check_floods<5>(2000)
+    + check_floods<8>(2000)
+    + check_floods<15>(1000)
+    + check_floods<16>(3000)
+    + check_floods<17>(300)
+    + check_floods<33>(40)
+    + check_floods<64>(10)
+
+  var lists = 0
+  for seed in 0..40 {
+    for largest in [Chunk(12, 12, 12), Chunk(200, 4, 4), Chunk(5, 3, 70), Chunk(80, 6, 30)] {
+      lists += check_lists(seed, largest)
+    }
+  }
+
+  Console.print("{floods} floods and {lists} lists agree")
+}
+
+// Floods some chunks on all cores, and again one by one.
+fn check_floods<n>(count: Size) -> Size {
+  chunks = List.filled_by(count, seed => Chunk(i32(seed), 0, 0))
+  world = Map.of(chunks, chunk => (chunk, any_cells<n>(chunk.x)))
+  var together = Culler.new(), in_turn = Culler.new()
+  together.load_all(chunks, chunk => world[chunk])
+  for chunk, cells in world {
+    in_turn.load(chunk, cells)
+    expected = plain_links(n, (x, y, z) => cells.is_solid(x, y, z))
+    links = together.links(chunk)
+    is_right = Face.all.all(a => {
+      Face.all.all(b => a == b or links.connects(a, b) == expected.has((a, b)))
+    })
+
+    if not is_right or in_turn.links(chunk) != links {
+      fail Disagreement { what: "a flood of edge {n}", seed: chunk.x }
+    }
+  }
+
+  count
+}
+
+// Noise that's near the density at which air first crosses a chunk, with some thin passages in it
+// or in solid rock.
+fn any_cells<n>(seed: Int) -> Cells<n> {
+  var rng = random.new(seed)
+  air_percent = if rng.chance(0.5) { 0 } else { rng.between(10, 40) }
+  var cells = Cells<n>.of((_, _, _) => rng.below(100) >= air_percent)
+  for _ in 0..rng.below(12) {
+    var at = [rng.below(n), rng.below(n), rng.below(n)]
+    for _ in 0..rng.between(1, 12) {
+      (axis, step) = (rng.below(3), 2 * rng.below(2) - 1)
+      for _ in 0..rng.below(n) {
+        cells.set_solid(at[0], at[1], at[2], false)
+        at[axis] = (at[axis] + step).clamp(0, n - 1)
+      }
+    }
+  }
+
+  cells
+}
+
+// Fills a view of at most some size, and looks at it from a few places as its chunks are edited.
+fn check_lists(seed: Int, largest: Chunk) -> Size {
+  var rng = random.new(seed), culler = Culler.new()
+  low = any_chunk(edit rng, Region.between(Chunk(-70, -3, -20), Chunk(1, 1, 1)), 0)
+  size = any_chunk(edit rng, Region.between(Chunk(1, 1, 1), largest), 0)
+  view = Region.between(low, Chunk(low.x + size.x - 1, low.y + size.y - 1, low.z + size.z - 1))
+  loaded_percent = [0, 2, 30, 100][rng.below(4)]
+  for x in view.low.x..=view.high.x {
+    for y in view.low.y..=view.high.y {
+      for z in view.low.z..=view.high.z {
+        if rng.below(100) >= loaded_percent { continue }
+        culler.load(Chunk(i32(x), i32(y), i32(z)), any_cells<4>(rng.below(1000)))
+      }
+    }
+  }
+
+  margins = [0, 0, 3]
+  for margin in margins {
+    camera = any_chunk(edit rng, view, margin)
+    culler.look(camera, view)
+    culler.load(any_chunk(edit rng, view, 0), any_cells<4>(rng.below(1000)))
+    culler.look(camera, view)
+    expected = plain_visible(camera, view, (chunk, a, b) => culler.links(chunk).connects(a, b))
+    if not lists_in_order(culler.seen(), expected, camera)
+        or culler.visible(camera, view) != culler.seen() {
+      fail Disagreement { what: "a list for a view of up to {largest}", seed }
+    }
+  }
+
+  margins.size
+}
+
+fn any_chunk(edit rng: Rng, region: Region, margin: Int) -> Chunk {
+  Chunk(
+    i32(rng.between(region.low.x - margin, region.high.x + margin)),
+    i32(rng.between(region.low.y - margin, region.high.y + margin)),
+    i32(rng.between(region.low.z - margin, region.high.z + margin)),
+  )
+}
