@@ -6,6 +6,26 @@ pub type Face = low_x | high_x | low_y | high_y | low_z | high_z
 // A set of faces, in which bit `Int(face)` stands for a face.
 internal type Faces = Int where 0 <= it < 64
 
+internal inline fn faces_of(
+  low_x: Bool,
+  high_x: Bool,
+  low_y: Bool,
+  high_y: Bool,
+  low_z: Bool,
+  high_z: Bool,
+) -> Faces {
+  claim every face: Face {
+    has_face(result, face) == [low_x, high_x, low_y, high_y, low_z, high_z][Int(face)]
+  }
+
+  Int(low_x)
+    | (Int(high_x) << 1)
+    | (Int(low_y) << 2)
+    | (Int(high_y) << 3)
+    | (Int(low_z) << 4)
+    | (Int(high_z) << 5)
+}
+
 // Six faces make fifteen pairs.
 internal const pair_count = 15
 
@@ -78,10 +98,23 @@ fn tabulate_pockets() -> [u16; 64] {
 }
 
 // The bits of the pairs that have both of their faces in a set.
-internal inline fn pairs_among(faces: Faces) -> u16 { pairs_by_faces[faces] }
+internal inline fn pairs_among(faces: Faces) -> u16 {
+  claim result <= all_pairs
+  claim every a: Face {
+    every b: Face {
+      a == b or has_pair(result, a, b) == (has_face(faces, a) and has_face(faces, b))
+    }
+  }
+
+  pairs_by_faces[faces]
+}
 
 // The bits of the five pairs that a face is in.
 internal inline fn pairs_with(face: Face) -> u16 {
+  claim every a: Face {
+    every b: Face { a == b or has_pair(result, a, b) == (a == face or b == face) }
+  }
+
   all_pairs ^ pairs_among(0b111111 ^ (1 << Int(face)))
 }
 
@@ -90,11 +123,16 @@ const earlier_faces: List<Face> = Face.all.flat_map(later => Face.all[..Int(late
 // The first face of the first pair in a set of pairs. It's never high_z.
 internal inline fn first_face_of(pairs: u16) -> Face {
   require 0 < pairs <= all_pairs
+  claim any later: Face { Int(result) < Int(later) and has_pair(pairs, result, later) }
 
   earlier_faces[pairs.trailing_zeros()]
 }
 
-spec fn has_face(faces: Faces, face: Face) -> Bool { ((faces >> Int(face)) & 1) == 1 }
+internal spec fn has_pair(pairs: u16, a: Face, b: Face) -> Bool {
+  a != b and ((pairs >> pair_of(a, b)) & 1) == 1
+}
+
+internal spec fn has_face(faces: Faces, face: Face) -> Bool { ((faces >> Int(face)) & 1) == 1 }
 
 // No two pairs share a bit, and a pair has the same bit from either end.
 pub proof fn each_pair_has_its_own_bit(a: Face, b: Face, c: Face, d: Face) {

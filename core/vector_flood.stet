@@ -4,10 +4,17 @@
 // loses nothing, since if both are air they're connected anyway. But two such pairs can both have
 // air and not be joined, so the flood follows masks of which ones are.
 
-import ./links { Face, Faces, Links, first_face_of, pairs_among, pairs_with }
+part proofs/vector_flood
+
+import ./links {
+  Face, Faces, Links, faces_of, first_face_of, has_face, has_pair, pairs_among, pairs_with,
+}
+import ./pockets { Cube }
+import ./points { Point }
 import ./volume {
-  Vector, Volume, both, filled_rows, first_cell, has_any, lanes, shifted, union_of_vectors,
-  vector_of, volume_of, y_step, z_step,
+  are_equal, has_at_most_one_cell, is_inside, is_within, row_beside, row_count, row_in,
+  same_rows_are_equal, within_is_transitive, Vector, Volume, both, filled_rows, first_cell, has_any,
+  lanes, shifted, union_of_vectors, vector_of, volume_of, y_step, z_step,
 }
 
 internal const edge = 16
@@ -79,6 +86,7 @@ internal simd fn links_by_vectors(rows: [u16]) -> Links {
 // The slices that have an even z, or those that have an odd one.
 inline fn half_of_pairs<parity>(rows: [u16]) -> Volume {
   require rows.size == edge * edge
+  claim every at in 0..row_count { row_in(result, at) == row_of_pair(rows, at, parity) }
 
   var half = volume_of((_, _) => 0)
   for v in 0..4 {
@@ -94,6 +102,8 @@ inline fn half_of_pairs<parity>(rows: [u16]) -> Volume {
 }
 
 inline fn Maze.new(near: Volume, far: Volume) -> Maze {
+  claim result.is_made_of(near, far)
+
   (above_near, above_far) = (shifted<y_step, 0>(near), shifted<y_step, 0>(far))
   next_near = shifted<z_step, 0>(near)
   Maze {
@@ -109,22 +119,41 @@ inline fn Maze.new(near: Volume, far: Volume) -> Maze {
 }
 
 inline fn Maze.faces_touched(self, cells: Volume) -> Faces {
+  claim every face: Face { has_face(result, face) == @meets(cells, face) }
+
   all = union_of_vectors(cells)
   ys = filled_rows(all)
-  Int(has_any(k => all[k] & 1))
-    | (Int(has_any(k => all[k] & (1 << (edge - 1)))) << 1)
-    | (Int((ys & 0x0001_0001) != 0) << 2)
-    | (Int((ys & 0x8000_8000) != 0) << 3)
-    | (Int(has_any(k => cells[0][k] & @on_low_z[k])) << 4)
-    | (Int(has_any(k => cells[3][k] & @on_high_z[k])) << 5)
+  low_x = has_any(k => all[k] & 1)
+  high_x = has_any(k => all[k] & (1 << (edge - 1)))
+  (low_y, high_y) = ((ys & 0x0001_0001) != 0, (ys & 0x8000_8000) != 0)
+  low_z = has_any(k => cells[0][k] & @on_low_z[k])
+  high_z = has_any(k => cells[3][k] & @on_high_z[k])
+  proof {
+    @meets_x(cells, all, :low_x)
+    @meets_x(cells, all, :high_x)
+    @meets_y(cells, all)
+    @meets_z(cells)
+  }
+
+  prove low_y == (has_bit(ys, 0) or has_bit(ys, 16))
+    and high_y == (has_bit(ys, 15) or has_bit(ys, 31)) by bits
+  prove low_x == @meets(cells, :low_x) and high_x == @meets(cells, :high_x)
+  prove low_y == @meets(cells, :low_y) and high_y == @meets(cells, :high_y)
+  prove low_z == @meets(cells, :low_z) and high_z == @meets(cells, :high_z)
+  faces_of(low_x, high_x, low_y, high_y, low_z, high_z)
 }
 
 // Those of the cells that have air on a face. No flood starts from high_z, since every pair has an
 // earlier face.
 inline fn Maze.cells_on(self, face: Face, cells: Volume) -> Volume {
+  proved require @is_well_formed() and face != :high_z
+  claim every at in 0..row_count { row_in(result, at) == row_in(cells, at) & @on(face, at) }
+
   var chosen = both(cells, on_face[Int(face)])
-  for k in 0..lanes {
-    chosen[0][k] &= if face == :low_z { @on_low_z[k] } else { 0xffff }
+  first = chosen[0]
+  chosen[0] = vector_of(k => first[k] & if face == :low_z { @on_low_z[k] } else { 0xffff })
+  prove every at in 0..row_count { row_in(chosen, at) == row_in(cells, at) & @on(face, at) } by {
+    cases face
   }
 
   chosen
@@ -133,37 +162,123 @@ inline fn Maze.cells_on(self, face: Face, cells: Volume) -> Volume {
 // Spreads water until it stops, or has touched both faces of all the wanted pairs. Returns those
 // of the wanted pairs that it has.
 inline fn Maze.fill(self, edit wet: Volume, wanted: u16) -> u16 {
+  proved require @is_well_formed()
+  claim is_within(old wet, wet) and @leads_to(old wet, wet)
+  claim result == wanted or @encloses(wet)
+  claim (result & ~wanted) == 0
+  claim every a: Face {
+    every b: Face {
+      has_pair(result, a, b) == (has_pair(wanted, a, b) and @meets(wet, a) and @meets(wet, b))
+    }
+  }
+
+  proof @leads_nowhere(wet)
   loop {
+    invariant is_within(old wet, wet) and @leads_to(old wet, wet)
+    decreases dryness(wet)
+
     before = wet
-    wet = volume_of((v, k) => spread_along_row(before[v][k], @open_x[v][k]))
-
-    // Each leap is twice as long as the last, so together they cross the chunk.
-    open_2y = leap<y_step>(edit wet, @open_y)
-    open_4y = leap<2 * y_step>(edit wet, open_2y)
-    open_8y = leap<4 * y_step>(edit wet, open_4y)
-    leap<8 * y_step>(edit wet, open_8y)
-
-    open_2z = leap<z_step>(edit wet, @open_z)
-    open_4z = leap<2 * z_step>(edit wet, open_2z)
-    leap<4 * z_step>(edit wet, open_4z)
-
+    @spread(edit wet)
     found = pairs_among(@faces_touched(wet)) & wanted
-    gained = union_of_vectors(volume_of((v, k) => wet[v][k] ^ before[v][k]))
-    if (found == wanted) | (filled_rows(gained) == 0) { return found }
+    proof grown_is_less_dry(before, wet)
+    proof @leads_on(old wet, before, wet)
+    if (found == wanted) | are_equal(wet, before) { return found }
+  }
+}
+
+// Spreads water as far as it goes along x, and then along y, and then along z.
+inline fn Maze.spread(self, edit wet: Volume) {
+  proved require @is_well_formed()
+  claim is_within(old wet, wet) and @leads_to(old wet, wet)
+  claim if wet == old wet { @encloses(wet) }
+
+  spread_along_x(edit wet, @open_x)
+  spec after_x = wet
+  spread_along_y(edit wet, @open_y)
+  spec after_y = wet
+  spread_along_z(edit wet, @open_z)
+  proof @spreads_on_each_axis(old wet, after_x, after_y, wet)
+}
+
+inline fn spread_along_x(edit wet: Volume, open: Volume) {
+  proved require every at in 0..row_count { row_in(open, at) < 0x8000 }
+  claim is_spread(old wet, open, 0, wet)
+
+  before = wet
+  wet = volume_of((v, k) => spread_along_row(before[v][k], open[v][k]))
+}
+
+// Each leap is twice as long as the last, so together they cross the chunk.
+inline fn spread_along_y(edit wet: Volume, open: Volume) {
+  proved require stays_inside(open, y_step)
+  claim is_spread(old wet, open, y_step, wet)
+
+  open_2 = leap<y_step>(edit wet, open)
+  spec after_1 = wet
+  open_4 = leap<2 * y_step>(edit wet, open_2)
+  spec after_2 = wet
+  open_8 = leap<4 * y_step>(edit wet, open_4)
+  spec after_4 = wet
+  leap<8 * y_step>(edit wet, open_8)
+  proof {
+    spreads_add_up(after_2, after_4, wet, open_4, open_8, 4 * y_step)
+    spreads_add_up(after_1, after_2, wet, open_2, open_4, 2 * y_step)
+    spreads_add_up(old wet, after_1, wet, open, open_2, y_step)
+  }
+}
+
+inline fn spread_along_z(edit wet: Volume, open: Volume) {
+  proved require stays_inside(open, z_step)
+  claim is_spread(old wet, open, z_step, wet)
+
+  open_2 = leap<z_step>(edit wet, open)
+  spec after_1 = wet
+  open_4 = leap<2 * z_step>(edit wet, open_2)
+  spec after_2 = wet
+  leap<4 * z_step>(edit wet, open_4)
+  proof {
+    spreads_add_up(after_1, after_2, wet, open_2, open_4, 2 * z_step)
+    spreads_add_up(old wet, after_1, wet, open, open_2, z_step)
   }
 }
 
 // Spreads water both ways between cells that are some rows apart, where the way from the first to
 // the second is open. Returns where it's open for twice that far.
 inline fn leap<rows>(edit wet: Volume, open: Volume) -> ignorable Volume {
+  proved require stays_inside(open, rows)
+  claim is_spread(old wet, open, rows, wet)
+  claim if rows != 8 * y_step {
+    stays_inside(result, 2 * rows) and are_shortcuts(open, rows, result)
+  }
+
   forward = shifted<0, rows>(both(wet, open))
   backward = both(shifted<rows, 0>(wet), open)
   wet = volume_of((v, k) => wet[v][k] | forward[v][k] | backward[v][k])
-  both(open, shifted<rows, 0>(open))
+  prove every at in 0..row_count {
+    row_in(wet, at)
+      == row_in(old wet, at)
+        | (row_beside(old wet, at, -rows) & row_beside(open, at, -rows))
+        | (row_beside(old wet, at, rows) & row_in(open, at))
+  }
+
+  proof leap_spreads(old wet, open, rows, wet)
+  further = both(open, shifted<rows, 0>(open))
+  prove every at in 0..row_count {
+    row_in(further, at) == row_in(open, at) & row_beside(open, at, rows)
+  }
+
+  proof if rows != 8 * y_step { leaps_add_up(open, rows, further) }
+  further
 }
 
 // Bit x of `open` says that cell x is joined to cell x + 1.
 inline fn spread_along_row(seeds: u16, open: u16) -> u16 {
+  claim (seeds & ~result) == 0
+  claim if open < 0x8000 and result == seeds { respects_row(seeds, open) }
+  claim every run: u16 {
+    if respects_row(run, open) and (seeds & ~run) == 0 { (result & ~run) == 0 }
+  }
+
   open_2 = open & (open >> 1)
   open_4 = open_2 & (open_2 >> 2)
   open_8 = open_4 & (open_4 >> 4)

@@ -1,0 +1,179 @@
+// Says which faces of a chunk connect through air, a cell at a time. It's what the floods are
+// proved against, and none of it runs.
+
+import ./links { Face, Links }
+import ./points { Point, opposite }
+
+// A chunk's cells, stored as they are in `Cells`.
+pub spec data Cube { edge: Int, pieces: List<u16> }
+
+// There's no air outside the cube.
+pub spec fn Cube.is_air(self, cell: Point) -> Bool {
+  opaque
+
+  claim if result { @has(cell) }
+
+  at = (cell.z * @edge + cell.y) * ((@edge + 15) / 16) + cell.x / 16
+  @has(cell) and 0 <= at < @pieces.size and has_bit(@pieces[at], cell.x % 16)
+}
+
+pub spec fn Cube.has(self, cell: Point) -> Bool {
+  0 <= cell.x < @edge and 0 <= cell.y < @edge and 0 <= cell.z < @edge
+}
+
+// Whether a cell is air, and is on a face of the cube.
+pub spec fn Cube.opens_at(self, cell: Point, face: Face) -> Bool {
+  @is_air(cell) and not @has(cell.beyond(face))
+}
+
+// Whether air leads from a cell to a face, in at most some steps from one cell to the next.
+pub spec fn Cube.leads(self, cell: Point, face: Face, steps: Int) -> Bool {
+  decreases max(steps, 0)
+
+  @opens_at(cell, face)
+    or (@is_air(cell) and steps > 0 and any way: Face { @leads(cell.beyond(way), face, steps - 1) })
+}
+
+pub spec data Steps { count: Int }
+
+// Whether a cell is in a pocket of air that touches a face.
+pub spec fn Cube.touches(self, cell: Point, face: Face) -> Bool {
+  opaque
+
+  claim if result { @is_air(cell) }
+
+  any steps: Steps { @leads(cell, face, steps.count) }
+}
+
+// Whether a pocket of air touches both faces.
+pub spec fn Cube.joins(self, a: Face, b: Face) -> Bool {
+  any cell: Point { @touches(cell, a) and @touches(cell, b) }
+}
+
+// Whether a record has just the pairs of faces that air joins.
+pub spec fn Cube.has_links(self, links: Links) -> Bool {
+  opaque
+
+  every a: Face {
+    every b: Face { a == b or links.connects(a, b) == @joins(a, b) }
+  }
+}
+
+pub proof fn Cube.leading_touches(self, cell: Point, face: Face, steps: Steps) {
+  require @leads(cell, face, steps.count)
+  claim @touches(cell, face)
+}
+
+pub proof fn Cube.opening_touches(self, cell: Point, face: Face) {
+  require @opens_at(cell, face)
+  claim @touches(cell, face)
+
+  @leading_touches(cell, face, Steps { count: 0 })
+}
+
+// Air touches whatever the air beside it does.
+pub proof fn Cube.neighbors_touch_alike(self, cell: Point, way: Face, face: Face) {
+  require @is_air(cell), @is_air(cell.beyond(way))
+  claim @touches(cell, face) == @touches(cell.beyond(way), face)
+
+  @touch_spreads(cell, way, face)
+  @touch_spreads(cell.beyond(way), opposite(way), face)
+}
+
+proof fn Cube.touch_spreads(self, cell: Point, way: Face, face: Face) {
+  require @is_air(cell)
+  claim if @touches(cell.beyond(way), face) { @touches(cell, face) }
+
+  prove every steps: Steps {
+    if @leads(cell.beyond(way), face, steps.count) { @touches(cell, face) }
+  } by {
+    if steps.count >= 0 {
+      @leading_touches(cell, face, Steps { count: steps.count + 1 })
+    } else {
+      @leading_touches(cell, face, Steps { count: 1 })
+    }
+  }
+}
+
+// Whether some cells have all of the air that's beside their own.
+pub spec fn Cube.is_closed(self, has: fn(Point) -> Bool) -> Bool {
+  every cell: Point {
+    every way: Face {
+      if has(cell) and @is_air(cell) and @is_air(cell.beyond(way)) { has(cell.beyond(way)) }
+    }
+  }
+}
+
+// Such cells are whole pockets, so they're on each face that one of them touches.
+pub proof fn Cube.closed_cells_reach(self, has: fn(Point) -> Bool, cell: Point, face: Face) {
+  require @is_closed(has), has(cell), @touches(cell, face)
+  claim any end: Point { has(end) and @opens_at(end, face) }
+
+  prove every steps: Steps {
+    if @leads(cell, face, steps.count) {
+      any end: Point { has(end) and @opens_at(end, face) }
+    }
+  } by {
+    @follow(has, cell, face, steps.count)
+  }
+}
+
+proof fn Cube.follow(self, has: fn(Point) -> Bool, cell: Point, face: Face, steps: Int) {
+  require @is_closed(has), has(cell), @leads(cell, face, steps)
+  decreases max(steps, 0)
+  claim any end: Point { has(end) and @opens_at(end, face) }
+
+  if not @opens_at(cell, face) {
+    prove every way: Face {
+      if @leads(cell.beyond(way), face, steps - 1) {
+        any end: Point { has(end) and @opens_at(end, face) }
+      }
+    } by {
+      @follow(has, cell.beyond(way), face, steps - 1)
+    }
+  }
+}
+
+// Removing blocks from a chunk parts no faces.
+pub proof fn more_air_joins_more(before: Cube, after: Cube, a: Face, b: Face) {
+  require before.edge == after.edge,
+    every cell: Point {
+      if before.is_air(cell) { after.is_air(cell) }
+    }
+
+  claim if before.joins(a, b) { after.joins(a, b) }
+
+  prove every cell: Point {
+    every face: Face {
+      if before.touches(cell, face) { after.touches(cell, face) }
+    }
+  } by {
+    prove every steps: Steps {
+      if before.leads(cell, face, steps.count) { after.touches(cell, face) }
+    } by {
+      more_air_leads_further(before, after, cell, face, steps.count)
+    }
+  }
+}
+
+proof fn more_air_leads_further(before: Cube, after: Cube, cell: Point, face: Face, steps: Int) {
+  require before.edge == after.edge,
+    every each: Point {
+      if before.is_air(each) { after.is_air(each) }
+    }
+
+  require before.leads(cell, face, steps)
+  decreases max(steps, 0)
+  claim after.touches(cell, face)
+
+  if before.opens_at(cell, face) {
+    after.opening_touches(cell, face)
+  } else {
+    prove every way: Face {
+      if before.leads(cell.beyond(way), face, steps - 1) { after.touches(cell, face) }
+    } by {
+      more_air_leads_further(before, after, cell.beyond(way), face, steps - 1)
+      after.neighbors_touch_alike(cell, way, face)
+    }
+  }
+}
