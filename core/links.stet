@@ -31,7 +31,7 @@ internal const pair_count = 15
 
 internal type Pair = Int where 0 <= it < pair_count
 
-const all_pairs: u16 = (1 << pair_count) - 1
+internal const all_pairs: u16 = (1 << pair_count) - 1
 
 // Bit `pair_of(a, b)` is set if air leads from face a to face b.
 pub data Links { bits: u16 } where bits <= all_pairs

@@ -4,17 +4,18 @@
 // loses nothing, since if both are air they're connected anyway. But two such pairs can both have
 // air and not be joined, so the flood follows masks of which ones are.
 
-part proofs/vector_flood
+part proofs/vector_flood, proofs/vector_search
 
 import ./links {
-  Face, Faces, Links, faces_of, first_face_of, has_face, has_pair, pairs_among, pairs_with,
+  Face, Faces, Links, faces_of, all_pairs, first_face_of, has_face, has_pair, pairs_among,
+  pairs_with,
 }
 import ./pockets { Cube }
-import ./points { Point }
+import ./points { Point, opposite }
 import ./volume {
-  are_equal, has_at_most_one_cell, is_inside, is_within, row_beside, row_count, row_in,
-  same_rows_are_equal, within_is_transitive, Vector, Volume, both, filled_rows, first_cell, has_any,
-  lanes, shifted, union_of_vectors, vector_of, volume_of, y_step, z_step,
+  are_equal, has_at_most_one_cell, is_difference, is_inside, without, is_within, row_beside,
+  row_count, row_in, same_rows_are_equal, within_is_transitive, Vector, Volume, both, filled_rows,
+  first_cell, has_any, lanes, shifted, union_of_vectors, vector_of, volume_of, y_step, z_step,
 }
 
 internal const edge = 16
@@ -51,14 +52,24 @@ type Maze {
 // `z * edge + y` is set if that cell is air.
 internal simd fn links_by_vectors(rows: [u16]) -> Links {
   require rows.size == edge * edge
+  claim Cube { edge, pieces: rows }.has_links(result)
 
   (near, far) = (half_of_pairs<0>(rows), half_of_pairs<1>(rows))
   maze = Maze.new(near, far)
   var dry = volume_of((v, k) => near[v][k] | far[v][k])
+  spec cube = cube_of(rows)
+  proof {
+    maze.is_of_its_rows(rows, near, far)
+    maze.starts_on_track(rows, near, far, dry)
+  }
+
   var linked: u16 = 0, unsettled: Faces = 0b111111
   for flood in 0..most_single_pockets + 5 {
-    // These pairs aren't linked yet, and the air that's left touches both of their faces.
-    possible = pairs_among(maze.faces_touched(dry) & unsettled) & ~linked
+    invariant linked <= all_pairs and maze.is_on_track(cube, linked, dry, unsettled)
+    invariant unsettled.count_ones() <= most_single_pockets + 6 - flood
+
+    possible = maze.possible_pairs(linked, dry, unsettled)
+    proof maze.rest_are_possible(cube, linked, dry, unsettled, possible)
     if possible == 0 { break }
 
     face = first_face_of(possible)
@@ -67,20 +78,44 @@ internal simd fn links_by_vectors(rows: [u16]) -> Links {
     if not is_whole_face { wet = first_cell(wet) }
 
     // A whole face may flood several pockets together, so it only shows what links to that face.
-    linked |= maze.fill(
-      edit wet,
-      if is_whole_face { possible & pairs_with(face) } else { possible },
-    )
+    spec seeds = wet
+    wanted = if is_whole_face { possible & pairs_with(face) } else { possible }
+    found = maze.fill(edit wet, wanted)
+    proof if is_whole_face {
+      maze.face_stays_on_track(cube, linked, dry, unsettled, possible, face, seeds, wet, found)
+    } else {
+      maze.pocket_stays_on_track(cube, linked, dry, unsettled, possible, seeds, wet, found)
+    }
+
+    proof possible_are_linked(cube, linked, possible, found)
+    linked |= found
     if (possible & ~linked) == 0 { break }
 
     if is_whole_face {
+      prove has_face(unsettled, face)
+      proof settling(unsettled, face, face)
       unsettled &= ~(1 << Int(face))
     } else {
-      dry = volume_of((v, k) => dry[v][k] & ~wet[v][k])
+      dry = without(dry, wet)
     }
   }
 
+  proof {
+    if unsettled.count_ones() <= 1 and is_still_to_find(cube, linked, dry, unsettled) {
+      nothing_is_left(cube, linked, dry, unsettled)
+    }
+
+    exact_pairs_are_links(cube, Links { bits: linked })
+  }
+
   Links { bits: linked }
+}
+
+// These pairs aren't linked yet, and the air that's left touches both of their faces.
+inline fn Maze.possible_pairs(self, linked: u16, dry: Volume, unsettled: Faces) -> u16 {
+  claim result <= all_pairs and @are_possible(result, linked, dry, unsettled)
+
+  pairs_among(@faces_touched(dry) & unsettled) & ~linked
 }
 
 // The slices that have an even z, or those that have an odd one.
@@ -166,11 +201,7 @@ inline fn Maze.fill(self, edit wet: Volume, wanted: u16) -> u16 {
   claim is_within(old wet, wet) and @leads_to(old wet, wet)
   claim result == wanted or @encloses(wet)
   claim (result & ~wanted) == 0
-  claim every a: Face {
-    every b: Face {
-      has_pair(result, a, b) == (has_pair(wanted, a, b) and @meets(wet, a) and @meets(wet, b))
-    }
-  }
+  claim @are_met(result, wanted, wet)
 
   proof @leads_nowhere(wet)
   loop {
