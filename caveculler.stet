@@ -13,6 +13,14 @@ import ./core/links
 import ./core/outlook { Outlook }
 import ./core/space
 import ./core/walk { walk }
+import ./core/pockets
+import ./core/points
+
+pub type Steps = pockets.Steps
+
+pub type Point = points.Point
+
+pub type Cube = pockets.Cube
 
 pub type Cells<n> = cells.Cells<n>
 pub type Chunk = space.Chunk

@@ -1,5 +1,8 @@
 // Which cells of one chunk are air, as a bitmask for each row along x.
 
+import ./pockets { Cube }
+import ./points { Point }
+
 // A row has to fit in one word.
 pub const max_edge = 64
 
@@ -101,9 +104,14 @@ pub fn Cells.solid<n>() -> Cells<n> {
   Cells { pieces: [0; n * n * ((n + piece_width - 1) / piece_width)] }
 }
 
+// The same cells, for claims about their pockets of air.
+pub spec fn Cells.cube<n>(self) -> Cube { Cube { edge: n, pieces: @pieces } }
+
 pub fn Cells.is_solid<n>(self, x: Int, y: Int, z: Int) -> Bool {
   require n <= max_edge, 0 <= x < n, 0 <= y < n, 0 <= z < n
+  claim result != @cube().is_air(Point { x, y, z })
 
+  proof unfold @cube().is_air(Point { x, y, z })
   ((@pieces[(z * n + y) * pieces_in_row<n>() + x / piece_width] >> (x % piece_width)) & 1) == 0
 }
 
@@ -125,16 +133,35 @@ pub fn Cells.set_solid<n>(edit self, x: Int, y: Int, z: Int, is_solid: Bool) {
 }
 
 internal inline fn Cells.is_all_solid<n>(self) -> Bool {
+  claim if result {
+    every piece in @pieces { piece == 0 }
+  }
+
   var air: u16 = 0
-  for piece in @pieces { air |= piece }
+  for at, piece in @pieces {
+    invariant if air == 0 {
+      every k in 0..at { @pieces[k] == 0 }
+    }
+
+    air |= piece
+  }
+
   air == 0
 }
 
 internal inline fn Cells.is_all_air<n>(self) -> Bool {
   require 1 <= n <= max_edge
 
+  claim if result {
+    every at in 0..@pieces.size { @pieces[at] == whole_piece(n, at) }
+  }
+
   var solid: u16 = 0
   for at, piece in @pieces {
+    invariant if solid == 0 {
+      every k in 0..at { @pieces[k] == whole_piece(n, k) }
+    }
+
     is_whole = n % piece_width == 0 or at % pieces_in_row<n>() < n / piece_width
     solid |= piece ^ if is_whole { 0xffff } else { (u16(1) << (n % piece_width)) - 1 }
   }
@@ -183,6 +210,6 @@ internal fn whole_row<n>() -> u64 {
 internal spec fn whole_piece(n: Int, at: Int) -> u16 {
   if n <= 0 or n % piece_width == 0 { return 0xffff }
 
-  is_last = (at + 1) % (n / piece_width + 1) == 0
+  is_last = at % (n / piece_width + 1) == n / piece_width
   if is_last { u16((1 << (n % piece_width)) - 1) } else { 0xffff }
 }

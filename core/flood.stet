@@ -1,8 +1,12 @@
 // Floods a chunk's air to learn which of its faces connect.
 
+part proofs/flood
+
 import ./bits { spread_down, spread_up }
-import ./cells { Cells, max_edge, whole_row }
-import ./links { Faces, Links }
+import ./cells { Cells, max_edge, whole_piece, whole_row }
+import ./links { Face, Faces, Links }
+import ./pockets { Cube, Steps }
+import ./points { Point }
 import ./vector_flood { links_by_vectors }
 
 // Below this edge, a chunk has so few rows that it's quicker to flood them one at a time.
@@ -11,35 +15,73 @@ const least_vector_edge = 5
 // Finds which pairs of faces have a pocket of air that touches both.
 pub simd fn links_of<n>(cells: Cells<n>) -> Links {
   require 1 <= n <= max_edge
+  claim if least_vector_edge <= n <= vector_flood.edge { cells.cube().has_links(result) }
   claim never allocates
 
   // Many chunks of a world are all rock or all sky.
-  if cells.is_all_solid() { return Links.sealed() }
-  if cells.is_all_air() { return Links.open() }
+  if cells.is_all_solid() {
+    proof rock_is_sealed(cells.cube())
+    return Links.sealed()
+  }
+
+  if cells.is_all_air() {
+    proof sky_is_open(cells.cube())
+    return Links.open()
+  }
 
   if n == vector_flood.edge {
     links_by_vectors(cells.pieces)
   } else if least_vector_edge <= n < vector_flood.edge {
-    links_by_vectors(stretched(cells))
+    links_when_stretched(n, cells.pieces)
   } else {
     links_by_rows(cells)
   }
 }
 
 // Fills out a small chunk by repeating its last cell along each axis, which changes no link.
-inline fn stretched<n>(cells: Cells<n>) -> [u16; vector_flood.edge * vector_flood.edge] {
-  require 1 <= n < vector_flood.edge
+inline fn links_when_stretched(n: Int, pieces: [u16]) -> Links {
+  require 1 <= n < vector_flood.edge, pieces.size == n * n
+  proved require every at in 0..pieces.size { (pieces[at] & ~whole_piece(n, at)) == 0 }
+  claim Cube { edge: n, pieces }.has_links(result)
 
   edge = vector_flood.edge
   var rows = [u16(0); vector_flood.edge * vector_flood.edge]
   for z in 0..edge {
+    invariant every at in 0..z * edge { rows[at] == source_row(n, pieces, at) }
+
     for y in 0..edge {
-      rows[z * edge + y] = cells.pieces[min(z, n - 1) * n + min(y, n - 1)]
+      invariant every at in 0..z * edge + y { rows[at] == source_row(n, pieces, at) }
+
+      proof source_row_at(n, pieces, y, z)
+      rows[z * edge + y] = pieces[min(z, n - 1) * n + min(y, n - 1)]
     }
   }
 
-  for edit row in rows { row |= 0 -% (row & (u16(1) << (n - 1))) }
-  rows
+  for done, edit row in rows {
+    invariant every at in 0..rows.size {
+      rows[at]
+        == if at < done {
+          stretch_row(source_row(n, pieces, at), n)
+        } else {
+          source_row(n, pieces, at)
+        }
+    }
+
+    row = stretch_row(row, n)
+  }
+
+  links = links_by_vectors(rows)
+  proof stretching_keeps_links(n, pieces, rows, links)
+  links
+}
+
+inline fn stretch_row(row: u16, n: Int) -> u16 {
+  require 1 <= n < vector_flood.edge
+  claim if (row >> n) == 0 {
+    every x in 0..16 { has_bit(result, x) == has_bit(row, min(x, n - 1)) }
+  }
+
+  row | (0 -% (row & (u16(1) << (n - 1))))
 }
 
 // Floods each pocket a row at a time.

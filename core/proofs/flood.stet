@@ -1,0 +1,214 @@
+// Why the flood's shortcuts change no link: for rock, for sky, and for a chunk that's stretched.
+
+part of flood
+
+proof fn rock_is_sealed(cube: Cube) {
+  require every piece in cube.pieces { piece == 0 }
+  claim cube.has_links(Links.sealed())
+
+  prove every cell: Point { not cube.is_air(cell) } by { unfold cube.is_air(cell) }
+}
+
+proof fn sky_is_open(cube: Cube) {
+  require 1 <= cube.edge <= max_edge,
+    cube.pieces.size == cube.edge * cube.edge * ((cube.edge + 15) / 16)
+  require every at in 0..cube.pieces.size { cube.pieces[at] == whole_piece(cube.edge, at) }
+  claim cube.has_links(Links.open())
+
+  prove every cell: Point {
+    if cube.has(cell) { cube.is_air(cell) }
+  } by {
+    row_is_in_range(cube.edge, cell.y, cell.z)
+    whole_piece_is_air(cube.edge, cell.z * cube.edge + cell.y, cube.edge * cube.edge, cell.x)
+    unfold cube.is_air(cell)
+  }
+
+  corner = Point { x: 0, y: 0, z: 0 }
+  prove every face: Face { cube.touches(corner, face) } by {
+    straight_line_touches(cube, corner, face)
+  }
+}
+
+proof fn row_is_in_range(edge: Int, y: Int, z: Int) {
+  require 0 <= y < edge, 0 <= z < edge
+  claim 0 <= z * edge + y < edge * edge
+}
+
+proof fn whole_piece_is_air(edge: Int, row: Int, rows: Int, x: Int) {
+  at = row * ((edge + 15) / 16) + x / 16
+
+  require edge <= max_edge, 0 <= x < edge, 0 <= row < rows
+
+  claim 0 <= at < rows * ((edge + 15) / 16) and has_bit(whole_piece(edge, at), x % 16)
+
+  cases (edge + 15) / 16
+}
+
+// How many cells are past one, toward a face.
+spec fn cells_past(cube: Cube, cell: Point, face: Face) -> Int {
+  match face {
+    :low_x => cell.x
+    :high_x => cube.edge - 1 - cell.x
+    :low_y => cell.y
+    :high_y => cube.edge - 1 - cell.y
+    :low_z => cell.z
+    :high_z => cube.edge - 1 - cell.z
+  }
+}
+
+// Whether a cell is on the straight line from another toward a face.
+spec fn is_on_line(other: Point, cell: Point, face: Face) -> Bool {
+  match face {
+    :low_x => other.x <= cell.x and other.y == cell.y and other.z == cell.z
+    :high_x => other.x >= cell.x and other.y == cell.y and other.z == cell.z
+    :low_y => other.x == cell.x and other.y <= cell.y and other.z == cell.z
+    :high_y => other.x == cell.x and other.y >= cell.y and other.z == cell.z
+    :low_z => other.x == cell.x and other.y == cell.y and other.z <= cell.z
+    :high_z => other.x == cell.x and other.y == cell.y and other.z >= cell.z
+  }
+}
+
+proof fn straight_line_touches(cube: Cube, cell: Point, face: Face) {
+  require cube.has(cell)
+  require every other: Point {
+    if cube.has(other) and is_on_line(other, cell, face) { cube.is_air(other) }
+  }
+
+  decreases cells_past(cube, cell, face)
+  claim cube.touches(cell, face)
+
+  prove cube.is_air(cell)
+
+  if cube.has(cell.beyond(face)) {
+    straight_line_touches(cube, cell.beyond(face), face)
+    cube.neighbors_touch_alike(cell, face, face)
+  } else {
+    cube.opening_touches(cell, face)
+  }
+}
+
+// The row of a small chunk that a row of the stretched one repeats.
+spec fn source_row(n: Int, pieces: [u16], at: Int) -> u16 {
+  opaque
+
+  pieces.get(min(at / 16, n - 1) * n + min(at % 16, n - 1)) else 0
+}
+
+proof fn source_row_at(n: Int, pieces: [u16], y: Int, z: Int) {
+  at = min(z, n - 1) * n + min(y, n - 1)
+
+  require n >= 1, pieces.size == n * n, 0 <= y < 16, 0 <= z < 16
+
+  claim 0 <= at < pieces.size and source_row(n, pieces, z * 16 + y) == pieces[at]
+
+  row_is_in_range(n, min(y, n - 1), min(z, n - 1))
+  unfold source_row(n, pieces, z * 16 + y)
+}
+
+// The cell of a small chunk that a cell of the stretched one repeats.
+spec fn source_of(cell: Point, small: Cube) -> Point {
+  last = small.edge - 1
+  Point { x: min(cell.x, last), y: min(cell.y, last), z: min(cell.z, last) }
+}
+
+spec fn is_stretched(big: Cube, small: Cube) -> Bool {
+  1 <= small.edge <= big.edge and every cell: Point {
+    if big.has(cell) { big.is_air(cell) == small.is_air(source_of(cell, small)) }
+  }
+}
+
+proof fn stretching_keeps_links(n: Int, pieces: [u16], rows: [u16], links: Links) {
+  (small, big) = (Cube { edge: n, pieces }, Cube { edge: 16, pieces: rows })
+
+  require 1 <= n < 16, pieces.size == n * n, rows.size == 256, big.has_links(links)
+  require every at in 0..pieces.size { (pieces[at] & ~whole_piece(n, at)) == 0 }
+  require every at in 0..256 { rows[at] == stretch_row(source_row(n, pieces, at), n) }
+
+  claim small.has_links(links)
+
+  prove every cell: Point {
+    if big.has(cell) { big.is_air(cell) == small.is_air(source_of(cell, small)) }
+  } by {
+    source_row_at(n, pieces, cell.y, cell.z)
+    row = source_row(n, pieces, cell.z * 16 + cell.y)
+    prove (row & ~whole_piece(n, 0)) == 0
+    prove (row >> n) == 0 by { cases n }
+    prove big.is_air(cell) == has_bit(stretch_row(row, n), cell.x) by { unfold big.is_air(cell) }
+    prove small.is_air(source_of(cell, small)) == has_bit(row, min(cell.x, n - 1)) by {
+      unfold small.is_air(source_of(cell, small))
+    }
+  }
+
+  prove every cell: Point {
+    every face: Face {
+      if big.touches(cell, face) { small.touches(source_of(cell, small), face) }
+    }
+  } by {
+    prove every steps: Steps {
+      if big.leads(cell, face, steps.count) { small.touches(source_of(cell, small), face) }
+    } by {
+      source_leads(big, small, cell, face, steps.count)
+    }
+  }
+
+  prove every cell: Point {
+    every face: Face {
+      if small.touches(cell, face) { big.touches(cell, face) }
+    }
+  } by {
+    prove every steps: Steps {
+      if small.leads(cell, face, steps.count) { big.touches(cell, face) }
+    } by {
+      stretched_leads(big, small, cell, face, steps.count)
+    }
+  }
+
+  prove every a: Face {
+    every b: Face { small.joins(a, b) == big.joins(a, b) }
+  }
+}
+
+proof fn source_leads(big: Cube, small: Cube, cell: Point, face: Face, steps: Int) {
+  require is_stretched(big, small), big.leads(cell, face, steps)
+  decreases max(steps, 0)
+  claim small.touches(source_of(cell, small), face)
+
+  source = source_of(cell, small)
+  prove small.is_air(source)
+  if big.opens_at(cell, face) {
+    small.opening_touches(source, face)
+  } else {
+    prove every way: Face {
+      if big.leads(cell.beyond(way), face, steps - 1) { small.touches(source, face) }
+    } by {
+      source_leads(big, small, cell.beyond(way), face, steps - 1)
+      if source_of(cell.beyond(way), small) != source {
+        prove source_of(cell.beyond(way), small) == source.beyond(way)
+        small.neighbors_touch_alike(source, way, face)
+      }
+    }
+  }
+}
+
+proof fn stretched_leads(big: Cube, small: Cube, cell: Point, face: Face, steps: Int) {
+  require is_stretched(big, small), small.leads(cell, face, steps)
+  decreases max(steps, 0)
+  claim big.touches(cell, face)
+
+  prove source_of(cell, small) == cell and big.is_air(cell)
+
+  if small.opens_at(cell, face) {
+    prove every other: Point {
+      if big.has(other) and is_on_line(other, cell, face) { source_of(other, small) == cell }
+    }
+
+    straight_line_touches(big, cell, face)
+  } else {
+    prove every way: Face {
+      if small.leads(cell.beyond(way), face, steps - 1) { big.touches(cell, face) }
+    } by {
+      stretched_leads(big, small, cell.beyond(way), face, steps - 1)
+      big.neighbors_touch_alike(cell, way, face)
+    }
+  }
+}
