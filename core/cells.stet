@@ -172,10 +172,7 @@ internal inline fn Cells.is_all_air<n>(self) -> Bool {
 // The mask of the air in the row at `z * n + y`.
 internal inline fn Cells.row<n>(self, at: Int) -> u64 {
   require n <= max_edge, 0 <= at < n * n
-  claim every x in 0..64 {
-    has_bit(result, x)
-      == (x < n and has_bit(@pieces[at * pieces_in_row<n>() + x / piece_width], x % piece_width))
-  }
+  claim is_row_of(@cube(), at, result)
 
   var row: u64 = 0
   for k in 0..pieces_in_row<n>() {
@@ -212,4 +209,12 @@ internal spec fn whole_piece(n: Int, at: Int) -> u16 {
 
   is_last = at % (n / piece_width + 1) == n / piece_width
   if is_last { u16((1 << (n % piece_width)) - 1) } else { 0xffff }
+}
+
+// Whether a mask has the air of the row at `z * n + y`.
+internal spec fn is_row_of(cube: Cube, at: Int, row: u64) -> Bool {
+  every x in 0..64 {
+    piece = cube.pieces.get(at * ((cube.edge + piece_width - 1) / piece_width) + x / piece_width)
+    has_bit(row, x) == (x < cube.edge and has_bit(piece else 0, x % piece_width))
+  }
 }

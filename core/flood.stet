@@ -1,12 +1,12 @@
 // Floods a chunk's air to learn which of its faces connect.
 
-part proofs/flood
+part proofs/flood, proofs/row_flood, proofs/row_queue
 
-import ./bits { spread_down, spread_up }
-import ./cells { Cells, max_edge, whole_piece, whole_row }
-import ./links { Face, Faces, Links }
+import ./bits { is_set, spread_down, spread_up }
+import ./cells { Cells, is_row_of, max_edge, whole_piece }
+import ./links { Face, Faces, Links, faces_of, has_face }
 import ./pockets { Cube, Steps }
-import ./points { Point }
+import ./points { Point, opposite }
 import ./vector_flood { links_by_vectors }
 
 // Below this edge, a chunk has so few rows that it's quicker to flood them one at a time.
@@ -15,8 +15,10 @@ const least_vector_edge = 5
 // Finds which pairs of faces have a pocket of air that touches both.
 pub simd fn links_of<n>(cells: Cells<n>) -> Links {
   require 1 <= n <= max_edge
-  claim if least_vector_edge <= n <= vector_flood.edge { cells.cube().has_links(result) }
+  claim cells.cube().has_links(result)
   claim never allocates
+  claim never panics
+  claim terminates
 
   // Many chunks of a world are all rock or all sky.
   if cells.is_all_solid() {
@@ -87,83 +89,252 @@ inline fn stretch_row(row: u16, n: Int) -> u16 {
 // Floods each pocket a row at a time.
 fn links_by_rows<n>(cells: Cells<n>) -> Links {
   require 1 <= n <= max_edge
+  claim cells.cube().has_links(result)
 
-  var flood = Flood<n> { dry: [0; n * n], seeds: [0; n * n], queue: [0; n * n] }
-  for at in 0..n * n { flood.dry[at] = cells.row(at) }
+  var dry = [u64(0); n * n], seeds = [u64(0); n * n], queue = [u16(0); n * n]
+  for at in 0..n * n {
+    invariant every done in 0..at { is_row_of(cells.cube(), done, dry[done]) }
 
-  var links = Links.sealed()
-  for z in 0..n {
-    for y in 0..n {
-      // A pocket that links two faces touches one that isn't high_z, so only those are searched.
-      row = z * n + y
-      on_faces = if z == 0 or y == 0 or y == n - 1 { whole_row<n>() } else { 1 | (1 << (n - 1)) }
-      while (flood.dry[row] & on_faces) != 0 {
-        starts = flood.dry[row] & on_faces
-        links = links.with_pocket(flood.fill_pocket(row, starts & (0 -% starts)))
-        if links == Links.open() { return links }
-      }
-    }
+    dry[at] = cells.row(at)
   }
 
+  flood_pockets(n, edit dry, edit seeds, edit queue, proof_only(cells.cube()))
+}
+
+// The functions from here on take the edge as a number, so that one proof covers every edge.
+// They're inline, so it's still a constant. They share three arrays:
+// - `dry` has the air in each row that the flood hasn't reached.
+// - `seeds` has the cells in each row that it has reached, and has yet to spread from.
+// - `queue` is a ring of the rows that have seeds. None is there twice, and the row that's being
+//   spread from isn't there at all, so the slot after the last is always free to write to.
+
+inline fn flood_pockets(
+  n: Int,
+  edit dry: [u64],
+  edit seeds: [u64],
+  edit queue: [u16],
+  cube: ProofOnly<Cube>,
+) -> Links {
+  require 1 <= n <= max_edge, dry.size == n * n, seeds.size == dry.size, queue.size == dry.size
+  proved require cube.edge == n and are_empty(seeds)
+  proved require every at in 0..dry.size { is_row_of(cube, at, dry[at]) }
+  claim cube.has_links(result)
+
+  var links = Links.sealed()
+  proof search_starts(cube, dry)
+  for z in 0..n {
+    invariant are_empty(seeds) and is_searching(cube, dry, links) and is_searched(cube, dry, 0, z)
+
+    for y in 0..n {
+      invariant are_empty(seeds) and is_searching(cube, dry, links) and is_searched(cube, dry, y, z)
+
+      row = z * n + y
+      proof row_is_in_range(n, y, z)
+      on_faces = on_faces_in_row(n, y, z)
+      while (dry[row] & on_faces) != 0 {
+        invariant are_empty(seeds)
+          and is_searching(cube, dry, links)
+          and is_searched(cube, dry, y, z)
+        decreases dry_count(dry)
+
+        starts = dry[row] & on_faces
+        first = starts & (0 -% starts)
+        spec before = dry
+        proof first_is_one_cell(dry[row], on_faces)
+        touched = fill_pocket(n, edit dry, edit seeds, edit queue, row, first, cube)
+        proof pocket_is_searched(cube, before, dry, links, touched, y, z)
+        links = links.with_pocket(touched)
+        if links == Links.open() {
+          proof search_ends_open(cube, dry)
+          return links
+        }
+      }
+
+      proof row_is_searched(cube, dry, y, z)
+    }
+
+    proof slice_is_searched(cube, dry, z)
+  }
+
+  proof search_ends(cube, dry, links)
   links
 }
 
-type Flood<n> {
-  // The air in each row that the flood hasn't reached.
-  dry: [u64; n * n],
-  // The cells in each row that it has reached, and has yet to spread from.
-  seeds: [u64; n * n],
-  // A ring of the rows that have seeds. None is there twice, and the row that's being spread from
-  // isn't there at all, so the slot after the last is always free to write to.
-  queue: [u16; n * n],
+// A pocket that links two faces touches one that isn't high_z, so only those are searched.
+inline fn on_faces_in_row(n: Int, y: Int, z: Int) -> u64 {
+  require 1 <= n <= max_edge
+  claim every x in 0..n {
+    has_bit(result, x) == (z == 0 or y == 0 or y == n - 1 or x == 0 or x == n - 1)
+  }
+
+  if z == 0 or y == 0 or y == n - 1 { u64.max_value() } else { 1 | (u64(1) << (n - 1)) }
 }
 
 // Floods the pocket that one cell is in, and returns the faces that it touches.
-inline fn Flood.fill_pocket<n>(edit self, first_row: Size, cell: u64) -> Faces {
-  require 1 <= n <= max_edge, first_row < n * n
+inline fn fill_pocket(
+  n: Int,
+  edit dry: [u64],
+  edit seeds: [u64],
+  edit queue: [u16],
+  first_row: Size,
+  cell: u64,
+  cube: ProofOnly<Cube>,
+) -> Faces {
+  require 1 <= n <= max_edge, dry.size == n * n, seeds.size == dry.size, queue.size == dry.size
+  require first_row < dry.size
+  proved require cube.edge == n and are_empty(seeds) and are_whole_pockets(cube, dry)
+  proved require is_one_cell_of(cell, dry[first_row])
+  claim are_empty(seeds) and dry_count(dry) < dry_count(old dry)
+  claim is_filled(cube, old dry, dry, result)
 
   // These have a bit for each x, y and z that the pocket has a cell at.
   var xs: u64 = 0, ys: u64 = 0, zs: u64 = 0
   var head: Size = 0, tail: Size = 0
-  @sow(first_row, cell, edit tail)
+  spec start = Point { x: cell.trailing_zeros(), y: first_row % n, z: first_row / n }
+  proof queue_starts_empty(seeds, queue)
+  sow(edit dry, edit seeds, edit queue, first_row, cell, edit tail)
+  proof filling_starts(cube, old dry, old seeds, first_row, cell, dry, seeds, start)
   while head != tail {
-    row = Int(@queue[head % (n * n)])
+    invariant is_queue(seeds, queue, head, tail) and head <= tail
+    invariant tail >= 1 and tail + dry_count(dry) <= dry_count(old dry)
+    invariant is_filling(cube, start, old dry, dry, seeds)
+    invariant are_marked(cube, start, old dry, dry, seeds, xs, ys, zs)
+    decreases dry_count(old dry) - head
+
+    proof queue_has_rows(seeds, queue, head, tail)
+    row = Int(queue[head % queue.size])
+    spec before = (dry, seeds)
+    wet = spread_from(n, edit dry, edit seeds, edit queue, row, edit tail, proof_only(head))
     head += 1
 
-    seeds = replace(edit @seeds[row], 0)
-    wet = spread_up(seeds, @dry[row]) | spread_down(seeds, @dry[row], n)
-    @dry[row] &= ~wet
-
     (y, z) = (row % n, row / n)
+    proof {
+      row_splits(n, row)
+      mask_is_row(n, before.1, y, z)
+      filling_goes_on(cube, start, old dry, before.0, before.1, y, z, wet, dry, seeds)
+      marking_goes_on(cube, start, old dry, before.0, before.1, y, z, wet, dry, seeds, xs, ys, zs)
+    }
+
     xs |= wet
     ys |= u64(1) << y
     zs |= u64(1) << z
-
-    // At a face, the row stands in for its missing neighbor. Its wet cells aren't dry any more, so
-    // that does nothing, and it saves a branch that's hard to predict.
-    @sow(if y > 0 { row - 1 } else { row }, wet, edit tail)
-    @sow(if y < n - 1 { row + 1 } else { row }, wet, edit tail)
-    @sow(if z > 0 { row - n } else { row }, wet, edit tail)
-    @sow(if z < n - 1 { row + n } else { row }, wet, edit tail)
   }
 
-  ends<n>(xs) | (ends<n>(ys) << 2) | (ends<n>(zs) << 4)
+  faces = faces_of(
+    is_set(xs, 0),
+    is_set(xs, n - 1),
+    is_set(ys, 0),
+    is_set(ys, n - 1),
+    is_set(zs, 0),
+    is_set(zs, n - 1),
+  )
+  proof {
+    queue_ends_empty(seeds, queue, head)
+    filling_ends(cube, start, old dry, dry, seeds, xs, ys, zs, faces)
+  }
+
+  faces
+}
+
+// Spreads the seeds of the row at the head of the queue along it, and from there to the four rows
+// around it. Returns the cells that it wets in that row.
+inline fn spread_from(
+  n: Int,
+  edit dry: [u64],
+  edit seeds: [u64],
+  edit queue: [u16],
+  row: Size,
+  edit tail: Size,
+  head: ProofOnly<Size>,
+) -> u64 {
+  require 1 <= n <= max_edge, dry.size == n * n, seeds.size == dry.size, queue.size == dry.size
+  require row < dry.size
+  proved require is_queue(seeds, queue, head, tail) and head < tail and row == queued(queue, head)
+  proved require tail + dry_count(dry) <= max_edge * dry.size
+  claim is_queue(seeds, queue, head + 1, tail)
+  claim old tail <= tail and tail + dry_count(dry) <= old tail + dry_count(old dry)
+  claim is_step(n, old dry, old seeds, row % n, row / n, result, dry, seeds)
+
+  wet = spread_in_row(replace(edit seeds[row], 0), dry[row], n)
+  proof {
+    queue_pops(old seeds, seeds, queue, head, tail)
+    drying_counts(dry, row, wet)
+    row_splits(n, row)
+  }
+
+  dry[row] &= ~wet
+
+  // At a face, the row stands in for its missing neighbor. Its wet cells aren't dry any more, so
+  // that does nothing, and it saves a branch that's hard to predict.
+  (y, z) = (row % n, row / n)
+  (below, above) = (if y > 0 { row - 1 } else { row }, if y < n - 1 { row + 1 } else { row })
+  (behind, ahead) = (if z > 0 { row - n } else { row }, if z < n - 1 { row + n } else { row })
+  spec first = (dry, seeds)
+  proof sowing_goes_on(first.0, first.1, row, [], wet, dry, seeds, below)
+  sow(edit dry, edit seeds, edit queue, below, wet, edit tail)
+  proof sowing_goes_on(first.0, first.1, row, [below], wet, dry, seeds, above)
+  sow(edit dry, edit seeds, edit queue, above, wet, edit tail)
+  proof sowing_goes_on(first.0, first.1, row, [below, above], wet, dry, seeds, behind)
+  sow(edit dry, edit seeds, edit queue, behind, wet, edit tail)
+  proof sowing_goes_on(first.0, first.1, row, [below, above, behind], wet, dry, seeds, ahead)
+  sow(edit dry, edit seeds, edit queue, ahead, wet, edit tail)
+  proof sowing_is_a_step(
+    n,
+    old dry,
+    old seeds,
+    y,
+    z,
+    wet,
+    [below, above, behind, ahead],
+    dry,
+    seeds,
+  )
+  wet
+}
+
+// Spreads seeds both ways, for as far as the row is dry.
+inline fn spread_in_row(seeds: u64, dry: u64, n: Int) -> u64 {
+  require 1 <= n <= max_edge
+  claim if is_narrow(seeds, n) { is_row_spread(seeds, dry, result) }
+
+  (up, down) = (spread_up(seeds, dry), spread_down(seeds, dry, n))
+  proof if is_narrow(seeds, n) { both_ways_are_a_spread(seeds, dry, up, down) }
+  up | down
 }
 
 // Turns those of the cells that are dry air into seeds, and queues their row if it isn't queued.
-inline fn Flood.sow<n>(edit self, row: Size, cells: u64, edit tail: Size) {
-  require 1 <= n <= max_edge, row < n * n
+inline fn sow(
+  edit dry: [u64],
+  edit seeds: [u64],
+  edit queue: [u16],
+  row: Size,
+  cells: u64,
+  edit tail: Size,
+) {
+  require row < dry.size <= max_edge * max_edge, seeds.size == dry.size, queue.size == dry.size
+  spec sown = (old dry)[row] & cells
+  proved require tail <= max_edge * dry.size
+  claim dry == (old dry).with_item_at(row, (old dry)[row] & ~cells)
+  claim seeds == (old seeds).with_item_at(row, (old seeds)[row] | sown)
+  claim tail == old tail + Int(sown != 0 and (old seeds)[row] == 0)
+  claim tail + dry_count(dry) <= old tail + dry_count(old dry)
+  claim every head: Int {
+    if is_queue(old seeds, old queue, head, old tail) and (old seeds).has(0) {
+      is_queue(seeds, queue, head, tail)
+    }
+  }
 
-  reached = @dry[row] & cells
-  @dry[row] ^= reached
-  @queue[tail % (n * n)] = u16(row)
-  tail += Int((reached != 0) & (@seeds[row] == 0))
-  @seeds[row] |= reached
-}
-
-// Bit 0 says whether the first position along an axis is set, and bit 1 whether the last is.
-inline fn ends<n>(positions: u64) -> Int {
-  require 1 <= n <= max_edge
-
-  Int(positions & 1) | (Int((positions >> (n - 1)) & 1) << 1)
+  reached = dry[row] & cells
+  proof drying_counts(dry, row, cells)
+  dry[row] &= ~cells
+  queue[tail % queue.size] = u16(row)
+  tail += Int((reached != 0) & (seeds[row] == 0))
+  seeds[row] |= reached
+  prove every head: Int {
+    if is_queue(old seeds, old queue, head, old tail) and (old seeds).has(0) {
+      is_queue(seeds, queue, head, tail)
+    }
+  } by {
+    queue_pushes(old seeds, old queue, head, old tail, row, seeds, queue, tail)
+  }
 }
