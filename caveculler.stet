@@ -11,22 +11,21 @@ import ./core/flood { links_of }
 import ./core/grid { Grid }
 import ./core/links
 import ./core/outlook { Outlook }
-import ./core/space
-import ./core/walk { walk }
 import ./core/pockets
 import ./core/points
-
-pub type Steps = pockets.Steps
-
-pub type Point = points.Point
-
-pub type Cube = pockets.Cube
+import ./core/space
+import ./core/walk { walk }
 
 pub type Cells<n> = cells.Cells<n>
 pub type Chunk = space.Chunk
 pub type Face = links.Face
 pub type Links = links.Links
 pub type Region = space.Region
+
+// Only claims use these.
+pub type Cube = pockets.Cube
+pub type Point = points.Point
+pub type Steps = pockets.Steps
 
 // What's known of one world. A chunk that's unloaded or outdated is open in the grid, so the walk
 // doesn't have to ask which it is.
@@ -43,7 +42,7 @@ pub fn Culler.new() -> Culler {
 // Records a chunk's cells as they are now, whether it's new or outdated.
 pub fn Culler.load<n>(edit self, chunk: Chunk, chunk_cells: Cells<n>) {
   require 1 <= n <= cells.max_edge
-  claim @links(chunk) == links_of(chunk_cells) and not @outdated.has(chunk)
+  claim chunk_cells.cube().has_links(@links(chunk)) and not @outdated.has(chunk)
   claim differ_only_at(old self, self, chunk)
 
   @record(chunk, links_of(chunk_cells))
@@ -53,12 +52,36 @@ pub fn Culler.load<n>(edit self, chunk: Chunk, chunk_cells: Cells<n>) {
 // on all the cores that are idle, so `cells_of` may only read.
 pub fn Culler.load_all<n>(edit self, chunks: [Chunk], cells_of: pure fn(Chunk) -> Cells<n>) {
   require 1 <= n <= cells.max_edge
-  claim every chunk: Chunk {
-    chunks.has(chunk) or @links(chunk) == (old self).links(chunk)
+  claim every chunk in chunks {
+    cells_of(chunk).cube().has_links(@links(chunk)) and not @outdated.has(chunk)
   }
 
-  found = parallel.map(chunks, chunk => links_of(cells_of(chunk)).bits)
-  for at, chunk in chunks { @record(chunk, Links { bits: found[at] }) }
+  claim every chunk: Chunk { chunks.has(chunk) or agree_at(old self, self, chunk) }
+
+  found = parallel.map(chunks, chunk => links_of(cells_of(chunk)))
+  prove every k in 0..chunks.size { cells_of(chunks[k]).cube().has_links(found[k]) }
+  @record_all(chunks, found)
+}
+
+// If a chunk is there twice, the later links are kept.
+fn Culler.record_all(edit self, chunks: [Chunk], found: [Links]) {
+  require found.size == chunks.size
+  claim every chunk in chunks {
+    not @outdated.has(chunk)
+      and any k in 0..chunks.size { chunks[k] == chunk and found[k] == @links(chunk) }
+  }
+
+  claim every chunk: Chunk { chunks.has(chunk) or agree_at(old self, self, chunk) }
+
+  for at, chunk in chunks {
+    invariant every done in chunks[..at] {
+      not @outdated.has(done) and any k in 0..at { chunks[k] == done and found[k] == @links(done) }
+    }
+
+    invariant every other: Chunk { chunks.has(other) or agree_at(old self, self, other) }
+
+    @record(chunk, found[at])
+  }
 }
 
 // Forgets a chunk, which is then open.
@@ -97,12 +120,20 @@ pub fn Culler.refresh<n, E>(edit self, cells_of: fn(Chunk) -> Cells<n>? fails E)
   require 1 <= n <= cells.max_edge
   claim if succeeds { @outdated.is_empty() }
   claim every chunk: Chunk {
-    (old @outdated).has(chunk) or @links(chunk) == (old self).links(chunk)
+    (old @outdated).has(chunk) or agree_at(old self, self, chunk)
+  }
+
+  claim every chunk in old @outdated {
+    @outdated.has(chunk) or (cells_of(chunk) returns given and @has_links_of(chunk, given))
   }
 
   due = @outdated_chunks()
   for at, chunk in due {
-    invariant every each in @outdated { due[at..].has(each) }
+    invariant every k in 0..at { not @outdated.has(due[k]) }
+    invariant every each: Chunk { (old @outdated).has(each) or agree_at(old self, self, each) }
+    invariant every each in old @outdated {
+      @outdated.has(each) or (cells_of(each) returns given and @has_links_of(each, given))
+    }
 
     if cells_of(chunk) is some(current) { @load(chunk, current) } else { @unload(chunk) }
   }
@@ -142,10 +173,20 @@ pub fn Culler.look(edit self, camera: Chunk, view: Region) {
 // The chunks that were visible at the last `look`, which is an empty list before the first.
 pub fn Culler.seen(self) -> [Chunk] { @outlook.chunks }
 
-spec fn differ_only_at(before: Culler, after: Culler, chunk: Chunk) -> Bool {
-  every other: Chunk {
-    other == chunk
-      or (after.links(other) == before.links(other)
-        and after.outdated.has(other) == before.outdated.has(other))
+// Whether a chunk's record is that of some cells, or open if there are none.
+spec fn Culler.has_links_of<n>(self, chunk: Chunk, given: Cells<n>?) -> Bool {
+  if given is some(current) {
+    current.cube().has_links(@links(chunk))
+  } else {
+    @links(chunk) == Links.open()
   }
+}
+
+spec fn agree_at(before: Culler, after: Culler, chunk: Chunk) -> Bool {
+  after.links(chunk) == before.links(chunk)
+    and after.outdated.has(chunk) == before.outdated.has(chunk)
+}
+
+spec fn differ_only_at(before: Culler, after: Culler, chunk: Chunk) -> Bool {
+  every other: Chunk { other == chunk or agree_at(before, after, other) }
 }

@@ -4,7 +4,7 @@
 // give each one every edge, and closures that look their answers up in tables. A proof covers
 // whatever such a table holds, and so any function that only reads.
 
-import ./caveculler { Cells }
+import ./caveculler { Cells, Chunk, Culler }
 
 pub fn call_with_every_edge() { call_with_edges<1, 64>() }
 
@@ -12,6 +12,7 @@ pub fn call_with_every_edge() { call_with_edges<1, 64>() }
 fn call_with_edges<first, count>() {
   if count == 1 {
     make_cells<first>(Map(), Set(), (0, 0, 0), true)
+    load_cells<first>(Culler.new(), [], Map(), Cells<first>.solid(), Set()) catch _ {}
   } else {
     call_with_edges<first, count / 2>()
     call_with_edges<first + count / 2, count / 2>()
@@ -28,4 +29,18 @@ fn make_cells<n>(
   _ = Cells<n>.of((x, y, z) => solids.has((x, y, z)))
   var cells = Cells<n>.air()
   cells.set_solid(cell.0, cell.1, cell.2, is_solid)
+}
+
+data Unreadable {}
+
+fn load_cells<n>(
+  take culler: Culler,
+  chunks: [Chunk],
+  world: Map<Chunk, Cells<n>>,
+  elsewhere: Cells<n>,
+  unreadable: Set<Chunk>,
+) {
+  var edited = culler
+  edited.load_all(chunks, chunk => world.get(chunk) else elsewhere)
+  edited.refresh(chunk => if unreadable.has(chunk) { fail Unreadable {} } else { world.get(chunk) })
 }

@@ -46,11 +46,15 @@ pub fn Cells.of_rows<n>(air_in_row: fn(Int, Int) -> u64) -> Cells<n> {
 
   prove every z in 0..n {
     every y in 0..n {
-      every x in 0..n { cells.is_solid(x, y, z) != has_bit(air_in_row(y, z), x) }
+      every x in 0..n {
+        if air_in_row(y, z) returns air { cells.is_solid(x, y, z) != has_bit(air, x) }
+      }
     }
   } by {
-    prove cells.row(z * n + y) == air_in_row(y, z) & whole_row<n>()
-    prove has_bit(cells.row(z * n + y), x) == has_bit(air_in_row(y, z), x)
+    if air_in_row(y, z) returns air {
+      prove cells.row(z * n + y) == air & whole_row<n>()
+      prove has_bit(cells.row(z * n + y), x) == has_bit(air, x)
+    }
   }
 
   cells
