@@ -26,3 +26,14 @@ pub spec fn opposite(face: Face) -> Face {
     :high_z => :low_z
   }
 }
+
+pub spec fn Point.steps_from(self, other: Point) -> Int {
+  (@x - other.x).abs() + (@y - other.y).abs() + (@z - other.z).abs()
+}
+
+// Whether it's in the box that has two points at opposite corners.
+pub spec fn Point.is_between(self, a: Point, b: Point) -> Bool {
+  min(a.x, b.x) <= @x <= max(a.x, b.x)
+    and min(a.y, b.y) <= @y <= max(a.y, b.y)
+    and min(a.z, b.z) <= @z <= max(a.z, b.z)
+}

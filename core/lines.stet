@@ -1,0 +1,171 @@
+// Says what a line of sight is, in a world of blocks, and proves that it stays among the chunks
+// that sight.stet says are reached. None of it runs.
+//
+// A straight line goes from each cell to the next through a face, and never doubles back along an
+// axis. Any path of cells that does so counts here, straight or not.
+
+import ./links { Face, Links }
+import ./pockets { Cube }
+import ./points { Point, opposite }
+import ./sight { Scene, point_of }
+import ./space { Chunk }
+
+// A cell of the world: its chunk, and where it is in that chunk.
+pub spec data Spot { chunk: Point, cell: Point }
+
+// The cells of each chunk. A chunk that isn't here could hold anything.
+pub spec data World { edge: Int, chunks: SpecMap<Point, Cube> }
+
+pub spec fn World.is_solid(self, spot: Spot) -> Bool {
+  @chunks.get(spot.chunk) is some(cube) and not cube.is_air(spot.cell)
+}
+
+pub spec fn World.is_in_a_chunk(self, cell: Point) -> Bool {
+  0 <= cell.x < @edge and 0 <= cell.y < @edge and 0 <= cell.z < @edge
+}
+
+// The cell that's on the other side of a face, which may be in the next chunk.
+pub spec fn World.beyond(self, spot: Spot, way: Face) -> Spot {
+  next = spot.cell.beyond(way)
+  if @is_in_a_chunk(next) { return Spot { ..spot, cell: next } }
+
+  last = @edge - 1
+  wrapped = match way {
+    :low_x => Point { ..next, x: last }
+    :high_x => Point { ..next, x: 0 }
+    :low_y => Point { ..next, y: last }
+    :high_y => Point { ..next, y: 0 }
+    :low_z => Point { ..next, z: last }
+    :high_z => Point { ..next, z: 0 }
+  }
+
+  Spot { chunk: spot.chunk.beyond(way), cell: wrapped }
+}
+
+// Where some steps lead from the eye.
+pub spec fn World.end_of(self, eye: Spot, ways: [Face]) -> Spot {
+  way = ways.last() else return eye
+  @beyond(@end_of(eye, ways[..ways.size - 1]), way)
+}
+
+// Whether the steps never double back, and meet no solid cell before their last.
+pub spec fn World.is_line_of_sight(self, eye: Spot, ways: [Face]) -> Bool {
+  @is_in_a_chunk(eye.cell)
+    and (every way in ways { not ways.has(opposite(way)) })
+    and every count in 0..ways.size { not @is_solid(@end_of(eye, ways[..count])) }
+}
+
+// Whether a chunk's record is open, or else is right for its cells.
+pub spec fn World.allows(self, chunk: Chunk, links: Links) -> Bool {
+  links == Links.open()
+    or (@chunks.get(point_of(chunk)) is some(cube) and cube.edge == @edge and cube.has_links(links))
+}
+
+pub proof fn line_of_sight_is_reached(world: World, scene: Scene, eye: Spot, ways: [Face]) {
+  require every chunk: Chunk { world.allows(chunk, scene.grid.get(chunk)) }
+  require eye.chunk == scene.camera, world.is_line_of_sight(eye, ways)
+  claim scene.reaches(world.end_of(eye, ways).chunk)
+
+  line_stays_in_sight(world, scene, eye, ways, ways.size)
+  prove ways[..ways.size] == ways
+}
+
+// Whether sight came one way into a spot's chunk, through the pocket that the spot is in.
+spec fn came_to(world: World, scene: Scene, spot: Spot, came: Face) -> Bool {
+  scene.enters(spot.chunk, came)
+    and if world.chunks.get(spot.chunk) is some(cube)
+        and cube.edge == world.edge
+        and cube.is_air(spot.cell) {
+          cube.touches(spot.cell, opposite(came))
+        }
+}
+
+spec fn is_in_sight(world: World, scene: Scene, spot: Spot, ways: [Face]) -> Bool {
+  world.is_in_a_chunk(spot.cell)
+    and (every way: Face { ways.has(opposite(way)) or scene.is_outward(spot.chunk, way) })
+    and (spot.chunk == scene.camera
+      or any came: Face { ways.has(came) and came_to(world, scene, spot, came) })
+}
+
+proof fn line_stays_in_sight(world: World, scene: Scene, eye: Spot, ways: [Face], count: Int) {
+  require every chunk: Chunk { world.allows(chunk, scene.grid.get(chunk)) }
+  require eye.chunk == scene.camera, world.is_line_of_sight(eye, ways), 0 <= count <= ways.size
+  decreases count
+  claim is_in_sight(world, scene, world.end_of(eye, ways[..count]), ways)
+
+  if count > 0 {
+    line_stays_in_sight(world, scene, eye, ways, count - 1)
+    spot = world.end_of(eye, ways[..count - 1])
+    prove ways[..count][..count - 1] == ways[..count - 1]
+    prove world.end_of(eye, ways[..count]) == world.beyond(spot, ways[count - 1])
+    step_stays_in_sight(world, scene, spot, ways, ways[count - 1])
+  }
+}
+
+proof fn step_stays_in_sight(world: World, scene: Scene, spot: Spot, ways: [Face], way: Face) {
+  require every chunk: Chunk { world.allows(chunk, scene.grid.get(chunk)) }
+  require is_in_sight(world, scene, spot, ways),
+    not world.is_solid(spot),
+    ways.has(way),
+    not ways.has(opposite(way))
+  claim is_in_sight(world, scene, world.beyond(spot, way), ways)
+
+  next = world.beyond(spot, way)
+  if world.is_in_a_chunk(spot.cell.beyond(way)) {
+    prove every came: Face {
+      if came_to(world, scene, spot, came) { came_to(world, scene, next, came) }
+    } by {
+      if world.chunks.get(spot.chunk) is some(cube) and cube.is_air(next.cell) {
+        cube.neighbors_touch_alike(spot.cell, way, opposite(came))
+      }
+    }
+  } else {
+    prove every came: Face {
+      if ways.has(came) and came_to(world, scene, spot, came) {
+        scene.lets_through(spot.chunk, came, way)
+      }
+    } by {
+      pocket_lets_through(world, scene, spot, came, way)
+    }
+
+    scene.leaves_if_let_through(spot.chunk, way)
+    prove scene.leaves(spot.chunk, way)
+    prove next.chunk.beyond(opposite(way)) == spot.chunk
+        and world.is_in_a_chunk(next.cell)
+        and not world.is_in_a_chunk(next.cell.beyond(opposite(way))) by {
+      cases way
+    }
+
+    if world.chunks.get(next.chunk) is some(cube)
+        and cube.edge == world.edge
+        and cube.is_air(next.cell) {
+      cube.opening_touches(next.cell, opposite(way))
+    }
+
+    prove came_to(world, scene, next, way)
+    prove every other: Face {
+      ways.has(opposite(other)) or scene.is_outward(next.chunk, other)
+    } by {
+      prove scene.is_outward(spot.chunk, other) and opposite(other) != way
+      cases way, other
+    }
+  }
+}
+
+proof fn pocket_lets_through(world: World, scene: Scene, spot: Spot, came: Face, way: Face) {
+  require every chunk: Chunk { world.allows(chunk, scene.grid.get(chunk)) }
+  require came_to(world, scene, spot, came),
+    came != opposite(way),
+    not world.is_solid(spot),
+    not world.is_in_a_chunk(spot.cell.beyond(way))
+  claim scene.lets_through(spot.chunk, came, way)
+
+  if scene.has(spot.chunk) {
+    chunk = Chunk { x: i32(spot.chunk.x), y: i32(spot.chunk.y), z: i32(spot.chunk.z) }
+    prove world.allows(chunk, scene.grid.get(chunk)) and opposite(came) != way
+    if world.chunks.get(spot.chunk) is some(cube) and cube.edge == world.edge {
+      cube.opening_touches(spot.cell, way)
+      prove cube.joins(opposite(came), way)
+    }
+  }
+}

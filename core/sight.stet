@@ -1,0 +1,191 @@
+// Says which chunks sight reaches, a chunk at a time. It's what the walk is proved against, and
+// none of it runs.
+
+import ./grid { Grid }
+import ./links { Face }
+import ./points { Point, opposite }
+import ./space { Chunk, Region }
+
+pub spec data Scene { grid: Grid, camera: Point, view: Region }
+
+pub spec fn point_of(chunk: Chunk) -> Point { Point { x: chunk.x, y: chunk.y, z: chunk.z } }
+
+pub spec fn Scene.has(self, at: Point) -> Bool {
+  (low, high) = (@view.low, @view.high)
+  low.x <= at.x <= high.x and low.y <= at.y <= high.y and low.z <= at.z <= high.z
+}
+
+// Whether sight that's going one way into a chunk can go another way out of it. A chunk outside the
+// view is open.
+pub spec fn Scene.lets_through(self, at: Point, came: Face, way: Face) -> Bool {
+  opaque
+
+  came != opposite(way)
+    and (not @has(at)
+      or @grid.get(Chunk { x: i32(at.x), y: i32(at.y), z: i32(at.z) })
+        .connects(opposite(came), way))
+}
+
+// Whether a step leads away from the camera. On a path from there, any other would double back.
+pub spec fn Scene.is_outward(self, from: Point, way: Face) -> Bool {
+  from.beyond(way).steps_from(@camera) > from.steps_from(@camera)
+}
+
+// Whether sight goes one way out of a chunk. It leaves the camera's by every face.
+pub spec fn Scene.leaves(self, at: Point, way: Face) -> Bool {
+  opaque
+
+  decreases at.steps_from(@camera)
+
+  @is_outward(at, way)
+    and (at == @camera or any came: Face {
+      from = at.beyond(opposite(came))
+      from.steps_from(@camera) < at.steps_from(@camera)
+        and @leaves(from, came)
+        and @lets_through(at, came, way)
+    })
+}
+
+pub spec fn Scene.enters(self, at: Point, came: Face) -> Bool {
+  @leaves(at.beyond(opposite(came)), came)
+}
+
+pub spec fn Scene.reaches(self, at: Point) -> Bool {
+  at == @camera or any came: Face { @enters(at, came) }
+}
+
+// Whether a chunk belongs in the list.
+pub spec fn Scene.shows(self, at: Point) -> Bool { @has(at) and @reaches(at) }
+
+// Whether a list has each chunk that belongs in it once, and no other, from near to far.
+pub spec fn Scene.is_listed_in(self, chunks: [Chunk]) -> Bool {
+  opaque
+
+  (every chunk: Chunk { chunks.count_of(chunk) == Int(@shows(point_of(chunk))) })
+    and is_near_to_far(chunks, @camera)
+}
+
+pub spec fn is_near_to_far(chunks: [Chunk], camera: Point) -> Bool {
+  every j in 0..chunks.size {
+    every i in 0..j {
+      point_of(chunks[i]).steps_from(camera) <= point_of(chunks[j]).steps_from(camera)
+    }
+  }
+}
+
+// The rule of `leaves`, without what only shows that its recursion ends.
+pub proof fn Scene.leaves_if_let_through(self, at: Point, way: Face) {
+  claim @leaves(at, way)
+    == (@is_outward(at, way)
+      and (at == @camera or any came: Face { @enters(at, came) and @lets_through(at, came, way) }))
+
+  unfold @leaves(at, way)
+  prove every came: Face {
+    if @enters(at, came) {
+      at.beyond(opposite(came)).steps_from(@camera) < at.steps_from(@camera)
+    }
+  } by {
+    @entering_is_outward(at, came)
+  }
+}
+
+pub proof fn Scene.entering_is_outward(self, at: Point, came: Face) {
+  from = at.beyond(opposite(came))
+  claim from.beyond(came) == at
+  claim if @enters(at, came) { @is_outward(from, came) }
+
+  unfold @leaves(from, came)
+}
+
+// Whether sight could cross a chunk in these ways without doubling back.
+pub spec fn Scene.could_cross(self, at: Point, came: Face, way: Face) -> Bool {
+  @is_outward(at.beyond(opposite(came)), came) and @is_outward(at, way)
+}
+
+// Whether another scene lets sight through wherever this one does.
+pub spec fn Scene.blocks_as_much_as(self, other: Scene) -> Bool {
+  @camera == other.camera and every at: Point {
+    every came: Face {
+      every way: Face {
+        if @could_cross(at, came, way) and @lets_through(at, came, way) {
+          other.lets_through(at, came, way)
+        }
+      }
+    }
+  }
+}
+
+// Opening a way never hides a chunk.
+pub proof fn less_blocked_reaches_more(before: Scene, after: Scene, at: Point) {
+  require before.blocks_as_much_as(after)
+  claim if before.reaches(at) { after.reaches(at) }
+
+  prove every came: Face {
+    if before.enters(at, came) { after.enters(at, came) }
+  } by {
+    less_blocked_leaves_more(before, after, at.beyond(opposite(came)), came)
+  }
+}
+
+proof fn less_blocked_leaves_more(before: Scene, after: Scene, at: Point, way: Face) {
+  require before.blocks_as_much_as(after), before.leaves(at, way)
+  decreases at.steps_from(before.camera)
+  claim after.leaves(at, way)
+
+  before.leaves_if_let_through(at, way)
+  after.leaves_if_let_through(at, way)
+  prove every came: Face {
+    if before.enters(at, came) and before.lets_through(at, came, way) {
+      after.enters(at, came) and after.lets_through(at, came, way)
+    }
+  } by {
+    before.entering_is_outward(at, came)
+    less_blocked_leaves_more(before, after, at.beyond(opposite(came)), came)
+  }
+}
+
+// Whether nothing between the camera and a chunk blocks anything.
+pub spec fn Scene.is_open_up_to(self, end: Point) -> Bool {
+  every at: Point {
+    every came: Face {
+      every way: Face {
+        if at.is_between(@camera, end) and came != opposite(way) { @lets_through(at, came, way) }
+      }
+    }
+  }
+}
+
+// Sight goes through open chunks, and on out of the last one by every face that leads outward.
+pub proof fn Scene.sees_through_open(self, at: Point, way: Face) {
+  require @is_open_up_to(at), @is_outward(at, way)
+  decreases at.steps_from(@camera)
+  claim @leaves(at, way)
+
+  @leaves_if_let_through(at, way)
+  if at != @camera {
+    came: Face = if at.x > @camera.x {
+      :high_x
+    } else if at.x < @camera.x {
+      :low_x
+    } else if at.y > @camera.y {
+      :high_y
+    } else if at.y < @camera.y {
+      :low_y
+    } else if at.z > @camera.z {
+      :high_z
+    } else {
+      :low_z
+    }
+
+    from = at.beyond(opposite(came))
+    prove @is_outward(from, came)
+      and from.steps_from(@camera) < at.steps_from(@camera)
+      and came != opposite(way)
+    prove every each: Point {
+      if each.is_between(@camera, from) { each.is_between(@camera, at) }
+    }
+
+    @sees_through_open(from, came)
+    prove @enters(at, came) and @lets_through(at, came, way)
+  }
+}
