@@ -3,17 +3,19 @@
 // A chunk is left by every face that links to *any* face that it was entered by. A search that
 // stopped at the first way into a chunk would lose sight lines that come in by another.
 
+part proofs/crossing
+
 import ./bits { spread_down, spread_up }
 import ./grid { Strip, strip_length }
-import ./links { Face, pair_of }
-
-// Which way sight goes along each axis. Bits 0, 1 and 2 are set if it rises along x, y and z.
-internal type Heading = Int where 0 <= it < 8
+import ./links { Face }
+import ./points { opposite }
+import ./slab { Heading, Run, Slab, exit_lane, rises, way_of }
 
 // Each function here has a mask of lanes for each row, from near to far. `along_x` and `along_y`
 // come in with the chunks that sight enters along those axes, and go out with those that it enters
 // in the next strip and in the next layer. `seen` gets the chunks that it reaches. Along z, sight
 // enters the first row, and what it enters after the last one is returned.
+// `run` says which rows these are, for the claims.
 
 // Crosses some strips, which are in order of z. Only `lanes` are in the view.
 internal fn cross_strips(
@@ -24,19 +26,23 @@ internal fn cross_strips(
   edit along_y: [u64],
   along_z: u64,
   edit seen: [u64],
+  run: ProofOnly<Run>,
 ) -> u64 {
   require along_x.size == strips.size, along_y.size == strips.size, seen.size == strips.size
+  proved require run.is_fed_with(along_x, along_y, along_z) and run.has_strips(strips)
+  proved require heading == run.slab.heading and lanes == run.slab.lanes()
+  claim run.is_crossed(along_x, along_y, result, seen)
 
   // With a copy for each heading, the words that a strip is read at are constants.
   match heading {
-    0 => cross<0>(strips, lanes, edit along_x, edit along_y, along_z, edit seen)
-    1 => cross<1>(strips, lanes, edit along_x, edit along_y, along_z, edit seen)
-    2 => cross<2>(strips, lanes, edit along_x, edit along_y, along_z, edit seen)
-    3 => cross<3>(strips, lanes, edit along_x, edit along_y, along_z, edit seen)
-    4 => cross<4>(strips, lanes, edit along_x, edit along_y, along_z, edit seen)
-    5 => cross<5>(strips, lanes, edit along_x, edit along_y, along_z, edit seen)
-    6 => cross<6>(strips, lanes, edit along_x, edit along_y, along_z, edit seen)
-    else => cross<7>(strips, lanes, edit along_x, edit along_y, along_z, edit seen)
+    0 => cross<0>(strips, lanes, edit along_x, edit along_y, along_z, edit seen, run)
+    1 => cross<1>(strips, lanes, edit along_x, edit along_y, along_z, edit seen, run)
+    2 => cross<2>(strips, lanes, edit along_x, edit along_y, along_z, edit seen, run)
+    3 => cross<3>(strips, lanes, edit along_x, edit along_y, along_z, edit seen, run)
+    4 => cross<4>(strips, lanes, edit along_x, edit along_y, along_z, edit seen, run)
+    5 => cross<5>(strips, lanes, edit along_x, edit along_y, along_z, edit seen, run)
+    6 => cross<6>(strips, lanes, edit along_x, edit along_y, along_z, edit seen, run)
+    else => cross<7>(strips, lanes, edit along_x, edit along_y, along_z, edit seen, run)
   }
 }
 
@@ -48,19 +54,46 @@ internal inline fn cross_open(
   edit along_y: [u64],
   along_z: u64,
   edit seen: [u64],
+  run: ProofOnly<Run>,
 ) -> u64 {
   require along_x.size == seen.size, along_y.size == seen.size
+  proved require run.is_fed_with(along_x, along_y, along_z) and run.is_open(seen.size)
+  proved require is_rising == rises(run.slab.heading, 0) and lanes == run.slab.lanes()
+  claim run.is_crossed(along_x, along_y, result, seen)
 
   var reached = along_z, row: Size = 0
   while row < seen.size and reached != lanes {
-    entered = along_x[row] | along_y[row] | reached
-    reached = lanes & spread_x(entered, u64.max_value(), is_rising)
+    invariant row <= seen.size and reached == run.along_z(row, seen.size)
+    invariant every k in 0..row {
+      run.slab.is_crossed(run.start + k, along_x[k], along_y[k], seen[k])
+    }
+
+    invariant every k in row..seen.size {
+      run.slab.is_fed_with(run.start + k, along_x[k], along_y[k])
+    }
+
+    spread = spread_x(along_x[row] | along_y[row] | reached, u64.max_value(), is_rising)
+    proof {
+      open_spread_is_entered(run.slab, run.start + row, spread)
+      open_row_is_crossed(run.slab, run.start + row)
+      run.passes_on(row, seen.size)
+    }
+
+    reached = lanes & spread
     (along_x[row], along_y[row], seen[row]) =
       (into_next_strip(reached, is_rising), reached, reached)
     row += 1
   }
 
   // Once a whole row is reached, so is each one after it.
+  prove every k in row..seen.size {
+    run.slab.is_crossed(run.start + k, into_next_strip(reached, is_rising), reached, reached)
+      and run.slab.mask(:passes(2), run.start + k) == reached
+  } by {
+    whole_rows_stay_whole(run, seen.size, row, k)
+    open_row_is_crossed(run.slab, run.start + k)
+  }
+
   along_x[row..].fill(into_next_strip(reached, is_rising))
   along_y[row..].fill(reached)
   seen[row..].fill(reached)
@@ -69,14 +102,27 @@ internal inline fn cross_open(
 
 // Sight that leaves a strip's last lane enters the next strip's first.
 internal inline fn into_next_strip(leaving: u64, is_rising: Bool) -> u64 {
+  claim result
+    == if has_bit(leaving, if is_rising { strip_length - 1 } else { 0 }) {
+      if is_rising { 1 } else { u64(1) << (strip_length - 1) }
+    } else {
+      0
+    }
+
   if is_rising { leaving >> (strip_length - 1) } else { leaving <<% (strip_length - 1) }
 }
 
 internal inline fn into_next_lane(leaving: u64, is_rising: Bool) -> u64 {
+  claim every lane in 0..strip_length {
+    has_bit(result, lane) == has_bit(leaving, if is_rising { lane - 1 } else { lane + 1 })
+  }
+
   if is_rising { leaving <<% 1 } else { leaving >> 1 }
 }
 
 inline fn spread_x(seeds: u64, open: u64, is_rising: Bool) -> u64 {
+  claim is_spread(seeds, open, is_rising, result)
+
   if is_rising { spread_up(seeds, open) } else { spread_down(seeds, open) }
 }
 
@@ -90,44 +136,107 @@ simd fn cross<heading>(
   edit along_y: [u64],
   along_z: u64,
   edit seen: [u64],
+  run: ProofOnly<Run>,
 ) -> u64 {
   require along_x.size == strips.size, along_y.size == strips.size, seen.size == strips.size
+  proved require run.is_fed_with(along_x, along_y, along_z) and run.has_strips(strips)
+  proved require heading == run.slab.heading and lanes == run.slab.lanes()
+  claim run.is_crossed(along_x, along_y, result, seen)
 
-  is_rising = (heading & 1) != 0
   var z = along_z
   for row in 0..strips.size {
+    invariant z == run.along_z(row, strips.size)
+    invariant every k in 0..row {
+      run.slab.is_crossed(run.start + k, along_x[k], along_y[k], seen[k])
+    }
+
+    invariant every k in row..strips.size {
+      run.slab.is_fed_with(run.start + k, along_x[k], along_y[k])
+    }
+
     strip = strips[if (heading & 4) != 0 { row } else { strips.size - 1 - row }]
     entering = Flow { x: along_x[row], y: along_y[row], z }
+    proof run.passes_on(row, strips.size)
 
     if (entering.x | entering.y | z) == 0 {
+      proof run.slab.dark_row_stays_dark(run.start + row)
       seen[row] = 0
       continue
     }
 
-    // Sight that leaves a chunk along x goes on through each next one that's open from end to end.
-    straight = ~strip.blocked[pair_of(:low_x, :high_x)]
-    leaving_x = spread_x(passing<heading, 0>(strip, entering), straight, is_rising)
-    entered = Flow { ..entering, x: entering.x | (into_next_lane(leaving_x, is_rising) & lanes) }
-
-    seen[row] = entered.x | entered.y | entered.z
-    along_x[row] = into_next_strip(leaving_x, is_rising)
-    along_y[row] = passing<heading, 1>(strip, entered)
-    z = passing<heading, 2>(strip, entered)
+    (leaving, reached) = cross_strip(
+      strip,
+      heading,
+      lanes,
+      entering,
+      proof_only(Run { ..run, start: run.start + row }),
+    )
+    seen[row] = reached
+    (along_x[row], along_y[row], z) = (leaving.x, leaving.y, leaving.z)
   }
 
   z
 }
 
+// Returns what sight goes on to enter, and the chunks of this strip that it reaches.
+inline fn cross_strip(
+  strip: Strip,
+  heading: Heading,
+  lanes: u64,
+  entering: Flow,
+  run: ProofOnly<Run>,
+) -> (Flow, u64) {
+  spec slab = run.slab
+  spec row = run.start
+  proved require slab.is_valid() and row >= 0 and slab.has_strip(row, strip)
+  proved require heading == slab.heading
+    and lanes == slab.lanes()
+    and entering == fed_flow(slab, row)
+  claim slab.is_crossed(row, result.0.x, result.0.y, result.1)
+    and result.0.z == slab.mask(:passes(2), row)
+
+  // Sight that leaves a chunk along x goes on through each next one that's open from end to end.
+  is_rising = (heading & 1) != 0
+  (seeds, straight) = (passing(strip, heading, 0, entering), strip.joining(:low_x, :high_x))
+  leaving_x = spread_x(seeds, straight, is_rising)
+  entered = Flow { ..entering, x: entering.x | (into_next_lane(leaving_x, is_rising) & lanes) }
+  leaving = Flow {
+    x: into_next_strip(leaving_x, is_rising),
+    y: passing(strip, heading, 1, entered),
+    z: passing(strip, heading, 2, entered),
+  }
+
+  proof {
+    spread_is_leaving(slab, row, strip, seeds, straight, leaving_x)
+    leaving_enters(slab, row, leaving_x)
+    passing_is_mask(slab, row, strip, 1, leaving.y)
+    passing_is_mask(slab, row, strip, 2, leaving.z)
+    entered_is_mask(slab, row)
+  }
+
+  (leaving, entered.x | entered.y | entered.z)
+}
+
 // The chunks in which a face that sight came in by links to the far face along an axis.
-inline fn passing<heading, axis>(strip: Strip, entered: Flow) -> u64 {
-  exit = far_face(heading, axis)
-  (entered.x & ~strip.blocked[pair_of(far_face(~heading, 0), exit)])
-    | (entered.y & ~strip.blocked[pair_of(far_face(~heading, 1), exit)])
-    | (entered.z & ~strip.blocked[pair_of(far_face(~heading, 2), exit)])
+inline fn passing(strip: Strip, heading: Heading, axis: Int, entered: Flow) -> u64 {
+  require 0 <= axis < 3
+  claim is_passing(strip, heading, axis, entered, result)
+
+  (back, exit) = (7 - heading, far_face(heading, axis))
+  prove every each in 0..3 { way_of(back, each) == opposite(way_of(heading, each)) } by {
+    cases heading
+  }
+
+  (entered.x & strip.joining(far_face(back, 0), exit))
+    | (entered.y & strip.joining(far_face(back, 1), exit))
+    | (entered.z & strip.joining(far_face(back, 2), exit))
 }
 
 // The face that sight leaves by along an axis. It enters by that of the opposite heading.
-inline fn far_face(heading: Int, axis: Int) -> Face {
+inline fn far_face(heading: Heading, axis: Int) -> Face {
+  require 0 <= axis < 3
+  claim result == way_of(heading, axis)
+
   is_rising = ((heading >> axis) & 1) == 1
   match axis {
     0 => if is_rising { :high_x } else { :low_x }

@@ -2,7 +2,7 @@
 // chunks at once.
 
 import ./bits { is_set, with_bit }
-import ./links { Links, pair_count }
+import ./links { Face, Links, pair_count, pair_of }
 import ./space { Chunk }
 
 // A strip is 64 chunks along x, and a panel is 16 strips side by side along z.
@@ -43,8 +43,33 @@ fn Grid.panel_at(self, chunk: Chunk) -> read Panel {
 
 // The same, unless all of its chunks are open.
 internal fn Grid.find_panel(self, chunk: Chunk) -> read Panel? {
+  claim every other: Chunk {
+    if is_in_same_panel(other, chunk) {
+      if result is some(panel) {
+        panel.has(other, @get(other))
+      } else {
+        @get(other) == Links.open()
+      }
+    }
+  }
+
   panel = try @panels.get(panel_of(chunk))
   panel
+}
+
+internal spec fn is_in_same_panel(a: Chunk, b: Chunk) -> Bool {
+  Int(a.x).floor_div(strip_length) == Int(b.x).floor_div(strip_length)
+    and a.y == b.y
+    and Int(a.z).floor_div(panel_width) == Int(b.z).floor_div(panel_width)
+}
+
+internal spec fn Panel.has(self, chunk: Chunk, links: Links) -> Bool {
+  strip = @strips[place_in_panel(chunk.z)]
+  every a: Face {
+    every b: Face {
+      a == b or links.connects(a, b) == strip.connects(place_in_strip(chunk.x), a, b)
+    }
+  }
 }
 
 pub fn Grid.set(edit self, chunk: Chunk, links: Links) {
@@ -65,6 +90,18 @@ internal type Lane = Int where 0 <= it < strip_length
 
 internal fn place_in_strip(x: Int) -> Lane { x.floor_mod(strip_length) }
 internal fn place_in_panel(z: Int) -> Int { z.floor_mod(panel_width) }
+
+// The lanes in which two faces connect.
+internal inline fn Strip.joining(self, a: Face, b: Face) -> u64 {
+  require a != b
+  claim every lane in 0..strip_length { has_bit(result, lane) == @connects(lane, a, b) }
+
+  ~@blocked[pair_of(a, b)]
+}
+
+internal spec fn Strip.connects(self, lane: Int, a: Face, b: Face) -> Bool {
+  a != b and not has_bit(@blocked[pair_of(a, b)], lane)
+}
 
 fn Strip.get(self, lane: Lane) -> Links {
   claim every pair in 0..pair_count { has_bit(result.bits, pair) != has_bit(@blocked[pair], lane) }

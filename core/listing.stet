@@ -69,14 +69,16 @@ internal fn list_near_to_far(take found: Sightings, edit chunks: List<Chunk>) {
 // This is a counting sort.
 simd fn Sorted.new(key: BatchKey, batch: Batch) -> Sorted {
   var least = Int.max_value(), past = Int.min_value()
-  for (sheet, count) in batch.sheets {
+  for entry in batch.entries {
+    (sheet, count) = (entry.sheet, entry.count)
     (least, past) = (min(least, sheet.distance), max(past, sheet.distance + count))
   }
 
   // A sheet adds a row to each of a run of distances, so this notes just where the run starts and
   // ends. Adding those up gives the counts, and adding the counts gives where each distance starts.
   var changes = List.filled(past - least + 1, 0)
-  for (sheet, count) in batch.sheets {
+  for entry in batch.entries {
+    (sheet, count) = (entry.sheet, entry.count)
     changes[sheet.distance - least] += 1
     changes[sheet.distance - least + count] -= 1
   }
@@ -89,31 +91,30 @@ simd fn Sorted.new(key: BatchKey, batch: Batch) -> Sorted {
   }
 
   mask_count = if key.is_whole { 0 } else { total + rows_at_once }
-  var codes = List<Code>.filled(total + rows_at_once, 0), done: Size = 0
+  var codes = List<Code>.filled(total + rows_at_once, 0)
   var low_halves = List.filled(mask_count, u32(0)), high_halves = List.filled(mask_count, u32(0))
-  for (sheet, count) in batch.sheets {
+  for entry in batch.entries {
+    (sheet, count) = (entry.sheet, entry.count)
     edit own_places = places[sheet.distance - least..sheet.distance - least + count]
     if key.is_whole {
       place_rows(sheet, key.corner, edit own_places, (_, place, code) => { codes[place] = code })
     } else {
-      rows = batch.rows[done..done + count]
+      rows = batch.rows[entry.start..entry.start + count]
       place_rows(sheet, key.corner, edit own_places, (at, place, code) => {
         rotated = rows[at].rotate_right(code >> lane_shift)
         codes[place] = code
         (low_halves[place], high_halves[place]) = (u32.wrap(rotated), u32(rotated >> 32))
       })
-
-      done += count
     }
   }
 
   (lowest, highest) = (batch.lanes.trailing_zeros(), batch.lanes.bit_width() - 1)
   Sorted {
     corner: key.corner,
-    step: if key.is_rising { 1 } else { -1 },
+    step: key.x_step,
     is_whole: key.is_whole,
-    near: if key.is_rising { least + lowest } else { least - highest },
-    far: if key.is_rising { least + highest } else { least - lowest },
+    near: if key.x_step > 0 { least + lowest } else { least - highest },
+    far: if key.x_step > 0 { least + highest } else { least - lowest },
     ends: places,
     codes,
     low_halves,

@@ -4,34 +4,61 @@
 // octant. There a chunk can be entered by just three faces, from three chunks that are nearer. So
 // the walk needs no queue: it sweeps each octant from its corner, a strip of 64 chunks at a time.
 
-import ./crossing { Heading, cross_open, cross_strips, into_next_lane, into_next_strip }
-import ./grid { Grid, panel_width, place_in_panel, place_in_strip, strip_length }
+part proofs/legs, proofs/walk
+
+import ./crossing { cross_open, cross_strips, into_next_lane, into_next_strip }
+import ./grid {
+  Grid, Panel, is_in_same_panel, panel_width, place_in_panel, place_in_strip, strip_length,
+}
+import ./links { Face, Links }
 import ./listing { list_near_to_far }
-import ./sightings { Sheet, Sightings, Step }
+import ./points { Point, opposite }
+import ./sight { Scene, point_of }
+import ./sightings { Sheet, Sightings, Step, along, is_one_run, range_is_one_run }
+import ./slab {
+  Heading, Run, Slab, enters_along, entry_lane, exit_lane, is_entered, is_in_octant,
+  octant_has_three_ways, same_bits_are_equal, rises, way_of,
+}
 import ./space { Chunk, Region }
 
 // Replaces what's in `chunks` with those of the view that can be reached, from near to far. All
 // that's outside the view is open.
 pub fn walk(grid: Grid, camera: Chunk, view: Region, edit chunks: List<Chunk>) {
+  list_near_to_far(find_sightings(grid, camera, view), edit chunks)
+}
+
+// Finds each of those chunks once.
+fn find_sightings(grid: Grid, camera: Chunk, view: Region) -> Sightings {
+  spec scene = Scene { grid, camera: point_of(camera), view }
+  claim result.center == center_of(scene)
+  claim every at: Point { result.times(at) == Int(scene.shows(at)) }
+
   xs = legs(camera.x, view.low.x, view.high.x)
   ys = legs(camera.y, view.low.y, view.high.y)
   zs = legs(camera.z, view.low.z, view.high.z)
 
-  var found = Sightings.new(view.low), light = Light {}
-  for x in xs {
+  var found = Sightings.new(view.low, proof_only(center_of(scene))), light = Light {}
+  for i, x in xs {
+    invariant has_octants_before(found, scene, xs, ys, zs, (i, 0, 0))
+
     spans = spans_of(x)
-    for y in ys {
-      for z in zs {
-        sweep(grid, Octant { x, y, z }, spans, edit light, edit found)
+    for j, y in ys {
+      invariant has_octants_before(found, scene, xs, ys, zs, (i, j, 0))
+
+      for k, z in zs {
+        invariant has_octants_before(found, scene, xs, ys, zs, (i, j, k))
+
+        sweep(grid, Octant { x, y, z }, spans, edit light, edit found, proof_only(scene))
       }
     }
   }
 
-  list_near_to_far(found, edit chunks)
+  found
 }
 
 // The part of the view that's on one side of the camera along one axis, from near to far.
 data Leg { first: i32, step: Step, count: Size, start: Start }
+  where count > 0 and i32.min_value() <= first + step * (count - 1) <= i32.max_value()
 
 type Start =
   // The leg's first chunk is level with the camera.
@@ -43,6 +70,7 @@ type Start =
 
 fn legs(camera: i32, low: i32, high: i32) -> List<Leg> {
   require low <= high
+  claim are_legs(result, camera, low, high)
 
   first = camera.clamp(low, high)
   rising = Leg {
@@ -63,14 +91,19 @@ fn legs(camera: i32, low: i32, high: i32) -> List<Leg> {
 }
 
 // The coordinate that's some steps along the leg.
-fn Leg.at(self, steps: Size) -> i32 { i32(@first + @step * steps) }
+inline fn Leg.at(self, steps: Size) -> i32 {
+  require steps < @count
+  claim result == @coordinate(steps)
+
+  i32(if @step > 0 { @first + steps } else { @first - steps })
+}
 
 // How many steps it takes to get to the first chunk that this leg reports.
 fn Leg.skipped(self) -> Size { Int(@start == :at_camera_again) }
 
 // How many of the leg's chunks, from some steps along it, are in the same strip or panel.
-fn Leg.run_length(self, steps: Size, block_size: Int) -> Size {
-  require block_size > 0
+inline fn Leg.run_length(self, steps: Size, block_size: Int) -> Size {
+  require steps < @count, block_size > 0
 
   place = Int(@at(steps)).floor_mod(block_size)
   min(@count - steps, if @step > 0 { block_size - place } else { place + 1 })
@@ -79,6 +112,10 @@ fn Leg.run_length(self, steps: Size, block_size: Int) -> Size {
 data Octant { x: Leg, y: Leg, z: Leg }
 
 fn Octant.heading(self) -> Heading {
+  claim rises(result, 0) == (@x.step > 0)
+    and rises(result, 1) == (@y.step > 0)
+    and rises(result, 2) == (@z.step > 0)
+
   Int(@x.step > 0) | (Int(@y.step > 0) << 1) | (Int(@z.step > 0) << 2)
 }
 
@@ -86,19 +123,34 @@ fn Octant.heading(self) -> Heading {
 data Span { steps: Size, first_lane: u64, lanes: u64, reported: u64 }
 
 fn spans_of(leg: Leg) -> List<Span> {
+  claim are_spans(result, leg)
+
   var spans = List<Span>(), steps: Size = 0
   while steps < leg.count {
+    invariant steps == min(leg.steps_to_span(spans.size), leg.count)
+      and spans.size <= leg.span_count()
+    invariant every index, span in spans { span.is_of(leg, index) }
+
     length = leg.run_length(steps, strip_length)
     near = place_in_strip(leg.at(steps))
     far = place_in_strip(leg.at(steps + length - 1))
     first_lane = u64(1) << near
-    lanes = (u64.max_value() >> (strip_length - length)) << min(near, far)
+    lanes = lanes_between(min(near, far), max(near, far))
     reported = if steps < leg.skipped() { lanes & ~first_lane } else { lanes }
-    spans.push(Span { steps, first_lane, lanes, reported })
+    span = Span { steps, first_lane, lanes, reported }
+    proof span_is_of_leg(span, leg, spans.size, length)
+    spans.push(span)
     steps += length
   }
 
   spans
+}
+
+fn lanes_between(low: Int, high: Int) -> u64 {
+  require 0 <= low <= high < strip_length
+  claim every lane in 0..strip_length { has_bit(result, lane) == (low <= lane <= high) }
+
+  (u64.max_value() <<% low) & (u64.max_value() >> (strip_length - 1 - high))
 }
 
 // Masks of lanes, for each row of the z leg. The octants share these only to save allocating them.
@@ -111,28 +163,132 @@ data Light {
   seen: List<u64> = [],
 }
 
-// Sweeps one octant, a layer of y at a time.
-simd fn sweep(grid: Grid, octant: Octant, spans: [Span], edit light: Light, edit found: Sightings) {
+// Sweeps one octant, a layer of y at a time. `scene` is only for the claims.
+simd fn sweep(
+  grid: Grid,
+  octant: Octant,
+  spans: [Span],
+  edit light: Light,
+  edit found: Sightings,
+  scene: ProofOnly<Scene>,
+) {
+  proved require identical(grid, scene.grid)
+    and octant.is_of(scene)
+    and are_spans(spans, octant.x)
+    and is_for(found, scene)
+  claim is_for(found, scene)
+  claim every at: Point {
+    found.times(at) == (old found).times(at) + Int(octant.reports(scene, at))
+  }
+
   depth = octant.z.count
   light.along_x.grow_to(depth, 0)
   light.seen.grow_to(depth, 0)
   light.along_y.clear()
-  for span in spans {
+  for index, span in spans {
+    invariant light.along_y.size == index * depth
+    invariant every done in 0..index { enters_span(scene, octant, 0, done, light.along_y) }
+
+    spec before = light.along_y
     light.along_y.grow_by(depth, if octant.y.start == :at_side { span.lanes } else { 0 })
+    proof first_layer_grows(scene, octant, index, span, before, light.along_y)
   }
 
   edit along_x = light.along_x[..depth]
   edit seen = light.seen[..depth]
   is_lit_from_side = octant.x.start == :at_side or octant.z.start == :at_side
   for layer in 0..octant.y.count {
-    along_x.fill(if octant.x.start == :at_side { spans[0].first_lane } else { 0 })
-    for index, span in spans {
-      edit along_y = light.along_y[index * depth..(index + 1) * depth]
-      sweep_span(grid, octant, layer, span, edit along_x, edit along_y, edit seen)
-      if layer >= octant.y.skipped() { report(octant, layer, span, edit seen, edit found) }
+    invariant is_for(found, scene) and light.along_y.size == spans.size * depth
+    invariant every index in 0..spans.size {
+      enters_span(scene, octant, layer, index, light.along_y)
     }
 
-    if not is_lit_from_side and light.along_y.all(lanes => lanes == 0) { return }
+    invariant every at: Point {
+      found.times(at)
+        == (old found).times(at)
+          + Int(octant.reports(scene, at) and octant.y.steps_to(at.y) < layer)
+    }
+
+    sweep_layer(
+      grid,
+      octant,
+      spans,
+      layer,
+      edit along_x,
+      edit light.along_y,
+      edit seen,
+      edit found,
+      scene,
+    )
+    if not is_lit_from_side and light.along_y.all(lanes => lanes == 0) {
+      proof dark_layer_is_last(scene, octant, spans, layer + 1, light.along_y)
+      return
+    }
+  }
+}
+
+// Sweeps one layer, a span at a time.
+inline fn sweep_layer(
+  grid: Grid,
+  octant: Octant,
+  spans: [Span],
+  layer: Size,
+  edit along_x: [u64],
+  edit along_y: [u64],
+  edit seen: [u64],
+  edit found: Sightings,
+  scene: ProofOnly<Scene>,
+) {
+  require layer < octant.y.count, seen.size == octant.z.count, along_x.size == seen.size
+  proved require identical(grid, scene.grid)
+    and octant.is_of(scene)
+    and are_spans(spans, octant.x)
+    and is_for(found, scene)
+  proved require along_y.size == spans.size * octant.z.count
+  proved require every index in 0..spans.size { enters_span(scene, octant, layer, index, along_y) }
+  claim is_for(found, scene)
+  claim every index in 0..spans.size { enters_span(scene, octant, layer + 1, index, along_y) }
+  claim every at: Point {
+    found.times(at)
+      == (old found).times(at) + Int(octant.reports(scene, at) and octant.y.steps_to(at.y) == layer)
+  }
+
+  depth = octant.z.count
+  along_x.fill(if octant.x.start == :at_side { spans[0].first_lane } else { 0 })
+  proof first_span_is_handed(scene, octant, layer, spans[0], along_x)
+  for index, span in spans {
+    invariant is_for(found, scene)
+    invariant index == spans.size or is_handed(slab_of(scene, octant, layer, index), along_x)
+    invariant every each in 0..spans.size {
+      enters_span(scene, octant, if each < index { layer + 1 } else { layer }, each, along_y)
+    }
+
+    invariant every at: Point {
+      found.times(at)
+        == (old found).times(at) + Int(
+          octant.reports(scene, at)
+            and octant.y.steps_to(at.y) == layer
+            and octant.x.span_at(at.x) < index
+        )
+    }
+
+    spec slab = slab_of(scene, octant, layer, index)
+    spec before = along_y
+    proof {
+      span_has_its_part(along_y, depth, spans.size, index)
+      slab_is_of_span(scene, octant, layer, index, span)
+    }
+
+    edit part = along_y[index * depth..(index + 1) * depth]
+    sweep_span(grid, octant, layer, span, edit along_x, edit part, edit seen, proof_only(slab))
+    proof {
+      span_is_swept(scene, octant, layer, index, spans.size, before, along_x, along_y, seen)
+      reporting_is_right(scene, octant, layer, index, span, seen)
+    }
+
+    if layer >= octant.y.skipped() {
+      report(octant, layer, span, edit seen, edit found, proof_only(slab))
+    }
   }
 }
 
@@ -145,14 +301,21 @@ inline fn sweep_span(
   edit along_x: [u64],
   edit along_y: [u64],
   edit seen: [u64],
+  slab: ProofOnly<Slab>,
 ) {
   require seen.size == octant.z.count, along_x.size == seen.size, along_y.size == seen.size
+  require layer < octant.y.count
+  proved require identical(grid, slab.scene.grid) and is_slab_of(slab, octant, layer, span)
+  proved require is_handed(slab, along_x) and is_entering(slab, along_y)
+  claim every row in 0..seen.size { is_swept(slab, row, along_x[row], along_y[row], seen[row]) }
 
   (x, y) = (octant.x.at(span.steps), octant.y.at(layer))
   is_rising = octant.x.step > 0
   has_camera = layer == 0
     and span.steps == 0
-    and [octant.x, octant.y, octant.z].all(leg => leg.start != :at_side)
+    and octant.x.start != :at_side
+    and octant.y.start != :at_side
+    and octant.z.start != :at_side
 
   // Nothing says where in its chunk the camera is, so sight leaves that chunk by every face.
   var camera = if has_camera { span.first_lane } else { 0 }
@@ -160,38 +323,125 @@ inline fn sweep_span(
 
   var along_z = if octant.z.start == :at_side { span.lanes } else { 0 }
   var start: Size = 0
+  proof span_starts(slab, octant, layer, span, old along_x)
   while start < seen.size {
+    invariant start <= seen.size and along_z == slab.mask(:enters(2), start)
+    invariant camera == if start == 0 and has_camera { span.first_lane } else { 0 }
+    invariant every row in 0..start { is_swept(slab, row, along_x[row], along_y[row], seen[row]) }
+    invariant every row in start..seen.size { slab.is_fed_with(row, along_x[row], along_y[row]) }
+
     end = start + if camera != 0 { 1 } else { octant.z.run_length(start, panel_width) }
     edit xs = along_x[start..end]
     edit ys = along_y[start..end]
     edit reached = seen[start..end]
-    z = min(octant.z.at(start), octant.z.at(end - 1))
-    if along_z == 0 and ys.all(lanes => lanes == 0) and xs.all(lanes => lanes == 0) {
-      reached.fill(0)
-    } else if grid.find_panel(Chunk(x, y, z)) is some(panel) {
-      strips = panel.strips[place_in_panel(z)..place_in_panel(z) + end - start]
-      along_z =
-        cross_strips(strips, octant.heading(), span.lanes, edit xs, edit ys, along_z, edit reached)
-    } else {
-      along_z = cross_open(is_rising, span.lanes, edit xs, edit ys, along_z, edit reached)
-    }
-
+    spec run = Run { slab, start }
+    corner = Chunk(x, y, min(octant.z.at(start), octant.z.at(end - 1)))
+    prove is_in_one_panel(run, end - start, corner)
+    along_z = cross_run(
+      grid,
+      corner,
+      octant.heading(),
+      span.lanes,
+      edit xs,
+      edit ys,
+      along_z,
+      edit reached,
+      proof_only(run),
+    )
     if camera != 0 {
+      proof camera_row_is_swept(slab, xs[0], ys[0], reached[0])
       xs[0] |= into_next_strip(camera, is_rising)
       ys[0] |= camera
       reached[0] |= camera
       along_z |= replace(edit camera, 0)
+    } else {
+      proof run_is_swept(run, xs, ys, along_z, reached)
+    }
+
+    prove every row in start..end {
+      is_swept(slab, row, along_x[row], along_y[row], seen[row])
+    } by {
+      prove is_swept(
+        slab,
+        start + (row - start),
+        xs[row - start],
+        ys[row - start],
+        reached[row - start],
+      )
     }
 
     start = end
   }
 }
 
+// Crosses some rows that are in one panel, as crossing.stet describes. `corner` is a chunk of the
+// one that has the lowest z.
+inline fn cross_run(
+  grid: Grid,
+  corner: Chunk,
+  heading: Heading,
+  lanes: u64,
+  edit along_x: [u64],
+  edit along_y: [u64],
+  along_z: u64,
+  edit seen: [u64],
+  run: ProofOnly<Run>,
+) -> u64 {
+  require along_x.size == seen.size, along_y.size == seen.size
+  proved require identical(grid, run.slab.scene.grid) and is_in_one_panel(run, seen.size, corner)
+  proved require run.is_fed_with(along_x, along_y, along_z)
+    and heading == run.slab.heading
+    and lanes == run.slab.lanes()
+  claim run.is_crossed(along_x, along_y, result, seen)
+
+  if along_z == 0 and along_y.all(row => row == 0) and along_x.all(row => row == 0) {
+    prove every row in 0..seen.size {
+      run.slab.is_crossed(run.start + row, 0, 0, 0)
+        and run.slab.mask(:passes(2), run.start + row) == 0
+    } by {
+      dark_run_stays_dark(run, along_x, along_y, row)
+    }
+
+    seen.fill(0)
+    0
+  } else if grid.find_panel(corner) is some(panel) {
+    first = place_in_panel(corner.z)
+    proof panel_has_strips(run, seen.size, corner, panel)
+    strips = panel.strips[first..first + seen.size]
+    cross_strips(strips, heading, lanes, edit along_x, edit along_y, along_z, edit seen, run)
+  } else {
+    proof missing_panel_is_open(run, seen.size, corner)
+    cross_open((heading & 1) != 0, lanes, edit along_x, edit along_y, along_z, edit seen, run)
+  }
+}
+
 // Adds what was seen in a span, apart from the chunks that another octant reports.
-inline fn report(octant: Octant, layer: Size, span: Span, edit seen: [u64], edit found: Sightings) {
+inline fn report(
+  octant: Octant,
+  layer: Size,
+  span: Span,
+  edit seen: [u64],
+  edit found: Sightings,
+  slab: ProofOnly<Slab>,
+) {
+  require layer < octant.y.count, seen.size == octant.z.count
+  proved require is_slab_of(slab, octant, layer, span) and is_for(found, slab.scene)
+  proved require every row in 0..seen.size { seen[row] == slab.mask(:is_reached, row) }
+  claim is_for(found, slab.scene)
+  claim every at: Point {
+    found.times(at) == (old found).times(at) + Int(is_reported(slab, octant, span, old seen, at))
+  }
+
   seen[..octant.z.skipped()].fill(0)
+  spec unmasked = seen
   if span.reported != span.lanes {
-    for edit row in seen { row &= span.reported }
+    for done, edit row in seen {
+      invariant every k in 0..seen.size {
+        seen[k] == if k < done { unmasked[k] & span.reported } else { unmasked[k] }
+      }
+
+      row &= span.reported
+    }
   }
 
   x = octant.x.at(span.steps)
@@ -200,8 +450,9 @@ inline fn report(octant: Octant, layer: Size, span: Span, edit seen: [u64], edit
     origin: Chunk(i32(x - near), octant.y.at(layer), octant.z.first),
     x_step: octant.x.step,
     z_step: octant.z.step,
-    distance: span.steps + layer - octant.x.step * near,
+    distance: span.steps + layer + if octant.x.step > 0 { -near } else { near },
   }
 
+  proof sheet_has_reported(slab, octant, layer, span, old seen, seen, sheet)
   found.add(sheet, seen, span.reported)
 }
