@@ -6,13 +6,12 @@
 pub module
 
 import parallel
-import ./core/cells
+import ./core/cells { cube_of }
 import ./core/flood { links_of }
 import ./core/grid { Grid }
 import ./core/links
 import ./core/outlook { Outlook }
-import ./core/pockets
-import ./core/points
+import ./core/sight { Scene, point_of }
 import ./core/space
 import ./core/walk { walk }
 
@@ -21,11 +20,6 @@ pub type Chunk = space.Chunk
 pub type Face = links.Face
 pub type Links = links.Links
 pub type Region = space.Region
-
-// Only claims use these.
-pub type Cube = pockets.Cube
-pub type Point = points.Point
-pub type Steps = pockets.Steps
 
 // What's known of one world. A chunk that's unloaded or outdated is open in the grid, so the walk
 // doesn't have to ask which it is.
@@ -42,7 +36,7 @@ pub fn Culler.new() -> Culler {
 // Records a chunk's cells as they are now, whether it's new or outdated.
 pub fn Culler.load<n>(edit self, chunk: Chunk, chunk_cells: Cells<n>) {
   require 1 <= n <= cells.max_edge
-  claim chunk_cells.cube().has_links(@links(chunk)) and not @outdated.has(chunk)
+  claim cube_of(chunk_cells).has_links(@links(chunk)) and not @outdated.has(chunk)
   claim differ_only_at(old self, self, chunk)
 
   @record(chunk, links_of(chunk_cells))
@@ -53,13 +47,13 @@ pub fn Culler.load<n>(edit self, chunk: Chunk, chunk_cells: Cells<n>) {
 pub fn Culler.load_all<n>(edit self, chunks: [Chunk], cells_of: pure fn(Chunk) -> Cells<n>) {
   require 1 <= n <= cells.max_edge
   claim every chunk in chunks {
-    cells_of(chunk).cube().has_links(@links(chunk)) and not @outdated.has(chunk)
+    cube_of(cells_of(chunk)).has_links(@links(chunk)) and not @outdated.has(chunk)
   }
 
   claim every chunk: Chunk { chunks.has(chunk) or agree_at(old self, self, chunk) }
 
   found = parallel.map(chunks, chunk => links_of(cells_of(chunk)))
-  prove every k in 0..chunks.size { cells_of(chunks[k]).cube().has_links(found[k]) }
+  prove every k in 0..chunks.size { cube_of(cells_of(chunks[k])).has_links(found[k]) }
   @record_all(chunks, found)
 }
 
@@ -150,6 +144,8 @@ pub fn Culler.links(self, chunk: Chunk) -> Links { @grid.get(chunk) }
 // They're in order of |dx| + |dy| + |dz| from that chunk, so each comes before any that it could
 // hide. The camera may be outside the view, and nothing outside the view hides anything.
 pub fn Culler.visible(self, camera: Chunk, view: Region) -> List<Chunk> {
+  claim @scene(camera, view).is_listed_in(result)
+
   var chunks = List<Chunk>()
   @visible_into(camera, view, edit chunks)
   chunks
@@ -158,6 +154,8 @@ pub fn Culler.visible(self, camera: Chunk, view: Region) -> List<Chunk> {
 // Like `visible`, but replaces what's in a list, so that each frame can reuse the last one's
 // memory.
 pub fn Culler.visible_into(self, camera: Chunk, view: Region, edit chunks: List<Chunk>) {
+  claim @scene(camera, view).is_listed_in(chunks)
+
   walk(@grid, camera, view, edit chunks)
 }
 
@@ -173,10 +171,15 @@ pub fn Culler.look(edit self, camera: Chunk, view: Region) {
 // The chunks that were visible at the last `look`, which is an empty list before the first.
 pub fn Culler.seen(self) -> [Chunk] { @outlook.chunks }
 
+// What a camera has to look at. core/sight.stet says which of its chunks belong in the list.
+internal spec fn Culler.scene(self, camera: Chunk, view: Region) -> Scene {
+  Scene { grid: @grid, camera: point_of(camera), view }
+}
+
 // Whether a chunk's record is that of some cells, or open if there are none.
 spec fn Culler.has_links_of<n>(self, chunk: Chunk, given: Cells<n>?) -> Bool {
   if given is some(current) {
-    current.cube().has_links(@links(chunk))
+    cube_of(current).has_links(@links(chunk))
   } else {
     @links(chunk) == Links.open()
   }

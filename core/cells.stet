@@ -109,13 +109,13 @@ pub fn Cells.solid<n>() -> Cells<n> {
 }
 
 // The same cells, for claims about their pockets of air.
-pub spec fn Cells.cube<n>(self) -> Cube { Cube { edge: n, pieces: @pieces } }
+pub spec fn cube_of<n>(cells: Cells<n>) -> Cube { Cube { edge: n, pieces: cells.pieces } }
 
 pub fn Cells.is_solid<n>(self, x: Int, y: Int, z: Int) -> Bool {
   require n <= max_edge, 0 <= x < n, 0 <= y < n, 0 <= z < n
-  claim result != @cube().is_air(Point { x, y, z })
+  claim result != cube_of(self).is_air(Point { x, y, z })
 
-  proof unfold @cube().is_air(Point { x, y, z })
+  proof unfold cube_of(self).is_air(Point { x, y, z })
   ((@pieces[(z * n + y) * pieces_in_row<n>() + x / piece_width] >> (x % piece_width)) & 1) == 0
 }
 
@@ -176,7 +176,7 @@ internal inline fn Cells.is_all_air<n>(self) -> Bool {
 // The mask of the air in the row at `z * n + y`.
 internal inline fn Cells.row<n>(self, at: Int) -> u64 {
   require n <= max_edge, 0 <= at < n * n
-  claim is_row_of(@cube(), at, result)
+  claim is_row_of(cube_of(self), at, result)
 
   var row: u64 = 0
   for k in 0..pieces_in_row<n>() {

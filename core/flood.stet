@@ -3,7 +3,7 @@
 part proofs/flood, proofs/row_flood, proofs/row_queue
 
 import ./bits { is_set, spread_down, spread_up }
-import ./cells { Cells, is_row_of, max_edge, whole_piece }
+import ./cells { Cells, cube_of, is_row_of, max_edge, whole_piece }
 import ./links { Face, Faces, Links, faces_of, has_face }
 import ./pockets { Cube, Steps }
 import ./points { Point, opposite }
@@ -15,19 +15,19 @@ const least_vector_edge = 5
 // Finds which pairs of faces have a pocket of air that touches both.
 pub simd fn links_of<n>(cells: Cells<n>) -> Links {
   require 1 <= n <= max_edge
-  claim cells.cube().has_links(result)
+  claim cube_of(cells).has_links(result)
   claim never allocates
   claim never panics
   claim terminates
 
   // Many chunks of a world are all rock or all sky.
   if cells.is_all_solid() {
-    proof rock_is_sealed(cells.cube())
+    proof rock_is_sealed(cube_of(cells))
     return Links.sealed()
   }
 
   if cells.is_all_air() {
-    proof sky_is_open(cells.cube())
+    proof sky_is_open(cube_of(cells))
     return Links.open()
   }
 
@@ -89,16 +89,16 @@ inline fn stretch_row(row: u16, n: Int) -> u16 {
 // Floods each pocket a row at a time.
 fn links_by_rows<n>(cells: Cells<n>) -> Links {
   require 1 <= n <= max_edge
-  claim cells.cube().has_links(result)
+  claim cube_of(cells).has_links(result)
 
   var dry = [u64(0); n * n], seeds = [u64(0); n * n], queue = [u16(0); n * n]
   for at in 0..n * n {
-    invariant every done in 0..at { is_row_of(cells.cube(), done, dry[done]) }
+    invariant every done in 0..at { is_row_of(cube_of(cells), done, dry[done]) }
 
     dry[at] = cells.row(at)
   }
 
-  flood_pockets(n, edit dry, edit seeds, edit queue, proof_only(cells.cube()))
+  flood_pockets(n, edit dry, edit seeds, edit queue, proof_only(cube_of(cells)))
 }
 
 // The functions from here on take the edge as a number, so that one proof covers every edge.

@@ -11,9 +11,9 @@ import ./grid {
   Grid, Panel, is_in_same_panel, panel_width, place_in_panel, place_in_strip, strip_length,
 }
 import ./links { Face, Links }
-import ./listing { list_near_to_far }
+import ./listing { list_near_to_far, times_in }
 import ./points { Point, opposite }
-import ./sight { Scene, point_of }
+import ./sight { Scene, is_near_to_far, point_of }
 import ./sightings { Sheet, Sightings, Step, along, is_one_run, range_is_one_run }
 import ./slab {
   Heading, Run, Slab, enters_along, entry_lane, exit_lane, is_entered, is_in_octant,
@@ -24,7 +24,11 @@ import ./space { Chunk, Region }
 // Replaces what's in `chunks` with those of the view that can be reached, from near to far. All
 // that's outside the view is open.
 pub fn walk(grid: Grid, camera: Chunk, view: Region, edit chunks: List<Chunk>) {
+  spec scene = Scene { grid, camera: point_of(camera), view }
+  claim scene.is_listed_in(chunks)
+
   list_near_to_far(find_sightings(grid, camera, view), edit chunks)
+  proof sightings_are_the_list(scene, chunks)
 }
 
 // Finds each of those chunks once.

@@ -688,3 +688,25 @@ proof fn stays_dark(scene: Scene, octant: Octant, layer: Int, at: Point) {
     and not enters_along(scene, heading, at, 1)
     and not enters_along(scene, heading, at, 2)
 }
+
+// The order is the same from the camera as from the chunk of the view that's nearest to it.
+proof fn sightings_are_the_list(scene: Scene, chunks: [Chunk]) {
+  center = center_of(scene)
+
+  require is_near_to_far(chunks, center),
+    every at: Point { times_in(chunks, at) == Int(scene.shows(at)) }
+
+  claim scene.is_listed_in(chunks)
+
+  prove every chunk: Chunk { chunks.count_of(chunk) == Int(scene.shows(point_of(chunk))) } by {
+    prove chunks.count_of(chunk) == times_in(chunks, point_of(chunk))
+  }
+
+  prove every chunk in chunks {
+    point_of(chunk).steps_from(scene.camera)
+      == point_of(chunk).steps_from(center) + center.steps_from(scene.camera)
+  } by {
+    prove times_in(chunks, point_of(chunk)) > 0
+    prove scene.has(point_of(chunk))
+  }
+}
