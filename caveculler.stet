@@ -25,6 +25,7 @@ pub type Region = space.Region
 // doesn't have to ask which it is.
 pub type Culler { grid: Grid, outdated: Set<Chunk>, outlook: Outlook }
   claim every chunk in @outdated { @grid.get(chunk) == Links.open() }
+  claim @outlook.keeps_up_with(@grid)
 
 // A world in which nothing is loaded, so nothing is hidden.
 pub fn Culler.new() -> Culler {
@@ -91,8 +92,7 @@ fn Culler.record(edit self, chunk: Chunk, current: Links) {
   claim @links(chunk) == current and not @outdated.has(chunk)
   claim differ_only_at(old self, self, chunk)
 
-  @outlook.note_change(@grid, chunk)
-  @grid.set(chunk, current)
+  @outlook.change(edit @grid, chunk, current)
   @outdated.swap_remove(chunk)
 }
 
@@ -102,10 +102,7 @@ pub fn Culler.mark_edited(edit self, chunk: Chunk) {
   claim @links(chunk) == Links.open() and @outdated.has(chunk)
   claim differ_only_at(old self, self, chunk)
 
-  if @outdated.add(chunk) {
-    @outlook.note_change(@grid, chunk)
-    @grid.set(chunk, Links.open())
-  }
+  if @outdated.add(chunk) { @outlook.change(edit @grid, chunk, Links.open()) }
 }
 
 // Asks once for the cells of each outdated chunk, and of no other. If there are none, the chunk is
@@ -163,7 +160,8 @@ pub fn Culler.visible_into(self, camera: Chunk, view: Region, edit chunks: List<
 // frame. It only walks again for another camera or view, or if a link that matters has changed.
 // Only one list is kept, so use `visible_into` for a second camera.
 pub fn Culler.look(edit self, camera: Chunk, view: Region) {
-  claim every chunk: Chunk { @links(chunk) == (old self).links(chunk) }
+  claim @scene(camera, view).is_listed_in(@seen())
+  claim every chunk: Chunk { agree_at(old self, self, chunk) }
 
   @outlook.update(@grid, camera, view)
 }
