@@ -155,6 +155,19 @@ pub spec fn Scene.is_open_up_to(self, end: Point) -> Bool {
   }
 }
 
+// The last step of one path from the camera to another chunk.
+pub spec fn Scene.last_way_to(self, at: Point) -> Face {
+  if at.x != @camera.x {
+    return if at.x > @camera.x { :high_x } else { :low_x }
+  }
+
+  if at.y != @camera.y {
+    return if at.y > @camera.y { :high_y } else { :low_y }
+  }
+
+  if at.z > @camera.z { :high_z } else { :low_z }
+}
+
 // Sight goes through open chunks, and on out of the last one by every face that leads outward.
 pub proof fn Scene.sees_through_open(self, at: Point, way: Face) {
   require @is_open_up_to(at), @is_outward(at, way)
@@ -163,20 +176,7 @@ pub proof fn Scene.sees_through_open(self, at: Point, way: Face) {
 
   @leaves_if_let_through(at, way)
   if at != @camera {
-    came: Face = if at.x > @camera.x {
-      :high_x
-    } else if at.x < @camera.x {
-      :low_x
-    } else if at.y > @camera.y {
-      :high_y
-    } else if at.y < @camera.y {
-      :low_y
-    } else if at.z > @camera.z {
-      :high_z
-    } else {
-      :low_z
-    }
-
+    came = @last_way_to(at)
     from = at.beyond(opposite(came))
     prove @is_outward(from, came)
       and from.steps_from(@camera) < at.steps_from(@camera)

@@ -1,0 +1,250 @@
+// The rules of NOTES.md, in a game's terms. This file is only here for its proofs, and the
+// package's users can't import it.
+//
+// A law is about any list that `is_listed_in` accepts. `visible`, `visible_into` and `look` each
+// claim that of the list that they make.
+
+import ./caveculler { Cells, Chunk, Culler, Face, Links, Region }
+import ./core/cells { cube_of }
+import ./core/lines { Spot, World, line_of_sight_is_reached }
+import ./core/pockets { Cube, more_air_joins_more }
+import ./core/points { Point, opposite }
+import ./core/sight { Scene, less_blocked_reaches_more, point_of }
+
+// A chunk that a line of sight reaches is never left out, as long as each record is open or is that
+// of its chunk's cells. Loading a chunk, and marking it whenever its cells change, keep it so.
+pub proof fn line_of_sight_is_listed(
+  culler: Culler,
+  world: World,
+  camera: Chunk,
+  view: Region,
+  listed: [Chunk],
+  eye: Point,
+  ways: [Face],
+  seen: Chunk,
+) {
+  from = Spot { chunk: point_of(camera), cell: eye }
+
+  require culler.scene(camera, view).is_listed_in(listed)
+  require every chunk: Chunk { world.allows(chunk, culler.links(chunk)) }
+  require world.is_line_of_sight(from, ways),
+    world.end_of(from, ways).chunk == point_of(seen),
+    view.has(seen)
+
+  claim listed.has(seen)
+
+  line_of_sight_is_reached(world, culler.scene(camera, view), from, ways)
+  listed_if_shown(culler.scene(camera, view), listed, seen)
+}
+
+// Open chunks, such as those that are unloaded or outdated, hide nothing that's behind them.
+pub proof fn open_chunks_hide_nothing(
+  culler: Culler,
+  camera: Chunk,
+  view: Region,
+  listed: [Chunk],
+  behind: Chunk,
+) {
+  require culler.scene(camera, view).is_listed_in(listed)
+  require view.has(behind),
+    every chunk: Chunk {
+      if chunk != behind and point_of(chunk).is_between(point_of(camera), point_of(behind)) {
+        culler.links(chunk) == Links.open()
+      }
+    }
+
+  claim listed.has(behind)
+
+  (scene, end) = (culler.scene(camera, view), point_of(behind))
+  if behind != camera {
+    way = scene.last_way_to(end)
+    from = end.beyond(opposite(way))
+    prove every at: Point {
+      every came: Face {
+        every next: Face {
+          if at.is_between(scene.camera, from) and came != opposite(next) {
+            scene.lets_through(at, came, next)
+          }
+        }
+      }
+    } by {
+      prove at != end and at.is_between(scene.camera, end)
+      unfold scene.lets_through(at, came, next)
+    }
+
+    scene.sees_through_open(from, way)
+    prove scene.enters(end, way)
+  }
+
+  listed_if_shown(scene, listed, behind)
+}
+
+// Whether one record has each link that another has.
+pub spec fn links_as_much(more: Links, less: Links) -> Bool {
+  every a: Face {
+    every b: Face {
+      if a != b and less.connects(a, b) { more.connects(a, b) }
+    }
+  }
+}
+
+// Adding links never shrinks the list. So nor does unloading a chunk, or marking it.
+pub proof fn more_links_list_more(
+  before: Culler,
+  after: Culler,
+  camera: Chunk,
+  view: Region,
+  old_list: [Chunk],
+  new_list: [Chunk],
+) {
+  require before.scene(camera, view).is_listed_in(old_list),
+    after.scene(camera, view).is_listed_in(new_list)
+  require every chunk: Chunk { links_as_much(after.links(chunk), before.links(chunk)) }
+  claim every chunk in old_list { new_list.has(chunk) }
+
+  (was, now) = (before.scene(camera, view), after.scene(camera, view))
+  prove every at: Point {
+    every came: Face {
+      every way: Face {
+        if was.lets_through(at, came, way) { now.lets_through(at, came, way) }
+      }
+    }
+  } by {
+    unfold was.lets_through(at, came, way)
+    unfold now.lets_through(at, came, way)
+  }
+
+  prove every chunk in old_list { new_list.has(chunk) } by {
+    listed_if_shown(was, old_list, chunk)
+    less_blocked_reaches_more(was, now, point_of(chunk))
+    listed_if_shown(now, new_list, chunk)
+  }
+}
+
+// Removing blocks from a chunk, of any edge, takes no link from its record.
+pub proof fn fewer_blocks_link_more(before: Cube, old_links: Links, after: Cube, links: Links) {
+  require before.edge == after.edge,
+    every cell: Point {
+      if before.is_air(cell) { after.is_air(cell) }
+    }
+
+  require before.has_links(old_links), after.has_links(links)
+  claim links_as_much(links, old_links)
+
+  prove every a: Face {
+    every b: Face {
+      if a != b and old_links.connects(a, b) { links.connects(a, b) }
+    }
+  } by {
+    more_air_joins_more(before, after, a, b)
+  }
+}
+
+// Together, those two say that removing a block never shrinks the list. This shows it for the calls
+// that a game makes, and returns the lists from before, while the chunk is outdated, and after.
+pub fn remove_a_block(
+  edit culler: Culler,
+  edit cells: Cells<16>,
+  chunk: Chunk,
+  cell: (Int, Int, Int),
+  camera: Chunk,
+  view: Region,
+) -> (List<Chunk>, List<Chunk>, List<Chunk>) {
+  require 0 <= cell.0 < 16, 0 <= cell.1 < 16, 0 <= cell.2 < 16
+  claim every listed in result.0 { result.1.has(listed) and result.2.has(listed) }
+
+  culler.load(chunk, cells)
+  spec (first, first_cube) = (culler, cube_of(cells))
+  before = culler.visible(camera, view)
+
+  cells.set_solid(cell.0, cell.1, cell.2, false)
+  culler.mark_edited(chunk)
+  while_outdated = culler.visible(camera, view)
+  proof more_links_list_more(first, culler, camera, view, before, while_outdated)
+
+  culler.load(chunk, cells)
+  after = culler.visible(camera, view)
+  prove every each: Point {
+    if first_cube.is_air(each) { cube_of(cells).is_air(each) }
+  } by {
+    prove not (old cells).is_solid(each.x, each.y, each.z)
+    prove not cells.is_solid(each.x, each.y, each.z)
+  }
+
+  proof {
+    fewer_blocks_link_more(first_cube, first.links(chunk), cube_of(cells), culler.links(chunk))
+    more_links_list_more(first, culler, camera, view, before, after)
+  }
+
+  (before, while_outdated, after)
+}
+
+// No chunk is listed twice, none is outside the view, and they come from near to far.
+pub proof fn list_is_in_order(
+  culler: Culler,
+  camera: Chunk,
+  view: Region,
+  listed: [Chunk],
+  i: Int,
+  j: Int,
+) {
+  require culler.scene(camera, view).is_listed_in(listed)
+  require 0 <= i < j < listed.size
+
+  claim listed[i] != listed[j] and view.has(listed[i]) and view.has(listed[j])
+  claim point_of(listed[i]).steps_from(point_of(camera))
+    <= point_of(listed[j]).steps_from(point_of(camera))
+
+  scene = culler.scene(camera, view)
+  listed_if_shown(scene, listed, listed[i])
+  listed_if_shown(scene, listed, listed[j])
+  prove listed.count_of(listed[i]) <= 1
+}
+
+// A chunk is left out if each of its neighbors that's nearer to the camera is sealed, or is left
+// out itself.
+pub proof fn walled_off_chunk_is_left_out(
+  culler: Culler,
+  camera: Chunk,
+  view: Region,
+  listed: [Chunk],
+  hidden: Chunk,
+) {
+  (from, end) = (point_of(camera), point_of(hidden))
+
+  require culler.scene(camera, view).is_listed_in(listed)
+  require view.has(camera),
+    end.steps_from(from) > 1,
+    every nearer: Chunk {
+      if point_of(nearer).steps_from(end) == 1
+          and point_of(nearer).steps_from(from) < end.steps_from(from) {
+        culler.links(nearer) == Links.sealed() or not listed.has(nearer)
+      }
+    }
+
+  claim not listed.has(hidden)
+
+  scene = culler.scene(camera, view)
+  listed_if_shown(scene, listed, hidden)
+  if view.has(hidden) {
+    prove every way: Face { not scene.enters(end, way) } by {
+      at = end.beyond(opposite(way))
+      scene.entering_is_outward(end, way)
+      prove scene.has(at) and at.steps_from(end) == 1 and at != from by { cases way }
+      nearer = Chunk { x: i32(at.x), y: i32(at.y), z: i32(at.z) }
+      scene.leaves_if_let_through(at, way)
+      listed_if_shown(scene, listed, nearer)
+      prove point_of(nearer) == at and culler.links(nearer) == Links.sealed()
+      prove every came: Face { not scene.lets_through(at, came, way) } by {
+        unfold scene.lets_through(at, came, way)
+      }
+    }
+  }
+}
+
+proof fn listed_if_shown(scene: Scene, chunks: [Chunk], chunk: Chunk) {
+  require scene.is_listed_in(chunks)
+  claim chunks.has(chunk) == scene.shows(point_of(chunk))
+
+  prove chunks.count_of(chunk) == Int(scene.shows(point_of(chunk)))
+}
