@@ -5,6 +5,9 @@
 
 pub module
 
+must only panic explicitly
+must terminate
+
 import parallel
 import ./core/cells { cube_of }
 import ./core/flood { links_of }

@@ -11,7 +11,7 @@ import ./points { Point }
 import ./sight { is_near_to_far, point_of }
 import ./sightings {
   Batch, BatchKey, Corner, Entry, Line, Sheet, Sightings, Step, along, bits_are_between_ends,
-  box_size, is_one_run, offset_bits,
+  box_size, distance_limit, is_one_run, offset_bits, too_many_chunks,
 }
 import ./space { Chunk }
 
@@ -26,6 +26,9 @@ const lane_shift = 2 * offset_bits
 const rows_at_once = 32
 const chunks_at_once = 16
 
+// A row's other lanes are at most a strip from its lane 0.
+type LaneDistance = Int where -2 * distance_limit <= it <= 2 * distance_limit
+
 // A batch's rows, in order of the distance of their lane 0.
 type Sorted {
   corner: Corner,
@@ -33,8 +36,8 @@ type Sorted {
   is_whole: Bool,
   // The distances of the first row's nearest and farthest lanes. Each next distance's rows have
   // theirs one further.
-  near: Int,
-  far: Int,
+  near: LaneDistance,
+  far: LaneDistance,
   // Where the rows of each distance end.
   ends: List<Size>,
   rows: Rows,
@@ -56,7 +59,7 @@ internal fn list_near_to_far(take found: Sightings, edit chunks: List<Chunk>) {
 
   // The list is most of the package's memory, so it isn't left to double.
   room = found.chunk_count + chunks_at_once
-  spec center = found.center
+  spec (center, all) = (found.center, found.points)
   var waiting = sort_batches(found)
   chunks.truncate(room)
   chunks.reserve_exact(room - chunks.size)
@@ -69,7 +72,8 @@ internal fn list_near_to_far(take found: Sightings, edit chunks: List<Chunk>) {
       and are_for(active, center)
       and are_farthest_first(waiting)
     invariant every sorted in active { sorted.near <= distance }
-    invariant is_listed_below(chunks[..listed], center, distance)
+    invariant is_listed_below(chunks[..listed], center, distance) and chunks.size == room
+    invariant distance <= last_distance or (waiting.is_empty() and active.is_empty())
     invariant every at: Point {
       (old found).times(at)
         == if at.steps_from(center) < distance {
@@ -79,12 +83,23 @@ internal fn list_near_to_far(take found: Sightings, edit chunks: List<Chunk>) {
         }
     }
 
+    decreases last_distance + 1 - distance
+
     activate(edit waiting, edit active, distance, proof_only(center))
-    spec before = chunks[..listed]
-    listed = list_all_at(active, distance, edit picked, edit chunks, listed, proof_only(center))
-    proof none_wait_at(waiting, center, distance)
-    distance += 1
     retire(edit active, distance, proof_only(center))
+    proof none_wait_at(waiting, center, distance)
+    listed = list_all_at(
+      active,
+      distance,
+      edit picked,
+      edit chunks,
+      listed,
+      proof_only(center),
+      proof_only(all),
+    )
+    prove waiting.is_empty() or waiting[0].near > distance
+    prove active.is_empty() or active[0].is_active_at(distance)
+    distance += 1
   }
 
   proof nothing_is_listed_past(chunks[..listed], center, distance)
@@ -147,7 +162,7 @@ inline fn activate(
 // Drops the batches that have nothing left from a distance on.
 inline fn retire(edit active: List<Sorted>, distance: Int, center: ProofOnly<Point>) {
   proved require are_for(active, center) and every sorted in active { sorted.near <= distance }
-  claim are_for(active, center) and every sorted in active { sorted.near <= distance }
+  claim are_for(active, center) and every sorted in active { sorted.is_active_at(distance) }
   claim every at: Point {
     at.steps_from(center) < distance or times_among(active, at) == times_among(old active, at)
   }
@@ -168,8 +183,19 @@ inline fn list_all_at(
   edit chunks: [Chunk],
   listed: Size,
   center: ProofOnly<Point>,
+  all: ProofOnly<List<Point>>,
 ) -> Size {
   require listed <= chunks.size
+  proved require every sorted in active { sorted.is_active_at(distance) }
+  proved require chunks.size == all.size + chunks_at_once and every at: Point {
+    all.count_of(at)
+      >= if at.steps_from(center) == distance {
+        times_among(active, at)
+      } else {
+        times_in(chunks[..listed], at)
+      }
+  }
+
   proved require are_for(active, center) and is_listed_below(chunks[..listed], center, distance)
   claim result <= chunks.size and is_listed_below(chunks[..result], center, distance + 1)
   claim every at: Point {
@@ -195,6 +221,14 @@ inline fn list_all_at(
     }
 
     spec before = chunks[..end]
+    prove every at: Point {
+      times_in(before, at) + sorted.times_at(distance, at) <= all.count_of(at)
+    } by {
+      prove times_among(active[..done], at) + sorted.times(at) + times_among(active[done + 1..], at)
+        == times_among(active, at)
+    }
+
+    proof rest_have_room(sorted, distance, before, all)
     count = sorted.list_at(distance, edit picked, edit chunks[end..])
     prove chunks[..end + count] == before + chunks[end..][..count]
     proof listing_goes_on(before, chunks[end..][..count], center, distance)
@@ -213,8 +247,9 @@ simd fn Sorted.new(key: BatchKey, batch: Batch, center: ProofOnly<Point>) -> Sor
   (least, past) = range_of_distances(batch.entries)
   spec plan = Plan { key, batch, center, least, past }
   prove plan.is_valid()
+  proof no_lines_outside(plan, 0, past)
   var places = first_places(batch.entries, least, past, proof_only(plan))
-  total = places.pop() else panic("there's a place for the end")
+  total = places.remove(places.size - 1)
 
   mask_count = if key.is_whole { 0 } else { total + rows_at_once }
   var rows = Rows {
@@ -264,13 +299,15 @@ simd fn Sorted.new(key: BatchKey, batch: Batch, center: ProofOnly<Point>) -> Sor
 }
 
 // The least distance of any row, and one more than the greatest.
-inline fn range_of_distances(entries: [Entry]) -> (Int, Int) {
+inline fn range_of_distances(entries: [Entry]) -> (LaneDistance, LaneDistance) {
+  claim -64 < result.0 <= distance_limit and result.1 <= distance_limit + box_size
   claim every entry in entries {
     result.0 <= entry.sheet.distance and entry.sheet.distance + entry.count <= result.1
   }
 
-  var least = Int.max_value(), past = Int.min_value()
+  var least: LaneDistance = distance_limit, past: LaneDistance = -distance_limit
   for done, entry in entries {
+    invariant -64 < least <= distance_limit and past <= distance_limit + box_size
     invariant every each in entries[..done] {
       least <= each.sheet.distance and each.sheet.distance + each.count <= past
     }
@@ -285,8 +322,8 @@ inline fn range_of_distances(entries: [Entry]) -> (Int, Int) {
 // Where the rows of each distance start, and then where the last ones end.
 inline fn first_places(
   entries: [Entry],
-  least: Int,
-  past: Int,
+  least: LaneDistance,
+  past: LaneDistance,
   plan: ProofOnly<Plan>,
 ) -> List<Size> {
   proved require plan.is_valid()
@@ -326,7 +363,7 @@ inline fn first_places(
 
     place = total
     row_count += changes[at]
-    total += row_count
+    total = Size.of(total + row_count) else too_many_chunks()
   }
 
   places
@@ -338,7 +375,7 @@ inline fn Rows.place(
   entry: Entry,
   corner: Corner,
   row_masks: [u64]?,
-  least: Int,
+  least: LaneDistance,
   edit places: [Size],
   plan: ProofOnly<Plan>,
   index: ProofOnly<Int>,
@@ -370,6 +407,7 @@ inline fn Rows.place(
     invariant plan.is_placed(index, sheet.distance + at, places, self)
 
     spec before = (places, self)
+    proof next_place_is_its_own(plan, index, at, places, self)
     place = places[first + at]
     @codes[place] = code
     if row_masks is some(each) {
@@ -409,12 +447,14 @@ inline fn lane_code(lane: Int) -> Code {
 
 // Writes the chunks that are at a distance, and returns how many there are.
 simd fn Sorted.list_at(self, distance: Int, edit picked: List<Code>, edit chunks: [Chunk]) -> Size {
+  proved require @is_active_at(distance) and @has_room_at(distance, chunks.size - chunks_at_once)
   claim result <= chunks.size
   claim every at: Point {
     times_in(chunks[..result], at)
       == if at.steps_from(@plan.center) == distance { @times(at) } else { 0 }
   }
 
+  prove @ends.size > 0 by { prove @follows_plan() }
   start = if distance > @far { @ends[distance - @far - 1] } else { 0 }
   end = @ends[min(distance - @near, @ends.size - 1)]
   turn = (if @step > 0 { distance } else { -distance }) & 63
@@ -429,6 +469,7 @@ simd fn Sorted.list_at(self, distance: Int, edit picked: List<Code>, edit chunks
 
   room = count + chunks_at_once
   seen = if @is_whole { codes[..room] } else { picked[..room] }
+  proof window_has_room(self, distance, start, end, chunks.size - chunks_at_once)
   decode(seen, @corner, turn, edit chunks[..room])
   prove every at: Point {
     times_in(chunks[..count], at)

@@ -12,10 +12,15 @@ internal const box_size = 1 << offset_bits
 
 internal type Step = Int where it == 1 or it == -1
 
+// Two chunks are less than 2^32 steps apart along each axis. Lane 0 may be before the first chunk.
+internal const distance_limit = 1 << 34
+
+internal type Distance = Int where -strip_length < it < distance_limit
+
 // The place of some rows that are side by side along z, going away from the camera. The chunk in
 // lane k of row i is `k` along x and `z_step * i` along z from the origin, and its distance is
 // `distance + x_step * k + i`.
-internal data Sheet { origin: Chunk, x_step: Step, z_step: Step, distance: Int }
+internal data Sheet { origin: Chunk, x_step: Step, z_step: Step, distance: Distance }
 
 // A box's low corner, which leaves room for the whole box.
 internal data Corner { x: i32, y: i32, z: i32 }
@@ -28,7 +33,7 @@ internal data Corner { x: i32, y: i32, z: i32 }
 internal data BatchKey { corner: Corner, x_step: Step, lanes: u64, is_whole: Bool }
 
 // A sheet, how many rows it has, and where their masks start.
-internal data Entry { sheet: Sheet, count: Size, start: Size }
+internal data Entry { sheet: Sheet, count: Size, start: Size } where count <= box_size
 
 internal data Batch {
   entries: List<Entry> = [],
@@ -45,19 +50,25 @@ internal type Sightings {
   internal readonly center: ProofOnly<Point>,
   internal readonly batches: Map<BatchKey, Batch>,
   internal readonly chunk_count: Size,
+  // Each chunk that has been added.
+  internal readonly points: ProofOnly<List<Point>>,
 }
+  claim @points.size == @chunk_count
+  claim every at: Point { @points.count_of(at) == times_added(@batches, at) }
   claim every key, batch in @batches { batch.is_valid(key, @center) }
 
 // How many times a chunk has been added.
-internal spec fn Sightings.times(self, at: Point) -> Int {
-  @batches.entry_list().sum(each => each.value.times(each.key, at))
+internal spec fn Sightings.times(self, at: Point) -> Int { times_added(@batches, at) }
+
+spec fn times_added(batches: Map<BatchKey, Batch>, at: Point) -> Int {
+  batches.entry_list().sum(each => each.value.times(each.key, at))
 }
 
 internal fn Sightings.new(low: Chunk, center: ProofOnly<Point>) -> Sightings {
   claim result.low == low and result.center == center
   claim every at: Point { result.times(at) == 0 }
 
-  Sightings { low, center, batches: Map(), chunk_count: 0 }
+  Sightings { low, center, batches: Map(), chunk_count: 0, points: proof_only([]) }
 }
 
 internal fn Sightings.into_batches(take self) -> List<(BatchKey, Batch)> {
@@ -110,6 +121,9 @@ inline fn Sightings.add_within_box(edit self, sheet: Sheet, rows: [u64], lanes: 
   for done, row in rows {
     invariant every k in 0..done { (rows[k] & ~in_any) == 0 and (in_all & ~rows[k]) == 0 }
 
+    invariant count == sheet.points(rows, done).size and count <= done * strip_length
+
+    proof row_has_its_count(sheet, done, row, strip_length)
     in_any |= row
     in_all &= row
     count += row.count_ones()
@@ -127,7 +141,17 @@ inline fn Sightings.add_within_box(edit self, sheet: Sheet, rows: [u64], lanes: 
   key = BatchKey { corner, x_step: sheet.x_step, lanes, is_whole }
   edit batch = @batches.get_or_insert(key, Batch {})
   batch.add(key, sheet, rows, in_any, @center)
-  @chunk_count += count
+  prove every at: Point {
+    times_added(@batches, at) == times_added(old @batches, at) + Int(sheet.has(rows, at))
+  }
+
+  @chunk_count = Size.of(@chunk_count + count) else too_many_chunks()
+  @points = proof_only(@points + sheet.points(rows, rows.size))
+  prove every at: Point {
+    sheet.points(rows, rows.size).count_of(at) == Int(sheet.has(rows, at))
+  } by {
+    sheet_has_its_points(sheet, rows, rows.size, at)
+  }
 }
 
 inline fn Batch.add(
@@ -157,3 +181,6 @@ fn start_of_box(at: i32, low: i32) -> i32 {
 
   i32(min(at - (Int(at) - low).floor_mod(box_size), i32.max_value() - (box_size - 1)))
 }
+
+// A view would need 2^56 chunks for this, so memory runs out long before.
+internal fn too_many_chunks() -> never { panic("the view has too many chunks to list") }

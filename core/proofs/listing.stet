@@ -22,10 +22,19 @@ spec fn Sorted.follows_plan(self) -> Bool {
 spec fn Sorted.times(self, at: Point) -> Int {
   opaque
 
-  claim result == @plan.times_in(@plan.lines(), at)
+  claim result >= 0 and result == @plan.times_in(@plan.lines(), at)
 
   @plan.times_in(@plan.lines(), at)
 }
+
+spec fn Sorted.times_at(self, distance: Int, at: Point) -> Int {
+  if at.steps_from(@plan.center) == distance { @times(at) } else { 0 }
+}
+
+spec fn Sorted.is_active_at(self, distance: Int) -> Bool { @near <= distance < @far + @ends.size }
+
+// No batch is active past this, since a list's size is at most 2^56.
+const last_distance = 2 * distance_limit + (1 << 56)
 
 spec fn times_among(batches: [Sorted], at: Point) -> Int { batches.sum(sorted => sorted.times(at)) }
 
@@ -436,13 +445,8 @@ proof fn window_is_listed(
   claim times_in(chunks, at)
     == if at.steps_from(plan.center) == distance { sorted.times(at) } else { 0 }
 
-  rows_are_listed(sorted, distance, start, end, end - start, at)
+  window_has_its_codes(sorted, distance, start, end, at)
   decoding_keeps_counts(codes, chunks, sorted.corner, turn, at)
-  if at.steps_from(plan.center) == distance {
-    window_has_all(sorted, distance, start, end, at)
-    prove every line in plan.lines()[end..] { not line.has(plan.key.corner, at) }
-    prove plan.lines() == plan.lines()[..end] + plan.lines()[end..]
-  }
 }
 
 proof fn decoding_keeps_counts(
@@ -459,5 +463,91 @@ proof fn decoding_keeps_counts(
 
   if codes.size > 0 {
     decoding_keeps_counts(codes[..codes.size - 1], chunks[..codes.size - 1], corner, turn, at)
+  }
+}
+
+// However a batch's chunks at a distance are listed, they take at most this much room.
+spec fn Sorted.has_room_at(self, distance: Int, room: Int) -> Bool {
+  opaque
+
+  every points: List<Point> {
+    if (every at: Point { points.count_of(at) == @times_at(distance, at) }) { points.size <= room }
+  }
+}
+
+proof fn rest_have_room(sorted: Sorted, distance: Int, listed: [Chunk], all: [Point]) {
+  require every at: Point {
+    times_in(listed, at) + sorted.times_at(distance, at) <= all.count_of(at)
+  }
+
+  claim sorted.has_room_at(distance, all.size - listed.size)
+
+  prove every points: List<Point> {
+    if (every at: Point { points.count_of(at) == sorted.times_at(distance, at) }) {
+      points.size <= all.size - listed.size
+    }
+  } by {
+    both = listed.map(chunk => point_of(chunk)) + points
+    prove every at: Point { both.count_of(at) <= all.count_of(at) } by {
+      prove listed.map(chunk => point_of(chunk)).count_of(at) == times_in(listed, at)
+    }
+
+    fewer_of_each_are_fewer(both, all)
+  }
+}
+
+proof fn fewer_of_each_are_fewer(part: [Point], all: [Point]) {
+  require every at: Point { part.count_of(at) <= all.count_of(at) }
+  decreases part.size
+  claim part.size <= all.size
+
+  if part.last() is some(last) {
+    prove part.count_of(last) > 0 and all.has(last)
+    if all.find(last) is some(place) {
+      prove every at: Point {
+        part[..part.size - 1].count_of(at) <= all.without(place).count_of(at)
+      }
+
+      fewer_of_each_are_fewer(part[..part.size - 1], all.without(place))
+    }
+  }
+}
+
+proof fn window_has_room(sorted: Sorted, distance: Int, start: Int, end: Int, room: Int) {
+  (plan, turn) = (sorted.plan, sorted.turn_at(distance))
+
+  require sorted.is_window(distance, start, end),
+    0 <= start <= end <= plan.lines().size,
+    plan.has_room_in(sorted.rows)
+  require sorted.has_room_at(distance, room)
+
+  claim sorted.codes_at(distance, start, end, end - start).size <= room
+
+  codes = sorted.codes_at(distance, start, end, end - start)
+  points = codes.map(code => decoded(code, sorted.corner, turn))
+  prove every at: Point { points.count_of(at) == sorted.times_at(distance, at) } by {
+    window_has_its_codes(sorted, distance, start, end, at)
+    prove points.count_of(at) == codes.count(code => decoded(code, sorted.corner, turn) == at)
+  }
+
+  prove points.size <= room
+}
+
+proof fn window_has_its_codes(sorted: Sorted, distance: Int, start: Int, end: Int, at: Point) {
+  (plan, turn) = (sorted.plan, sorted.turn_at(distance))
+
+  require sorted.is_window(distance, start, end),
+    0 <= start <= end <= plan.lines().size,
+    plan.has_room_in(sorted.rows)
+
+  claim sorted.codes_at(distance, start, end, end - start)
+      .count(code => decoded(code, sorted.corner, turn) == at)
+    == sorted.times_at(distance, at)
+
+  rows_are_listed(sorted, distance, start, end, end - start, at)
+  if at.steps_from(plan.center) == distance {
+    window_has_all(sorted, distance, start, end, at)
+    prove every line in plan.lines()[end..] { not line.has(plan.key.corner, at) }
+    prove plan.lines() == plan.lines()[..end] + plan.lines()[end..]
   }
 }

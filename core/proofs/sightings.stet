@@ -53,6 +53,7 @@ internal spec fn Sheet.is_valid(self, rows: [u64], low: Chunk, center: Point) ->
     and low.y <= @origin.y
     and low.z <= @origin.z
     and low.z <= @z_of(rows.size - 1) <= i32.max_value()
+    and @distance + rows.size <= distance_limit
     and @is_measured(rows, center)
 }
 
@@ -78,6 +79,77 @@ proof fn part_is_valid(
   }
 
   claim part.is_valid(rows[start..start + count], low, center)
+}
+
+// The chunks of a sheet's first few rows.
+spec fn Sheet.points(self, rows: [u64], count: Int) -> [Point] {
+  decreases max(count, 0)
+
+  if count <= 0 {
+    []
+  } else {
+    @points(rows, count - 1) + @points_in_row(count - 1, rows.get(count - 1) else 0, strip_length)
+  }
+}
+
+// Those of one row's first few lanes.
+spec fn Sheet.points_in_row(self, row: Int, mask: u64, count: Int) -> [Point] {
+  decreases max(count, 0)
+
+  if count <= 0 { return [] }
+  before = @points_in_row(row, mask, count - 1)
+  if has_bit(mask, count - 1) {
+    before + [Point { x: @origin.x + count - 1, y: @origin.y, z: @z_of(row) }]
+  } else {
+    before
+  }
+}
+
+spec fn first_lanes(mask: u64, count: Int) -> u64 {
+  if 0 <= count < 64 { mask & ((u64(1) <<% count) -% 1) } else { mask }
+}
+
+proof fn row_has_its_count(sheet: Sheet, row: Int, mask: u64, count: Int) {
+  require 0 <= count <= strip_length
+  decreases count
+  claim sheet.points_in_row(row, mask, count).size == first_lanes(mask, count).count_ones()
+
+  if count > 0 {
+    row_has_its_count(sheet, row, mask, count - 1)
+    one_more_lane(mask, count - 1)
+  }
+}
+
+proof fn one_more_lane(mask: u64, lane: Int) {
+  require 0 <= lane < strip_length
+  claim first_lanes(mask, lane + 1).count_ones()
+    == first_lanes(mask, lane).count_ones() + Int(has_bit(mask, lane))
+
+  cases lane
+}
+
+proof fn row_has_its_points(sheet: Sheet, row: Int, mask: u64, count: Int, at: Point) {
+  lane = at.x - sheet.origin.x
+
+  decreases max(count, 0)
+
+  claim sheet.points_in_row(row, mask, count).count_of(at) == Int(
+    at.y == sheet.origin.y and sheet.row_of(at) == row and lane < count and has_bit(mask, lane)
+  )
+
+  if count > 0 { row_has_its_points(sheet, row, mask, count - 1, at) }
+}
+
+proof fn sheet_has_its_points(sheet: Sheet, rows: [u64], count: Int, at: Point) {
+  require 0 <= count <= rows.size
+  decreases count
+  claim sheet.points(rows, count).count_of(at)
+    == Int(sheet.has(rows, at) and sheet.row_of(at) < count)
+
+  if count > 0 {
+    sheet_has_its_points(sheet, rows, count - 1, at)
+    row_has_its_points(sheet, count - 1, rows[count - 1], strip_length, at)
+  }
 }
 
 // One row of a batch. Its distance is that of its lane 0.
