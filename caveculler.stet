@@ -8,7 +8,6 @@ pub module
 must only panic explicitly
 must terminate
 
-import parallel
 import ./core/cells { cube_of }
 import ./core/flood { links_of }
 import ./core/grid { Grid }
@@ -56,7 +55,8 @@ pub fn Culler.load_all<n>(edit self, chunks: [Chunk], cells_of: pure fn(Chunk) -
 
   claim every chunk: Chunk { chunks.has(chunk) or agree_at(old self, self, chunk) }
 
-  found = parallel.map(chunks, chunk => links_of(cells_of(chunk)))
+  var found = List.filled(chunks.size, Links.open())
+  found.parallel_each((at, edit each) => { each = links_of(cells_of(chunks[at])) })
   prove every k in 0..chunks.size { cube_of(cells_of(chunks[k])).has_links(found[k]) }
   @record_all(chunks, found)
 }

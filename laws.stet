@@ -152,10 +152,12 @@ pub fn remove_a_block(
 ) -> (List<Chunk>, List<Chunk>, List<Chunk>) {
   require 0 <= cell.0 < 16, 0 <= cell.1 < 16, 0 <= cell.2 < 16
   claim every listed in result.0 { result.1.has(listed) and result.2.has(listed) }
+  claim if view.has(camera) { result.0.has(camera) }
 
   culler.load(chunk, cells)
   spec (first, first_cube) = (culler, cube_of(cells))
   before = culler.visible(camera, view)
+  proof listed_if_shown(culler.scene(camera, view), before, camera)
 
   cells.set_solid(cell.0, cell.1, cell.2, false)
   culler.mark_edited(chunk)

@@ -6,41 +6,44 @@
 
 import ./caveculler { Cells, Chunk, Culler }
 
-pub fn call_with_every_edge() { call_with_edges<1, 64>() }
-
-// Splits a run of edges in half until there's only one.
-fn call_with_edges<first, count>() {
-  if count == 1 {
-    make_cells<first>(Map(), Set(), (0, 0, 0), true)
-    load_cells<first>(Culler.new(), [], Map(), Cells<first>.solid(), Set()) catch _ {}
-  } else {
-    call_with_edges<first, count / 2>()
-    call_with_edges<first + count / 2, count / 2>()
-  }
+pub fn call_with_every_edge() {
+  call_with_eight_edges<1>()
+  call_with_eight_edges<9>()
+  call_with_eight_edges<17>()
+  call_with_eight_edges<25>()
+  call_with_eight_edges<33>()
+  call_with_eight_edges<41>()
+  call_with_eight_edges<49>()
+  call_with_eight_edges<57>()
 }
 
-fn make_cells<n>(
-  rows: Map<(Int, Int), u64>,
-  solids: Set<(Int, Int, Int)>,
-  cell: (Int, Int, Int),
-  is_solid: Bool,
-) {
+fn call_with_eight_edges<first>() {
+  call_with_edge<first>()
+  call_with_edge<first + 1>()
+  call_with_edge<first + 2>()
+  call_with_edge<first + 3>()
+  call_with_edge<first + 4>()
+  call_with_edge<first + 5>()
+  call_with_edge<first + 6>()
+  call_with_edge<first + 7>()
+}
+
+fn call_with_edge<n>() {
+  make_cells<n>(Map(), Set())
+  load_cells<n>(Map(), Cells<n>.solid(), Set()) catch _ {}
+}
+
+fn make_cells<n>(rows: Map<(Int, Int), u64>, solids: Set<(Int, Int, Int)>) {
   _ = Cells<n>.of_rows((y, z) => rows.get((y, z)) else 0)
   _ = Cells<n>.of((x, y, z) => solids.has((x, y, z)))
   var cells = Cells<n>.air()
-  cells.set_solid(cell.0, cell.1, cell.2, is_solid)
+  cells.set_solid(0, 0, 0, true)
 }
 
 data Unreadable {}
 
-fn load_cells<n>(
-  take culler: Culler,
-  chunks: [Chunk],
-  world: Map<Chunk, Cells<n>>,
-  elsewhere: Cells<n>,
-  unreadable: Set<Chunk>,
-) {
-  var edited = culler
-  edited.load_all(chunks, chunk => world.get(chunk) else elsewhere)
-  edited.refresh(chunk => if unreadable.has(chunk) { fail Unreadable {} } else { world.get(chunk) })
+fn load_cells<n>(world: Map<Chunk, Cells<n>>, elsewhere: Cells<n>, unreadable: Set<Chunk>) {
+  var culler = Culler.new()
+  culler.load_all([], chunk => world.get(chunk) else elsewhere)
+  culler.refresh(chunk => if unreadable.has(chunk) { fail Unreadable {} } else { world.get(chunk) })
 }

@@ -48,7 +48,7 @@ pub fn Outlook.new() -> Outlook {
 }
 
 // Sets a chunk's links in the grid, and notes that they may have changed.
-pub fn Outlook.change(edit self, edit grid: Grid, chunk: Chunk, links: Links) {
+pub inline fn Outlook.change(edit self, edit grid: Grid, chunk: Chunk, links: Links) {
   claim grid.get(chunk) == links
   claim every other: Chunk { other == chunk or grid.get(other) == (old grid).get(other) }
   claim if (old self).keeps_up_with(old grid) { @keeps_up_with(grid) }

@@ -28,11 +28,20 @@ pub data Region { low: Chunk, high: Chunk }
 
 // The box that has these chunks at opposite corners.
 pub fn Region.between(a: Chunk, b: Chunk) -> Region {
+  claim every chunk: Chunk {
+    result.has(chunk)
+      == (is_between(chunk.x, a.x, b.x)
+        and is_between(chunk.y, a.y, b.y)
+        and is_between(chunk.z, a.z, b.z))
+  }
+
   Region {
     low: Chunk(min(a.x, b.x), min(a.y, b.y), min(a.z, b.z)),
     high: Chunk(max(a.x, b.x), max(a.y, b.y), max(a.z, b.z)),
   }
 }
+
+spec fn is_between(at: Int, a: Int, b: Int) -> Bool { a <= at <= b or b <= at <= a }
 
 // The chunks that are at most `radius` from the center along each axis.
 pub fn Region.around(center: Chunk, radius: i32) -> Region {
@@ -55,6 +64,9 @@ pub fn Region.around(center: Chunk, radius: i32) -> Region {
 // The same box with another range of y, for a world that has a floor and a ceiling.
 pub fn Region.with_heights(self, lowest: i32, highest: i32) -> Region {
   require lowest <= highest
+  claim every chunk: Chunk {
+    result.has(chunk) == (lowest <= chunk.y <= highest and @has(Chunk { ..chunk, y: @low.y }))
+  }
 
   Region { low: Chunk { ..@low, y: lowest }, high: Chunk { ..@high, y: highest } }
 }
