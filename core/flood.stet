@@ -189,7 +189,7 @@ inline fn fill_pocket(
 
   // These have a bit for each x, y and z that the pocket has a cell at.
   var xs: u64 = 0, ys: u64 = 0, zs: u64 = 0
-  var head: Size = 0, tail: Size = 0
+  var head: u32 = 0, tail: u32 = 0
   spec start = Point { x: cell.trailing_zeros(), y: first_row % n, z: first_row / n }
   proof queue_starts_empty(seeds, queue)
   sow(edit dry, edit seeds, edit queue, first_row, cell, edit tail)
@@ -202,10 +202,15 @@ inline fn fill_pocket(
     decreases dry_count(old dry) - head
 
     proof queue_has_rows(seeds, queue, head, tail)
-    row = Int(queue[head % queue.size])
+    row = Int(queue[Int(head) % queue.size])
+
+    // A user's release has to prove each guard for its own edge, without the claims. So this is a
+    // panic, which `links_of` proves is never reached.
+    if row >= dry.size { panic("only rows are queued") }
+
     spec before = (dry, seeds)
     wet = spread_from(n, edit dry, edit seeds, edit queue, row, edit tail, proof_only(head))
-    head += 1
+    head = head +% 1
 
     (y, z) = (row % n, row / n)
     proof {
@@ -244,8 +249,8 @@ inline fn spread_from(
   edit seeds: [u64],
   edit queue: [u16],
   row: Size,
-  edit tail: Size,
-  head: ProofOnly<Size>,
+  edit tail: u32,
+  head: ProofOnly<u32>,
 ) -> u64 {
   require 1 <= n <= max_edge, dry.size == n * n, seeds.size == dry.size, queue.size == dry.size
   require row < dry.size
@@ -309,7 +314,7 @@ inline fn sow(
   edit queue: [u16],
   row: Size,
   cells: u64,
-  edit tail: Size,
+  edit tail: u32,
 ) {
   require row < dry.size <= max_edge * max_edge, seeds.size == dry.size, queue.size == dry.size
   spec sown = (old dry)[row] & cells
@@ -327,8 +332,8 @@ inline fn sow(
   reached = dry[row] & cells
   proof drying_counts(dry, row, cells)
   dry[row] &= ~cells
-  queue[tail % queue.size] = u16(row)
-  tail += Int((reached != 0) & (seeds[row] == 0))
+  queue[Int(tail) % queue.size] = u16(row)
+  tail = tail +% u32(Int((reached != 0) & (seeds[row] == 0)))
   seeds[row] |= reached
   prove every head: Int {
     if is_queue(old seeds, old queue, head, old tail) and (old seeds).has(0) {

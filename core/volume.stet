@@ -10,6 +10,11 @@ internal const vectors = 4
 internal const y_step = 1
 internal const z_step = 16
 
+internal type Lane = Int where 0 <= it < lanes
+internal type VectorIndex = Int where 0 <= it < vectors
+
+type Offset = Int where -row_count < it < row_count
+
 internal type Vector = [u16; lanes]
 
 // Lane k of vector v has the row at `v * lanes + k`.
@@ -77,7 +82,7 @@ internal inline fn vector_of(row_at: fn(Int) -> u16) -> Vector {
   vector
 }
 
-internal inline fn volume_of(row_at: fn(Int, Int) -> u16) -> Volume {
+internal inline fn volume_of(row_at: fn(VectorIndex, Lane) -> u16) -> Volume {
   claim every at in 0..row_count { row_in(result, at) == row_at(at / lanes, at % lanes) }
 
   var volume = [[u16(0); lanes]; vectors]
@@ -181,7 +186,7 @@ internal inline fn shifted<ahead, behind>(volume: Volume) -> Volume {
     row_in(result, at) == row_in(volume, wrapped(at, ahead - behind))
   }
 
-  offset = ahead - behind
+  offset: Offset = ahead - behind
   if -z_step < offset < z_step {
     volume_of((v, k) => volume[v][(k + offset) & (lanes - 1)])
   } else {

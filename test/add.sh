@@ -1,6 +1,6 @@
 #!/bin/sh
-# Adds the package to a new program, as a user would, and proves and runs README.md's example there.
-# `stet add` proves the guards with no caller in sight, so it can fail where `stet prove` passes.
+# Adds the package to a new program, as a user would, and releases and runs README.md's example
+# there. Both steps prove guards in ways of their own, so they can fail where `stet prove` passes.
 set -eu
 
 package=$PWD
@@ -9,16 +9,21 @@ trap 'rm -rf "$folder"' EXIT
 cd "$folder"
 
 stet new . tool empty
-stet add "$package" game/caveculler
 rm -f src/*.tests
-sed -n '/^```stet$/,/^```$/p' "$package/README.md" | sed '/^```/d' > src/main.stet
-stet prove
-stet build -o example
+stet add "$package" game/caveculler > added 2>&1 || { cat added >&2; exit 1; }
+if grep "unproved guard" added >&2; then exit 1; fi
 
 expected="405 of 648 chunks
 406 of 648 chunks"
-actual=$(./example)
-if [ "$actual" != "$expected" ]; then
-  echo "the example printed \"$actual\", and not \"$expected\"" >&2
-  exit 1
-fi
+
+# There's an edge for each way to flood a chunk.
+for edge in 16 12 32; do
+  sed -n '/^```stet$/,/^```$/p' "$package/README.md" | sed "/^\`\`\`/d; s/16/$edge/g" > src/main.stet
+  stet needs src/main.stet --fix
+  stet release
+  actual=$(out/main)
+  if [ "$actual" != "$expected" ]; then
+    echo "with an edge of $edge, the example printed \"$actual\", and not \"$expected\"" >&2
+    exit 1
+  fi
+done
