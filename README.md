@@ -85,24 +85,43 @@ Single calls are timed by `stet build bench/main.stet -o tmp/bench && tmp/bench`
 For such a view, the records take about 0.25 MB and the list up to 1.2 MB. A `Cells<16>` is 512 bytes.
 
 ## What's proved
-- A chunk's record is open at first, once it's unloaded, and for as long as it's outdated. That the walk then sees through it is only tested.
-- `load` stores just what the flood found. Loading, unloading or marking a chunk changes no other chunk's record, and a look changes none. For `load_all`, that's proved for the call that the benchmark makes.
-- A refresh that succeeds leaves nothing outdated, and no refresh changes the record of a chunk that wasn't outdated. This is proved for the refreshes that the demo and the benchmark make, with an edge of 16.
-- Each pair of faces has a bit of its own.
-- The bit tricks that carry sight along a row stop exactly at the first obstacle.
-- In the flood that goes a row at a time, the same tricks spread along a row, and a pocket of air links just the faces that it's found to touch. The vector flood has its own code for both, which is only tested.
-- `Chunk.containing` finds the right chunk, at negative coordinates too, and `Region.around` has just the chunks within its radius.
-- A flood doesn't allocate.
+The proofs cover the tuned code itself, for every edge from 1 to 64, and for any view and camera.
+
+**The list.** These hold of what `visible` and `visible_into` give, and of `seen()` just after a `look`, whatever changed before it. laws.stet states them.
+- A chunk of the view that a line of sight reaches is listed. A line is any path through the faces of cells that starts in the camera's chunk, never doubles back along an axis, and is air until its last cell.
+- A chunk of the view is listed if all that's between it and the camera is unloaded or outdated. Unloading or marking a chunk never shrinks the list.
+- Removing blocks from a chunk that's up to date never shrinks the list, before or after it's loaded again.
+- No chunk is listed twice or is outside the view, and they come from near to far.
+- The list has no more than it should: just the chunks that a walk can reach through their links without doubling back, as core/sight.stet defines that.
+
+**The records.**
+- `Cells.of`, `of_rows`, `air` and `solid` make just the cells that you ask for, and `set_solid` changes just one.
+- A flood links two faces exactly if a pocket of air touches both, as core/pockets.stet defines that. It never allocates or panics.
+- `load` and `load_all` leave each chunk up to date, with the links of the cells that it was given.
+- After a refresh, each chunk that was outdated has the links of the cells that it was given, or is open if it got none. Only a refresh that fails leaves any outdated.
+- A chunk's record is open at first, once it's unloaded, and for as long as it's outdated.
+- No call changes the record of any other chunk, and a look changes none.
+
+**The rest.**
+- `Chunk.containing` finds the right chunk, at negative coordinates too, and each way to make a `Region` gives just the chunks that it should.
+- Every loop ends, and no index or sum goes out of range. `stet add` still mentions one loop, since only the claims show that it ends. It also counts two calls of `panic`. One is proved never to be reached, and the other needs a view of 2^56 chunks.
+
+### Where the proofs stop
+- The line of sight counts on your game to give each chunk's true cells, and to mark it whenever they change.
+- What `of`, `of_rows`, `load_all` and `refresh` store is proved for a function of yours that only reads. For one that changes something or reads a file, it's only tested.
+- Removing a block is proved for the cells and records of any edge, and for the calls that a game makes with an edge of 16.
+- They're about calls that return. A view whose list doesn't fit in memory ends the program.
+
+The proofs' steps are in core/proofs, and in the `prove`, `proof`, `spec` and `invariant` lines of the code. None of them runs, and nor does a `ProofOnly` value. `stet doc core/walk.stet --code` prints a file without them. proved.stet is what has each generic function proved for every edge.
 
 ## What's only tested
-The flood and the walk as a whole aren't proved, so neither are these.
-- A chunk that a straight line of sight reaches is listed. Exact lines are traced through random worlds of blocks, before and after a refresh.
-- Removing a block never shrinks the list.
-- The list has just the chunks that a plain search reaches, each once, from near to far. That's tried on random views, and on one of 101,400 chunks.
-- The flood agrees with a plain one that visits a cell at a time, for edges from 1 to 64.
-- `seen()` is what a new walk would have listed at the last look, whatever changed before it.
-- `load_all` stores what loading each chunk in turn would.
-- Real builds, with and without AVX-512, give the same checksum of the benchmark's 20,000 lists as the package did before it was tuned.
-- A refresh reads each outdated chunk once, and no other.
+- That a straight line is such a path of cells. Exact lines are traced through random worlds of blocks, with edges of 4, 5, 9 and 16, and in a view that's 141 chunks long.
+- That real builds do what the code says, with real vectors and several cores. With and without AVX-512, they're compared with a plain flood for nine edges and with a plain walk for 160 views (trial/), and they give the benchmark's checksum from before the package was tuned.
+- A refresh reads each outdated chunk once, and no other. If it fails, it stops there.
+- `seen()` is empty at first and stays as it is until the next look, and its ties come in the same order as those of `visible`.
+- The records take fifteen bits a chunk, and their memory is freed as chunks are unloaded.
+- A program can add the package, and release the example above.
 
-A caller's mistake is checked at run time, and panics: an edge or a cell that's out of range, a negative radius, heights in the wrong order, or asking whether a face connects to itself.
+The plain flood and walk in trial/model.stet were written apart from the definitions that the proofs use, so the tests that compare with them check those definitions too.
+
+A caller's mistake is checked at run time, and panics: an edge or a cell that's out of range, a cell of the world that's past the last chunk, a negative radius, heights in the wrong order, or asking whether a face connects to itself.

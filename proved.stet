@@ -38,6 +38,7 @@ fn make_cells<n>(rows: Map<(Int, Int), u64>, solids: Set<(Int, Int, Int)>) {
   _ = Cells<n>.of((x, y, z) => solids.has((x, y, z)))
   var cells = Cells<n>.air()
   cells.set_solid(0, 0, 0, true)
+  _ = cells.is_solid(0, 0, 0)
 }
 
 data Unreadable {}
