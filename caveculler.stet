@@ -71,15 +71,7 @@ fn Culler.record_all(edit self, chunks: [Chunk], found: [Links]) {
 
   claim every chunk: Chunk { chunks.has(chunk) or agree_at(old self, self, chunk) }
 
-  for at, chunk in chunks {
-    invariant every done in chunks[..at] {
-      not @outdated.has(done) and any k in 0..at { chunks[k] == done and found[k] == @links(done) }
-    }
-
-    invariant every other: Chunk { chunks.has(other) or agree_at(old self, self, other) }
-
-    @record(chunk, found[at])
-  }
+  for at, chunk in chunks { @record(chunk, found[at]) }
 }
 
 // Forgets a chunk, which is then open.

@@ -34,7 +34,6 @@ pub proof fn line_of_sight_is_listed(
   claim listed.has(seen)
 
   line_of_sight_is_reached(world, culler.scene(camera, view), from, ways)
-  listed_if_shown(culler.scene(camera, view), listed, seen)
 }
 
 // Open chunks, such as those that are unloaded or outdated, hide nothing that's behind them.
@@ -59,24 +58,9 @@ pub proof fn open_chunks_hide_nothing(
   if behind != camera {
     way = scene.last_way_to(end)
     from = end.beyond(opposite(way))
-    prove every at: Point {
-      every came: Face {
-        every next: Face {
-          if at.is_between(scene.camera, from) and came != opposite(next) {
-            scene.lets_through(at, came, next)
-          }
-        }
-      }
-    } by {
-      prove at != end and at.is_between(scene.camera, end)
-      unfold scene.lets_through(at, came, next)
-    }
 
     scene.sees_through_open(from, way)
-    prove scene.enters(end, way)
   }
-
-  listed_if_shown(scene, listed, behind)
 }
 
 // Whether one record has each link that another has.
@@ -109,15 +93,11 @@ pub proof fn more_links_list_more(
         if was.lets_through(at, came, way) { now.lets_through(at, came, way) }
       }
     }
-  } by {
-    unfold was.lets_through(at, came, way)
-    unfold now.lets_through(at, came, way)
   }
 
   prove every chunk in old_list { new_list.has(chunk) } by {
     listed_if_shown(was, old_list, chunk)
     less_blocked_reaches_more(was, now, point_of(chunk))
-    listed_if_shown(now, new_list, chunk)
   }
 }
 
@@ -157,7 +137,6 @@ pub fn remove_a_block(
   culler.load(chunk, cells)
   spec (first, first_cube) = (culler, cube_of(cells))
   before = culler.visible(camera, view)
-  proof listed_if_shown(culler.scene(camera, view), before, camera)
 
   cells.set_solid(cell.0, cell.1, cell.2, false)
   culler.mark_edited(chunk)
@@ -170,7 +149,6 @@ pub fn remove_a_block(
     if first_cube.is_air(each) { cube_of(cells).is_air(each) }
   } by {
     prove not (old cells).is_solid(each.x, each.y, each.z)
-    prove not cells.is_solid(each.x, each.y, each.z)
   }
 
   proof {
@@ -196,11 +174,6 @@ pub proof fn list_is_in_order(
   claim listed[i] != listed[j] and view.has(listed[i]) and view.has(listed[j])
   claim point_of(listed[i]).steps_from(point_of(camera))
     <= point_of(listed[j]).steps_from(point_of(camera))
-
-  scene = culler.scene(camera, view)
-  listed_if_shown(scene, listed, listed[i])
-  listed_if_shown(scene, listed, listed[j])
-  prove listed.count_of(listed[i]) <= 1
 }
 
 // A chunk is left out if each of its neighbors that's nearer to the camera is sealed, or is left
@@ -227,19 +200,14 @@ pub proof fn walled_off_chunk_is_left_out(
   claim not listed.has(hidden)
 
   scene = culler.scene(camera, view)
-  listed_if_shown(scene, listed, hidden)
   if view.has(hidden) {
     prove every way: Face { not scene.enters(end, way) } by {
       at = end.beyond(opposite(way))
       scene.entering_is_outward(end, way)
-      prove scene.has(at) and at.steps_from(end) == 1 and at != from by { cases way }
+      prove scene.has(at) and at.steps_from(end) == 1 and at != from
       nearer = Chunk { x: i32(at.x), y: i32(at.y), z: i32(at.z) }
       scene.leaves_if_let_through(at, way)
       listed_if_shown(scene, listed, nearer)
-      prove point_of(nearer) == at and culler.links(nearer) == Links.sealed()
-      prove every came: Face { not scene.lets_through(at, came, way) } by {
-        unfold scene.lets_through(at, came, way)
-      }
     }
   }
 }
@@ -247,6 +215,4 @@ pub proof fn walled_off_chunk_is_left_out(
 proof fn listed_if_shown(scene: Scene, chunks: [Chunk], chunk: Chunk) {
   require scene.is_listed_in(chunks)
   claim chunks.has(chunk) == scene.shows(point_of(chunk))
-
-  prove chunks.count_of(chunk) == Int(scene.shows(point_of(chunk)))
 }

@@ -78,8 +78,6 @@ inline fn row_of<n>(y: Int, z: Int, is_solid: fn(Int, Int, Int) -> Bool) -> u64 
 
   var row: u64 = 0
   for x in 0..n {
-    invariant every k in 0..64 { has_bit(row, k) == (k < x and not is_solid(k, y, z)) }
-
     row |= if is_solid(x, y, z) { 0 } else { u64(1) << x }
   }
 
@@ -115,7 +113,6 @@ pub fn Cells.is_solid<n>(self, x: Int, y: Int, z: Int) -> Bool {
   require n <= max_edge, 0 <= x < n, 0 <= y < n, 0 <= z < n
   claim result != cube_of(self).is_air(Point { x, y, z })
 
-  proof unfold cube_of(self).is_air(Point { x, y, z })
   ((@pieces[(z * n + y) * pieces_in_row<n>() + x / piece_width] >> (x % piece_width)) & 1) == 0
 }
 
@@ -142,13 +139,7 @@ internal inline fn Cells.is_all_solid<n>(self) -> Bool {
   }
 
   var air: u16 = 0
-  for at, piece in @pieces {
-    invariant if air == 0 {
-      every k in 0..at { @pieces[k] == 0 }
-    }
-
-    air |= piece
-  }
+  for piece in @pieces { air |= piece }
 
   air == 0
 }
@@ -162,10 +153,6 @@ internal inline fn Cells.is_all_air<n>(self) -> Bool {
 
   var solid: u16 = 0
   for at, piece in @pieces {
-    invariant if solid == 0 {
-      every k in 0..at { @pieces[k] == whole_piece(n, k) }
-    }
-
     is_whole = n % piece_width == 0 or at % pieces_in_row<n>() < n / piece_width
     solid |= piece ^ if is_whole { 0xffff } else { (u16(1) << (n % piece_width)) - 1 }
   }

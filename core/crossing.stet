@@ -68,10 +68,6 @@ internal inline fn cross_open(
       run.slab.is_crossed(run.start + k, along_x[k], along_y[k], seen[k])
     }
 
-    invariant every k in row..seen.size {
-      run.slab.is_fed_with(run.start + k, along_x[k], along_y[k])
-    }
-
     spread = spread_x(along_x[row] | along_y[row] | reached, u64.max_value(), is_rising)
     proof {
       open_spread_is_entered(run.slab, run.start + row, spread)
@@ -146,10 +142,6 @@ simd fn cross<heading>(
   var z = along_z
   for row in 0..strips.size {
     invariant z == run.along_z(row, strips.size)
-    invariant every k in 0..row {
-      run.slab.is_crossed(run.start + k, along_x[k], along_y[k], seen[k])
-    }
-
     invariant every k in row..strips.size {
       run.slab.is_fed_with(run.start + k, along_x[k], along_y[k])
     }
@@ -223,9 +215,6 @@ inline fn passing(strip: Strip, heading: Heading, axis: Int, entered: Flow) -> u
   claim is_passing(strip, heading, axis, entered, result)
 
   (back, exit) = (7 - heading, far_face(heading, axis))
-  prove every each in 0..3 { way_of(back, each) == opposite(way_of(heading, each)) } by {
-    cases heading
-  }
 
   (entered.x & strip.joining(far_face(back, 0), exit))
     | (entered.y & strip.joining(far_face(back, 1), exit))

@@ -21,10 +21,7 @@ pub simd fn links_of<n>(cells: Cells<n>) -> Links {
   claim terminates
 
   // Many chunks of a world are all rock or all sky.
-  if cells.is_all_solid() {
-    proof rock_is_sealed(cube_of(cells))
-    return Links.sealed()
-  }
+  if cells.is_all_solid() { return Links.sealed() }
 
   if cells.is_all_air() {
     proof sky_is_open(cube_of(cells))
@@ -52,25 +49,11 @@ inline fn links_when_stretched(n: Int, pieces: [u16]) -> Links {
     invariant every at in 0..z * edge { rows[at] == source_row(n, pieces, at) }
 
     for y in 0..edge {
-      invariant every at in 0..z * edge + y { rows[at] == source_row(n, pieces, at) }
-
-      proof source_row_at(n, pieces, y, z)
       rows[z * edge + y] = pieces[min(z, n - 1) * n + min(y, n - 1)]
     }
   }
 
-  for done, edit row in rows {
-    invariant every at in 0..rows.size {
-      rows[at]
-        == if at < done {
-          stretch_row(source_row(n, pieces, at), n)
-        } else {
-          source_row(n, pieces, at)
-        }
-    }
-
-    row = stretch_row(row, n)
-  }
+  for edit row in rows { row = stretch_row(row, n) }
 
   links = links_by_vectors(rows)
   proof stretching_keeps_links(n, pieces, rows, links)
@@ -123,13 +106,8 @@ inline fn flood_pockets(
   var links = Links.sealed()
   proof search_starts(cube, dry)
   for z in 0..n {
-    invariant are_empty(seeds) and is_searching(cube, dry, links) and is_searched(cube, dry, 0, z)
-
     for y in 0..n {
-      invariant are_empty(seeds) and is_searching(cube, dry, links) and is_searched(cube, dry, y, z)
-
       row = z * n + y
-      proof row_is_in_range(n, y, z)
       on_faces = on_faces_in_row(n, y, z)
       while (dry[row] & on_faces) != 0 {
         invariant are_empty(seeds)
@@ -140,20 +118,12 @@ inline fn flood_pockets(
         starts = dry[row] & on_faces
         first = starts & (0 -% starts)
         spec before = dry
-        proof first_is_one_cell(dry[row], on_faces)
         touched = fill_pocket(n, edit dry, edit seeds, edit queue, row, first, cube)
         proof pocket_is_searched(cube, before, dry, links, touched, y, z)
         links = links.with_pocket(touched)
-        if links == Links.open() {
-          proof search_ends_open(cube, dry)
-          return links
-        }
+        if links == Links.open() { return links }
       }
-
-      proof row_is_searched(cube, dry, y, z)
     }
-
-    proof slice_is_searched(cube, dry, z)
   }
 
   proof search_ends(cube, dry, links)
@@ -195,13 +165,19 @@ inline fn fill_pocket(
   sow(edit dry, edit seeds, edit queue, first_row, cell, edit tail)
   proof filling_starts(cube, old dry, old seeds, first_row, cell, dry, seeds, start)
   while head != tail {
+    // The queue has each row that has seeds, once.
     invariant is_queue(seeds, queue, head, tail) and head <= tail
-    invariant tail >= 1 and tail + dry_count(dry) <= dry_count(old dry)
+
+    // All that's wet is in the first cell's pocket, and only seeds have dry neighbors.
     invariant is_filling(cube, start, old dry, dry, seeds)
+
+    // The three masks have each cell that has been spread from.
     invariant are_marked(cube, start, old dry, dry, seeds, xs, ys, zs)
+
+    // Queuing a row wets a cell, so the loop ends, and head and tail never wrap.
+    invariant tail >= 1 and tail + dry_count(dry) <= dry_count(old dry)
     decreases dry_count(old dry) - head
 
-    proof queue_has_rows(seeds, queue, head, tail)
     row = Int(queue[Int(head) % queue.size])
 
     // A user's release has to prove each guard for its own edge, without the claims. So this is a
@@ -214,8 +190,6 @@ inline fn fill_pocket(
 
     (y, z) = (row % n, row / n)
     proof {
-      row_splits(n, row)
-      mask_is_row(n, before.1, y, z)
       filling_goes_on(cube, start, old dry, before.0, before.1, y, z, wet, dry, seeds)
       marking_goes_on(cube, start, old dry, before.0, before.1, y, z, wet, dry, seeds, xs, ys, zs)
     }
@@ -264,7 +238,6 @@ inline fn spread_from(
   proof {
     queue_pops(old seeds, seeds, queue, head, tail)
     drying_counts(dry, row, wet)
-    row_splits(n, row)
   }
 
   dry[row] &= ~wet

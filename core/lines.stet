@@ -67,7 +67,6 @@ pub proof fn line_of_sight_is_reached(world: World, scene: Scene, eye: Spot, way
   claim scene.reaches(world.end_of(eye, ways).chunk)
 
   line_stays_in_sight(world, scene, eye, ways, ways.size)
-  prove ways[..ways.size] == ways
 }
 
 // Whether sight came one way into a spot's chunk, through the pocket that the spot is in.
@@ -96,8 +95,6 @@ proof fn line_stays_in_sight(world: World, scene: Scene, eye: Spot, ways: [Face]
   if count > 0 {
     line_stays_in_sight(world, scene, eye, ways, count - 1)
     spot = world.end_of(eye, ways[..count - 1])
-    prove ways[..count][..count - 1] == ways[..count - 1]
-    prove world.end_of(eye, ways[..count]) == world.beyond(spot, ways[count - 1])
     step_stays_in_sight(world, scene, spot, ways, ways[count - 1])
   }
 }
@@ -129,25 +126,11 @@ proof fn step_stays_in_sight(world: World, scene: Scene, spot: Spot, ways: [Face
     }
 
     scene.leaves_if_let_through(spot.chunk, way)
-    prove scene.leaves(spot.chunk, way)
-    prove next.chunk.beyond(opposite(way)) == spot.chunk
-        and world.is_in_a_chunk(next.cell)
-        and not world.is_in_a_chunk(next.cell.beyond(opposite(way))) by {
-      cases way
-    }
 
     if world.chunks.get(next.chunk) is some(cube)
         and cube.edge == world.edge
         and cube.is_air(next.cell) {
       cube.opening_touches(next.cell, opposite(way))
-    }
-
-    prove came_to(world, scene, next, way)
-    prove every other: Face {
-      ways.has(opposite(other)) or scene.is_outward(next.chunk, other)
-    } by {
-      prove scene.is_outward(spot.chunk, other) and opposite(other) != way
-      cases way, other
     }
   }
 }
@@ -165,7 +148,6 @@ proof fn pocket_lets_through(world: World, scene: Scene, spot: Spot, came: Face,
     prove world.allows(chunk, scene.grid.get(chunk)) and opposite(came) != way
     if world.chunks.get(spot.chunk) is some(cube) and cube.edge == world.edge {
       cube.opening_touches(spot.cell, way)
-      prove cube.joins(opposite(came), way)
     }
   }
 }

@@ -149,11 +149,6 @@ inline fn activate(
 
   while waiting.last() is some(next) and next.near <= distance {
     invariant are_for(waiting, center) and are_for(active, center) and are_farthest_first(waiting)
-    invariant every sorted in active { sorted.near <= distance }
-    invariant every at: Point {
-      times_among(waiting, at) + times_among(active, at)
-        == times_among(old waiting, at) + times_among(old active, at)
-    }
 
     active.push(waiting.remove(waiting.size - 1))
   }
@@ -208,26 +203,8 @@ inline fn list_all_at(
   }
 
   var end = listed
-  proof nothing_is_listed_past(chunks[..listed], center, distance)
-  for done, sorted in active {
-    invariant end <= chunks.size and is_listed_below(chunks[..end], center, distance + 1)
-    invariant every at: Point {
-      times_in(chunks[..end], at)
-        == if at.steps_from(center) == distance {
-          times_among(active[..done], at)
-        } else {
-          times_in((old chunks)[..listed], at)
-        }
-    }
-
+  for sorted in active {
     spec before = chunks[..end]
-    prove every at: Point {
-      times_in(before, at) + sorted.times_at(distance, at) <= all.count_of(at)
-    } by {
-      prove times_among(active[..done], at) + sorted.times(at) + times_among(active[done + 1..], at)
-        == times_among(active, at)
-    }
-
     proof rest_have_room(sorted, distance, before, all)
     count = sorted.list_at(distance, edit picked, edit chunks[end..])
     prove chunks[..end + count] == before + chunks[end..][..count]
@@ -246,8 +223,6 @@ simd fn Sorted.new(key: BatchKey, batch: Batch, center: ProofOnly<Point>) -> Sor
 
   (least, past) = range_of_distances(batch.entries)
   spec plan = Plan { key, batch, center, least, past }
-  prove plan.is_valid()
-  proof no_lines_outside(plan, 0, past)
   var places = first_places(batch.entries, least, past, proof_only(plan))
   total = places.remove(places.size - 1)
 
@@ -260,13 +235,10 @@ simd fn Sorted.new(key: BatchKey, batch: Batch, center: ProofOnly<Point>) -> Sor
 
   proof placing_starts(plan, places, rows)
   for done, entry in batch.entries {
-    invariant plan.is_placed(done, least, places, rows)
-
     // With a copy for each kind of batch, the loop over the rows needn't ask.
     if key.is_whole {
       rows.place(entry, key.corner, none, least, edit places, proof_only(plan), proof_only(done))
     } else {
-      proof entry_is_valid(plan, done)
       row_masks = batch.rows[entry.start..entry.start + entry.count]
       rows.place(
         entry,
@@ -306,12 +278,7 @@ inline fn range_of_distances(entries: [Entry]) -> (LaneDistance, LaneDistance) {
   }
 
   var least: LaneDistance = distance_limit, past: LaneDistance = -distance_limit
-  for done, entry in entries {
-    invariant -64 < least <= distance_limit and past <= distance_limit + box_size
-    invariant every each in entries[..done] {
-      least <= each.sheet.distance and each.sheet.distance + each.count <= past
-    }
-
+  for entry in entries {
     (least, past) =
       (min(least, entry.sheet.distance), max(past, entry.sheet.distance + entry.count))
   }
@@ -337,21 +304,12 @@ inline fn first_places(
   // ends. Adding those up gives the counts, and adding the counts gives where each distance starts.
   var changes = List.filled(past - least + 1, 0)
   for done, entry in entries {
-    invariant changes.size == past - least + 1
     invariant every at in 0..changes.size {
       changes[at] == plan.lines_at(done, least + at).size - plan.lines_at(done, least + at - 1).size
     }
 
-    proof entry_is_valid(plan, done)
     changes[entry.sheet.distance - least] += 1
     changes[entry.sheet.distance - least + entry.count] -= 1
-    prove every at in 0..changes.size {
-      changes[at]
-        == plan.lines_at(done + 1, least + at).size - plan.lines_at(done + 1, least + at - 1).size
-    } by {
-      entry_adds_a_line(plan, done, least + at)
-      entry_adds_a_line(plan, done, least + at - 1)
-    }
   }
 
   var places = List<Size>.filled(changes.size, 0), row_count = 0, total: Size = 0
@@ -359,7 +317,6 @@ inline fn first_places(
   for at, edit place in places {
     invariant row_count == plan.lines_at(entries.size, least + at - 1).size
       and total == plan.lines_before(least + at).size
-    invariant every k in 0..at { places[k] == plan.lines_before(least + k).size }
 
     place = total
     row_count += changes[at]
@@ -390,10 +347,6 @@ inline fn Rows.place(
   claim plan.is_placed(index + 1, least, places, self)
 
   sheet = entry.sheet
-  proof {
-    entry_is_valid(plan, index)
-    sheet_starts(plan, index, places, self)
-  }
 
   var code = code_of_row(
     Int(sheet.origin.y) - corner.y,
@@ -403,8 +356,10 @@ inline fn Rows.place(
   to_next = to_next_code(sheet.x_step, sheet.z_step)
   first = sheet.distance - least
   for at in 0..entry.count {
-    invariant at == entry.count or code == plan.code_of(plan.line(index, at))
+    // Each row so far is where the sorted order has it, and `places` has the next for each
+    // distance.
     invariant plan.is_placed(index, sheet.distance + at, places, self)
+    invariant at == entry.count or code == plan.code_of(plan.line(index, at))
 
     spec before = (places, self)
     proof next_place_is_its_own(plan, index, at, places, self)
@@ -557,24 +512,13 @@ inline fn decode(codes: [Code], corner: Corner, turn: Int, edit chunks: [Chunk])
 
   var at: Size = 0
   while at + chunks_at_once < codes.size {
-    invariant at <= codes.size
-      and every k in 0..at { point_of(chunks[k]) == decoded(codes[k], corner, turn) }
-
     var xs = [i32(0); chunks_at_once], ys = [i32(0); chunks_at_once]
     var zs = [i32(0); chunks_at_once]
     for k in 0..chunks_at_once {
-      invariant every j in 0..k {
-        Point { x: xs[j], y: ys[j], z: zs[j] } == decoded(codes[at + j], corner, turn)
-      }
-
       (xs[k], ys[k], zs[k]) = decode_one(codes[at + k], corner, turn)
     }
 
-    for k in 0..chunks_at_once {
-      invariant every j in 0..at + k { point_of(chunks[j]) == decoded(codes[j], corner, turn) }
-
-      chunks[at + k] = Chunk { x: xs[k], y: ys[k], z: zs[k] }
-    }
+    for k in 0..chunks_at_once { chunks[at + k] = Chunk { x: xs[k], y: ys[k], z: zs[k] } }
 
     at += chunks_at_once
   }

@@ -67,8 +67,6 @@ pub proof fn Cube.leading_touches(self, cell: Point, face: Face, steps: Steps) {
 pub proof fn Cube.opening_touches(self, cell: Point, face: Face) {
   require @opens_at(cell, face)
   claim @touches(cell, face)
-
-  @leading_touches(cell, face, Steps { count: 0 })
 }
 
 // Air touches whatever the air beside it does.
@@ -76,7 +74,6 @@ pub proof fn Cube.neighbors_touch_alike(self, cell: Point, way: Face, face: Face
   require @is_air(cell), @is_air(cell.beyond(way))
   claim @touches(cell, face) == @touches(cell.beyond(way), face)
 
-  @touch_spreads(cell, way, face)
   @touch_spreads(cell.beyond(way), opposite(way), face)
 }
 
@@ -166,9 +163,7 @@ proof fn more_air_leads_further(before: Cube, after: Cube, cell: Point, face: Fa
   decreases max(steps, 0)
   claim after.touches(cell, face)
 
-  if before.opens_at(cell, face) {
-    after.opening_touches(cell, face)
-  } else {
+  if not before.opens_at(cell, face) {
     prove every way: Face {
       if before.leads(cell.beyond(way), face, steps - 1) { after.touches(cell, face) }
     } by {

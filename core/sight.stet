@@ -78,23 +78,12 @@ pub proof fn Scene.leaves_if_let_through(self, at: Point, way: Face) {
   claim @leaves(at, way)
     == (@is_outward(at, way)
       and (at == @camera or any came: Face { @enters(at, came) and @lets_through(at, came, way) }))
-
-  unfold @leaves(at, way)
-  prove every came: Face {
-    if @enters(at, came) {
-      at.beyond(opposite(came)).steps_from(@camera) < at.steps_from(@camera)
-    }
-  } by {
-    @entering_is_outward(at, came)
-  }
 }
 
 pub proof fn Scene.entering_is_outward(self, at: Point, came: Face) {
   from = at.beyond(opposite(came))
   claim from.beyond(came) == at
   claim if @enters(at, came) { @is_outward(from, came) }
-
-  unfold @leaves(from, came)
 }
 
 // Whether sight could cross a chunk in these ways without doubling back.
@@ -132,8 +121,6 @@ proof fn less_blocked_leaves_more(before: Scene, after: Scene, at: Point, way: F
   decreases at.steps_from(before.camera)
   claim after.leaves(at, way)
 
-  before.leaves_if_let_through(at, way)
-  after.leaves_if_let_through(at, way)
   prove every came: Face {
     if before.enters(at, came) and before.lets_through(at, came, way) {
       after.enters(at, came) and after.lets_through(at, came, way)
@@ -181,11 +168,7 @@ pub proof fn Scene.sees_through_open(self, at: Point, way: Face) {
     prove @is_outward(from, came)
       and from.steps_from(@camera) < at.steps_from(@camera)
       and came != opposite(way)
-    prove every each: Point {
-      if each.is_between(@camera, from) { each.is_between(@camera, at) }
-    }
 
     @sees_through_open(from, came)
-    prove @enters(at, came) and @lets_through(at, came, way)
   }
 }

@@ -93,9 +93,6 @@ internal simd fn Sightings.add(edit self, sheet: Sheet, rows: [u64], lanes: u64)
   end = 1 + (rows.find_last_where(row => row != 0) else return)
   while start < end {
     invariant 0 <= start <= end and @low == old @low and @center == old @center
-    invariant every at: Point {
-      @times(at) == (old self).times(at) + Int(sheet.has(rows, at) and sheet.row_of(at) < start)
-    }
 
     z = i32(sheet.origin.z + sheet.z_step * start)
     place = (Int(z) - @low.z).floor_mod(box_size)

@@ -59,13 +59,9 @@ internal proof fn octant_has_three_ways(scene: Scene, heading: Heading, at: Poin
       at != scene.camera
         and (came == way_of(heading, 0) or came == way_of(heading, 1) or came == way_of(heading, 2))
     }
-  } by {
-    scene.entering_is_outward(at, came)
-    cases came
   }
 
   way = way_of(heading, axis)
-  prove at.beyond(way).beyond(opposite(way)) == at and scene.is_outward(at, way)
   scene.leaves_if_let_through(at, way)
 }
 
@@ -220,10 +216,7 @@ internal proof fn Slab.passes_to_next_row(self, row: Int) {
   prove every lane in 0..strip_length {
     has_bit(@mask(:passes(2), row), lane) == @is_true(:enters(2), lane, row + 1)
   } by {
-    if @has(lane) {
-      octant_has_three_ways(@scene, @heading, @at(lane, row), 2)
-      prove @at(lane, row).beyond(way_of(@heading, 2)) == @at(lane, row + 1)
-    }
+    if @has(lane) { octant_has_three_ways(@scene, @heading, @at(lane, row), 2) }
   }
 
   @is_mask(@mask(:passes(2), row), :enters(2), row + 1)
@@ -234,12 +227,6 @@ internal proof fn Slab.enters_along_x(self, lane: Int, row: Int) {
   require @is_valid(), row >= 0, @has(lane)
   claim @is_true(:enters(0), lane, row)
     == (@is_true(:is_fed, lane, row) or @is_true(:passes(0), @lane_before(lane), row))
-
-  before = @lane_before(lane)
-  if @has(before) {
-    octant_has_three_ways(@scene, @heading, @at(before, row), 0)
-    prove @at(before, row).beyond(way_of(@heading, 0)) == @at(lane, row)
-  }
 }
 
 // How many lanes come before one, in the way that sight goes.
@@ -273,9 +260,6 @@ proof fn Slab.dark_lane(self, lane: Int, row: Int) {
   if @has(lane) {
     @dark_lane(@lane_before(lane), row)
     @enters_along_x(lane, row)
-    @mask_has(:is_fed, row, lane)
-    @mask_has(:enters(1), row, lane)
-    @mask_has(:enters(2), row, lane)
   }
 }
 

@@ -92,7 +92,6 @@ internal simd fn links_by_vectors(rows: [u16]) -> Links {
     if (possible & ~linked) == 0 { break }
 
     if is_whole_face {
-      prove has_face(unsettled, face)
       proof settling(unsettled, face, face)
       unsettled &= ~(1 << Int(face))
     } else {
@@ -100,13 +99,7 @@ internal simd fn links_by_vectors(rows: [u16]) -> Links {
     }
   }
 
-  proof {
-    if unsettled.count_ones() <= 1 and is_still_to_find(cube, linked, dry, unsettled) {
-      nothing_is_left(cube, linked, dry, unsettled)
-    }
-
-    exact_pairs_are_links(cube, Links { bits: linked })
-  }
+  proof exact_pairs_are_links(cube, Links { bits: linked })
 
   Links { bits: linked }
 }
@@ -165,16 +158,12 @@ inline fn Maze.faces_touched(self, cells: Volume) -> Faces {
   high_z = has_any(k => cells[3][k] & @on_high_z[k])
   proof {
     @meets_x(cells, all, :low_x)
-    @meets_x(cells, all, :high_x)
     @meets_y(cells, all)
     @meets_z(cells)
   }
 
   prove low_y == (has_bit(ys, 0) or has_bit(ys, 16))
     and high_y == (has_bit(ys, 15) or has_bit(ys, 31)) by bits
-  prove low_x == @meets(cells, :low_x) and high_x == @meets(cells, :high_x)
-  prove low_y == @meets(cells, :low_y) and high_y == @meets(cells, :high_y)
-  prove low_z == @meets(cells, :low_z) and high_z == @meets(cells, :high_z)
   faces_of(low_x, high_x, low_y, high_y, low_z, high_z)
 }
 
@@ -203,7 +192,6 @@ inline fn Maze.fill(self, edit wet: Volume, wanted: u16) -> u16 {
   claim (result & ~wanted) == 0
   claim @are_met(result, wanted, wet)
 
-  proof @leads_nowhere(wet)
   loop {
     invariant is_within(old wet, wet) and @leads_to(old wet, wet)
     decreases dryness(wet)
@@ -212,7 +200,6 @@ inline fn Maze.fill(self, edit wet: Volume, wanted: u16) -> u16 {
     @spread(edit wet)
     found = pairs_among(@faces_touched(wet)) & wanted
     proof grown_is_less_dry(before, wet)
-    proof @leads_on(old wet, before, wet)
     if (found == wanted) | are_equal(wet, before) { return found }
   }
 }

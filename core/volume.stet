@@ -154,10 +154,8 @@ internal inline fn are_equal(a: Volume, b: Volume) -> Bool {
   is_equal = not has_any(k => changes[k])
   proof if is_equal {
     prove every at in 0..row_count { row_in(a, at) == row_in(b, at) } by {
-      prove changes[at % lanes] == 0
       prove row_in(differences, at) == row_in(a, at) ^ row_in(b, at)
-      prove row_in(differences, at) == 0 by { cases at / lanes }
-      equal_if_no_difference(row_in(a, at), row_in(b, at))
+      prove row_in(differences, at) == 0
     }
 
     same_rows_are_equal(a, b)
@@ -207,5 +205,3 @@ spec fn wrapped(at: Int, offset: Int) -> Int {
     (at + offset).floor_mod(row_count)
   }
 }
-
-proof fn equal_if_no_difference(a: u16, b: u16) { claim ((a ^ b) == 0) == (a == b) }

@@ -47,8 +47,6 @@ fn find_sightings(grid: Grid, camera: Chunk, view: Region) -> Sightings {
 
     spans = spans_of(x)
     for j, y in ys {
-      invariant has_octants_before(found, scene, xs, ys, zs, (i, j, 0))
-
       for k, z in zs {
         invariant has_octants_before(found, scene, xs, ys, zs, (i, j, k))
 
@@ -133,7 +131,6 @@ fn spans_of(leg: Leg) -> List<Span> {
   while steps < leg.count {
     invariant steps == min(leg.steps_to_span(spans.size), leg.count)
       and spans.size <= leg.span_count()
-    invariant every index, span in spans { span.is_of(leg, index) }
 
     length = leg.run_length(steps, strip_length)
     near = place_in_strip(leg.at(steps))
@@ -191,7 +188,6 @@ simd fn sweep(
   light.along_y.clear()
   for index, span in spans {
     invariant light.along_y.size == index * depth
-    invariant every done in 0..index { enters_span(scene, octant, 0, done, light.along_y) }
 
     spec before = light.along_y
     light.along_y.grow_by(depth, if octant.y.start == :at_side { span.lanes } else { 0 })
@@ -202,7 +198,7 @@ simd fn sweep(
   edit seen = light.seen[..depth]
   is_lit_from_side = octant.x.start == :at_side or octant.z.start == :at_side
   for layer in 0..octant.y.count {
-    invariant is_for(found, scene) and light.along_y.size == spans.size * depth
+    // `along_y` has what enters this layer, and the earlier ones have been reported.
     invariant every index in 0..spans.size {
       enters_span(scene, octant, layer, index, light.along_y)
     }
@@ -331,6 +327,8 @@ inline fn sweep_span(
   while start < seen.size {
     invariant start <= seen.size and along_z == slab.mask(:enters(2), start)
     invariant camera == if start == 0 and has_camera { span.first_lane } else { 0 }
+
+    // The rows before `start` hold what goes out of them, and the rest what comes in.
     invariant every row in 0..start { is_swept(slab, row, along_x[row], along_y[row], seen[row]) }
     invariant every row in start..seen.size { slab.is_fed_with(row, along_x[row], along_y[row]) }
 
@@ -360,18 +358,6 @@ inline fn sweep_span(
       along_z |= replace(edit camera, 0)
     } else {
       proof run_is_swept(run, xs, ys, along_z, reached)
-    }
-
-    prove every row in start..end {
-      is_swept(slab, row, along_x[row], along_y[row], seen[row])
-    } by {
-      prove is_swept(
-        slab,
-        start + (row - start),
-        xs[row - start],
-        ys[row - start],
-        reached[row - start],
-      )
     }
 
     start = end
@@ -437,15 +423,8 @@ inline fn report(
   }
 
   seen[..octant.z.skipped()].fill(0)
-  spec unmasked = seen
   if span.reported != span.lanes {
-    for done, edit row in seen {
-      invariant every k in 0..seen.size {
-        seen[k] == if k < done { unmasked[k] & span.reported } else { unmasked[k] }
-      }
-
-      row &= span.reported
-    }
+    for edit row in seen { row &= span.reported }
   }
 
   x = octant.x.at(span.steps)

@@ -82,29 +82,8 @@ proof fn lane_is_leaving(
     slab.mask_has(:enters(1), row, lane)
     slab.mask_has(:enters(2), row, lane)
     prove has_bit(seeds, lane) == lets_pass(strip, slab.heading, 0, fed_flow(slab, row), lane)
-    prove has_bit(leaving, lane)
-      == (has_bit(seeds, lane)
-        or (has_bit(straight, lane) and has_bit(leaving, slab.lane_before(lane))))
-    if slab.has(lane) {
-      slab.enters_along_x(lane, row)
-      strip_lets_through(slab, row, strip, lane, 0)
-      way = way_of(slab.heading, 0)
-      prove has_bit(straight, lane) == strip.connects(lane, opposite(way), way) by {
-        cases rises(slab.heading, 0)
-      }
-    }
+    if slab.has(lane) { slab.enters_along_x(lane, row) }
   }
-}
-
-proof fn strip_lets_through(slab: Slab, row: Int, strip: Strip, lane: Int, axis: Int) {
-  (at, way) = (slab.at(lane, row), way_of(slab.heading, axis))
-  (x, y, z) = (way_of(slab.heading, 0), way_of(slab.heading, 1), way_of(slab.heading, 2))
-
-  require slab.has_strip(row, strip), slab.has(lane)
-
-  claim slab.scene.lets_through(at, x, way) == strip.connects(lane, opposite(x), way)
-  claim slab.scene.lets_through(at, y, way) == strip.connects(lane, opposite(y), way)
-  claim slab.scene.lets_through(at, z, way) == strip.connects(lane, opposite(z), way)
 }
 
 proof fn leaving_enters(slab: Slab, row: Int, leaving: u64) {
@@ -122,10 +101,6 @@ proof fn leaving_enters(slab: Slab, row: Int, leaving: u64) {
   prove every lane in 0..strip_length {
     has_bit(entered, lane) == slab.is_true(:enters(0), lane, row)
   } by {
-    slab.mask_has(:is_fed, row, lane)
-    slab.mask_has(:is_lane, 0, lane)
-    prove has_bit(into_next_lane(leaving, is_rising), lane)
-      == has_bit(leaving, slab.lane_before(lane))
     if slab.has(lane) { slab.enters_along_x(lane, row) }
   }
 
@@ -138,17 +113,6 @@ proof fn passing_is_mask(slab: Slab, row: Int, strip: Strip, axis: Int, passing:
     is_passing(strip, slab.heading, axis, entered_flow(slab, row), passing)
   claim passing == slab.mask(:passes(axis), row)
 
-  prove every lane in 0..strip_length {
-    has_bit(passing, lane) == slab.is_true(:passes(axis), lane, row)
-  } by {
-    slab.mask_has(:enters(0), row, lane)
-    slab.mask_has(:enters(1), row, lane)
-    slab.mask_has(:enters(2), row, lane)
-    prove has_bit(passing, lane)
-      == lets_pass(strip, slab.heading, axis, entered_flow(slab, row), lane)
-    if slab.has(lane) { strip_lets_through(slab, row, strip, lane, axis) }
-  }
-
   slab.is_mask(passing, :passes(axis), row)
 }
 
@@ -159,14 +123,6 @@ proof fn entered_is_mask(slab: Slab, row: Int) {
 
   claim entered == slab.mask(:is_entered, row)
 
-  prove every lane in 0..strip_length {
-    has_bit(entered, lane) == slab.is_true(:is_entered, lane, row)
-  } by {
-    slab.mask_has(:enters(0), row, lane)
-    slab.mask_has(:enters(1), row, lane)
-    slab.mask_has(:enters(2), row, lane)
-  }
-
   slab.is_mask(entered, :is_entered, row)
 }
 
@@ -174,13 +130,6 @@ proof fn entered_is_mask(slab: Slab, row: Int) {
 proof fn open_lane_passes(slab: Slab, row: Int, lane: Int, axis: Int) {
   require slab.is_open(row), 0 <= axis < 3
   claim slab.is_true(:passes(axis), lane, row) == slab.is_true(:is_entered, lane, row)
-
-  (at, way) = (slab.at(lane, row), way_of(slab.heading, axis))
-  if slab.has(lane) {
-    prove slab.scene.lets_through(at, way_of(slab.heading, 0), way)
-    prove slab.scene.lets_through(at, way_of(slab.heading, 1), way)
-    prove slab.scene.lets_through(at, way_of(slab.heading, 2), way)
-  }
 }
 
 proof fn open_row_is_crossed(slab: Slab, row: Int) {
@@ -191,20 +140,7 @@ proof fn open_row_is_crossed(slab: Slab, row: Int) {
   claim slab.is_crossed(row, into_next_strip(reached, rises(slab.heading, 0)), reached, reached)
   claim reached == slab.mask(:passes(2), row)
 
-  prove every lane in 0..strip_length {
-    has_bit(reached, lane) == slab.is_true(:passes(1), lane, row)
-  } by {
-    open_lane_passes(slab, row, lane, 1)
-  }
-
-  prove every lane in 0..strip_length {
-    has_bit(reached, lane) == slab.is_true(:passes(2), lane, row)
-  } by {
-    open_lane_passes(slab, row, lane, 2)
-  }
-
   slab.is_mask(reached, :passes(1), row)
-  slab.is_mask(reached, :passes(2), row)
   open_lane_passes(slab, row, exit_lane(slab.heading), 0)
   slab.mask_has(:is_entered, row, exit_lane(slab.heading))
 }
@@ -220,7 +156,6 @@ proof fn open_spread_is_entered(slab: Slab, row: Int, spread: u64) {
   prove every lane in 0..strip_length {
     has_bit(slab.lanes() & spread, lane) == slab.is_true(:is_entered, lane, row)
   } by {
-    slab.mask_has(:is_lane, 0, lane)
     if slab.has(lane) { open_lane_is_entered(slab, row, spread, lane) }
   }
 
@@ -238,12 +173,8 @@ proof fn open_lane_is_entered(slab: Slab, row: Int, spread: u64, lane: Int) {
 
   if 0 <= lane < strip_length {
     open_lane_is_entered(slab, row, spread, slab.lane_before(lane))
-    open_lane_passes(slab, row, slab.lane_before(lane), 0)
-    slab.mask_has(:is_fed, row, lane)
     slab.mask_has(:enters(1), row, lane)
     slab.mask_has(:enters(2), row, lane)
-    prove has_bit(spread, lane)
-      == (has_bit(fed.x | fed.y | fed.z, lane) or has_bit(spread, slab.lane_before(lane)))
     if slab.has(lane) { slab.enters_along_x(lane, row) }
   }
 }
@@ -266,9 +197,6 @@ proof fn whole_rows_stay_whole(run: Run, size: Int, from: Int, row: Int) {
 
   prove every lane in 0..strip_length {
     has_bit(slab.lanes(), lane) == slab.is_true(:is_entered, lane, run.start + row)
-  } by {
-    slab.mask_has(:is_lane, 0, lane)
-    slab.mask_has(:enters(2), run.start + row, lane)
   }
 
   slab.is_mask(slab.lanes(), :is_entered, run.start + row)

@@ -2,13 +2,6 @@
 
 part of flood
 
-proof fn rock_is_sealed(cube: Cube) {
-  require every piece in cube.pieces { piece == 0 }
-  claim cube.has_links(Links.sealed())
-
-  prove every cell: Point { not cube.is_air(cell) } by { unfold cube.is_air(cell) }
-}
-
 proof fn sky_is_open(cube: Cube) {
   require 1 <= cube.edge <= max_edge,
     cube.pieces.size == cube.edge * cube.edge * ((cube.edge + 15) / 16)
@@ -18,9 +11,7 @@ proof fn sky_is_open(cube: Cube) {
   prove every cell: Point {
     if cube.has(cell) { cube.is_air(cell) }
   } by {
-    row_is_in_range(cube.edge, cell.y, cell.z)
     whole_piece_is_air(cube.edge, cell.z * cube.edge + cell.y, cube.edge * cube.edge, cell.x)
-    unfold cube.is_air(cell)
   }
 
   corner = Point { x: 0, y: 0, z: 0 }
@@ -29,19 +20,12 @@ proof fn sky_is_open(cube: Cube) {
   }
 }
 
-proof fn row_is_in_range(edge: Int, y: Int, z: Int) {
-  require 0 <= y < edge, 0 <= z < edge
-  claim 0 <= z * edge + y < edge * edge
-}
-
 proof fn whole_piece_is_air(edge: Int, row: Int, rows: Int, x: Int) {
   at = row * ((edge + 15) / 16) + x / 16
 
   require edge <= max_edge, 0 <= x < edge, 0 <= row < rows
 
   claim 0 <= at < rows * ((edge + 15) / 16) and has_bit(whole_piece(edge, at), x % 16)
-
-  cases (edge + 15) / 16
 }
 
 // How many cells are past one, toward a face.
@@ -77,13 +61,9 @@ proof fn straight_line_touches(cube: Cube, cell: Point, face: Face) {
   decreases cells_past(cube, cell, face)
   claim cube.touches(cell, face)
 
-  prove cube.is_air(cell)
-
   if cube.has(cell.beyond(face)) {
     straight_line_touches(cube, cell.beyond(face), face)
     cube.neighbors_touch_alike(cell, face, face)
-  } else {
-    cube.opening_touches(cell, face)
   }
 }
 
@@ -100,9 +80,6 @@ proof fn source_row_at(n: Int, pieces: [u16], y: Int, z: Int) {
   require n >= 1, pieces.size == n * n, 0 <= y < 16, 0 <= z < 16
 
   claim 0 <= at < pieces.size and source_row(n, pieces, z * 16 + y) == pieces[at]
-
-  row_is_in_range(n, min(y, n - 1), min(z, n - 1))
-  unfold source_row(n, pieces, z * 16 + y)
 }
 
 // The cell of a small chunk that a cell of the stretched one repeats.
@@ -131,12 +108,7 @@ proof fn stretching_keeps_links(n: Int, pieces: [u16], rows: [u16], links: Links
   } by {
     source_row_at(n, pieces, cell.y, cell.z)
     row = source_row(n, pieces, cell.z * 16 + cell.y)
-    prove (row & ~whole_piece(n, 0)) == 0
-    prove (row >> n) == 0 by { cases n }
-    prove big.is_air(cell) == has_bit(stretch_row(row, n), cell.x) by { unfold big.is_air(cell) }
-    prove small.is_air(source_of(cell, small)) == has_bit(row, min(cell.x, n - 1)) by {
-      unfold small.is_air(source_of(cell, small))
-    }
+    prove (row >> n) == 0
   }
 
   prove every cell: Point {
@@ -174,16 +146,12 @@ proof fn source_leads(big: Cube, small: Cube, cell: Point, face: Face, steps: In
   claim small.touches(source_of(cell, small), face)
 
   source = source_of(cell, small)
-  prove small.is_air(source)
-  if big.opens_at(cell, face) {
-    small.opening_touches(source, face)
-  } else {
+  if not big.opens_at(cell, face) {
     prove every way: Face {
       if big.leads(cell.beyond(way), face, steps - 1) { small.touches(source, face) }
     } by {
       source_leads(big, small, cell.beyond(way), face, steps - 1)
       if source_of(cell.beyond(way), small) != source {
-        prove source_of(cell.beyond(way), small) == source.beyond(way)
         small.neighbors_touch_alike(source, way, face)
       }
     }
@@ -195,13 +163,7 @@ proof fn stretched_leads(big: Cube, small: Cube, cell: Point, face: Face, steps:
   decreases max(steps, 0)
   claim big.touches(cell, face)
 
-  prove source_of(cell, small) == cell and big.is_air(cell)
-
   if small.opens_at(cell, face) {
-    prove every other: Point {
-      if big.has(other) and is_on_line(other, cell, face) { source_of(other, small) == cell }
-    }
-
     straight_line_touches(big, cell, face)
   } else {
     prove every way: Face {

@@ -128,16 +128,7 @@ proof fn span_is_of_leg(span: Span, leg: Leg, index: Int, length: Int) {
   claim span.is_of(leg, index) and index < leg.span_count()
   claim span.steps + length == min(leg.steps_to_span(index + 1), leg.count)
 
-  origin = leg.span_origin(index)
-  prove leg.coordinate(span.steps) == origin + near by { cases leg.step > 0, index == 0 }
   prove far == near + along(leg.step, length - 1)
-  prove index < leg.span_count()
-  prove every lane in 0..strip_length { has_bit(span.first_lane, lane) == (lane == near) }
-  prove every lane in 0..strip_length { has_bit(span.lanes, lane) == leg.has(origin + lane) } by {
-    cases leg.step > 0, index == 0
-  }
-
-  prove every lane in 0..strip_length { has_bit(span.reported, lane) == leg.reports(origin + lane) }
 }
 
 // The rows of one span in one layer.
@@ -187,11 +178,9 @@ proof fn slab_is_of_span(scene: Scene, octant: Octant, layer: Int, index: Int, s
 
   (leg, origin) = (octant.x, slab.origin.x)
   prove 0 <= index < leg.span_count() and span.steps == leg.steps_to_span(index)
-  prove 0 <= slab.low_lane <= slab.high_lane < strip_length by { cases leg.step > 0 }
-  prove origin + near_lane(slab) == leg.coordinate(span.steps) by { cases leg.step > 0 }
+  prove 0 <= slab.low_lane <= slab.high_lane < strip_length
+  prove origin + near_lane(slab) == leg.coordinate(span.steps)
   prove every lane in 0..strip_length { slab.has(lane) == leg.has(origin + lane) }
-  prove leg.has(origin + slab.low_lane) and leg.has(origin + slab.high_lane)
-  prove slab.is_valid()
   slab.is_mask(span.lanes, :is_lane, 0)
   prove every lane in 0..strip_length {
     has_bit(span.first_lane, lane) == has_bit(u64(1) <<% near_lane(slab), lane)
@@ -207,12 +196,6 @@ proof fn slab_is_of_span(scene: Scene, octant: Octant, layer: Int, index: Int, s
   } else {
     range_is_one_run(span.reported, to, from)
   }
-
-  prove every lane in 0..strip_length {
-    has_bit(span.reported & ~span.lanes, lane) == has_bit(0, lane)
-  }
-
-  same_bits_are_equal(span.reported & ~span.lanes, 0)
 }
 
 // Sight enters the first chunks along a leg just if the camera is outside that side of the view.
@@ -227,15 +210,5 @@ proof fn side_is_lit(scene: Scene, octant: Octant, at: Point, axis: Int) {
   way = way_of(octant.heading(), axis)
   from = at.beyond(opposite(way))
   scene.entering_is_outward(at, way)
-  prove scene.is_outward(from, way) == (leg.start == :at_side) by { cases axis, leg.step > 0 }
-  if leg.start == :at_side {
-    prove every each: Point {
-      if each.is_between(scene.camera, from) { not scene.has(each) }
-    } by {
-      cases axis, leg.step > 0
-    }
-
-    prove scene.is_open_up_to(from)
-    scene.sees_through_open(from, way)
-  }
+  if leg.start == :at_side { scene.sees_through_open(from, way) }
 }

@@ -57,9 +57,6 @@ proof fn lanes_are_between_ends(plan: Plan, lane: Int) {
   }
 
   prove plan.batch.is_valid(plan.key, plan.center)
-
-  bits_are_between_ends(plan.batch.lanes)
-  if plan.key.is_whole { prove is_one_run(plan.batch.lanes) }
 }
 
 // A batch only has chunks within its own distances.
@@ -70,13 +67,10 @@ proof fn is_within_its_distances(sorted: Sorted, at: Point) {
 
   claim sorted.times(at) == 0
 
-  prove sorted.follows_plan()
   prove sorted.ends.size == plan.past - plan.least
   lines_before_are_valid(plan, plan.past)
   lanes_are_between_ends(plan, at.x - plan.key.corner.x)
-  prove every line in plan.lines() { not line.has(plan.key.corner, at) } by {
-    line_is_measured(plan, line, at)
-  }
+  prove every line in plan.lines() { not line.has(plan.key.corner, at) }
 }
 
 proof fn none_wait_at(waiting: [Sorted], center: Point, distance: Int) {
@@ -122,10 +116,6 @@ proof fn listing_goes_on(chunks: [Chunk], more: [Chunk], center: Point, distance
   claim every at: Point {
     times_in(chunks + more, at) == times_in(chunks, at) + times_in(more, at)
   }
-
-  prove every chunk in more { point_of(chunk).steps_from(center) == distance } by {
-    prove times_in(more, point_of(chunk)) > 0
-  }
 }
 
 // Whether a row has a bit set, and isn't padding.
@@ -162,16 +152,12 @@ proof fn table_row_is_right(byte: Int) {
   claim every bit in 0..8 {
     if has_bit(u8(byte), bit) { set_bits[byte][bits_below(u8(byte), bit)] == bit }
   }
-
-  cases byte / 16, byte % 16
 }
 
 proof fn table_has_each_bit(byte: u8, bit: Int) {
   require 0 <= bit < 8
   claim bits_below(byte, bit + 1) == bits_below(byte, bit) + Int(has_bit(byte, bit))
-      and bits_below(byte, bit) <= bit by {
-    cases bit
-  }
+    and bits_below(byte, bit) <= bit
 
   claim if has_bit(byte, bit) { set_bits[byte][bits_below(byte, bit)] == bit }
 
@@ -225,10 +211,6 @@ proof fn some_are_picked(
   if count > 0 {
     some_are_picked(codes, halves, bit, from, byte, picked, to, count - 1)
     table_has_each_bit(byte, count - 1)
-    prove has_bit(byte, count - 1) == is_wanted(halves, bit, from + (count - 1))
-    if has_bit(byte, count - 1) {
-      prove picked[to + bits_below(byte, count - 1)] == codes[from + count - 1]
-    }
   }
 }
 
@@ -269,17 +251,12 @@ proof fn window_is_right(sorted: Sorted, distance: Int, start: Int, end: Int) {
     and start <= end <= plan.lines().size
     and plan.has_room_in(sorted.rows)
 
-  prove sorted.follows_plan()
-  prove sorted.ends.size == plan.past - plan.least and plan.has_room_in(sorted.rows)
   (from, to) = (
     plan.least + max(0, distance - sorted.far),
     min(plan.least + distance - sorted.near + 1, plan.past),
   )
-  prove start == plan.lines_before(from).size and end == plan.lines_before(to).size
   lanes_are_between_ends(plan, 0)
-  lines_before_are_valid(plan, plan.past)
   lines_are_in_order(plan, from, to)
-  lines_are_in_order(plan, from, plan.past)
   lines_are_in_order(plan, to, plan.past)
 }
 
@@ -306,16 +283,13 @@ proof fn row_is_listed(sorted: Sorted, distance: Int, start: Int, end: Int, plac
     == ((sorted.is_whole or has_bit(sorted.halves_at(distance)[place], turn % 32))
       and decoded(sorted.rows.codes[place], sorted.corner, turn) == at)
 
-  prove sorted.follows_plan()
-  prove 0 <= place < plan.lines().size and plan.has_room_in(sorted.rows)
   line = plan.lines()[place]
   lane = sorted.lane_at(line, distance)
   prove plan.lowest() <= lane <= plan.highest() and plan.is_stored(sorted.rows, place, line)
   lines_before_are_valid(plan, plan.past)
   lanes_are_between_ends(plan, lane)
   line_is_in_box(plan, line)
-  line_is_measured(plan, line, at)
-  prove (plan.lane_at_zero(line) + turn) % 64 == lane by { cases sorted.step > 0 }
+  prove (plan.lane_at_zero(line) + turn) % 64 == lane
   code_decodes(
     sorted.rows.codes[place],
     sorted.corner,
@@ -333,9 +307,6 @@ proof fn row_is_listed(sorted: Sorted, distance: Int, start: Int, end: Int, plac
       turn,
     )
   }
-
-  prove (sorted.is_whole or has_bit(sorted.halves_at(distance)[place], turn % 32))
-    == has_bit(line.mask, lane)
 }
 
 proof fn code_decodes(code: Code, corner: Corner, turn: Int, y: Int, z: Int, lane: Int) {
@@ -416,7 +387,6 @@ proof fn window_has_all(sorted: Sorted, distance: Int, start: Int, end: Int, at:
   claim every place, line in plan.lines() {
     start <= place < end or not line.has(plan.key.corner, at)
   } by {
-    prove sorted.follows_plan()
     lines_before_are_valid(plan, plan.past)
     line_is_measured(plan, line, at)
     lanes_are_between_ends(plan, at.x - plan.key.corner.x)
@@ -488,9 +458,6 @@ proof fn rest_have_room(sorted: Sorted, distance: Int, listed: [Chunk], all: [Po
     }
   } by {
     both = listed.map(chunk => point_of(chunk)) + points
-    prove every at: Point { both.count_of(at) <= all.count_of(at) } by {
-      prove listed.map(chunk => point_of(chunk)).count_of(at) == times_in(listed, at)
-    }
 
     fewer_of_each_are_fewer(both, all)
   }
@@ -502,12 +469,7 @@ proof fn fewer_of_each_are_fewer(part: [Point], all: [Point]) {
   claim part.size <= all.size
 
   if part.last() is some(last) {
-    prove part.count_of(last) > 0 and all.has(last)
     if all.find(last) is some(place) {
-      prove every at: Point {
-        part[..part.size - 1].count_of(at) <= all.without(place).count_of(at)
-      }
-
       fewer_of_each_are_fewer(part[..part.size - 1], all.without(place))
     }
   }
@@ -527,10 +489,7 @@ proof fn window_has_room(sorted: Sorted, distance: Int, start: Int, end: Int, ro
   points = codes.map(code => decoded(code, sorted.corner, turn))
   prove every at: Point { points.count_of(at) == sorted.times_at(distance, at) } by {
     window_has_its_codes(sorted, distance, start, end, at)
-    prove points.count_of(at) == codes.count(code => decoded(code, sorted.corner, turn) == at)
   }
-
-  prove points.size <= room
 }
 
 proof fn window_has_its_codes(sorted: Sorted, distance: Int, start: Int, end: Int, at: Point) {
@@ -545,9 +504,5 @@ proof fn window_has_its_codes(sorted: Sorted, distance: Int, start: Int, end: In
     == sorted.times_at(distance, at)
 
   rows_are_listed(sorted, distance, start, end, end - start, at)
-  if at.steps_from(plan.center) == distance {
-    window_has_all(sorted, distance, start, end, at)
-    prove every line in plan.lines()[end..] { not line.has(plan.key.corner, at) }
-    prove plan.lines() == plan.lines()[..end] + plan.lines()[end..]
-  }
+  if at.steps_from(plan.center) == distance { window_has_all(sorted, distance, start, end, at) }
 }

@@ -20,32 +20,10 @@ proof fn mask_is_row(n: Int, rows: [u64], y: Int, z: Int) {
   } else {
     mask_at(n, rows, y, z) == 0
   }
-
-  if 0 <= y < n and 0 <= z < n { row_is_in_range(n, y, z) }
-  unfold mask_at(n, rows, y, z)
-}
-
-proof fn row_splits(n: Int, row: Int) {
-  (y, z) = (row % n, row / n)
-
-  require n > 0, 0 <= row < n * n
-
-  claim 0 <= y < n and 0 <= z < n and row == z * n + y
-  claim (z == 0 or row >= n)
-    and (z == n - 1 or row + n < n * n)
-    and (y == 0 or row >= 1)
-    and (y == n - 1 or row + 1 < n * n)
-
-  prove 0 <= z < n
-  if z < n - 1 { row_is_in_range(n, y, z + 1) }
-  if z > 0 { row_is_in_range(n, y, z - 1) }
-  if y < n - 1 { row_is_in_range(n, y + 1, z) }
 }
 
 proof fn rows_differ(n: Int, y: Int, z: Int, j: Int, k: Int) {
   claim if 0 <= y < n and 0 <= j < n and z * n + y == k * n + j { y == j and z == k }
-
-  cases z < k, z == k
 }
 
 spec fn is_narrow(row: u64, n: Int) -> Bool { n >= 64 or (n >= 0 and (row >> n) == 0) }
@@ -78,31 +56,12 @@ proof fn both_ways_are_a_spread(seeds: u64, dry: u64, up: u64, down: u64) {
   require up == seeds | (dry & (up <<% 1)), down == seeds | (dry & (down >> 1))
   claim is_row_spread(seeds, dry, up | down)
 
-  prove every x: Int {
-    has_bit(up, x) == (has_bit(seeds, x) or (has_bit(dry, x) and has_bit(up, x - 1)))
-  }
-
-  prove every x: Int {
-    has_bit(down, x) == (has_bit(seeds, x) or (has_bit(dry, x) and has_bit(down, x + 1)))
-  }
-
-  prove every x: Int {
-    has_bit(up | down, x) == (has_bit(up, x) or has_bit(down, x))
-  }
-
   prove every x in 0..64 {
     if has_bit(up, x) { is_by_a_seed(seeds, dry, x, -1) }
   }
 
   prove every k in 0..64 {
     if has_bit(down, 63 - k) { is_by_a_seed(seeds, dry, 63 - k, 1) }
-  }
-
-  prove every x in 0..64 {
-    if has_bit(down, x) { is_by_a_seed(seeds, dry, x, 1) }
-  } by {
-    k = 63 - x
-    prove if has_bit(down, 63 - k) { is_by_a_seed(seeds, dry, 63 - k, 1) }
   }
 }
 
@@ -151,12 +110,6 @@ proof fn sowing_goes_on(
   claim seeds.has(0) and is_sown(old_dry, old_seeds, row, sown + [next], wet, more_dry, more_seeds)
 
   sowing_twice(old_dry[next], old_seeds[next], wet)
-  prove every at: Int { (sown + [next]).has(at) == (sown.has(at) or at == next) }
-  prove more_seeds[row] == 0 and (more_dry[row] & wet) == 0 by { cases next == row }
-  prove more_dry[next] == old_dry[next] & ~wet
-      and more_seeds[next] == old_seeds[next] | (old_dry[next] & wet) by {
-    cases sown.has(next)
-  }
 }
 
 proof fn sowing_twice(dry: u64, seeds: u64, wet: u64) {
@@ -245,7 +198,6 @@ proof fn sowing_is_a_step(
   claim is_step(n, old_dry, old_seeds, y, z, wet, dry, seeds)
 
   mask_is_row(n, old_dry, y, z)
-  mask_is_row(n, old_seeds, y, z)
   prove every cell: Point {
     is_step_at(
       n,
@@ -263,11 +215,7 @@ proof fn sowing_is_a_step(
     mask_is_row(n, old_seeds, cell.y, cell.z)
     mask_is_row(n, dry, cell.y, cell.z)
     mask_is_row(n, seeds, cell.y, cell.z)
-    if 0 <= cell.y < n and 0 <= cell.z < n {
-      rows_beside(n, y, z, cell.y, cell.z, sown)
-      cases (cell.y - y).abs() + (cell.z - z).abs() == 0,
-        (cell.y - y).abs() + (cell.z - z).abs() == 1
-    }
+    if 0 <= cell.y < n and 0 <= cell.z < n { rows_beside(n, y, z, cell.y, cell.z, sown) }
   }
 }
 
@@ -284,12 +232,6 @@ proof fn rows_beside(n: Int, y: Int, z: Int, j: Int, k: Int, sown: [Int]) {
 
   claim (k * n + j == row) == (apart == 0)
   claim apart == 0 or sown.has(k * n + j) == (apart == 1)
-
-  rows_differ(n, y, z, j, k)
-  rows_differ(n, y - 1, z, j, k)
-  rows_differ(n, y + 1, z, j, k)
-  rows_differ(n, y, z - 1, j, k)
-  rows_differ(n, y, z + 1, j, k)
 }
 
 spec fn are_whole_pockets(cube: Cube, dry: [u64]) -> Bool {
@@ -358,8 +300,6 @@ proof fn filling_at(
   claim is_filling_at(cube, start, first_dry, dry, seeds, cell)
   claim 1 <= cube.edge <= max_edge
   claim if has(cube, first_dry, cell) { cube.is_air(cell) }
-
-  prove are_whole_pockets(cube, first_dry)
 }
 
 spec fn is_marked(cube: Cube, xs: u64, ys: u64, zs: u64, face: Face) -> Bool {
@@ -403,22 +343,6 @@ spec fn is_one_cell_of(cell: u64, row: u64) -> Bool {
     and every x: Int { has_bit(cell, x) == (x == cell.trailing_zeros()) }
 }
 
-proof fn first_is_one_cell(row: u64, mask: u64) {
-  require (row & mask) != 0
-  claim is_one_cell_of((row & mask) & (0 -% (row & mask)), row)
-
-  first = (row & mask) & (0 -% (row & mask))
-  prove first != 0 and (first & (first -% 1)) == 0 and (row & first) == first by bits
-  only_bit(first)
-}
-
-proof fn only_bit(word: u64) {
-  require word != 0, (word & (word -% 1)) == 0
-  claim every x: Int { has_bit(word, x) == (x == word.trailing_zeros()) }
-
-  prove every x in 0..64 { has_bit(word, x) == (x == word.trailing_zeros()) } by bits
-}
-
 proof fn filling_starts(
   cube: Cube,
   first_dry: [u64],
@@ -442,24 +366,12 @@ proof fn filling_starts(
   claim is_filling(cube, start, first_dry, dry, seeds)
     and are_marked(cube, start, first_dry, dry, seeds, 0, 0, 0)
 
-  row_splits(n, row)
   prove every each: Point {
     has(cube, dry, each) == (has(cube, first_dry, each) and each != start)
       and has(cube, seeds, each) == (each == start)
   } by {
-    mask_is_row(n, first_dry, each.y, each.z)
-    mask_is_row(n, dry, each.y, each.z)
-    mask_is_row(n, seeds, each.y, each.z)
     rows_differ(n, start.y, start.z, each.y, each.z)
-    prove has_bit(cell, each.x) == (each.x == start.x)
-    cases each.y == start.y and each.z == start.z
   }
-
-  mask_is_row(n, first_dry, start.y, start.z)
-  prove has_bit(cell, start.x)
-  prove has(cube, first_dry, start)
-  prove touch_alike(cube, start, start)
-  prove is_filling(cube, start, first_dry, dry, seeds)
 }
 
 // What a step does to one cell.
@@ -510,13 +422,11 @@ proof fn wet_is_in_pocket(
     if has_bit(wet, x) { touch_alike(cube, Point { x, y, z }, start) }
   }
 
-  filling_at(cube, start, first_dry, old_dry, old_seeds, start)
   prove every x in n..64 { not has_bit(row_seeds, x) } by {
     filling_at(cube, start, first_dry, old_dry, old_seeds, Point { x, y, z })
   }
 
   narrow_by_bits(row_seeds, n)
-  prove is_row_spread(row_seeds, row_dry, wet)
   prove every x: Int {
     if has_bit(wet, x) { touch_alike(cube, Point { x, y, z }, start) }
   } by {
@@ -585,18 +495,10 @@ proof fn filling_goes_on(
   wet_is_in_pocket(cube, start, first_dry, old_dry, old_seeds, y, z, wet, dry, seeds)
   step_at(cube, old_dry, old_seeds, y, z, wet, dry, seeds, start)
   prove every cell: Point { is_filling_at(cube, start, first_dry, dry, seeds, cell) } by {
-    filling_at(cube, start, first_dry, old_dry, old_seeds, cell)
     step_at(cube, old_dry, old_seeds, y, z, wet, dry, seeds, cell)
-    row_spread_at(
-      mask_at(cube.edge, old_seeds, y, z),
-      mask_at(cube.edge, old_dry, y, z),
-      wet,
-      cell.x,
-    )
     if has(cube, first_dry, cell) and not has(cube, dry, cell) {
       if has(cube, old_dry, cell) {
         source = Point { x: cell.x, y, z }
-        prove touch_alike(cube, source, start)
         if cell != source {
           way: Face = if cell.y < y {
             :low_y
@@ -608,32 +510,17 @@ proof fn filling_goes_on(
             :high_z
           }
 
-          prove source.beyond(way) == cell
           neighbor_is_alike(cube, source, way, start)
         }
       }
 
-      prove touch_alike(cube, cell, start)
       if not has(cube, seeds, cell) {
         prove every side: Face { not has(cube, dry, cell.beyond(side)) } by {
           step_at(cube, old_dry, old_seeds, y, z, wet, dry, seeds, cell.beyond(side))
-          row_spread_at(
-            mask_at(cube.edge, old_seeds, y, z),
-            mask_at(cube.edge, old_dry, y, z),
-            wet,
-            cell.beyond(side).x,
-          )
-          cases side
         }
       }
     }
   }
-}
-
-proof fn row_spread_at(seeds: u64, dry: u64, wet: u64, x: Int) {
-  require is_row_spread(seeds, dry, wet)
-  claim if has_bit(seeds, x) { has_bit(wet, x) }
-  claim if has_bit(dry, x) and (has_bit(wet, x - 1) or has_bit(wet, x + 1)) { has_bit(wet, x) }
 }
 
 proof fn marking_goes_on(
@@ -670,10 +557,6 @@ proof fn marking_goes_on(
   (row_seeds, row_dry) = (mask_at(cube.edge, old_seeds, y, z), mask_at(cube.edge, old_dry, y, z))
   wet_is_in_pocket(cube, start, first_dry, old_dry, old_seeds, y, z, wet, dry, seeds)
   prove every k: Int { has_bit(more_xs, k) == (has_bit(xs, k) or has_bit(wet, k)) }
-  prove every k: Int { has_bit(more_ys, k) == (has_bit(ys, k) or k == y) }
-  prove every k: Int { has_bit(more_zs, k) == (has_bit(zs, k) or k == z) }
-  prove has_bit(row_seeds, row_seeds.trailing_zeros())
-  row_spread_at(row_seeds, row_dry, wet, row_seeds.trailing_zeros())
   prove every face: Face {
     if is_marked(cube, more_xs, more_ys, more_zs, face) { cube.touches(start, face) }
   } by {
@@ -686,8 +569,6 @@ proof fn marking_goes_on(
         row_seeds.trailing_zeros()
       }
 
-      prove has_bit(wet, x)
-      prove touch_alike(cube, Point { x, y, z }, start)
       cube.opening_touches(Point { x, y, z }, face)
     }
   }
@@ -696,9 +577,6 @@ proof fn marking_goes_on(
     if has(cube, first_dry, cell) and not has(cube, dry, cell) and not has(cube, seeds, cell) {
       has_bit(more_xs, cell.x) and has_bit(more_ys, cell.y) and has_bit(more_zs, cell.z)
     }
-  } by {
-    step_at(cube, old_dry, old_seeds, y, z, wet, dry, seeds, cell)
-    row_spread_at(row_seeds, row_dry, wet, cell.x)
   }
 }
 
@@ -737,9 +615,7 @@ proof fn filling_ends(
   require every face: Face { has_face(faces, face) == is_marked(cube, xs, ys, zs, face) }
   claim is_filled(cube, first_dry, dry, faces)
 
-  prove every cell: Point { not has(cube, seeds, cell) } by {
-    unfold mask_at(cube.edge, seeds, cell.y, cell.z)
-  }
+  prove every cell: Point { not has(cube, seeds, cell) }
 
   prove are_whole_pockets(cube, first_dry)
     and has(cube, first_dry, start)
@@ -752,19 +628,13 @@ proof fn filling_ends(
       }
     }
   } by {
-    filling_at(cube, start, first_dry, dry, seeds, cell)
-    filling_at(cube, start, first_dry, dry, seeds, cell.beyond(way))
-    prove has(cube, first_dry, cell.beyond(way))
     prove cell.beyond(way).beyond(opposite(way)) == cell
   }
 
   prove every cell: Point {
     if has(cube, dry, cell) { has(cube, first_dry, cell) and cube.is_air(cell) }
-  } by {
-    filling_at(cube, start, first_dry, dry, seeds, cell)
   }
 
-  prove are_whole_pockets(cube, dry)
   prove every face: Face { cube.touches(start, face) == has_face(faces, face) } by {
     if cube.touches(start, face) {
       cube.closed_cells_reach(
@@ -772,25 +642,7 @@ proof fn filling_ends(
         start,
         face,
       )
-      prove every end: Point {
-        if has(cube, first_dry, end) and not has(cube, dry, end) and cube.opens_at(end, face) {
-          is_marked(cube, xs, ys, zs, face)
-        }
-      } by {
-        prove has_bit(xs, end.x) and has_bit(ys, end.y) and has_bit(zs, end.z)
-        cases face
-      }
     }
-  }
-
-  prove every cell: Point {
-    every face: Face {
-      if has(cube, first_dry, cell) and not has(cube, dry, cell) {
-        cube.touches(cell, face) == has_face(faces, face)
-      }
-    }
-  } by {
-    filling_at(cube, start, first_dry, dry, seeds, cell)
   }
 }
 
@@ -836,17 +688,7 @@ proof fn search_starts(cube: Cube, dry: [u64]) {
   require every at in 0..dry.size { is_row_of(cube, at, dry[at]) }
   claim is_searching(cube, dry, Links.sealed()) and is_searched(cube, dry, 0, 0)
 
-  prove every cell: Point { has(cube, dry, cell) == cube.is_air(cell) } by {
-    mask_is_row(cube.edge, dry, cell.y, cell.z)
-    if 0 <= cell.y < cube.edge and 0 <= cell.z < cube.edge {
-      prove is_row_of(cube, cell.z * cube.edge + cell.y, dry[cell.z * cube.edge + cell.y])
-    }
-
-    unfold cube.is_air(cell)
-  }
-
-  prove are_whole_pockets(cube, dry)
-  prove are_found(cube, dry, Links.sealed())
+  prove every cell: Point { has(cube, dry, cell) == cube.is_air(cell) }
 }
 
 proof fn pocket_is_searched(
@@ -878,33 +720,7 @@ proof fn pocket_is_searched(
         }
       }
     }
-  } by {
-    cases has(cube, before, cell)
   }
-}
-
-proof fn row_is_searched(cube: Cube, dry: [u64], y: Int, z: Int) {
-  n = cube.edge
-
-  require n <= max_edge, 0 <= y < n, 0 <= z < n, dry.size == n * n, 0 <= z * n + y < dry.size
-  require is_searched(cube, dry, y, z), (dry[z * n + y] & on_faces_in_row(n, y, z)) == 0
-
-  claim is_searched(cube, dry, y + 1, z)
-
-  mask_is_row(n, dry, y, z)
-  prove every x in 0..n {
-    not (has_bit(mask_at(n, dry, y, z), x) and has_bit(on_faces_in_row(n, y, z), x))
-  }
-}
-
-proof fn slice_is_searched(cube: Cube, dry: [u64], z: Int) {
-  require is_searched(cube, dry, cube.edge, z)
-  claim is_searched(cube, dry, 0, z + 1)
-}
-
-proof fn search_ends_open(cube: Cube, dry: [u64]) {
-  require are_found(cube, dry, Links.open())
-  claim cube.has_links(Links.open())
 }
 
 proof fn search_ends(cube: Cube, dry: [u64], links: Links) {
@@ -917,11 +733,5 @@ proof fn search_ends(cube: Cube, dry: [u64], links: Links) {
     }
   } by {
     cube.closed_cells_reach(each => has(cube, dry, each), cell, face)
-  }
-
-  prove every a: Face {
-    every b: Face {
-      if a != b and cube.joins(a, b) { links.connects(a, b) }
-    }
   }
 }

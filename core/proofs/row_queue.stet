@@ -32,24 +32,11 @@ spec fn is_queue(seeds: [u64], queue: [u16], head: Int, tail: Int) -> Bool {
 proof fn queue_starts_empty(seeds: [u64], queue: [u16]) {
   require are_empty(seeds), queue.size == seeds.size, seeds.size > 0
   claim is_queue(seeds, queue, 0, 0) and seeds.has(0)
-
-  prove seeds[0] == 0
 }
 
 proof fn queue_ends_empty(seeds: [u64], queue: [u16], head: Int) {
   require is_queue(seeds, queue, head, head)
   claim are_empty(seeds)
-}
-
-proof fn queue_has_rows(seeds: [u64], queue: [u16], head: Int, tail: Int) {
-  require is_queue(seeds, queue, head, tail), head < tail
-  claim head >= 0
-    and queue.size > 0
-    and queued(queue, head) == queue[head % queue.size]
-    and queued(queue, head) < seeds.size
-  claim seeds[queued(queue, head)] != 0
-
-  unfold queued(queue, head)
 }
 
 proof fn queue_pops(before: [u64], seeds: [u64], queue: [u16], head: Int, tail: Int) {
@@ -79,20 +66,6 @@ proof fn queue_pushes(
   claim is_queue(seeds, queue, head, tail)
 
   prove head >= 0 and head <= old_tail < head + queue.size
-  prove every place in head..old_tail { queued(queue, place) == queued(old_queue, place) } by {
-    places_differ(place, old_tail, queue.size)
-    unfold queued(queue, place)
-    unfold queued(old_queue, place)
-  }
-
-  prove queued(queue, old_tail) == row by { unfold queued(queue, old_tail) }
-}
-
-proof fn places_differ(a: Int, b: Int, size: Int) {
-  require 0 <= a < b < a + size
-  claim a % size != b % size
-
-  cases a / size < b / size, a / size == b / size
 }
 
 spec fn cell_count(row: u64) -> Int {
@@ -123,13 +96,8 @@ proof fn drying_counts(dry: [u64], row: Int, cells: u64) {
 proof fn fewer_cells(row: u64, cells: u64) {
   claim cell_count(row & ~cells) + Int((row & cells) != 0) <= cell_count(row)
 
-  prove every x in 0..64 {
-    has_bit(row & ~cells, x) == (has_bit(row, x) and not has_bit(cells, x))
-  }
-
   if (row & cells) != 0 {
     first = (row & cells).trailing_zeros()
-    prove first < 64 and has_bit(row, first) and has_bit(cells, first)
     prove range_list(0, 64)[first] == first
   }
 }

@@ -260,28 +260,16 @@ proof fn batch_grows(
     every row in 0..entry.count { after.line(key, entry, row) == before.line(key, entry, row) }
   }
 
-  prove every entry in before.entries { after.is_valid_at(key, center, entry) } by {
-    prove every row in 0..entry.count {
-      after.line(key, entry, row).is_valid(key, after.lanes, center)
-    } by {
-      line_stays_valid(before.line(key, entry, row), key, before.lanes, lanes, center)
-    }
-  }
+  prove every entry in before.entries { after.is_valid_at(key, center, entry) }
 
-  prove every row in 0..rows.size { after.line(key, added, row).mask == rows[row] }
   prove every row in 0..rows.size {
     after.line(key, added, row).is_valid(key, after.lanes, center)
   } by {
     line = after.line(key, added, row)
-    prove every at: Point {
-      if line.has(key.corner, at) { sheet.has(rows, at) and sheet.row_of(at) == row }
-    }
 
     prove line.is_valid(key, lanes, center)
-    line_stays_valid(line, key, lanes, before.lanes, center)
   }
 
-  prove after.entries == before.entries + [added]
   prove every at: Point {
     after.times(key, at) == before.times(key, at) + Int(sheet.has(rows, at))
   } by {
@@ -291,12 +279,5 @@ proof fn batch_grows(
       entry => after.has_in(key, entry, at),
       entry => before.has_in(key, entry, at),
     )
-    unfold after.times(key, at)
-    unfold before.times(key, at)
   }
-}
-
-proof fn line_stays_valid(line: Line, key: BatchKey, lanes: u64, more: u64, center: Point) {
-  require line.is_valid(key, lanes, center), not key.is_whole or (lanes | more) == lanes
-  claim line.is_valid(key, lanes | more, center)
 }

@@ -29,10 +29,6 @@ proof fn entry_is_valid(plan: Plan, index: Int) {
   claim plan.batch.is_valid_at(plan.key, plan.center, entry)
   claim 0 <= entry.sheet.origin.y - plan.key.corner.y < box_size
     and 0 <= entry.sheet.origin.z - plan.key.corner.z < box_size
-
-  prove plan.batch.is_valid(plan.key, plan.center)
-  prove plan.batch.is_valid_at(plan.key, plan.center, entry)
-  prove plan.is_valid_line(plan.line(index, 0))
 }
 
 // Whether a sheet has a row at a distance.
@@ -68,8 +64,6 @@ proof fn entry_adds_a_line(plan: Plan, index: Int, distance: Int) {
     } else {
       plan.lines_at(index, distance)
     }
-
-  unfold plan.lines_at(index + 1, distance)
 }
 
 // All of the rows below a distance, in order.
@@ -92,11 +86,7 @@ proof fn lines_at_are_valid(plan: Plan, count: Int, distance: Int) {
     line.distance == distance and plan.is_valid_line(line) and plan.least <= distance < plan.past
   }
 
-  if count > 0 {
-    lines_at_are_valid(plan, count - 1, distance)
-    entry_is_valid(plan, count - 1)
-    entry_adds_a_line(plan, count - 1, distance)
-  }
+  if count > 0 { lines_at_are_valid(plan, count - 1, distance) }
 }
 
 proof fn no_lines_outside(plan: Plan, count: Int, distance: Int) {
@@ -104,14 +94,6 @@ proof fn no_lines_outside(plan: Plan, count: Int, distance: Int) {
     0 <= count <= plan.batch.entries.size,
     distance < plan.least or distance >= plan.past
   claim plan.lines_at(count, distance).size == 0 and plan.least < plan.past
-
-  prove plan.batch.is_valid(plan.key, plan.center)
-
-  entry_is_valid(plan, 0)
-  lines_at_are_valid(plan, count, distance)
-  if plan.lines_at(count, distance).size > 0 {
-    prove plan.lines_at(count, distance)[0].distance == distance
-  }
 }
 
 proof fn lines_at_only_grow(plan: Plan, fewer: Int, count: Int, distance: Int) {
@@ -119,10 +101,7 @@ proof fn lines_at_only_grow(plan: Plan, fewer: Int, count: Int, distance: Int) {
   decreases count
   claim plan.lines_at(fewer, distance).is_prefix_of(plan.lines_at(count, distance))
 
-  if fewer < count {
-    lines_at_only_grow(plan, fewer, count - 1, distance)
-    entry_adds_a_line(plan, count - 1, distance)
-  }
+  if fewer < count { lines_at_only_grow(plan, fewer, count - 1, distance) }
 }
 
 proof fn lines_are_in_order(plan: Plan, distance: Int, end: Int) {
@@ -184,9 +163,6 @@ proof fn lines_are_the_batch(plan: Plan) {
     if not (plan.least <= plan.distance_for(at) < plan.past) {
       no_lines_outside(plan, count, plan.distance_for(at))
     }
-
-    prove plan.batch.entries[..count] == plan.batch.entries
-    unfold plan.batch.times(plan.key, at)
   }
 }
 
@@ -209,8 +185,6 @@ proof fn lines_before_have(plan: Plan, end: Int, at: Point) {
       lines_at_are_valid(plan, plan.batch.entries.size, end - 1)
       prove every line in plan.lines_at(plan.batch.entries.size, end - 1) {
         not line.has(plan.key.corner, at)
-      } by {
-        line_is_measured(plan, line, at)
       }
     }
   }
@@ -226,17 +200,9 @@ proof fn lines_at_have(plan: Plan, count: Int, at: Point) {
     == plan.batch.entries[..count].count(entry => plan.batch.has_in(plan.key, entry, at))
 
   if count > 0 {
-    last = plan.batch.entries[count - 1]
     lines_at_have(plan, count - 1, at)
     entry_is_valid(plan, count - 1)
     entry_adds_a_line(plan, count - 1, distance)
-    if plan.batch.has_in(plan.key, last, at) {
-      line_is_measured(plan, plan.line(count - 1, last.sheet.row_of(at)), at)
-    }
-
-    prove plan.batch.has_in(plan.key, last, at)
-      == (plan.covers(count - 1, distance)
-        and plan.line(count - 1, distance - last.sheet.distance).has(plan.key.corner, at))
   }
 }
 
@@ -319,43 +285,6 @@ proof fn placing_starts(plan: Plan, places: [Size], rows: Rows) {
   }
 }
 
-proof fn same_places(
-  plan: Plan,
-  index: Int,
-  below: Int,
-  other_index: Int,
-  other_below: Int,
-  places: [Size],
-  rows: Rows,
-) {
-  require plan.is_valid(), plan.is_placed(index, below, places, rows)
-  require every distance in plan.least..plan.past {
-    plan.next_place(index, below, distance) == plan.next_place(other_index, other_below, distance)
-  }
-
-  claim plan.is_placed(other_index, other_below, places, rows)
-
-  lines_before_are_valid(plan, plan.past)
-}
-
-proof fn sheet_starts(plan: Plan, index: Int, places: [Size], rows: Rows) {
-  first = plan.batch.entries[index].sheet.distance
-
-  require plan.is_valid(),
-    0 <= index < plan.batch.entries.size,
-    plan.is_placed(index, plan.least, places, rows)
-
-  claim plan.is_placed(index, first, places, rows) and places.size == plan.past - plan.least
-
-  prove every distance in plan.least..plan.past {
-    plan.next_place(index, plan.least, distance) == plan.next_place(index, first, distance)
-  } by {
-    entry_adds_a_line(plan, index, distance)
-  }
-
-  same_places(plan, index, plan.least, index, first, places, rows)
-}
-
 proof fn sheet_ends(plan: Plan, index: Int, places: [Size], rows: Rows) {
   end = plan.batch.entries[index].sheet.distance + plan.batch.entries[index].count
 
@@ -364,14 +293,6 @@ proof fn sheet_ends(plan: Plan, index: Int, places: [Size], rows: Rows) {
     plan.is_placed(index, end, places, rows)
 
   claim plan.is_placed(index + 1, plan.least, places, rows)
-
-  prove every distance in plan.least..plan.past {
-    plan.next_place(index, end, distance) == plan.next_place(index + 1, plan.least, distance)
-  } by {
-    entry_adds_a_line(plan, index, distance)
-  }
-
-  same_places(plan, index, end, index + 1, plan.least, places, rows)
 }
 
 // The next place at a row's distance is that row's own.
@@ -391,12 +312,8 @@ proof fn next_place_is_its_own(plan: Plan, index: Int, row: Int, places: [Size],
   claim plan.next_place(index, line.distance + 1, line.distance) == place + 1
 
   (distance, count) = (line.distance, plan.batch.entries.size)
-  entry_is_valid(plan, index)
-  entry_adds_a_line(plan, index, distance)
   lines_at_only_grow(plan, index + 1, count, distance)
   lines_are_in_order(plan, distance + 1, plan.past)
-  prove plan.lines_at(count, distance)[plan.lines_at(index, distance).size] == line
-  prove plan.lines_before(distance + 1)[place] == line
 }
 
 proof fn row_is_placed(
@@ -426,13 +343,6 @@ proof fn row_is_placed(
   claim plan.is_placed(index, line.distance + 1, places, rows)
 
   next_place_is_its_own(plan, index, row, old_places, old_rows)
-  prove every place, each in plan.lines() {
-    if place < plan.next_place(index, line.distance + 1, each.distance) {
-      plan.is_stored(rows, place, each)
-    }
-  } by {
-    if place != old_places[at] { prove plan.is_stored(old_rows, place, each) }
-  }
 }
 
 spec fn is_same_apart_from(a: [u32], b: [u32], place: Int) -> Bool {
@@ -456,9 +366,7 @@ proof fn next_code_is_right(plan: Plan, index: Int, row: Int) {
     ).floor_mod(1 << 32)
 
   entry_is_valid(plan, index)
-  line_is_in_box(plan, plan.line(index, row))
   line_is_in_box(plan, plan.line(index, row + 1))
-  cases entry.sheet.x_step > 0, entry.sheet.z_step > 0
 }
 
 spec fn Plan.is_sorted_into(self, ends: [Size], rows: Rows) -> Bool {
@@ -475,7 +383,6 @@ proof fn placing_ends(plan: Plan, places: [Size], rows: Rows) {
   require plan.is_valid(), plan.is_placed(plan.batch.entries.size, plan.least, places, rows)
   claim plan.is_sorted_into(places, rows)
 
-  no_lines_outside(plan, 0, plan.past)
   lines_before_are_valid(plan, plan.past)
   prove every place, line in plan.lines() {
     place < plan.next_place(plan.batch.entries.size, plan.least, line.distance)

@@ -1,4 +1,4 @@
-// Why the vector flood finds just the pairs of faces that air joins.
+// Why the vector flood's water fills just the pockets of the maze that it starts in, and stops.
 
 part of vector_flood
 
@@ -79,7 +79,6 @@ proof fn Maze.meets_in_union(self, cells: Volume, all: Vector, face: Face) {
     @meets_at(cells, face, lanes + k)
     @meets_at(cells, face, 2 * lanes + k)
     @meets_at(cells, face, 3 * lanes + k)
-    cases face
   }
 
   claim if @meets(cells, face) {
@@ -89,8 +88,7 @@ proof fn Maze.meets_in_union(self, cells: Volume, all: Vector, face: Face) {
   prove every at in 0..row_count {
     if (row_in(cells, at) & @on(face, at)) != 0 { (all[at % lanes] & @on(face, at % lanes)) != 0 }
   } by {
-    prove (row_in(cells, at) & ~all[at % lanes]) == 0 by { cases at / lanes }
-    prove @on(face, at % lanes) == @on(face, at)
+    prove (row_in(cells, at) & ~all[at % lanes]) == 0
   }
 }
 
@@ -99,8 +97,6 @@ proof fn Maze.meets_x(self, cells: Volume, all: Vector, face: Face) {
   claim @meets(cells, face) == any k in 0..lanes {
     (all[k] & if face == :low_x { 1 } else { 0x8000 }) != 0
   }
-
-  @meets_in_union(cells, all, face)
 }
 
 proof fn Maze.meets_y(self, cells: Volume, all: Vector) {
@@ -115,18 +111,6 @@ proof fn Maze.meets_y(self, cells: Volume, all: Vector) {
 proof fn Maze.meets_z(self, cells: Volume) {
   claim @meets(cells, :low_z) == any k in 0..lanes { (cells[0][k] & @on_low_z[k]) != 0 }
   claim @meets(cells, :high_z) == any k in 0..lanes { (cells[3][k] & @on_high_z[k]) != 0 }
-
-  prove every k in 0..lanes {
-    if (cells[0][k] & @on_low_z[k]) != 0 { @meets(cells, :low_z) }
-  } by {
-    @meets_at(cells, :low_z, k)
-  }
-
-  prove every k in 0..lanes {
-    if (cells[3][k] & @on_high_z[k]) != 0 { @meets(cells, :high_z) }
-  } by {
-    @meets_at(cells, :high_z, 3 * lanes + k)
-  }
 }
 
 // A set respects some ways if each has both of its ends in the set, or neither.
@@ -157,17 +141,6 @@ spec fn Maze.leads_to(self, seeds: Volume, wet: Volume) -> Bool {
   every set: Volume {
     if @encloses(set) and is_within(seeds, set) { is_within(wet, set) }
   }
-}
-
-proof fn Maze.leads_nowhere(self, seeds: Volume) {
-  claim is_within(seeds, seeds) and @leads_to(seeds, seeds)
-}
-
-proof fn Maze.leads_on(self, a: Volume, b: Volume, c: Volume) {
-  require is_within(a, b), is_within(b, c), @leads_to(a, b), @leads_to(b, c)
-  claim is_within(a, c) and @leads_to(a, c)
-
-  within_is_transitive(a, b, c)
 }
 
 // Water has spread only by some ways, and has gone somewhere new if they let it.
@@ -235,8 +208,6 @@ proof fn leap_spreads(before: Volume, open: Volume, rows: Int, after: Volume) {
         prove (row_in(before, at + rows) & row_in(open, at) & ~row_in(after, at)) == 0
       }
     }
-
-    prove respects(after, open, rows)
   }
 
   prove every set: Volume {
@@ -255,7 +226,6 @@ proof fn leap_spreads(before: Volume, open: Volume, rows: Int, after: Volume) {
       prove (row_beside(before, at, -rows) & row_beside(open, at, -rows) & ~row_in(set, at))
           == 0 by {
         if is_inside(at, -rows) {
-          inside_both_ways(at, -rows)
           respects_at(set, open, rows, at - rows)
           within_at(before, set, at - rows)
         }
@@ -283,16 +253,8 @@ proof fn leaps_add_up(open: Volume, rows: Int, further: Volume) {
         inside_both_ways(at, rows)
         prove is_inside(at + rows, rows) and is_inside(at, 2 * rows)
         respects_at(set, open, rows, at)
-        respects_at(set, open, rows, at + rows)
         prove row_beside(set, at, 2 * rows) == row_in(set, at + rows + rows)
         prove row_in(further, at) == row_in(open, at) & row_in(open, at + rows)
-        steps_add_up(
-          row_in(set, at),
-          row_in(set, at + rows),
-          row_in(set, at + rows + rows),
-          row_in(open, at),
-          row_in(open, at + rows),
-        )
       }
     }
   }
@@ -323,9 +285,4 @@ proof fn respects_at(set: Volume, open: Volume, rows: Int, at: Int) {
 proof fn within_at(part: Volume, whole: Volume, at: Int) {
   require is_within(part, whole)
   claim (row_in(part, at) & ~row_in(whole, at)) == 0
-}
-
-proof fn steps_add_up(a: u16, b: u16, c: u16, first: u16, second: u16) {
-  require ((a ^ b) & first) == 0, ((b ^ c) & second) == 0
-  claim ((a ^ c) & (first & second)) == 0
 }

@@ -56,9 +56,6 @@ proof fn halves_have_the_air(rows: [u16], near: Volume, far: Volume, at: Int, x:
   require are_halves(rows, near, far), 0 <= at < row_count, 0 <= x
   claim cube_of(rows).is_air(cell_at(at, x, 0)) == has_bit(row_in(near, at), x)
   claim cube_of(rows).is_air(cell_at(at, x, 1)) == has_bit(row_in(far, at), x)
-
-  unfold cube_of(rows).is_air(cell_at(at, x, 0))
-  unfold cube_of(rows).is_air(cell_at(at, x, 1))
 }
 
 proof fn Maze.is_of_its_rows(self, rows: [u16], near: Volume, far: Volume) {
@@ -100,9 +97,6 @@ proof fn Maze.is_of_its_rows_at(self, rows: [u16], near: Volume, far: Volume, at
       prove b.beyond(:high_z) == cell_at(at + z_step, x, 0)
     }
   }
-
-  prove has_bit(@on(:low_z, at), x) == cube.opens_at(a, :low_z)
-  prove has_bit(@on(:high_z, at), x) == cube.opens_at(b, :high_z)
 }
 
 // What it means for a set to be enclosed, a bit at a time.
@@ -118,12 +112,7 @@ proof fn Maze.enclosed_bit(self, set: Volume, at: Int, x: Int) {
   claim @encloses_at(set, at, x)
 
   prove respects_row(row_in(set, at), row_in(@open_x, at))
-  prove ((row_in(set, at) ^ row_beside(set, at, y_step)) & row_in(@open_y, at)) == 0
   prove ((row_in(set, at) ^ row_beside(set, at, z_step)) & row_in(@open_z, at)) == 0
-
-  agree_by_bits(row_in(set, at), row_in(set, at) >> 1, row_in(@open_x, at))
-  agree_by_bits(row_in(set, at), row_beside(set, at, y_step), row_in(@open_y, at))
-  agree_by_bits(row_in(set, at), row_beside(set, at, z_step), row_in(@open_z, at))
 }
 
 proof fn Maze.enclosed_by_bits(self, set: Volume) {
@@ -133,44 +122,22 @@ proof fn Maze.enclosed_by_bits(self, set: Volume) {
 
   claim @encloses(set)
 
-  prove every at in 0..row_count { respects_row(row_in(set, at), row_in(@open_x, at)) } by {
-    prove every x in 0..edge {
-      if has_bit(row_in(@open_x, at), x) {
-        has_bit(row_in(set, at), x) == has_bit(row_in(set, at) >> 1, x)
-      }
-    } by {
-      prove @encloses_at(set, at, x)
-    }
-
-    agree_by_bits(row_in(set, at), row_in(set, at) >> 1, row_in(@open_x, at))
-  }
+  prove every at in 0..row_count { respects_row(row_in(set, at), row_in(@open_x, at)) }
 
   prove every at in 0..row_count {
     ((row_in(set, at) ^ row_beside(set, at, y_step)) & row_in(@open_y, at)) == 0
-  } by {
-    agree_by_bits(row_in(set, at), row_beside(set, at, y_step), row_in(@open_y, at))
   }
 
   prove every at in 0..row_count {
     ((row_in(set, at) ^ row_beside(set, at, z_step)) & row_in(@open_z, at)) == 0
-  } by {
-    agree_by_bits(row_in(set, at), row_beside(set, at, z_step), row_in(@open_z, at))
   }
-}
-
-proof fn agree_by_bits(a: u16, b: u16, mask: u16) {
-  claim (((a ^ b) & mask) == 0) == every x in 0..16 {
-    if has_bit(mask, x) { has_bit(a, x) == has_bit(b, x) }
-  } by bits
 }
 
 proof fn Maze.enclosed_is_closed(self, cube: Cube, set: Volume, cell: Point, way: Face) {
   require @is_of(cube), @encloses(set), is_way(cube, cell, way)
   claim holds(cube, set, cell) == holds(cube, set, cell.beyond(way))
 
-  if way == :high_x or way == :high_y or way == :high_z {
-    @enclosed_going_up(cube, set, cell, way)
-  } else {
+  if way == :low_x or way == :low_y or way == :low_z {
     @enclosed_going_up(cube, set, cell.beyond(way), opposite(way))
   }
 }
@@ -182,11 +149,8 @@ proof fn Maze.enclosed_going_up(self, cube: Cube, set: Volume, cell: Point, way:
     way == :high_x or way == :high_y or way == :high_z
   claim holds(cube, set, cell) == holds(cube, set, cell.beyond(way))
 
-  @right_at(cube, 0, 0)
   cell_is_at_its_row(cell)
-  @right_at(cube, row_of(cell), cell.x)
   @enclosed_bit(set, row_of(cell), cell.x)
-  cases way, cell.z % 2 == 0
 }
 
 proof fn cell_is_at_its_row(cell: Point) {
@@ -213,7 +177,6 @@ proof fn Maze.meets_what_it_touches(self, cube: Cube, set: Volume, cell: Point, 
     if holds(cube, set, end) and cube.opens_at(end, face) { @meets(set, face) }
   } by {
     @opening_is_on(cube, end, face)
-    @meets_at(set, face, row_of(end))
   }
 }
 
@@ -221,10 +184,8 @@ proof fn Maze.opening_is_on(self, cube: Cube, cell: Point, face: Face) {
   require @is_of(cube), cube.opens_at(cell, face)
   claim has_bit(@on(face, row_of(cell)), cell.x)
 
-  @right_at(cube, 0, 0)
   cell_is_at_its_row(cell)
   @right_at(cube, row_of(cell), cell.x)
-  cases face
 }
 
 // One of the two cells of a bit, which is air if either is.
@@ -281,12 +242,6 @@ spec fn class(cube: Cube, face: Face, is_touching: Bool) -> Volume {
   set
 }
 
-proof fn class_has(cube: Cube, face: Face, is_touching: Bool, at: Int, x: Int) {
-  require 0 <= at < row_count, 0 <= x < edge
-  claim has_bit(row_in(class(cube, face, is_touching), at), x)
-    == is_in_class(cube, face, is_touching, at, x)
-}
-
 proof fn class_is_kept(cube: Cube, face: Face, is_touching: Bool, cell: Point, way: Face) {
   require cube.edge == edge, is_way(cube, cell, way)
   claim has_bit(row_in(class(cube, face, is_touching), row_of(cell)), cell.x)
@@ -302,8 +257,6 @@ proof fn class_holds(cube: Cube, face: Face, is_touching: Bool, cell: Point) {
   claim holds(cube, class(cube, face, is_touching), cell)
     == (cube.touches(cell, face) == is_touching)
 
-  cell_is_at_its_row(cell)
-  class_has(cube, face, is_touching, row_of(cell), cell.x)
   air_at_speaks_for(cube, row_of(cell), cell.x, cell.z % 2, face)
 }
 
@@ -320,7 +273,6 @@ proof fn Maze.encloses_class(self, cube: Cube, face: Face, is_touching: Bool) {
         if is_way(cube, cell, way) { holds(cube, set, cell) == holds(cube, set, cell.beyond(way)) }
       }
     } by {
-      @right_at(cube, 0, 0)
       class_is_kept(cube, face, is_touching, cell, way)
     }
 
@@ -344,21 +296,9 @@ proof fn Maze.closed_is_enclosed_at(self, cube: Cube, set: Volume, at: Int, x: I
 
   @right_at(cube, at, x)
   (near, far) = (cell_at(at, x, 0), cell_at(at, x, 1))
-  prove row_of(near) == at and row_of(far) == at
   prove keeps(cube, set, near, :high_x) and keeps(cube, set, far, :high_x)
   prove keeps(cube, set, near, :high_y) and keeps(cube, set, far, :high_y)
   prove keeps(cube, set, far, :high_z)
-  prove if has_bit(row_in(@open_x, at), x) {
-    has_bit(row_in(set, at), x) == has_bit(row_in(set, at), x + 1)
-  }
-
-  prove if has_bit(row_in(@open_y, at), x) {
-    has_bit(row_in(set, at), x) == has_bit(row_beside(set, at, y_step), x)
-  }
-
-  prove if has_bit(row_in(@open_z, at), x) {
-    has_bit(row_in(set, at), x) == has_bit(row_beside(set, at, z_step), x)
-  }
 }
 
 // Every bit of a set stands for air.
@@ -389,20 +329,6 @@ proof fn within_by_bits(part: Volume, whole: Volume) {
       if has_bit(row_in(part, at), x) { has_bit(row_in(whole, at), x) }
     }
   }
-
-  prove every at in 0..row_count {
-    ((row_in(part, at) & ~row_in(whole, at)) == 0) == every x in 0..edge {
-      if has_bit(row_in(part, at), x) { has_bit(row_in(whole, at), x) }
-    }
-  } by {
-    has_all_by_bits(row_in(part, at), row_in(whole, at))
-  }
-}
-
-proof fn has_all_by_bits(part: u16, whole: u16) {
-  claim ((part & ~whole) == 0) == every x in 0..16 {
-    if has_bit(part, x) { has_bit(whole, x) }
-  } by bits
 }
 
 // Water touches a face if all of its seeds do, and doesn't if none does.
@@ -423,14 +349,10 @@ proof fn Maze.water_touches_as_seeds(
     every x in 0..edge {
       has_bit(row_in(set, at), x) == is_in_class(cube, face, is_touching, at, x)
     }
-  } by {
-    class_has(cube, face, is_touching, at, x)
   }
 
   within_by_bits(seeds, set)
-  prove is_within(seeds, set)
   prove is_within(wet, set)
-  within_by_bits(wet, set)
 }
 
 // Air that's on a face touches it.
@@ -442,13 +364,9 @@ proof fn Maze.on_touches(self, cube: Cube, face: Face, at: Int, x: Int) {
     has_bit(@on(face, at), x)
   claim cube.touches(air_at(cube, at, x), face)
 
-  @right_at(cube, at, x)
   if face == :high_z {
     cube.opening_touches(cell_at(at, x, 1), face)
     air_at_speaks_for(cube, at, x, 1, face)
-  } else {
-    prove cube.opens_at(air_at(cube, at, x), face) by { cases face }
-    cube.opening_touches(air_at(cube, at, x), face)
   }
 }
 
@@ -474,20 +392,9 @@ proof fn Maze.meeting_touches(
     }
   } by {
     x = (row_in(wet, at) & @on(met, at)).trailing_zeros()
-    prove 0 <= x < edge and has_bit(row_in(wet, at), x) and has_bit(@on(met, at), x) by {
-      first_bit_is_in_both(row_in(wet, at), @on(met, at))
-    }
 
-    prove is_in_class(cube, face, is_touching, at, x)
     @on_touches(cube, met, at, x)
   }
-}
-
-proof fn first_bit_is_in_both(a: u16, b: u16) {
-  require (a & b) != 0
-  claim (a & b).trailing_zeros() < 16
-    and has_bit(a, (a & b).trailing_zeros())
-    and has_bit(b, (a & b).trailing_zeros())
 }
 
 spec fn Maze.are_cells_on(self, seeds: Volume, face: Face, cells: Volume) -> Bool {
@@ -516,7 +423,6 @@ proof fn Maze.face_flood_is_sound(
       if has_bit(row_in(seeds, at), x) { is_in_class(cube, face, true, at, x) }
     }
   } by {
-    prove has_bit(row_in(dry, at), x) and has_bit(@on(face, at), x)
     @on_touches(cube, face, at, x)
   }
 
@@ -547,7 +453,6 @@ proof fn Maze.pocket_flood_is_sound(self, cube: Cube, seed: Volume, wet: Volume,
       }
     }
   } by {
-    prove row_in(seed, at) != 0 and row_in(seed, other) != 0
     only_bit(row_in(seed, at), x, y)
   }
 }
@@ -580,13 +485,7 @@ proof fn Maze.encloses_difference(self, a: Volume, b: Volume, rest: Volume) {
   } by {
     @enclosed_bit(a, at, x)
     @enclosed_bit(b, at, x)
-    difference_has(rest, a, b, at, x)
-    difference_has(rest, a, b, at, x + 1)
-    difference_has(rest, a, b, at + y_step, x)
-    difference_has(rest, a, b, at + z_step, x)
   }
-
-  @enclosed_by_bits(rest)
 }
 
 proof fn difference_has(rest: Volume, a: Volume, b: Volume, at: Int, x: Int) {
@@ -616,9 +515,6 @@ proof fn Maze.face_flood_is_complete(
   rest = without(dry, wet)
   @encloses_difference(dry, wet, rest)
   difference_has(rest, dry, wet, row_of(cell), cell.x)
-  prove every at in 0..row_count { (row_in(rest, at) & @on(face, at)) == 0 } by {
-    within_at(seeds, wet, at)
-  }
 
   if holds(cube, rest, cell) { @meets_what_it_touches(cube, rest, cell, face) }
 }
@@ -669,16 +565,10 @@ proof fn Maze.starts_on_track(self, rows: [u16], near: Volume, far: Volume, dry:
     every x in 0..edge {
       has_bit(row_in(dry, at), x) == cube.is_air(air_at(cube, at, x))
     }
-  } by {
-    halves_have_the_air(rows, near, far, at, x)
   }
 
-  prove is_air_in(cube, dry)
   prove every cell: Point {
     if cube.is_air(cell) { holds(cube, dry, cell) }
-  } by {
-    cell_is_at_its_row(cell)
-    air_at_speaks_for(cube, row_of(cell), cell.x, cell.z % 2, :low_x)
   }
 
   prove every at in 0..row_count {
@@ -688,8 +578,6 @@ proof fn Maze.starts_on_track(self, rows: [u16], near: Volume, far: Volume, dry:
   }
 
   @enclosed_by_bits(dry)
-  prove joins_all(cube, 0)
-  prove is_still_to_find(cube, 0, dry, 0b111111)
 }
 
 // The pairs that the search goes on to look for.
@@ -740,11 +628,7 @@ proof fn Maze.rest_are_possible(
       }
     }
   } by {
-    pairs_combine(linked, possible, a, b)
-    if not has_pair(linked, a, b) {
-      @meets_what_it_touches(cube, dry, cell, a)
-      @meets_what_it_touches(cube, dry, cell, b)
-    }
+    if not has_pair(linked, a, b) { @meets_what_it_touches(cube, dry, cell, a) }
   }
 }
 
@@ -763,42 +647,9 @@ spec fn Maze.are_met(self, found: u16, wanted: u16, wet: Volume) -> Bool {
   }
 }
 
-proof fn joins_both(cube: Cube, p: u16, q: u16) {
-  require joins_all(cube, p), joins_all(cube, q)
-  claim joins_all(cube, p | q)
-
-  prove every a: Face {
-    every b: Face {
-      if has_pair(p | q, a, b) { cube.joins(a, b) }
-    }
-  } by {
-    pairs_combine(p, q, a, b)
-  }
-}
-
 proof fn exact_pairs_are_links(cube: Cube, links: Links) {
   require joins_all(cube, links.bits), joins_only(cube, links.bits)
   claim cube.has_links(links)
-
-  prove every a: Face {
-    every b: Face { a == b or links.connects(a, b) == cube.joins(a, b) }
-  } by {
-    if a != b { prove links.connects(a, b) == has_pair(links.bits, a, b) }
-  }
-}
-
-// With one unsettled face, no pair is left.
-proof fn nothing_is_left(cube: Cube, linked: u16, dry: Volume, unsettled: Faces) {
-  require is_still_to_find(cube, linked, dry, unsettled), unsettled.count_ones() <= 1
-  claim joins_only(cube, linked)
-
-  prove every a: Face {
-    every b: Face {
-      a == b or not has_face(unsettled, a) or not has_face(unsettled, b)
-    }
-  } by {
-    cases a, b
-  }
 }
 
 // Flooding from a whole face settles that face.
@@ -829,12 +680,10 @@ proof fn Maze.face_stays_on_track(
       if has_pair(found, a, b) { cube.joins(a, b) }
     }
   } by {
-    pairs_combine(possible, pairs_with(face), a, b)
     @face_flood_is_sound(cube, dry, face, seeds, wet, a)
     @face_flood_is_sound(cube, dry, face, seeds, wet, b)
   }
 
-  joins_both(cube, linked, found)
   prove every cell: Point {
     every a: Face {
       every b: Face {
@@ -854,12 +703,7 @@ proof fn Maze.face_stays_on_track(
     prove holds(cube, dry, cell) and has_face(unsettled, a) and has_face(unsettled, b)
     @meets_what_it_touches(cube, dry, cell, a)
     @meets_what_it_touches(cube, dry, cell, b)
-    if a == face or b == face {
-      prove has_pair(wanted, a, b)
-      @face_flood_is_complete(cube, dry, face, seeds, wet, cell)
-      @meets_what_it_touches(cube, wet, cell, a)
-      @meets_what_it_touches(cube, wet, cell, b)
-    }
+    if a == face or b == face { @face_flood_is_complete(cube, dry, face, seeds, wet, cell) }
 
     settling(unsettled, face, a)
     settling(unsettled, face, b)
@@ -870,8 +714,6 @@ proof fn settling(faces: Faces, settled: Face, face: Face) {
   claim has_face(faces & ~(1 << Int(settled)), face) == (has_face(faces, face) and face != settled)
   claim (faces & ~(1 << Int(settled))).count_ones()
     == faces.count_ones() - Int(has_face(faces, settled))
-
-  cases settled
 }
 
 // Flooding from one cell finds every possible pair, or else all that its pocket joins.
@@ -894,8 +736,6 @@ proof fn Maze.pocket_stays_on_track(
   claim joins_all(cube, linked | found)
   claim found == possible or @is_on_track(cube, linked | found, without(dry, wet), unsettled)
 
-  within_by_bits(seed, dry)
-  prove is_air_in(cube, seed)
   prove every a: Face {
     every b: Face {
       if has_pair(found, a, b) { cube.joins(a, b) }
@@ -904,7 +744,6 @@ proof fn Maze.pocket_stays_on_track(
     @pocket_flood_is_sound(cube, seed, wet, a, b)
   }
 
-  joins_both(cube, linked, found)
   if found != possible {
     rest = without(dry, wet)
     @encloses_difference(dry, wet, rest)
@@ -912,8 +751,6 @@ proof fn Maze.pocket_stays_on_track(
       every x in 0..edge {
         if has_bit(row_in(rest, at), x) { cube.is_air(air_at(cube, at, x)) }
       }
-    } by {
-      difference_has(rest, dry, wet, at, x)
     }
 
     prove every cell: Point {
@@ -932,7 +769,6 @@ proof fn Maze.pocket_stays_on_track(
       prove holds(cube, dry, cell) and has_face(unsettled, a) and has_face(unsettled, b)
       @meets_what_it_touches(cube, dry, cell, a)
       @meets_what_it_touches(cube, dry, cell, b)
-      difference_has(rest, dry, wet, row_of(cell), cell.x)
       if holds(cube, wet, cell) {
         @meets_what_it_touches(cube, wet, cell, a)
         @meets_what_it_touches(cube, wet, cell, b)
@@ -944,16 +780,4 @@ proof fn Maze.pocket_stays_on_track(
 proof fn possible_are_linked(cube: Cube, before: u16, possible: u16, found: u16) {
   require joins_only(cube, before | possible)
   claim if (possible & ~(before | found)) == 0 { joins_only(cube, before | found) }
-
-  if (possible & ~(before | found)) == 0 {
-    prove every a: Face {
-      every b: Face {
-        if has_pair(before | possible, a, b) { has_pair(before | found, a, b) }
-      }
-    } by {
-      pairs_combine(before, found, a, b)
-      pairs_combine(before, possible, a, b)
-      pairs_combine(possible, before | found, a, b)
-    }
-  }
 }

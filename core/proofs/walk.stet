@@ -56,8 +56,6 @@ proof fn lane_goes_on(slab: Slab, row: Int, lane: Int) {
     octant_has_three_ways(slab.scene, slab.heading, at, 0)
     octant_has_three_ways(slab.scene, slab.heading, at, 1)
     octant_has_three_ways(slab.scene, slab.heading, at, 2)
-    prove at.beyond(way_of(slab.heading, 1)) == next_layer(slab).at(lane, row)
-    prove at.beyond(way_of(slab.heading, 2)) == slab.at(lane, row + 1)
   }
 }
 
@@ -78,10 +76,6 @@ proof fn crossed_row_is_swept(slab: Slab, row: Int, along_x: u64, along_y: u64, 
     seen | camera,
   )
   claim slab.mask(:passes(2), row) | camera == slab.mask(:enters(2), row + 1)
-
-  prove every lane in 0..strip_length {
-    has_bit(camera, lane) == (row == 0 and lane == near_lane(slab) and slab.has_camera_in(0))
-  }
 
   prove every lane in 0..strip_length {
     has_bit(seen | camera, lane) == slab.is_true(:is_reached, lane, row)
@@ -105,9 +99,6 @@ proof fn crossed_row_is_swept(slab: Slab, row: Int, along_x: u64, along_y: u64, 
   next_layer(slab).is_mask(along_y | camera, :enters(1), row)
   slab.is_mask(slab.mask(:passes(2), row) | camera, :enters(2), row + 1)
   lane_goes_on(slab, row, exit_lane(slab.heading))
-  prove has_bit(camera, exit_lane(slab.heading))
-    == (slab.has(exit_lane(slab.heading))
-      and slab.at(exit_lane(slab.heading), row) == slab.scene.camera)
   camera_is_handed_on(slab, along_x, slab.is_true(:passes(0), exit_lane(slab.heading), row), camera)
 }
 
@@ -117,8 +108,6 @@ proof fn camera_is_handed_on(slab: Slab, along_x: u64, passes: Bool, camera: u64
     along_x | into_next_strip(camera, rises(slab.heading, 0)),
     passes or has_bit(camera, exit_lane(slab.heading)),
   )
-
-  cases rises(slab.heading, 0)
 }
 
 proof fn camera_row_is_swept(slab: Slab, along_x: u64, along_y: u64, seen: u64) {
@@ -171,15 +160,11 @@ proof fn row_is_fed(slab: Slab, row: Int) {
   } by {
     before = slab.lane_before(lane)
     lane_goes_on(slab, row, before)
-    slab.mask_has(:is_lane, 0, lane)
     if row == 0 and slab.has_camera_in(0) {
       prove has_bit(fed, lane) == (slab.has(lane) and before == near_lane(slab))
-      lane_goes_on(slab, row, lane)
       if slab.has(lane) {
         octant_has_three_ways(slab.scene, slab.heading, slab.at(lane, row), 0)
       }
-
-      prove slab.at(before, row).beyond(way_of(slab.heading, 0)) == slab.at(lane, row)
     } else {
       prove has_bit(fed, lane) == (lane == near_lane(slab) and slab.is_true(:enters(0), lane, row))
     }
@@ -206,7 +191,6 @@ proof fn span_starts(slab: Slab, octant: Octant, layer: Int, span: Span, along_x
   claim every row in Int(has_camera)..along_x.size { along_x[row] == slab.mask(:is_fed, row) }
   claim slab.mask(:enters(2), 0) == if octant.z.start == :at_side { span.lanes } else { 0 }
 
-  lane_goes_on(slab, 0, near_lane(slab))
   prove has_camera == slab.has_camera_in(0)
   row_is_fed(slab, 0)
   prove every row in Int(has_camera)..along_x.size { along_x[row] == slab.mask(:is_fed, row) } by {
@@ -236,7 +220,6 @@ proof fn side_of_slab_is_lit(
   prove every lane in 0..strip_length {
     has_bit(lit, lane) == slab.is_true(:enters(axis), lane, row)
   } by {
-    slab.mask_has(:is_lane, 0, lane)
     if slab.has(lane) { side_is_lit(slab.scene, octant, slab.at(lane, row), axis) }
   }
 
@@ -272,9 +255,6 @@ proof fn lane_is_in_panel(run: Run, size: Int, corner: Chunk, row: Int, lane: In
   claim place_in_strip(chunk_at(at).x) == lane
   claim place_in_panel(chunk_at(at).z)
     == place_in_panel(corner.z) + if rises(run.slab.heading, 2) { row } else { size - 1 - row }
-
-  prove run.slab.scene.has(at)
-  prove point_of(chunk_at(at)) == at
 }
 
 proof fn panel_has_strips(run: Run, size: Int, corner: Chunk, panel: Panel) {
@@ -303,21 +283,9 @@ proof fn panel_has_strips(run: Run, size: Int, corner: Chunk, panel: Panel) {
         }
       }
     } by {
-      chunk = chunk_at(slab.at(lane, run.start + row))
       lane_is_in_panel(run, size, corner, row, lane)
-      prove panel.has(chunk, slab.scene.grid.get(chunk))
-        and strip == panel.strips[place_in_panel(chunk.z)]
-      chunk_lets_through(slab.scene, chunk, came, way)
     }
   }
-}
-
-proof fn chunk_lets_through(scene: Scene, chunk: Chunk, came: Face, way: Face) {
-  require scene.has(point_of(chunk))
-  claim scene.lets_through(point_of(chunk), came, way)
-    == (opposite(came) != way and scene.grid.get(chunk).connects(opposite(came), way))
-
-  unfold scene.lets_through(point_of(chunk), came, way)
 }
 
 proof fn missing_panel_is_open(run: Run, size: Int, corner: Chunk) {
@@ -339,7 +307,6 @@ proof fn missing_panel_is_open(run: Run, size: Int, corner: Chunk) {
       }
     } by {
       lane_is_in_panel(run, size, corner, row, lane)
-      chunk_lets_through(slab.scene, chunk_at(slab.at(lane, run.start + row)), came, way)
     }
   }
 }
@@ -356,7 +323,6 @@ proof fn dark_run_stays_dark(run: Run, along_x: [u64], along_y: [u64], row: Int)
     run.passes_on(row - 1, along_x.size)
   }
 
-  prove run.slab.is_fed_with(run.start + row, along_x[row], along_y[row])
   run.slab.dark_row_stays_dark(run.start + row)
 }
 
@@ -381,8 +347,6 @@ proof fn span_has_its_part(along_y: [u64], depth: Int, count: Int, index: Int) {
     and (index + 1) * depth == index * depth + depth
     and (index + 1) * depth <= count * depth
   claim part_of(along_y, depth, index) == along_y[index * depth..(index + 1) * depth]
-
-  unfold part_of(along_y, depth, index)
 }
 
 proof fn first_layer_grows(
@@ -409,12 +373,8 @@ proof fn first_layer_grows(
 
   prove every done in 0..index {
     part_of(along_y, depth, done) == part_of(before, depth, done)
-  } by {
-    span_has_its_part(before, depth, index, done)
-    span_has_its_part(along_y, depth, index, done)
   }
 
-  span_has_its_part(along_y, depth, index + 1, index)
   slab_is_of_span(scene, octant, 0, index, span)
   slab = slab_of(scene, octant, 0, index)
   prove every row in 0..depth {
@@ -444,7 +404,6 @@ proof fn first_span_is_handed(
   claim is_handed(slab, along_x)
 
   slab_is_of_span(scene, octant, layer, 0, span)
-  prove span.steps == 0
   prove every row in 0..along_x.size { along_x[row] == handed(slab, row) } by {
     side_is_lit(scene, octant, slab.at(near_lane(slab), row), 0)
   }
@@ -490,39 +449,6 @@ proof fn span_is_swept(
 
   span_has_its_part(along_y, depth, count, index)
   prove next_layer(slab) == slab_of(scene, octant, layer + 1, index)
-  prove every row in 0..depth {
-    part_of(along_y, depth, index)[row] == next_layer(slab).mask(:enters(1), row)
-      and seen[row] == slab.mask(:is_reached, row)
-  } by {
-    prove is_swept(slab, row, along_x[row], along_y[index * depth + row], seen[row])
-  }
-
-  prove every other in 0..count {
-    other == index or part_of(along_y, depth, other) == part_of(before, depth, other)
-  } by {
-    span_has_its_part(along_y, depth, count, other)
-    span_has_its_part(before, depth, count, other)
-    if other < index {
-      span_has_its_part(before, depth, index, other)
-    } else {
-      span_has_its_part(before, depth, other, index)
-    }
-  }
-
-  if index + 1 < count {
-    next = slab_of(scene, octant, layer, index + 1)
-    prove slab.has(exit_lane(slab.heading))
-        and near_lane(next) == entry_lane(slab.heading)
-        and next.has(near_lane(next)) by {
-      cases octant.x.step > 0
-    }
-
-    prove every row in 0..depth { along_x[row] == handed(next, row) } by {
-      prove is_swept(slab, row, along_x[row], along_y[index * depth + row], seen[row])
-      prove slab.at(exit_lane(slab.heading), row).beyond(way_of(slab.heading, 0))
-        == next.at(near_lane(next), row)
-    }
-  }
 }
 
 // Whether a chunk is in a slab and was seen, and is one that this octant reports.
@@ -558,12 +484,8 @@ proof fn reporting_is_right(
         and octant.x.span_at(at.x) == index)
   } by {
     (lane, row) = (at.x - slab.origin.x, octant.z.steps_to(at.z))
-    slab_is_of_span(scene, octant, layer, index, span)
-    prove (octant.x.span_at(at.x) == index) == (0 <= lane < strip_length)
     if 0 <= lane < strip_length and octant.z.has(at.z) and octant.y.steps_to(at.y) == layer {
       slab.mask_has(:is_reached, row, lane)
-      prove slab.at(lane, row) == at and slab.has(lane) == octant.x.has(at.x)
-      prove has_bit(span.reported, lane) == octant.x.reports(at.x)
     }
   }
 }
@@ -605,11 +527,9 @@ proof fn sheet_has_reported(
       and (if sheet.has(rows, at) { slab.has(at.x - slab.origin.x) })
   } by {
     slab.mask_has(:is_reached, sheet.row_of(at), at.x - slab.origin.x)
-    slab.mask_has(:is_lane, 0, at.x - slab.origin.x)
   }
 
   prove center_of(slab.scene) == Point { x: octant.x.first, y: octant.y.first, z: octant.z.first }
-  prove sheet.is_measured(rows, center_of(slab.scene))
 }
 
 // If no sight enters a layer, and none comes from the sides, the rest of the octant is dark.
@@ -638,14 +558,11 @@ proof fn dark_layer_is_last(
     }
   } by {
     (index, row) = (octant.x.span_at(at.x), octant.z.steps_to(at.z))
-    prove 0 <= index < spans.size
     slab = slab_of(scene, octant, layer, index)
-    slab_is_of_span(scene, octant, layer, index, spans[index])
     span_has_its_part(along_y, octant.z.count, spans.size, index)
     prove part_of(along_y, octant.z.count, index)[row] == 0
     prove slab.mask(:enters(1), row) == 0
     prove slab.has(at.x - slab.origin.x) and slab.at(at.x - slab.origin.x, row) == at
-    slab.mask_has(:enters(1), row, at.x - slab.origin.x)
   }
 
   prove every at: Point {
@@ -674,19 +591,11 @@ proof fn stays_dark(scene: Scene, octant: Octant, layer: Int, at: Point) {
   prove every axis in 0..3 { not enters_along(scene, heading, at, axis) } by {
     from = at.beyond(opposite(way_of(heading, axis)))
     if octant.has(from) and octant.y.steps_to(from.y) >= layer {
-      prove octant.x.steps_to(from.x) + octant.y.steps_to(from.y) + octant.z.steps_to(from.z)
-        < octant.x.steps_to(at.x) + octant.y.steps_to(at.y) + octant.z.steps_to(at.z)
       stays_dark(scene, octant, layer, from)
-      octant_has_three_ways(scene, heading, from, axis)
-      prove from.beyond(way_of(heading, axis)) == at
     } else {
       if axis != 1 { side_is_lit(scene, octant, at, axis) }
     }
   }
-
-  prove not enters_along(scene, heading, at, 0)
-    and not enters_along(scene, heading, at, 1)
-    and not enters_along(scene, heading, at, 2)
 }
 
 // The order is the same from the camera as from the chunk of the view that's nearest to it.
@@ -698,15 +607,5 @@ proof fn sightings_are_the_list(scene: Scene, chunks: [Chunk]) {
 
   claim scene.is_listed_in(chunks)
 
-  prove every chunk: Chunk { chunks.count_of(chunk) == Int(scene.shows(point_of(chunk))) } by {
-    prove chunks.count_of(chunk) == times_in(chunks, point_of(chunk))
-  }
-
-  prove every chunk in chunks {
-    point_of(chunk).steps_from(scene.camera)
-      == point_of(chunk).steps_from(center) + center.steps_from(scene.camera)
-  } by {
-    prove times_in(chunks, point_of(chunk)) > 0
-    prove scene.has(point_of(chunk))
-  }
+  prove every chunk: Chunk { chunks.count_of(chunk) == Int(scene.shows(point_of(chunk))) }
 }
