@@ -108,7 +108,7 @@ The proofs cover the tuned code itself, for every edge from 1 to 64, and for any
 
 ### Where the proofs stop
 - The line of sight counts on your game to give each chunk's true cells, and to mark it whenever they change.
-- What `of`, `of_rows`, `load_all` and `refresh` store is proved for a function of yours that only reads. For one that changes something or reads a file, it's only tested.
+- What `of`, `of_rows`, `load_all` and `refresh` store is proved for a function of yours that only reads. For one that also changes something, it's only tested.
 - Removing a block is proved for the cells and records of any edge, and for the calls that a game makes with an edge of 16.
 - They're about calls that return. A view whose list doesn't fit in memory ends the program.
 
