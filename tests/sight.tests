@@ -1,6 +1,5 @@
 // Tries the rules of NOTES.md on worlds of blocks, through just what a game can call.
 
-import arrays
 import caveculler { Cells, Chunk, Culler, Region }
 import random { Rng }
 
@@ -71,8 +70,11 @@ fn new_world<edge>(
 // It may be a little outside the view.
 fn World.random_cell<edge>(self, edit rng: Rng) -> Cell {
   (low, high) = (@view.low, @view.high)
-  along = [(low.x, high.x), (low.y, high.y), (low.z, high.z)]
-  arrays.map(along, ((from, to)) => rng.between(from * edge - 3, (to + 1) * edge + 2))
+  [
+    rng.between(low.x * edge - 3, (high.x + 1) * edge + 2),
+    rng.between(low.y * edge - 3, (high.y + 1) * edge + 2),
+    rng.between(low.z * edge - 3, (high.z + 1) * edge + 2),
+  ]
 }
 
 // The cells that a straight line crosses, from a random point in one cell to one in another. It's
