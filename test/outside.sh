@@ -1,6 +1,7 @@
 #!/bin/sh
-# Compiles the demo in a new program that has added the package. In this folder, code can do things
-# with the package's types that a user's can't, even if it imports only `caveculler`.
+# Compiles all the code here that plays the part of a game, in a new program that has added the
+# package. Inside the package, code can do things with its types that a user's can't, even if it
+# imports only `caveculler`.
 set -eu
 
 package=$PWD
@@ -12,8 +13,12 @@ stet new . tool empty
 rm -f src/*.tests
 stet add "$package" game/caveculler > added 2>&1 || { cat added >&2; exit 1; }
 
-for name in main terrain; do
-  sed 's|^import caveculler|import game/caveculler|' "$package/demo/$name.stet" > "src/$name.stet"
+cd "$package"
+files=$(grep -l '^import caveculler' */*.stet */*.tests)
+for file in $files; do
+  mkdir -p "$folder/$(dirname "$file")"
+  sed 's|^import caveculler|import game/caveculler|' "$file" > "$folder/$file"
 done
 
-stet check
+cd "$folder"
+for file in $files; do stet check "$file"; done
