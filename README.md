@@ -43,7 +43,7 @@ fn main() {
 
 | Call | What it does |
 |-|-|
-| `Cells<n>.of((x, y, z) => is_solid)` | Makes a chunk's cells from your own blocks, for an edge n from 1 to 64. Only what blocks sight is solid, so glass, water and slabs aren't. `of_rows` takes a bitmask of air for each row, and there are also `solid()` and `air()`. |
+| `Cells<n>.of((x, y, z) => is_solid)` | Makes a chunk's cells from your own blocks, for an edge n from 1 to 64. Only what blocks sight is solid, so glass, water and slabs aren't. `of_rows` takes a bitmask of air for each row, and there are also `solid()` and `air()`. `==` says whether two chunks have the same cells. |
 | `culler.load(chunk, cells)` | Floods the cells and keeps the fifteen bits. It doesn't keep the cells. |
 | `culler.load_all(chunks, cells_of)` | Loads many chunks, such as a slice that has just come into view, on all idle cores. `cells_of` may only read. |
 | `culler.mark_edited(chunk)` | Makes a chunk outdated, and so open. |

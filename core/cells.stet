@@ -19,6 +19,9 @@ pub type Cells<n> {
   // A row's bits from n up are clear.
   claim every at in 0..@pieces.size { (@pieces[at] & ~whole_piece(n, at)) == 0 }
 
+// Since those bits are clear, two chunks with the same cells have the same pieces.
+Cells is Equal
+
 // Makes a chunk from a bitmask for each row, in which bit x is set if the cell at (x, y, z) is air.
 // Bits from n up aren't read, so a game that keeps masks of its solid cells can pass `~mask`.
 pub fn Cells.of_rows<n>(air_in_row: fn(Int, Int) -> u64) -> Cells<n> {
