@@ -43,6 +43,24 @@ test "loading many chunks at once is like loading each in turn" (loads: List<(Pl
   expect together.outdated_chunks() == in_turn.outdated_chunks()
 }
 
+// The claims of `refresh` say what's stored only for a function that changes nothing.
+test "a refresh stores the cells that it's handed, by a function that uses them up" (
+  airs: [u8; 3],
+) {
+  var refreshed = sealed_row(), loaded = Culler.new(), waiting = Map<Chunk, Cells<2>>()
+  for x, air in airs {
+    chunk = Chunk(i32(x), 0, 0)
+    waiting[chunk] = Cells<2>.of_rows((y, z) => u64(air >> (z * 4 + y * 2)))
+    loaded.load(chunk, waiting[chunk])
+    refreshed.mark_edited(chunk)
+  }
+
+  chunks = waiting.keys()
+  refreshed.refresh(chunk => waiting.swap_remove(chunk))
+  expect waiting.is_empty() and refreshed.outdated_chunks().is_empty()
+  expect chunks.all(chunk => refreshed.links(chunk) == loaded.links(chunk))
+}
+
 data DiskError {}
 
 test "a refresh that fails leaves the rest outdated and open" {

@@ -1,3 +1,5 @@
+import random
+
 type Offset = Int where 0 <= it < 3
 
 test "setting a cell changes that cell alone" (edits: List<(Offset, Offset, Offset, Bool)>) {
@@ -24,4 +26,31 @@ test "the smallest and largest chunks use just their own bits" {
 
 test "bits past the end of a row aren't cells" {
   expect Cells<16>.of_rows((_, _) => ~u64(1)) == Cells<16>.of((x, _, _) => x == 0)
+}
+
+// The claims of `of` and `of_rows` say nothing of a function that changes something, as these do.
+fn reads_from_streams<n>(seed: Int) -> Bool {
+  var rng = random.new(seed), blocks = List<Bool>(), rows = List<u64>()
+  by_cell = Cells<n>.of((_, _, _) => {
+    blocks.push(rng.chance(0.5))
+    blocks[blocks.size - 1]
+  })
+
+  by_row = Cells<n>.of_rows((_, _) => {
+    rows.push((u64(rng.below(1 << 32)) << 32) | u64(rng.below(1 << 32)))
+    rows[rows.size - 1]
+  })
+
+  blocks.size == n * n * n
+    and rows.size == n * n
+    and by_cell == Cells<n>.of((x, y, z) => blocks[(z * n + y) * n + x])
+    and by_row == Cells<n>.of_rows((y, z) => rows[z * n + y])
+}
+
+test "each cell or row is asked for once, with x changing fastest and z slowest" {
+  seed = each(0..3)
+  expect reads_from_streams<1>(seed)
+  expect reads_from_streams<5>(seed)
+  expect reads_from_streams<16>(seed)
+  expect reads_from_streams<33>(seed)
 }
