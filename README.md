@@ -50,7 +50,7 @@ fn main() {
 | `culler.refresh(cells_of)` | Floods each outdated chunk again. To spread the work over frames, `load` a few of `outdated_chunks()` in each. |
 | `culler.unload(chunk)` | Forgets a chunk, which is then open. |
 | `culler.visible(camera, view)` | Lists the chunks of the view that may be visible, loaded or not, in order of their steps from the camera's chunk. `visible_into` reuses your list. |
-| `culler.look(camera, view)`, then `culler.seen()` | Gives the same list, and keeps it. A look only walks again for another camera or view, or if a link that matters has changed, so use this each frame. One list is kept, so use `visible_into` for a second camera. |
+| `culler.look(camera, view)`, then `culler.seen()` | Gives the same list, and keeps it. A look only walks again for another camera or view, if a link that matters has changed, or after dozens of chunks were loaded, unloaded or marked, so use this each frame. One list is kept, so use `visible_into` for a second camera. |
 | `culler.links(chunk).connects(a, b)` | Says whether two different faces connect, such as `:low_y` and `:high_y`. |
 
 The list is for every direction, so test it against your frustum afterward. It may have chunks that turn out to be hidden. Since unloaded chunks are open, the whole view may be listed, at 12 bytes a chunk, so give a view that fits in memory.

@@ -152,8 +152,9 @@ pub fn Culler.visible_into(self, camera: Chunk, view: Region, edit chunks: List<
 }
 
 // Makes `seen()` the list that `visible` would return, which is the quickest way to get one each
-// frame. It only walks again for another camera or view, or if a link that matters has changed.
-// Only one list is kept, so use `visible_into` for a second camera.
+// frame. It only walks again for another camera or view, if a link that matters has changed, or
+// after dozens of chunks were loaded, unloaded or marked. Only one list is kept, so use
+// `visible_into` for a second camera.
 pub fn Culler.look(edit self, camera: Chunk, view: Region) {
   claim @scene(camera, view).is_listed_in(@seen())
   claim every chunk: Chunk { agree_at(old self, self, chunk) }
