@@ -8,22 +8,25 @@ SPEC.md leaves these open. Each has the answer that the package gives today.
 - **Are unloaded chunks listed, or only seen through?** They're listed, since one that sight reaches is never left out.
 - **Where does the walk end, if unloaded chunks are open?** At the sides of a box of chunks that the game gives each frame.
 - **How large is a chunk?** The game chooses, from 1 to 64 cells along an edge, so that a row fits one machine word.
+- **Should the chunk that has been outdated longest be refreshed first?** It isn't: `outdated_chunks()` has no promised order. If a game loads the first few each frame while it marks as many new ones, the older ones wait until the edits slow down. They're open meanwhile, so the cost is extra drawing.
+- **Should a refresh go on past a chunk whose cells can't be read?** It stops there, and the chunks that it hasn't flooded stay outdated. So a chunk that always fails can hold up all the others, until the game unloads it or gives no cells for it.
+- **May the list shrink at the refresh that follows digging?** Yes. A marked chunk is open, so more may be listed until it's refreshed. The list never falls below what it was when that chunk was last up to date.
 
 ## Rules that must always hold
 1. A chunk that I could see along a straight line is never left out.
 2. A chunk that isn't loaded, or that I've edited since it was last refreshed, hides nothing.
-3. Removing a solid block never makes a chunk disappear from the list.
+3. Removing a solid block never loses a chunk that was listed while the block's own chunk was up to date.
 4. No chunk is listed twice.
 5. Chunks come near to far.
-6. A chunk is left out if every way to it is sealed by solid ground, or doubles back along an axis.
+6. A chunk is left out if every way to it doubles back along an axis, or crosses a chunk between two faces that air doesn't connect.
 7. A refresh reads only the chunks that I've edited.
 
 ## Other rules
 - Sight leaves the camera's chunk by every face, even if the camera is inside rock. So that chunk and its six neighbors are always listed, if they're in the view.
+- A record doesn't say where on a face the air is. So two tunnels that end on the same wall between chunks count as joined, even if they miss each other.
 - The camera may be outside the view, as when it flies above the world. Chunks outside the view are never listed, and hide nothing even if they're loaded.
 - Chunks at the same distance come in no promised order.
 - `seen()` is empty before the first look, and doesn't follow loads or edits until the next one.
 - `load_all` may ask for its chunks' cells in any order, and several at once.
 - A chunk's coordinates are 32-bit, and a view around a camera stops at their ends.
 - Marking a chunk that isn't loaded makes it outdated too. A refresh that gets no cells for a chunk unloads it.
-- If getting a chunk's cells fails, the refresh stops there, and the chunks that it hasn't flooded stay outdated.

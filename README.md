@@ -5,7 +5,7 @@ A Stet package that tells a block game which chunks can't be seen through solid 
 It floods each chunk's air once, and keeps fifteen bits that say which pairs of its faces connect. Each frame it walks outward from the camera through those connections, never doubling back along an axis, and lists the chunks that may be visible from near to far.
 
 ## Using it
-Add it to your program with `stet add PATH/TO/THIS/FOLDER game/caveculler`.
+Add it to your program with `stet add PATH/TO/THIS/FOLDER game/caveculler`. Your `stet release` then proves some of its claims again, for the functions that you pass it, which can take up to a minute.
 
 ```stet
 import game/caveculler { Cells, Chunk, Culler, Region }
@@ -82,7 +82,7 @@ Single calls are timed by `stet build bench/main.stet -o tmp/bench && tmp/bench`
 | Refreshing a chunk of cave or hillside | 0.3 µs |
 | Loading a chunk of random noise | 1.1 µs |
 
-For such a view, the records take about 0.25 MB and the list up to 1.2 MB. A `Cells<16>` is 512 bytes.
+For such a view, the records take about 0.25 MB and the list up to 1.2 MB. Records are kept in panels of 64 chunks along x by 16 along z, at 1,920 bytes each, so a chunk that's far from any other costs a whole panel. A `Cells<16>` is 512 bytes.
 
 ## What's proved
 The proofs cover the tuned code itself, for every edge from 1 to 64, and for any view and camera.
@@ -90,7 +90,7 @@ The proofs cover the tuned code itself, for every edge from 1 to 64, and for any
 **The list.** These hold of what `visible` and `visible_into` give, and of `seen()` just after a `look`, whatever changed before it. laws.stet states them.
 - A chunk of the view that a line of sight reaches is listed. A line is any path through the faces of cells that starts in the camera's chunk, never doubles back along an axis, and is air until its last cell.
 - A chunk of the view is listed if all that's between it and the camera is unloaded or outdated. Unloading or marking a chunk never shrinks the list.
-- Removing blocks from a chunk that's up to date never shrinks the list, before or after it's loaded again.
+- If you remove blocks from a chunk that's up to date, all that was listed stays listed, both while it's outdated and once it's loaded again.
 - No chunk is listed twice or is outside the view, and they come from near to far.
 - The list has no more than it should: just the chunks that a walk can reach through their links without doubling back, as core/sight.stet defines that.
 
@@ -107,8 +107,9 @@ The proofs cover the tuned code itself, for every edge from 1 to 64, and for any
 - Every loop ends, and no index or sum goes out of range. `stet add` still mentions one loop, since only the claims show that it ends. It also counts two calls of `panic`. One is proved never to be reached, and the other needs a view of 2^56 chunks.
 
 ### Where the proofs stop
-- The line of sight counts on your game to give each chunk's true cells, and to mark it whenever they change.
-- What `of`, `of_rows`, `load_all` and `refresh` store is proved for a function of yours that only reads. For one that also changes something, it's only tested.
+- The line of sight counts on your game to give each chunk's true cells, all with the same edge, and to mark it whenever they change.
+- A line that slips exactly between two blocks that touch along an edge, or at a corner, isn't a line of sight.
+- What `of`, `of_rows`, `load_all` and `refresh` store is proved for a function of yours that only reads. For one that also changes something, which `load_all` doesn't accept, it's only tested.
 - Removing a block is proved for the cells and records of any edge, and for the calls that a game makes with an edge of 16.
 - They're about calls that return. A view whose list doesn't fit in memory ends the program.
 
@@ -118,10 +119,12 @@ The proofs' steps are in core/proofs, and in the `prove`, `proof`, `spec` and `i
 - That a straight line is such a path of cells. Exact lines are traced through random worlds of blocks, with edges of 4, 5, 9 and 16, and in a view that's 141 chunks long.
 - That real builds do what the code says, with real vectors and several cores. With and without AVX-512, they're compared with a plain flood for nine edges and with a plain walk for 160 views (trial/), and they give the benchmark's checksum from before the package was tuned.
 - A refresh reads each outdated chunk once, and no other. If it fails, it stops there.
+- `Cells.of` and `of_rows` ask for each cell or row once, with z changing slowest.
+- A look keeps its list when nothing that matters has changed.
 - `seen()` is empty at first and stays as it is until the next look, and its ties come in the same order as those of `visible`.
-- The records take fifteen bits a chunk, and their memory is freed as chunks are unloaded.
-- A program can add the package, and release the example above.
+- A full panel of records takes fifteen bits a chunk, and a panel is freed once all its chunks are open.
+- A program can add the package, release the example above, and compile the demo and the benchmarks.
 
 The plain flood and walk in trial/model.stet were written apart from the definitions that the proofs use, so the tests that compare with them check those definitions too.
 
-A caller's mistake is checked at run time, and panics: an edge or a cell that's out of range, a cell of the world that's past the last chunk, a negative radius, heights in the wrong order, or asking whether a face connects to itself.
+A caller's mistake panics, unless the compiler refuses it first: an edge or a cell that's out of range, a cell of the world that's past the last chunk, a negative radius, heights in the wrong order, or asking whether a face connects to itself.
