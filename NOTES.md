@@ -10,7 +10,7 @@ SPEC.md leaves these open. Each has the answer that the package gives today.
 - **How large is a chunk?** The game chooses, from 1 to 64 cells along an edge, so that a row fits one machine word.
 - **Should the chunk that has been outdated longest be refreshed first?** It isn't: `outdated_chunks()` has no promised order. If a game loads the first few each frame while it marks as many new ones, the older ones wait until the edits slow down. They're open meanwhile, so the cost is extra drawing.
 - **Should a refresh go on past a chunk whose cells can't be read?** It stops there, and the chunks that it hasn't flooded stay outdated. So a chunk that always fails can hold up all the others, until the game unloads it or gives no cells for it.
-- **May the list shrink at the refresh that follows digging?** Yes. A marked chunk is open, so more may be listed until it's refreshed. The list never falls below what it was when that chunk was last up to date.
+- **May the list shrink at the refresh that follows digging?** Yes. A marked chunk is open, so more may be listed until it's refreshed. Digging never takes it below what it was when that chunk was last up to date.
 
 ## Rules that must always hold
 1. A chunk that I could see along a straight line is never left out.
