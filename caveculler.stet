@@ -8,6 +8,7 @@ pub module
 must only panic explicitly
 must terminate
 
+import ./core/aim
 import ./core/cells { cube_of }
 import ./core/flood { links_of }
 import ./core/grid { Grid }
@@ -17,6 +18,7 @@ import ./core/sight { Scene, point_of }
 import ./core/space
 import ./core/walk { walk }
 
+pub type Aim = aim.Aim
 pub type Cells<n> = cells.Cells<n>
 pub type Chunk = space.Chunk
 pub type Face = links.Face

@@ -16,7 +16,7 @@ pub fn Chunk.containing(x: Int, y: Int, z: Int, edge: Int) -> Chunk {
   Chunk(i32(x.floor_div(edge)), i32(y.floor_div(edge)), i32(z.floor_div(edge)))
 }
 
-fn is_in_world(cell: Int, edge: Int) -> Bool {
+internal fn is_in_world(cell: Int, edge: Int) -> Bool {
   require edge > 0
 
   i32.of(cell.floor_div(edge)) is not none
