@@ -51,3 +51,10 @@ internal inline fn spread_down(seeds: u64, open: u64, width: Int = 64) -> u64 {
   if width > 32 { reached |= open_32 & (reached >> 32) }
   reached
 }
+
+// The bits from one up, which may be past either end of the word.
+internal inline fn lanes_from(first: Int) -> u64 {
+  claim every k in 0..64 { has_bit(result, k) == (k >= first) }
+
+  if first >= 64 { 0 } else { u64.max_value() <<% (max(first, 0) & 63) }
+}
