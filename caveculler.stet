@@ -150,7 +150,7 @@ pub fn Culler.visible(self, camera: Chunk, view: Region) -> List<Chunk> {
 pub fn Culler.visible_into(self, camera: Chunk, view: Region, edit chunks: List<Chunk>) {
   claim @scene(camera, view).is_listed_in(chunks)
 
-  walk(@grid, camera, view, edit chunks)
+  walk(@grid, camera, view, none, edit chunks)
 }
 
 // Makes `seen()` the list that `visible` would return, which is the quickest way to get one each

@@ -6,7 +6,8 @@
 part proofs/crossing
 
 import ./bits { spread_down, spread_up }
-import ./grid { Strip, strip_length }
+import ./grid { Strip, panel_width, strip_length }
+import ./limits { Limits, no_limit }
 import ./links { Face }
 import ./points { opposite }
 import ./slab { Heading, Run, Slab, exit_lane, rises, way_of }
@@ -17,9 +18,11 @@ import ./slab { Heading, Run, Slab, exit_lane, rises, way_of }
 // enters the first row, and what it enters after the last one is returned.
 // `run` says which rows these are, for the claims.
 
-// Crosses some strips, which are in order of z. Only `lanes` are in the view.
-internal fn cross_strips(
+// Crosses some strips, which are in order of z. Only `lanes` are in the view. `limits` only count
+// if `aimed` is 1, so that a walk for every direction pays nothing for them.
+internal fn cross_strips<aimed>(
   strips: [Strip],
+  limits: Limits,
   heading: Heading,
   lanes: u64,
   edit along_x: [u64],
@@ -29,20 +32,22 @@ internal fn cross_strips(
   run: ProofOnly<Run>,
 ) -> u64 {
   require along_x.size == strips.size, along_y.size == strips.size, seen.size == strips.size
+  require limits.first + strips.size <= panel_width
   proved require run.is_fed_with(along_x, along_y, along_z) and run.has_strips(strips)
   proved require heading == run.slab.heading and lanes == run.slab.lanes()
   claim run.is_crossed(along_x, along_y, result, seen)
 
   // With a copy for each heading, the words that a strip is read at are constants.
   match heading {
-    0 => cross<0>(strips, lanes, edit along_x, edit along_y, along_z, edit seen, run)
-    1 => cross<1>(strips, lanes, edit along_x, edit along_y, along_z, edit seen, run)
-    2 => cross<2>(strips, lanes, edit along_x, edit along_y, along_z, edit seen, run)
-    3 => cross<3>(strips, lanes, edit along_x, edit along_y, along_z, edit seen, run)
-    4 => cross<4>(strips, lanes, edit along_x, edit along_y, along_z, edit seen, run)
-    5 => cross<5>(strips, lanes, edit along_x, edit along_y, along_z, edit seen, run)
-    6 => cross<6>(strips, lanes, edit along_x, edit along_y, along_z, edit seen, run)
-    else => cross<7>(strips, lanes, edit along_x, edit along_y, along_z, edit seen, run)
+    0 => cross<0, aimed>(strips, limits, lanes, edit along_x, edit along_y, along_z, edit seen, run)
+    1 => cross<1, aimed>(strips, limits, lanes, edit along_x, edit along_y, along_z, edit seen, run)
+    2 => cross<2, aimed>(strips, limits, lanes, edit along_x, edit along_y, along_z, edit seen, run)
+    3 => cross<3, aimed>(strips, limits, lanes, edit along_x, edit along_y, along_z, edit seen, run)
+    4 => cross<4, aimed>(strips, limits, lanes, edit along_x, edit along_y, along_z, edit seen, run)
+    5 => cross<5, aimed>(strips, limits, lanes, edit along_x, edit along_y, along_z, edit seen, run)
+    6 => cross<6, aimed>(strips, limits, lanes, edit along_x, edit along_y, along_z, edit seen, run)
+    else =>
+      cross<7, aimed>(strips, limits, lanes, edit along_x, edit along_y, along_z, edit seen, run)
   }
 }
 
@@ -125,8 +130,9 @@ inline fn spread_x(seeds: u64, open: u64, is_rising: Bool) -> u64 {
 // For each axis, a mask of the chunks of a strip that sight enters along that axis.
 data Flow { x: u64, y: u64, z: u64 }
 
-simd fn cross<heading>(
+simd fn cross<heading, aimed>(
   strips: [Strip],
+  limits: Limits,
   lanes: u64,
   edit along_x: [u64],
   edit along_y: [u64],
@@ -135,6 +141,7 @@ simd fn cross<heading>(
   run: ProofOnly<Run>,
 ) -> u64 {
   require along_x.size == strips.size, along_y.size == strips.size, seen.size == strips.size
+  require limits.first + strips.size <= panel_width
   proved require run.is_fed_with(along_x, along_y, along_z) and run.has_strips(strips)
   proved require heading == run.slab.heading and lanes == run.slab.lanes()
   claim run.is_crossed(along_x, along_y, result, seen)
@@ -146,7 +153,7 @@ simd fn cross<heading>(
       run.slab.is_fed_with(run.start + k, along_x[k], along_y[k])
     }
 
-    strip = strips[if (heading & 4) != 0 { row } else { strips.size - 1 - row }]
+    at = if (heading & 4) != 0 { row } else { strips.size - 1 - row }
     entering = Flow { x: along_x[row], y: along_y[row], z }
     proof run.passes_on(row, strips.size)
 
@@ -156,14 +163,15 @@ simd fn cross<heading>(
       continue
     }
 
+    limit = if aimed == 1 { limits.at(at) } else { no_limit }
     (leaving, reached) = cross_strip(
-      strip,
+      limit.applied_to(strips[at]),
       heading,
       lanes,
       entering,
       proof_only(Run { ..run, start: run.start + row }),
     )
-    seen[row] = reached
+    seen[row] = reached & limit.inside
     (along_x[row], along_y[row], z) = (leaving.x, leaving.y, leaving.z)
   }
 

@@ -20,7 +20,7 @@ data PanelKey { x: i32, y: i32, z: i32 }
 
 const open_strip = Strip { blocked: [0; pair_count] }
 
-const open_panel = Panel { strips: [open_strip; panel_width] }
+internal const open_panel = Panel { strips: [open_strip; panel_width] }
 
 // Only a panel that blocks something is kept, so memory follows the chunks that are loaded.
 pub type Grid { panels: Map<PanelKey, Box<Panel>> }

@@ -77,7 +77,7 @@ pub fn Outlook.update(edit self, grid: Grid, camera: Chunk, view: Region) {
   })
 
   proof if is_current { unusable_pairs_hide_nothing(from, @last_grid, grid, @chunks) }
-  if not is_current { walk(grid, camera, view, edit @chunks) }
+  if not is_current { walk(grid, camera, view, none, edit @chunks) }
   @from = from
   @changed.clear()
   @last_grid = proof_only(grid)

@@ -1,18 +1,46 @@
 // Says which chunks sight reaches, a chunk at a time. It's what the walk is proved against, and
 // none of it runs.
 
+import ./field { Field }
 import ./grid { Grid }
 import ./links { Face }
 import ./points { Point, opposite }
 import ./space { Chunk, Region }
 
-pub spec data Scene { grid: Grid, camera: Point, view: Region }
+// Only an aimed list has a field.
+pub spec data Scene { grid: Grid, camera: Point, view: Region, field: Field? = none }
+
+pub spec fn Scene.is_valid(self) -> Bool {
+  if @field is some(field) { point_of(field.camera) == @camera }
+}
+
+pub spec fn Scene.is_made_of(self, grid: Grid, field: Field?) -> Bool {
+  identical(@grid, grid) and identical(@field, field) and @is_valid()
+}
 
 pub spec fn point_of(chunk: Chunk) -> Point { Point { x: chunk.x, y: chunk.y, z: chunk.z } }
 
 pub spec fn Scene.has(self, at: Point) -> Bool {
   (low, high) = (@view.low, @view.high)
   low.x <= at.x <= high.x and low.y <= at.y <= high.y and low.z <= at.z <= high.z
+}
+
+// An aim's first limit. Like the second, it's only about the chunks of the view.
+pub spec fn Scene.is_outside_field(self, at: Point) -> Bool {
+  @has(at)
+    and @field is some(field)
+    and not field.has(Chunk { x: i32(at.x), y: i32(at.y), z: i32(at.z) })
+}
+
+// An aim's second limit: whether a chunk is at least two steps farther from the camera along some
+// other axis than along that of a way.
+pub spec fn Scene.is_too_far_aside(self, at: Point, way: Face) -> Bool {
+  (x, y, z) = ((at.x - @camera.x).abs(), (at.y - @camera.y).abs(), (at.z - @camera.z).abs())
+  @field is not none and match way {
+    :low_x | :high_x => max(y, z) >= x + 2
+    :low_y | :high_y => max(x, z) >= y + 2
+    :low_z | :high_z => max(x, y) >= z + 2
+  }
 }
 
 // Whether sight that's going one way into a chunk can go another way out of it. A chunk outside the
@@ -22,8 +50,10 @@ pub spec fn Scene.lets_through(self, at: Point, came: Face, way: Face) -> Bool {
 
   came != opposite(way)
     and (not @has(at)
-      or @grid.get(Chunk { x: i32(at.x), y: i32(at.y), z: i32(at.z) })
-        .connects(opposite(came), way))
+      or (@grid.get(Chunk { x: i32(at.x), y: i32(at.y), z: i32(at.z) })
+          .connects(opposite(came), way)
+        and not @is_outside_field(at)
+        and not (came == way and @is_too_far_aside(at, way))))
 }
 
 // Whether a step leads away from the camera. On a path from there, any other would double back.
@@ -51,7 +81,7 @@ pub spec fn Scene.enters(self, at: Point, came: Face) -> Bool {
 }
 
 pub spec fn Scene.reaches(self, at: Point) -> Bool {
-  at == @camera or any came: Face { @enters(at, came) }
+  at == @camera or (not @is_outside_field(at) and any came: Face { @enters(at, came) })
 }
 
 // Whether a chunk belongs in the list.

@@ -7,9 +7,12 @@
 part proofs/legs, proofs/walk
 
 import ./crossing { cross_open, cross_strips, into_next_lane, into_next_strip }
+import ./field { Field }
 import ./grid {
-  Grid, Panel, is_in_same_panel, panel_width, place_in_panel, place_in_strip, strip_length,
+  Grid, Panel, is_in_same_panel, open_panel, panel_width, place_in_panel, place_in_strip,
+  strip_length,
 }
+import ./limits { Limits, unused_limits }
 import ./links { Face, Links }
 import ./listing { list_near_to_far, times_in }
 import ./points { Point, opposite }
@@ -22,18 +25,21 @@ import ./slab {
 import ./space { Chunk, Region }
 
 // Replaces what's in `chunks` with those of the view that can be reached, from near to far. All
-// that's outside the view is open.
-pub fn walk(grid: Grid, camera: Chunk, view: Region, edit chunks: List<Chunk>) {
-  spec scene = Scene { grid, camera: point_of(camera), view }
+// that's outside the view is open. With a field, the limits of an aim apply to all that's inside
+// it.
+pub fn walk(grid: Grid, camera: Chunk, view: Region, field: Field?, edit chunks: List<Chunk>) {
+  spec scene = Scene { grid, camera: point_of(camera), view, field }
+  proved require scene.is_valid()
   claim scene.is_listed_in(chunks)
 
-  list_near_to_far(find_sightings(grid, camera, view), edit chunks)
+  list_near_to_far(find_sightings(grid, camera, view, field), edit chunks)
   proof sightings_are_the_list(scene, chunks)
 }
 
 // Finds each of those chunks once.
-fn find_sightings(grid: Grid, camera: Chunk, view: Region) -> Sightings {
-  spec scene = Scene { grid, camera: point_of(camera), view }
+fn find_sightings(grid: Grid, camera: Chunk, view: Region, field: Field?) -> Sightings {
+  spec scene = Scene { grid, camera: point_of(camera), view, field }
+  proved require scene.is_valid()
   claim result.center == center_of(scene)
   claim every at: Point { result.times(at) == Int(scene.shows(at)) }
 
@@ -50,7 +56,7 @@ fn find_sightings(grid: Grid, camera: Chunk, view: Region) -> Sightings {
       for k, z in zs {
         invariant has_octants_before(found, scene, xs, ys, zs, (i, j, k))
 
-        sweep(grid, Octant { x, y, z }, spans, edit light, edit found, proof_only(scene))
+        sweep(grid, field, Octant { x, y, z }, spans, edit light, edit found, proof_only(scene))
       }
     }
   }
@@ -167,13 +173,14 @@ data Light {
 // Sweeps one octant, a layer of y at a time. `scene` is only for the claims.
 simd fn sweep(
   grid: Grid,
+  field: Field?,
   octant: Octant,
   spans: [Span],
   edit light: Light,
   edit found: Sightings,
   scene: ProofOnly<Scene>,
 ) {
-  proved require identical(grid, scene.grid)
+  proved require scene.is_made_of(grid, field)
     and octant.is_of(scene)
     and are_spans(spans, octant.x)
     and is_for(found, scene)
@@ -211,6 +218,7 @@ simd fn sweep(
 
     sweep_layer(
       grid,
+      field,
       octant,
       spans,
       layer,
@@ -230,6 +238,7 @@ simd fn sweep(
 // Sweeps one layer, a span at a time.
 inline fn sweep_layer(
   grid: Grid,
+  field: Field?,
   octant: Octant,
   spans: [Span],
   layer: Size,
@@ -240,7 +249,7 @@ inline fn sweep_layer(
   scene: ProofOnly<Scene>,
 ) {
   require layer < octant.y.count, seen.size == octant.z.count, along_x.size == seen.size
-  proved require identical(grid, scene.grid)
+  proved require scene.is_made_of(grid, field)
     and octant.is_of(scene)
     and are_spans(spans, octant.x)
     and is_for(found, scene)
@@ -280,7 +289,17 @@ inline fn sweep_layer(
     }
 
     edit part = along_y[index * depth..(index + 1) * depth]
-    sweep_span(grid, octant, layer, span, edit along_x, edit part, edit seen, proof_only(slab))
+    sweep_span(
+      grid,
+      field,
+      octant,
+      layer,
+      span,
+      edit along_x,
+      edit part,
+      edit seen,
+      proof_only(slab),
+    )
     proof {
       span_is_swept(scene, octant, layer, index, spans.size, before, along_x, along_y, seen)
       reporting_is_right(scene, octant, layer, index, span, seen)
@@ -295,6 +314,7 @@ inline fn sweep_layer(
 // Sweeps along z through one span of one layer.
 inline fn sweep_span(
   grid: Grid,
+  field: Field?,
   octant: Octant,
   layer: Size,
   span: Span,
@@ -305,7 +325,7 @@ inline fn sweep_span(
 ) {
   require seen.size == octant.z.count, along_x.size == seen.size, along_y.size == seen.size
   require layer < octant.y.count
-  proved require identical(grid, slab.scene.grid) and is_slab_of(slab, octant, layer, span)
+  proved require slab.scene.is_made_of(grid, field) and is_slab_of(slab, octant, layer, span)
   proved require is_handed(slab, along_x) and is_entering(slab, along_y)
   claim every row in 0..seen.size { is_swept(slab, row, along_x[row], along_y[row], seen[row]) }
 
@@ -341,6 +361,7 @@ inline fn sweep_span(
     prove is_in_one_panel(run, end - start, corner)
     along_z = cross_run(
       grid,
+      field,
       corner,
       octant.heading(),
       span.lanes,
@@ -368,6 +389,7 @@ inline fn sweep_span(
 // one that has the lowest z.
 inline fn cross_run(
   grid: Grid,
+  field: Field?,
   corner: Chunk,
   heading: Heading,
   lanes: u64,
@@ -378,7 +400,7 @@ inline fn cross_run(
   run: ProofOnly<Run>,
 ) -> u64 {
   require along_x.size == seen.size, along_y.size == seen.size
-  proved require identical(grid, run.slab.scene.grid) and is_in_one_panel(run, seen.size, corner)
+  proved require run.slab.scene.is_made_of(grid, field) and is_in_one_panel(run, seen.size, corner)
   proved require run.is_fed_with(along_x, along_y, along_z)
     and heading == run.slab.heading
     and lanes == run.slab.lanes()
@@ -394,11 +416,36 @@ inline fn cross_run(
 
     seen.fill(0)
     0
+  } else if field is some(aimed) {
+    limits = Limits(aimed, corner, (heading & 1) != 0)
+    panel = grid.find_panel(corner) else open_panel
+    strips = panel.strips[limits.first..limits.first + seen.size]
+    cross_strips<1>(
+      strips,
+      limits,
+      heading,
+      lanes,
+      edit along_x,
+      edit along_y,
+      along_z,
+      edit seen,
+      run,
+    )
   } else if grid.find_panel(corner) is some(panel) {
     first = place_in_panel(corner.z)
     proof panel_has_strips(run, seen.size, corner, panel)
     strips = panel.strips[first..first + seen.size]
-    cross_strips(strips, heading, lanes, edit along_x, edit along_y, along_z, edit seen, run)
+    cross_strips<0>(
+      strips,
+      unused_limits,
+      heading,
+      lanes,
+      edit along_x,
+      edit along_y,
+      along_z,
+      edit seen,
+      run,
+    )
   } else {
     proof missing_panel_is_open(run, seen.size, corner)
     cross_open((heading & 1) != 0, lanes, edit along_x, edit along_y, along_z, edit seen, run)

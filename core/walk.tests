@@ -1,10 +1,11 @@
 import random { Rng }
-import ../trial/model { lists_in_order, plain_visible }
+import ../trial/aims { any_aim }
+import ../trial/model { lists_in_order, plain_aimed, plain_visible }
 import ./links { Links }
 
 fn walked(grid: Grid, camera: Chunk, view: Region) -> List<Chunk> {
   var chunks = List.filled(5, Chunk(7, 7, 7))  // This stands for the last frame's list.
-  walk(grid, camera, view, edit chunks)
+  walk(grid, camera, view, none, edit chunks)
   chunks
 }
 
@@ -112,4 +113,39 @@ test "a view of a hundred thousand chunks agrees with a plain walk" {
   camera = Chunk(40, 1, -7)
   expect 10_000 < walked(grid, camera, view).size < 100_000
   expect agrees_with_plain_walk(grid, camera, view)
+}
+
+// field.tests checks the field itself, so this takes its word for which chunks are in it.
+fn agrees_when_aimed(edit rng: Rng, grid: Grid, camera: Chunk, view: Region) -> Bool {
+  field = Field(any_aim(edit rng, camera, 16).aim(), 16)
+  var chunks = List.filled(5, Chunk(7, 7, 7))
+  walk(grid, camera, view, field, edit chunks)
+  expected = plain_aimed(
+    camera,
+    view,
+    chunk => ((field.panel(chunk)[place_in_panel(chunk.z)] >> place_in_strip(chunk.x)) & 1) == 1,
+    (chunk, a, b) => grid.get(chunk).connects(a, b),
+  )
+  lists_in_order(chunks, expected, camera)
+}
+
+test "an aimed walk agrees with a plain one" (seed: Int) {
+  set_time_limit(120s)
+  var rng = random.new(seed)
+  size = [Chunk(9, 9, 9), Chunk(150, 3, 3), Chunk(4, 3, 50), Chunk(12, 5, 36)][rng.below(4)]
+  low = random_chunk(edit rng, Region.between(Chunk(-70, -3, -20), Chunk(1, 1, 1)), 0)
+  view = Region.between(low, Chunk(low.x + size.x - 1, low.y + size.y - 1, low.z + size.z - 1))
+  grid = random_grid(edit rng, view, [40, 70, 98, 100][rng.below(4)])
+  for margin in [0, 0, 0, 3] {
+    expect agrees_when_aimed(edit rng, grid, random_chunk(edit rng, view, margin), view)
+  }
+}
+
+test "an aimed camera can be at a seam between strips, or at an end of the world" {
+  (first, last) = (i32.min_value(), i32.max_value())
+  camera = Chunk(each(first, -1, 0, last), each(first, last), each(first, -1, 0, last))
+  var rng = random.new(1)
+  for _ in 0..6 {
+    expect agrees_when_aimed(edit rng, Grid.new(), camera, Region.around(camera, 3))
+  }
 }

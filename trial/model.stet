@@ -70,6 +70,29 @@ pub fn plain_visible(
   view: Region,
   connects: fn(Chunk, Face, Face) -> Bool,
 ) -> Set<Chunk> {
+  follow_paths(camera, view, _ => true, connects)
+}
+
+// The same, with the two limits of an aimed list.
+pub fn plain_aimed(
+  camera: Chunk,
+  view: Region,
+  is_in_field: fn(Chunk) -> Bool,
+  connects: fn(Chunk, Face, Face) -> Bool,
+) -> Set<Chunk> {
+  follow_paths(camera, view, is_in_field, (chunk, a, b) => {
+    steps = [Int(chunk.x) - camera.x, Int(chunk.y) - camera.y, Int(chunk.z) - camera.z]
+    is_too_far_aside = steps.any(other => other.abs() >= steps[Int(a) / 2].abs() + 2)
+    connects(chunk, a, b) and not (b == opposite(a) and is_too_far_aside)
+  })
+}
+
+fn follow_paths(
+  camera: Chunk,
+  view: Region,
+  may_enter: fn(Chunk) -> Bool,
+  connects: fn(Chunk, Face, Face) -> Bool,
+) -> Set<Chunk> {
   start = point_of(camera)
   (low, high) = (point_of(view.low), point_of(view.high))
 
@@ -82,6 +105,7 @@ pub fn plain_visible(
   while to_follow.pop() is some((at, came_in_by, gone)) {
     chunk = Chunk { x: i32(at.0), y: i32(at.1), z: i32(at.2) }
     is_in_view = is_between(at, low, high)
+    if is_in_view and not may_enter(chunk) { continue }
     if is_in_view { visible.add(chunk) }
 
     for face in Face.all {
