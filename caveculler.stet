@@ -8,8 +8,9 @@ pub module
 must only panic explicitly
 must terminate
 
-import ./core/aim
+import ./core/aim as aims
 import ./core/cells { cube_of }
+import ./core/field { Field }
 import ./core/flood { links_of }
 import ./core/grid { Grid }
 import ./core/links
@@ -18,7 +19,7 @@ import ./core/sight { Scene, point_of }
 import ./core/space
 import ./core/walk { walk }
 
-pub type Aim = aim.Aim
+pub type Aim = aims.Aim
 pub type Cells<n> = cells.Cells<n>
 pub type Chunk = space.Chunk
 pub type Face = links.Face
@@ -167,9 +168,34 @@ pub fn Culler.look(edit self, camera: Chunk, view: Region) {
 // The chunks that were visible at the last `look`, which is an empty list before the first.
 pub fn Culler.seen(self) -> [Chunk] { @outlook.chunks }
 
+// The chunks of the view that may be visible to a camera that's pointed one way, in the same order
+// of steps as `visible` gives. Sight keeps to the aim's field, and to ways that are nearer to
+// straight lines. `edge` is how many cells a chunk has along an edge.
+pub fn Culler.aimed(self, aim: Aim, view: Region, edge: Int) -> List<Chunk> {
+  require 1 <= edge <= cells.max_edge, aim.is_in_world(edge)
+  claim @aimed_scene(Field(aim, edge), view).is_listed_in(result)
+
+  var chunks = List<Chunk>()
+  @aimed_into(aim, view, edge, edit chunks)
+  chunks
+}
+
+// Like `aimed`, but replaces what's in a list, so that each frame can reuse the last one's memory.
+pub fn Culler.aimed_into(self, aim: Aim, view: Region, edge: Int, edit chunks: List<Chunk>) {
+  require 1 <= edge <= cells.max_edge, aim.is_in_world(edge)
+  claim @aimed_scene(Field(aim, edge), view).is_listed_in(chunks)
+
+  field = Field(aim, edge)
+  walk(@grid, field.camera, view, field, edit chunks)
+}
+
 // What a camera has to look at. core/sight.stet says which of its chunks belong in the list.
 internal spec fn Culler.scene(self, camera: Chunk, view: Region) -> Scene {
   Scene { grid: @grid, camera: point_of(camera), view }
+}
+
+internal spec fn Culler.aimed_scene(self, field: Field, view: Region) -> Scene {
+  Scene { ..@scene(field.camera, view), field }
 }
 
 // Whether a chunk's record is that of some cells, or open if there are none.

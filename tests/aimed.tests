@@ -1,0 +1,106 @@
+// What an aimed list has in some worlds that can be worked out by hand.
+
+import caveculler { Aim, Cells, Chunk, Culler, Region }
+import vectors { vec3 }
+import ../trial/aims { PlainAim }
+import ../trial/model { lists_in_order }
+
+const origin = Chunk(0, 0, 0)
+const small_view = Region.around(origin, 2)
+
+const along_x = PlainAim {
+  eye: vec3(8.0, 8.0, 8.0),
+  direction: vec3(1.0, 0.0, 0.0),
+  up: vec3(0.0, 1.0, 0.0),
+  degrees_across: 80.0,
+  degrees_high: 80.0,
+}
+
+fn chunks_of(view: Region, is_wanted: fn(Chunk) -> Bool) -> Set<Chunk> {
+  var chunks = Set<Chunk>()
+  for x in view.low.x..=view.high.x {
+    for y in view.low.y..=view.high.y {
+      for z in view.low.z..=view.high.z {
+        chunk = Chunk(i32(x), i32(y), i32(z))
+        if is_wanted(chunk) { chunks.add(chunk) }
+      }
+    }
+  }
+
+  chunks
+}
+
+// Whether a chunk's y and z are from -1 to 1.
+fn is_central(chunk: Chunk) -> Bool { -1 <= chunk.y <= 1 and -1 <= chunk.z <= 1 }
+
+test "only what's ahead is listed, and the kept list stays kept" {
+  var culler = Culler.new()
+  culler.look(origin, small_view)
+  listed = culler.aimed(along_x.aim(), small_view, 16)
+  expected =
+    chunks_of(small_view, at => at == origin or (at.x == 1 and is_central(at)) or at.x == 2)
+  expect listed.size == 35 and listed[0] == origin and lists_in_order(listed, expected, origin)
+  expect culler.seen().size == 125
+}
+
+test "chunks that just touch a side are listed, wherever in the world they are" {
+  camera = each(origin, Chunk(2_000_000_000, 0, -2_000_000_000))
+  eye = along_x.eye + vec3(F64(camera.x), 0.0, F64(camera.z)) * 16.0
+  aim = PlainAim { ..along_x, eye, degrees_across: 90.0, degrees_high: 90.0 }.aim()
+  listed = Culler.new().aimed(aim, Region.around(camera, 2), 16)
+  moved_back = listed.map(at => Chunk(at.x - camera.x, at.y, at.z - camera.z))
+  expected = chunks_of(small_view, at => (at.x == 0 and is_central(at)) or at.x > 0)
+  expect listed.size == 59 and lists_in_order(moved_back, expected, origin)
+}
+
+test "up says which angle is which" {
+  flat = PlainAim { ..along_x, degrees_high: 20.0 }
+  expected = chunks_of(small_view, at => at.y == 0 and at.z.abs() <= at.x)
+  expect expected.size == 9
+  expect lists_in_order(Culler.new().aimed(flat.aim(), small_view, 16), expected, origin)
+
+  on_its_side =
+    Culler.new().aimed(PlainAim { ..flat, up: vec3(5.0, 0.0, 3.0) }.aim(), small_view, 16)
+  expect lists_in_order(on_its_side.map(at => Chunk(at.x, at.z, at.y)), expected, origin)
+}
+
+test "sight doesn't go straight through a chunk that's far to one side, but may turn there" {
+  view = Region.between(origin, Chunk(2, 3, 0))
+  var culler = Culler.new()
+  for chunk in chunks_of(view, _ => true) {
+    is_air = chunk.x == 0 or chunk == Chunk(1, 3, 0)
+    culler.load(chunk, if is_air { Cells<16>.air() } else { Cells<16>.solid() })
+  }
+
+  aim = Aim(along_x.eye, vec3(1.0, 1.0, 0.0), vec3(0.0, 0.0, 1.0), 120.0, 120.0)
+  var expected = chunks_of(view, at => at.x <= 1)
+  expect expected.size == 8 and lists_in_order(culler.aimed(aim, view, 16), expected, origin)
+
+  expected.add(Chunk(2, 3, 0))
+  expect lists_in_order(culler.visible(origin, view), expected, origin)
+
+  culler.mark_edited(Chunk(1, 2, 0))
+  expected.add(Chunk(2, 2, 0))
+  expect lists_in_order(culler.aimed(aim, view, 16), expected, origin)
+}
+
+test "an eye above the view sees the ground below it, and nothing if it looks up" {
+  view = small_view.with_heights(-2, 0)
+  var culler = Culler.new(), listed = List<Chunk>()
+  for chunk in chunks_of(view, _ => true) { culler.load(chunk, Cells<16>.solid()) }
+  (eye, east, sky) = (vec3(8.0, 56.0, 8.0), vec3(1.0, 0.0, 0.0), vec3(0.0, 1.0, 0.0))
+  (direction, up) = each((-sky, east), (vec3(0.00000000000000001, -1.0, 0.0), sky))
+
+  culler.aimed_into(Aim(eye, direction, up, 40.0, 40.0), view, 16, edit listed)
+  expected = chunks_of(view, at => at.y == 0 and at.x.abs() <= 1 and at.z.abs() <= 1)
+  expect listed.size == 9 and lists_in_order(listed, expected, Chunk(0, 3, 0))
+
+  culler.aimed_into(Aim(eye, sky, east, 40.0, 40.0), view, 16, edit listed)
+  expect listed.is_empty()
+}
+
+test "an eye on a wall sees from the higher chunk, even if it looks the other way" {
+  aim = PlainAim { ..along_x, eye: vec3(16.0, 8.0, 8.0), direction: vec3(-1.0, 0.0, 0.0) }.aim()
+  listed = Culler.new().aimed(aim, small_view.with_heights(0, 0), 16)
+  expect listed[..2] == [Chunk(1, 0, 0), origin] and listed.count(at => at.x > 0) == 1
+}
