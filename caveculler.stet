@@ -170,10 +170,11 @@ pub fn Culler.seen(self) -> [Chunk] { @outlook.chunks }
 
 // The chunks of the view that may be visible to a camera that's pointed one way, in the same order
 // of steps as `visible` gives. Sight keeps to the aim's field, and to ways that are nearer to
-// straight lines. `edge` is how many cells a chunk has along an edge.
+// straight lines. `edge` is how many cells a chunk has along an edge. If the aim has a reach, time
+// and memory go by the part of the view that's within it.
 pub fn Culler.aimed(self, aim: Aim, view: Region, edge: Int) -> List<Chunk> {
   require 1 <= edge <= cells.max_edge, aim.is_in_world(edge)
-  claim @aimed_scene(Field(aim, edge), view).is_listed_in(result)
+  claim @aimed_scene(Field(aim, view, edge), view).is_listed_in(result)
 
   var chunks = List<Chunk>()
   @aimed_into(aim, view, edge, edit chunks)
@@ -183,10 +184,14 @@ pub fn Culler.aimed(self, aim: Aim, view: Region, edge: Int) -> List<Chunk> {
 // Like `aimed`, but replaces what's in a list, so that each frame can reuse the last one's memory.
 pub fn Culler.aimed_into(self, aim: Aim, view: Region, edge: Int, edit chunks: List<Chunk>) {
   require 1 <= edge <= cells.max_edge, aim.is_in_world(edge)
-  claim @aimed_scene(Field(aim, edge), view).is_listed_in(chunks)
+  claim @aimed_scene(Field(aim, view, edge), view).is_listed_in(chunks)
 
-  field = Field(aim, edge)
-  walk(@grid, field.camera, view, field, edit chunks)
+  field = Field(aim, view, edge)
+  if field.in_reach is some(part) {
+    walk(@grid, field.camera, part, field, edit chunks)
+  } else {
+    chunks.clear()
+  }
 }
 
 // What a camera has to look at. core/sight.stet says which of its chunks belong in the list.

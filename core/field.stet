@@ -10,7 +10,7 @@ import ./aim { Aim, plane_count }
 import ./bits { lanes_from }
 import ./cells { max_edge }
 import ./grid { is_in_same_panel, panel_width, place_in_panel, place_in_strip, strip_length }
-import ./space { Chunk }
+import ./space { Chunk, Region }
 
 // Each plane is moved out by this much, so that rounding never drops a chunk. It's at most a 64th
 // of a cell, and over ten times what rounding can come to from one end of the world to the other.
@@ -29,12 +29,14 @@ data Bound { at_camera: F64, per_y: F64, per_z: F64, keeps_higher: Bool }
 
 pub type Field {
   pub readonly camera: Chunk,
+  // The box around the part of the view that's within reach, unless there's no such part.
+  pub readonly in_reach: Region?,
   eye: Vec3<F64>,
   bounds: [Bound; plane_count],
   reach_squared: F64?,
 }
 
-pub fn Field.new(aim: Aim, edge: Int) -> Field {
+pub fn Field.new(aim: Aim, view: Region, edge: Int) -> Field {
   require 1 <= edge <= max_edge, aim.is_in_world(edge)
   claim result.camera == aim.camera(edge)
 
@@ -43,7 +45,31 @@ pub fn Field.new(aim: Aim, edge: Int) -> Field {
   var bounds = [Bound(aim.normals[0], eye); plane_count]
   for k in 1..plane_count { bounds[k] = Bound(aim.normals[k], eye) }
   reach_squared = aim.reach.map(cells => squared(cells / size + (cells / size + 1.0) * reach_slack))
-  Field { camera, eye, bounds, reach_squared }
+  in_reach = if reach_squared is some(whole) { trimmed(view, camera, eye, whole) } else { view }
+  Field { camera, in_reach, eye, bounds, reach_squared }
+}
+
+// Some of the reach is spent on getting to the view, so from far outside it only a patch is left.
+fn trimmed(view: Region, camera: Chunk, eye: Vec3<F64>, reach_squared: F64) -> Region? {
+  (low, high) = (view.low, view.high)
+  x = squared(gap(eye.x, F64(camera.x.clamp(low.x, high.x)) - F64(camera.x)))
+  y = squared(gap(eye.y, F64(camera.y.clamp(low.y, high.y)) - F64(camera.y)))
+  z = squared(gap(eye.z, F64(camera.z.clamp(low.z, high.z)) - F64(camera.z)))
+  xs = try trimmed_range(low.x, high.x, camera.x, within_reach(eye.x, reach_squared - y - z))
+  ys = try trimmed_range(low.y, high.y, camera.y, within_reach(eye.y, reach_squared - x - z))
+  zs = try trimmed_range(low.z, high.z, camera.z, within_reach(eye.z, reach_squared - x - y))
+  Region { low: Chunk(xs.0, ys.0, zs.0), high: Chunk(xs.1, ys.1, zs.1) }
+}
+
+// The part of a range that's between two offsets from the camera, which are on either side of it.
+fn trimmed_range(low: i32, high: i32, camera: i32, offsets: (F64, F64)) -> (i32, i32)? {
+  claim if result is some((first, last)) {
+    low <= first <= max(low, min(camera, high)) <= last <= high
+  }
+
+  first = max(camera + offsets.0.ceil().to_int_clamped(-(1 << 32), 0), low)
+  last = min(camera + offsets.1.floor().to_int_clamped(0, 1 << 32), high)
+  if offsets.0 <= offsets.1 and first <= last { (i32(first), i32(last)) } else { none }
 }
 
 // A chunk is wholly beyond a plane just if its innermost corner is.
@@ -58,9 +84,12 @@ fn Bound.new(normal: Vec3<F64>, eye: Vec3<F64>) -> Bound {
   }
 }
 
-// The proofs take the field to be whatever these masks say. That they fit the aim is only tested.
+// The proofs take the field to be whatever the box and the masks say. That they fit the aim is only
+// tested.
 pub spec fn Field.has(self, chunk: Chunk) -> Bool {
-  has_bit(@panel(chunk)[place_in_panel(chunk.z)], place_in_strip(chunk.x))
+  @in_reach is some(part)
+    and part.has(chunk)
+    and has_bit(@panel(chunk)[place_in_panel(chunk.z)], place_in_strip(chunk.x))
 }
 
 // For each strip of the panel that a chunk is in, a mask of the lanes that are in the field.

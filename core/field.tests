@@ -1,18 +1,27 @@
 import random { Rng }
 import ../trial/aims { PlainAim, PlainField, any_aim }
 
+const whole_world = Region.between(
+  Chunk(i32.min_value(), i32.min_value(), i32.min_value()),
+  Chunk(i32.max_value(), i32.max_value(), i32.max_value()),
+)
+
 fn is_in(field: Field, chunk: Chunk) -> Bool {
-  ((field.panel(chunk)[place_in_panel(chunk.z)] >> place_in_strip(chunk.x)) & 1) == 1
+  field.in_reach is some(part)
+    and part.has(chunk)
+    and ((field.panel(chunk)[place_in_panel(chunk.z)] >> place_in_strip(chunk.x)) & 1) == 1
 }
 
-// Tries the chunks that are around one, as far as the world goes.
+// Tries the chunks that are around a point, in the whole world and in a view of just those.
 fn agrees_around(plain: PlainField, center: Vec3<F64>, radius: Int) -> Bool {
-  field = Field(plain.aim.aim(), plain.edge)
+  view = Region.around(chunk_at(center) else return true, i32(radius))
+  fields = [whole_world, view].map(region => Field(plain.aim.aim(), region, plain.edge))
   for x in -radius..=radius {
     for y in -radius..=radius {
       for z in -radius..=radius {
         chunk = chunk_at(center + vec3(F64(x), F64(y), F64(z))) else continue
-        if plain.has(chunk) is some(expected) and is_in(field, chunk) != expected { return false }
+        expected = plain.has(chunk) else continue
+        if fields.any(field => is_in(field, chunk) != expected) { return false }
       }
     }
   }
@@ -68,12 +77,13 @@ test "so it does along the pyramid's edges, and at any reach" (seed: Int) {
 test "a chunk that just touches a side is in the field, from across the world" {
   (edge, low, high) = (each(1, 7, 64), i32.min_value(), i32.max_value())
   eye = vec3(F64(low), F64(low), F64(low)) * F64(edge)
-  field = Field(Aim(eye, vec3(1.0, 0.0, 0.0), vec3(0.0, 1.0, 0.0), 90.0, 90.0), edge)
+  field = Field(Aim(eye, vec3(1.0, 0.0, 0.0), vec3(0.0, 1.0, 0.0), 90.0, 90.0), whole_world, edge)
   expect is_in(field, Chunk(high - 1, high, high))
   expect not is_in(field, Chunk(high - 1 - 20_000_000, high, high))
 
   // Two sides of this one lie along x.
-  slanted = Field(Aim(eye, vec3(0.0, 1.0, 1.0), vec3(1.0, 0.0, 0.0), 90.0, 179.0), edge)
+  slanted =
+    Field(Aim(eye, vec3(0.0, 1.0, 1.0), vec3(1.0, 0.0, 0.0), 90.0, 179.0), whole_world, edge)
   expect is_in(slanted, Chunk(low, high, low)) and is_in(slanted, Chunk(0, low, high))
 }
 
@@ -82,6 +92,7 @@ test "a chunk that's exactly at the reach is in the field" (steps: u16) {
   (edge, third) = (each(1, 7, 64), Int(steps) * each(1, 9973))
   eye = vec3(0.5, 0.0, 0.0) * F64(edge)
   reach = F64((6 * third + 3) * edge) / 2.0
-  field = Field(Aim(eye, vec3(1.0, 2.0, -2.0), vec3(0.0, 1.0, 0.0), 40.0, 40.0, reach), edge)
+  field =
+    Field(Aim(eye, vec3(1.0, 2.0, -2.0), vec3(0.0, 1.0, 0.0), 40.0, 40.0, reach), whole_world, edge)
   expect is_in(field, Chunk(i32(third + 1), i32(2 * third + 1), i32(-2 * third - 2)))
 }

@@ -10,8 +10,11 @@ import ./space { Chunk, Region }
 // Only an aimed list has a field.
 pub spec data Scene { grid: Grid, camera: Point, view: Region, field: Field? = none }
 
+// A walk is only given the part of a view that's within reach.
 pub spec fn Scene.is_valid(self) -> Bool {
-  if @field is some(field) { point_of(field.camera) == @camera }
+  if @field is some(field) {
+    point_of(field.camera) == @camera and field.in_reach == @view
+  }
 }
 
 pub spec fn Scene.is_made_of(self, grid: Grid, field: Field?) -> Bool {

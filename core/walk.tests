@@ -117,9 +117,9 @@ test "a view of a hundred thousand chunks agrees with a plain walk" {
 
 // field.tests checks the field itself, so this takes its word for which chunks are in it.
 fn agrees_when_aimed(edit rng: Rng, grid: Grid, camera: Chunk, view: Region) -> Bool {
-  field = Field(any_aim(edit rng, camera, 16).aim(), 16)
-  var chunks = List.filled(5, Chunk(7, 7, 7))
-  walk(grid, camera, view, field, edit chunks)
+  field = Field(any_aim(edit rng, camera, 16).aim(), view, 16)
+  var chunks = List<Chunk>()
+  if field.in_reach is some(part) { walk(grid, camera, part, field, edit chunks) }
   expected = plain_aimed(
     camera,
     view,

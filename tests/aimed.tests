@@ -104,3 +104,38 @@ test "an eye on a wall sees from the higher chunk, even if it looks the other wa
   listed = Culler.new().aimed(aim, small_view.with_heights(0, 0), 16)
   expect listed[..2] == [Chunk(1, 0, 0), origin] and listed.count(at => at.x > 0) == 1
 }
+
+const first = i32.min_value()
+const last = i32.max_value()
+const whole_world = Region.between(Chunk(first, first, first), Chunk(last, last, last))
+
+test "with a reach, the view may be the whole world" {
+  (reach, count) = each((24.0, 11), (23.0, 10), (0.0, 1))
+  listed = Culler.new().aimed(PlainAim { ..along_x, reach }.aim(), whole_world, 16)
+  expected = chunks_of(small_view, at => {
+    at == origin
+      or (reach > 0.0 and at.x == 1 and is_central(at))
+      or (reach == 24.0 and at == Chunk(2, 0, 0))
+  })
+
+  expect listed.size == count and lists_in_order(listed, expected, origin)
+}
+
+test "a reach that only just gets to a huge view costs only the patch that it takes in" {
+  ground = whole_world.with_heights(first, -1)
+  height = 16_000_000.0
+  from_above = PlainAim {
+    ..along_x,
+    eye: vec3(8.0, height, 8.0),
+    direction: vec3(0.0, -1.0, 0.0),
+    up: vec3(1.0, 0.0, 0.0),
+  }
+
+  // The last cell of reach takes in a circle whose radius is 5,657 cells.
+  var listed = Culler.new().aimed(PlainAim { ..from_above, reach: height + 1.0 }.aim(), ground, 16)
+  expect 390_000 < listed.size < 400_000 and listed.all(chunk => chunk.y == -1)
+
+  Culler.new()
+    .aimed_into(PlainAim { ..from_above, reach: height - 1.0 }.aim(), ground, 16, edit listed)
+  expect listed.is_empty()
+}
