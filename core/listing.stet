@@ -60,6 +60,7 @@ internal fn list_near_to_far(take found: Sightings, edit chunks: List<Chunk>) {
   // The list is most of the package's memory, so it isn't left to double.
   room = found.chunk_count + chunks_at_once
   spec (center, all) = (found.center, found.points)
+  has_steady_ties = found.has_steady_ties
   var waiting = sort_batches(found)
   chunks.truncate(room)
   chunks.reserve_exact(room - chunks.size)
@@ -85,7 +86,7 @@ internal fn list_near_to_far(take found: Sightings, edit chunks: List<Chunk>) {
 
     decreases last_distance + 1 - distance
 
-    activate(edit waiting, edit active, distance, proof_only(center))
+    activate(edit waiting, edit active, distance, has_steady_ties, proof_only(center))
     retire(edit active, distance, proof_only(center))
     proof none_wait_at(waiting, center, distance)
     listed = list_all_at(
@@ -133,6 +134,7 @@ inline fn activate(
   edit waiting: List<Sorted>,
   edit active: List<Sorted>,
   distance: Int,
+  has_steady_ties: Bool,
   center: ProofOnly<Point>,
 ) {
   proved require are_for(waiting, center)
@@ -147,12 +149,19 @@ inline fn activate(
       == times_among(old waiting, at) + times_among(old active, at)
   }
 
+  count = active.size
   while waiting.last() is some(next) and next.near <= distance {
     invariant are_for(waiting, center) and are_for(active, center) and are_farthest_first(waiting)
 
     active.push(waiting.remove(waiting.size - 1))
   }
+
+  if has_steady_ties and active.size > count { active.sort_by(sorted => sorted.turn()) }
 }
+
+// At one distance, a batch lists the chunks that are farther along x first. If the strips of a box
+// take their turns in that order too, it doesn't matter where the seams between them are.
+fn Sorted.turn(self) -> (i32, i32, Int, Int) { (@corner.y, @corner.z, @step, -@step * @corner.x) }
 
 // Drops the batches that have nothing left from a distance on.
 inline fn retire(edit active: List<Sorted>, distance: Int, center: ProofOnly<Point>) {

@@ -46,6 +46,9 @@ internal data Batch {
 internal type Sightings {
   // The boxes are counted from this corner of the view.
   internal readonly low: Chunk,
+  // Whether the order of chunks at one distance mustn't depend on where the strips' seams fall.
+  // Which sheets are whole does depend on that, so then none is taken to be.
+  internal readonly has_steady_ties: Bool,
   // Distances are counted from this chunk.
   internal readonly center: ProofOnly<Point>,
   internal readonly batches: Map<BatchKey, Batch>,
@@ -64,11 +67,15 @@ spec fn times_added(batches: Map<BatchKey, Batch>, at: Point) -> Int {
   batches.entry_list().sum(each => each.value.times(each.key, at))
 }
 
-internal fn Sightings.new(low: Chunk, center: ProofOnly<Point>) -> Sightings {
+internal fn Sightings.new(
+  low: Chunk,
+  has_steady_ties: Bool,
+  center: ProofOnly<Point>,
+) -> Sightings {
   claim result.low == low and result.center == center
   claim every at: Point { result.times(at) == 0 }
 
-  Sightings { low, center, batches: Map(), chunk_count: 0, points: proof_only([]) }
+  Sightings { low, has_steady_ties, center, batches: Map(), chunk_count: 0, points: proof_only([]) }
 }
 
 internal fn Sightings.into_batches(take self) -> List<(BatchKey, Batch)> {
@@ -134,7 +141,7 @@ inline fn Sightings.add_within_box(edit self, sheet: Sheet, rows: [u64], lanes: 
     z: start_of_box(sheet.origin.z, @low.z),
   }
 
-  is_whole = in_any == lanes and in_all == lanes
+  is_whole = not @has_steady_ties and in_any == lanes and in_all == lanes
   key = BatchKey { corner, x_step: sheet.x_step, lanes, is_whole }
   edit batch = @batches.get_or_insert(key, Batch {})
   batch.add(key, sheet, rows, in_any, @center)

@@ -47,7 +47,8 @@ fn find_sightings(grid: Grid, camera: Chunk, view: Region, field: Field?) -> Sig
   ys = legs(camera.y, view.low.y, view.high.y)
   zs = legs(camera.z, view.low.z, view.high.z)
 
-  var found = Sightings.new(view.low, proof_only(center_of(scene))), light = Light {}
+  var found = Sightings.new(view.low, field is not none, proof_only(center_of(scene)))
+  var light = Light {}
   for i, x in xs {
     invariant has_octants_before(found, scene, xs, ys, zs, (i, 0, 0))
 
