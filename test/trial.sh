@@ -5,7 +5,7 @@ set -eu
 
 folder=$(mktemp -d)
 trap 'rm -rf "$folder"' EXIT
-expected="10370 floods and 480 lists agree"
+expected="10370 floods and 960 lists agree"
 
 for flags in "" --no-avx512; do
   stet build trial/main.stet $flags -o "$folder/trial"

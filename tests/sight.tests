@@ -2,6 +2,9 @@
 
 import caveculler { Cells, Chunk, Culler, Region }
 import random { Rng }
+import vectors { vec3 }
+import ../trial/aims { PlainAim, PlainField, Vector, any_aim }
+import ../trial/model { lists_in_order }
 
 // A game's blocks, and the culler that it keeps informed. Chunks that it lacks are air.
 type World<edge> { chunks: Map<Chunk, Cells<edge>>, culler: Culler, view: Region }
@@ -245,4 +248,103 @@ test "an unloaded chunk is listed, and so is what's behind it" {
   expect not world.visible([1, 1, 1]).has(Chunk(2, 0, 0))
   world.culler.unload(Chunk(1, 0, 0))
   expect world.visible([1, 1, 1]).has_all(Set.of([Chunk(1, 0, 0), Chunk(2, 0, 0)]))
+}
+
+// Any aimed list has each chunk once, from near to far, and none that the other list lacks.
+fn World.aimed<edge>(self, plain: PlainAim) -> Set<Chunk> {
+  (listed, camera) = (@culler.aimed(plain.aim(), @view, edge), plain.aim().camera(edge))
+  distinct = Set.of(listed)
+  expect lists_in_order(listed, distinct, camera)
+  expect Set.of(@culler.visible(camera, @view)).has_all(distinct)
+  distinct
+}
+
+// The cells that a straight line crosses from an eye that's given in eighths of a cell, and how far
+// it has gone when it gets to each. Where it meets an edge or a corner, it passes on a random side.
+fn line_from(edit rng: Rng, eye: Cell, direction: Cell, count: Int) -> List<(Cell, F64)> {
+  var axes = [0, 1, 2].filter(axis => direction[axis] != 0), cell = [0; 3], to_wall = [0; 3]
+  for axis in 0..3 {
+    cell[axis] = eye[axis].floor_div(8)
+    place = eye[axis].floor_mod(8)
+    to_wall[axis] = if direction[axis] > 0 { 8 - place } else { place }
+  }
+
+  // Each speed divides this, so the times at which the line meets a wall are exact.
+  var duration = 1, line: List<(Cell, F64)> = [(cell, 0.0)]
+  for axis in axes { duration *= direction[axis].abs() }
+  for _ in 0..count {
+    rng.shuffle(edit axes)
+    axis = axes.min_by(each => to_wall[each] * duration / direction[each].abs()) else break
+    cell[axis] += direction[axis].sign()
+    line.push(
+      (cell, F64(to_wall[axis]) / 8.0 / F64(direction[axis].abs()) * vector_of(direction).length())
+    )
+    to_wall[axis] += 8
+  }
+
+  line
+}
+
+fn vector_of(cell: Cell) -> Vector { vec3(F64(cell[0]), F64(cell[1]), F64(cell[2])) }
+
+// An aim whose pyramid has a line along one of its edges, so that it only just takes the line in.
+fn aim_that_grazes(edit rng: Rng, eye: Vector, line: Vector) -> PlainAim {
+  aside = Vector.zero().map(_ => rng.float() - 0.5) * line.length()
+  loose = PlainAim { ..any_aim(edit rng, Chunk(0, 0, 0), 1), eye, direction: line + aside }
+  axes = PlainField(loose, 1)
+
+  // A line that's in the middle would need an angle of 0, which is a caller's mistake.
+  angles = [axes.sideways, axes.upward].map(axis => {
+    max(2.0 * line.dot(axis).abs().atan2(line.dot(axes.ahead)).to_degrees(), 1e-300)
+  })
+
+  PlainAim { ..loose, degrees_across: angles[0], degrees_high: angles[1], reach: none }
+}
+
+fn World.check_aimed_lines<edge>(edit self, edit rng: Rng) {
+  for _ in 0..6 {
+    // Many an eye is on a wall of its cell, or in a corner of its chunk.
+    var eye = @random_cell(edit rng), direction = [0; 3]
+    for edit part in eye {
+      part = 8 * part + rng.below(8)
+      if rng.chance(0.4) { part -= part.floor_mod(8 * edge) + rng.below(2) }
+    }
+
+    fastest = [1, 3, 40][rng.below(3)]
+    while direction == [0; 3] {
+      for edit part in direction { part = rng.between(-fastest, fastest) }
+    }
+
+    line = line_from(edit rng, eye, direction, rng.below(30 * edge))
+    cells = line.map(step => step.0)
+    for cell in cells[..cells.size - 1] { @set_solid(cell, false) }
+    aim = aim_that_grazes(edit rng, vector_of(eye) / 8.0, vector_of(direction))
+    expect @lists_all_along(cells, @aimed(aim))
+    @refresh()
+    expect @lists_all_along(cells, @aimed(aim))
+    expect @lists_all_along(cells, @aimed(PlainAim { ..aim, reach: line[line.size - 1].1 }))
+  }
+}
+
+test "an aimed list has each chunk that a straight line reaches within its field" (seed: Int) {
+  set_time_limit(120s)
+  var rng = random.new(seed)
+  var rock = new_world<5>(edit rng, Region.around(Chunk(0, 0, 0), 6), 0, 0)
+  rock.check_aimed_lines(edit rng)
+  var speckled = new_world<4>(edit rng, small_view, rng.between(0, 30), rng.between(0, 100))
+  speckled.check_aimed_lines(edit rng)
+}
+
+test "removing a block never shrinks an aimed list" (seed: Int) {
+  var rng = random.new(seed)
+  var world = new_world<4>(edit rng, small_view, rng.between(15, 35), 2)
+  aim = any_aim(edit rng, chunk_of(world.random_cell(edit rng), 4), 4)
+  for _ in 0..30 {
+    before = world.aimed(aim)
+    world.set_solid(world.random_cell(edit rng), false)
+    while_outdated = world.aimed(aim)
+    world.refresh()
+    after = world.aimed(aim)
+    expect after.has_all(before) and while_outdated.has_all(after)
+  }
 }

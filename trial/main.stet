@@ -3,7 +3,8 @@
 
 import caveculler { Cells, Chunk, Culler, Face, Region }
 import random { Rng }
-import ./model { lists_in_order, plain_links, plain_visible }
+import ./aims { PlainField, any_aim }
+import ./model { lists_in_order, plain_aimed, plain_links, plain_visible }
 
 data Disagreement { what: Text, seed: Int }
 
@@ -104,7 +105,30 @@ fn check_lists(seed: Int, largest: Chunk) -> Size {
     }
   }
 
-  margins.size
+  for margin in margins {
+    camera = any_chunk(edit rng, view, margin)
+    if not is_aimed_right(culler, PlainField(any_aim(edit rng, camera, 4), 4), camera, view) {
+      fail Disagreement { what: "an aimed list for a view of up to {largest}", seed }
+    }
+  }
+
+  2 * margins.size
+}
+
+// Rounding may keep in a chunk that only just misses the field, so there's a least and a most.
+fn is_aimed_right(culler: Culler, field: PlainField, camera: Chunk, view: Region) -> Bool {
+  listed = culler.aimed(field.aim.aim(), view, field.edge)
+  [least, most] = [false, true].map(keeps_near_misses => {
+    plain_aimed(
+      camera,
+      view,
+      chunk => field.has(chunk) else keeps_near_misses,
+      (chunk, a, b) => culler.links(chunk).connects(a, b),
+    )
+  }) else return false
+
+  distinct = Set.of(listed)
+  distinct.has_all(least) and most.has_all(distinct) and lists_in_order(listed, distinct, camera)
 }
 
 fn any_chunk(edit rng: Rng, region: Region, margin: Int) -> Chunk {
