@@ -1,7 +1,8 @@
 // Times the package on a view of 65 by 24 by 65 chunks, each of 16 cells along an edge.
 
-import caveculler { Cells, Chunk, Culler, Region }
+import caveculler { Aim, Cells, Chunk, Culler, Region }
 import random
+import vectors { vec3 }
 import extra/timing
 import ../demo/terrain { Terrain, edge }
 
@@ -18,12 +19,15 @@ fn main() {
   (on_surface, in_caves) = (cameras_at(1), cameras_at(-6))
   Console.print("from the surface, {culler.visible(on_surface[0], view).size} chunks are listed")
   Console.print("from underground, {culler.visible(in_caves[0], view).size}")
-  Console.print("with nothing loaded, {unloaded.visible(on_surface[0], view).size}\n")
+  Console.print("with nothing loaded, {unloaded.visible(on_surface[0], view).size}")
+  aimed = culler.aimed(aim_from(on_surface[0], 100.0, 70.0), view, edge)
+  Console.print("aimed from the surface, {aimed.size}\n")
 
   mixed = world.chunks.filter((_, cells) => cells != Cells<edge>.solid()).keys().first_items(4000)
   var rng = random.new(1)
   speckled = List.filled_by(64, _ => Cells<edge>.of((_, _, _) => rng.chance(0.72)))
 
+  everywhere = Region.around(Chunk(0, 0, 0), i32.max_value()).with_heights(-12, 11)
   var listed = List<Chunk>(), edited = copy culler
   report = timing.run((edit bench) => {
     for (name, cameras) in [("surface", on_surface), ("underground", in_caves)] {
@@ -35,6 +39,34 @@ fn main() {
 
     bench.time("frame, nothing loaded", timing.inputs(on_surface), camera => {
       unloaded.visible_into(camera, view, edit listed)
+      listed.size
+    })
+
+    for (across, high) in [(100.0, 70.0), (179.0, 179.0)] {
+      name = "aimed {across} by {high}"
+      bench.time("{name}, surface", timing.inputs(on_surface), camera => {
+        culler.aimed_into(aim_from(camera, across, high), view, edge, edit listed)
+        listed.size
+      })
+
+      bench.time("{name}, underground", timing.inputs(in_caves), camera => {
+        culler.aimed_into(aim_from(camera, across, high), view, edge, edit listed)
+        listed.size
+      })
+
+      bench.time("{name}, nothing loaded", timing.inputs(on_surface), camera => {
+        unloaded.aimed_into(aim_from(camera, across, high), view, edge, edit listed)
+        listed.size
+      })
+    }
+
+    bench.time("aimed, endless view with a reach", timing.inputs(on_surface), camera => {
+      culler.aimed_into(
+        aim_from(camera, 100.0, 70.0, 32.0 * F64(edge)),
+        everywhere,
+        edge,
+        edit listed,
+      )
       listed.size
     })
 
@@ -60,4 +92,12 @@ fn main() {
 
 fn cameras_at(y: i32) -> List<Chunk> {
   List.filled_by(64, at => Chunk(i32(at % 8), y, i32(at / 8)))
+}
+
+// From the middle of a chunk, and a little downward. Each camera has turned another way.
+fn aim_from(camera: Chunk, degrees_across: F64, degrees_high: F64, reach: F64? = none) -> Aim {
+  eye = vec3(F64(camera.x) + 0.5, F64(camera.y) + 0.5, F64(camera.z) + 0.5) * F64(edge)
+  heading = F64(camera.x + 8 * camera.z)
+  direction = vec3(heading.cos(), -0.2, heading.sin())
+  Aim(eye, direction, vec3(0.0, 1.0, 0.0), degrees_across, degrees_high, reach)
 }
