@@ -7,7 +7,7 @@ part proofs/crossing
 
 import ./bits { spread_down, spread_up }
 import ./grid { Strip, panel_width, strip_length }
-import ./limits { Limits, no_limit }
+import ./limits { Limit, Limits, no_limit }
 import ./links { Face }
 import ./points { opposite }
 import ./slab { Heading, Run, Slab, exit_lane, rises, way_of }
@@ -165,13 +165,14 @@ simd fn cross<heading, aimed>(
 
     limit = if aimed == 1 { limits.at(at) } else { no_limit }
     (leaving, reached) = cross_strip(
-      limit.applied_to(strips[at]),
+      strips[at],
+      limit,
       heading,
       lanes,
       entering,
       proof_only(Run { ..run, start: run.start + row }),
     )
-    seen[row] = reached & limit.inside
+    seen[row] = reached
     (along_x[row], along_y[row], z) = (leaving.x, leaving.y, leaving.z)
   }
 
@@ -181,6 +182,7 @@ simd fn cross<heading, aimed>(
 // Returns what sight goes on to enter, and the chunks of this strip that it reaches.
 inline fn cross_strip(
   strip: Strip,
+  limit: Limit,
   heading: Heading,
   lanes: u64,
   entering: Flow,
@@ -197,13 +199,14 @@ inline fn cross_strip(
 
   // Sight that leaves a chunk along x goes on through each next one that's open from end to end.
   is_rising = (heading & 1) != 0
-  (seeds, straight) = (passing(strip, heading, 0, entering), strip.joining(:low_x, :high_x))
+  (seeds, straight) =
+    (passing(strip, limit, heading, 0, entering), limit.joining(strip, :low_x, :high_x))
   leaving_x = spread_x(seeds, straight, is_rising)
   entered = Flow { ..entering, x: entering.x | (into_next_lane(leaving_x, is_rising) & lanes) }
   leaving = Flow {
     x: into_next_strip(leaving_x, is_rising),
-    y: passing(strip, heading, 1, entered),
-    z: passing(strip, heading, 2, entered),
+    y: passing(strip, limit, heading, 1, entered),
+    z: passing(strip, limit, heading, 2, entered),
   }
 
   proof {
@@ -214,19 +217,19 @@ inline fn cross_strip(
     entered_is_mask(slab, row)
   }
 
-  (leaving, entered.x | entered.y | entered.z)
+  (leaving, (entered.x | entered.y | entered.z) & limit.inside)
 }
 
 // The chunks in which a face that sight came in by links to the far face along an axis.
-inline fn passing(strip: Strip, heading: Heading, axis: Int, entered: Flow) -> u64 {
+inline fn passing(strip: Strip, limit: Limit, heading: Heading, axis: Int, entered: Flow) -> u64 {
   require 0 <= axis < 3
   claim is_passing(strip, heading, axis, entered, result)
 
   (back, exit) = (7 - heading, far_face(heading, axis))
 
-  (entered.x & strip.joining(far_face(back, 0), exit))
-    | (entered.y & strip.joining(far_face(back, 1), exit))
-    | (entered.z & strip.joining(far_face(back, 2), exit))
+  (entered.x & limit.joining(strip, far_face(back, 0), exit))
+    | (entered.y & limit.joining(strip, far_face(back, 1), exit))
+    | (entered.z & limit.joining(strip, far_face(back, 2), exit))
 }
 
 // The face that sight leaves by along an axis. It enters by that of the opposite heading.

@@ -3,9 +3,8 @@
 
 import hint
 import ./bits { lanes_from }
-import ./field { Field }
 import ./grid { Strip, panel_width, place_in_panel, place_in_strip }
-import ./links { pair_count, pair_of }
+import ./links { Face }
 import ./space { Chunk }
 
 // The lanes of a strip that are in the field, and those that sight can't go straight through along
@@ -36,18 +35,28 @@ internal const unused_limits = Limits {
   z: no_lanes,
 }
 
-// The limits from a chunk's strip on, for the lanes on one side of the camera.
-internal inline fn Limits.new(field: Field, corner: Chunk, is_rising: Bool) -> Limits {
-  if is_rising { limits_on_side<1>(field, corner) } else { limits_on_side<0>(field, corner) }
+// The limits from a chunk's strip on, for the lanes on one side of the camera. `inside` has the
+// field's masks for that chunk's panel.
+internal inline fn Limits.new(
+  camera: Chunk,
+  corner: Chunk,
+  inside: [u64; panel_width],
+  is_rising: Bool,
+) -> Limits {
+  if is_rising {
+    limits_on_side<1>(camera, corner, inside)
+  } else {
+    limits_on_side<0>(camera, corner, inside)
+  }
 }
 
 // A line crosses a chunk from face to face along an axis only if it gains as much along that axis
 // as along any other. So it can't if the chunk is two or more steps farther along another.
-simd fn limits_on_side<rising>(field: Field, corner: Chunk) -> Limits {
+simd fn limits_on_side<rising>(camera: Chunk, corner: Chunk, inside: [u64; panel_width]) -> Limits {
   hint.no_inline()
   first = place_in_panel(corner.z)
-  camera_lane = Int(field.camera.x) - corner.x + place_in_strip(corner.x)
-  (dy, first_dz) = ((Int(corner.y) - field.camera.y).abs(), Int(corner.z) - first - field.camera.z)
+  camera_lane = Int(camera.x) - corner.x + place_in_strip(corner.x)
+  (dy, first_dz) = ((Int(corner.y) - camera.y).abs(), Int(corner.z) - first - camera.z)
   var x = no_lanes, y = no_lanes, z = no_lanes
   for k in 0..panel_width {
     dz = (first_dz + k).abs()
@@ -56,7 +65,7 @@ simd fn limits_on_side<rising>(field: Field, corner: Chunk) -> Limits {
     z[k] = if dy >= dz + 2 { u64.max_value() } else { at_least<rising>(dz + 2, camera_lane) }
   }
 
-  Limits { first, inside: field.panel(corner), x, y, z }
+  Limits { first, inside, x, y, z }
 }
 
 type Steps = Int where -(1 << 34) <= it <= 1 << 34
@@ -73,12 +82,18 @@ internal inline fn Limits.at(self, strip: Size) -> Limit {
   Limit { inside: @inside[place], x: @x[place], y: @y[place], z: @z[place] }
 }
 
-// A strip, without the links that sight may not use.
-internal inline fn Limit.applied_to(self, strip: Strip) -> Strip {
-  var blocked = strip.blocked
-  for pair in 0..pair_count { blocked[pair] |= ~@inside }
-  blocked[pair_of(:low_x, :high_x)] |= @x
-  blocked[pair_of(:low_y, :high_y)] |= @y
-  blocked[pair_of(:low_z, :high_z)] |= @z
-  Strip { blocked }
+// The lanes of a strip in which sight may go between two faces.
+internal inline fn Limit.joining(self, strip: Strip, a: Face, b: Face) -> u64 {
+  require a != b
+
+  strip.joining(a, b) & @inside & ~@barring(a, b)
+}
+
+inline fn Limit.barring(self, a: Face, b: Face) -> u64 {
+  match (a, b) {
+    (:low_x, :high_x) | (:high_x, :low_x) => @x
+    (:low_y, :high_y) | (:high_y, :low_y) => @y
+    (:low_z, :high_z) | (:high_z, :low_z) => @z
+    else => 0
+  }
 }

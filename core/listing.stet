@@ -156,7 +156,7 @@ inline fn activate(
     active.push(waiting.remove(waiting.size - 1))
   }
 
-  if has_steady_ties and active.size > count { active.sort_by(sorted => sorted.turn()) }
+  if has_steady_ties and active.size > count { active.sort_with((a, b) => a.turn() < b.turn()) }
 }
 
 // At one distance, a batch lists the chunks that are farther along x first. If the strips of a box

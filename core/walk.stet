@@ -418,12 +418,10 @@ inline fn cross_run(
     seen.fill(0)
     0
   } else if field is some(aimed) {
-    limits = Limits(aimed, corner, (heading & 1) != 0)
-    panel = grid.find_panel(corner) else open_panel
-    strips = panel.strips[limits.first..limits.first + seen.size]
-    cross_strips<1>(
-      strips,
-      limits,
+    cross_aimed(
+      grid,
+      aimed,
+      corner,
       heading,
       lanes,
       edit along_x,
@@ -451,6 +449,56 @@ inline fn cross_run(
     proof missing_panel_is_open(run, seen.size, corner)
     cross_open((heading & 1) != 0, lanes, edit along_x, edit along_y, along_z, edit seen, run)
   }
+}
+
+// The same, for rows that some sight enters, within the limits of an aim.
+inline fn cross_aimed(
+  grid: Grid,
+  field: Field,
+  corner: Chunk,
+  heading: Heading,
+  lanes: u64,
+  edit along_x: [u64],
+  edit along_y: [u64],
+  along_z: u64,
+  edit seen: [u64],
+  run: ProofOnly<Run>,
+) -> u64 {
+  require along_x.size == seen.size, along_y.size == seen.size
+  proved require run.slab.scene.is_made_of(grid, field) and is_in_one_panel(run, seen.size, corner)
+  proved require run.is_fed_with(along_x, along_y, along_z)
+    and heading == run.slab.heading
+    and lanes == run.slab.lanes()
+  claim run.is_crossed(along_x, along_y, result, seen)
+
+  (inside, first, is_rising) = (field.panel(corner), place_in_panel(corner.z), (heading & 1) != 0)
+  panel = grid.find_panel(corner)
+
+  // Much of the sky is open, in the field, and entered along y. If its first row is also entered
+  // along z, or starts in line with the camera, then sight leaves every chunk along every axis.
+  is_in_line = corner.x == field.camera.x and 0 <= Int(field.camera.z) - corner.z < seen.size
+  if panel is none
+      and (along_z == lanes or is_in_line)
+      and along_y.all(row => row == lanes)
+      and inside[first..first + seen.size].all(row => (row & lanes) == lanes) {
+    along_x.fill(into_next_strip(lanes, is_rising))
+    seen.fill(lanes)
+    return lanes
+  }
+
+  strips = (panel else open_panel).strips[first..first + seen.size]
+  limits = Limits(field.camera, corner, inside, is_rising)
+  cross_strips<1>(
+    strips,
+    limits,
+    heading,
+    lanes,
+    edit along_x,
+    edit along_y,
+    along_z,
+    edit seen,
+    run,
+  )
 }
 
 // Adds what was seen in a span, apart from the chunks that another octant reports.

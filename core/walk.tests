@@ -1,5 +1,5 @@
 import random { Rng }
-import ../trial/aims { any_aim }
+import ../trial/aims { PlainAim, any_aim }
 import ../trial/model { lists_in_order, plain_aimed, plain_visible }
 import ./links { Links }
 
@@ -115,9 +115,14 @@ test "a view of a hundred thousand chunks agrees with a plain walk" {
   expect agrees_with_plain_walk(grid, camera, view)
 }
 
-// field.tests checks the field itself, so this takes its word for which chunks are in it.
 fn agrees_when_aimed(edit rng: Rng, grid: Grid, camera: Chunk, view: Region) -> Bool {
-  field = Field(any_aim(edit rng, camera, 16).aim(), view, 16)
+  agrees_with_plain_aimed(grid, any_aim(edit rng, camera, 16), view)
+}
+
+// field.tests checks the field itself, so this takes its word for which chunks are in it.
+fn agrees_with_plain_aimed(grid: Grid, plain: PlainAim, view: Region) -> Bool {
+  field = Field(plain.aim(), view, 16)
+  camera = field.camera
   var chunks = List<Chunk>()
   if field.in_reach is some(part) { walk(grid, camera, part, field, edit chunks) }
   expected = plain_aimed(
@@ -148,4 +153,18 @@ test "an aimed camera can be at a seam between strips, or at an end of the world
   for _ in 0..6 {
     expect agrees_when_aimed(edit rng, Grid.new(), camera, Region.around(camera, 3))
   }
+}
+
+// A few blocked chunks cast shadows through rows that are otherwise wholly lit.
+test "a wide aim agrees with a plain walk through an almost empty sky" (seed: Int) {
+  set_time_limit(120s)
+  var rng = random.new(seed), grid = Grid.new()
+  view = Region.between(Chunk(-6, -4, -20), Chunk(6, 4, 20))
+  camera = random_chunk(edit rng, view, 1)
+  for _ in 0..rng.below(6) {
+    grid.set(random_chunk(edit rng, Region.around(camera, 2), 0), Links.sealed())
+  }
+
+  wide = PlainAim { ..any_aim(edit rng, camera, 16), degrees_across: 179.0, degrees_high: 179.0 }
+  expect agrees_with_plain_aimed(grid, wide, view)
 }
