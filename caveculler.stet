@@ -15,7 +15,7 @@ import ./core/flood { links_of }
 import ./core/grid { Grid }
 import ./core/links
 import ./core/outlook { Outlook }
-import ./core/sight { Scene, point_of }
+import ./core/sight { Scene, point_of, rest_of_view_is_not_listed }
 import ./core/space
 import ./core/walk { walk }
 
@@ -174,7 +174,7 @@ pub fn Culler.seen(self) -> [Chunk] { @outlook.chunks }
 // and memory go by the part of the view that's within it.
 pub fn Culler.aimed(self, aim: Aim, view: Region, edge: Int) -> List<Chunk> {
   require 1 <= edge <= cells.max_edge, aim.is_in_world(edge)
-  claim @aimed_scene(Field(aim, view, edge), view).is_listed_in(result)
+  claim @aimed_scene(aim.camera(edge), view, Field(aim, view, edge)).is_listed_in(result)
 
   var chunks = List<Chunk>()
   @aimed_into(aim, view, edge, edit chunks)
@@ -184,11 +184,12 @@ pub fn Culler.aimed(self, aim: Aim, view: Region, edge: Int) -> List<Chunk> {
 // Like `aimed`, but replaces what's in a list, so that each frame can reuse the last one's memory.
 pub fn Culler.aimed_into(self, aim: Aim, view: Region, edge: Int, edit chunks: List<Chunk>) {
   require 1 <= edge <= cells.max_edge, aim.is_in_world(edge)
-  claim @aimed_scene(Field(aim, view, edge), view).is_listed_in(chunks)
+  claim @aimed_scene(aim.camera(edge), view, Field(aim, view, edge)).is_listed_in(chunks)
 
   field = Field(aim, view, edge)
   if field.in_reach is some(part) {
     walk(@grid, field.camera, part, field, edit chunks)
+    proof rest_of_view_is_not_listed(@aimed_scene(field.camera, view, field), field, part, chunks)
   } else {
     chunks.clear()
   }
@@ -196,11 +197,12 @@ pub fn Culler.aimed_into(self, aim: Aim, view: Region, edge: Int, edit chunks: L
 
 // What a camera has to look at. core/sight.stet says which of its chunks belong in the list.
 internal spec fn Culler.scene(self, camera: Chunk, view: Region) -> Scene {
-  Scene { grid: @grid, camera: point_of(camera), view }
+  @aimed_scene(camera, view, none)
 }
 
-internal spec fn Culler.aimed_scene(self, field: Field, view: Region) -> Scene {
-  Scene { ..@scene(field.camera, view), field }
+// The same, within the field of an aim if there is one.
+internal spec fn Culler.aimed_scene(self, camera: Chunk, view: Region, field: Field?) -> Scene {
+  Scene { grid: @grid, camera: point_of(camera), view, field }
 }
 
 // Whether a chunk's record is that of some cells, or open if there are none.

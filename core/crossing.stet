@@ -7,7 +7,7 @@ part proofs/crossing
 
 import ./bits { spread_down, spread_up }
 import ./grid { Strip, panel_width, strip_length }
-import ./limits { Limit, Limits, no_limit }
+import ./limits { Limit, Limits }
 import ./links { Face }
 import ./points { opposite }
 import ./slab { Heading, Run, Slab, exit_lane, rises, way_of }
@@ -33,7 +33,8 @@ internal fn cross_strips<aimed>(
 ) -> u64 {
   require along_x.size == strips.size, along_y.size == strips.size, seen.size == strips.size
   require limits.first + strips.size <= panel_width
-  proved require run.is_fed_with(along_x, along_y, along_z) and run.has_strips(strips)
+  proved require run.is_fed_with(along_x, along_y, along_z)
+    and run.has_strips(strips, limits, aimed == 1)
   proved require heading == run.slab.heading and lanes == run.slab.lanes()
   claim run.is_crossed(along_x, along_y, result, seen)
 
@@ -142,7 +143,8 @@ simd fn cross<heading, aimed>(
 ) -> u64 {
   require along_x.size == strips.size, along_y.size == strips.size, seen.size == strips.size
   require limits.first + strips.size <= panel_width
-  proved require run.is_fed_with(along_x, along_y, along_z) and run.has_strips(strips)
+  proved require run.is_fed_with(along_x, along_y, along_z)
+    and run.has_strips(strips, limits, aimed == 1)
   proved require heading == run.slab.heading and lanes == run.slab.lanes()
   claim run.is_crossed(along_x, along_y, result, seen)
 
@@ -163,7 +165,7 @@ simd fn cross<heading, aimed>(
       continue
     }
 
-    limit = if aimed == 1 { limits.at(at) } else { no_limit }
+    limit = limits.at(at, aimed == 1)
     (leaving, reached) = cross_strip(
       strips[at],
       limit,
@@ -190,7 +192,7 @@ inline fn cross_strip(
 ) -> (Flow, u64) {
   spec slab = run.slab
   spec row = run.start
-  proved require slab.is_valid() and row >= 0 and slab.has_strip(row, strip)
+  proved require slab.is_valid() and row >= 0 and slab.has_strip(row, strip, limit)
   proved require heading == slab.heading
     and lanes == slab.lanes()
     and entering == fed_flow(slab, row)
@@ -210,11 +212,11 @@ inline fn cross_strip(
   }
 
   proof {
-    spread_is_leaving(slab, row, strip, seeds, straight, leaving_x)
+    spread_is_leaving(slab, row, strip, limit, seeds, straight, leaving_x)
     leaving_enters(slab, row, leaving_x)
-    passing_is_mask(slab, row, strip, 1, leaving.y)
-    passing_is_mask(slab, row, strip, 2, leaving.z)
-    entered_is_mask(slab, row)
+    passing_is_mask(slab, row, strip, limit, 1, leaving.y)
+    passing_is_mask(slab, row, strip, limit, 2, leaving.z)
+    entered_is_mask(slab, row, strip, limit)
   }
 
   (leaving, (entered.x | entered.y | entered.z) & limit.inside)
@@ -223,7 +225,7 @@ inline fn cross_strip(
 // The chunks in which a face that sight came in by links to the far face along an axis.
 inline fn passing(strip: Strip, limit: Limit, heading: Heading, axis: Int, entered: Flow) -> u64 {
   require 0 <= axis < 3
-  claim is_passing(strip, heading, axis, entered, result)
+  claim is_passing(strip, limit, heading, axis, entered, result)
 
   (back, exit) = (7 - heading, far_face(heading, axis))
 

@@ -39,6 +39,11 @@ pub type Field {
 pub fn Field.new(aim: Aim, view: Region, edge: Int) -> Field {
   require 1 <= edge <= max_edge, aim.is_in_world(edge)
   claim result.camera == aim.camera(edge)
+  claim if result.in_reach is some(part) {
+    is_nearest_part(part, view, result.camera)
+  } else {
+    not view.has(result.camera)
+  }
 
   (camera, size) = (aim.camera(edge), F64(edge))
   eye = (aim.eye - vec3(F64(camera.x), F64(camera.y), F64(camera.z)) * size) / size
@@ -51,6 +56,8 @@ pub fn Field.new(aim: Aim, view: Region, edge: Int) -> Field {
 
 // Some of the reach is spent on getting to the view, so from far outside it only a patch is left.
 fn trimmed(view: Region, camera: Chunk, eye: Vec3<F64>, reach_squared: F64) -> Region? {
+  claim if result is some(part) { is_nearest_part(part, view, camera) }
+
   (low, high) = (view.low, view.high)
   x = squared(gap(eye.x, F64(camera.x.clamp(low.x, high.x)) - F64(camera.x)))
   y = squared(gap(eye.y, F64(camera.y.clamp(low.y, high.y)) - F64(camera.y)))
@@ -61,7 +68,16 @@ fn trimmed(view: Region, camera: Chunk, eye: Vec3<F64>, reach_squared: F64) -> R
   Region { low: Chunk(xs.0, ys.0, zs.0), high: Chunk(xs.1, ys.1, zs.1) }
 }
 
-// The part of a range that's between two offsets from the camera, which are on either side of it.
+// Whether a box is in the view, and has the chunk of it that's nearest to the camera.
+pub spec fn is_nearest_part(part: Region, view: Region, camera: Chunk) -> Bool {
+  (low, high) = (view.low, view.high)
+  low.x <= part.low.x <= max(low.x, min(camera.x, high.x)) <= part.high.x <= high.x
+    and low.y <= part.low.y <= max(low.y, min(camera.y, high.y)) <= part.high.y <= high.y
+    and low.z <= part.low.z <= max(low.z, min(camera.z, high.z)) <= part.high.z <= high.z
+}
+
+// The part of a range that's between two offsets from the camera. The camera's own coordinate
+// always counts as between them.
 fn trimmed_range(low: i32, high: i32, camera: i32, offsets: (F64, F64)) -> (i32, i32)? {
   claim if result is some((first, last)) {
     low <= first <= max(low, min(camera, high)) <= last <= high
@@ -69,7 +85,7 @@ fn trimmed_range(low: i32, high: i32, camera: i32, offsets: (F64, F64)) -> (i32,
 
   first = max(camera + offsets.0.ceil().to_int_clamped(-(1 << 32), 0), low)
   last = min(camera + offsets.1.floor().to_int_clamped(0, 1 << 32), high)
-  if offsets.0 <= offsets.1 and first <= last { (i32(first), i32(last)) } else { none }
+  if first <= last { (i32(first), i32(last)) } else { none }
 }
 
 // A chunk is wholly beyond a plane just if its innermost corner is.
@@ -87,14 +103,31 @@ fn Bound.new(normal: Vec3<F64>, eye: Vec3<F64>) -> Bound {
 // The proofs take the field to be whatever the box and the masks say. That they fit the aim is only
 // tested.
 pub spec fn Field.has(self, chunk: Chunk) -> Bool {
+  opaque
+
+  claim if result { @in_reach is some(part) and part.has(chunk) }
+
   @in_reach is some(part)
     and part.has(chunk)
-    and has_bit(@panel(chunk)[place_in_panel(chunk.z)], place_in_strip(chunk.x))
+    and has_bit(
+      @rows_from(corner_of_panel(chunk))[place_in_panel(chunk.z)],
+      place_in_strip(chunk.x),
+    )
 }
 
 // For each strip of the panel that a chunk is in, a mask of the lanes that are in the field.
 internal inline fn Field.panel(self, chunk: Chunk) -> [u64; panel_width] {
-  @rows_from(Chunk { x: chunk.x >> 6 << 6, y: chunk.y, z: chunk.z >> 4 << 4 })
+  claim every other: Chunk {
+    if is_in_same_panel(other, chunk) and @in_reach is some(part) and part.has(other) {
+      @has(other) == has_bit(result[place_in_panel(other.z)], place_in_strip(other.x))
+    }
+  }
+
+  @rows_from(corner_of_panel(chunk))
+}
+
+fn corner_of_panel(chunk: Chunk) -> Chunk {
+  Chunk(i32(chunk.x - place_in_strip(chunk.x)), chunk.y, i32(chunk.z - place_in_panel(chunk.z)))
 }
 
 simd fn Field.rows_from(self, corner: Chunk) -> [u64; panel_width] {

@@ -128,3 +128,7 @@ fn Strip.set(edit self, lane: Lane, links: Links) {
     @blocked[pair] = with_bit(@blocked[pair], lane, not is_set(links.bits, pair))
   }
 }
+
+internal proof fn open_panel_is_open() {
+  claim every chunk: Chunk { open_panel.has(chunk, Links.open()) }
+}

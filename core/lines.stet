@@ -63,6 +63,7 @@ pub spec fn World.allows(self, chunk: Chunk, links: Links) -> Bool {
 
 pub proof fn line_of_sight_is_reached(world: World, scene: Scene, eye: Spot, ways: [Face]) {
   require every chunk: Chunk { world.allows(chunk, scene.grid.get(chunk)) }
+  require scene.field is none
   require eye.chunk == scene.camera, world.is_line_of_sight(eye, ways)
   claim scene.reaches(world.end_of(eye, ways).chunk)
 
@@ -88,6 +89,7 @@ spec fn is_in_sight(world: World, scene: Scene, spot: Spot, ways: [Face]) -> Boo
 
 proof fn line_stays_in_sight(world: World, scene: Scene, eye: Spot, ways: [Face], count: Int) {
   require every chunk: Chunk { world.allows(chunk, scene.grid.get(chunk)) }
+  require scene.field is none
   require eye.chunk == scene.camera, world.is_line_of_sight(eye, ways), 0 <= count <= ways.size
   decreases count
   claim is_in_sight(world, scene, world.end_of(eye, ways[..count]), ways)
@@ -101,6 +103,7 @@ proof fn line_stays_in_sight(world: World, scene: Scene, eye: Spot, ways: [Face]
 
 proof fn step_stays_in_sight(world: World, scene: Scene, spot: Spot, ways: [Face], way: Face) {
   require every chunk: Chunk { world.allows(chunk, scene.grid.get(chunk)) }
+  require scene.field is none
   require is_in_sight(world, scene, spot, ways),
     not world.is_solid(spot),
     ways.has(way),
@@ -137,6 +140,7 @@ proof fn step_stays_in_sight(world: World, scene: Scene, spot: Spot, ways: [Face
 
 proof fn pocket_lets_through(world: World, scene: Scene, spot: Spot, came: Face, way: Face) {
   require every chunk: Chunk { world.allows(chunk, scene.grid.get(chunk)) }
+  require scene.field is none
   require came_to(world, scene, spot, came),
     came != opposite(way),
     not world.is_solid(spot),

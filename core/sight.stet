@@ -1,7 +1,7 @@
 // Says which chunks sight reaches, a chunk at a time. It's what the walk is proved against, and
 // none of it runs.
 
-import ./field { Field }
+import ./field { Field, is_nearest_part }
 import ./grid { Grid }
 import ./links { Face }
 import ./points { Point, opposite }
@@ -127,7 +127,7 @@ pub spec fn Scene.could_cross(self, at: Point, came: Face, way: Face) -> Bool {
 // Whether another scene lets sight through wherever this one does.
 pub spec fn Scene.blocks_as_much_as(self, other: Scene) -> Bool {
   @camera == other.camera and every at: Point {
-    every came: Face {
+    (@is_outside_field(at) or not other.is_outside_field(at)) and every came: Face {
       every way: Face {
         if @could_cross(at, came, way) and @lets_through(at, came, way) {
           other.lets_through(at, came, way)
@@ -203,5 +203,67 @@ pub proof fn Scene.sees_through_open(self, at: Point, way: Face) {
       and came != opposite(way)
 
     @sees_through_open(from, came)
+  }
+}
+
+// Sight leaves a chunk alike in two scenes that are alike between it and the camera.
+proof fn only_what_is_between_matters(a: Scene, b: Scene, at: Point, way: Face) {
+  require a.camera == b.camera,
+    every each: Point {
+      every came: Face {
+        every out: Face {
+          if each.is_between(a.camera, at) {
+            a.lets_through(each, came, out) == b.lets_through(each, came, out)
+          }
+        }
+      }
+    }
+
+  decreases at.steps_from(a.camera)
+  claim a.leaves(at, way) == b.leaves(at, way)
+
+  a.leaves_if_let_through(at, way)
+  b.leaves_if_let_through(at, way)
+  prove every came: Face { a.enters(at, came) == b.enters(at, came) } by {
+    from = at.beyond(opposite(came))
+    a.entering_is_outward(at, came)
+    b.entering_is_outward(at, came)
+    if a.is_outward(from, came) { only_what_is_between_matters(a, b, from, came) }
+  }
+}
+
+// It's enough to walk the part of the view that's within reach.
+pub proof fn rest_of_view_is_not_listed(whole: Scene, field: Field, part: Region, chunks: [Chunk]) {
+  trimmed = Scene { ..whole, view: part }
+
+  require identical(whole.field, some(field)), whole.camera == point_of(field.camera)
+  require field.in_reach == part, is_nearest_part(part, whole.view, field.camera)
+  require trimmed.is_listed_in(chunks)
+
+  claim whole.is_listed_in(chunks)
+
+  prove every at: Point { whole.shows(at) == trimmed.shows(at) } by {
+    if trimmed.has(at) {
+      prove every each: Point {
+        every came: Face {
+          every way: Face {
+            if each.is_between(whole.camera, at) {
+              whole.lets_through(each, came, way) == trimmed.lets_through(each, came, way)
+            }
+          }
+        }
+      } by {
+        prove whole.has(each) == trimmed.has(each)
+        unfold whole.lets_through(each, came, way)
+        unfold trimmed.lets_through(each, came, way)
+      }
+
+      prove every came: Face { whole.enters(at, came) == trimmed.enters(at, came) } by {
+        from = at.beyond(opposite(came))
+        whole.entering_is_outward(at, came)
+        trimmed.entering_is_outward(at, came)
+        if whole.is_outward(from, came) { only_what_is_between_matters(whole, trimmed, from, came) }
+      }
+    }
   }
 }

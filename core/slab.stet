@@ -1,7 +1,8 @@
 // Says which chunks sight reaches in terms of masks, for the rows that the walk crosses together.
 // None of it runs.
 
-import ./grid { Strip, strip_length }
+import ./grid { Strip, panel_width, strip_length }
+import ./limits { Limit, Limits }
 import ./links { Face }
 import ./points { Point, opposite }
 import ./sight { Scene }
@@ -49,7 +50,8 @@ internal spec fn passes(scene: Scene, heading: Heading, at: Point, axis: Int) ->
 // In an octant, a chunk can only be entered in three ways.
 internal proof fn octant_has_three_ways(scene: Scene, heading: Heading, at: Point, axis: Int) {
   require is_in_octant(scene, heading, at), 0 <= axis < 3
-  claim scene.reaches(at) == (at == scene.camera or is_entered(scene, heading, at))
+  claim scene.reaches(at)
+    == (at == scene.camera or (is_entered(scene, heading, at) and not scene.is_outside_field(at)))
   claim enters_along(scene, heading, at.beyond(way_of(heading, axis)), axis)
     == (at == scene.camera or passes(scene, heading, at, axis))
   claim at != scene.camera or not is_entered(scene, heading, at)
@@ -110,7 +112,7 @@ internal spec fn Slab.is_true(self, fact: Fact, lane: Int, row: Int) -> Bool {
     :is_lane => true
     :enters(axis) => enters_along(@scene, @heading, at, axis)
     :passes(axis) => passes(@scene, @heading, at, axis)
-    :is_entered => is_entered(@scene, @heading, at)
+    :is_entered => is_entered(@scene, @heading, at) and not @scene.is_outside_field(at)
     :is_reached => @scene.reaches(at)
     :is_fed => enters_along(@scene, @heading, at, 0)
       and (not @has(before) or @at(before, row) == @scene.camera)
@@ -183,14 +185,15 @@ internal spec fn Slab.is_crossed(self, row: Int, along_x: u64, along_y: u64, see
     and seen == @mask(:is_entered, row)
 }
 
-// Whether a strip has the links of a row's chunks.
-internal spec fn Slab.has_strip(self, row: Int, strip: Strip) -> Bool {
+// Whether a strip has the links of a row's chunks, and a limit has what an aim takes from them.
+internal spec fn Slab.has_strip(self, row: Int, strip: Strip, limit: Limit) -> Bool {
   opaque
 
   every lane in @low_lane..@high_lane + 1 {
-    every came: Face {
+    has_bit(limit.inside, lane) != @scene.is_outside_field(@at(lane, row)) and every came: Face {
       every way: Face {
-        @scene.lets_through(@at(lane, row), came, way) == strip.connects(lane, opposite(came), way)
+        @scene.lets_through(@at(lane, row), came, way)
+          == limit.connects(strip, lane, opposite(came), way)
       }
     }
   }
@@ -200,7 +203,7 @@ internal spec fn Slab.is_open(self, row: Int) -> Bool {
   opaque
 
   every lane in @low_lane..@high_lane + 1 {
-    every came: Face {
+    not @scene.is_outside_field(@at(lane, row)) and every came: Face {
       every way: Face {
         came == opposite(way) or @scene.lets_through(@at(lane, row), came, way)
       }
@@ -243,7 +246,9 @@ internal proof fn Slab.dark_row_stays_dark(self, row: Int) {
   require @is_valid(), row >= 0, @is_fed_with(row, 0, 0), @mask(:enters(2), row) == 0
   claim @is_crossed(row, 0, 0, 0) and @mask(:passes(2), row) == 0
 
-  prove every lane in 0..strip_length { not @is_true(:is_entered, lane, row) } by {
+  prove every lane in 0..strip_length {
+    not (@has(lane) and is_entered(@scene, @heading, @at(lane, row)))
+  } by {
     @dark_lane(lane, row)
   }
 
@@ -255,7 +260,7 @@ internal proof fn Slab.dark_row_stays_dark(self, row: Int) {
 proof fn Slab.dark_lane(self, lane: Int, row: Int) {
   require @is_valid(), row >= 0, @is_fed_with(row, 0, 0), @mask(:enters(2), row) == 0
   decreases max(0, @lanes_before(lane) + 1)
-  claim not @is_true(:is_entered, lane, row)
+  claim not (@has(lane) and is_entered(@scene, @heading, @at(lane, row)))
 
   if @has(lane) {
     @dark_lane(@lane_before(lane), row)
@@ -313,12 +318,10 @@ internal proof fn Run.passes_on(self, row: Int, size: Int) {
 }
 
 // The strips are in order of z, whichever way sight goes.
-internal spec fn Run.has_strips(self, strips: [Strip]) -> Bool {
-  every row in 0..strips.size {
-    @slab.has_strip(
-      @start + row,
-      strips[if rises(@slab.heading, 2) { row } else { strips.size - 1 - row }],
-    )
+internal spec fn Run.has_strips(self, strips: [Strip], limits: Limits, is_aimed: Bool) -> Bool {
+  limits.first + strips.size <= panel_width and every row in 0..strips.size {
+    at = if rises(@slab.heading, 2) { row } else { strips.size - 1 - row }
+    @slab.has_strip(@start + row, strips[at], limits.at(at, is_aimed))
   }
 }
 

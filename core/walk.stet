@@ -4,15 +4,15 @@
 // octant. There a chunk can be entered by just three faces, from three chunks that are nearer. So
 // the walk needs no queue: it sweeps each octant from its corner, a strip of 64 chunks at a time.
 
-part proofs/legs, proofs/walk
+part proofs/aimed, proofs/legs, proofs/walk
 
 import ./crossing { cross_open, cross_strips, into_next_lane, into_next_strip }
 import ./field { Field }
 import ./grid {
-  Grid, Panel, is_in_same_panel, open_panel, panel_width, place_in_panel, place_in_strip,
-  strip_length,
+  Grid, Panel, Strip, is_in_same_panel, open_panel, open_panel_is_open, panel_width, place_in_panel,
+  place_in_strip, strip_length,
 }
-import ./limits { Limits, unused_limits }
+import ./limits { Limit, Limits, unused_limits }
 import ./links { Face, Links }
 import ./listing { list_near_to_far, times_in }
 import ./points { Point, opposite }
@@ -481,6 +481,7 @@ inline fn cross_aimed(
       and (along_z == lanes or is_in_line)
       and along_y.all(row => row == lanes)
       and inside[first..first + seen.size].all(row => (row & lanes) == lanes) {
+    proof lit_sky_stays_lit(run, seen.size, corner, field, inside)
     along_x.fill(into_next_strip(lanes, is_rising))
     seen.fill(lanes)
     return lanes
@@ -488,6 +489,11 @@ inline fn cross_aimed(
 
   strips = (panel else open_panel).strips[first..first + seen.size]
   limits = Limits(field.camera, corner, inside, is_rising)
+  proof {
+    open_panel_is_open()
+    panel_has_limited_strips(run, seen.size, corner, panel else open_panel, field, limits)
+  }
+
   cross_strips<1>(
     strips,
     limits,

@@ -11,16 +11,30 @@ spec fn is_spread(seeds: u64, open: u64, is_rising: Bool, spread: u64) -> Bool {
   }
 }
 
-spec fn lets_pass(strip: Strip, heading: Heading, axis: Int, entered: Flow, lane: Int) -> Bool {
+spec fn lets_pass(
+  strip: Strip,
+  limit: Limit,
+  heading: Heading,
+  axis: Int,
+  entered: Flow,
+  lane: Int,
+) -> Bool {
   way = way_of(heading, axis)
-  (has_bit(entered.x, lane) and strip.connects(lane, opposite(way_of(heading, 0)), way))
-    or (has_bit(entered.y, lane) and strip.connects(lane, opposite(way_of(heading, 1)), way))
-    or (has_bit(entered.z, lane) and strip.connects(lane, opposite(way_of(heading, 2)), way))
+  (has_bit(entered.x, lane) and limit.connects(strip, lane, opposite(way_of(heading, 0)), way))
+    or (has_bit(entered.y, lane) and limit.connects(strip, lane, opposite(way_of(heading, 1)), way))
+    or (has_bit(entered.z, lane) and limit.connects(strip, lane, opposite(way_of(heading, 2)), way))
 }
 
-spec fn is_passing(strip: Strip, heading: Heading, axis: Int, entered: Flow, passing: u64) -> Bool {
+spec fn is_passing(
+  strip: Strip,
+  limit: Limit,
+  heading: Heading,
+  axis: Int,
+  entered: Flow,
+  passing: u64,
+) -> Bool {
   every lane in 0..strip_length {
-    has_bit(passing, lane) == lets_pass(strip, heading, axis, entered, lane)
+    has_bit(passing, lane) == lets_pass(strip, limit, heading, axis, entered, lane)
   }
 }
 
@@ -43,20 +57,21 @@ proof fn spread_is_leaving(
   slab: Slab,
   row: Int,
   strip: Strip,
+  limit: Limit,
   seeds: u64,
   straight: u64,
   leaving: u64,
 ) {
-  require slab.is_valid(), row >= 0, slab.has_strip(row, strip)
-  require is_passing(strip, slab.heading, 0, fed_flow(slab, row), seeds),
-    straight == strip.joining(:low_x, :high_x)
+  require slab.is_valid(), row >= 0, slab.has_strip(row, strip, limit)
+  require is_passing(strip, limit, slab.heading, 0, fed_flow(slab, row), seeds),
+    straight == limit.joining(strip, :low_x, :high_x)
   require is_spread(seeds, straight, rises(slab.heading, 0), leaving)
   claim is_leaving(slab, row, leaving)
 
   prove every lane: Int {
     slab.is_past(lane) or has_bit(leaving, lane) == slab.is_true(:passes(0), lane, row)
   } by {
-    lane_is_leaving(slab, row, strip, seeds, straight, leaving, lane)
+    lane_is_leaving(slab, row, strip, limit, seeds, straight, leaving, lane)
   }
 }
 
@@ -64,24 +79,26 @@ proof fn lane_is_leaving(
   slab: Slab,
   row: Int,
   strip: Strip,
+  limit: Limit,
   seeds: u64,
   straight: u64,
   leaving: u64,
   lane: Int,
 ) {
-  require slab.is_valid(), row >= 0, slab.has_strip(row, strip), not slab.is_past(lane)
-  require is_passing(strip, slab.heading, 0, fed_flow(slab, row), seeds),
-    straight == strip.joining(:low_x, :high_x)
+  require slab.is_valid(), row >= 0, slab.has_strip(row, strip, limit), not slab.is_past(lane)
+  require is_passing(strip, limit, slab.heading, 0, fed_flow(slab, row), seeds),
+    straight == limit.joining(strip, :low_x, :high_x)
   require is_spread(seeds, straight, rises(slab.heading, 0), leaving)
   decreases max(0, slab.lanes_before(lane) + 1)
   claim has_bit(leaving, lane) == slab.is_true(:passes(0), lane, row)
 
   if 0 <= lane < strip_length {
-    lane_is_leaving(slab, row, strip, seeds, straight, leaving, slab.lane_before(lane))
+    lane_is_leaving(slab, row, strip, limit, seeds, straight, leaving, slab.lane_before(lane))
     slab.mask_has(:is_fed, row, lane)
     slab.mask_has(:enters(1), row, lane)
     slab.mask_has(:enters(2), row, lane)
-    prove has_bit(seeds, lane) == lets_pass(strip, slab.heading, 0, fed_flow(slab, row), lane)
+    prove has_bit(seeds, lane)
+      == lets_pass(strip, limit, slab.heading, 0, fed_flow(slab, row), lane)
     if slab.has(lane) { slab.enters_along_x(lane, row) }
   }
 }
@@ -107,19 +124,27 @@ proof fn leaving_enters(slab: Slab, row: Int, leaving: u64) {
   slab.is_mask(entered, :enters(0), row)
 }
 
-proof fn passing_is_mask(slab: Slab, row: Int, strip: Strip, axis: Int, passing: u64) {
+proof fn passing_is_mask(
+  slab: Slab,
+  row: Int,
+  strip: Strip,
+  limit: Limit,
+  axis: Int,
+  passing: u64,
+) {
   require slab.is_valid(),
-    slab.has_strip(row, strip),
-    is_passing(strip, slab.heading, axis, entered_flow(slab, row), passing)
+    slab.has_strip(row, strip, limit),
+    is_passing(strip, limit, slab.heading, axis, entered_flow(slab, row), passing)
   claim passing == slab.mask(:passes(axis), row)
 
   slab.is_mask(passing, :passes(axis), row)
 }
 
-proof fn entered_is_mask(slab: Slab, row: Int) {
-  entered = slab.mask(:enters(0), row) | slab.mask(:enters(1), row) | slab.mask(:enters(2), row)
+proof fn entered_is_mask(slab: Slab, row: Int, strip: Strip, limit: Limit) {
+  entered = (slab.mask(:enters(0), row) | slab.mask(:enters(1), row) | slab.mask(:enters(2), row))
+    & limit.inside
 
-  require slab.is_valid()
+  require slab.is_valid(), slab.has_strip(row, strip, limit)
 
   claim entered == slab.mask(:is_entered, row)
 

@@ -235,6 +235,7 @@ spec fn is_in_one_panel(run: Run, size: Int, corner: Chunk) -> Bool {
     and slab.scene.has(near)
     and slab.scene.has(far)
     and slab.origin.x == Int(corner.x).floor_div(strip_length) * strip_length
+    and corner.x == slab.origin.x + near_lane(slab)
     and slab.origin.y == corner.y
     and corner.z == min(near.z, far.z)
     and Int(corner.z).floor_mod(panel_width) + size <= panel_width
@@ -260,19 +261,17 @@ proof fn lane_is_in_panel(run: Run, size: Int, corner: Chunk, row: Int, lane: In
 proof fn panel_has_strips(run: Run, size: Int, corner: Chunk, panel: Panel) {
   first = place_in_panel(corner.z)
 
-  require is_in_one_panel(run, size, corner)
+  require is_in_one_panel(run, size, corner), run.slab.scene.field is none
   require every other: Chunk {
     if is_in_same_panel(other, corner) { panel.has(other, run.slab.scene.grid.get(other)) }
   }
 
-  claim run.has_strips(panel.strips[first..first + size])
+  claim run.has_strips(panel.strips[first..first + size], unused_limits, false)
 
   (slab, strips) = (run.slab, panel.strips[first..first + size])
   prove every row in 0..size {
-    slab.has_strip(
-      run.start + row,
-      strips[if rises(slab.heading, 2) { row } else { size - 1 - row }],
-    )
+    at = if rises(slab.heading, 2) { row } else { size - 1 - row }
+    slab.has_strip(run.start + row, strips[at], unused_limits.at(at, false))
   } by {
     strip = strips[if rises(slab.heading, 2) { row } else { size - 1 - row }]
     prove every lane in slab.low_lane..slab.high_lane + 1 {
@@ -289,7 +288,7 @@ proof fn panel_has_strips(run: Run, size: Int, corner: Chunk, panel: Panel) {
 }
 
 proof fn missing_panel_is_open(run: Run, size: Int, corner: Chunk) {
-  require is_in_one_panel(run, size, corner)
+  require is_in_one_panel(run, size, corner), run.slab.scene.field is none
   require every other: Chunk {
     if is_in_same_panel(other, corner) { run.slab.scene.grid.get(other) == Links.open() }
   }
@@ -448,7 +447,7 @@ proof fn span_is_swept(
   claim every row in 0..depth { seen[row] == slab.mask(:is_reached, row) }
 
   span_has_its_part(along_y, depth, count, index)
-  prove next_layer(slab) == slab_of(scene, octant, layer + 1, index)
+  prove identical(next_layer(slab), slab_of(scene, octant, layer + 1, index))
 }
 
 // Whether a chunk is in a slab and was seen, and is one that this octant reports.
