@@ -1,14 +1,17 @@
 // The rules of NOTES.md, in a game's terms. This file is only here for its proofs, and the
 // package's users can't import it.
 //
-// A law is about any list that `is_listed_in` accepts. `visible`, `visible_into` and `look` each
-// claim that of the list that they make.
+// A law is about any list that `is_listed_in` accepts. `visible`, `visible_into`, `look`, `aimed`
+// and `aimed_into` each claim that of the list that they make. A law that takes a `Field?` is about
+// both kinds of list.
 
-import ./caveculler { Cells, Chunk, Culler, Face, Links, Region }
+import ./caveculler { Aim, Cells, Chunk, Culler, Face, Links, Region }
 import ./core/cells { cube_of }
+import ./core/field { Field }
 import ./core/lines { Spot, World, line_of_sight_is_reached }
 import ./core/pockets { Cube, more_air_joins_more }
 import ./core/points { Point, opposite }
+import ./core/rays { Ray }
 import ./core/sight { Scene, less_blocked_reaches_more, point_of }
 
 // A chunk that a line of sight reaches is never left out, as long as each record is open or is that
@@ -33,7 +36,76 @@ pub proof fn line_of_sight_is_listed(
 
   claim listed.has(seen)
 
-  line_of_sight_is_reached(world, culler.scene(camera, view), from, ways)
+  unused = Ray { scale: 1, eye, direction: eye }
+  line_of_sight_is_reached(world, culler.scene(camera, view), unused, from, ways)
+}
+
+// Nor is it left out of an aimed list, if the line is straight and goes through no chunk of the
+// view that's outside the field. An open chunk is like air to it, so that hides nothing here
+// either.
+pub proof fn straight_line_is_in_aimed_list(
+  culler: Culler,
+  world: World,
+  camera: Chunk,
+  view: Region,
+  field: Field,
+  listed: [Chunk],
+  ray: Ray,
+  eye: Point,
+  ways: [Face],
+  seen: Chunk,
+) {
+  (scene, from) =
+    (culler.aimed_scene(camera, view, field), Spot { chunk: point_of(camera), cell: eye })
+
+  require scene.is_listed_in(listed)
+  require every chunk: Chunk { world.allows(chunk, culler.links(chunk)) }
+  require world.is_line_of_sight(from, ways),
+    world.end_of(from, ways).chunk == point_of(seen),
+    view.has(seen)
+  require every taken in 0..=ways.size {
+    at = world.end_of(from, ways[..taken]).chunk
+    ray.touches(point_of(camera), at) and not scene.is_outside_field(at)
+  }
+
+  claim listed.has(seen)
+
+  line_of_sight_is_reached(world, scene, ray, from, ways)
+}
+
+// An aimed list has no chunk that the list for every direction lacks, and none that's outside the
+// field but the camera's own.
+pub proof fn aiming_only_leaves_out(
+  culler: Culler,
+  camera: Chunk,
+  view: Region,
+  field: Field,
+  aimed: [Chunk],
+  all_around: [Chunk],
+) {
+  (narrow, wide) = (culler.aimed_scene(camera, view, field), culler.scene(camera, view))
+
+  require narrow.is_listed_in(aimed), wide.is_listed_in(all_around)
+
+  claim every chunk in aimed {
+    all_around.has(chunk) and (chunk == camera or field.has(chunk))
+  }
+
+  prove every at: Point {
+    every came: Face {
+      every way: Face {
+        if narrow.lets_through(at, came, way) { wide.lets_through(at, came, way) }
+      }
+    }
+  }
+
+  prove every chunk in aimed {
+    all_around.has(chunk) and (chunk == camera or field.has(chunk))
+  } by {
+    listed_if_shown(narrow, aimed, chunk)
+    listed_if_shown(wide, all_around, chunk)
+    less_blocked_reaches_more(narrow, wide, point_of(chunk))
+  }
 }
 
 // Open chunks, such as those that are unloaded or outdated, hide nothing that's behind them.
@@ -78,15 +150,16 @@ pub proof fn more_links_list_more(
   after: Culler,
   camera: Chunk,
   view: Region,
+  field: Field?,
   old_list: [Chunk],
   new_list: [Chunk],
 ) {
-  require before.scene(camera, view).is_listed_in(old_list),
-    after.scene(camera, view).is_listed_in(new_list)
+  require before.aimed_scene(camera, view, field).is_listed_in(old_list),
+    after.aimed_scene(camera, view, field).is_listed_in(new_list)
   require every chunk: Chunk { links_as_much(after.links(chunk), before.links(chunk)) }
   claim every chunk in old_list { new_list.has(chunk) }
 
-  (was, now) = (before.scene(camera, view), after.scene(camera, view))
+  (was, now) = (before.aimed_scene(camera, view, field), after.aimed_scene(camera, view, field))
   prove every at: Point {
     every came: Face {
       every way: Face {
@@ -141,7 +214,7 @@ pub fn remove_a_block(
   cells.set_solid(cell.0, cell.1, cell.2, false)
   culler.mark_edited(chunk)
   while_outdated = culler.visible(camera, view)
-  proof more_links_list_more(first, culler, camera, view, before, while_outdated)
+  proof more_links_list_more(first, culler, camera, view, none, before, while_outdated)
 
   culler.load(chunk, cells)
   after = culler.visible(camera, view)
@@ -153,7 +226,46 @@ pub fn remove_a_block(
 
   proof {
     fewer_blocks_link_more(first_cube, first.links(chunk), cube_of(cells), culler.links(chunk))
-    more_links_list_more(first, culler, camera, view, before, after)
+    more_links_list_more(first, culler, camera, view, none, before, after)
+  }
+
+  (before, while_outdated, after)
+}
+
+// The same for an aimed list, which shows that an aim has the same field each time.
+pub fn remove_a_block_while_aiming(
+  edit culler: Culler,
+  edit cells: Cells<16>,
+  chunk: Chunk,
+  cell: (Int, Int, Int),
+  aim: Aim,
+  view: Region,
+) -> (List<Chunk>, List<Chunk>, List<Chunk>) {
+  require 0 <= cell.0 < 16, 0 <= cell.1 < 16, 0 <= cell.2 < 16, aim.is_in_world(16)
+  claim every listed in result.0 { result.1.has(listed) and result.2.has(listed) }
+  claim if view.has(aim.camera(16)) { result.0.has(aim.camera(16)) }
+
+  (camera, field) = (aim.camera(16), Field(aim, view, 16))
+  culler.load(chunk, cells)
+  spec (first, first_cube) = (culler, cube_of(cells))
+  before = culler.aimed(aim, view, 16)
+
+  cells.set_solid(cell.0, cell.1, cell.2, false)
+  culler.mark_edited(chunk)
+  while_outdated = culler.aimed(aim, view, 16)
+  proof more_links_list_more(first, culler, camera, view, field, before, while_outdated)
+
+  culler.load(chunk, cells)
+  after = culler.aimed(aim, view, 16)
+  prove every each: Point {
+    if first_cube.is_air(each) { cube_of(cells).is_air(each) }
+  } by {
+    prove not (old cells).is_solid(each.x, each.y, each.z)
+  }
+
+  proof {
+    fewer_blocks_link_more(first_cube, first.links(chunk), cube_of(cells), culler.links(chunk))
+    more_links_list_more(first, culler, camera, view, field, before, after)
   }
 
   (before, while_outdated, after)
@@ -164,11 +276,12 @@ pub proof fn list_is_in_order(
   culler: Culler,
   camera: Chunk,
   view: Region,
+  field: Field?,
   listed: [Chunk],
   i: Int,
   j: Int,
 ) {
-  require culler.scene(camera, view).is_listed_in(listed)
+  require culler.aimed_scene(camera, view, field).is_listed_in(listed)
   require 0 <= i < j < listed.size
 
   claim listed[i] != listed[j] and view.has(listed[i]) and view.has(listed[j])
@@ -182,12 +295,13 @@ pub proof fn walled_off_chunk_is_left_out(
   culler: Culler,
   camera: Chunk,
   view: Region,
+  field: Field?,
   listed: [Chunk],
   hidden: Chunk,
 ) {
   (from, end) = (point_of(camera), point_of(hidden))
 
-  require culler.scene(camera, view).is_listed_in(listed)
+  require culler.aimed_scene(camera, view, field).is_listed_in(listed)
   require view.has(camera),
     end.steps_from(from) > 1,
     every nearer: Chunk {
@@ -199,7 +313,7 @@ pub proof fn walled_off_chunk_is_left_out(
 
   claim not listed.has(hidden)
 
-  scene = culler.scene(camera, view)
+  scene = culler.aimed_scene(camera, view, field)
   if view.has(hidden) {
     prove every way: Face { not scene.enters(end, way) } by {
       at = end.beyond(opposite(way))

@@ -2,11 +2,13 @@
 // that sight.stet says are reached. None of it runs.
 //
 // A straight line goes from each cell to the next through a face, and never doubles back along an
-// axis. Any path of cells that does so counts here, straight or not.
+// axis. Any path of cells that does so counts here, straight or not. For an aimed list, it also has
+// to keep to the chunks that one straight line touches.
 
 import ./links { Face, Links }
 import ./pockets { Cube }
 import ./points { Point, opposite }
+import ./rays { Ray, straight_line_may_cross }
 import ./sight { Scene, point_of }
 import ./space { Chunk }
 
@@ -61,18 +63,36 @@ pub spec fn World.allows(self, chunk: Chunk, links: Links) -> Bool {
     or (@chunks.get(point_of(chunk)) is some(cube) and cube.edge == @edge and cube.has_links(links))
 }
 
-pub proof fn line_of_sight_is_reached(world: World, scene: Scene, eye: Spot, ways: [Face]) {
+// What an aim asks of each chunk that a line of sight goes through.
+pub spec fn suits_aim(scene: Scene, ray: Ray, chunk: Point) -> Bool {
+  if scene.field is not none {
+    ray.touches(scene.camera, chunk) and not scene.is_outside_field(chunk)
+  }
+}
+
+// The ray only matters if the scene has a field.
+pub proof fn line_of_sight_is_reached(
+  world: World,
+  scene: Scene,
+  ray: Ray,
+  eye: Spot,
+  ways: [Face],
+) {
   require every chunk: Chunk { world.allows(chunk, scene.grid.get(chunk)) }
-  require scene.field is none
   require eye.chunk == scene.camera, world.is_line_of_sight(eye, ways)
+  require every taken in 0..=ways.size {
+    suits_aim(scene, ray, world.end_of(eye, ways[..taken]).chunk)
+  }
+
   claim scene.reaches(world.end_of(eye, ways).chunk)
 
-  line_stays_in_sight(world, scene, eye, ways, ways.size)
+  line_stays_in_sight(world, scene, ray, eye, ways, ways.size)
 }
 
 // Whether sight came one way into a spot's chunk, through the pocket that the spot is in.
-spec fn came_to(world: World, scene: Scene, spot: Spot, came: Face) -> Bool {
+spec fn came_to(world: World, scene: Scene, ray: Ray, spot: Spot, came: Face) -> Bool {
   scene.enters(spot.chunk, came)
+    and suits_aim(scene, ray, spot.chunk.beyond(opposite(came)))
     and if world.chunks.get(spot.chunk) is some(cube)
         and cube.edge == world.edge
         and cube.is_air(spot.cell) {
@@ -80,40 +100,58 @@ spec fn came_to(world: World, scene: Scene, spot: Spot, came: Face) -> Bool {
         }
 }
 
-spec fn is_in_sight(world: World, scene: Scene, spot: Spot, ways: [Face]) -> Bool {
+spec fn is_in_sight(world: World, scene: Scene, ray: Ray, spot: Spot, ways: [Face]) -> Bool {
   world.is_in_a_chunk(spot.cell)
+    and suits_aim(scene, ray, spot.chunk)
     and (every way: Face { ways.has(opposite(way)) or scene.is_outward(spot.chunk, way) })
     and (spot.chunk == scene.camera
-      or any came: Face { ways.has(came) and came_to(world, scene, spot, came) })
+      or any came: Face { ways.has(came) and came_to(world, scene, ray, spot, came) })
 }
 
-proof fn line_stays_in_sight(world: World, scene: Scene, eye: Spot, ways: [Face], count: Int) {
+proof fn line_stays_in_sight(
+  world: World,
+  scene: Scene,
+  ray: Ray,
+  eye: Spot,
+  ways: [Face],
+  count: Int,
+) {
   require every chunk: Chunk { world.allows(chunk, scene.grid.get(chunk)) }
-  require scene.field is none
   require eye.chunk == scene.camera, world.is_line_of_sight(eye, ways), 0 <= count <= ways.size
+  require every taken in 0..=ways.size {
+    suits_aim(scene, ray, world.end_of(eye, ways[..taken]).chunk)
+  }
+
   decreases count
-  claim is_in_sight(world, scene, world.end_of(eye, ways[..count]), ways)
+  claim is_in_sight(world, scene, ray, world.end_of(eye, ways[..count]), ways)
 
   if count > 0 {
-    line_stays_in_sight(world, scene, eye, ways, count - 1)
+    line_stays_in_sight(world, scene, ray, eye, ways, count - 1)
     spot = world.end_of(eye, ways[..count - 1])
-    step_stays_in_sight(world, scene, spot, ways, ways[count - 1])
+    step_stays_in_sight(world, scene, ray, spot, ways, ways[count - 1])
   }
 }
 
-proof fn step_stays_in_sight(world: World, scene: Scene, spot: Spot, ways: [Face], way: Face) {
+proof fn step_stays_in_sight(
+  world: World,
+  scene: Scene,
+  ray: Ray,
+  spot: Spot,
+  ways: [Face],
+  way: Face,
+) {
   require every chunk: Chunk { world.allows(chunk, scene.grid.get(chunk)) }
-  require scene.field is none
-  require is_in_sight(world, scene, spot, ways),
+  require is_in_sight(world, scene, ray, spot, ways),
     not world.is_solid(spot),
+    suits_aim(scene, ray, world.beyond(spot, way).chunk),
     ways.has(way),
     not ways.has(opposite(way))
-  claim is_in_sight(world, scene, world.beyond(spot, way), ways)
+  claim is_in_sight(world, scene, ray, world.beyond(spot, way), ways)
 
   next = world.beyond(spot, way)
   if world.is_in_a_chunk(spot.cell.beyond(way)) {
     prove every came: Face {
-      if came_to(world, scene, spot, came) { came_to(world, scene, next, came) }
+      if came_to(world, scene, ray, spot, came) { came_to(world, scene, ray, next, came) }
     } by {
       if world.chunks.get(spot.chunk) is some(cube) and cube.is_air(next.cell) {
         cube.neighbors_touch_alike(spot.cell, way, opposite(came))
@@ -121,11 +159,11 @@ proof fn step_stays_in_sight(world: World, scene: Scene, spot: Spot, ways: [Face
     }
   } else {
     prove every came: Face {
-      if ways.has(came) and came_to(world, scene, spot, came) {
+      if ways.has(came) and came_to(world, scene, ray, spot, came) {
         scene.lets_through(spot.chunk, came, way)
       }
     } by {
-      pocket_lets_through(world, scene, spot, came, way)
+      pocket_lets_through(world, scene, ray, spot, came, way)
     }
 
     scene.leaves_if_let_through(spot.chunk, way)
@@ -138,14 +176,27 @@ proof fn step_stays_in_sight(world: World, scene: Scene, spot: Spot, ways: [Face
   }
 }
 
-proof fn pocket_lets_through(world: World, scene: Scene, spot: Spot, came: Face, way: Face) {
+proof fn pocket_lets_through(
+  world: World,
+  scene: Scene,
+  ray: Ray,
+  spot: Spot,
+  came: Face,
+  way: Face,
+) {
   require every chunk: Chunk { world.allows(chunk, scene.grid.get(chunk)) }
-  require scene.field is none
-  require came_to(world, scene, spot, came),
+  require came_to(world, scene, ray, spot, came),
+    suits_aim(scene, ray, spot.chunk),
+    suits_aim(scene, ray, spot.chunk.beyond(way)),
     came != opposite(way),
     not world.is_solid(spot),
     not world.is_in_a_chunk(spot.cell.beyond(way))
   claim scene.lets_through(spot.chunk, came, way)
+
+  if scene.field is not none and came == way {
+    scene.entering_is_outward(spot.chunk, came)
+    straight_line_may_cross(scene, ray, spot.chunk, way)
+  }
 
   if scene.has(spot.chunk) {
     chunk = Chunk { x: i32(spot.chunk.x), y: i32(spot.chunk.y), z: i32(spot.chunk.z) }
