@@ -166,7 +166,7 @@ simd fn cross<heading, aimed>(
     }
 
     limit = limits.at(at, aimed == 1)
-    (leaving, reached) = cross_strip(
+    (leaving, reached) = cross_strip<aimed>(
       strips[at],
       limit,
       heading,
@@ -182,7 +182,7 @@ simd fn cross<heading, aimed>(
 }
 
 // Returns what sight goes on to enter, and the chunks of this strip that it reaches.
-inline fn cross_strip(
+inline fn cross_strip<aimed>(
   strip: Strip,
   limit: Limit,
   heading: Heading,
@@ -201,9 +201,14 @@ inline fn cross_strip(
 
   // Sight that leaves a chunk along x goes on through each next one that's open from end to end.
   is_rising = (heading & 1) != 0
-  (seeds, straight) =
-    (passing(strip, limit, heading, 0, entering), limit.joining(strip, :low_x, :high_x))
-  leaving_x = spread_x(seeds, straight, is_rising)
+  seeds = passing(strip, limit, heading, 0, entering)
+  straight = limit.joining(strip, :low_x, :high_x)
+    & if aimed == 1 { lanes } else { u64.max_value() }
+
+  // Spreading downward is slow, and an aimed walk crosses much sky here in which nothing spreads.
+  is_settled = aimed == 1 and not is_rising and ((seeds >> 1) & straight & ~seeds) == 0
+  leaving_x = if is_settled { seeds } else { spread_x(seeds, straight, is_rising) }
+  prove is_spread(seeds, straight, is_rising, leaving_x)
   entered = Flow { ..entering, x: entering.x | (into_next_lane(leaving_x, is_rising) & lanes) }
   leaving = Flow {
     x: into_next_strip(leaving_x, is_rising),

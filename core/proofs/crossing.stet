@@ -38,6 +38,13 @@ spec fn is_passing(
   }
 }
 
+// A mask has the slab's lanes that sight can go straight through along x. It may have any others.
+spec fn is_straight(slab: Slab, strip: Strip, limit: Limit, straight: u64) -> Bool {
+  every lane in slab.low_lane..slab.high_lane + 1 {
+    has_bit(straight, lane) == limit.connects(strip, lane, :low_x, :high_x)
+  }
+}
+
 spec fn fed_flow(slab: Slab, row: Int) -> Flow {
   Flow { x: slab.mask(:is_fed, row), y: slab.mask(:enters(1), row), z: slab.mask(:enters(2), row) }
 }
@@ -64,7 +71,7 @@ proof fn spread_is_leaving(
 ) {
   require slab.is_valid(), row >= 0, slab.has_strip(row, strip, limit)
   require is_passing(strip, limit, slab.heading, 0, fed_flow(slab, row), seeds),
-    straight == limit.joining(strip, :low_x, :high_x)
+    is_straight(slab, strip, limit, straight)
   require is_spread(seeds, straight, rises(slab.heading, 0), leaving)
   claim is_leaving(slab, row, leaving)
 
@@ -87,7 +94,7 @@ proof fn lane_is_leaving(
 ) {
   require slab.is_valid(), row >= 0, slab.has_strip(row, strip, limit), not slab.is_past(lane)
   require is_passing(strip, limit, slab.heading, 0, fed_flow(slab, row), seeds),
-    straight == limit.joining(strip, :low_x, :high_x)
+    is_straight(slab, strip, limit, straight)
   require is_spread(seeds, straight, rises(slab.heading, 0), leaving)
   decreases max(0, slab.lanes_before(lane) + 1)
   claim has_bit(leaving, lane) == slab.is_true(:passes(0), lane, row)
