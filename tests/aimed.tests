@@ -139,3 +139,15 @@ test "a reach that only just gets to a huge view costs only the patch that it ta
     .aimed_into(PlainAim { ..from_above, reach: height - 1.0 }.aim(), ground, 16, edit listed)
   expect listed.is_empty()
 }
+
+test "each player of a split screen can ask at once, with a list of their own" {
+  var culler = Culler.new()
+  culler.load(Chunk(1, 0, 0), Cells<16>.solid())
+  culler.look(origin, small_view)
+  kept = copy culler.seen()
+  aims = [1.0, -1.0].map(x => PlainAim { ..along_x, direction: vec3(x, 0.0, 0.0) }.aim())
+  var lists = [copy kept, copy kept]
+  lists.parallel_each((at, edit list) => culler.aimed_into(aims[at], small_view, 16, edit list))
+  expect lists[0] == [origin, Chunk(1, 0, 0)] and lists[1].size == 35
+  expect culler.seen() == kept
+}
