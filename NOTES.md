@@ -1,7 +1,10 @@
 # Notes
 
 ## Open questions
-There are none.
+Each has the answer that the package gives today.
+
+- **Must an aimed list take at most twice as long as the other walk for any camera at all?** It does for the benchmark's cameras, at any angle up to 179 degrees. From outside the view, with nothing loaded and nearly all of it in the field, it takes up to 2.4 times as long.
+- **What should an eye that's exactly on an edge or a corner of its chunk see, when it looks diagonally away from that chunk?** Its line has to get out through one of the two or three neighbors at that edge or corner, like any line between blocks that touch there. If they're all rock, the chunk beyond is left out, though the eye touches it. Listing it would break rule 9.
 
 ## Rules that must always hold
 1. A chunk that I could see along a straight line is never left out.
@@ -28,13 +31,15 @@ Rule 1 is about the list for every direction. Rules 2 to 6 hold for any one aim 
 
 ### An aimed list
 - The camera's chunk is the one that holds the eye. An eye on a wall between chunks is in the higher one.
+- Its edge is from 1 to 64, as for a chunk's cells.
 - The direction and up may have any length. Only the part of up that's square to the direction counts, however small.
 - A chunk is outside the field if its whole cube is beyond the plane of one of the pyramid's four sides, or is behind the eye, or is farther from the eye than the reach, in a straight line. Touching counts as inside.
 - Rounding may only keep a chunk in, and only one that misses by less than a tenth of a cell plus a thousandth of its distance.
 - A chunk of the view that's outside the field isn't listed, and sight doesn't pass through it, loaded or not.
 - Sight doesn't cross a chunk of the view from one face to the opposite one, loaded or not, if the chunk is at least two steps farther from the camera's chunk along some other axis than along that one. It may still turn there.
+- So even with nothing loaded, a chunk that isn't outside the field may be left out, if no straight line within the field reaches it.
 - Neither limit applies to a chunk outside the view.
-- Moving the world, the view and the eye by whole chunks moves the list and changes nothing else, out to the ends of the world.
+- Moving the world, the view and the eye by whole chunks moves the list and changes nothing else, not even the order of its ties, out to the ends of the world.
 - Asking changes nothing in the culler, so the kept list stays kept.
 - On the benchmark's view, it takes at most twice as long as the walk for every direction. With a reach, time and memory go by the part of the view within reach.
 - These are a caller's mistakes: a number that isn't finite, an eye past the last chunk, a direction or an up of length 0, an up exactly along or against the direction, an angle that isn't strictly between 0 and 180 degrees, and a negative reach.

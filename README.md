@@ -2,13 +2,14 @@
 
 A Stet package that tells a block game which chunks can't be seen through solid ground, so that it needn't draw the caves under the player's feet.
 
-It floods each chunk's air once, and keeps fifteen bits that say which pairs of its faces connect. Each frame it walks outward from the camera through those connections, never doubling back along an axis, and lists the chunks that may be visible from near to far.
+It floods each chunk's air once, and keeps fifteen bits that say which pairs of its faces connect. Each frame it walks outward from the camera through those connections, never doubling back along an axis, and lists the chunks that may be visible from near to far. The list can be for every direction, or for just what the camera is pointed at.
 
 ## Using it
 Add it to your program with `stet add PATH/TO/THIS/FOLDER game/caveculler`. Your `stet release` then proves some of its claims again, for the functions that you pass it, which can take up to a minute.
 
 ```stet
-import game/caveculler { Cells, Chunk, Culler, Region }
+import game/caveculler { Aim, Cells, Chunk, Culler, Region }
+import vectors { vec3 }
 
 fn main() {
   // This world has chunks of 16 cells along an edge, and is solid rock below y = 0.
@@ -38,6 +39,13 @@ fn main() {
   culler.refresh(chunk => world.get(chunk))
   culler.look(camera, view)
   Console.print("{culler.seen().size} of 648 chunks")  // 406
+
+  // Or, for an aimed frame, list only what the camera is pointed at, and draw that as it comes.
+  var to_draw = List<Chunk>()
+  (eye, direction, up) = (vec3(8.5, 2.6, 8.5), vec3(1.0, -0.2, 0.0), vec3(0.0, 1.0, 0.0))
+  aim = Aim(eye, direction, up, degrees_across: 100.0, degrees_high: 70.0, reach: 60.0)
+  culler.aimed_into(aim, view, 16, edit to_draw)
+  Console.print("{to_draw.size} of 648 chunks")  // 67
 }
 ```
 
@@ -51,9 +59,15 @@ fn main() {
 | `culler.unload(chunk)` | Forgets a chunk, which is then open. |
 | `culler.visible(camera, view)` | Lists the chunks of the view that may be visible, loaded or not, in order of their steps from the camera's chunk. `visible_into` reuses your list. |
 | `culler.look(camera, view)`, then `culler.seen()` | Gives the same list, and keeps it. A look only walks again for another camera or view, if a link that matters has changed, or after dozens of chunks were loaded, unloaded or marked, so use this each frame. One list is kept, so use `visible_into` for a second camera. |
+| `Aim(eye, direction, up, degrees_across, degrees_high, reach)` | Says where a camera is and what it's pointed at. The eye and the reach are in cells, and the reach is optional. The two vectors may have any length, and the angles are the full ones. `aim.camera(edge)` is the chunk that holds the eye, and `aim.is_in_world(edge)` says whether there is one. |
+| `culler.aimed(aim, view, edge)` | Lists the chunks that may be visible within that aim, in the same order of steps. `aimed_into` reuses your list. It changes nothing in the culler, so each player of a split screen can ask, and `seen()` stays kept. |
 | `culler.links(chunk).connects(a, b)` | Says whether two different faces connect, such as `:low_y` and `:high_y`. |
 
-The list is for every direction, so test it against your frustum afterward. It may have chunks that turn out to be hidden. Since unloaded chunks are open, the whole view may be listed, at 12 bytes a chunk, so give a view that fits in memory.
+Either list may have chunks that turn out to be hidden. Since unloaded chunks are open, the whole view may be listed, at 12 bytes a chunk, so give a view that fits in memory. For an aim with a reach, time and memory go by the part of the view that's within reach, so the view may be the whole world.
+
+`visible` and `look` are for every direction. An aimed list needs no filtering, and leaves out more than a filter could, since its walk has two more limits on the chunks of the view:
+1. Sight stays in the *field*, which is the pyramid that has its tip at the eye. A chunk is outside it if its whole cube is beyond the plane of one side, is behind the eye, or is farther than the reach. Touching counts as inside, and rounding may keep in a chunk that misses by about a 64th of a cell at most.
+2. Sight doesn't go straight through a chunk that's at least two steps farther from the camera's along another axis, since no straight line could.
 
 To draw a slice of some hills and caves with what's culled, run `stet build demo/main.stet -o tmp/demo && tmp/demo`.
 
@@ -82,6 +96,16 @@ Single calls are timed by `stet build bench/main.stet -o tmp/bench && tmp/bench`
 | Refreshing a chunk of cave or hillside | 0.3 µs |
 | Loading a chunk of random noise | 1.1 µs |
 
+The same benchmark times aimed lists, with a camera that turns every frame. These are from an AMD EPYC server with AVX-512, and include making the `Aim`.
+
+| Camera | Every direction | Aimed, 100 by 70 degrees | Aimed, 179 by 179 |
+|-|-:|-:|-:|
+| On the surface | 47 µs | 33 µs | 46 µs |
+| In the caves | 44 µs | 18 µs | 30 µs |
+| With nothing loaded | 28 µs | 39 µs | 54 µs |
+
+The slowest case that's known is a camera outside the view that takes in nearly all of it while nothing is loaded. That takes 50 to 65 µs, which is up to 2.4 times as long as its walk for every direction.
+
 For such a view, the records take about 0.25 MB and the list up to 1.2 MB. Records are kept in panels of 64 chunks along x by 16 along z, at 1,920 bytes each, so a chunk that's far from any other costs a whole panel. A `Cells<16>` is 512 bytes.
 
 ## What's proved
@@ -93,6 +117,13 @@ The proofs cover the tuned code itself, for every edge from 1 to 64, and for any
 - If you remove blocks from a chunk that's up to date, all that was listed stays listed, both while it's outdated and once it's loaded again.
 - No chunk is listed twice or is outside the view, and they come from near to far.
 - The list has no more than it should: just the chunks that a walk can reach through their links without doubling back, as core/sight.stet defines that.
+
+**An aimed list.** These hold of what `aimed` and `aimed_into` give. They take the field to be the chunks that core/field.stet works out with floats. That those are the right ones for the aim is only tested.
+- A chunk of the view is listed if a line of sight reaches it along a straight line from the camera's chunk, through no chunk of the view that's outside the field. Unloaded and outdated chunks don't stop such a line.
+- It has no chunk that `visible` lacks for the same camera's chunk and view, and none that's outside the field, apart from the camera's own.
+- For any one aim, unloading or marking a chunk never shrinks it, and removing blocks loses nothing, as above.
+- No chunk is listed twice or is outside the view, and they come from near to far.
+- It has just the chunks that a walk can reach within the two limits, as core/sight.stet defines them.
 
 **The records.**
 - `Cells.of`, `of_rows`, `air` and `solid` make just the cells that you ask for, and `set_solid` changes just one.
@@ -117,7 +148,11 @@ The proofs' steps are in core/proofs, and in the `prove`, `proof`, `spec` and `i
 
 ## What's only tested
 - That a straight line is such a path of cells. Exact lines are traced through random worlds of blocks, with edges of 4, 5, 9 and 16, and in a view that's 141 chunks long.
-- That real builds do what the code says, with real vectors and several cores. With and without AVX-512, they're compared with a plain flood for nine edges and with a plain walk for 160 views (trial/), and they give the benchmark's checksum from before the package was tuned.
+- That an aim's field has each chunk that touches the pyramid within the reach, and none that misses by a tenth of a cell plus a thousandth of its distance. It's compared with a plain version (trial/aims.stet) near the eye and out to the ends of the world, with extreme lengths and angles, and with an up that's almost along the direction. Exact lines that graze the pyramid's edges are traced through worlds of blocks.
+- That the camera's chunk is the one that holds the eye, and that an aim's mistakes panic.
+- Moving the world, the view and the eye by whole chunks moves an aimed list, and doesn't even change the order of its ties.
+- With a reach, a view of the whole world is listed at once, and a huge one from far outside it.
+- That real builds do what the code says, with real vectors and several cores. With and without AVX-512, they're compared with a plain flood for nine edges and with a plain walk, aimed and not, for 160 views (trial/), and they give the benchmark's checksum from before the package was tuned.
 - A refresh reads each outdated chunk once, and no other. If it fails, it stops there.
 - `Cells.of` and `of_rows` ask for each cell or row once, with z changing slowest.
 - A look keeps its list when nothing that matters has changed.
@@ -125,6 +160,6 @@ The proofs' steps are in core/proofs, and in the `prove`, `proof`, `spec` and `i
 - A full panel of records takes fifteen bits a chunk, and a panel is freed once all its chunks are open.
 - A program can add the package, release the example above, and compile the demo and the benchmarks.
 
-The plain flood and walk in trial/model.stet were written apart from the definitions that the proofs use, so the tests that compare with them check those definitions too.
+The plain flood and walks in trial/model.stet were written apart from the definitions that the proofs use, so the tests that compare with them check those definitions too.
 
-A caller's mistake panics, unless the compiler refuses it first: an edge or a cell that's out of range, a cell of the world that's past the last chunk, a negative radius, heights in the wrong order, or asking whether a face connects to itself.
+A caller's mistake panics, unless the compiler refuses it first: an edge or a cell that's out of range, a cell of the world that's past the last chunk, a negative radius, heights in the wrong order, or asking whether a face connects to itself. For an aim, so does a number that isn't finite, an eye that's past the last chunk, a direction or an up of length 0, an up that's exactly along or against the direction, an angle that isn't strictly between 0 and 180 degrees, or a negative reach.

@@ -1,7 +1,8 @@
 // Tells a block game which chunks can't be seen through solid ground.
 //
 // Give a Culler each chunk's cells as it loads, and tell it which chunks are edited. It keeps only
-// which faces of each chunk connect through air. Each frame, ask it which chunks may be visible.
+// which faces of each chunk connect through air. Each frame, ask it which chunks may be visible, in
+// every direction or within an aim.
 
 pub module
 

@@ -13,11 +13,13 @@ rm -f src/*.tests
 stet add "$package" game/caveculler > added 2>&1 || { cat added >&2; exit 1; }
 if grep "unproved guard" added >&2; then exit 1; fi
 
-expected="405 of 648 chunks
-406 of 648 chunks"
+# There's an edge for each way to flood a chunk. A reach in cells takes in fewer of the larger ones.
+for edge_and_aimed in 16:67 12:92 32:18; do
+  edge=${edge_and_aimed%:*}
+  expected="405 of 648 chunks
+406 of 648 chunks
+${edge_and_aimed#*:} of 648 chunks"
 
-# There's an edge for each way to flood a chunk.
-for edge in 16 12 32; do
   sed -n '/^```stet$/,/^```$/p' "$package/README.md" | sed "/^\`\`\`/d; s/16/$edge/g" > src/main.stet
   stet needs src/main.stet --fix
   stet release
