@@ -91,19 +91,10 @@ pub proof fn aiming_only_leaves_out(
     all_around.has(chunk) and (chunk == camera or field.has(chunk))
   }
 
-  prove every at: Point {
-    every came: Face {
-      every way: Face {
-        if narrow.lets_through(at, came, way) { wide.lets_through(at, came, way) }
-      }
-    }
-  }
-
   prove every chunk in aimed {
     all_around.has(chunk) and (chunk == camera or field.has(chunk))
   } by {
     listed_if_shown(narrow, aimed, chunk)
-    listed_if_shown(wide, all_around, chunk)
     less_blocked_reaches_more(narrow, wide, point_of(chunk))
   }
 }
@@ -169,7 +160,6 @@ pub proof fn more_links_list_more(
   }
 
   prove every chunk in old_list { new_list.has(chunk) } by {
-    listed_if_shown(was, old_list, chunk)
     less_blocked_reaches_more(was, now, point_of(chunk))
   }
 }

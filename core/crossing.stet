@@ -208,7 +208,6 @@ inline fn cross_strip<aimed>(
   // Spreading downward is slow, and an aimed walk crosses much sky here in which nothing spreads.
   is_settled = aimed == 1 and not is_rising and ((seeds >> 1) & straight & ~seeds) == 0
   leaving_x = if is_settled { seeds } else { spread_x(seeds, straight, is_rising) }
-  prove is_spread(seeds, straight, is_rising, leaving_x)
   entered = Flow { ..entering, x: entering.x | (into_next_lane(leaving_x, is_rising) & lanes) }
   leaving = Flow {
     x: into_next_strip(leaving_x, is_rising),

@@ -194,7 +194,6 @@ proof fn pocket_lets_through(
   claim scene.lets_through(spot.chunk, came, way)
 
   if scene.field is not none and came == way {
-    scene.entering_is_outward(spot.chunk, came)
     straight_line_may_cross(scene, ray, spot.chunk, way)
   }
 

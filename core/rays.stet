@@ -110,13 +110,10 @@ proof fn is_at_most_a_step_aside(along: Track, aside: Track, scale: Int, early: 
   claim aside.steps <= along.steps + 1
 
   if aside.steps >= along.steps + 2 {
-    prove aside.steps * scale >= along.steps * scale + 2 * scale and along.steps * scale >= scale
-    prove early * aside.speed > early * along.speed
-    prove aside.speed > along.speed
-    prove late * along.speed > 0
-    prove along.speed > 0
-    prove (late - early) * along.speed >= scale
-    prove late > early
-    prove (late - early) * aside.speed > (late - early) * along.speed
+    // It has gone farther aside than along by the time it comes in, so it's faster that way.
+    prove early * aside.speed > early * along.speed and aside.speed > along.speed
+
+    // Yet from then on it gains a whole chunk along, and at most a chunk aside.
+    prove (late - early) * along.speed >= scale and (late - early) * aside.speed <= scale
   }
 }

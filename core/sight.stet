@@ -159,7 +159,6 @@ proof fn less_blocked_leaves_more(before: Scene, after: Scene, at: Point, way: F
       after.enters(at, came) and after.lets_through(at, came, way)
     }
   } by {
-    before.entering_is_outward(at, came)
     less_blocked_leaves_more(before, after, at.beyond(opposite(came)), came)
   }
 }
@@ -244,24 +243,8 @@ pub proof fn rest_of_view_is_not_listed(whole: Scene, field: Field, part: Region
 
   prove every at: Point { whole.shows(at) == trimmed.shows(at) } by {
     if trimmed.has(at) {
-      prove every each: Point {
-        every came: Face {
-          every way: Face {
-            if each.is_between(whole.camera, at) {
-              whole.lets_through(each, came, way) == trimmed.lets_through(each, came, way)
-            }
-          }
-        }
-      } by {
-        prove whole.has(each) == trimmed.has(each)
-        unfold whole.lets_through(each, came, way)
-        unfold trimmed.lets_through(each, came, way)
-      }
-
       prove every came: Face { whole.enters(at, came) == trimmed.enters(at, came) } by {
         from = at.beyond(opposite(came))
-        whole.entering_is_outward(at, came)
-        trimmed.entering_is_outward(at, came)
         if whole.is_outward(from, came) { only_what_is_between_matters(whole, trimmed, from, came) }
       }
     }

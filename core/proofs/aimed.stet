@@ -58,32 +58,7 @@ proof fn panel_has_limited_strips(
       prove limits.is_right_at(field.camera, corner, rises(slab.heading, 0), first + at)
       prove is_in_octant(slab.scene, slab.heading, point)
       prove has_bit(limit.x, lane) == slab.scene.is_too_far_aside(point, :high_x)
-      prove has_bit(limit.y, lane) == slab.scene.is_too_far_aside(point, :high_y)
-      prove has_bit(limit.z, lane) == slab.scene.is_too_far_aside(point, :high_z)
-      prove has_bit(limit.inside, lane) != slab.scene.is_outside_field(point)
-      prove panel.has(chunk_at(point), slab.scene.grid.get(chunk_at(point)))
-      lane_is_limited(slab.scene, point, strip, limit, lane)
     }
-  }
-}
-
-proof fn lane_is_limited(scene: Scene, at: Point, strip: Strip, limit: Limit, lane: Int) {
-  require scene.has(at), has_bit(limit.inside, lane) != scene.is_outside_field(at)
-  require has_bit(limit.x, lane) == scene.is_too_far_aside(at, :high_x),
-    has_bit(limit.y, lane) == scene.is_too_far_aside(at, :high_y),
-    has_bit(limit.z, lane) == scene.is_too_far_aside(at, :high_z)
-  require every a: Face {
-    every b: Face {
-      a == b or scene.grid.get(chunk_at(at)).connects(a, b) == strip.connects(lane, a, b)
-    }
-  }
-
-  claim every came: Face {
-    every way: Face {
-      scene.lets_through(at, came, way) == limit.connects(strip, lane, opposite(came), way)
-    }
-  } by {
-    unfold scene.lets_through(at, came, way)
   }
 }
 
@@ -151,22 +126,15 @@ proof fn lit_sky_stays_lit(
     slab.mask_has(:is_lane, 0, lane)
     slab.mask_has(:enters(1), run.start + row, lane)
     prove (inside[place_in_panel(chunk_at(at).z)] & lanes) == lanes
-    prove has_bit(inside[place_in_panel(chunk_at(at).z)], lane)
-    prove not slab.scene.is_outside_field(at)
-    prove slab.scene.grid.get(chunk_at(at)) == Links.open()
     prove every came: Face {
       every way: Face {
         slab.scene.lets_through(at, came, way)
           == (came != opposite(way) and not (came == way and slab.scene.is_too_far_aside(at, way)))
       }
-    } by {
-      unfold slab.scene.lets_through(at, came, way)
     }
   }
 
   slab.mask_has(:is_lane, 0, near_lane(slab))
-  slab.mask_has(:enters(2), run.start, near_lane(slab))
-  prove is_lit_sky(run, size)
 }
 
 proof fn lit_row_stays_lit(run: Run, size: Int, row: Int) {
@@ -185,10 +153,7 @@ proof fn lit_row_stays_lit(run: Run, size: Int, row: Int) {
       and slab.is_true(:passes(1), lane, at) == slab.has(lane)
       and slab.is_true(:passes(2), lane, at) == slab.has(lane)
   } by {
-    if slab.has(lane) {
-      sight_turns(run, size, row, lane)
-      sight_goes_on(run, size, row, lane)
-    }
+    if slab.has(lane) { sight_goes_on(run, size, row, lane) }
   }
 
   slab.is_mask(lanes, :is_entered, at)
@@ -196,20 +161,8 @@ proof fn lit_row_stays_lit(run: Run, size: Int, row: Int) {
   slab.is_mask(lanes, :passes(2), at)
 }
 
-// What comes in along y turns, and so enters the next lane and the next row.
-proof fn sight_turns(run: Run, size: Int, row: Int, lane: Int) {
-  (slab, at) = (run.slab, run.start + row)
-
-  require is_lit_sky(run, size), 0 <= row < size, slab.has(lane)
-
-  claim slab.is_true(:is_entered, lane, at)
-    and slab.is_true(:passes(0), lane, at)
-    and slab.is_true(:passes(2), lane, at)
-
-  prove is_clear(slab.scene, slab.at(lane, at)) and slab.is_true(:enters(1), lane, at)
-}
-
-// That turns again to go on along y. Only the first chunk of all has no such neighbor before it.
+// What comes in along y turns into the next lane and the next row, and there turns again to go on
+// along y. Only the first chunk of all has no such neighbor before it.
 proof fn sight_goes_on(run: Run, size: Int, row: Int, lane: Int) {
   (slab, at) = (run.slab, run.start + row)
 
@@ -219,12 +172,8 @@ proof fn sight_goes_on(run: Run, size: Int, row: Int, lane: Int) {
 
   prove is_clear(slab.scene, slab.at(lane, at)) and slab.is_true(:enters(1), lane, at)
   if row > 0 {
-    sight_turns(run, size, row - 1, lane)
     octant_has_three_ways(slab.scene, slab.heading, slab.at(lane, at - 1), 2)
-    prove slab.is_true(:enters(2), lane, at)
   } else if lane != near_lane(slab) {
-    sight_turns(run, size, row, slab.lane_before(lane))
     slab.enters_along_x(lane, at)
-    prove slab.is_true(:enters(0), lane, at)
   }
 }
