@@ -100,9 +100,9 @@ The same benchmark times aimed lists, with a camera that turns every frame. Thes
 
 | Camera | Every direction | Aimed, 100 by 70 degrees | Aimed, 179 by 179 |
 |-|-:|-:|-:|
-| On the surface | 47 µs | 33 µs | 46 µs |
-| In the caves | 44 µs | 18 µs | 30 µs |
-| With nothing loaded | 28 µs | 39 µs | 54 µs |
+| On the surface | 46 µs | 31 µs | 44 µs |
+| In the caves | 42 µs | 17 µs | 28 µs |
+| With nothing loaded | 28 µs | 36 µs | 51 µs |
 
 The slowest case that's known is a camera outside the view that takes in nearly all of it while nothing is loaded. That takes 50 to 65 µs, which is up to 2.4 times as long as its walk for every direction.
 

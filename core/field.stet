@@ -4,7 +4,6 @@
 // Lengths here are in chunks, and are measured from the low corner of the camera's chunk. So they
 // round alike wherever in the world the camera is.
 
-import hint
 import vectors { Vec3, vec3 }
 import ./aim { Aim, plane_count }
 import ./bits { lanes_from }
@@ -131,7 +130,6 @@ fn corner_of_panel(chunk: Chunk) -> Chunk {
 }
 
 simd fn Field.rows_from(self, corner: Chunk) -> [u64; panel_width] {
-  hint.no_inline()
   (y, first_z) = (F64(corner.y) - F64(@camera.y), F64(corner.z) - F64(@camera.z))
   var zs = [0.0; panel_width]
   for k in 0..panel_width { zs[k] = first_z + F64(i32(k)) }

@@ -1,7 +1,6 @@
 // The two limits that an aim puts on sight, as masks of lanes. Sight doesn't enter a chunk that's
 // outside the field, and doesn't go straight through one where no line from the eye could.
 
-import hint
 import ./bits { lanes_from }
 import ./grid { Strip, panel_width, place_in_panel, place_in_strip, strip_length }
 import ./links { Face }
@@ -59,7 +58,6 @@ simd fn limits_on_side<rising>(camera: Chunk, corner: Chunk, inside: [u64; panel
   claim result.first == place_in_panel(corner.z) and result.inside == inside
   claim every place in 0..panel_width { result.is_right_at(camera, corner, rising == 1, place) }
 
-  hint.no_inline()
   first = place_in_panel(corner.z)
   camera_lane = Int(camera.x) - corner.x + place_in_strip(corner.x)
   (dy, first_dz) = ((Int(corner.y) - camera.y).abs(), Int(corner.z) - first - camera.z)
