@@ -3,8 +3,7 @@
 ## Open questions
 Each has the answer that the package gives today.
 
-- **Must an aimed list take at most twice as long as the other walk for any camera at all?** It does for the benchmark's cameras, at any angle up to 179 degrees. From outside the view, with nothing loaded and nearly all of it in the field, it takes up to 2.4 times as long.
-- **What should an eye that's exactly on an edge or a corner of its chunk see, when it looks diagonally away from that chunk?** Its line has to get out through one of the two or three neighbors at that edge or corner, like any line between blocks that touch there. If they're all rock, the chunk beyond is left out, though the eye touches it. Listing it would break rule 9.
+- **Should the cells count while the camera's chunk is unloaded or outdated?** They don't, since rule 2 says that such a chunk hides nothing. So a game that asks between an edit there and the refresh gets the hills for that frame. If rule 2 may give way to cells that are handed over, they could always count, and the culler needn't remember which open chunks are loaded.
 
 ## Rules that must always hold
 1. A chunk that I could see along a straight line is never left out.
@@ -16,11 +15,12 @@ Each has the answer that the package gives today.
 7. A refresh reads only the chunks that I've edited.
 8. An aimed list never leaves out a chunk of the view that a straight line from the eye reaches, within the field and the reach, wherever I stand and look.
 9. An aimed list has no chunk that the list for every direction lacks, for the same camera's chunk and view.
+10. Giving the cells of the camera's chunk never adds a chunk to an aimed list.
 
-Rule 1 is about the list for every direction. Rules 2 to 6 hold for any one aim too.
+Rule 1 is about the list for every direction. Rules 2 to 6 hold for any one aim too, with the cells or without.
 
 ## Other rules
-- Sight leaves the camera's chunk by every face, even if the camera is inside rock. So that chunk and its six neighbors are always listed, if they're in the view. An aimed list has only those neighbors that are in the field too.
+- Unless its cells are given, sight leaves the camera's chunk by every face, even if the camera is inside rock. So that chunk and its six neighbors are always listed, if they're in the view. An aimed list has only those neighbors that are in the field too.
 - A record doesn't say where on a face the air is. So two tunnels that end on the same wall between chunks count as joined, even if they miss each other.
 - The camera may be outside the view, as when it flies above the world. Chunks outside the view are never listed, and hide nothing even if they're loaded.
 - Chunks at the same distance come in no promised order.
@@ -44,6 +44,14 @@ Rule 1 is about the list for every direction. Rules 2 to 6 hold for any one aim 
 - On the benchmark's view, it takes at most twice as long as the walk for every direction. With a reach, time and memory go by the part of the view within reach.
 - These are a caller's mistakes: a number that isn't finite, an eye past the last chunk, a direction or an up of length 0, an up exactly along or against the direction, an angle that isn't strictly between 0 and 180 degrees, and a negative reach.
 
+### An aimed list with the cells of the camera's chunk
+- The cells' edge is the chunks' edge.
+- The eye's air is the cell that holds the eye, if that's air, and all the air that's joined to it through the faces of cells within that chunk.
+- An eye on a wall between cells is in the higher one, and its lines of sight start there. If that cell is solid, the eye has no air, whichever way it looks.
+- Sight leaves the camera's chunk only by the faces that the eye's air touches, and a neighbor behind any other face isn't listed. The camera's chunk is listed if it's in the view.
+- The cells make no difference if the camera's chunk is outside the view, isn't loaded or is outdated.
+- The cells aren't kept. With an edge of 16, they add no more than a few microseconds to a frame.
+
 ### Settled by the owner
 SPEC.md leaves these open, and the owner has said that each answer stands.
 
@@ -55,3 +63,5 @@ SPEC.md leaves these open, and the owner has said that each answer stands.
 - **Should the chunk that has been outdated longest be refreshed first?** It isn't: `outdated_chunks()` has no promised order. If a game loads the first few each frame while it marks as many new ones, the older ones wait until the edits slow down. They're open meanwhile, so the cost is extra drawing.
 - **Should a refresh go on past a chunk whose cells can't be read?** It stops there, and the chunks that it hasn't flooded stay outdated. So a chunk that always fails can hold up all the others, until the game unloads it or gives no cells for it.
 - **May the list shrink at the refresh that follows digging?** Yes. A marked chunk is open, so more may be listed until it's refreshed. Digging never takes it below what it was when that chunk was last up to date.
+- **Must an aimed list take at most twice as long as the other walk for any camera at all?** No. It does for the benchmark's cameras, at any angle up to 179 degrees. From outside the view, with nothing loaded and nearly all of it in the field, it takes up to 2.4 times as long.
+- **What should an eye that's exactly on an edge or a corner of its chunk see, when it looks diagonally away from that chunk?** Its line has to get out through one of the two or three neighbors at that edge or corner, like any line between blocks that touch there. If they're all rock, the chunk beyond is left out, though the eye touches it. Listing it would break rule 9.
