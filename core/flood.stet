@@ -1,4 +1,4 @@
-// Floods a chunk's air to learn which of its faces connect.
+// Floods a chunk's air to learn which of its faces connect, or which ones a cell's air leads to.
 
 part proofs/flood, proofs/row_flood, proofs/row_queue
 
@@ -7,7 +7,7 @@ import ./cells { Cells, cube_of, is_row_of, max_edge, whole_piece }
 import ./links { Face, Faces, Links, faces_of, has_face }
 import ./pockets { Cube, Steps }
 import ./points { Point, opposite }
-import ./vector_flood { links_by_vectors }
+import ./vector_flood { exits_by_vectors, links_by_vectors }
 
 // Below this edge, a chunk has so few rows that it's quicker to flood them one at a time.
 const least_vector_edge = 5
@@ -35,6 +35,22 @@ pub simd fn links_of<n>(cells: Cells<n>) -> Links {
   } else {
     links_by_rows(cells)
   }
+}
+
+// Finds the faces that the air around one cell touches, which is none if that cell is solid.
+internal simd fn exits_of<n>(cells: Cells<n>, x: Int, y: Int, z: Int) -> Faces {
+  require 1 <= n <= max_edge, 0 <= x < n, 0 <= y < n, 0 <= z < n
+  claim cube_of(cells).has_exits(Point { x, y, z }, result)
+  claim never allocates
+  claim never panics
+  claim terminates
+
+  if cells.is_solid(x, y, z) { return 0 }
+  if n == vector_flood.edge { return exits_by_vectors(cells.pieces, x, y, z) }
+
+  var dry = rows_of(cells), seeds = [u64(0); n * n], queue = [u16(0); n * n]
+  spec cube = cube_of(cells)
+  fill_pocket(n, edit dry, edit seeds, edit queue, z * n + y, u64(1) << x, proof_only(cube))
 }
 
 // Fills out a small chunk by repeating its last cell along each axis, which changes no link.
@@ -74,14 +90,22 @@ fn links_by_rows<n>(cells: Cells<n>) -> Links {
   require 1 <= n <= max_edge
   claim cube_of(cells).has_links(result)
 
-  var dry = [u64(0); n * n], seeds = [u64(0); n * n], queue = [u16(0); n * n]
-  for at in 0..n * n {
-    invariant every done in 0..at { is_row_of(cube_of(cells), done, dry[done]) }
+  var dry = rows_of(cells), seeds = [u64(0); n * n], queue = [u16(0); n * n]
+  flood_pockets(n, edit dry, edit seeds, edit queue, proof_only(cube_of(cells)))
+}
 
-    dry[at] = cells.row(at)
+inline fn rows_of<n>(cells: Cells<n>) -> [u64; n * n] {
+  require 1 <= n <= max_edge
+  claim every at in 0..n * n { is_row_of(cube_of(cells), at, result[at]) }
+
+  var rows = [u64(0); n * n]
+  for at in 0..n * n {
+    invariant every done in 0..at { is_row_of(cube_of(cells), done, rows[done]) }
+
+    rows[at] = cells.row(at)
   }
 
-  flood_pockets(n, edit dry, edit seeds, edit queue, proof_only(cube_of(cells)))
+  rows
 }
 
 // The functions from here on take the edge as a number, so that one proof covers every edge.

@@ -1,5 +1,5 @@
 import random
-import ../trial/model { plain_links }
+import ../trial/model { plain_exits, plain_links }
 import ../demo/terrain { Terrain }
 import ./links { Face }
 import ./space { Chunk, Region }
@@ -120,4 +120,50 @@ test "a passage that winds back and forth is followed to its end" {
   expect pairs_in(links_of(cells)) == Set.of([(Face.low_z, Face.high_y), (:high_y, :low_z)])
   cells.set_solid(30, 9, 31, true)
   expect links_of(cells) == Links.sealed()
+}
+
+fn exits_from<n>(cells: Cells<n>, x: Int, y: Int, z: Int) -> Set<Face> {
+  exits = exits_of(cells, x, y, z)
+  Set.of(Face.all.filter(face => ((exits >> Int(face)) & 1) == 1))
+}
+
+fn has_plain_exits<n>(cells: Cells<n>, x: Int, y: Int, z: Int) -> Bool {
+  exits_from(cells, x, y, z) == plain_exits(n, (x, y, z), (i, j, k) => cells.is_solid(i, j, k))
+}
+
+test "each cell of every chunk with an edge of 1 or 2 has the exits of a plain flood" {
+  for air in 0..256 {
+    expect has_plain_exits(Cells<1>.of_rows((_, _) => u64(air)), 0, 0, 0)
+    cells = Cells<2>.of_rows((y, z) => u64(air >> (z * 4 + y * 2)))
+    for at in 0..8 { expect has_plain_exits(cells, at % 2, at / 2 % 2, at / 4) }
+  }
+}
+
+// Tries one cell, which is most often solid, and then a few of air.
+fn check_exits<n>(edit rng: random.Rng) {
+  for cells in [speckled<n>(rng.below(1 << 30)), wormy<n>(edit rng)] {
+    var tried = 0
+    for _ in 0..500 {
+      (x, y, z) = (rng.below(n), rng.below(n), rng.below(n))
+      if tried > 0 and cells.is_solid(x, y, z) { continue }
+      expect has_plain_exits(cells, x, y, z)
+      tried += 1
+      if tried == 4 { break }
+    }
+  }
+}
+
+test "a cell among speckles or thin passages has the exits of a plain flood" (seed: Int) {
+  var rng = random.new(seed)
+  check_exits<5>(edit rng)
+  check_exits<16>(edit rng)
+  check_exits<17>(edit rng)
+}
+
+// The vector flood takes each two cells along z as one.
+test "a cell has no exit by way of the solid one that's paired with it" {
+  (z, exits) = each<(Int, List<Face>)>((0, [:low_z]), (1, []), (14, []), (15, [:high_z]))
+  cells = Cells<16>.of((i, j, k) => (i, j, k) != (5, 6, z))
+  expect exits_from(cells, 5, 6, z) == Set.of(exits)
+  expect exits_from(cells, 5, 6, z ^ 1).is_empty()
 }

@@ -1,7 +1,7 @@
 // Says which faces of a chunk connect through air, a cell at a time. It's what the floods are
 // proved against, and none of it runs.
 
-import ./links { Face, Links }
+import ./links { Face, Faces, Links, has_face }
 import ./points { Point, opposite }
 
 // A chunk's cells, stored as they are in `Cells`.
@@ -43,6 +43,11 @@ pub spec fn Cube.touches(self, cell: Point, face: Face) -> Bool {
   claim if result { @is_air(cell) }
 
   any steps: Steps { @leads(cell, face, steps.count) }
+}
+
+// Whether a set has just the faces that a cell's pocket touches. A solid cell is in no pocket.
+internal spec fn Cube.has_exits(self, cell: Point, faces: Faces) -> Bool {
+  every face: Face { has_face(faces, face) == @touches(cell, face) }
 }
 
 // Whether a pocket of air touches both faces.

@@ -104,6 +104,20 @@ internal simd fn links_by_vectors(rows: [u16]) -> Links {
   Links { bits: linked }
 }
 
+// Finds the faces that the pocket around one cell of air touches.
+internal simd fn exits_by_vectors(rows: [u16], x: Int, y: Int, z: Int) -> Faces {
+  require rows.size == edge * edge, 0 <= x < edge, 0 <= y < edge, 0 <= z < edge
+  proved require cube_of(rows).is_air(Point { x, y, z })
+  claim cube_of(rows).has_exits(Point { x, y, z }, result)
+
+  (near, far) = (half_of_pairs<0>(rows), half_of_pairs<1>(rows))
+  maze = Maze.new(near, far)
+  (row, cell) = (u16(z / 2 * edge + y), u16(1) << x)
+  var wet = volume_of((v, k) => if u16(v * lanes + k) == row { cell } else { 0 })
+  _ = maze.fill(edit wet, all_pairs)
+  maze.faces_touched(wet)
+}
+
 // These pairs aren't linked yet, and the air that's left touches both of their faces.
 inline fn Maze.possible_pairs(self, linked: u16, dry: Volume, unsettled: Faces) -> u16 {
   claim result <= all_pairs and @are_possible(result, linked, dry, unsettled)

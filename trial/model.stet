@@ -38,6 +38,24 @@ pub fn plain_links(edge: Int, is_solid: fn(Int, Int, Int) -> Bool) -> Set<(Face,
   pairs
 }
 
+// Returns the faces that the eye's air touches, by visiting one cell at a time.
+pub fn plain_exits(edge: Int, eye: Point, is_solid: fn(Int, Int, Int) -> Bool) -> Set<Face> {
+  var to_visit: List<Point> = [eye], visited = Set<Point>(), touched = Set<Face>()
+  while to_visit.pop() is some(cell) {
+    if is_solid(cell.0, cell.1, cell.2) or not visited.add(cell) { continue }
+    for face in Face.all {
+      next = beyond(cell, face)
+      if is_between(next, (0, 0, 0), (edge - 1, edge - 1, edge - 1)) {
+        to_visit.push(next)
+      } else {
+        touched.add(face)
+      }
+    }
+  }
+
+  touched
+}
+
 // The cell or chunk that's on the other side of a face.
 pub fn beyond(point: Point, face: Face) -> Point {
   (x, y, z) = point
