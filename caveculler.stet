@@ -14,7 +14,7 @@ import ./core/cells { cube_of }
 import ./core/field { Field }
 import ./core/flood { links_of }
 import ./core/grid { Grid }
-import ./core/links
+import ./core/links { all_faces }
 import ./core/outlook { Outlook }
 import ./core/sight { Scene, point_of, rest_of_view_is_not_listed }
 import ./core/space
@@ -152,7 +152,7 @@ pub fn Culler.visible(self, camera: Chunk, view: Region) -> List<Chunk> {
 pub fn Culler.visible_into(self, camera: Chunk, view: Region, edit chunks: List<Chunk>) {
   claim @scene(camera, view).is_listed_in(chunks)
 
-  walk(@grid, camera, view, none, edit chunks)
+  walk(@grid, camera, view, none, all_faces, edit chunks)
 }
 
 // Makes `seen()` the list that `visible` would return, which is the quickest way to get one each
@@ -189,7 +189,7 @@ pub fn Culler.aimed_into(self, aim: Aim, view: Region, edge: Int, edit chunks: L
 
   field = Field(aim, view, edge)
   if field.in_reach is some(part) {
-    walk(@grid, field.camera, part, field, edit chunks)
+    walk(@grid, field.camera, part, field, all_faces, edit chunks)
     proof rest_of_view_is_not_listed(@aimed_scene(field.camera, view, field), field, part, chunks)
   } else {
     chunks.clear()

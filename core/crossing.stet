@@ -239,7 +239,7 @@ inline fn passing(strip: Strip, limit: Limit, heading: Heading, axis: Int, enter
 }
 
 // The face that sight leaves by along an axis. It enters by that of the opposite heading.
-inline fn far_face(heading: Heading, axis: Int) -> Face {
+internal inline fn far_face(heading: Heading, axis: Int) -> Face {
   require 0 <= axis < 3
   claim result == way_of(heading, axis)
 

@@ -124,7 +124,7 @@ test "a passage that winds back and forth is followed to its end" {
 
 fn exits_from<n>(cells: Cells<n>, x: Int, y: Int, z: Int) -> Set<Face> {
   exits = exits_of(cells, x, y, z)
-  Set.of(Face.all.filter(face => ((exits >> Int(face)) & 1) == 1))
+  Set.of(Face.all.filter(face => has_face(exits, face)))
 }
 
 fn has_plain_exits<n>(cells: Cells<n>, x: Int, y: Int, z: Int) -> Bool {

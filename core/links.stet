@@ -4,7 +4,9 @@
 pub type Face = low_x | high_x | low_y | high_y | low_z | high_z
 
 // A set of faces, in which bit `Int(face)` stands for a face.
-internal type Faces = Int where 0 <= it < 64
+pub type Faces = Int where 0 <= it < 64
+
+pub const all_faces: Faces = 0b111111
 
 internal inline fn faces_of(
   low_x: Bool,
@@ -132,7 +134,7 @@ internal spec fn has_pair(pairs: u16, a: Face, b: Face) -> Bool {
   a != b and ((pairs >> pair_of(a, b)) & 1) == 1
 }
 
-internal spec fn has_face(faces: Faces, face: Face) -> Bool { ((faces >> Int(face)) & 1) == 1 }
+internal inline fn has_face(faces: Faces, face: Face) -> Bool { ((faces >> Int(face)) & 1) == 1 }
 
 // No two pairs share a bit, and a pair has the same bit from either end.
 pub proof fn each_pair_has_its_own_bit(a: Face, b: Face, c: Face, d: Face) {

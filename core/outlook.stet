@@ -2,7 +2,7 @@
 // few edits change which of a chunk's faces connect, so most frames can reuse the last one's list.
 
 import ./grid { Grid }
-import ./links { Face, Links, faces_of, has_pair, pairs_among }
+import ./links { Face, Links, all_faces, faces_of, has_pair, pairs_among }
 import ./points { Point, opposite }
 import ./sight { Scene, less_blocked_reaches_more, point_of }
 import ./space { Chunk, Region }
@@ -77,7 +77,7 @@ pub fn Outlook.update(edit self, grid: Grid, camera: Chunk, view: Region) {
   })
 
   proof if is_current { unusable_pairs_hide_nothing(from, @last_grid, grid, @chunks) }
-  if not is_current { walk(grid, camera, view, none, edit @chunks) }
+  if not is_current { walk(grid, camera, view, none, all_faces, edit @chunks) }
   @from = from
   @changed.clear()
   @last_grid = proof_only(grid)

@@ -3,12 +3,18 @@
 
 import ./field { Field, is_nearest_part }
 import ./grid { Grid }
-import ./links { Face }
+import ./links { Face, Faces, all_faces, has_face }
 import ./points { Point, opposite }
 import ./space { Chunk, Region }
 
-// Only an aimed list has a field.
-pub spec data Scene { grid: Grid, camera: Point, view: Region, field: Field? = none }
+// Only an aimed list has a field. The exits are the faces by which sight leaves the camera's chunk.
+pub spec data Scene {
+  grid: Grid,
+  camera: Point,
+  view: Region,
+  field: Field? = none,
+  exits: Faces = all_faces,
+}
 
 // A walk is only given the part of a view that's within reach.
 pub spec fn Scene.is_valid(self) -> Bool {
@@ -64,14 +70,17 @@ pub spec fn Scene.is_outward(self, from: Point, way: Face) -> Bool {
   from.beyond(way).steps_from(@camera) > from.steps_from(@camera)
 }
 
-// Whether sight goes one way out of a chunk. It leaves the camera's by every face.
+// Whether sight goes one way out of the camera's chunk, which is open if it's outside the view.
+pub spec fn Scene.has_exit(self, way: Face) -> Bool { not @has(@camera) or has_face(@exits, way) }
+
+// Whether sight goes one way out of a chunk.
 pub spec fn Scene.leaves(self, at: Point, way: Face) -> Bool {
   opaque
 
   decreases at.steps_from(@camera)
 
   @is_outward(at, way)
-    and (at == @camera or any came: Face {
+    and ((at == @camera and @has_exit(way)) or any came: Face {
       from = at.beyond(opposite(came))
       from.steps_from(@camera) < at.steps_from(@camera)
         and @leaves(from, came)

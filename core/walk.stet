@@ -6,14 +6,14 @@
 
 part proofs/aimed, proofs/legs, proofs/walk
 
-import ./crossing { cross_open, cross_strips, into_next_lane, into_next_strip }
+import ./crossing { cross_open, cross_strips, far_face, into_next_lane, into_next_strip }
 import ./field { Field }
 import ./grid {
   Grid, Panel, Strip, is_in_same_panel, open_panel, open_panel_is_open, panel_width, place_in_panel,
   place_in_strip, strip_length,
 }
 import ./limits { Limit, Limits, unused_limits }
-import ./links { Face, Links }
+import ./links { Face, Faces, Links, has_face }
 import ./listing { list_near_to_far, times_in }
 import ./points { Point, opposite }
 import ./sight { Scene, is_near_to_far, point_of }
@@ -26,19 +26,32 @@ import ./space { Chunk, Region }
 
 // Replaces what's in `chunks` with those of the view that can be reached, from near to far. All
 // that's outside the view is open. With a field, the limits of an aim apply to all that's inside
-// it.
-pub fn walk(grid: Grid, camera: Chunk, view: Region, field: Field?, edit chunks: List<Chunk>) {
-  spec scene = Scene { grid, camera: point_of(camera), view, field }
+// it. If the camera's chunk is inside it, sight leaves that chunk only by `exits`.
+pub fn walk(
+  grid: Grid,
+  camera: Chunk,
+  view: Region,
+  field: Field?,
+  exits: Faces,
+  edit chunks: List<Chunk>,
+) {
+  spec scene = Scene { grid, camera: point_of(camera), view, field, exits }
   proved require scene.is_valid()
   claim scene.is_listed_in(chunks)
 
-  list_near_to_far(find_sightings(grid, camera, view, field), edit chunks)
+  list_near_to_far(find_sightings(grid, camera, view, field, exits), edit chunks)
   proof sightings_are_the_list(scene, chunks)
 }
 
 // Finds each of those chunks once.
-fn find_sightings(grid: Grid, camera: Chunk, view: Region, field: Field?) -> Sightings {
-  spec scene = Scene { grid, camera: point_of(camera), view, field }
+fn find_sightings(
+  grid: Grid,
+  camera: Chunk,
+  view: Region,
+  field: Field?,
+  exits: Faces,
+) -> Sightings {
+  spec scene = Scene { grid, camera: point_of(camera), view, field, exits }
   proved require scene.is_valid()
   claim result.center == center_of(scene)
   claim every at: Point { result.times(at) == Int(scene.shows(at)) }
@@ -57,7 +70,16 @@ fn find_sightings(grid: Grid, camera: Chunk, view: Region, field: Field?) -> Sig
       for k, z in zs {
         invariant has_octants_before(found, scene, xs, ys, zs, (i, j, k))
 
-        sweep(grid, field, Octant { x, y, z }, spans, edit light, edit found, proof_only(scene))
+        sweep(
+          grid,
+          field,
+          exits,
+          Octant { x, y, z },
+          spans,
+          edit light,
+          edit found,
+          proof_only(scene),
+        )
       }
     }
   }
@@ -175,6 +197,7 @@ data Light {
 simd fn sweep(
   grid: Grid,
   field: Field?,
+  exits: Faces,
   octant: Octant,
   spans: [Span],
   edit light: Light,
@@ -182,6 +205,7 @@ simd fn sweep(
   scene: ProofOnly<Scene>,
 ) {
   proved require scene.is_made_of(grid, field)
+    and scene.exits == exits
     and octant.is_of(scene)
     and are_spans(spans, octant.x)
     and is_for(found, scene)
@@ -220,6 +244,7 @@ simd fn sweep(
     sweep_layer(
       grid,
       field,
+      exits,
       octant,
       spans,
       layer,
@@ -240,6 +265,7 @@ simd fn sweep(
 inline fn sweep_layer(
   grid: Grid,
   field: Field?,
+  exits: Faces,
   octant: Octant,
   spans: [Span],
   layer: Size,
@@ -251,6 +277,7 @@ inline fn sweep_layer(
 ) {
   require layer < octant.y.count, seen.size == octant.z.count, along_x.size == seen.size
   proved require scene.is_made_of(grid, field)
+    and scene.exits == exits
     and octant.is_of(scene)
     and are_spans(spans, octant.x)
     and is_for(found, scene)
@@ -293,6 +320,7 @@ inline fn sweep_layer(
     sweep_span(
       grid,
       field,
+      exits,
       octant,
       layer,
       span,
@@ -316,6 +344,7 @@ inline fn sweep_layer(
 inline fn sweep_span(
   grid: Grid,
   field: Field?,
+  exits: Faces,
   octant: Octant,
   layer: Size,
   span: Span,
@@ -326,7 +355,9 @@ inline fn sweep_span(
 ) {
   require seen.size == octant.z.count, along_x.size == seen.size, along_y.size == seen.size
   require layer < octant.y.count
-  proved require slab.scene.is_made_of(grid, field) and is_slab_of(slab, octant, layer, span)
+  proved require slab.scene.is_made_of(grid, field)
+    and slab.scene.exits == exits
+    and is_slab_of(slab, octant, layer, span)
   proved require is_handed(slab, along_x) and is_entering(slab, along_y)
   claim every row in 0..seen.size { is_swept(slab, row, along_x[row], along_y[row], seen[row]) }
 
@@ -338,9 +369,11 @@ inline fn sweep_span(
     and octant.y.start != :at_side
     and octant.z.start != :at_side
 
-  // Nothing says where in its chunk the camera is, so sight leaves that chunk by every face.
+  // Sight leaves the camera's chunk by its exits, whatever its links are.
   var camera = if has_camera { span.first_lane } else { 0 }
-  if has_camera { along_x[0] = into_next_lane(camera, is_rising) & span.lanes }
+  if has_camera {
+    along_x[0] = into_next_lane(leaving(camera, exits, octant.heading(), 0), is_rising) & span.lanes
+  }
 
   var along_z = if octant.z.start == :at_side { span.lanes } else { 0 }
   var start: Size = 0
@@ -374,16 +407,23 @@ inline fn sweep_span(
     )
     if camera != 0 {
       proof camera_row_is_swept(slab, xs[0], ys[0], reached[0])
-      xs[0] |= into_next_strip(camera, is_rising)
-      ys[0] |= camera
-      reached[0] |= camera
-      along_z |= replace(edit camera, 0)
+      xs[0] |= into_next_strip(leaving(camera, exits, octant.heading(), 0), is_rising)
+      ys[0] |= leaving(camera, exits, octant.heading(), 1)
+      along_z |= leaving(camera, exits, octant.heading(), 2)
+      reached[0] |= replace(edit camera, 0)
     } else {
       proof run_is_swept(run, xs, ys, along_z, reached)
     }
 
     start = end
   }
+}
+
+// The camera's lane, if sight leaves its chunk along an axis.
+inline fn leaving(camera: u64, exits: Faces, heading: Heading, axis: Int) -> u64 {
+  require 0 <= axis < 3
+
+  if has_face(exits, far_face(heading, axis)) { camera } else { 0 }
 }
 
 // Crosses some rows that are in one panel, as crossing.stet describes. `corner` is a chunk of the

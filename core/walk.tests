@@ -1,11 +1,11 @@
 import random { Rng }
 import ../trial/aims { PlainAim, any_aim }
-import ../trial/model { lists_in_order, plain_aimed, plain_visible }
-import ./links { Links }
+import ../trial/model { beyond, lists_in_order, plain_aimed, plain_visible }
+import ./links { Links, all_faces }
 
 fn walked(grid: Grid, camera: Chunk, view: Region) -> List<Chunk> {
   var chunks = List.filled(5, Chunk(7, 7, 7))  // This stands for the last frame's list.
-  walk(grid, camera, view, none, edit chunks)
+  walk(grid, camera, view, none, all_faces, edit chunks)
   chunks
 }
 
@@ -116,18 +116,22 @@ test "a view of a hundred thousand chunks agrees with a plain walk" {
 }
 
 fn agrees_when_aimed(edit rng: Rng, grid: Grid, camera: Chunk, view: Region) -> Bool {
-  agrees_with_plain_aimed(grid, any_aim(edit rng, camera, 16), view)
+  aim = any_aim(edit rng, camera, 16)
+  [all_faces, any_exits(edit rng)].all(exits => agrees_with_plain_aimed(grid, aim, view, exits))
 }
 
+fn any_exits(edit rng: Rng) -> Faces { rng.below(all_faces + 1) }
+
 // field.tests checks the field itself, so this takes its word for which chunks are in it.
-fn agrees_with_plain_aimed(grid: Grid, plain: PlainAim, view: Region) -> Bool {
+fn agrees_with_plain_aimed(grid: Grid, plain: PlainAim, view: Region, exits: Faces) -> Bool {
   field = Field(plain.aim(), view, 16)
   camera = field.camera
   var chunks = List<Chunk>()
-  if field.in_reach is some(part) { walk(grid, camera, part, field, edit chunks) }
+  if field.in_reach is some(part) { walk(grid, camera, part, field, exits, edit chunks) }
   expected = plain_aimed(
     camera,
     view,
+    Set.of(Face.all.filter(face => has_face(exits, face))),
     chunk => ((field.panel(chunk)[place_in_panel(chunk.z)] >> place_in_strip(chunk.x)) & 1) == 1,
     (chunk, a, b) => grid.get(chunk).connects(a, b),
   )
@@ -166,5 +170,19 @@ test "a wide aim agrees with a plain walk through an almost empty sky" (seed: In
   }
 
   wide = PlainAim { ..any_aim(edit rng, camera, 16), degrees_across: 179.0, degrees_high: 179.0 }
-  expect agrees_with_plain_aimed(grid, wide, view)
+  expect agrees_with_plain_aimed(grid, wide, view, all_faces)
+  expect agrees_with_plain_aimed(grid, wide, view, any_exits(edit rng))
+}
+
+test "a neighbor is listed just if it's behind an exit, on either side of a seam" {
+  camera = each(Chunk(-1, 0, -1), Chunk(0, 0, 0), Chunk(5, 0, 5))
+  for exits in 0..=all_faces {
+    var chunks = List<Chunk>()
+    walk(Grid.new(), camera, Region.around(camera, 1), none, exits, edit chunks)
+    expect chunks[0] == camera
+    for face in Face.all {
+      (x, y, z) = beyond((Int(camera.x), Int(camera.y), Int(camera.z)), face)
+      expect chunks.has(Chunk(i32(x), i32(y), i32(z))) == has_face(exits, face)
+    }
+  }
 }

@@ -122,6 +122,7 @@ fn is_aimed_right(culler: Culler, field: PlainField, camera: Chunk, view: Region
     plain_aimed(
       camera,
       view,
+      Set.of(Face.all),
       chunk => field.has(chunk) else keeps_near_misses,
       (chunk, a, b) => culler.links(chunk).connects(a, b),
     )

@@ -88,17 +88,19 @@ pub fn plain_visible(
   view: Region,
   connects: fn(Chunk, Face, Face) -> Bool,
 ) -> Set<Chunk> {
-  follow_paths(camera, view, _ => true, connects)
+  follow_paths(camera, view, Set.of(Face.all), _ => true, connects)
 }
 
-// The same, with the two limits of an aimed list.
+// The same, with the two limits of an aimed list. If the camera's chunk is in the view, paths leave
+// it only by `exits`.
 pub fn plain_aimed(
   camera: Chunk,
   view: Region,
+  exits: Set<Face>,
   is_in_field: fn(Chunk) -> Bool,
   connects: fn(Chunk, Face, Face) -> Bool,
 ) -> Set<Chunk> {
-  follow_paths(camera, view, is_in_field, (chunk, a, b) => {
+  follow_paths(camera, view, exits, is_in_field, (chunk, a, b) => {
     steps = [Int(chunk.x) - camera.x, Int(chunk.y) - camera.y, Int(chunk.z) - camera.z]
     is_too_far_aside = steps.any(other => other.abs() >= steps[Int(a) / 2].abs() + 2)
     connects(chunk, a, b) and not (b == opposite(a) and is_too_far_aside)
@@ -108,6 +110,7 @@ pub fn plain_aimed(
 fn follow_paths(
   camera: Chunk,
   view: Region,
+  exits: Set<Face>,
   may_enter: fn(Chunk) -> Bool,
   connects: fn(Chunk, Face, Face) -> Bool,
 ) -> Set<Chunk> {
@@ -128,6 +131,7 @@ fn follow_paths(
 
     for face in Face.all {
       if gone[Int(opposite(face))] { continue }
+      if is_in_view and came_in_by is none and not exits.has(face) { continue }
       if is_in_view and came_in_by is some(entry) and not connects(chunk, entry, face) { continue }
 
       var now_gone = gone
