@@ -9,12 +9,12 @@ pub module
 must only panic explicitly
 must terminate
 
-import ./core/aim as aims
+import ./core/aim as aims { exits_of_eye, eye_in_chunk }
 import ./core/cells { cube_of }
 import ./core/field { Field }
 import ./core/flood { links_of }
 import ./core/grid { Grid }
-import ./core/links { all_faces }
+import ./core/links { Faces, all_faces }
 import ./core/outlook { Outlook }
 import ./core/sight { Scene, point_of, rest_of_view_is_not_listed }
 import ./core/space
@@ -175,7 +175,7 @@ pub fn Culler.seen(self) -> [Chunk] { @outlook.chunks }
 // and memory go by the part of the view that's within it.
 pub fn Culler.aimed(self, aim: Aim, view: Region, edge: Int) -> List<Chunk> {
   require 1 <= edge <= cells.max_edge, aim.is_in_world(edge)
-  claim @aimed_scene(aim.camera(edge), view, Field(aim, view, edge)).is_listed_in(result)
+  claim @aimed_scene(aim.camera(edge), view, Field(aim, view, edge), all_faces).is_listed_in(result)
 
   var chunks = List<Chunk>()
   @aimed_into(aim, view, edge, edit chunks)
@@ -185,12 +185,80 @@ pub fn Culler.aimed(self, aim: Aim, view: Region, edge: Int) -> List<Chunk> {
 // Like `aimed`, but replaces what's in a list, so that each frame can reuse the last one's memory.
 pub fn Culler.aimed_into(self, aim: Aim, view: Region, edge: Int, edit chunks: List<Chunk>) {
   require 1 <= edge <= cells.max_edge, aim.is_in_world(edge)
-  claim @aimed_scene(aim.camera(edge), view, Field(aim, view, edge)).is_listed_in(chunks)
+  claim @aimed_scene(aim.camera(edge), view, Field(aim, view, edge), all_faces).is_listed_in(chunks)
+
+  @walk_aimed(aim, view, edge, all_faces, edit chunks)
+}
+
+// Like `aimed`, but given the cells of the camera's chunk, whose edge is that of every chunk. Sight
+// then leaves that chunk only by the faces that the eye's air touches, and by none if the eye is in
+// a solid block. The cells aren't kept. They make no difference if that chunk is outside the view,
+// or while it's unloaded or outdated, since then it hides nothing.
+pub fn Culler.aimed_with_cells<n>(
+  self,
+  aim: Aim,
+  view: Region,
+  camera_cells: Cells<n>,
+) -> List<Chunk> {
+  require 1 <= n <= cells.max_edge, aim.is_in_world(n)
+  claim @aimed_scene(aim.camera(n), view, Field(aim, view, n), @exits(aim, camera_cells))
+    .is_listed_in(result)
+
+  var chunks = List<Chunk>()
+  @aimed_with_cells_into(aim, view, camera_cells, edit chunks)
+  chunks
+}
+
+// The same, but replaces what's in a list.
+pub fn Culler.aimed_with_cells_into<n>(
+  self,
+  aim: Aim,
+  view: Region,
+  camera_cells: Cells<n>,
+  edit chunks: List<Chunk>,
+) {
+  require 1 <= n <= cells.max_edge, aim.is_in_world(n)
+  claim @aimed_scene(aim.camera(n), view, Field(aim, view, n), @exits(aim, camera_cells))
+    .is_listed_in(chunks)
+
+  @walk_aimed(aim, view, n, @exits(aim, camera_cells), edit chunks)
+}
+
+// The faces by which sight leaves the camera's chunk, given its cells.
+internal fn Culler.exits<n>(self, aim: Aim, camera_cells: Cells<n>) -> Faces {
+  require 1 <= n <= cells.max_edge, aim.is_in_world(n)
+  claim if @may_hide(aim.camera(n)) {
+    cube_of(camera_cells).has_exits(eye_in_chunk(aim, n), result)
+  } else {
+    result == all_faces
+  }
+
+  if @may_hide(aim.camera(n)) { exits_of_eye(aim, camera_cells) } else { all_faces }
+}
+
+// A chunk that's unloaded or outdated may not.
+internal fn Culler.may_hide(self, chunk: Chunk) -> Bool { @links(chunk) != Links.open() }
+
+fn Culler.walk_aimed(
+  self,
+  aim: Aim,
+  view: Region,
+  edge: Int,
+  exits: Faces,
+  edit chunks: List<Chunk>,
+) {
+  require 1 <= edge <= cells.max_edge, aim.is_in_world(edge)
+  claim @aimed_scene(aim.camera(edge), view, Field(aim, view, edge), exits).is_listed_in(chunks)
 
   field = Field(aim, view, edge)
   if field.in_reach is some(part) {
-    walk(@grid, field.camera, part, field, all_faces, edit chunks)
-    proof rest_of_view_is_not_listed(@aimed_scene(field.camera, view, field), field, part, chunks)
+    walk(@grid, field.camera, part, field, exits, edit chunks)
+    proof rest_of_view_is_not_listed(
+      @aimed_scene(field.camera, view, field, exits),
+      field,
+      part,
+      chunks,
+    )
   } else {
     chunks.clear()
   }
@@ -198,12 +266,19 @@ pub fn Culler.aimed_into(self, aim: Aim, view: Region, edge: Int, edit chunks: L
 
 // What a camera has to look at. core/sight.stet says which of its chunks belong in the list.
 internal spec fn Culler.scene(self, camera: Chunk, view: Region) -> Scene {
-  @aimed_scene(camera, view, none)
+  @aimed_scene(camera, view, none, all_faces)
 }
 
-// The same, within the field of an aim if there is one.
-internal spec fn Culler.aimed_scene(self, camera: Chunk, view: Region, field: Field?) -> Scene {
-  Scene { grid: @grid, camera: point_of(camera), view, field }
+// The same, within the field of an aim if there is one, and out by some faces of the camera's
+// chunk.
+internal spec fn Culler.aimed_scene(
+  self,
+  camera: Chunk,
+  view: Region,
+  field: Field?,
+  exits: Faces,
+) -> Scene {
+  Scene { grid: @grid, camera: point_of(camera), view, field, exits }
 }
 
 // Whether a chunk's record is that of some cells, or open if there are none.

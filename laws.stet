@@ -9,6 +9,7 @@ import ./caveculler { Aim, Cells, Chunk, Culler, Face, Links, Region }
 import ./core/cells { cube_of }
 import ./core/field { Field }
 import ./core/lines { Spot, World, line_of_sight_is_reached }
+import ./core/links { all_faces }
 import ./core/pockets { Cube, more_air_joins_more }
 import ./core/points { Point, opposite }
 import ./core/rays { Ray }
@@ -55,8 +56,10 @@ pub proof fn straight_line_is_in_aimed_list(
   ways: [Face],
   seen: Chunk,
 ) {
-  (scene, from) =
-    (culler.aimed_scene(camera, view, field), Spot { chunk: point_of(camera), cell: eye })
+  (scene, from) = (
+    culler.aimed_scene(camera, view, field, all_faces),
+    Spot { chunk: point_of(camera), cell: eye },
+  )
 
   require scene.is_listed_in(listed)
   require every chunk: Chunk { world.allows(chunk, culler.links(chunk)) }
@@ -83,7 +86,7 @@ pub proof fn aiming_only_leaves_out(
   aimed: [Chunk],
   all_around: [Chunk],
 ) {
-  (narrow, wide) = (culler.aimed_scene(camera, view, field), culler.scene(camera, view))
+  (narrow, wide) = (culler.aimed_scene(camera, view, field, all_faces), culler.scene(camera, view))
 
   require narrow.is_listed_in(aimed), wide.is_listed_in(all_around)
 
@@ -145,12 +148,15 @@ pub proof fn more_links_list_more(
   old_list: [Chunk],
   new_list: [Chunk],
 ) {
-  require before.aimed_scene(camera, view, field).is_listed_in(old_list),
-    after.aimed_scene(camera, view, field).is_listed_in(new_list)
+  require before.aimed_scene(camera, view, field, all_faces).is_listed_in(old_list),
+    after.aimed_scene(camera, view, field, all_faces).is_listed_in(new_list)
   require every chunk: Chunk { links_as_much(after.links(chunk), before.links(chunk)) }
   claim every chunk in old_list { new_list.has(chunk) }
 
-  (was, now) = (before.aimed_scene(camera, view, field), after.aimed_scene(camera, view, field))
+  (was, now) = (
+    before.aimed_scene(camera, view, field, all_faces),
+    after.aimed_scene(camera, view, field, all_faces),
+  )
   prove every at: Point {
     every came: Face {
       every way: Face {
@@ -271,7 +277,7 @@ pub proof fn list_is_in_order(
   i: Int,
   j: Int,
 ) {
-  require culler.aimed_scene(camera, view, field).is_listed_in(listed)
+  require culler.aimed_scene(camera, view, field, all_faces).is_listed_in(listed)
   require 0 <= i < j < listed.size
 
   claim listed[i] != listed[j] and view.has(listed[i]) and view.has(listed[j])
@@ -291,7 +297,7 @@ pub proof fn walled_off_chunk_is_left_out(
 ) {
   (from, end) = (point_of(camera), point_of(hidden))
 
-  require culler.aimed_scene(camera, view, field).is_listed_in(listed)
+  require culler.aimed_scene(camera, view, field, all_faces).is_listed_in(listed)
   require view.has(camera),
     end.steps_from(from) > 1,
     every nearer: Chunk {
@@ -303,7 +309,7 @@ pub proof fn walled_off_chunk_is_left_out(
 
   claim not listed.has(hidden)
 
-  scene = culler.aimed_scene(camera, view, field)
+  scene = culler.aimed_scene(camera, view, field, all_faces)
   if view.has(hidden) {
     prove every way: Face { not scene.enters(end, way) } by {
       at = end.beyond(opposite(way))

@@ -1,7 +1,10 @@
 // Where a camera is and what it's pointed at, as the planes that bound what it takes in.
 
 import vectors { Vec3, vec3 }
-import ./cells { max_edge }
+import ./cells { Cells, cube_of, max_edge }
+import ./flood { exits_of }
+import ./links { Faces }
+import ./points { Point }
 import ./space { Chunk, is_in_world }
 
 // The pyramid's four sides, and the plane that parts what's ahead of the eye from what's behind.
@@ -51,6 +54,25 @@ pub fn Aim.is_in_world(self, edge: Int) -> Bool {
   require 1 <= edge <= max_edge
 
   is_in_world(@cell[0], edge) and is_in_world(@cell[1], edge) and is_in_world(@cell[2], edge)
+}
+
+// The faces of the camera's chunk that the eye's air touches.
+pub fn exits_of_eye<n>(aim: Aim, cells: Cells<n>) -> Faces {
+  require 1 <= n <= max_edge
+  claim cube_of(cells).has_exits(eye_in_chunk(aim, n), result)
+
+  exits_of(cells, aim.cell[0].floor_mod(n), aim.cell[1].floor_mod(n), aim.cell[2].floor_mod(n))
+}
+
+// The cell that holds the eye, counted from the corner of its chunk.
+pub spec fn eye_in_chunk(aim: Aim, edge: Int) -> Point {
+  require edge > 0
+
+  Point {
+    x: aim.cell[0] - aim.cell[0].floor_div(edge) * edge,
+    y: aim.cell[1] - aim.cell[1].floor_div(edge) * edge,
+    z: aim.cell[2] - aim.cell[2].floor_div(edge) * edge,
+  }
 }
 
 // The ends of an Int are past the last chunk too, so a position that's beyond them is still

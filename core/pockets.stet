@@ -46,7 +46,7 @@ pub spec fn Cube.touches(self, cell: Point, face: Face) -> Bool {
 }
 
 // Whether a set has just the faces that a cell's pocket touches. A solid cell is in no pocket.
-internal spec fn Cube.has_exits(self, cell: Point, faces: Faces) -> Bool {
+pub spec fn Cube.has_exits(self, cell: Point, faces: Faces) -> Bool {
   every face: Face { has_face(faces, face) == @touches(cell, face) }
 }
 

@@ -1,0 +1,132 @@
+// What an aimed list has when it's given the cells of the camera's chunk.
+
+import caveculler { Aim, Cells, Chunk, Culler, Region }
+import vectors { Vec3, vec3 }
+import ../trial/model { Point, lists_in_order }
+
+const origin = Chunk(0, 0, 0)
+const view = Region.around(origin, 2)
+const middle = vec3(8.5, 8.5, 8.5)
+
+fn aim_from(eye: Vec3<F64>) -> Aim {
+  Aim(eye, vec3(1.0, 0.0, 0.0), vec3(0.0, 1.0, 0.0), 120.0, 120.0)
+}
+
+fn dug<n>(take cells: Cells<n>, low: Point, high: Point) -> Cells<n> {
+  for x in low.0..=high.0 {
+    for y in low.1..=high.1 {
+      for z in low.2..=high.2 { cells.set_solid(x, y, z, false) }
+    }
+  }
+
+  cells
+}
+
+// A closed room, under two layers of sky.
+const cellar = dug(Cells<16>.of((_, y, _) => y < 14), (7, 7, 7), (9, 9, 9))
+const with_corridor = dug(cellar, (10, 8, 8), (15, 8, 8))
+
+fn loaded_with<n>(cells: Cells<n>) -> Culler {
+  var culler = Culler.new()
+  culler.load(origin, cells)
+  culler
+}
+
+fn listed_from<n>(eye: Vec3<F64>, cells: Cells<n>) -> List<Chunk> {
+  loaded_with(cells).aimed_with_cells(aim_from(eye), view, cells)
+}
+
+// Whether a list has the camera's chunk, and then all 50 with an x of 1 or 2.
+fn is_all_ahead(listed: [Chunk]) -> Bool {
+  var expected = Set.of([origin])
+  for at in 0..50 {
+    expected.add(Chunk(i32(1 + at / 25), i32(at / 5 % 5 - 2), i32(at % 5 - 2)))
+  }
+
+  listed.size == 51 and listed[0] == origin and lists_in_order(listed, expected, origin)
+}
+
+test "a closed cellar lists just its own chunk, and asking changes nothing" {
+  var culler = loaded_with(cellar)
+  culler.look(origin, view)
+  aim = aim_from(middle)
+  var listed = culler.aimed(aim, view, 16)
+  expect listed.size == 59
+  expect culler.aimed_with_cells(aim, view, cellar) == [origin]
+  culler.aimed_with_cells_into(aim, view, cellar, edit listed)
+  expect listed == [origin]
+  expect culler.seen().size == 125 and culler.aimed(aim, view, 16).size == 59
+}
+
+test "a corridor lets sight out by its own face, wherever in the world it is" {
+  camera = each(origin, Chunk(-3, -1, -2_000_000_000))
+  var culler = Culler.new()
+  culler.load(camera, with_corridor)
+  aim = aim_from(middle + vec3(F64(camera.x), F64(camera.y), F64(camera.z)) * 16.0)
+  listed = culler.aimed_with_cells(aim, Region.around(camera, 2), with_corridor)
+  moved_back = listed.map(at => Chunk(at.x - camera.x, at.y - camera.y, at.z - camera.z))
+  expect is_all_ahead(moved_back) and moved_back == listed_from(middle, with_corridor)
+}
+
+test "a corridor shows nothing if it's behind the eye, or meets the room only along an edge" {
+  expect listed_from(middle, dug(cellar, (0, 8, 8), (6, 8, 8))) == [origin]
+  expect listed_from(middle, dug(cellar, (10, 10, 8), (15, 10, 8))) == [origin]
+}
+
+test "a shaft to the sky lets sight out by every face but the floor" {
+  var expected = Set.of(loaded_with(cellar).aimed(aim_from(middle), view, 16))
+  expected.swap_remove(Chunk(0, -1, 0))
+  listed = listed_from(middle, dug(cellar, (8, 10, 8), (8, 13, 8)))
+  expect listed.size == 58 and lists_in_order(listed, expected, origin)
+}
+
+test "an eye in the rock has no air" {
+  eye = vec3(8.5, 8.5, 5.5)
+  expect listed_from(eye, with_corridor) == [origin]
+  expect loaded_with(with_corridor).aimed(aim_from(eye), view, 16).size == 59
+}
+
+test "an eye on a wall between cells is in the higher one" {
+  expect is_all_ahead(listed_from(vec3(7.0, 7.0, 7.0), with_corridor))
+  expect is_all_ahead(listed_from(vec3(8.5, (10.0).nextafter(0.0), 8.5), with_corridor))
+  expect listed_from(vec3(8.5, 10.0, 8.5), with_corridor) == [origin]
+  expect listed_from(vec3(8.5, 8.5, (7.0).nextafter(0.0)), with_corridor) == [origin]
+}
+
+test "the cells make no difference to a camera that's outside the view" {
+  (culler, ahead) = (loaded_with(cellar), Region.between(Chunk(1, -2, -2), Chunk(2, 2, 2)))
+  listed = culler.aimed_with_cells(aim_from(middle), ahead, cellar)
+  expect listed.size == 50 and listed == culler.aimed(aim_from(middle), ahead, 16)
+}
+
+test "a corridor in the largest chunk has to go all the way to the face" {
+  eye = vec3(32.5, 32.5, 32.5)
+  expect listed_from(eye, dug(Cells<64>.solid(), (32, 32, 32), (62, 32, 32))) == [origin]
+  expect is_all_ahead(listed_from(eye, dug(Cells<64>.solid(), (32, 32, 32), (63, 32, 32))))
+}
+
+test "the camera's chunk hides nothing while it's outdated or unloaded, even with its cells" {
+  (aim, cells) = (aim_from(middle), cellar)
+  var culler = Culler.new()
+  all = culler.aimed(aim, view, 16)
+  expect culler.aimed_with_cells(aim, view, cells) == all
+  culler.load(origin, cells)
+  expect culler.aimed_with_cells(aim, view, cells) == [origin]
+  culler.mark_edited(origin)
+  expect culler.aimed_with_cells(aim, view, cells) == all
+  culler.refresh(_ => some(cells))
+  expect culler.aimed_with_cells(aim, view, cells) == [origin]
+  culler.unload(origin)
+  expect culler.aimed_with_cells(aim, view, cells) == all
+}
+
+test "two players in one chunk can ask at once, and each sees from their own air" {
+  culler = loaded_with(cellar)
+  aims = [aim_from(middle), aim_from(vec3(8.5, 14.5, 8.5))]
+  var lists = [List<Chunk>(), List<Chunk>()]
+  lists.parallel_each((at, edit list) => {
+    culler.aimed_with_cells_into(aims[at], view, cellar, edit list)
+  })
+
+  expect lists[0] == [origin] and lists[1].has(Chunk(2, 0, 0)) and not lists[1].has(Chunk(0, -1, 0))
+}
