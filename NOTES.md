@@ -3,7 +3,7 @@
 ## Open questions
 Each has the answer that the package gives today.
 
-- **Should the cells count while the camera's chunk is unloaded or outdated?** They don't, since rule 2 says that such a chunk hides nothing. So a game that asks between an edit there and the refresh gets the hills for that frame. If rule 2 may give way to cells that are handed over, they could always count, and the culler needn't remember which open chunks are loaded.
+- **Should the cells count while the camera's chunk is unloaded or outdated?** They don't, since rule 2 says that such a chunk hides nothing. So a game that asks between an edit there and the refresh gets the hills for that frame. If rule 2 may give way to cells that are handed over, they could always count, and the culler needn't keep the extra bit that tells an unloaded chunk from a loaded one whose faces all connect.
 
 ## Rules that must always hold
 1. A chunk that I could see along a straight line is never left out.

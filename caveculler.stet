@@ -11,11 +11,13 @@ must terminate
 
 import ./core/aim as aims { exits_of_eye, eye_in_chunk }
 import ./core/cells { cube_of }
+import ./core/chunk_set { ChunkSet }
 import ./core/field { Field }
-import ./core/flood { links_of }
+import ./core/flood { Survey, survey_of }
 import ./core/grid { Grid }
 import ./core/links { Faces, all_faces }
 import ./core/outlook { Outlook }
+import ./core/pockets { Cube }
 import ./core/sight { Scene, point_of, rest_of_view_is_not_listed }
 import ./core/space
 import ./core/walk { walk }
@@ -29,24 +31,33 @@ pub type Region = space.Region
 
 // What's known of one world. A chunk that's unloaded or outdated is open in the grid, so the walk
 // doesn't have to ask which it is.
-pub type Culler { grid: Grid, outdated: Set<Chunk>, outlook: Outlook }
+pub type Culler {
+  grid: Grid,
+  outdated: Set<Chunk>,
+  // A porous chunk is open in the grid too, yet may hide things from an eye that's inside it. So
+  // it's noted here, until it's unloaded.
+  porous: ChunkSet,
+  outlook: Outlook,
+}
   claim every chunk in @outdated { @grid.get(chunk) == Links.open() }
   claim @outlook.keeps_up_with(@grid)
 
+const blank = Survey { links: Links.open(), is_porous: false }
+
 // A world in which nothing is loaded, so nothing is hidden.
 pub fn Culler.new() -> Culler {
-  claim every chunk: Chunk { result.links(chunk) == Links.open() }
+  claim every chunk: Chunk { result.is_unknown(chunk) }
 
-  Culler { grid: Grid.new(), outdated: Set(), outlook: Outlook.new() }
+  Culler { grid: Grid.new(), outdated: Set(), porous: ChunkSet(), outlook: Outlook.new() }
 }
 
 // Records a chunk's cells as they are now, whether it's new or outdated.
 pub fn Culler.load<n>(edit self, chunk: Chunk, chunk_cells: Cells<n>) {
   require 1 <= n <= cells.max_edge
-  claim cube_of(chunk_cells).has_links(@links(chunk)) and not @outdated.has(chunk)
+  claim @knows(chunk, cube_of(chunk_cells)) and not @outdated.has(chunk)
   claim differ_only_at(old self, self, chunk)
 
-  @record(chunk, links_of(chunk_cells))
+  @record(chunk, survey_of(chunk_cells))
 }
 
 // Loads many chunks, such as those that have just come into view. It makes and floods their cells
@@ -54,23 +65,23 @@ pub fn Culler.load<n>(edit self, chunk: Chunk, chunk_cells: Cells<n>) {
 pub fn Culler.load_all<n>(edit self, chunks: [Chunk], cells_of: pure fn(Chunk) -> Cells<n>) {
   require 1 <= n <= cells.max_edge
   claim every chunk in chunks {
-    cube_of(cells_of(chunk)).has_links(@links(chunk)) and not @outdated.has(chunk)
+    @knows(chunk, cube_of(cells_of(chunk))) and not @outdated.has(chunk)
   }
 
   claim every chunk: Chunk { chunks.has(chunk) or agree_at(old self, self, chunk) }
 
-  var found = List.filled(chunks.size, Links.open())
-  found.parallel_each((at, edit each) => { each = links_of(cells_of(chunks[at])) })
-  prove every k in 0..chunks.size { cube_of(cells_of(chunks[k])).has_links(found[k]) }
+  var found = List.filled(chunks.size, blank)
+  found.parallel_each((at, edit each) => { each = survey_of(cells_of(chunks[at])) })
+  prove every k in 0..chunks.size { found[k].is_of(cube_of(cells_of(chunks[k]))) }
   @record_all(chunks, found)
 }
 
 // If a chunk is there twice, the later links are kept.
-fn Culler.record_all(edit self, chunks: [Chunk], found: [Links]) {
+fn Culler.record_all(edit self, chunks: [Chunk], found: [Survey]) {
   require found.size == chunks.size
   claim every chunk in chunks {
     not @outdated.has(chunk)
-      and any k in 0..chunks.size { chunks[k] == chunk and found[k] == @links(chunk) }
+      and any k in 0..chunks.size { chunks[k] == chunk and @has_recorded(chunk, found[k]) }
   }
 
   claim every chunk: Chunk { chunks.has(chunk) or agree_at(old self, self, chunk) }
@@ -80,25 +91,27 @@ fn Culler.record_all(edit self, chunks: [Chunk], found: [Links]) {
 
 // Forgets a chunk, which is then open.
 pub fn Culler.unload(edit self, chunk: Chunk) {
-  claim @links(chunk) == Links.open() and not @outdated.has(chunk)
+  claim @is_unknown(chunk) and not @outdated.has(chunk)
   claim differ_only_at(old self, self, chunk)
 
-  @record(chunk, Links.open())
+  @porous.remove(chunk)
+  @record(chunk, blank)
 }
 
 // Stores a chunk's links as current.
-fn Culler.record(edit self, chunk: Chunk, current: Links) {
-  claim @links(chunk) == current and not @outdated.has(chunk)
+fn Culler.record(edit self, chunk: Chunk, current: Survey) {
+  claim @has_recorded(chunk, current) and not @outdated.has(chunk)
   claim differ_only_at(old self, self, chunk)
 
-  @outlook.change(edit @grid, chunk, current)
+  @outlook.change(edit @grid, chunk, current.links)
   @outdated.swap_remove(chunk)
+  if current.is_porous { @porous.add(chunk) }
 }
 
 // Notes that a chunk's cells have changed. It's open until it's refreshed or loaded again. Its
 // neighbors needn't be marked, even for a block on its side.
 pub fn Culler.mark_edited(edit self, chunk: Chunk) {
-  claim @links(chunk) == Links.open() and @outdated.has(chunk)
+  claim @is_unknown(chunk) and @outdated.has(chunk)
   claim differ_only_at(old self, self, chunk)
 
   if @outdated.add(chunk) { @outlook.change(edit @grid, chunk, Links.open()) }
@@ -236,8 +249,10 @@ internal fn Culler.exits<n>(self, aim: Aim, camera_cells: Cells<n>) -> Faces {
   if @may_hide(aim.camera(n)) { exits_of_eye(aim, camera_cells) } else { all_faces }
 }
 
-// A chunk that's unloaded or outdated may not.
-internal fn Culler.may_hide(self, chunk: Chunk) -> Bool { @links(chunk) != Links.open() }
+// A chunk that's unloaded or outdated may not, and one that's all air needn't.
+internal fn Culler.may_hide(self, chunk: Chunk) -> Bool {
+  @links(chunk) != Links.open() or (@porous.has(chunk) and not @outdated.has(chunk))
+}
 
 fn Culler.walk_aimed(
   self,
@@ -281,17 +296,28 @@ internal spec fn Culler.aimed_scene(
   Scene { grid: @grid, camera: point_of(camera), view, field, exits }
 }
 
+// Whether a chunk hides nothing, even from an eye that's inside it.
+spec fn Culler.is_unknown(self, chunk: Chunk) -> Bool {
+  @links(chunk) == Links.open() and not @may_hide(chunk)
+}
+
+// Whether a chunk has the links of some cells, and may hide things unless they're all air.
+spec fn Culler.knows(self, chunk: Chunk, cube: Cube) -> Bool {
+  cube.has_links(@links(chunk)) and (@may_hide(chunk) or cube.is_all_air())
+}
+
+spec fn Culler.has_recorded(self, chunk: Chunk, survey: Survey) -> Bool {
+  @links(chunk) == survey.links and (@porous.has(chunk) or not survey.is_porous)
+}
+
 // Whether a chunk's record is that of some cells, or open if there are none.
 spec fn Culler.has_links_of<n>(self, chunk: Chunk, given: Cells<n>?) -> Bool {
-  if given is some(current) {
-    cube_of(current).has_links(@links(chunk))
-  } else {
-    @links(chunk) == Links.open()
-  }
+  if given is some(current) { @knows(chunk, cube_of(current)) } else { @is_unknown(chunk) }
 }
 
 spec fn agree_at(before: Culler, after: Culler, chunk: Chunk) -> Bool {
   after.links(chunk) == before.links(chunk)
+    and after.porous.has(chunk) == before.porous.has(chunk)
     and after.outdated.has(chunk) == before.outdated.has(chunk)
 }
 

@@ -12,6 +12,22 @@ import ./vector_flood { exits_by_vectors, links_by_vectors }
 // Below this edge, a chunk has so few rows that it's quicker to flood them one at a time.
 const least_vector_edge = 5
 
+// What a flood learns of a chunk. A porous one has a solid block, yet all its faces connect.
+pub data Survey { links: Links, is_porous: Bool }
+
+// Only a chunk that's all air is both open and not porous.
+pub spec fn Survey.is_of(self, cube: Cube) -> Bool {
+  cube.has_links(@links) and (@links != Links.open() or @is_porous or cube.is_all_air())
+}
+
+pub simd fn survey_of<n>(cells: Cells<n>) -> Survey {
+  require 1 <= n <= max_edge
+  claim result.is_of(cube_of(cells))
+
+  links = links_of(cells)
+  Survey { links, is_porous: links == Links.open() and not cells.is_all_air() }
+}
+
 // Finds which pairs of faces have a pocket of air that touches both.
 pub simd fn links_of<n>(cells: Cells<n>) -> Links {
   require 1 <= n <= max_edge

@@ -16,7 +16,7 @@ internal data Strip { blocked: [u64; pair_count] }
 internal data Panel { strips: [Strip; panel_width] }
 
 // A panel's position, counted in panels.
-data PanelKey { x: i32, y: i32, z: i32 }
+internal data PanelKey { x: i32, y: i32, z: i32 }
 
 const open_strip = Strip { blocked: [0; pair_count] }
 
@@ -84,7 +84,9 @@ pub fn Grid.set(edit self, chunk: Chunk, links: Links) {
   if links == Links.open() and panel.strips == open_panel.strips { @panels.swap_remove(key) }
 }
 
-fn panel_of(chunk: Chunk) -> PanelKey { PanelKey { x: chunk.x >> 6, y: chunk.y, z: chunk.z >> 4 } }
+internal fn panel_of(chunk: Chunk) -> PanelKey {
+  PanelKey { x: chunk.x >> 6, y: chunk.y, z: chunk.z >> 4 }
+}
 
 internal type Lane = Int where 0 <= it < strip_length
 

@@ -21,6 +21,12 @@ pub spec fn Cube.has(self, cell: Point) -> Bool {
   0 <= cell.x < @edge and 0 <= cell.y < @edge and 0 <= cell.z < @edge
 }
 
+pub spec fn Cube.is_all_air(self) -> Bool {
+  opaque
+
+  every cell: Point { @is_air(cell) == @has(cell) }
+}
+
 // Whether a cell is air, and is on a face of the cube.
 pub spec fn Cube.opens_at(self, cell: Point, face: Face) -> Bool {
   @is_air(cell) and not @has(cell.beyond(face))

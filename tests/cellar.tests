@@ -1,6 +1,6 @@
 // What an aimed list has when it's given the cells of the camera's chunk.
 
-import caveculler { Aim, Cells, Chunk, Culler, Region }
+import caveculler { Aim, Cells, Chunk, Culler, Links, Region }
 import vectors { Vec3, vec3 }
 import ../trial/model { Point, lists_in_order }
 
@@ -25,6 +25,10 @@ fn dug<n>(take cells: Cells<n>, low: Point, high: Point) -> Cells<n> {
 // A closed room, under two layers of sky.
 const cellar = dug(Cells<16>.of((_, y, _) => y < 14), (7, 7, 7), (9, 9, 9))
 const with_corridor = dug(cellar, (10, 8, 8), (15, 8, 8))
+
+// The well misses the room, and joins the sky to the floor. So all of the chunk's faces connect, as
+// those of an unloaded one do.
+const beside_a_well = dug(cellar, (2, 0, 2), (2, 13, 2))
 
 fn loaded_with<n>(cells: Cells<n>) -> Culler {
   var culler = Culler.new()
@@ -106,7 +110,7 @@ test "a corridor in the largest chunk has to go all the way to the face" {
 }
 
 test "the camera's chunk hides nothing while it's outdated or unloaded, even with its cells" {
-  (aim, cells) = (aim_from(middle), cellar)
+  (aim, cells) = (aim_from(middle), each(cellar, beside_a_well))
   var culler = Culler.new()
   all = culler.aimed(aim, view, 16)
   expect culler.aimed_with_cells(aim, view, cells) == all
@@ -118,6 +122,15 @@ test "the camera's chunk hides nothing while it's outdated or unloaded, even wit
   expect culler.aimed_with_cells(aim, view, cells) == [origin]
   culler.unload(origin)
   expect culler.aimed_with_cells(aim, view, cells) == all
+}
+
+test "a cellar is closed even if all of its chunk's faces connect" {
+  var together = Culler.new()
+  together.load_all([origin], _ => beside_a_well)
+  for culler in [loaded_with(beside_a_well), together] {
+    expect culler.links(origin) == Links.open()
+    expect culler.aimed_with_cells(aim_from(middle), view, beside_a_well) == [origin]
+  }
 }
 
 test "two players in one chunk can ask at once, and each sees from their own air" {
