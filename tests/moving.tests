@@ -7,18 +7,28 @@ import vectors { vec3 }
 import ../trial/aims { PlainAim, any_aim }
 
 // Its chunks are given from the low corner of its view.
-data Setting { high: Chunk, world: List<(Chunk, Cells<3>)>, aims: List<PlainAim> }
+data Setting {
+  high: Chunk,
+  world: List<(Chunk, Cells<3>)>,
+  aims: List<PlainAim>,
+  camera_cells: Cells<3>,
+}
 
-// The lists for each aim with the view's corner at some chunk, moved back.
+// The lists for each aim with the view's corner at some chunk, moved back. They're without the
+// camera's cells, and then with them.
 fn Setting.lists_at(self, corner: Chunk) -> List<List<Chunk>> {
   var culler = Culler.new()
   for (chunk, cells) in @world { culler.load(moved(chunk, corner), cells) }
   view = Region.between(corner, moved(@high, corner))
   offset = vec3(F64(corner.x), F64(corner.y), F64(corner.z)) * 3.0
-  @aims.map(plain => {
-    listed = culler.aimed(PlainAim { ..plain, eye: plain.eye + offset }.aim(), view, 3)
-    listed.map(at => Chunk(at.x - corner.x, at.y - corner.y, at.z - corner.z))
-  })
+  aims = @aims.map(plain => PlainAim { ..plain, eye: plain.eye + offset }.aim())
+  var lists = aims.map(aim => culler.aimed(aim, view, 3))
+  for aim in aims {
+    culler.load(aim.camera(3), @camera_cells)
+    lists.push(culler.aimed_with_cells(aim, view, @camera_cells))
+  }
+
+  lists.map(listed => listed.map(at => Chunk(at.x - corner.x, at.y - corner.y, at.z - corner.z)))
 }
 
 fn moved(chunk: Chunk, by: Chunk) -> Chunk { Chunk(chunk.x + by.x, chunk.y + by.y, chunk.z + by.z) }
@@ -33,7 +43,7 @@ fn Setting.new(edit rng: Rng, high: Chunk, loaded: Size) -> Setting {
   })
 
   aims = List.filled_by(4, _ => any_aim(edit rng, any_chunk(edit rng, high), 3))
-  Setting { high, world, aims }
+  Setting { high, world, aims, camera_cells: Cells<3>.of((_, _, _) => rng.chance(0.5)) }
 }
 
 fn Setting.is_the_same_anywhere(self, edit rng: Rng) -> Bool {

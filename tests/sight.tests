@@ -259,6 +259,15 @@ fn World.aimed<edge>(self, plain: PlainAim) -> Set<Chunk> {
   distinct
 }
 
+// With the cells of the camera's chunk, it also has no chunk that it lacks without them.
+fn World.aimed_with_cells<edge>(self, plain: PlainAim) -> Set<Chunk> {
+  camera = plain.aim().camera(edge)
+  listed = @culler.aimed_with_cells(plain.aim(), @view, @chunks.get(camera) else Cells<edge>.air())
+  distinct = Set.of(listed)
+  expect lists_in_order(listed, distinct, camera) and @aimed(plain).has_all(distinct)
+  distinct
+}
+
 // The cells that a straight line crosses from an eye that's given in eighths of a cell, and how far
 // it has gone when it gets to each. Where it meets an edge or a corner, it passes on a random side.
 fn line_from(edit rng: Rng, eye: Cell, direction: Cell, count: Int) -> List<(Cell, F64)> {
@@ -320,8 +329,10 @@ fn World.check_aimed_lines<edge>(edit self, edit rng: Rng) {
     for cell in cells[..cells.size - 1] { @set_solid(cell, false) }
     aim = aim_that_grazes(edit rng, vector_of(eye) / 8.0, vector_of(direction))
     expect @lists_all_along(cells, @aimed(aim))
+    expect @lists_all_along(cells, @aimed_with_cells(aim))
     @refresh()
     expect @lists_all_along(cells, @aimed(aim))
+    expect @lists_all_along(cells, @aimed_with_cells(aim))
     expect @lists_all_along(cells, @aimed(PlainAim { ..aim, reach: line[line.size - 1].1 }))
   }
 }
@@ -345,6 +356,26 @@ test "removing a block never shrinks an aimed list" (seed: Int) {
     while_outdated = world.aimed(aim)
     world.refresh()
     after = world.aimed(aim)
+    expect after.has_all(before) and while_outdated.has_all(after)
+  }
+}
+
+test "a straight line gets out of a camera's chunk that's flooded in vectors" (seed: Int) {
+  var rng = random.new(seed)
+  var rock = new_world<16>(edit rng, Region.around(Chunk(0, 0, 0), 1), 0, 0)
+  rock.check_aimed_lines(edit rng)
+}
+
+test "removing a block near the eye never shrinks a list that's given the cells" (seed: Int) {
+  var rng = random.new(seed)
+  var world = new_world<4>(edit rng, Region.around(Chunk(0, 0, 0), 2), rng.between(15, 35), 2)
+  aim = any_aim(edit rng, Chunk(0, 0, 0), 4)
+  for _ in 0..30 {
+    before = world.aimed_with_cells(aim)
+    world.set_solid([rng.between(-1, 4), rng.between(-1, 4), rng.between(-1, 4)], false)
+    while_outdated = world.aimed_with_cells(aim)
+    world.refresh()
+    after = world.aimed_with_cells(aim)
     expect after.has_all(before) and while_outdated.has_all(after)
   }
 }

@@ -3,8 +3,8 @@
 
 import caveculler { Cells, Chunk, Culler, Face, Region }
 import random { Rng }
-import ./aims { PlainField, any_aim }
-import ./model { lists_in_order, plain_aimed, plain_links, plain_visible }
+import ./aims { PlainAim, PlainField, any_aim }
+import ./model { Point, lists_in_order, plain_aimed, plain_exits, plain_links, plain_visible }
 
 data Disagreement { what: Text, seed: Int }
 
@@ -34,7 +34,7 @@ fn main() {
   Console.print("{floods} floods and {lists} lists agree")
 }
 
-// Floods some chunks on all cores, and again one by one.
+// Floods some chunks on all cores, again one by one, and from an eye in each.
 fn check_floods<n>(count: Size) -> Size {
   chunks = List.filled_by(count, seed => Chunk(i32(seed), 0, 0))
   world = Map.of(chunks, chunk => (chunk, any_cells<n>(chunk.x)))
@@ -51,9 +51,40 @@ fn check_floods<n>(count: Size) -> Size {
     if not is_right or in_turn.links(chunk) != links {
       fail Disagreement { what: "a flood of edge {n}", seed: chunk.x }
     }
+
+    if not is_right_from_inside(together, chunk, cells) {
+      fail Disagreement { what: "a list that's given cells of edge {n}", seed: chunk.x }
+    }
   }
 
   count
+}
+
+// Looks one way from an eye, and then the other, so that each neighbor is in a field. The eye is
+// moved a few times if it's in the rock.
+fn is_right_from_inside<n>(culler: Culler, camera: Chunk, cells: Cells<n>) -> Bool {
+  var rng = random.new(~Int(camera.x)), aim = any_aim(edit rng, camera, n)
+  for _ in 0..50 {
+    (x, y, z) = cell_in_chunk(aim, n)
+    if not cells.is_solid(x, y, z) { break }
+    aim = any_aim(edit rng, camera, n)
+  }
+
+  exits = plain_exits(n, cell_in_chunk(aim, n), (x, y, z) => cells.is_solid(x, y, z))
+  view = Region.around(camera, 1)
+  [aim.direction, -aim.direction].all(direction => {
+    wide = PlainAim { ..aim, direction, degrees_across: 179.0, degrees_high: 179.0 }
+    listed = culler.aimed_with_cells(wide.aim(), view, cells)
+    is_aimed_right(listed, culler, PlainField(wide, n), camera, view, exits)
+  })
+}
+
+fn cell_in_chunk(aim: PlainAim, edge: Int) -> Point {
+  (place_of(aim.eye.x, edge), place_of(aim.eye.y, edge), place_of(aim.eye.z, edge))
+}
+
+fn place_of(position: F64, edge: Int) -> Int {
+  (position.floor().to_int() else panic("an eye is in the world")).floor_mod(edge)
 }
 
 // Noise that's near the density at which air first crosses a chunk, with some thin passages in it
@@ -107,7 +138,9 @@ fn check_lists(seed: Int, largest: Chunk) -> Size {
 
   for margin in margins {
     camera = any_chunk(edit rng, view, margin)
-    if not is_aimed_right(culler, PlainField(any_aim(edit rng, camera, 4), 4), camera, view) {
+    aim = any_aim(edit rng, camera, 4)
+    listed = culler.aimed(aim.aim(), view, 4)
+    if not is_aimed_right(listed, culler, PlainField(aim, 4), camera, view, Set.of(Face.all)) {
       fail Disagreement { what: "an aimed list for a view of up to {largest}", seed }
     }
   }
@@ -116,13 +149,19 @@ fn check_lists(seed: Int, largest: Chunk) -> Size {
 }
 
 // Rounding may keep in a chunk that only just misses the field, so there's a least and a most.
-fn is_aimed_right(culler: Culler, field: PlainField, camera: Chunk, view: Region) -> Bool {
-  listed = culler.aimed(field.aim.aim(), view, field.edge)
+fn is_aimed_right(
+  listed: [Chunk],
+  culler: Culler,
+  field: PlainField,
+  camera: Chunk,
+  view: Region,
+  exits: Set<Face>,
+) -> Bool {
   [least, most] = [false, true].map(keeps_near_misses => {
     plain_aimed(
       camera,
       view,
-      Set.of(Face.all),
+      exits,
       chunk => field.has(chunk) else keeps_near_misses,
       (chunk, a, b) => culler.links(chunk).connects(a, b),
     )
