@@ -21,7 +21,21 @@ fn main() {
   Console.print("from underground, {culler.visible(in_caves[0], view).size}")
   Console.print("with nothing loaded, {unloaded.visible(on_surface[0], view).size}")
   aimed = culler.aimed(aim_from(on_surface[0], 100.0, 70.0), view, edge)
-  Console.print("aimed from the surface, {aimed.size}\n")
+  Console.print("aimed from the surface, {aimed.size}")
+
+  // The eye is in the middle of a chunk that's level with the hills.
+  buried = Chunk(0, 0, 0)
+  inside = aim_from(buried, 100.0, 70.0)
+  rooms = [("closed cellar", cellar(false)), ("open cellar", cellar(true))].map(((name, cells)) => {
+    var with_room = copy culler
+    with_room.load(buried, cells)
+    without = with_room.aimed(inside, view, edge)
+    given = with_room.aimed_with_cells(inside, view, cells)
+    Console.print("aimed from the {name}, {without.size}, and {given.size} with its cells")
+    (name, cells, with_room)
+  })
+
+  Console.print("")
 
   mixed = world.chunks.filter((_, cells) => cells != Cells<edge>.solid()).keys().first_items(4000)
   var rng = random.new(1)
@@ -60,6 +74,18 @@ fn main() {
       })
     }
 
+    for (name, cells, with_room) in rooms {
+      bench.time("aimed, {name}", timing.inputs([inside]), aim => {
+        with_room.aimed_into(aim, view, edge, edit listed)
+        listed.size
+      })
+
+      bench.time("aimed, {name}, with its cells", timing.inputs([inside]), aim => {
+        with_room.aimed_with_cells_into(aim, view, cells, edit listed)
+        listed.size
+      })
+    }
+
     bench.time("aimed, endless view with a reach", timing.inputs(on_surface), camera => {
       culler.aimed_into(
         aim_from(camera, 100.0, 70.0, 32.0 * F64(edge)),
@@ -88,6 +114,15 @@ fn main() {
   })
 
   Console.print(report.text())
+}
+
+// A room under two layers of sky. A shaft through the whole chunk opens it to every face.
+fn cellar(has_shaft: Bool) -> Cells<edge> {
+  Cells<edge>.of((x, y, z) => {
+    is_room = [x, y, z].all(at => (at - edge / 2).abs() <= 1)
+    is_shaft = has_shaft and x == edge / 2 and z == edge / 2
+    not (is_room or is_shaft or y >= edge - 2)
+  })
 }
 
 fn cameras_at(y: i32) -> List<Chunk> {
