@@ -138,8 +138,16 @@ pub fn Culler.refresh<n, E>(edit self, cells_of: fn(Chunk) -> Cells<n>? fails E)
       @outdated.has(each) or (cells_of(each) returns given and @has_links_of(each, given))
     }
 
-    if cells_of(chunk) is some(current) { @load(chunk, current) } else { @unload(chunk) }
+    @reload(chunk, cells_of(chunk))
   }
+}
+
+fn Culler.reload<n>(edit self, chunk: Chunk, given: Cells<n>?) {
+  require 1 <= n <= cells.max_edge
+  claim @has_links_of(chunk, given) and not @outdated.has(chunk)
+  claim differ_only_at(old self, self, chunk)
+
+  if given is some(current) { @load(chunk, current) } else { @unload(chunk) }
 }
 
 // The chunks that are waiting for a refresh. To spread that over several frames, load a few in
@@ -296,18 +304,21 @@ internal spec fn Culler.aimed_scene(
   Scene { grid: @grid, camera: point_of(camera), view, field, exits }
 }
 
-// Whether a chunk hides nothing, even from an eye that's inside it.
-spec fn Culler.is_unknown(self, chunk: Chunk) -> Bool {
-  @links(chunk) == Links.open() and not @may_hide(chunk)
+// All that's recorded of a chunk's cells.
+spec fn Culler.survey(self, chunk: Chunk) -> Survey {
+  opaque
+
+  Survey { links: @links(chunk), is_porous: @porous.has(chunk) and not @outdated.has(chunk) }
 }
+
+// Whether a chunk is open, and hides nothing even from an eye that's inside it.
+spec fn Culler.is_unknown(self, chunk: Chunk) -> Bool { @survey(chunk) == blank }
 
 // Whether a chunk has the links of some cells, and may hide things unless they're all air.
-spec fn Culler.knows(self, chunk: Chunk, cube: Cube) -> Bool {
-  cube.has_links(@links(chunk)) and (@may_hide(chunk) or cube.is_all_air())
-}
+internal spec fn Culler.knows(self, chunk: Chunk, cube: Cube) -> Bool { @survey(chunk).is_of(cube) }
 
 spec fn Culler.has_recorded(self, chunk: Chunk, survey: Survey) -> Bool {
-  @links(chunk) == survey.links and (@porous.has(chunk) or not survey.is_porous)
+  @survey(chunk).links == survey.links and (@survey(chunk).is_porous or not survey.is_porous)
 }
 
 // Whether a chunk's record is that of some cells, or open if there are none.
@@ -316,8 +327,7 @@ spec fn Culler.has_links_of<n>(self, chunk: Chunk, given: Cells<n>?) -> Bool {
 }
 
 spec fn agree_at(before: Culler, after: Culler, chunk: Chunk) -> Bool {
-  after.links(chunk) == before.links(chunk)
-    and after.porous.has(chunk) == before.porous.has(chunk)
+  after.survey(chunk) == before.survey(chunk)
     and after.outdated.has(chunk) == before.outdated.has(chunk)
 }
 

@@ -1,15 +1,17 @@
 // The rules of NOTES.md, in a game's terms. This file is only here for its proofs, and the
 // package's users can't import it.
 //
-// A law is about any list that `is_listed_in` accepts. `visible`, `visible_into`, `look`, `aimed`
-// and `aimed_into` each claim that of the list that they make. A law that takes a `Field?` is about
-// both kinds of list.
+// A law is about any list that `is_listed_in` accepts. `look`, and each form of `visible` and
+// `aimed`, claim that of the list that they make. A law that takes a `Field?` is about both kinds
+// of list, and one that takes `exits` holds with the camera's cells or without.
 
 import ./caveculler { Aim, Cells, Chunk, Culler, Face, Links, Region }
+import ./core/aim { eye_in_chunk }
 import ./core/cells { cube_of }
 import ./core/field { Field }
+import ./core/flood { sky_touches_every_face }
 import ./core/lines { Spot, World, line_of_sight_is_reached }
-import ./core/links { all_faces }
+import ./core/links { Faces, all_faces, has_face }
 import ./core/pockets { Cube, more_air_joins_more }
 import ./core/points { Point, opposite }
 import ./core/rays { Ray }
@@ -43,25 +45,28 @@ pub proof fn line_of_sight_is_listed(
 
 // Nor is it left out of an aimed list, if the line is straight and goes through no chunk of the
 // view that's outside the field. An open chunk is like air to it, so that hides nothing here
-// either.
+// either. If the camera's cells are given, they have to be the world's.
 pub proof fn straight_line_is_in_aimed_list(
   culler: Culler,
   world: World,
   camera: Chunk,
   view: Region,
   field: Field,
+  exits: Faces,
   listed: [Chunk],
   ray: Ray,
   eye: Point,
   ways: [Face],
   seen: Chunk,
 ) {
-  (scene, from) = (
-    culler.aimed_scene(camera, view, field, all_faces),
-    Spot { chunk: point_of(camera), cell: eye },
-  )
+  (scene, from) =
+    (culler.aimed_scene(camera, view, field, exits), Spot { chunk: point_of(camera), cell: eye })
 
   require scene.is_listed_in(listed)
+  require exits == all_faces
+    or (world.chunks.get(from.chunk) is some(cube)
+      and cube.edge == world.edge
+      and cube.has_exits(eye, exits))
   require every chunk: Chunk { world.allows(chunk, culler.links(chunk)) }
   require world.is_line_of_sight(from, ways),
     world.end_of(from, ways).chunk == point_of(seen),
@@ -83,10 +88,11 @@ pub proof fn aiming_only_leaves_out(
   camera: Chunk,
   view: Region,
   field: Field,
+  exits: Faces,
   aimed: [Chunk],
   all_around: [Chunk],
 ) {
-  (narrow, wide) = (culler.aimed_scene(camera, view, field, all_faces), culler.scene(camera, view))
+  (narrow, wide) = (culler.aimed_scene(camera, view, field, exits), culler.scene(camera, view))
 
   require narrow.is_listed_in(aimed), wide.is_listed_in(all_around)
 
@@ -138,24 +144,27 @@ pub spec fn links_as_much(more: Links, less: Links) -> Bool {
   }
 }
 
-// Adding links never shrinks the list. So nor does unloading a chunk, or marking it.
+// Adding links or exits never shrinks the list. So nor does unloading a chunk, or marking it.
 pub proof fn more_links_list_more(
   before: Culler,
   after: Culler,
   camera: Chunk,
   view: Region,
   field: Field?,
+  old_exits: Faces,
+  exits: Faces,
   old_list: [Chunk],
   new_list: [Chunk],
 ) {
-  require before.aimed_scene(camera, view, field, all_faces).is_listed_in(old_list),
-    after.aimed_scene(camera, view, field, all_faces).is_listed_in(new_list)
+  require before.aimed_scene(camera, view, field, old_exits).is_listed_in(old_list),
+    after.aimed_scene(camera, view, field, exits).is_listed_in(new_list)
   require every chunk: Chunk { links_as_much(after.links(chunk), before.links(chunk)) }
+  require every face: Face { has_face(exits, face) or not has_face(old_exits, face) }
   claim every chunk in old_list { new_list.has(chunk) }
 
   (was, now) = (
-    before.aimed_scene(camera, view, field, all_faces),
-    after.aimed_scene(camera, view, field, all_faces),
+    before.aimed_scene(camera, view, field, old_exits),
+    after.aimed_scene(camera, view, field, exits),
   )
   prove every at: Point {
     every came: Face {
@@ -210,7 +219,9 @@ pub fn remove_a_block(
   cells.set_solid(cell.0, cell.1, cell.2, false)
   culler.mark_edited(chunk)
   while_outdated = culler.visible(camera, view)
-  proof more_links_list_more(first, culler, camera, view, none, before, while_outdated)
+  proof more_links_list_more(
+    first, culler, camera, view, none, all_faces, all_faces, before, while_outdated,
+  )
 
   culler.load(chunk, cells)
   after = culler.visible(camera, view)
@@ -222,7 +233,7 @@ pub fn remove_a_block(
 
   proof {
     fewer_blocks_link_more(first_cube, first.links(chunk), cube_of(cells), culler.links(chunk))
-    more_links_list_more(first, culler, camera, view, none, before, after)
+    more_links_list_more(first, culler, camera, view, none, all_faces, all_faces, before, after)
   }
 
   (before, while_outdated, after)
@@ -249,7 +260,9 @@ pub fn remove_a_block_while_aiming(
   cells.set_solid(cell.0, cell.1, cell.2, false)
   culler.mark_edited(chunk)
   while_outdated = culler.aimed(aim, view, 16)
-  proof more_links_list_more(first, culler, camera, view, field, before, while_outdated)
+  proof more_links_list_more(
+    first, culler, camera, view, field, all_faces, all_faces, before, while_outdated,
+  )
 
   culler.load(chunk, cells)
   after = culler.aimed(aim, view, 16)
@@ -261,10 +274,138 @@ pub fn remove_a_block_while_aiming(
 
   proof {
     fewer_blocks_link_more(first_cube, first.links(chunk), cube_of(cells), culler.links(chunk))
-    more_links_list_more(first, culler, camera, view, field, before, after)
+    more_links_list_more(first, culler, camera, view, field, all_faces, all_faces, before, after)
   }
 
   (before, while_outdated, after)
+}
+
+// And for a list that's given the cells, when the block is in the camera's own chunk.
+pub fn remove_a_block_near_the_eye(
+  edit culler: Culler,
+  edit cells: Cells<16>,
+  cell: (Int, Int, Int),
+  aim: Aim,
+  view: Region,
+) -> (List<Chunk>, List<Chunk>, List<Chunk>) {
+  require 0 <= cell.0 < 16, 0 <= cell.1 < 16, 0 <= cell.2 < 16, aim.is_in_world(16)
+  claim every listed in result.0 { result.1.has(listed) and result.2.has(listed) }
+  claim if view.has(aim.camera(16)) { result.0.has(aim.camera(16)) }
+
+  (camera, field) = (aim.camera(16), Field(aim, view, 16))
+  culler.load(camera, cells)
+  spec (first, first_cube, first_exits) = (culler, cube_of(cells), culler.exits(aim, cells))
+  proof known_chunk_has_exits(culler, aim, cells)
+  before = culler.aimed_with_cells(aim, view, cells)
+
+  cells.set_solid(cell.0, cell.1, cell.2, false)
+  culler.mark_edited(camera)
+  while_outdated = culler.aimed_with_cells(aim, view, cells)
+  proof more_links_list_more(
+    first, culler, camera, view, field, first_exits, all_faces, before, while_outdated,
+  )
+
+  culler.load(camera, cells)
+  after = culler.aimed_with_cells(aim, view, cells)
+  prove every each: Point {
+    if first_cube.is_air(each) { cube_of(cells).is_air(each) }
+  } by {
+    prove not (old cells).is_solid(each.x, each.y, each.z)
+  }
+
+  proof {
+    known_chunk_has_exits(culler, aim, cells)
+    more_air_joins_more(first_cube, cube_of(cells), :low_x, :high_x)
+    fewer_blocks_link_more(first_cube, first.links(camera), cube_of(cells), culler.links(camera))
+    more_links_list_more(
+      first,
+      culler,
+      camera,
+      view,
+      field,
+      first_exits,
+      culler.exits(aim, cells),
+      before,
+      after,
+    )
+  }
+
+  (before, while_outdated, after)
+}
+
+// Once the camera's chunk is loaded, its exits are just the faces that the eye's air touches.
+pub proof fn known_chunk_has_exits(culler: Culler, aim: Aim, cells: Cells<16>) {
+  require aim.is_in_world(16), culler.knows(aim.camera(16), cube_of(cells))
+  claim cube_of(cells).has_exits(eye_in_chunk(aim, 16), culler.exits(aim, cells))
+
+  if cube_of(cells).is_all_air() {
+    sky_touches_every_face(cube_of(cells), eye_in_chunk(aim, 16))
+  }
+}
+
+// Giving the cells never adds a chunk, whatever they are. They make no difference to a camera
+// that's outside the view.
+pub proof fn cells_only_leave_out(
+  culler: Culler,
+  camera: Chunk,
+  view: Region,
+  field: Field,
+  exits: Faces,
+  given: [Chunk],
+  not_given: [Chunk],
+) {
+  (narrow, wide) = (
+    culler.aimed_scene(camera, view, field, exits),
+    culler.aimed_scene(camera, view, field, all_faces),
+  )
+
+  require narrow.is_listed_in(given), wide.is_listed_in(not_given)
+
+  claim every chunk in given { not_given.has(chunk) }
+  claim view.has(camera) or every chunk in not_given { given.has(chunk) }
+
+  more_links_list_more(culler, culler, camera, view, field, exits, all_faces, given, not_given)
+  if not view.has(camera) {
+    prove every chunk in not_given { given.has(chunk) } by {
+      listed_if_shown(wide, not_given, chunk)
+      less_blocked_reaches_more(wide, narrow, point_of(chunk))
+      listed_if_shown(narrow, given, chunk)
+    }
+  }
+}
+
+// If the camera's chunk is in the view, it's listed, and a neighbor in the field is listed just if
+// it's behind an exit.
+pub proof fn neighbor_needs_an_exit(
+  culler: Culler,
+  camera: Chunk,
+  view: Region,
+  field: Field,
+  exits: Faces,
+  listed: [Chunk],
+  face: Face,
+  neighbor: Chunk,
+) {
+  scene = culler.aimed_scene(camera, view, field, exits)
+
+  require scene.is_listed_in(listed), view.has(camera)
+  require point_of(neighbor) == point_of(camera).beyond(face)
+
+  claim listed.has(camera)
+  claim listed.has(neighbor)
+    == (has_face(exits, face) and view.has(neighbor) and field.has(neighbor))
+
+  listed_if_shown(scene, listed, camera)
+  listed_if_shown(scene, listed, neighbor)
+  prove every came: Face {
+    scene.enters(point_of(neighbor), came) == (came == face and has_face(exits, face))
+  } by {
+    scene.entering_is_outward(point_of(neighbor), came)
+    scene.leaves_if_let_through(point_of(camera), came)
+    prove every way: Face { not scene.enters(point_of(camera), way) } by {
+      scene.entering_is_outward(point_of(camera), way)
+    }
+  }
 }
 
 // No chunk is listed twice, none is outside the view, and they come from near to far.
@@ -273,11 +414,12 @@ pub proof fn list_is_in_order(
   camera: Chunk,
   view: Region,
   field: Field?,
+  exits: Faces,
   listed: [Chunk],
   i: Int,
   j: Int,
 ) {
-  require culler.aimed_scene(camera, view, field, all_faces).is_listed_in(listed)
+  require culler.aimed_scene(camera, view, field, exits).is_listed_in(listed)
   require 0 <= i < j < listed.size
 
   claim listed[i] != listed[j] and view.has(listed[i]) and view.has(listed[j])
@@ -292,12 +434,13 @@ pub proof fn walled_off_chunk_is_left_out(
   camera: Chunk,
   view: Region,
   field: Field?,
+  exits: Faces,
   listed: [Chunk],
   hidden: Chunk,
 ) {
   (from, end) = (point_of(camera), point_of(hidden))
 
-  require culler.aimed_scene(camera, view, field, all_faces).is_listed_in(listed)
+  require culler.aimed_scene(camera, view, field, exits).is_listed_in(listed)
   require view.has(camera),
     end.steps_from(from) > 1,
     every nearer: Chunk {
@@ -309,7 +452,7 @@ pub proof fn walled_off_chunk_is_left_out(
 
   claim not listed.has(hidden)
 
-  scene = culler.aimed_scene(camera, view, field, all_faces)
+  scene = culler.aimed_scene(camera, view, field, exits)
   if view.has(hidden) {
     prove every way: Face { not scene.enters(end, way) } by {
       at = end.beyond(opposite(way))

@@ -4,33 +4,36 @@
 // give each one every edge, and closures that look their answers up in tables. A proof covers
 // whatever such a table holds, and so any function that only reads.
 
-import ./caveculler { Cells, Chunk, Culler }
+import ./caveculler { Aim, Cells, Chunk, Culler, Region }
 
-pub fn call_with_every_edge() {
-  call_with_eight_edges<1>()
-  call_with_eight_edges<9>()
-  call_with_eight_edges<17>()
-  call_with_eight_edges<25>()
-  call_with_eight_edges<33>()
-  call_with_eight_edges<41>()
-  call_with_eight_edges<49>()
-  call_with_eight_edges<57>()
+pub fn call_with_every_edge(aim: Aim, view: Region) {
+  call_with_eight_edges<1>(aim, view)
+  call_with_eight_edges<9>(aim, view)
+  call_with_eight_edges<17>(aim, view)
+  call_with_eight_edges<25>(aim, view)
+  call_with_eight_edges<33>(aim, view)
+  call_with_eight_edges<41>(aim, view)
+  call_with_eight_edges<49>(aim, view)
+  call_with_eight_edges<57>(aim, view)
 }
 
-fn call_with_eight_edges<first>() {
-  call_with_edge<first>()
-  call_with_edge<first + 1>()
-  call_with_edge<first + 2>()
-  call_with_edge<first + 3>()
-  call_with_edge<first + 4>()
-  call_with_edge<first + 5>()
-  call_with_edge<first + 6>()
-  call_with_edge<first + 7>()
+fn call_with_eight_edges<first>(aim: Aim, view: Region) {
+  call_with_edge<first>(aim, view)
+  call_with_edge<first + 1>(aim, view)
+  call_with_edge<first + 2>(aim, view)
+  call_with_edge<first + 3>(aim, view)
+  call_with_edge<first + 4>(aim, view)
+  call_with_edge<first + 5>(aim, view)
+  call_with_edge<first + 6>(aim, view)
+  call_with_edge<first + 7>(aim, view)
 }
 
-fn call_with_edge<n>() {
+fn call_with_edge<n>(aim: Aim, view: Region) {
   make_cells<n>(Map(), Set())
   load_cells<n>(Map(), Cells<n>.solid(), Set()) catch _ {}
+  if aim.is_in_world(n) {
+    _ = Culler.new().aimed_with_cells(aim, view, Cells<n>.solid())
+  }
 }
 
 fn make_cells<n>(rows: Map<(Int, Int), u64>, solids: Set<(Int, Int, Int)>) {

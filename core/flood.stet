@@ -25,6 +25,7 @@ pub simd fn survey_of<n>(cells: Cells<n>) -> Survey {
   claim result.is_of(cube_of(cells))
 
   links = links_of(cells)
+  proof if cells.is_all_air() { sky_is_open(cube_of(cells)) }
   Survey { links, is_porous: links == Links.open() and not cells.is_all_air() }
 }
 
@@ -57,7 +58,6 @@ pub simd fn links_of<n>(cells: Cells<n>) -> Links {
 internal simd fn exits_of<n>(cells: Cells<n>, x: Int, y: Int, z: Int) -> Faces {
   require 1 <= n <= max_edge, 0 <= x < n, 0 <= y < n, 0 <= z < n
   claim cube_of(cells).has_exits(Point { x, y, z }, result)
-  claim never allocates
   claim never panics
   claim terminates
 
@@ -66,6 +66,7 @@ internal simd fn exits_of<n>(cells: Cells<n>, x: Int, y: Int, z: Int) -> Faces {
 
   var dry = rows_of(cells), seeds = [u64(0); n * n], queue = [u16(0); n * n]
   spec cube = cube_of(cells)
+  proof one_cell_starts(cube, dry, x, y, z)
   fill_pocket(n, edit dry, edit seeds, edit queue, z * n + y, u64(1) << x, proof_only(cube))
 }
 
@@ -192,15 +193,15 @@ inline fn fill_pocket(
 ) -> Faces {
   require 1 <= n <= max_edge, dry.size == n * n, seeds.size == dry.size, queue.size == dry.size
   require first_row < dry.size
+  spec start = Point { x: cell.trailing_zeros(), y: first_row % n, z: first_row / n }
   proved require cube.edge == n and are_empty(seeds) and are_whole_pockets(cube, dry)
   proved require is_one_cell_of(cell, dry[first_row])
   claim are_empty(seeds) and dry_count(dry) < dry_count(old dry)
-  claim is_filled(cube, old dry, dry, result)
+  claim is_filled(cube, old dry, dry, result) and cube.has_exits(start, result)
 
   // These have a bit for each x, y and z that the pocket has a cell at.
   var xs: u64 = 0, ys: u64 = 0, zs: u64 = 0
   var head: u32 = 0, tail: u32 = 0
-  spec start = Point { x: cell.trailing_zeros(), y: first_row % n, z: first_row / n }
   proof queue_starts_empty(seeds, queue)
   sow(edit dry, edit seeds, edit queue, first_row, cell, edit tail)
   proof filling_starts(cube, old dry, old seeds, first_row, cell, dry, seeds, start)

@@ -63,6 +63,17 @@ pub spec fn World.allows(self, chunk: Chunk, links: Links) -> Bool {
     or (@chunks.get(point_of(chunk)) is some(cube) and cube.edge == @edge and cube.has_links(links))
 }
 
+// Whether sight may leave the camera's chunk by each face that the air around one of its cells
+// touches. If that chunk's cells aren't known, that could be any.
+pub spec fn World.allows_exits(self, scene: Scene, cell: Point) -> Bool {
+  every way: Face {
+    scene.has_exit(way)
+      or (@chunks.get(scene.camera) is some(cube)
+        and cube.edge == @edge
+        and not cube.touches(cell, way))
+  }
+}
+
 // What an aim asks of each chunk that a line of sight goes through.
 pub spec fn suits_aim(scene: Scene, ray: Ray, chunk: Point) -> Bool {
   if scene.field is not none {
@@ -80,6 +91,7 @@ pub proof fn line_of_sight_is_reached(
 ) {
   require every chunk: Chunk { world.allows(chunk, scene.grid.get(chunk)) }
   require eye.chunk == scene.camera, world.is_line_of_sight(eye, ways)
+  require world.allows_exits(scene, eye.cell)
   require every taken in 0..=ways.size {
     suits_aim(scene, ray, world.end_of(eye, ways[..taken]).chunk)
   }
@@ -104,7 +116,7 @@ spec fn is_in_sight(world: World, scene: Scene, ray: Ray, spot: Spot, ways: [Fac
   world.is_in_a_chunk(spot.cell)
     and suits_aim(scene, ray, spot.chunk)
     and (every way: Face { ways.has(opposite(way)) or scene.is_outward(spot.chunk, way) })
-    and (spot.chunk == scene.camera
+    and ((spot.chunk == scene.camera and world.allows_exits(scene, spot.cell))
       or any came: Face { ways.has(came) and came_to(world, scene, ray, spot, came) })
 }
 
@@ -118,6 +130,7 @@ proof fn line_stays_in_sight(
 ) {
   require every chunk: Chunk { world.allows(chunk, scene.grid.get(chunk)) }
   require eye.chunk == scene.camera, world.is_line_of_sight(eye, ways), 0 <= count <= ways.size
+  require world.allows_exits(scene, eye.cell)
   require every taken in 0..=ways.size {
     suits_aim(scene, ray, world.end_of(eye, ways[..taken]).chunk)
   }
@@ -157,7 +170,19 @@ proof fn step_stays_in_sight(
         cube.neighbors_touch_alike(spot.cell, way, opposite(came))
       }
     }
+
+    if world.chunks.get(spot.chunk) is some(cube) and cube.is_air(next.cell) {
+      prove every face: Face {
+        cube.touches(spot.cell, face) == cube.touches(next.cell, face)
+      } by {
+        cube.neighbors_touch_alike(spot.cell, way, face)
+      }
+    }
   } else {
+    if world.chunks.get(spot.chunk) is some(cube) and cube.edge == world.edge {
+      cube.opening_touches(spot.cell, way)
+    }
+
     prove every came: Face {
       if ways.has(came) and came_to(world, scene, ray, spot, came) {
         scene.lets_through(spot.chunk, came, way)

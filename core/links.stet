@@ -134,7 +134,7 @@ internal spec fn has_pair(pairs: u16, a: Face, b: Face) -> Bool {
   a != b and ((pairs >> pair_of(a, b)) & 1) == 1
 }
 
-internal inline fn has_face(faces: Faces, face: Face) -> Bool { ((faces >> Int(face)) & 1) == 1 }
+pub inline fn has_face(faces: Faces, face: Face) -> Bool { ((faces >> Int(face)) & 1) == 1 }
 
 // No two pairs share a bit, and a pair has the same bit from either end.
 pub proof fn each_pair_has_its_own_bit(a: Face, b: Face, c: Face, d: Face) {

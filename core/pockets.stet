@@ -142,7 +142,7 @@ proof fn Cube.follow(self, has: fn(Point) -> Bool, cell: Point, face: Face, step
   }
 }
 
-// Removing blocks from a chunk parts no faces.
+// Removing blocks from a chunk parts no faces, and no cell from a face.
 pub proof fn more_air_joins_more(before: Cube, after: Cube, a: Face, b: Face) {
   require before.edge == after.edge,
     every cell: Point {
@@ -150,6 +150,11 @@ pub proof fn more_air_joins_more(before: Cube, after: Cube, a: Face, b: Face) {
     }
 
   claim if before.joins(a, b) { after.joins(a, b) }
+  claim every cell: Point {
+    every face: Face {
+      if before.touches(cell, face) { after.touches(cell, face) }
+    }
+  }
 
   prove every cell: Point {
     every face: Face {

@@ -119,7 +119,8 @@ pub spec fn is_near_to_far(chunks: [Chunk], camera: Point) -> Bool {
 pub proof fn Scene.leaves_if_let_through(self, at: Point, way: Face) {
   claim @leaves(at, way)
     == (@is_outward(at, way)
-      and (at == @camera or any came: Face { @enters(at, came) and @lets_through(at, came, way) }))
+      and ((at == @camera and @has_exit(way))
+        or any came: Face { @enters(at, came) and @lets_through(at, came, way) }))
 }
 
 pub proof fn Scene.entering_is_outward(self, at: Point, came: Face) {
@@ -135,15 +136,17 @@ pub spec fn Scene.could_cross(self, at: Point, came: Face, way: Face) -> Bool {
 
 // Whether another scene lets sight through wherever this one does.
 pub spec fn Scene.blocks_as_much_as(self, other: Scene) -> Bool {
-  @camera == other.camera and every at: Point {
-    (@is_outside_field(at) or not other.is_outside_field(at)) and every came: Face {
-      every way: Face {
-        if @could_cross(at, came, way) and @lets_through(at, came, way) {
-          other.lets_through(at, came, way)
+  @camera == other.camera
+    and (every way: Face { other.has_exit(way) or not @has_exit(way) })
+    and every at: Point {
+      (@is_outside_field(at) or not other.is_outside_field(at)) and every came: Face {
+        every way: Face {
+          if @could_cross(at, came, way) and @lets_through(at, came, way) {
+            other.lets_through(at, came, way)
+          }
         }
       }
     }
-  }
 }
 
 // Opening a way never hides a chunk.
@@ -174,7 +177,7 @@ proof fn less_blocked_leaves_more(before: Scene, after: Scene, at: Point, way: F
 
 // Whether nothing between the camera and a chunk blocks anything.
 pub spec fn Scene.is_open_up_to(self, end: Point) -> Bool {
-  every at: Point {
+  (every way: Face { @has_exit(way) }) and every at: Point {
     every came: Face {
       every way: Face {
         if at.is_between(@camera, end) and came != opposite(way) { @lets_through(at, came, way) }
@@ -217,6 +220,8 @@ pub proof fn Scene.sees_through_open(self, at: Point, way: Face) {
 // Sight leaves a chunk alike in two scenes that are alike between it and the camera.
 proof fn only_what_is_between_matters(a: Scene, b: Scene, at: Point, way: Face) {
   require a.camera == b.camera,
+    a.exits == b.exits,
+    a.has(a.camera) == b.has(b.camera),
     every each: Point {
       every came: Face {
         every out: Face {

@@ -53,7 +53,8 @@ internal proof fn octant_has_three_ways(scene: Scene, heading: Heading, at: Poin
   claim scene.reaches(at)
     == (at == scene.camera or (is_entered(scene, heading, at) and not scene.is_outside_field(at)))
   claim enters_along(scene, heading, at.beyond(way_of(heading, axis)), axis)
-    == (at == scene.camera or passes(scene, heading, at, axis))
+    == ((at == scene.camera and scene.has_exit(way_of(heading, axis)))
+      or passes(scene, heading, at, axis))
   claim at != scene.camera or not is_entered(scene, heading, at)
 
   prove every came: Face {

@@ -114,7 +114,10 @@ internal simd fn exits_by_vectors(rows: [u16], x: Int, y: Int, z: Int) -> Faces 
   maze = Maze.new(near, far)
   (row, cell) = (u16(z / 2 * edge + y), u16(1) << x)
   var wet = volume_of((v, k) => if u16(v * lanes + k) == row { cell } else { 0 })
+  proof maze.is_of_its_rows(rows, near, far)
+  spec seed = wet
   _ = maze.fill(edit wet, all_pairs)
+  proof maze.water_has_exits(cube_of(rows), Point { x, y, z }, seed, wet)
   maze.faces_touched(wet)
 }
 

@@ -422,6 +422,7 @@ inline fn sweep_span(
 // The camera's lane, if sight leaves its chunk along an axis.
 inline fn leaving(camera: u64, exits: Faces, heading: Heading, axis: Int) -> u64 {
   require 0 <= axis < 3
+  claim result == if has_face(exits, way_of(heading, axis)) { camera } else { 0 }
 
   if has_face(exits, far_face(heading, axis)) { camera } else { 0 }
 }

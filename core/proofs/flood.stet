@@ -6,7 +6,7 @@ proof fn sky_is_open(cube: Cube) {
   require 1 <= cube.edge <= max_edge,
     cube.pieces.size == cube.edge * cube.edge * ((cube.edge + 15) / 16)
   require every at in 0..cube.pieces.size { cube.pieces[at] == whole_piece(cube.edge, at) }
-  claim cube.has_links(Links.open())
+  claim cube.has_links(Links.open()) and cube.is_all_air()
 
   prove every cell: Point {
     if cube.has(cell) { cube.is_air(cell) }
@@ -18,6 +18,11 @@ proof fn sky_is_open(cube: Cube) {
   prove every face: Face { cube.touches(corner, face) } by {
     straight_line_touches(cube, corner, face)
   }
+}
+
+pub proof fn sky_touches_every_face(cube: Cube, cell: Point) {
+  require cube.is_all_air(), cube.has(cell)
+  claim every face: Face { cube.touches(cell, face) } by { straight_line_touches(cube, cell, face) }
 }
 
 proof fn whole_piece_is_air(edge: Int, row: Int, rows: Int, x: Int) {

@@ -613,7 +613,7 @@ proof fn filling_ends(
     are_marked(cube, start, first_dry, dry, seeds, xs, ys, zs),
     are_empty(seeds)
   require every face: Face { has_face(faces, face) == is_marked(cube, xs, ys, zs, face) }
-  claim is_filled(cube, first_dry, dry, faces)
+  claim is_filled(cube, first_dry, dry, faces) and cube.has_exits(start, faces)
 
   prove every cell: Point { not has(cube, seeds, cell) }
 
@@ -689,6 +689,19 @@ proof fn search_starts(cube: Cube, dry: [u64]) {
   claim is_searching(cube, dry, Links.sealed()) and is_searched(cube, dry, 0, 0)
 
   prove every cell: Point { has(cube, dry, cell) == cube.is_air(cell) }
+}
+
+// What it takes to fill the pocket of one cell of air.
+proof fn one_cell_starts(cube: Cube, dry: [u64], x: Int, y: Int, z: Int) {
+  (n, row) = (cube.edge, z * cube.edge + y)
+
+  require 1 <= n <= max_edge, dry.size == n * n, cube.is_air(Point { x, y, z })
+  require every at in 0..dry.size { is_row_of(cube, at, dry[at]) }
+
+  claim are_whole_pockets(cube, dry) and 0 <= row < dry.size and row % n == y and row / n == z
+  claim (u64(1) << x).trailing_zeros() == x and is_one_cell_of(u64(1) << x, dry[row])
+
+  search_starts(cube, dry)
 }
 
 proof fn pocket_is_searched(

@@ -33,7 +33,11 @@ spec fn is_swept(slab: Slab, row: Int, along_x: u64, along_y: u64, seen: u64) ->
     and seen == slab.mask(:is_reached, row)
 }
 
-// Sight goes on from a chunk if it passes through, or if that's the camera's.
+spec fn has_exit_along(slab: Slab, axis: Int) -> Bool {
+  slab.scene.has_exit(way_of(slab.heading, axis))
+}
+
+// Sight goes on from a chunk if it passes through, or if that's the camera's and has that exit.
 proof fn lane_goes_on(slab: Slab, row: Int, lane: Int) {
   is_camera = slab.has(lane) and slab.at(lane, row) == slab.scene.camera
 
@@ -41,12 +45,12 @@ proof fn lane_goes_on(slab: Slab, row: Int, lane: Int) {
 
   claim slab.is_true(:is_reached, lane, row) == (is_camera or slab.is_true(:is_entered, lane, row))
   claim next_layer(slab).is_true(:enters(1), lane, row)
-    == (is_camera or slab.is_true(:passes(1), lane, row))
+    == ((is_camera and has_exit_along(slab, 1)) or slab.is_true(:passes(1), lane, row))
   claim slab.is_true(:enters(2), lane, row + 1)
-    == (is_camera or slab.is_true(:passes(2), lane, row))
+    == ((is_camera and has_exit_along(slab, 2)) or slab.is_true(:passes(2), lane, row))
   claim if slab.has(lane) {
     enters_along(slab.scene, slab.heading, slab.at(lane, row).beyond(way_of(slab.heading, 0)), 0)
-      == (is_camera or slab.is_true(:passes(0), lane, row))
+      == ((is_camera and has_exit_along(slab, 0)) or slab.is_true(:passes(0), lane, row))
   }
 
   claim is_camera == (row == 0 and lane == near_lane(slab) and slab.has_camera_in(0))
@@ -63,19 +67,24 @@ spec fn camera_lane(slab: Slab, row: Int) -> u64 {
   if row == 0 and slab.has_camera_in(0) { u64(1) <<% max(0, min(near_lane(slab), 63)) } else { 0 }
 }
 
+spec fn leaving_lane(slab: Slab, row: Int, axis: Int) -> u64 {
+  if has_exit_along(slab, axis) { camera_lane(slab, row) } else { 0 }
+}
+
 proof fn crossed_row_is_swept(slab: Slab, row: Int, along_x: u64, along_y: u64, seen: u64) {
   camera = camera_lane(slab, row)
+  (x, y, z) = (leaving_lane(slab, row, 0), leaving_lane(slab, row, 1), leaving_lane(slab, row, 2))
 
   require slab.is_valid(), row >= 0, slab.is_crossed(row, along_x, along_y, seen)
 
   claim is_swept(
     slab,
     row,
-    along_x | into_next_strip(camera, rises(slab.heading, 0)),
-    along_y | camera,
+    along_x | into_next_strip(x, rises(slab.heading, 0)),
+    along_y | y,
     seen | camera,
   )
-  claim slab.mask(:passes(2), row) | camera == slab.mask(:enters(2), row + 1)
+  claim slab.mask(:passes(2), row) | z == slab.mask(:enters(2), row + 1)
 
   prove every lane in 0..strip_length {
     has_bit(seen | camera, lane) == slab.is_true(:is_reached, lane, row)
@@ -84,22 +93,22 @@ proof fn crossed_row_is_swept(slab: Slab, row: Int, along_x: u64, along_y: u64, 
   }
 
   prove every lane in 0..strip_length {
-    has_bit(along_y | camera, lane) == next_layer(slab).is_true(:enters(1), lane, row)
+    has_bit(along_y | y, lane) == next_layer(slab).is_true(:enters(1), lane, row)
   } by {
     lane_goes_on(slab, row, lane)
   }
 
   prove every lane in 0..strip_length {
-    has_bit(slab.mask(:passes(2), row) | camera, lane) == slab.is_true(:enters(2), lane, row + 1)
+    has_bit(slab.mask(:passes(2), row) | z, lane) == slab.is_true(:enters(2), lane, row + 1)
   } by {
     lane_goes_on(slab, row, lane)
   }
 
   slab.is_mask(seen | camera, :is_reached, row)
-  next_layer(slab).is_mask(along_y | camera, :enters(1), row)
-  slab.is_mask(slab.mask(:passes(2), row) | camera, :enters(2), row + 1)
+  next_layer(slab).is_mask(along_y | y, :enters(1), row)
+  slab.is_mask(slab.mask(:passes(2), row) | z, :enters(2), row + 1)
   lane_goes_on(slab, row, exit_lane(slab.heading))
-  camera_is_handed_on(slab, along_x, slab.is_true(:passes(0), exit_lane(slab.heading), row), camera)
+  camera_is_handed_on(slab, along_x, slab.is_true(:passes(0), exit_lane(slab.heading), row), x)
 }
 
 proof fn camera_is_handed_on(slab: Slab, along_x: u64, passes: Bool, camera: u64) {
@@ -111,18 +120,16 @@ proof fn camera_is_handed_on(slab: Slab, along_x: u64, passes: Bool, camera: u64
 }
 
 proof fn camera_row_is_swept(slab: Slab, along_x: u64, along_y: u64, seen: u64) {
-  camera = camera_lane(slab, 0)
-
   require slab.is_valid(), slab.is_crossed(0, along_x, along_y, seen)
 
   claim is_swept(
     slab,
     0,
-    along_x | into_next_strip(camera, rises(slab.heading, 0)),
-    along_y | camera,
-    seen | camera,
+    along_x | into_next_strip(leaving_lane(slab, 0, 0), rises(slab.heading, 0)),
+    along_y | leaving_lane(slab, 0, 1),
+    seen | camera_lane(slab, 0),
   )
-  claim slab.mask(:passes(2), 0) | camera == slab.mask(:enters(2), 1)
+  claim slab.mask(:passes(2), 0) | leaving_lane(slab, 0, 2) == slab.mask(:enters(2), 1)
 
   crossed_row_is_swept(slab, 0, along_x, along_y, seen)
 }
@@ -146,7 +153,7 @@ proof fn run_is_swept(run: Run, along_x: [u64], along_y: [u64], along_z: u64, se
 // A row is fed by the span before it, or by the camera.
 proof fn row_is_fed(slab: Slab, row: Int) {
   fed = if row == 0 and slab.has_camera_in(0) {
-    into_next_lane(camera_lane(slab, 0), rises(slab.heading, 0)) & slab.lanes()
+    into_next_lane(leaving_lane(slab, 0, 0), rises(slab.heading, 0)) & slab.lanes()
   } else {
     handed(slab, row)
   }
@@ -161,7 +168,11 @@ proof fn row_is_fed(slab: Slab, row: Int) {
     before = slab.lane_before(lane)
     lane_goes_on(slab, row, before)
     if row == 0 and slab.has_camera_in(0) {
-      prove has_bit(fed, lane) == (slab.has(lane) and before == near_lane(slab))
+      prove has_bit(leaving_lane(slab, 0, 0), before)
+        == (before == near_lane(slab) and has_exit_along(slab, 0))
+      slab.mask_has(:is_lane, 0, lane)
+      prove has_bit(fed, lane)
+        == (slab.has(lane) and before == near_lane(slab) and has_exit_along(slab, 0))
       if slab.has(lane) {
         octant_has_three_ways(slab.scene, slab.heading, slab.at(lane, row), 0)
       }
@@ -185,7 +196,9 @@ proof fn span_starts(slab: Slab, octant: Octant, layer: Int, span: Span, along_x
   claim has_camera == slab.has_camera_in(0) and span.first_lane != 0
   claim if has_camera {
     span.first_lane == camera_lane(slab, 0)
-      and into_next_lane(span.first_lane, octant.x.step > 0) & span.lanes == slab.mask(:is_fed, 0)
+      and slab.scene.has(slab.scene.camera)
+      and into_next_lane(leaving_lane(slab, 0, 0), octant.x.step > 0) & span.lanes
+        == slab.mask(:is_fed, 0)
   }
 
   claim every row in Int(has_camera)..along_x.size { along_x[row] == slab.mask(:is_fed, row) }
