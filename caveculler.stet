@@ -13,7 +13,7 @@ import ./core/aim as aims { exits_of_eye, eye_in_chunk }
 import ./core/cells { cube_of }
 import ./core/chunk_set { ChunkSet }
 import ./core/field { Field }
-import ./core/flood { Survey, survey_of }
+import ./core/flood { Survey, sky_touches_every_face, survey_of }
 import ./core/grid { Grid }
 import ./core/links { Faces, all_faces }
 import ./core/outlook { Outlook }
@@ -248,17 +248,19 @@ pub fn Culler.aimed_with_cells_into<n>(
 // The faces by which sight leaves the camera's chunk, given its cells.
 internal fn Culler.exits<n>(self, aim: Aim, camera_cells: Cells<n>) -> Faces {
   require 1 <= n <= cells.max_edge, aim.is_in_world(n)
-  claim if @may_hide(aim.camera(n)) {
-    cube_of(camera_cells).has_exits(eye_in_chunk(aim, n), result)
-  } else {
-    result == all_faces
-  }
+  spec camera = aim.camera(n)
+  spec cube = cube_of(camera_cells)
+  spec eye = eye_in_chunk(aim, n)
+  claim if @may_hide(camera) { cube.has_exits(eye, result) } else { result == all_faces }
+  claim if @knows(camera, cube) { cube.has_exits(eye, result) }
+  claim if @is_unknown(camera) or @outdated.has(camera) { result == all_faces }
 
+  proof if cube.is_all_air() { sky_touches_every_face(cube, eye) }
   if @may_hide(aim.camera(n)) { exits_of_eye(aim, camera_cells) } else { all_faces }
 }
 
 // A chunk that's unloaded or outdated may not, and one that's all air needn't.
-internal fn Culler.may_hide(self, chunk: Chunk) -> Bool {
+fn Culler.may_hide(self, chunk: Chunk) -> Bool {
   @links(chunk) != Links.open() or (@porous.has(chunk) and not @outdated.has(chunk))
 }
 
@@ -315,7 +317,7 @@ spec fn Culler.survey(self, chunk: Chunk) -> Survey {
 spec fn Culler.is_unknown(self, chunk: Chunk) -> Bool { @survey(chunk) == blank }
 
 // Whether a chunk has the links of some cells, and may hide things unless they're all air.
-internal spec fn Culler.knows(self, chunk: Chunk, cube: Cube) -> Bool { @survey(chunk).is_of(cube) }
+spec fn Culler.knows(self, chunk: Chunk, cube: Cube) -> Bool { @survey(chunk).is_of(cube) }
 
 spec fn Culler.has_recorded(self, chunk: Chunk, survey: Survey) -> Bool {
   @survey(chunk).links == survey.links and (@survey(chunk).is_porous or not survey.is_porous)

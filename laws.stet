@@ -6,10 +6,8 @@
 // of list, and one that takes `exits` holds with the camera's cells or without.
 
 import ./caveculler { Aim, Cells, Chunk, Culler, Face, Links, Region }
-import ./core/aim { eye_in_chunk }
 import ./core/cells { cube_of }
 import ./core/field { Field }
-import ./core/flood { sky_touches_every_face }
 import ./core/lines { Spot, World, line_of_sight_is_reached }
 import ./core/links { Faces, all_faces, has_face }
 import ./core/pockets { Cube, more_air_joins_more }
@@ -295,7 +293,6 @@ pub fn remove_a_block_near_the_eye(
   (camera, field) = (aim.camera(16), Field(aim, view, 16))
   culler.load(camera, cells)
   spec (first, first_cube, first_exits) = (culler, cube_of(cells), culler.exits(aim, cells))
-  proof known_chunk_has_exits(culler, aim, cells)
   before = culler.aimed_with_cells(aim, view, cells)
 
   cells.set_solid(cell.0, cell.1, cell.2, false)
@@ -314,7 +311,6 @@ pub fn remove_a_block_near_the_eye(
   }
 
   proof {
-    known_chunk_has_exits(culler, aim, cells)
     more_air_joins_more(first_cube, cube_of(cells), :low_x, :high_x)
     fewer_blocks_link_more(first_cube, first.links(camera), cube_of(cells), culler.links(camera))
     more_links_list_more(
@@ -331,16 +327,6 @@ pub fn remove_a_block_near_the_eye(
   }
 
   (before, while_outdated, after)
-}
-
-// Once the camera's chunk is loaded, its exits are just the faces that the eye's air touches.
-pub proof fn known_chunk_has_exits(culler: Culler, aim: Aim, cells: Cells<16>) {
-  require aim.is_in_world(16), culler.knows(aim.camera(16), cube_of(cells))
-  claim cube_of(cells).has_exits(eye_in_chunk(aim, 16), culler.exits(aim, cells))
-
-  if cube_of(cells).is_all_air() {
-    sky_touches_every_face(cube_of(cells), eye_in_chunk(aim, 16))
-  }
 }
 
 // Giving the cells never adds a chunk, whatever they are. They make no difference to a camera
