@@ -46,6 +46,15 @@ fn main() {
   aim = Aim(eye, direction, up, degrees_across: 100.0, degrees_high: 70.0, reach: 60.0)
   culler.aimed_into(aim, view, 16, edit to_draw)
   Console.print("{to_draw.size} of 648 chunks")  // 67
+
+  // Dig a closed cellar beside the shaft. Give the cells of the camera's chunk after the refresh,
+  // and sight leaves that chunk only where the air around the eye does.
+  for x in 2..6 { world[dug].set_solid(x, 3, 3, false) }
+  culler.mark_edited(dug)
+  culler.refresh(chunk => world.get(chunk))
+  in_cellar = Aim(vec3(2.5, 3.5 - 16.0, 3.5), direction, up, 100.0, 70.0)
+  culler.aimed_with_cells_into(in_cellar, view, world[in_cellar.camera(16)], edit to_draw)
+  Console.print("{to_draw.size} of 648 chunks")  // 1
 }
 ```
 
@@ -61,6 +70,7 @@ fn main() {
 | `culler.look(camera, view)`, then `culler.seen()` | Gives the same list, and keeps it. A look only walks again for another camera or view, if a link that matters has changed, or after dozens of chunks were loaded, unloaded or marked, so use this each frame. One list is kept, so use `visible_into` for a second camera. |
 | `Aim(eye, direction, up, degrees_across, degrees_high, reach)` | Says where a camera is and what it's pointed at. The eye and the reach are in cells, and the reach is optional. The two vectors may have any length, and the angles are the full ones. `aim.camera(edge)` is the chunk that holds the eye, and `aim.is_in_world(edge)` says whether there is one. |
 | `culler.aimed(aim, view, edge)` | Lists the chunks that may be visible within that aim, in the same order of steps. `aimed_into` reuses your list. It changes nothing in the culler, so each player of a split screen can ask, and `seen()` stays kept. |
+| `culler.aimed_with_cells(aim, view, cells)` | Does the same, given the cells of the camera's chunk, whose edge is the chunks' edge. A player who is shut in a cellar then gets just that chunk. `aimed_with_cells_into` reuses your list. The cells aren't kept. |
 | `culler.links(chunk).connects(a, b)` | Says whether two different faces connect, such as `:low_y` and `:high_y`. |
 
 Either list may have chunks that turn out to be hidden. Since unloaded chunks are open, the whole view may be listed, at 12 bytes a chunk, so give a view that fits in memory. For an aim with a reach, time and memory go by the part of the view that's within reach, so the view may be the whole world.
@@ -68,6 +78,10 @@ Either list may have chunks that turn out to be hidden. Since unloaded chunks ar
 `visible` and `look` are for every direction. An aimed list needs no filtering, and leaves out more than a filter could, since its walk has two more limits on the chunks of the view:
 1. Sight stays in the *field*, which is the pyramid that has its tip at the eye. A chunk is outside it if its whole cube is beyond the plane of one side, is behind the eye, or is farther than the reach. Touching counts as inside, and rounding may keep in a chunk that misses by about a 64th of a cell at most.
 2. Sight doesn't go straight through a chunk that's at least two steps farther from the camera's along another axis, since no straight line could.
+
+Without the cells, sight leaves the camera's chunk by every face. With them, it leaves only by the faces that *the eye's air* touches. That's the cell that holds the eye, and all the air that's joined to it through the faces of cells within the chunk.
+- An eye on a wall between cells is in the higher one. An eye in a solid block has no air and sees only its own chunk, so don't give the cells for a camera that flies through rock.
+- The cells make no difference if the camera's chunk is outside the view. Nor do they while it's unloaded or outdated, since such a chunk hides nothing. So refresh before you ask.
 
 To draw a slice of some hills and caves with what's culled, run `stet build demo/main.stet -o tmp/demo && tmp/demo`.
 
@@ -106,7 +120,9 @@ The same benchmark times aimed lists, with a camera that turns every frame. Thes
 
 The slowest case that's known is a camera outside the view that takes in nearly all of it while nothing is loaded. That takes 50 to 65 µs, which is up to 2.4 times as long as its walk for every direction.
 
-For such a view, the records take about 0.25 MB and the list up to 1.2 MB. Records are kept in panels of 64 chunks along x by 16 along z, at 1,920 bytes each, so a chunk that's far from any other costs a whole panel. A `Cells<16>` is 512 bytes.
+Giving the cells of the camera's chunk, with an edge of 16, adds about 0.1 µs for open ground or a room, and 0.3 µs for random noise. In the benchmark's closed cellar it takes the list from 14,169 chunks in 20 µs to one in 0.8 µs. The slowest chunk that's known is one passage of 960 cells that turns at nearly every one, which adds 7 µs, or 10 without AVX-512. Any other edge is flooded a row at a time, which for an edge of 64 takes about 40 µs in open air, and 250 to 600 µs in noise or a maze.
+
+For the benchmark's view, the records take about 0.25 MB and the list up to 1.2 MB. Records are kept in panels of 64 chunks along x by 16 along z, at 1,920 bytes each, so a chunk that's far from any other costs a whole panel. A chunk that has solid blocks but whose faces all connect has the same fifteen bits as an unloaded one. To tell them apart for a camera that's inside it, a panel that has any such chunk takes 128 bytes more. A `Cells<16>` is 512 bytes.
 
 ## What's proved
 The proofs cover the tuned code itself, for every edge from 1 to 64, and for any view and camera.
@@ -125,6 +141,11 @@ The proofs cover the tuned code itself, for every edge from 1 to 64, and for any
 - No chunk is listed twice or is outside the view, and they come from near to far.
 - It has just the chunks that a walk can reach within the two limits, as core/sight.stet defines them.
 
+**With the camera's cells.** All that's said of an aimed list holds of what `aimed_with_cells` and `aimed_with_cells_into` give too, where the walk leaves the camera's chunk only by its exits. For a line of sight, the cells have to be the chunk's true ones, and the line starts in the eye's cell.
+- Once the camera's chunk is loaded with those cells, the exits are exactly the faces that the eye's air touches, as core/pockets.stet defines that. While it's unloaded or outdated, they're all six.
+- If the camera's chunk is in the view, it's listed. A neighbor that's in the view and the field is listed just if it's behind an exit.
+- Giving cells never adds a chunk, whatever they are, and takes none away if the camera is outside the view.
+
 **The records.**
 - `Cells.of`, `of_rows`, `air` and `solid` make just the cells that you ask for, and `set_solid` changes just one.
 - A flood links two faces exactly if a pocket of air touches both, as core/pockets.stet defines that. It never allocates or panics.
@@ -141,7 +162,7 @@ The proofs cover the tuned code itself, for every edge from 1 to 64, and for any
 - The line of sight counts on your game to give each chunk's true cells, all with the same edge, and to mark it whenever they change.
 - A line that slips exactly between two blocks that touch along an edge, or at a corner, isn't a line of sight.
 - What `of`, `of_rows`, `load_all` and `refresh` store is proved for a function of yours that only reads. For one that also changes something, which `load_all` doesn't accept, it's only tested.
-- Removing a block is proved for the cells and records of any edge, and for the calls that a game makes with an edge of 16.
+- Removing a block is proved for the cells and records of any edge, and for the calls that a game makes with an edge of 16. With the camera's cells, those calls are for a block in the camera's own chunk.
 - They're about calls that return. A view whose list doesn't fit in memory ends the program.
 
 The proofs' steps are in core/proofs, and in the `prove`, `proof`, `spec` and `invariant` lines of the code. None of them runs, and nor does a `ProofOnly` value. `stet doc core/walk.stet --code` prints a file without them. proved.stet is what has each generic function proved for every edge.
@@ -149,15 +170,15 @@ The proofs' steps are in core/proofs, and in the `prove`, `proof`, `spec` and `i
 ## What's only tested
 - That a straight line is such a path of cells. Exact lines are traced through random worlds of blocks, with edges of 4, 5, 9 and 16, and in a view that's 141 chunks long.
 - That an aim's field has each chunk that touches the pyramid within the reach, and none that misses by a tenth of a cell plus a thousandth of its distance. It's compared with a plain version (trial/aims.stet) near the eye and out to the ends of the world, with extreme lengths and angles, and with an up that's almost along the direction. Exact lines that graze the pyramid's edges are traced through worlds of blocks.
-- That the camera's chunk is the one that holds the eye, and that an aim's mistakes panic.
-- Moving the world, the view and the eye by whole chunks moves an aimed list, and doesn't even change the order of its ties.
+- That the camera's chunk and the eye's cell are the ones that hold the eye, and that an aim's mistakes panic.
+- Moving the world, the view and the eye by whole chunks moves an aimed list, with the cells or without, and doesn't even change the order of its ties.
 - With a reach, a view of the whole world is listed at once, and a huge one from far outside it.
-- That real builds do what the code says, with real vectors and several cores. With and without AVX-512, they're compared with a plain flood for nine edges and with a plain walk, aimed and not, for 160 views (trial/), and they give the benchmark's checksum from before the package was tuned.
+- That real builds do what the code says, with real vectors and several cores. With and without AVX-512, they're compared with a plain flood for nine edges, both whole and from an eye, and with a plain walk, aimed and not, for 160 views (trial/), and they give the benchmark's checksum from before the package was tuned.
 - A refresh reads each outdated chunk once, and no other. If it fails, it stops there.
 - `Cells.of` and `of_rows` ask for each cell or row once, with z changing slowest.
 - A look keeps its list when nothing that matters has changed.
 - `seen()` is empty at first and stays as it is until the next look, and its ties come in the same order as those of `visible`.
-- A full panel of records takes fifteen bits a chunk, and a panel is freed once all its chunks are open.
+- A full panel of records takes fifteen bits a chunk, and a panel is freed once all its chunks are open. Its 128 further bytes are freed once the chunks that needed them are unloaded.
 - A program can add the package, release the example above, and compile the demo and the benchmarks.
 
 The plain flood and walks in trial/model.stet were written apart from the definitions that the proofs use, so the tests that compare with them check those definitions too.

@@ -18,7 +18,8 @@ for edge_and_aimed in 16:67 12:92 32:18; do
   edge=${edge_and_aimed%:*}
   expected="405 of 648 chunks
 406 of 648 chunks
-${edge_and_aimed#*:} of 648 chunks"
+${edge_and_aimed#*:} of 648 chunks
+1 of 648 chunks"
 
   sed -n '/^```stet$/,/^```$/p' "$package/README.md" | sed "/^\`\`\`/d; s/16/$edge/g" > src/main.stet
   stet needs src/main.stet --fix
