@@ -353,9 +353,7 @@ pub proof fn cells_only_leave_out(
   more_links_list_more(culler, culler, camera, view, field, exits, all_faces, given, not_given)
   if not view.has(camera) {
     prove every chunk in not_given { given.has(chunk) } by {
-      listed_if_shown(wide, not_given, chunk)
       less_blocked_reaches_more(wide, narrow, point_of(chunk))
-      listed_if_shown(narrow, given, chunk)
     }
   }
 }
@@ -381,13 +379,11 @@ pub proof fn neighbor_needs_an_exit(
   claim listed.has(neighbor)
     == (has_face(exits, face) and view.has(neighbor) and field.has(neighbor))
 
-  listed_if_shown(scene, listed, camera)
   listed_if_shown(scene, listed, neighbor)
   prove every came: Face {
     scene.enters(point_of(neighbor), came) == (came == face and has_face(exits, face))
   } by {
     scene.entering_is_outward(point_of(neighbor), came)
-    scene.leaves_if_let_through(point_of(camera), came)
     prove every way: Face { not scene.enters(point_of(camera), way) } by {
       scene.entering_is_outward(point_of(camera), way)
     }

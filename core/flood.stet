@@ -25,7 +25,6 @@ pub simd fn survey_of<n>(cells: Cells<n>) -> Survey {
   claim result.is_of(cube_of(cells))
 
   links = links_of(cells)
-  proof if cells.is_all_air() { sky_is_open(cube_of(cells)) }
   Survey { links, is_porous: links == Links.open() and not cells.is_all_air() }
 }
 

@@ -174,8 +174,6 @@ proof fn step_stays_in_sight(
     if world.chunks.get(spot.chunk) is some(cube) and cube.is_air(next.cell) {
       prove every face: Face {
         cube.touches(spot.cell, face) == cube.touches(next.cell, face)
-      } by {
-        cube.neighbors_touch_alike(spot.cell, way, face)
       }
     }
   } else {

@@ -793,14 +793,11 @@ proof fn Maze.water_has_exits(self, cube: Cube, cell: Point, seed: Volume, wet: 
   require @encloses(wet) or @are_met(all_pairs, all_pairs, wet)
   claim every face: Face { @meets(wet, face) == cube.touches(cell, face) } by {
     @right_at(cube, 0, 0)
-    cell_is_at_its_row(cell)
     if not cube.touches(cell, face) {
       air_at_speaks_for(cube, row_of(cell), cell.x, cell.z % 2, face)
-      prove all_touch(cube, seed, face, false)
       @water_touches_as_seeds(cube, seed, wet, face, false)
       if @meets(wet, face) { @meeting_touches(cube, wet, face, face, false) }
     } else if @encloses(wet) {
-      within_at(seed, wet, row_of(cell))
       @meets_what_it_touches(cube, wet, cell, face)
     } else {
       prove has_pair(all_pairs, face, opposite(face))

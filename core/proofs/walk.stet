@@ -170,7 +170,6 @@ proof fn row_is_fed(slab: Slab, row: Int) {
     if row == 0 and slab.has_camera_in(0) {
       prove has_bit(leaving_lane(slab, 0, 0), before)
         == (before == near_lane(slab) and has_exit_along(slab, 0))
-      slab.mask_has(:is_lane, 0, lane)
       prove has_bit(fed, lane)
         == (slab.has(lane) and before == near_lane(slab) and has_exit_along(slab, 0))
       if slab.has(lane) {
