@@ -5,7 +5,7 @@ A Stet package that tells a block game which chunks can't be seen through solid 
 It floods each chunk's air once, and keeps fifteen bits that say which pairs of its faces connect. Each frame it walks outward from the camera through those connections, never doubling back along an axis, and lists the chunks that may be visible from near to far. The list can be for every direction, or for just what the camera is pointed at.
 
 ## Using it
-Add it to your program with `stet add PATH/TO/THIS/FOLDER game/caveculler`. Your `stet release` then proves some of its claims again, for the functions that you pass it, which can take up to a minute.
+Add it to your program with `stet add PATH/TO/THIS/FOLDER game/caveculler`. Your `stet release` then proves some of its claims again, for the functions that you pass it, which can take a minute or so.
 
 ```stet
 import game/caveculler { Aim, Cells, Chunk, Culler, Region }
@@ -131,19 +131,19 @@ The proofs cover the tuned code itself, for every edge from 1 to 64, and for any
 - A chunk of the view that a line of sight reaches is listed. A line is any path through the faces of cells that starts in the camera's chunk, never doubles back along an axis, and is air until its last cell.
 - A chunk of the view is listed if all that's between it and the camera is unloaded or outdated. Unloading or marking a chunk never shrinks the list.
 - If you remove blocks from a chunk that's up to date, all that was listed stays listed, both while it's outdated and once it's loaded again.
-- No chunk is listed twice or is outside the view, and they come from near to far.
+- No chunk is listed twice or is outside the view, and they come from near to far, counted in steps along the axes.
 - The list has no more than it should: just the chunks that a walk can reach through their links without doubling back, as core/sight.stet defines that.
 
-**An aimed list.** These hold of what `aimed` and `aimed_into` give. They take the field to be the chunks that core/field.stet works out with floats. That those are the right ones for the aim is only tested.
+**An aimed list.** These hold of what `aimed` and `aimed_into` give. The proofs start once the package has worked out which chunks are in the field, and which chunk and cell hold the eye. Working those out is only tested, so the promise that nothing on screen is left out rests partly on tests.
 - A chunk of the view is listed if a line of sight reaches it along a straight line from the camera's chunk, through no chunk of the view that's outside the field. Unloaded and outdated chunks don't stop such a line.
 - It has no chunk that `visible` lacks for the same camera's chunk and view, and none that's outside the field, apart from the camera's own.
 - For any one aim, unloading or marking a chunk never shrinks it, and removing blocks loses nothing, as above.
 - No chunk is listed twice or is outside the view, and they come from near to far.
 - It has just the chunks that a walk can reach within the two limits, as core/sight.stet defines them.
 
-**With the camera's cells.** All that's said of an aimed list holds of what `aimed_with_cells` and `aimed_with_cells_into` give too, where the walk leaves the camera's chunk only by its exits. For a line of sight, the cells have to be the chunk's true ones, and the line starts in the eye's cell.
-- Once the camera's chunk is loaded with those cells, the exits are exactly the faces that the eye's air touches, as core/pockets.stet defines that. While it's unloaded or outdated, they're all six.
-- If the camera's chunk is in the view, it's listed. A neighbor that's in the view and the field is listed just if it's behind an exit.
+**With the camera's cells.** The rules of an aimed list hold for `aimed_with_cells` and `aimed_with_cells_into` too, except that a line of sight has to start in the eye's cell, and the walk may leave the camera's chunk by fewer faces.
+- Once that chunk is loaded with the cells that you give, sight leaves it by exactly the faces that the eye's air touches, as core/pockets.stet defines that. While it's unloaded or outdated, sight leaves by all six.
+- If that chunk is in the view, it's listed, and so is each neighbor in the view and the field that's behind one of those faces. No other neighbor is.
 - Giving cells never adds a chunk, whatever they are, and takes none away if the camera is outside the view.
 
 **The records.**
@@ -159,11 +159,12 @@ The proofs cover the tuned code itself, for every edge from 1 to 64, and for any
 - Every loop ends, and no index or sum goes out of range. `stet add` still mentions one loop, since only the claims show that it ends. It also counts two calls of `panic`. One is proved never to be reached, and the other needs a view of 2^56 chunks.
 
 ### Where the proofs stop
-- The line of sight counts on your game to give each chunk's true cells, all with the same edge, and to mark it whenever they change.
+- They count on your game to give each chunk's true cells, and to mark it whenever they change. That goes for the cells that you give with an aim too, and every call has to use the same edge. Nothing checks any of this, and a mistake can hide chunks that are in plain sight.
 - A line that slips exactly between two blocks that touch along an edge, or at a corner, isn't a line of sight.
+- With the cells, an eye that's exactly on a solid block's low x, y or z wall is inside that block. It then gets only its own chunk, even if it looks away, so keep the eye a little clear of walls and ceilings.
 - What `of`, `of_rows`, `load_all` and `refresh` store is proved for a function of yours that only reads. For one that also changes something, which `load_all` doesn't accept, it's only tested.
-- Removing a block is proved for the cells and records of any edge, and for the calls that a game makes with an edge of 16. With the camera's cells, those calls are for a block in the camera's own chunk.
-- They're about calls that return. A view whose list doesn't fit in memory ends the program.
+- That removing a block loses nothing is proved in parts for every edge. The whole sequence of digging, marking, loading and asking is proved for an edge of 16, and with the camera's cells, only for a block in the camera's own chunk.
+- They're about calls that return. Running out of memory ends the program, and a huge view can do that even if its list would be short, unless an aim's reach cuts it down.
 
 The proofs' steps are in core/proofs, and in the `prove`, `proof`, `spec` and `invariant` lines of the code. None of them runs, and nor does a `ProofOnly` value. `stet doc core/walk.stet --code` prints a file without them. proved.stet is what has each generic function proved for every edge.
 
