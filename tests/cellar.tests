@@ -8,8 +8,12 @@ const origin = Chunk(0, 0, 0)
 const view = Region.around(origin, 2)
 const middle = vec3(8.5, 8.5, 8.5)
 
-fn aim_from(eye: Vec3<F64>) -> Aim {
-  Aim(eye, vec3(1.0, 0.0, 0.0), vec3(0.0, 1.0, 0.0), 120.0, 120.0)
+const east = vec3(1.0, 0.0, 0.0)
+const west = vec3(-1.0, 0.0, 0.0)
+const up = vec3(0.0, 1.0, 0.0)
+
+fn aim_from(eye: Vec3<F64>, direction: Vec3<F64> = east) -> Aim {
+  Aim(eye, direction, up, 120.0, 120.0)
 }
 
 fn dug<n>(take cells: Cells<n>, low: Point, high: Point) -> Cells<n> {
@@ -36,8 +40,17 @@ fn loaded_with<n>(cells: Cells<n>) -> Culler {
   culler
 }
 
-fn listed_from<n>(eye: Vec3<F64>, cells: Cells<n>) -> List<Chunk> {
-  loaded_with(cells).aimed_with_cells(aim_from(eye), view, cells)
+fn listed_from<n>(eye: Vec3<F64>, cells: Cells<n>, direction: Vec3<F64> = east) -> List<Chunk> {
+  loaded_with(cells).aimed_with_cells(aim_from(eye, direction), view, cells)
+}
+
+// The same, with the chunk, the eye and the view moved to another chunk, and the list moved back.
+fn listed_in(camera: Chunk, eye: Vec3<F64>, cells: Cells<16>, direction: Vec3<F64>) -> List<Chunk> {
+  var culler = Culler.new()
+  culler.load(camera, cells)
+  aim = aim_from(eye + vec3(F64(camera.x), F64(camera.y), F64(camera.z)) * 16.0, direction)
+  listed = culler.aimed_with_cells(aim, Region.around(camera, 2), cells)
+  listed.map(at => Chunk(at.x - camera.x, at.y - camera.y, at.z - camera.z))
 }
 
 // Whether a list has the camera's chunk, and then all 50 with an x of 1 or 2.
@@ -49,6 +62,9 @@ fn is_all_ahead(listed: [Chunk]) -> Bool {
 
   listed.size == 51 and listed[0] == origin and lists_in_order(listed, expected, origin)
 }
+
+// The same, with an x of -1 or -2.
+fn is_all_west(listed: [Chunk]) -> Bool { is_all_ahead(listed.map(at => Chunk(-at.x, at.y, at.z))) }
 
 test "a closed cellar lists just its own chunk, and asking changes nothing" {
   var culler = loaded_with(cellar)
@@ -63,12 +79,7 @@ test "a closed cellar lists just its own chunk, and asking changes nothing" {
 }
 
 test "a corridor lets sight out by its own face, wherever in the world it is" {
-  camera = each(origin, Chunk(-3, -1, -2_000_000_000))
-  var culler = Culler.new()
-  culler.load(camera, with_corridor)
-  aim = aim_from(middle + vec3(F64(camera.x), F64(camera.y), F64(camera.z)) * 16.0)
-  listed = culler.aimed_with_cells(aim, Region.around(camera, 2), with_corridor)
-  moved_back = listed.map(at => Chunk(at.x - camera.x, at.y - camera.y, at.z - camera.z))
+  moved_back = listed_in(each(origin, Chunk(-3, -1, -2_000_000_000)), middle, with_corridor, east)
   expect is_all_ahead(moved_back) and moved_back == listed_from(middle, with_corridor)
 }
 
@@ -90,11 +101,51 @@ test "an eye in the rock has no air" {
   expect loaded_with(with_corridor).aimed(aim_from(eye), view, 16).size == 59
 }
 
-test "an eye on a wall between cells is in the higher one" {
+test "an eye on a wall between cells touches both, and one that's a hair away doesn't" {
   expect is_all_ahead(listed_from(vec3(7.0, 7.0, 7.0), with_corridor))
   expect is_all_ahead(listed_from(vec3(8.5, (10.0).nextafter(0.0), 8.5), with_corridor))
-  expect listed_from(vec3(8.5, 10.0, 8.5), with_corridor) == [origin]
+  expect is_all_ahead(listed_from(vec3(8.5, 10.0, 8.5), with_corridor))
+  expect listed_from(vec3(8.5, (10.0).nextafter(11.0), 8.5), with_corridor) == [origin]
   expect listed_from(vec3(8.5, 8.5, (7.0).nextafter(0.0)), with_corridor) == [origin]
+}
+
+test "an eye with its back to a wall sees the meadow, wherever in the world it is" {
+  walled = Cells<16>.of((x, y, _) => y < 4 or (x == 10 and y <= 9))
+  camera = each(origin, Chunk(-3, -1, -2_000_000_000))
+  listed = listed_in(camera, vec3(10.0, 5.5, 8.5), walled, west)
+  expect listed.size == 58 and listed == listed_from(vec3(9.999, 5.5, 8.5), walled, west)
+  expect listed_in(camera, vec3(10.001, 5.5, 8.5), walled, west) == [origin]
+}
+
+test "so does an eye that touches a roof" {
+  roofed = Cells<16>.of((x, y, z) => y < 4 or (y == 6 and 6 <= x <= 10 and 6 <= z <= 10))
+  lists = [6.0, 5.999].map(y => {
+    aim = Aim(vec3(8.5, y, 8.5), vec3(1.0, -0.1, 0.0), up, 100.0, 70.0)
+    loaded_with(roofed).aimed_with_cells(aim, view, roofed)
+  })
+
+  expect lists[0].size == 40 and lists[0] == lists[1]
+}
+
+test "an eye on the wall of a solid chunk sees out by that wall" {
+  (rock, eye) = (Cells<16>.solid(), vec3(each(0.0, -0.0), 8.5, 8.5))
+  listed = listed_from(eye, rock, west)
+  expect listed.size == 51 and listed == loaded_with(rock).aimed(aim_from(eye, west), view, 16)
+  expect listed_from(vec3(each(0.001, 5e-324), 8.5, 8.5), rock, west) == [origin]
+}
+
+const with_west_corridor = dug(cellar, (0, 8, 8), (6, 8, 8))
+
+test "an eye on a room's wall, on its edge or in its corner has the room's air" {
+  eye = each(vec3(10.0, 8.5, 8.5), vec3(10.0, 10.0, 8.5), vec3(10.0, 10.0, 10.0))
+  expect is_all_west(listed_from(eye, with_west_corridor, west))
+  expect listed_from(eye, cellar, west) == [origin]
+}
+
+test "an eye on the edge where two pockets meet has the air of both" {
+  (cells, eye) = (dug(with_west_corridor, (10, 10, 8), (15, 10, 8)), vec3(10.0, 10.0, 8.5))
+  expect is_all_west(listed_from(eye, cells, west)) and is_all_ahead(listed_from(eye, cells, east))
+  expect listed_from(vec3(9.999, 9.999, 8.5), cells, east) == [origin]
 }
 
 test "the cells make no difference to a camera that's outside the view" {
