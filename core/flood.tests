@@ -128,7 +128,8 @@ fn exits_from<n>(cells: Cells<n>, x: Int, y: Int, z: Int) -> Set<Face> {
 }
 
 fn has_plain_exits<n>(cells: Cells<n>, x: Int, y: Int, z: Int) -> Bool {
-  exits_from(cells, x, y, z) == plain_exits(n, (x, y, z), (i, j, k) => cells.is_solid(i, j, k))
+  middle = [F64(x) + 0.5, F64(y) + 0.5, F64(z) + 0.5]
+  exits_from(cells, x, y, z) == plain_exits(n, middle, (i, j, k) => cells.is_solid(i, j, k))
 }
 
 test "each cell of every chunk with an edge of 1 or 2 has the exits of a plain flood" {

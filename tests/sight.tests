@@ -366,6 +366,50 @@ test "a straight line gets out of a camera's chunk that's flooded in vectors" (s
   rock.check_aimed_lines(edit rng)
 }
 
+// Digs no more than a line needs. That leaves out the cells that it only touches at the eye, unless
+// they're in a chunk that it has to get through, between the camera's and the one where it starts.
+fn World.dig_just_along<edge>(edit self, line: [(Cell, F64)]) {
+  start = line.find_last_where(step => step.1 == 0.0) else panic("a line starts at the eye")
+  ends = [chunk_of(line[0].0, edge), chunk_of(line[start].0, edge)]
+  for at, (cell, _) in line[..line.size - 1] {
+    if at >= start or not ends.has(chunk_of(cell, edge)) { @set_solid(cell, false) }
+  }
+
+  @refresh()
+}
+
+fn check_lines_from_walls<edge>(edit rng: Rng) {
+  rock = new_world<edge>(edit rng, Region.around(Chunk(0, 0, 0), 2), 0, 0)
+  for _ in 0..8 {
+    // Along each axis, the eye is on its chunk's wall, on a cell's wall or anywhere.
+    var eye = [0; 3], direction = [0; 3], world = copy rock
+    for edit part in eye {
+      part = [0, 8 * rng.below(edge), rng.below(8 * edge)][rng.below(3)]
+    }
+
+    while direction == [0; 3] {
+      for edit part in direction { part = rng.between(-5, 5) }
+    }
+
+    line = line_from(edit rng, eye, direction, 4 * edge + 3)
+    world.dig_just_along(line)
+    aim = aim_that_grazes(edit rng, vector_of(eye) / 8.0, vector_of(direction))
+    listed = world.aimed_with_cells(aim)
+    for (cell, _) in line {
+      chunk = chunk_of(cell, edge)
+      expect listed.has(chunk) or not world.view.has(chunk)
+    }
+  }
+}
+
+test "what an eye can see is listed, whichever blocks and walls it touches" (seed: Int) {
+  set_time_limit(120s)
+  var rng = random.new(seed)
+  check_lines_from_walls<1>(edit rng)
+  check_lines_from_walls<5>(edit rng)
+  check_lines_from_walls<16>(edit rng)
+}
+
 test "removing a block near the eye never shrinks a list that's given the cells" (seed: Int) {
   var rng = random.new(seed)
   var world = new_world<4>(edit rng, Region.around(Chunk(0, 0, 0), 2), rng.between(15, 35), 2)

@@ -3,6 +3,7 @@
 
 import caveculler { Cells, Chunk, Culler, Face, Region }
 import random { Rng }
+import vectors { vec3 }
 import ./aims { PlainAim, PlainField, any_aim }
 import ./model { Point, lists_in_order, plain_aimed, plain_exits, plain_links, plain_visible }
 
@@ -61,7 +62,8 @@ fn check_floods<n>(count: Size) -> Size {
 }
 
 // Looks one way from an eye, and then the other, so that each neighbor is in a field. The eye is
-// moved a few times if it's in the rock.
+// moved a few times if it's in the rock, and then often onto a wall, an edge or a corner of its
+// cell.
 fn is_right_from_inside<n>(culler: Culler, camera: Chunk, cells: Cells<n>) -> Bool {
   var rng = random.new(~Int(camera.x)), aim = any_aim(edit rng, camera, n)
   for _ in 0..50 {
@@ -70,7 +72,13 @@ fn is_right_from_inside<n>(culler: Culler, camera: Chunk, cells: Cells<n>) -> Bo
     aim = any_aim(edit rng, camera, n)
   }
 
-  exits = plain_exits(n, cell_in_chunk(aim, n), (x, y, z) => cells.is_solid(x, y, z))
+  corner = vec3(F64(camera.x), F64(camera.y), F64(camera.z)) * F64(n)
+  eye = (aim.eye - corner).map(at => {
+    [at, at, at.floor(), min(at.ceil(), F64(n - 1))][rng.below(4)]
+  })
+
+  aim.eye = corner + eye
+  exits = plain_exits(n, [eye.x, eye.y, eye.z], (x, y, z) => cells.is_solid(x, y, z))
   view = Region.around(camera, 1)
   [aim.direction, -aim.direction].all(direction => {
     wide = PlainAim { ..aim, direction, degrees_across: 179.0, degrees_high: 179.0 }

@@ -38,9 +38,17 @@ pub fn plain_links(edge: Int, is_solid: fn(Int, Int, Int) -> Bool) -> Set<(Face,
   pairs
 }
 
-// Returns the faces that the eye's air touches, by visiting one cell at a time.
-pub fn plain_exits(edge: Int, eye: Point, is_solid: fn(Int, Int, Int) -> Bool) -> Set<Face> {
-  var to_visit: List<Point> = [eye], visited = Set<Point>(), touched = Set<Face>()
+// Returns the faces that the eye is on or that its air touches, by visiting one cell at a time. The
+// eye is measured in cells, from the low corner of its chunk.
+pub fn plain_exits(edge: Int, eye: [F64; 3], is_solid: fn(Int, Int, Int) -> Bool) -> Set<Face> {
+  var touched = Set.of(Face.all.filter(face => eye[Int(face) / 2] == F64(Int(face) % 2 * edge)))
+  var to_visit = List<Point>(), visited = Set<Point>()
+  for x in cells_touching(eye[0], edge) {
+    for y in cells_touching(eye[1], edge) {
+      for z in cells_touching(eye[2], edge) { to_visit.push((x, y, z)) }
+    }
+  }
+
   while to_visit.pop() is some(cell) {
     if is_solid(cell.0, cell.1, cell.2) or not visited.add(cell) { continue }
     for face in Face.all {
@@ -54,6 +62,10 @@ pub fn plain_exits(edge: Int, eye: Point, is_solid: fn(Int, Int, Int) -> Bool) -
   }
 
   touched
+}
+
+fn cells_touching(position: F64, edge: Int) -> List<Int> {
+  List.filled_by(edge, cell => cell).filter(cell => F64(cell) <= position <= F64(cell + 1))
 }
 
 // The cell or chunk that's on the other side of a face.
