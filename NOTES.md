@@ -13,11 +13,11 @@ Each has the answer that the package gives today.
 5. Chunks come near to far.
 6. A chunk is left out if every way to it doubles back along an axis, or crosses a chunk between two faces that air doesn't connect.
 7. A refresh reads only the chunks that I've edited.
-8. An aimed list never leaves out a chunk of the view that a straight line from the eye reaches, within the field and the reach, wherever I stand and look.
+8. An aimed list never leaves out a chunk of the view that a straight line from the eye reaches, within the field and the reach, wherever I stand and look, even if my eye touches a block or a chunk's wall.
 9. An aimed list has no chunk that the list for every direction lacks, for the same camera's chunk and view.
 10. Giving the cells of the camera's chunk never adds a chunk to an aimed list.
 
-Rule 1 is about the list for every direction. Rules 2 to 6 hold for any one aim too, with the cells or without.
+Rule 1 is about the list for every direction. Rules 2 to 6 and 8 hold for any one aim, with the cells or without.
 
 ## Other rules
 - Unless its cells are given, sight leaves the camera's chunk by every face, even if the camera is inside rock. So that chunk and its six neighbors are always listed, if they're in the view. An aimed list has only those neighbors that are in the field too.
@@ -46,9 +46,9 @@ Rule 1 is about the list for every direction. Rules 2 to 6 hold for any one aim 
 
 ### An aimed list with the cells of the camera's chunk
 - The cells' edge is the chunks' edge.
-- The eye's air is the cell that holds the eye, if that's air, and all the air that's joined to it through the faces of cells within that chunk.
-- An eye on a wall between cells is in the higher one, and its lines of sight start there. If that cell is solid, the eye has no air, whichever way it looks.
-- Sight leaves the camera's chunk only by the faces that the eye's air touches, and a neighbor behind any other face isn't listed. The camera's chunk is listed if it's in the view.
+- The eye touches one cell, or two on a wall between cells, four on an edge, and eight on a corner. The eye's air is each of those that's air and in the camera's chunk, and all the air that's joined to them through the faces of cells within it.
+- Sight leaves the camera's chunk by the faces that the eye's air touches, and by each of its faces that the eye is exactly on, whatever the cells hold. Which way the eye looks doesn't change those faces.
+- A neighbor behind any other face isn't listed. The camera's chunk is listed if it's in the view, so an eye that's wholly in rock lists it alone.
 - The cells make no difference if the camera's chunk is outside the view, isn't loaded or is outdated.
 - The cells aren't kept. With an edge of 16, they add no more than a few microseconds to a frame.
 

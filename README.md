@@ -79,8 +79,8 @@ Either list may have chunks that turn out to be hidden. Since unloaded chunks ar
 1. Sight stays in the *field*, which is the pyramid that has its tip at the eye. A chunk is outside it if its whole cube is beyond the plane of one side, is behind the eye, or is farther than the reach. Touching counts as inside, and rounding may keep in a chunk that misses by about a 64th of a cell at most.
 2. Sight doesn't go straight through a chunk that's at least two steps farther from the camera's along another axis, since no straight line could.
 
-Without the cells, sight leaves the camera's chunk by every face. With them, it leaves only by the faces that *the eye's air* touches. That's the cell that holds the eye, and all the air that's joined to it through the faces of cells within the chunk.
-- An eye on a wall between cells is in the higher one. An eye in a solid block has no air and sees only its own chunk, so don't give the cells for a camera that flies through rock.
+Without the cells, sight leaves the camera's chunk by every face. With them, it leaves only by the faces that *the eye's air* touches, and by any that the eye is exactly on. The eye touches one cell, or two on a wall between cells, four on an edge and eight on a corner. Its air is each of those that's air and in the chunk, and all the air that's joined to them through the faces of cells within it.
+- So a camera may stop exactly at a wall or a ceiling. But an eye that's wholly in rock has no air and sees only its own chunk, so don't give the cells for a camera that flies through rock.
 - The cells make no difference if the camera's chunk is outside the view. Nor do they while it's unloaded or outdated, since such a chunk hides nothing. So refresh before you ask.
 
 To draw a slice of some hills and caves with what's culled, run `stet build demo/main.stet -o tmp/demo && tmp/demo`.
@@ -161,7 +161,6 @@ The proofs cover the tuned code itself, for every edge from 1 to 64, and for any
 ### Where the proofs stop
 - They count on your game to give each chunk's true cells, and to mark it whenever they change. That goes for the cells that you give with an aim too, and every call has to use the same edge. Nothing checks any of this, and a mistake can hide chunks that are in plain sight.
 - A line that slips exactly between two blocks that touch along an edge, or at a corner, isn't a line of sight.
-- With the cells, an eye that's exactly on a solid block's low x, y or z wall is inside that block. It then gets only its own chunk, even if it looks away, so keep the eye a little clear of walls and ceilings.
 - What `of`, `of_rows`, `load_all` and `refresh` store is proved for a function of yours that only reads. For one that also changes something, which `load_all` doesn't accept, it's only tested.
 - That removing a block loses nothing is proved in parts for every edge. The whole sequence of digging, marking, loading and asking is proved for an edge of 16, and with the camera's cells, only for a block in the camera's own chunk.
 - They're about calls that return. Running out of memory ends the program, and a huge view can do that even if its list would be short, unless an aim's reach cuts it down.

@@ -9,15 +9,16 @@ pub module
 must only panic explicitly
 must terminate
 
-import ./core/aim as aims { exits_of_eye, eye_in_chunk }
+import ./core/aim as aims { eye_in_chunk }
 import ./core/cells { cube_of }
 import ./core/chunk_set { ChunkSet }
 import ./core/field { Field }
-import ./core/flood { Survey, sky_touches_every_face, survey_of }
+import ./core/flood { Survey, exits_of, sky_touches_every_face, survey_of }
 import ./core/grid { Grid }
 import ./core/links { Faces, all_faces }
 import ./core/outlook { Outlook }
 import ./core/pockets { Cube }
+import ./core/points { Point }
 import ./core/sight { Scene, point_of, rest_of_view_is_not_listed }
 import ./core/space
 import ./core/walk { walk }
@@ -212,9 +213,10 @@ pub fn Culler.aimed_into(self, aim: Aim, view: Region, edge: Int, edit chunks: L
 }
 
 // Like `aimed`, but given the cells of the camera's chunk, whose edge is that of every chunk. Sight
-// then leaves that chunk only by the faces that the eye's air touches, and by none if the eye is in
-// a solid block. The cells aren't kept. They make no difference if that chunk is outside the view,
-// or while it's unloaded or outdated, since then it hides nothing.
+// then leaves that chunk only by the faces that the eye is exactly on, or that its air touches. An
+// eye on a wall between cells has the air of both. The cells aren't kept. They make no difference
+// if that chunk is outside the view, or while it's unloaded or outdated, since then it hides
+// nothing.
 pub fn Culler.aimed_with_cells<n>(
   self,
   aim: Aim,
@@ -251,12 +253,15 @@ internal fn Culler.exits<n>(self, aim: Aim, camera_cells: Cells<n>) -> Faces {
   spec camera = aim.camera(n)
   spec cube = cube_of(camera_cells)
   spec eye = eye_in_chunk(aim, n)
-  claim if @may_hide(camera) { cube.has_exits(eye, result) } else { result == all_faces }
-  claim if @knows(camera, cube) { cube.has_exits(eye, result) }
+  claim if @may_hide(camera) { cube.lets_out(eye, result) } else { result == all_faces }
+  claim if @knows(camera, cube) { cube.lets_out(eye, result) }
   claim if @is_unknown(camera) or @outdated.has(camera) { result == all_faces }
 
-  proof if cube.is_all_air() { sky_touches_every_face(cube, eye) }
-  if @may_hide(aim.camera(n)) { exits_of_eye(aim, camera_cells) } else { all_faces }
+  proof if cube.is_all_air() {
+    sky_touches_every_face(cube, Point { x: eye.x.cell, y: eye.y.cell, z: eye.z.cell })
+  }
+
+  if @may_hide(aim.camera(n)) { exits_of(camera_cells, eye_in_chunk(aim, n)) } else { all_faces }
 }
 
 // A chunk that's unloaded or outdated may not, and one that's all air needn't.

@@ -1,10 +1,8 @@
 // Where a camera is and what it's pointed at, as the planes that bound what it takes in.
 
 import vectors { Vec3, vec3 }
-import ./cells { Cells, cube_of, max_edge }
-import ./flood { exits_of }
-import ./links { Faces }
-import ./points { Point }
+import ./cells { max_edge }
+import ./eye { Eye, Place }
 import ./space { Chunk, is_in_world }
 
 // The pyramid's four sides, and the plane that parts what's ahead of the eye from what's behind.
@@ -56,22 +54,15 @@ pub fn Aim.is_in_world(self, edge: Int) -> Bool {
   is_in_world(@cell[0], edge) and is_in_world(@cell[1], edge) and is_in_world(@cell[2], edge)
 }
 
-// The faces of the camera's chunk that the eye's air touches.
-pub fn exits_of_eye<n>(aim: Aim, cells: Cells<n>) -> Faces {
-  require 1 <= n <= max_edge
-  claim cube_of(cells).has_exits(eye_in_chunk(aim, n), result)
-
-  exits_of(cells, aim.cell[0].floor_mod(n), aim.cell[1].floor_mod(n), aim.cell[2].floor_mod(n))
-}
-
-// The cell that holds the eye, counted from the corner of its chunk.
-pub spec fn eye_in_chunk(aim: Aim, edge: Int) -> Point {
+// Where the eye is in the camera's chunk.
+pub fn eye_in_chunk(aim: Aim, edge: Int) -> Eye {
   require edge > 0
+  claim result.x.cell < edge and result.y.cell < edge and result.z.cell < edge
 
-  Point {
-    x: aim.cell[0] - aim.cell[0].floor_div(edge) * edge,
-    y: aim.cell[1] - aim.cell[1].floor_div(edge) * edge,
-    z: aim.cell[2] - aim.cell[2].floor_div(edge) * edge,
+  Eye {
+    x: Place { cell: aim.cell[0].floor_mod(edge), is_on_wall: aim.eye.x == aim.eye.x.floor() },
+    y: Place { cell: aim.cell[1].floor_mod(edge), is_on_wall: aim.eye.y == aim.eye.y.floor() },
+    z: Place { cell: aim.cell[2].floor_mod(edge), is_on_wall: aim.eye.z == aim.eye.z.floor() },
   }
 }
 

@@ -1,9 +1,10 @@
-// Floods a chunk's air to learn which of its faces connect, or which ones a cell's air leads to.
+// Floods a chunk's air to learn which of its faces connect, or which ones an eye's air leads to.
 
 part proofs/flood, proofs/row_flood, proofs/row_queue
 
 import ./bits { is_set, spread_down, spread_up }
 import ./cells { Cells, cube_of, is_row_of, max_edge, whole_piece }
+import ./eye { Eye, corner_count }
 import ./links { Face, Faces, Links, faces_of, has_face }
 import ./pockets { Cube, Steps }
 import ./points { Point, opposite }
@@ -53,20 +54,27 @@ pub simd fn links_of<n>(cells: Cells<n>) -> Links {
   }
 }
 
-// Finds the faces that the air around one cell touches, which is none if that cell is solid.
-internal simd fn exits_of<n>(cells: Cells<n>, x: Int, y: Int, z: Int) -> Faces {
-  require 1 <= n <= max_edge, 0 <= x < n, 0 <= y < n, 0 <= z < n
-  claim cube_of(cells).has_exits(Point { x, y, z }, result)
+// Finds the faces by which sight leaves a chunk: those that the eye is on, or that its air touches.
+pub simd fn exits_of<n>(cells: Cells<n>, eye: Eye) -> Faces {
+  require 1 <= n <= max_edge, eye.x.cell < n, eye.y.cell < n, eye.z.cell < n
+  claim cube_of(cells).lets_out(eye, result)
   claim never panics
   claim terminates
 
-  if cells.is_solid(x, y, z) { return 0 }
-  if n == vector_flood.edge { return exits_by_vectors(cells.pieces, x, y, z) }
+  if is_in_rock(cells, eye) { return eye.walls() }
+  if n == vector_flood.edge { return eye.walls() | exits_by_vectors(cells.pieces, eye) }
 
   var dry = rows_of(cells), seeds = [u64(0); n * n], queue = [u16(0); n * n]
-  spec cube = cube_of(cells)
-  proof one_cell_starts(cube, dry, x, y, z)
-  fill_pocket(n, edit dry, edit seeds, edit queue, z * n + y, u64(1) << x, proof_only(cube))
+  eye.walls() | flood_from_eye(n, edit dry, edit seeds, edit queue, eye, proof_only(cube_of(cells)))
+}
+
+inline fn is_in_rock<n>(cells: Cells<n>, eye: Eye) -> Bool {
+  require 1 <= n <= max_edge, eye.x.cell < n, eye.y.cell < n, eye.z.cell < n
+
+  every number in 0..corner_count {
+    (x, y, z) = eye.corner(number)
+    cells.is_solid(x, y, z)
+  }
 }
 
 // Fills out a small chunk by repeating its last cell along each axis, which changes no link.
@@ -168,6 +176,33 @@ inline fn flood_pockets(
 
   proof search_ends(cube, dry, links)
   links
+}
+
+// Floods each pocket that the eye touches, once, and returns the faces that they touch.
+inline fn flood_from_eye(
+  n: Int,
+  edit dry: [u64],
+  edit seeds: [u64],
+  edit queue: [u16],
+  eye: Eye,
+  cube: ProofOnly<Cube>,
+) -> Faces {
+  require 1 <= n <= max_edge, dry.size == n * n, seeds.size == dry.size, queue.size == dry.size
+  require eye.x.cell < n, eye.y.cell < n, eye.z.cell < n
+  proved require cube.edge == n and are_empty(seeds)
+  proved require every at in 0..dry.size { is_row_of(cube, at, dry[at]) }
+  claim every face: Face { has_face(result, face) == cube.touches_from(eye, face) }
+
+  var faces: Faces = 0
+  for number in 0..corner_count {
+    (x, y, z) = eye.corner(number)
+    (row, cell) = (z * n + y, u64(1) << x)
+    if (dry[row] & cell) != 0 {
+      faces |= fill_pocket(n, edit dry, edit seeds, edit queue, row, cell, cube)
+    }
+  }
+
+  faces
 }
 
 // A pocket that links two faces touches one that isn't high_z, so only those are searched.

@@ -1,6 +1,8 @@
+import arrays
 import random
 import ../trial/model { plain_exits, plain_links }
 import ../demo/terrain { Terrain }
+import ./eye { Place }
 import ./links { Face }
 import ./space { Chunk, Region }
 
@@ -122,25 +124,39 @@ test "a passage that winds back and forth is followed to its end" {
   expect links_of(cells) == Links.sealed()
 }
 
-fn exits_from<n>(cells: Cells<n>, x: Int, y: Int, z: Int) -> Set<Face> {
-  exits = exits_of(cells, x, y, z)
+// The eye is in a cell, and on its low wall along each axis whose bit is set in `walls`.
+fn exits_from<n>(cells: Cells<n>, x: Size, y: Size, z: Size, walls: Int = 0) -> Set<Face> {
+  eye = Eye {
+    x: Place { cell: x, is_on_wall: (walls & 1) != 0 },
+    y: Place { cell: y, is_on_wall: (walls & 2) != 0 },
+    z: Place { cell: z, is_on_wall: (walls & 4) != 0 },
+  }
+
+  exits = exits_of(cells, eye)
   Set.of(Face.all.filter(face => has_face(exits, face)))
 }
 
-fn has_plain_exits<n>(cells: Cells<n>, x: Int, y: Int, z: Int) -> Bool {
-  middle = [F64(x) + 0.5, F64(y) + 0.5, F64(z) + 0.5]
-  exits_from(cells, x, y, z) == plain_exits(n, middle, (i, j, k) => cells.is_solid(i, j, k))
+fn has_plain_exits<n>(cells: Cells<n>, x: Size, y: Size, z: Size, walls: Int = 0) -> Bool {
+  eye = arrays.map([(x, 1), (y, 2), (z, 4)], ((cell, bit)) => {
+    F64(cell) + if (walls & bit) != 0 { 0.0 } else { 0.5 }
+  })
+
+  exits_from(cells, x, y, z, walls) == plain_exits(n, eye, (i, j, k) => cells.is_solid(i, j, k))
 }
 
-test "each cell of every chunk with an edge of 1 or 2 has the exits of a plain flood" {
+test "each eye in every chunk with an edge of 1 or 2 has the exits of a plain flood" {
+  walls = each(0..8)
   for air in 0..256 {
-    expect has_plain_exits(Cells<1>.of_rows((_, _) => u64(air)), 0, 0, 0)
+    expect has_plain_exits(Cells<1>.of_rows((_, _) => u64(air)), 0, 0, 0, walls)
     cells = Cells<2>.of_rows((y, z) => u64(air >> (z * 4 + y * 2)))
-    for at in 0..8 { expect has_plain_exits(cells, at % 2, at / 2 % 2, at / 4) }
+    for at in 0..8 {
+      expect has_plain_exits(cells, at % 2, at / 2 % 2, at / 4, walls)
+    }
   }
 }
 
-// Tries one cell, which is most often solid, and then a few of air.
+// Tries one cell, which is most often solid, and then a few of air. Each is also tried from a wall,
+// an edge or a corner that it shares with higher cells.
 fn check_exits<n>(edit rng: random.Rng) {
   for cells in [speckled<n>(rng.below(1 << 30)), wormy<n>(edit rng)] {
     var tried = 0
@@ -148,13 +164,16 @@ fn check_exits<n>(edit rng: random.Rng) {
       (x, y, z) = (rng.below(n), rng.below(n), rng.below(n))
       if tried > 0 and cells.is_solid(x, y, z) { continue }
       expect has_plain_exits(cells, x, y, z)
+      walls = rng.between(1, 7)
+      (i, j, k) = (x + walls % 2, y + walls / 2 % 2, z + walls / 4)
+      expect max(i, max(j, k)) == n or has_plain_exits(cells, i, j, k, walls)
       tried += 1
       if tried == 4 { break }
     }
   }
 }
 
-test "a cell among speckles or thin passages has the exits of a plain flood" (seed: Int) {
+test "an eye among speckles or thin passages has the exits of a plain flood" (seed: Int) {
   var rng = random.new(seed)
   check_exits<5>(edit rng)
   check_exits<16>(edit rng)
@@ -167,4 +186,22 @@ test "a cell has no exit by way of the solid one that's paired with it" {
   cells = Cells<16>.of((i, j, k) => (i, j, k) != (5, 6, z))
   expect exits_from(cells, 5, 6, z) == Set.of(exits)
   expect exits_from(cells, 5, 6, z ^ 1).is_empty()
+}
+
+// Four cells that meet at one corner, and only along their edges. Each has a tunnel to its own
+// face.
+fn four_pockets<n>(at: Int) -> Cells<n> {
+  Cells<n>.of((x, y, z) => {
+    not ((x >= at and y == at and z == at)
+      or (x < at and y == at - 1 and z == at)
+      or (x == at - 1 and y >= at and z == at - 1)
+      or (x == at and y == at - 1 and z < at))
+  })
+}
+
+test "an eye on a corner has every pocket that meets there" {
+  at = each(7, 8)
+  expected = Set.of([Face.low_x, :high_x, :high_y, :low_z])
+  expect exits_from(four_pockets<16>(at), at, at, at, walls: 7) == expected
+  expect exits_from(four_pockets<64>(at), at, at, at, walls: 7) == expected
 }

@@ -1,6 +1,7 @@
 // Says which faces of a chunk connect through air, a cell at a time. It's what the floods are
 // proved against, and none of it runs.
 
+import ./eye { Eye }
 import ./links { Face, Faces, Links, has_face }
 import ./points { Point, opposite }
 
@@ -54,6 +55,18 @@ pub spec fn Cube.touches(self, cell: Point, face: Face) -> Bool {
 // Whether a set has just the faces that a cell's pocket touches. A solid cell is in no pocket.
 pub spec fn Cube.has_exits(self, cell: Point, faces: Faces) -> Bool {
   every face: Face { has_face(faces, face) == @touches(cell, face) }
+}
+
+// Whether the eye's air touches a face. That's each pocket that has a cell which the eye touches.
+pub spec fn Cube.touches_from(self, eye: Eye, face: Face) -> Bool {
+  any cell: Point { eye.touches(cell) and @touches(cell, face) }
+}
+
+// Whether a set has just the faces that the eye's air touches, and those that the eye is on.
+pub spec fn Cube.lets_out(self, eye: Eye, faces: Faces) -> Bool {
+  every face: Face {
+    has_face(faces, face) == (@touches_from(eye, face) or eye.is_on(face))
+  }
 }
 
 // Whether a pocket of air touches both faces.

@@ -6,6 +6,7 @@
 
 part proofs/vector_flood, proofs/vector_search
 
+import ./eye { Eye, Place }
 import ./links {
   Face, Faces, Links, faces_of, all_pairs, first_face_of, has_face, has_pair, pairs_among,
   pairs_with,
@@ -104,21 +105,39 @@ internal simd fn links_by_vectors(rows: [u16]) -> Links {
   Links { bits: linked }
 }
 
-// Finds the faces that the pocket around one cell of air touches.
-internal simd fn exits_by_vectors(rows: [u16], x: Int, y: Int, z: Int) -> Faces {
-  require rows.size == edge * edge, 0 <= x < edge, 0 <= y < edge, 0 <= z < edge
-  proved require cube_of(rows).is_air(Point { x, y, z })
-  claim cube_of(rows).has_exits(Point { x, y, z }, result)
+// Finds the faces that the eye's air touches. However many pockets that is, they're flooded at
+// once.
+internal simd fn exits_by_vectors(rows: [u16], eye: Eye) -> Faces {
+  require rows.size == edge * edge, eye.x.cell < edge, eye.y.cell < edge, eye.z.cell < edge
+  claim every face: Face {
+    has_face(result, face) == cube_of(rows).touches_from(eye, face)
+  }
 
   (near, far) = (half_of_pairs<0>(rows), half_of_pairs<1>(rows))
   maze = Maze.new(near, far)
-  (row, cell) = (u16(z / 2 * edge + y), u16(1) << x)
-  var wet = volume_of((v, k) => if u16(v * lanes + k) == row { cell } else { 0 })
+  var wet = air_at_eye(near, far, eye)
   proof maze.is_of_its_rows(rows, near, far)
-  spec seed = wet
   _ = maze.fill(edit wet, all_pairs)
-  proof maze.water_has_exits(cube_of(rows), Point { x, y, z }, seed, wet)
   maze.faces_touched(wet)
+}
+
+// The pairs that have a cell which is air, and which the eye touches.
+inline fn air_at_eye(near: Volume, far: Volume, eye: Eye) -> Volume {
+  require eye.x.cell < edge, eye.y.cell < edge, eye.z.cell < edge
+
+  xs = (u16(1) << eye.x.cell) | (u16(1) << eye.x.first())
+  in_slice = vector_of(k => xs & all_if_touched(eye.y, k % edge))
+  volume_of((v, k) => {
+    z = (v * lanes + k) / edge * 2
+    in_slice[k]
+      & ((near[v][k] & all_if_touched(eye.z, z)) | (far[v][k] & all_if_touched(eye.z, z + 1)))
+  })
+}
+
+inline fn all_if_touched(place: Place, cell: Int) -> u16 {
+  require place.cell < edge, 0 <= cell < edge
+
+  if (u16(cell) == u16(place.cell)) | (u16(cell) == u16(place.first())) { 0xffff } else { 0 }
 }
 
 // These pairs aren't linked yet, and the air that's left touches both of their faces.

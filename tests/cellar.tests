@@ -134,6 +134,20 @@ test "an eye on the wall of a solid chunk sees out by that wall" {
   expect listed_from(vec3(each(0.001, 5e-324), 8.5, 8.5), rock, west) == [origin]
 }
 
+test "an eye on an edge of its chunk sees past a neighbor there, with the cells as without" {
+  (rock, beyond) = (Cells<16>.solid(), Chunk(-1, -1, 0))
+  aim = aim_from(vec3(0.0, 0.0, 8.5), vec3(-1.0, -1.0, 0.0))
+  var culler = loaded_with(rock)
+  for neighbor in [Chunk(-1, 0, 0), Chunk(0, -1, 0)] {
+    expect culler.aimed_with_cells(aim, view, rock).has(beyond)
+    culler.load(neighbor, rock)
+  }
+
+  // Now the way is only a gap between two blocks that touch along an edge.
+  expect not culler.aimed(aim, view, 16).has(beyond)
+  expect not culler.aimed_with_cells(aim, view, rock).has(beyond)
+}
+
 const with_west_corridor = dug(cellar, (0, 8, 8), (6, 8, 8))
 
 test "an eye on a room's wall, on its edge or in its corner has the room's air" {
