@@ -134,15 +134,16 @@ The proofs cover the tuned code itself, for every edge from 1 to 64, and for any
 - No chunk is listed twice or is outside the view, and they come from near to far, counted in steps along the axes.
 - The list has no more than it should: just the chunks that a walk can reach through their links without doubling back, as core/sight.stet defines that.
 
-**An aimed list.** These hold of what `aimed` and `aimed_into` give. The proofs start once the package has worked out which chunks are in the field, and which chunk and cell hold the eye. Working those out is only tested, so the promise that nothing on screen is left out rests partly on tests.
+**An aimed list.** These hold of what `aimed` and `aimed_into` give. The proofs start once the package has worked out which chunks are in the field, which chunk holds the eye, and which cells the eye touches. Working those out is only tested, so the promise that nothing on screen is left out rests partly on tests.
 - A chunk of the view is listed if a line of sight reaches it along a straight line from the camera's chunk, through no chunk of the view that's outside the field. Unloaded and outdated chunks don't stop such a line.
 - It has no chunk that `visible` lacks for the same camera's chunk and view, and none that's outside the field, apart from the camera's own.
 - For any one aim, unloading or marking a chunk never shrinks it, and removing blocks loses nothing, as above.
 - No chunk is listed twice or is outside the view, and they come from near to far.
 - It has just the chunks that a walk can reach within the two limits, as core/sight.stet defines them.
 
-**With the camera's cells.** The rules of an aimed list hold for `aimed_with_cells` and `aimed_with_cells_into` too, except that a line of sight has to start in the eye's cell, and the walk may leave the camera's chunk by fewer faces.
-- Once that chunk is loaded with the cells that you give, sight leaves it by exactly the faces that the eye's air touches, as core/pockets.stet defines that. While it's unloaded or outdated, sight leaves by all six.
+**With the camera's cells.** The rules of an aimed list hold for `aimed_with_cells` and `aimed_with_cells_into` too, except that a line of sight has to start in a cell that the eye touches, and the walk may leave the camera's chunk by fewer faces.
+- A line may start in any of those cells. If it goes straight out by a wall of the chunk that the eye is on, that cell needn't be air.
+- Once that chunk is loaded with the cells that you give, sight leaves it by exactly the faces that the eye is on or that its air touches, as core/pockets.stet defines that. While it's unloaded or outdated, sight leaves by all six.
 - If that chunk is in the view, it's listed, and so is each neighbor in the view and the field that's behind one of those faces. No other neighbor is.
 - Giving cells never adds a chunk, whatever they are, and takes none away if the camera is outside the view.
 
@@ -160,7 +161,7 @@ The proofs cover the tuned code itself, for every edge from 1 to 64, and for any
 
 ### Where the proofs stop
 - They count on your game to give each chunk's true cells, and to mark it whenever they change. That goes for the cells that you give with an aim too, and every call has to use the same edge. Nothing checks any of this, and a mistake can hide chunks that are in plain sight.
-- A line that slips exactly between two blocks that touch along an edge, or at a corner, isn't a line of sight.
+- A line that slips exactly between two blocks that touch along an edge, or at a corner, isn't a line of sight. That goes for an eye that's exactly on an edge or a corner of its chunk too. If it looks diagonally away, and the neighbors there are all rock, the chunk beyond is left out, with the cells or without.
 - What `of`, `of_rows`, `load_all` and `refresh` store is proved for a function of yours that only reads. For one that also changes something, which `load_all` doesn't accept, it's only tested.
 - That removing a block loses nothing is proved in parts for every edge. The whole sequence of digging, marking, loading and asking is proved for an edge of 16, and with the camera's cells, only for a block in the camera's own chunk.
 - They're about calls that return. Running out of memory ends the program, and a huge view can do that even if its list would be short, unless an aim's reach cuts it down.
@@ -170,7 +171,8 @@ The proofs' steps are in core/proofs, and in the `prove`, `proof`, `spec` and `i
 ## What's only tested
 - That a straight line is such a path of cells. Exact lines are traced through random worlds of blocks, with edges of 4, 5, 9 and 16, and in a view that's 141 chunks long.
 - That an aim's field has each chunk that touches the pyramid within the reach, and none that misses by a tenth of a cell plus a thousandth of its distance. It's compared with a plain version (trial/aims.stet) near the eye and out to the ends of the world, with extreme lengths and angles, and with an up that's almost along the direction. Exact lines that graze the pyramid's edges are traced through worlds of blocks.
-- That the camera's chunk and the eye's cell are the ones that hold the eye, and that an aim's mistakes panic.
+- That the camera's chunk is the one that holds the eye, and which cells and walls the eye touches. Exact lines are traced through rock from eyes on the walls, edges and corners of cells and chunks.
+- That an aim's mistakes panic.
 - Moving the world, the view and the eye by whole chunks moves an aimed list, with the cells or without, and doesn't even change the order of its ties.
 - With a reach, a view of the whole world is listed at once, and a huge one from far outside it.
 - That real builds do what the code says, with real vectors and several cores. With and without AVX-512, they're compared with a plain flood for nine edges, both whole and from an eye, and with a plain walk, aimed and not, for 160 views (trial/), and they give the benchmark's checksum from before the package was tuned.

@@ -7,6 +7,7 @@
 
 import ./caveculler { Aim, Cells, Chunk, Culler, Face, Links, Region }
 import ./core/cells { cube_of }
+import ./core/eye { Eye }
 import ./core/field { Field }
 import ./core/lines { Spot, World, line_of_sight_is_reached }
 import ./core/links { Faces, all_faces, has_face }
@@ -23,27 +24,29 @@ pub proof fn line_of_sight_is_listed(
   camera: Chunk,
   view: Region,
   listed: [Chunk],
-  eye: Point,
+  eye: Eye,
+  start: Point,
   ways: [Face],
   seen: Chunk,
 ) {
-  from = Spot { chunk: point_of(camera), cell: eye }
+  from = Spot { chunk: point_of(camera), cell: start }
 
   require culler.scene(camera, view).is_listed_in(listed)
   require every chunk: Chunk { world.allows(chunk, culler.links(chunk)) }
-  require world.is_line_of_sight(from, ways),
+  require world.is_line_of_sight(eye, from, ways),
     world.end_of(from, ways).chunk == point_of(seen),
     view.has(seen)
 
   claim listed.has(seen)
 
-  unused = Ray { scale: 1, eye, direction: eye }
-  line_of_sight_is_reached(world, culler.scene(camera, view), unused, from, ways)
+  unused = Ray { scale: 1, eye: start, direction: start }
+  line_of_sight_is_reached(world, culler.scene(camera, view), unused, eye, from, ways)
 }
 
 // Nor is it left out of an aimed list, if the line is straight and goes through no chunk of the
 // view that's outside the field. An open chunk is like air to it, so that hides nothing here
-// either. If the camera's cells are given, they have to be the world's.
+// either. If the camera's cells are given, they have to be the world's. The line may start in any
+// cell that the eye touches, or straight through a wall of the chunk that the eye is on.
 pub proof fn straight_line_is_in_aimed_list(
   culler: Culler,
   world: World,
@@ -53,20 +56,21 @@ pub proof fn straight_line_is_in_aimed_list(
   exits: Faces,
   listed: [Chunk],
   ray: Ray,
-  eye: Point,
+  eye: Eye,
+  start: Point,
   ways: [Face],
   seen: Chunk,
 ) {
   (scene, from) =
-    (culler.aimed_scene(camera, view, field, exits), Spot { chunk: point_of(camera), cell: eye })
+    (culler.aimed_scene(camera, view, field, exits), Spot { chunk: point_of(camera), cell: start })
 
   require scene.is_listed_in(listed)
   require exits == all_faces
     or (world.chunks.get(from.chunk) is some(cube)
       and cube.edge == world.edge
-      and cube.has_exits(eye, exits))
+      and cube.lets_out(eye, exits))
   require every chunk: Chunk { world.allows(chunk, culler.links(chunk)) }
-  require world.is_line_of_sight(from, ways),
+  require world.is_line_of_sight(eye, from, ways),
     world.end_of(from, ways).chunk == point_of(seen),
     view.has(seen)
   require every taken in 0..=ways.size {
@@ -76,7 +80,7 @@ pub proof fn straight_line_is_in_aimed_list(
 
   claim listed.has(seen)
 
-  line_of_sight_is_reached(world, scene, ray, from, ways)
+  line_of_sight_is_reached(world, scene, ray, eye, from, ways)
 }
 
 // An aimed list has no chunk that the list for every direction lacks, and none that's outside the

@@ -56,7 +56,7 @@ pub fn Aim.is_in_world(self, edge: Int) -> Bool {
 
 // Where the eye is in the camera's chunk.
 pub fn eye_in_chunk(aim: Aim, edge: Int) -> Eye {
-  require edge > 0
+  require 1 <= edge <= max_edge
   claim result.x.cell < edge and result.y.cell < edge and result.z.cell < edge
 
   Eye {

@@ -70,6 +70,9 @@ pub simd fn exits_of<n>(cells: Cells<n>, eye: Eye) -> Faces {
 
 inline fn is_in_rock<n>(cells: Cells<n>, eye: Eye) -> Bool {
   require 1 <= n <= max_edge, eye.x.cell < n, eye.y.cell < n, eye.z.cell < n
+  claim if result {
+    every cell: Point { not (eye.touches(cell) and cube_of(cells).is_air(cell)) }
+  }
 
   every number in 0..corner_count {
     (x, y, z) = eye.corner(number)
@@ -194,14 +197,26 @@ inline fn flood_from_eye(
   claim every face: Face { has_face(result, face) == cube.touches_from(eye, face) }
 
   var faces: Faces = 0
+  proof eye_starts(cube, eye, dry)
   for number in 0..corner_count {
+    invariant are_empty(seeds) and are_whole_pockets(cube, dry)
+    invariant is_flooded_from(cube, eye, number, dry, faces)
+
     (x, y, z) = eye.corner(number)
     (row, cell) = (z * n + y, u64(1) << x)
-    if (dry[row] & cell) != 0 {
-      faces |= fill_pocket(n, edit dry, edit seeds, edit queue, row, cell, cube)
+    proof one_cell_starts(cube, dry, x, y, z)
+    if (dry[row] & cell) == 0 {
+      proof corner_is_skipped(cube, eye, number, dry, faces)
+      continue
     }
+
+    spec before = dry
+    touched = fill_pocket(n, edit dry, edit seeds, edit queue, row, cell, cube)
+    proof corner_is_flooded(cube, eye, number, before, dry, faces, touched)
+    faces |= touched
   }
 
+  proof eye_ends(cube, eye, dry, faces)
   faces
 }
 
@@ -232,6 +247,7 @@ inline fn fill_pocket(
   proved require is_one_cell_of(cell, dry[first_row])
   claim are_empty(seeds) and dry_count(dry) < dry_count(old dry)
   claim is_filled(cube, old dry, dry, result) and cube.has_exits(start, result)
+  claim not has(cube, dry, start)
 
   // These have a bit for each x, y and z that the pocket has a cell at.
   var xs: u64 = 0, ys: u64 = 0, zs: u64 = 0

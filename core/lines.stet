@@ -5,6 +5,7 @@
 // axis. Any path of cells that does so counts here, straight or not. For an aimed list, it also has
 // to keep to the chunks that one straight line touches.
 
+import ./eye { Eye }
 import ./links { Face, Links }
 import ./pockets { Cube }
 import ./points { Point, opposite }
@@ -44,17 +45,22 @@ pub spec fn World.beyond(self, spot: Spot, way: Face) -> Spot {
   Spot { chunk: spot.chunk.beyond(way), cell: wrapped }
 }
 
-// Where some steps lead from the eye.
-pub spec fn World.end_of(self, eye: Spot, ways: [Face]) -> Spot {
-  way = ways.last() else return eye
-  @beyond(@end_of(eye, ways[..ways.size - 1]), way)
+// Where some steps lead.
+pub spec fn World.end_of(self, from: Spot, ways: [Face]) -> Spot {
+  way = ways.last() else return from
+  @beyond(@end_of(from, ways[..ways.size - 1]), way)
 }
 
-// Whether the steps never double back, and meet no solid cell before their last.
-pub spec fn World.is_line_of_sight(self, eye: Spot, ways: [Face]) -> Bool {
-  @is_in_a_chunk(eye.cell)
+// Whether the steps start in a cell that the eye touches, never double back, and meet no solid cell
+// before their last. The first may be solid too, if they leave it by a wall of the chunk that the
+// eye is on.
+pub spec fn World.is_line_of_sight(self, eye: Eye, from: Spot, ways: [Face]) -> Bool {
+  @is_in_a_chunk(from.cell)
+    and eye.touches(from.cell)
     and (every way in ways { not ways.has(opposite(way)) })
-    and every count in 0..ways.size { not @is_solid(@end_of(eye, ways[..count])) }
+    and every count in 0..ways.size {
+      not @is_solid(@end_of(from, ways[..count])) or (count == 0 and eye.is_on(ways[0]))
+    }
 }
 
 // Whether a chunk's record is open, or else is right for its cells.
@@ -86,19 +92,21 @@ pub proof fn line_of_sight_is_reached(
   world: World,
   scene: Scene,
   ray: Ray,
-  eye: Spot,
+  eye: Eye,
+  from: Spot,
   ways: [Face],
 ) {
   require every chunk: Chunk { world.allows(chunk, scene.grid.get(chunk)) }
-  require eye.chunk == scene.camera, world.is_line_of_sight(eye, ways)
-  require world.allows_exits(scene, eye.cell)
+  require from.chunk == scene.camera, world.is_line_of_sight(eye, from, ways)
+  require world.allows_exits(scene, from.cell)
+  require every way: Face { scene.has_exit(way) or not eye.is_on(way) }
   require every taken in 0..=ways.size {
-    suits_aim(scene, ray, world.end_of(eye, ways[..taken]).chunk)
+    suits_aim(scene, ray, world.end_of(from, ways[..taken]).chunk)
   }
 
-  claim scene.reaches(world.end_of(eye, ways).chunk)
+  claim scene.reaches(world.end_of(from, ways).chunk)
 
-  line_stays_in_sight(world, scene, ray, eye, ways, ways.size)
+  line_stays_in_sight(world, scene, ray, eye, from, ways, ways.size)
 }
 
 // Whether sight came one way into a spot's chunk, through the pocket that the spot is in.
@@ -124,23 +132,27 @@ proof fn line_stays_in_sight(
   world: World,
   scene: Scene,
   ray: Ray,
-  eye: Spot,
+  eye: Eye,
+  from: Spot,
   ways: [Face],
   count: Int,
 ) {
   require every chunk: Chunk { world.allows(chunk, scene.grid.get(chunk)) }
-  require eye.chunk == scene.camera, world.is_line_of_sight(eye, ways), 0 <= count <= ways.size
-  require world.allows_exits(scene, eye.cell)
+  require from.chunk == scene.camera,
+    world.is_line_of_sight(eye, from, ways),
+    0 <= count <= ways.size
+  require world.allows_exits(scene, from.cell)
+  require every way: Face { scene.has_exit(way) or not eye.is_on(way) }
   require every taken in 0..=ways.size {
-    suits_aim(scene, ray, world.end_of(eye, ways[..taken]).chunk)
+    suits_aim(scene, ray, world.end_of(from, ways[..taken]).chunk)
   }
 
   decreases count
-  claim is_in_sight(world, scene, ray, world.end_of(eye, ways[..count]), ways)
+  claim is_in_sight(world, scene, ray, world.end_of(from, ways[..count]), ways)
 
   if count > 0 {
-    line_stays_in_sight(world, scene, ray, eye, ways, count - 1)
-    spot = world.end_of(eye, ways[..count - 1])
+    line_stays_in_sight(world, scene, ray, eye, from, ways, count - 1)
+    spot = world.end_of(from, ways[..count - 1])
     step_stays_in_sight(world, scene, ray, spot, ways, ways[count - 1])
   }
 }
@@ -155,10 +167,13 @@ proof fn step_stays_in_sight(
 ) {
   require every chunk: Chunk { world.allows(chunk, scene.grid.get(chunk)) }
   require is_in_sight(world, scene, ray, spot, ways),
-    not world.is_solid(spot),
     suits_aim(scene, ray, world.beyond(spot, way).chunk),
     ways.has(way),
     not ways.has(opposite(way))
+  require not world.is_solid(spot)
+    or (spot.chunk == scene.camera
+      and scene.has_exit(way)
+      and not world.is_in_a_chunk(spot.cell.beyond(way)))
   claim is_in_sight(world, scene, ray, world.beyond(spot, way), ways)
 
   next = world.beyond(spot, way)
@@ -177,16 +192,18 @@ proof fn step_stays_in_sight(
       }
     }
   } else {
-    if world.chunks.get(spot.chunk) is some(cube) and cube.edge == world.edge {
-      cube.opening_touches(spot.cell, way)
-    }
-
-    prove every came: Face {
-      if ways.has(came) and came_to(world, scene, ray, spot, came) {
-        scene.lets_through(spot.chunk, came, way)
+    if not world.is_solid(spot) {
+      if world.chunks.get(spot.chunk) is some(cube) and cube.edge == world.edge {
+        cube.opening_touches(spot.cell, way)
       }
-    } by {
-      pocket_lets_through(world, scene, ray, spot, came, way)
+
+      prove every came: Face {
+        if ways.has(came) and came_to(world, scene, ray, spot, came) {
+          scene.lets_through(spot.chunk, came, way)
+        }
+      } by {
+        pocket_lets_through(world, scene, ray, spot, came, way)
+      }
     }
 
     scene.leaves_if_let_through(spot.chunk, way)

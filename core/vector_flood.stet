@@ -116,14 +116,21 @@ internal simd fn exits_by_vectors(rows: [u16], eye: Eye) -> Faces {
   (near, far) = (half_of_pairs<0>(rows), half_of_pairs<1>(rows))
   maze = Maze.new(near, far)
   var wet = air_at_eye(near, far, eye)
-  proof maze.is_of_its_rows(rows, near, far)
+  proof {
+    maze.is_of_its_rows(rows, near, far)
+    seeds_are_the_eyes(rows, near, far, eye, wet)
+  }
+
+  spec seeds = wet
   _ = maze.fill(edit wet, all_pairs)
+  proof maze.water_has_exits(cube_of(rows), eye, seeds, wet)
   maze.faces_touched(wet)
 }
 
 // The pairs that have a cell which is air, and which the eye touches.
 inline fn air_at_eye(near: Volume, far: Volume, eye: Eye) -> Volume {
   require eye.x.cell < edge, eye.y.cell < edge, eye.z.cell < edge
+  claim is_air_at_eye(near, far, eye, result)
 
   xs = (u16(1) << eye.x.cell) | (u16(1) << eye.x.first())
   in_slice = vector_of(k => xs & all_if_touched(eye.y, k % edge))

@@ -614,6 +614,7 @@ proof fn filling_ends(
     are_empty(seeds)
   require every face: Face { has_face(faces, face) == is_marked(cube, xs, ys, zs, face) }
   claim is_filled(cube, first_dry, dry, faces) and cube.has_exits(start, faces)
+  claim not has(cube, dry, start)
 
   prove every cell: Point { not has(cube, seeds, cell) }
 
@@ -691,17 +692,78 @@ proof fn search_starts(cube: Cube, dry: [u64]) {
   prove every cell: Point { has(cube, dry, cell) == cube.is_air(cell) }
 }
 
-// What it takes to fill the pocket of one cell of air.
+// The eye's air touches each of the faces, and no air that's wet touches any other. The cells at
+// the eye's first few corners are wet or solid.
+spec fn is_flooded_from(cube: Cube, eye: Eye, corners: Int, dry: [u64], faces: Faces) -> Bool {
+  opaque
+
+  (every face: Face { cube.touches_from(eye, face) or not has_face(faces, face) })
+    and (every cell: Point {
+      every face: Face {
+        if cube.touches(cell, face) { has(cube, dry, cell) or has_face(faces, face) }
+      }
+    })
+    and every number in 0..min(corners, corner_count) { not has(cube, dry, eye.point(number)) }
+}
+
+proof fn eye_starts(cube: Cube, eye: Eye, dry: [u64]) {
+  require 1 <= cube.edge <= max_edge, dry.size == cube.edge * cube.edge
+  require every at in 0..dry.size { is_row_of(cube, at, dry[at]) }
+  claim are_whole_pockets(cube, dry) and is_flooded_from(cube, eye, 0, dry, 0)
+
+  search_starts(cube, dry)
+  prove every cell: Point { has(cube, dry, cell) == cube.is_air(cell) }
+}
+
+// What it takes to fill the pocket of one cell, if it's dry.
 proof fn one_cell_starts(cube: Cube, dry: [u64], x: Int, y: Int, z: Int) {
   (n, row) = (cube.edge, z * cube.edge + y)
 
-  require 1 <= n <= max_edge, dry.size == n * n, cube.is_air(Point { x, y, z })
-  require every at in 0..dry.size { is_row_of(cube, at, dry[at]) }
+  require 1 <= n <= max_edge, dry.size == n * n, cube.has(Point { x, y, z })
 
-  claim are_whole_pockets(cube, dry) and 0 <= row < dry.size and row % n == y and row / n == z
-  claim (u64(1) << x).trailing_zeros() == x and is_one_cell_of(u64(1) << x, dry[row])
+  claim 0 <= row < dry.size and row % n == y and row / n == z
+  claim has(cube, dry, Point { x, y, z }) == ((dry[row] & (u64(1) << x)) != 0)
+  claim (u64(1) << x).trailing_zeros() == x
+  claim if has(cube, dry, Point { x, y, z }) { is_one_cell_of(u64(1) << x, dry[row]) }
 
-  search_starts(cube, dry)
+  mask_is_row(n, dry, y, z)
+}
+
+proof fn corner_is_flooded(
+  cube: Cube,
+  eye: Eye,
+  number: Int,
+  before: [u64],
+  dry: [u64],
+  faces: Faces,
+  touched: Faces,
+) {
+  require 0 <= number < corner_count, is_flooded_from(cube, eye, number, before, faces)
+  require is_filled(cube, before, dry, touched), cube.has_exits(eye.point(number), touched)
+  require not has(cube, dry, eye.point(number))
+  claim are_whole_pockets(cube, dry)
+    and is_flooded_from(cube, eye, number + 1, dry, faces | touched)
+
+  prove every face: Face {
+    has_face(faces | touched, face) == (has_face(faces, face) or has_face(touched, face))
+  }
+}
+
+proof fn corner_is_skipped(cube: Cube, eye: Eye, number: Int, dry: [u64], faces: Faces) {
+  require 0 <= number < corner_count, is_flooded_from(cube, eye, number, dry, faces)
+  require not has(cube, dry, eye.point(number))
+  claim is_flooded_from(cube, eye, number + 1, dry, faces)
+}
+
+proof fn eye_ends(cube: Cube, eye: Eye, dry: [u64], faces: Faces) {
+  require is_flooded_from(cube, eye, corner_count, dry, faces)
+  claim every face: Face { has_face(faces, face) == cube.touches_from(eye, face) }
+
+  prove every cell: Point {
+    if eye.touches(cell) and cube.has(cell) { not has(cube, dry, cell) }
+  } by {
+    eye.touches_a_corner(cell)
+  }
 }
 
 proof fn pocket_is_searched(

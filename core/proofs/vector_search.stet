@@ -782,25 +782,86 @@ proof fn possible_are_linked(cube: Cube, before: u16, possible: u16, found: u16)
   claim if (possible & ~(before | found)) == 0 { joins_only(cube, before | found) }
 }
 
-// Water from one cell of air meets just the faces that the cell touches, once it has stopped or has
-// met all six.
-proof fn Maze.water_has_exits(self, cube: Cube, cell: Point, seed: Volume, wet: Volume) {
-  require @is_of(cube), cube.is_air(cell), is_within(seed, wet), @leads_to(seed, wet)
-  require every at in 0..row_count {
-    row_in(seed, at) == if at == row_of(cell) { u16(1) <<% cell.x } else { 0 }
+spec fn is_air_at_eye(near: Volume, far: Volume, eye: Eye, set: Volume) -> Bool {
+  every at in 0..row_count {
+    every x in 0..edge {
+      has_bit(row_in(set, at), x)
+        == ((eye.touches(cell_at(at, x, 0)) and has_bit(row_in(near, at), x))
+          or (eye.touches(cell_at(at, x, 1)) and has_bit(row_in(far, at), x)))
+    }
   }
+}
 
+spec fn is_eyes_air(cube: Cube, eye: Eye, cell: Point) -> Bool {
+  eye.touches(cell) and cube.is_air(cell)
+}
+
+// A set has just the bits that stand for a cell of air which the eye touches.
+spec fn are_seeds_of(cube: Cube, eye: Eye, seeds: Volume) -> Bool {
+  every at in 0..row_count {
+    every x in 0..edge {
+      has_bit(row_in(seeds, at), x)
+        == (is_eyes_air(cube, eye, cell_at(at, x, 0)) or is_eyes_air(cube, eye, cell_at(at, x, 1)))
+    }
+  }
+}
+
+proof fn seeds_are_the_eyes(rows: [u16], near: Volume, far: Volume, eye: Eye, seeds: Volume) {
+  require are_halves(rows, near, far), is_air_at_eye(near, far, eye, seeds)
+  claim are_seeds_of(cube_of(rows), eye, seeds)
+
+  cube = cube_of(rows)
+  prove every at in 0..row_count {
+    every x in 0..edge {
+      has_bit(row_in(seeds, at), x)
+        == (is_eyes_air(cube, eye, cell_at(at, x, 0)) or is_eyes_air(cube, eye, cell_at(at, x, 1)))
+    }
+  } by {
+    halves_have_the_air(rows, near, far, at, x)
+  }
+}
+
+// Water from the eye meets just the faces that the eye's air touches, once it has stopped or has
+// met all six.
+proof fn Maze.water_has_exits(self, cube: Cube, eye: Eye, seeds: Volume, wet: Volume) {
+  require @is_of(cube), are_seeds_of(cube, eye, seeds), is_within(seeds, wet), @leads_to(seeds, wet)
   require @encloses(wet) or @are_met(all_pairs, all_pairs, wet)
-  claim every face: Face { @meets(wet, face) == cube.touches(cell, face) } by {
+  claim every face: Face { @meets(wet, face) == cube.touches_from(eye, face) } by {
     @right_at(cube, 0, 0)
-    if not cube.touches(cell, face) {
-      air_at_speaks_for(cube, row_of(cell), cell.x, cell.z % 2, face)
-      @water_touches_as_seeds(cube, seed, wet, face, false)
+    if not cube.touches_from(eye, face) {
+      no_seed_touches(cube, eye, seeds, face)
+      @water_touches_as_seeds(cube, seeds, wet, face, false)
       if @meets(wet, face) { @meeting_touches(cube, wet, face, face, false) }
     } else if @encloses(wet) {
-      @meets_what_it_touches(cube, wet, cell, face)
+      within_by_bits(seeds, wet)
+      prove every cell: Point {
+        if eye.touches(cell) and cube.touches(cell, face) { @meets(wet, face) }
+      } by {
+        cell_is_at_its_row(cell)
+        prove has_bit(row_in(seeds, row_of(cell)), cell.x)
+        @meets_what_it_touches(cube, wet, cell, face)
+      }
     } else {
       prove has_pair(all_pairs, face, opposite(face))
     }
+  }
+}
+
+proof fn no_seed_touches(cube: Cube, eye: Eye, seeds: Volume, face: Face) {
+  require are_seeds_of(cube, eye, seeds), not cube.touches_from(eye, face)
+  claim all_touch(cube, seeds, face, false)
+
+  prove every at in 0..row_count {
+    every x in 0..edge {
+      if has_bit(row_in(seeds, at), x) { is_in_class(cube, face, false, at, x) }
+    }
+  } by {
+    air_at_speaks_for(
+      cube,
+      at,
+      x,
+      if is_eyes_air(cube, eye, cell_at(at, x, 0)) { 0 } else { 1 },
+      face,
+    )
   }
 }
