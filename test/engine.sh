@@ -1,0 +1,40 @@
+#!/bin/sh
+# Releases trial/engine.stet, which has `must only panic explicitly`, in a new program that has added
+# the package, and gives it good aims and bad ones.
+set -eu
+
+package=$PWD
+folder=$(mktemp -d)
+trap 'rm -rf "$folder"' EXIT
+cd "$folder"
+
+stet new . tool empty
+rm -f src/*.tests
+stet add "$package" game/caveculler > added 2>&1 || { cat added >&2; exit 1; }
+sed 's|^import caveculler|import game/caveculler|' "$package/trial/engine.stet" > src/main.stet
+stet needs src/main.stet --fix
+stet release
+
+check() {
+  expected=$1
+  shift
+  actual=$(out/main "$@")
+  if [ "$actual" != "$expected" ]; then
+    echo "for $*, the engine printed \"$actual\", and not \"$expected\"" >&2
+    exit 1
+  fi
+}
+
+#                    eye        direction    up      angles  reach
+check "35 and 35"    8 8 8      1 0 0        0 1 0   80 80
+check "35 and 35"    8 8 8      1e-17 -1 0   0 1 0   80 80
+check "35 and 35"    8 8 8      0 -1 0       1 0 0   80 80
+check refused        8 8 8      0 -1 0       0 1 0   80 80
+check refused        8 8 8      0 0 0        0 1 0   80 80
+check refused        8 8 8      1 0 0        0 0 0   80 80
+check refused        8 8 8      1 0 0        0 1 0   0 80
+check refused        8 8 8      1 0 0        0 1 0   80 180
+check refused        8 8 8      1 0 0        0 1 0   80 80   -1
+check refused        8 8 8      1 0 0        0 1 0   80 80   inf
+check refused        nan 8 8    1 0 0        0 1 0   80 80
+check refused        1e12 8 8   1 0 0        0 1 0   80 80
