@@ -1,6 +1,7 @@
 #!/bin/sh
 # Releases trial/engine.stet, which has `must only panic explicitly`, in a new program that has added
-# the package, and gives it good aims and bad ones.
+# the package, and gives it good aims and bad ones. Run it from the package's top. A first release
+# takes over a minute.
 set -eu
 
 package=$PWD
