@@ -156,6 +156,16 @@ proof fn lit_row_stays_lit(run: Run, size: Int, row: Int) {
     if slab.has(lane) { sight_goes_on(run, size, row, lane) }
   }
 
+  // A game's release proves this again without our saved proofs, and needs this step to find it.
+  prove slab.hands_on(
+    into_next_strip(lanes, rises(slab.heading, 0)),
+    slab.is_true(:passes(0), exit_lane(slab.heading), at),
+  ) by {
+    prove has_bit(lanes, exit_lane(slab.heading))
+      == slab.is_true(:passes(0), exit_lane(slab.heading), at)
+    camera_is_handed_on(slab, 0, false, lanes)
+  }
+
   slab.is_mask(lanes, :is_entered, at)
   slab.is_mask(lanes, :passes(1), at)
   slab.is_mask(lanes, :passes(2), at)

@@ -134,6 +134,23 @@ proof fn camera_row_is_swept(slab: Slab, along_x: u64, along_y: u64, seen: u64) 
   crossed_row_is_swept(slab, 0, along_x, along_y, seen)
 }
 
+proof fn other_row_is_swept(slab: Slab, row: Int, along_x: u64, along_y: u64, seen: u64) {
+  require slab.is_valid(), row >= 0, slab.is_crossed(row, along_x, along_y, seen)
+  require row > 0 or not slab.has_camera_in(0)
+
+  claim is_swept(slab, row, along_x, along_y, seen)
+  claim slab.mask(:passes(2), row) == slab.mask(:enters(2), row + 1)
+
+  // A game's release proves this again without our saved proofs, and needs these steps to find it.
+  (x, y, z) = (leaving_lane(slab, row, 0), leaving_lane(slab, row, 1), leaving_lane(slab, row, 2))
+  prove camera_lane(slab, row) == 0 and x == 0 and y == 0 and z == 0
+  prove along_x | into_next_strip(x, rises(slab.heading, 0)) == along_x
+  prove along_y | y == along_y and seen | camera_lane(slab, row) == seen
+  prove slab.mask(:passes(2), row) | z == slab.mask(:passes(2), row)
+
+  crossed_row_is_swept(slab, row, along_x, along_y, seen)
+}
+
 proof fn run_is_swept(run: Run, along_x: [u64], along_y: [u64], along_z: u64, seen: [u64]) {
   require run.is_valid(seen.size),
     run.is_crossed(along_x, along_y, along_z, seen),
@@ -141,13 +158,13 @@ proof fn run_is_swept(run: Run, along_x: [u64], along_y: [u64], along_z: u64, se
   claim every row in 0..seen.size {
     is_swept(run.slab, run.start + row, along_x[row], along_y[row], seen[row])
   } by {
-    crossed_row_is_swept(run.slab, run.start + row, along_x[row], along_y[row], seen[row])
+    other_row_is_swept(run.slab, run.start + row, along_x[row], along_y[row], seen[row])
   }
 
   claim along_z == run.slab.mask(:enters(2), run.start + seen.size)
 
   last = seen.size - 1
-  crossed_row_is_swept(run.slab, run.start + last, along_x[last], along_y[last], seen[last])
+  other_row_is_swept(run.slab, run.start + last, along_x[last], along_y[last], seen[last])
 }
 
 // A row is fed by the span before it, or by the camera.
