@@ -16,6 +16,7 @@ Each has the answer that the package gives today.
 8. An aimed list never leaves out a chunk of the view that a straight line from the eye reaches, within the field and the reach, wherever I stand and look, even if my eye touches a block or a chunk's wall.
 9. An aimed list has no chunk that the list for every direction lacks, for the same camera's chunk and view.
 10. Giving the cells of the camera's chunk never adds a chunk to an aimed list.
+11. A program that has `must only panic explicitly` can make an aim of numbers that it learns as it runs, ask for either aimed list, and be released.
 
 Rule 1 is about the list for every direction. Rules 2 to 6 and 8 hold for any one aim, with the cells or without.
 
@@ -42,7 +43,8 @@ Rule 1 is about the list for every direction. Rules 2 to 6 and 8 hold for any on
 - Moving the world, the view and the eye by whole chunks moves the list and changes nothing else, not even the order of its ties, out to the ends of the world.
 - Asking changes nothing in the culler, so the kept list stays kept.
 - On the benchmark's view, it takes at most twice as long as the walk for every direction. With a reach, time and memory go by the part of the view within reach.
-- These are a caller's mistakes: a number that isn't finite, an eye past the last chunk, a direction or an up of length 0, an up exactly along or against the direction, an angle that isn't strictly between 0 and 180 degrees, and a negative reach.
+- These are a caller's mistakes: a number that isn't finite, an eye past the last chunk, a direction or an up of length 0, an up exactly along or against the direction, an angle that isn't strictly between 0 and 180 degrees, and a negative reach. `Aim(…)` or the aimed list panics at each.
+- `Aim.checked` refuses just those mistakes, and an edge that's out of range, and says which. If there are several, it names one.
 
 ### An aimed list with the cells of the camera's chunk
 - The cells' edge is the chunks' edge.

@@ -69,6 +69,7 @@ fn main() {
 | `culler.visible(camera, view)` | Lists the chunks of the view that may be visible, loaded or not, in order of their steps from the camera's chunk. `visible_into` reuses your list. |
 | `culler.look(camera, view)`, then `culler.seen()` | Gives the same list, and keeps it. A look only walks again for another camera or view, if a link that matters has changed, or after dozens of chunks were loaded, unloaded or marked, so use this each frame. One list is kept, so use `visible_into` for a second camera. |
 | `Aim(eye, direction, up, degrees_across, degrees_high, reach)` | Says where a camera is and what it's pointed at. The eye and the reach are in cells, and the reach is optional. The two vectors may have any length, and the angles are the full ones. `aim.camera(edge)` is the chunk that holds the eye, and `aim.is_in_world(edge)` says whether there is one. |
+| `Aim.checked(eye, direction, up, degrees_across, degrees_high, edge, reach)` | Makes the same aim, but fails with an `AimMistake` where `Aim(…)` or an aimed list with that edge would panic. See below. |
 | `culler.aimed(aim, view, edge)` | Lists the chunks that may be visible within that aim, in the same order of steps. `aimed_into` reuses your list. It changes nothing in the culler, so each player of a split screen can ask, and `seen()` stays kept. |
 | `culler.aimed_with_cells(aim, view, cells)` | Does the same, given the cells of the camera's chunk, whose edge is the chunks' edge. A player who is shut in a cellar then gets just that chunk. `aimed_with_cells_into` reuses your list. The cells aren't kept. |
 | `culler.links(chunk).connects(a, b)` | Says whether two different faces connect, such as `:low_y` and `:high_y`. |
@@ -84,6 +85,50 @@ Without the cells, sight leaves the camera's chunk by every face. With them, it 
 - The cells make no difference if the camera's chunk is outside the view. Nor do they while it's unloaded or outdated, since such a chunk hides nothing. So refresh before you ask.
 
 To draw a slice of some hills and caves with what's culled, run `stet build demo/main.stet -o tmp/demo && tmp/demo`.
+
+### Refusing a bad aim
+`Aim(…)` panics at a mistake, and a program that has `must only panic explicitly` can't be released with it. Use `Aim.checked` there, and wherever the numbers come from a player. It takes the chunks' edge too, so that you can ask for either aimed list with no further test. If you pass the aim on, say that it's in the world, as this example's claim does, or test `aim.is_in_world(edge)` where you use it.
+
+A player who looks straight down has no screen that (0, 1, 0) could be the top of. Give the way that they face as up instead, which also works for straight up. Whichever you give has to match how you draw the frame, or the list may lack chunks that are on screen.
+
+```stet
+must only panic explicitly
+
+import game/caveculler { Aim, Chunk, Culler, Region }
+import vectors { Vec3, vec3 }
+
+fn aim_of_player(eye: Vec3<F64>, direction: Vec3<F64>, facing: Vec3<F64>) -> Aim {
+  claim if succeeds { result.is_in_world(16) }
+
+  Aim.checked(eye, direction, vec3(0.0, 1.0, 0.0), 80.0, 80.0, edge: 16) catch :up_along_direction {
+    Aim.checked(eye, direction, facing, 80.0, 80.0, edge: 16)
+  }
+}
+
+fn main() {
+  (culler, view) = (Culler.new(), Region.around(Chunk(0, 0, 0), 2))
+  (eye, facing) = (vec3(8.0, 8.0, 8.0), vec3(1.0, 0.0, 0.0))
+  for direction in [vec3(0.0, -1.0, 0.0), vec3(0.0, 0.0, 0.0)] {
+    aim = aim_of_player(eye, direction, facing) catch mistake {
+      // Here a game could keep its last aim, or draw the list for every direction.
+      Console.print("refused: {mistake.name}")  // zero_direction
+      continue
+    }
+
+    Console.print("{culler.aimed(aim, view, 16).size} of 125 chunks")  // 35, straight down
+  }
+}
+```
+
+| Mistake | What's wrong |
+|-|-|
+| `:not_finite` | A part of the eye, the direction or up is infinite, or isn't a number. |
+| `:zero_direction`, `:zero_up` | It has a length of 0. |
+| `:up_along_direction` | Up is exactly along or against the direction. Any difference is enough, however small. |
+| `:bad_angle` | An angle isn't strictly between 0 and 180 degrees. |
+| `:bad_reach` | The reach is negative, is infinite or isn't a number. For no limit, leave it out. |
+| `:bad_edge` | The edge isn't from 1 to 64. |
+| `:past_last_chunk` | With that edge, no chunk holds the eye. |
 
 ## Speed
 A chunk with an edge from 5 to 16 is flooded whole in vector registers, and any other a row at a time. The walk carries sight through 64 chunks at a time, and the list is written 16 at a time. These are the best of several runs on a shared Xeon server with four cores and AVX-512, with a view of 101,400 chunks of edge 16. Without AVX-512, a flood takes about twice as long, and the rest little longer.
@@ -156,6 +201,7 @@ The proofs cover the tuned code itself, for every edge from 1 to 64, and for any
 - No call changes the record of any other chunk, and a look changes none.
 
 **The rest.**
+- `Aim.checked` never panics. What it gives is the same aim as `Aim(…)`, and meets all that the aimed lists require for that edge.
 - `Chunk.containing` finds the right chunk, at negative coordinates too, and each way to make a `Region` gives just the chunks that it should.
 - Every loop ends, and no index or sum goes out of range. `stet add` still mentions one loop, since only the claims show that it ends. It also counts two calls of `panic`. One is proved never to be reached, and the other needs a view of 2^56 chunks.
 
@@ -172,7 +218,7 @@ The proofs' steps are in core/proofs, and in the `prove`, `proof`, `spec` and `i
 - That a straight line is such a path of cells. Exact lines are traced through random worlds of blocks, with edges of 4, 5, 9 and 16, and in a view that's 141 chunks long.
 - That an aim's field has each chunk that touches the pyramid within the reach, and none that misses by a tenth of a cell plus a thousandth of its distance. It's compared with a plain version (trial/aims.stet) near the eye and out to the ends of the world, with extreme lengths and angles, and with an up that's almost along the direction. Exact lines that graze the pyramid's edges are traced through worlds of blocks.
 - That the camera's chunk is the one that holds the eye, and which cells and walls the eye touches. Exact lines are traced through rock from eyes on the walls, edges and corners of cells and chunks.
-- That an aim's mistakes panic.
+- That an aim's mistakes panic, that `Aim.checked` names each one, and that it refuses no other aim.
 - Moving the world, the view and the eye by whole chunks moves an aimed list, with the cells or without, and doesn't even change the order of its ties.
 - With a reach, a view of the whole world is listed at once, and a huge one from far outside it.
 - That real builds do what the code says, with real vectors and several cores. With and without AVX-512, they're compared with a plain flood for nine edges, both whole and from an eye, and with a plain walk, aimed and not, for 160 views (trial/), and they give the benchmark's checksum from before the package was tuned.
@@ -181,8 +227,8 @@ The proofs' steps are in core/proofs, and in the `prove`, `proof`, `spec` and `i
 - A look keeps its list when nothing that matters has changed.
 - `seen()` is empty at first and stays as it is until the next look, and its ties come in the same order as those of `visible`.
 - A full panel of records takes fifteen bits a chunk, and a panel is freed once all its chunks are open. Its 128 further bytes are freed once the chunks that needed them are unloaded.
-- A program can add the package, release the example above, and compile the demo and the benchmarks.
+- A program can add the package, release the examples above, and compile the demo and the benchmarks. One that has `must only panic explicitly` can be released with numbers that it only learns as it runs, in each call that requires something. `sh slow/engine.sh` tries that, and `stet test` doesn't run it.
 
 The plain flood and walks in trial/model.stet were written apart from the definitions that the proofs use, so the tests that compare with them check those definitions too.
 
-A caller's mistake panics, unless the compiler refuses it first: an edge or a cell that's out of range, a cell of the world that's past the last chunk, a negative radius, heights in the wrong order, or asking whether a face connects to itself. For an aim, so does a number that isn't finite, an eye that's past the last chunk, a direction or an up of length 0, an up that's exactly along or against the direction, an angle that isn't strictly between 0 and 180 degrees, or a negative reach.
+A caller's mistake panics, unless the compiler refuses it first: an edge or a cell that's out of range, a cell of the world that's past the last chunk, a negative radius, heights in the wrong order, or asking whether a face connects to itself. So does each mistake in an aim that's listed above, unless you make it with `Aim.checked`.

@@ -24,6 +24,7 @@ import ./core/space
 import ./core/walk { walk }
 
 pub type Aim = aims.Aim
+pub type AimMistake = aims.AimMistake
 pub type Cells<n> = cells.Cells<n>
 pub type Chunk = space.Chunk
 pub type Face = links.Face

@@ -19,7 +19,8 @@ pub type Aim {
 
 // The eye's position and the reach are in cells. `direction` and `up` may have any length, and only
 // the part of `up` that's square to the direction counts. The angles are the full ones, from side
-// to side and from bottom to top.
+// to side and from bottom to top. A mistake panics, so use `Aim.checked` for numbers that may be
+// bad.
 pub fn Aim.new(
   eye: Vec3<F64>,
   direction: Vec3<F64>,
@@ -38,6 +39,53 @@ pub fn Aim.new(
   (bottom, top) = sides(ahead, sideways.cross(ahead), degrees_high)
   cell = [cell_of(eye.x), cell_of(eye.y), cell_of(eye.z)]
   Aim { eye, cell, normals: [left, right, bottom, top, ahead], reach }
+}
+
+// Why an aim was refused.
+pub type AimMistake =
+  // A part of the eye, the direction or up is infinite, or isn't a number.
+  | not_finite
+  | zero_direction
+  | zero_up
+  // Up is exactly along or against the direction, as when a player looks straight down.
+  | up_along_direction
+  | bad_angle
+  | bad_reach
+  | bad_edge
+  | past_last_chunk
+
+// Makes the same aim as `Aim(…)`, but fails where that would panic, or where asking for a list with
+// this edge would. So either aimed list can be asked for with no further test.
+pub fn Aim.checked(
+  eye: Vec3<F64>,
+  direction: Vec3<F64>,
+  up: Vec3<F64>,
+  degrees_across: F64,
+  degrees_high: F64,
+  edge: Int,
+  reach: F64? = none,
+) -> Aim fails AimMistake {
+  claim if succeeds { 1 <= edge <= max_edge and result.is_in_world(edge) }
+  claim if succeeds {
+    identical(result, Aim(eye, direction, up, degrees_across, degrees_high, reach))
+  }
+
+  claim never panics
+
+  if not (eye.is_finite() and direction.is_finite() and up.is_finite()) { fail :not_finite }
+  if not span_a_plane(direction, up) {
+    if direction == Vec3.zero() { fail :zero_direction }
+    if up == Vec3.zero() { fail :zero_up }
+    fail :up_along_direction
+  }
+
+  if not (0.0 < degrees_across < 180.0 and 0.0 < degrees_high < 180.0) { fail :bad_angle }
+  if not (0.0 <= (reach else 0.0) < F64.infinity()) { fail :bad_reach }
+  if not (1 <= edge <= max_edge) { fail :bad_edge }
+
+  aim = Aim(eye, direction, up, degrees_across, degrees_high, reach)
+  if not aim.is_in_world(edge) { fail :past_last_chunk }
+  aim
 }
 
 // The chunk that holds the eye. On a wall between two, that's the higher one.

@@ -26,16 +26,16 @@ check() {
   fi
 }
 
-#                    eye        direction    up      angles  reach
-check "35 and 35"    8 8 8      1 0 0        0 1 0   80 80
-check "35 and 35"    8 8 8      1e-17 -1 0   0 1 0   80 80
-check "35 and 35"    8 8 8      0 -1 0       1 0 0   80 80
-check refused        8 8 8      0 -1 0       0 1 0   80 80
-check refused        8 8 8      0 0 0        0 1 0   80 80
-check refused        8 8 8      1 0 0        0 0 0   80 80
-check refused        8 8 8      1 0 0        0 1 0   0 80
-check refused        8 8 8      1 0 0        0 1 0   80 180
-check refused        8 8 8      1 0 0        0 1 0   80 80   -1
-check refused        8 8 8      1 0 0        0 1 0   80 80   inf
-check refused        nan 8 8    1 0 0        0 1 0   80 80
-check refused        1e12 8 8   1 0 0        0 1 0   80 80
+#                         eye       direction   up     angles  reach
+check "35 and 35"         8 8 8     1 0 0       0 1 0  80 80
+check "35 and 35"         8 8 8     1e-17 -1 0  0 1 0  80 80
+check "35 and 35"         8 8 8     0 -1 0      1 0 0  80 80
+check up_along_direction  8 8 8     0 -1 0      0 1 0  80 80
+check zero_direction      8 8 8     0 0 0       0 1 0  80 80
+check zero_up             8 8 8     1 0 0       0 0 0  80 80
+check bad_angle           8 8 8     1 0 0       0 1 0  0 80
+check bad_angle           8 8 8     1 0 0       0 1 0  80 180
+check bad_reach           8 8 8     1 0 0       0 1 0  80 80   -1
+check bad_reach           8 8 8     1 0 0       0 1 0  80 80   inf
+check not_finite          nan 8 8   1 0 0       0 1 0  80 80
+check past_last_chunk     1e12 8 8  1 0 0       0 1 0  80 80

@@ -43,6 +43,18 @@ test "only what's ahead is listed, and the kept list stays kept" {
   expect culler.seen().size == 125
 }
 
+test "a checked aim gives both lists, even if it looks straight down or all but" {
+  (direction, up) = each(
+    (along_x.direction, along_x.up),
+    (vec3(1e-17, -1.0, 0.0), along_x.up),
+    (vec3(0.0, -1.0, 0.0), vec3(1.0, 0.0, 0.0)),
+  )
+
+  (culler, aim) = (Culler.new(), Aim.checked(along_x.eye, direction, up, 80.0, 80.0, edge: 16))
+  expect culler.aimed(aim, small_view, 16).size == 35
+  expect culler.aimed_with_cells(aim, small_view, Cells<16>.air()).size == 35
+}
+
 test "chunks that just touch a side are listed, wherever in the world they are" {
   camera = each(origin, Chunk(2_000_000_000, 0, -2_000_000_000))
   eye = along_x.eye + vec3(F64(camera.x), 0.0, F64(camera.z)) * 16.0

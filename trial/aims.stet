@@ -21,6 +21,10 @@ pub fn PlainAim.aim(self) -> Aim {
   Aim(@eye, @direction, @up, @degrees_across, @degrees_high, @reach)
 }
 
+pub fn PlainAim.checked(self, edge: Int) -> Aim {
+  Aim.checked(@eye, @direction, @up, @degrees_across, @degrees_high, edge, @reach)
+}
+
 // An aim, with three axes of length 1 that are square to each other.
 pub data PlainField { aim: PlainAim, edge: Int, ahead: Vector, upward: Vector, sideways: Vector }
 

@@ -2,7 +2,7 @@
 // the package, where each guard has to be proved from just what a game can ask.
 //
 // Its arguments are an aim's eye, direction, up, angles and any reach. It prints the sizes of both
-// aimed lists, in a world where nothing is loaded.
+// aimed lists, in a world where nothing is loaded, or else why the aim was refused.
 
 must only panic explicitly
 
@@ -18,22 +18,8 @@ fn main() {
   eye = vec3(numbers[0], numbers[1], numbers[2])
   direction = vec3(numbers[3], numbers[4], numbers[5])
   up = vec3(numbers[6], numbers[7], numbers[8])
-  (across, high, reach) = (numbers[9], numbers[10], numbers.get(11))
-  is_allowed = eye.is_finite()
-    and direction.is_finite()
-    and up.is_finite()
-    and direction.cross(up) != vec3(0.0, 0.0, 0.0)
-    and 0.0 < across < 180.0
-    and 0.0 < high < 180.0
-    and 0.0 <= (reach else 0.0) < F64.infinity()
-  if not is_allowed {
-    Console.print("refused")
-    return
-  }
-
-  aim = Aim(eye, direction, up, across, high, reach)
-  if not aim.is_in_world(edge) {
-    Console.print("refused")
+  aim = Aim.checked(eye, direction, up, numbers[9], numbers[10], edge, numbers.get(11)) catch why {
+    Console.print(why.name)
     return
   }
 
