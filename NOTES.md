@@ -39,10 +39,11 @@ Rule 1 is about the list for every direction. Rules 2 to 6 and 8 hold for any on
 - A chunk of the view that's outside the field isn't listed, and sight doesn't pass through it, loaded or not.
 - Sight doesn't cross a chunk of the view from one face to the opposite one, loaded or not, if the chunk is at least two steps farther from the camera's chunk along some other axis than along that one. It may still turn there.
 - So even with nothing loaded, a chunk that isn't outside the field may be left out, if no straight line within the field reaches it.
+- A narrower aim may list a chunk that a wider one lacks.
 - Neither limit applies to a chunk outside the view.
 - Moving the world, the view and the eye by whole chunks moves the list and changes nothing else, not even the order of its ties, out to the ends of the world.
 - Asking changes nothing in the culler, so the kept list stays kept.
-- On the benchmark's view, it takes at most twice as long as the walk for every direction. With a reach, time and memory go by the part of the view within reach.
+- In native code, on the benchmark's view, it takes at most twice as long as the walk for every direction. With a reach, time and memory go by the part of the view within reach.
 - These are a caller's mistakes: a number that isn't finite, an eye past the last chunk, a direction or an up of length 0, an up exactly along or against the direction, an angle that isn't strictly between 0 and 180 degrees, and a negative reach. `Aim(…)` or the aimed list panics at each.
 - `Aim.checked` refuses just those mistakes, and an edge that's out of range, and says which. If there are several, it names one.
 
@@ -52,7 +53,7 @@ Rule 1 is about the list for every direction. Rules 2 to 6 and 8 hold for any on
 - Sight leaves the camera's chunk by the faces that the eye's air touches, and by each of its faces that the eye is exactly on, whatever the cells hold. Which way the eye looks doesn't change those faces.
 - A neighbor behind any other face isn't listed. The camera's chunk is listed if it's in the view, so an eye that's wholly in rock lists it alone.
 - The cells make no difference if the camera's chunk is outside the view, isn't loaded or is outdated.
-- The cells aren't kept. With an edge of 16, they add no more than a few microseconds to a frame.
+- The cells aren't kept. With an edge of 16, in native code, they add under a microsecond to a frame for open ground, a room or noise. A long winding passage has added 12 µs, or 17 without AVX-512, which the owner accepts.
 
 ### Settled by the owner
 SPEC.md leaves these open, and the owner has said that each answer stands.

@@ -80,6 +80,8 @@ Either list may have chunks that turn out to be hidden. Since unloaded chunks ar
 1. Sight stays in the *field*, which is the pyramid that has its tip at the eye. A chunk is outside it if its whole cube is beyond the plane of one side, is behind the eye, or is farther than the reach. Touching counts as inside, and rounding may keep in a chunk that misses by about a 64th of a cell at most.
 2. Sight doesn't go straight through a chunk that's at least two steps farther from the camera's along another axis, since no straight line could.
 
+**A narrower aim may list a chunk that a wider one lacks,** so ask again when the player zooms, and don't count on one list being part of the other. Each plane is tested alone, which keeps some chunks that miss the pyramid, and which ones depends on the angles. With nothing loaded, an edge of 16, and an eye at (7, 3, 1) that looks along (-1, 0, 1), chunk (0, 0, -1) is listed with both angles at 70 degrees, and not at 100. Neither list lacks a chunk that's on its screen.
+
 Without the cells, sight leaves the camera's chunk by every face. With them, it leaves only by the faces that *the eye's air* touches, and by any that the eye is exactly on. The eye touches one cell, or two on a wall between cells, four on an edge and eight on a corner. Its air is each of those that's air and in the chunk, and all the air that's joined to them through the faces of cells within it.
 - So a camera may stop exactly at a wall or a ceiling. But an eye that's wholly in rock has no air and sees only its own chunk, so don't give the cells for a camera that flies through rock.
 - The cells make no difference if the camera's chunk is outside the view. Nor do they while it's unloaded or outdated, since such a chunk hides nothing. So refresh before you ask.
@@ -131,6 +133,15 @@ fn main() {
 | `:past_last_chunk` | With that edge, no chunk holds the eye. |
 
 ## Speed
+**For a web game, build this package as Wasm, and not as JavaScript.** That's `--lib wasm` in place of `--lib js` or `--js`, and for a page that's written in Stet, see `stet doc BROWSER.wasm`. One game measured these:
+
+| Job | Native | Wasm | JavaScript |
+|-|-:|-:|-:|
+| Loading a chunk of hillside | 0.2 µs | 4 µs | 940 µs |
+| A walk | 18 µs | 83 µs | 1,600 µs |
+
+Every other time in this section is for native code.
+
 A chunk with an edge from 5 to 16 is flooded whole in vector registers, and any other a row at a time. The walk carries sight through 64 chunks at a time, and the list is written 16 at a time. These are the best of several runs on a shared Xeon server with four cores and AVX-512, with a view of 101,400 chunks of edge 16. Without AVX-512, a flood takes about twice as long, and the rest little longer.
 
 `stet build bench/session.stet -o tmp/session && tmp/session` plays 20,000 frames over hills and through caves. Each frame edits three blocks and reads a list of about 65,000 chunks, and the session loads about 700,000 chunks from arrays of blocks.
@@ -165,7 +176,7 @@ The same benchmark times aimed lists, with a camera that turns every frame. Thes
 
 The slowest case that's known is a camera outside the view that takes in nearly all of it while nothing is loaded. That takes 50 to 65 µs, which is up to 2.4 times as long as its walk for every direction.
 
-Giving the cells of the camera's chunk, with an edge of 16, adds about 0.1 µs for open ground or a room, and 0.3 µs for random noise. In the benchmark's closed cellar it takes the list from 14,169 chunks in 20 µs to one in 0.8 µs. The slowest chunk that's known is one passage of 960 cells that turns at nearly every one, which adds 7 µs, or 10 without AVX-512. Any other edge is flooded a row at a time, which for an edge of 64 takes about 40 µs in open air, and 250 to 600 µs in noise or a maze.
+Giving the cells of the camera's chunk, with an edge of 16, adds about 0.1 µs for open ground or a room, and 0.3 µs for random noise. In the benchmark's closed cellar it takes the list from 14,169 chunks in 20 µs to one in 0.8 µs. A long passage that keeps turning is slowest. A random one of about 1,300 cells added 12 µs, or 17 without AVX-512, and there may be slower ones. Any other edge is flooded a row at a time, which for an edge of 64 takes about 40 µs in open air, and from 250 µs to about 1 ms in noise or a maze.
 
 For the benchmark's view, the records take about 0.25 MB and the list up to 1.2 MB. Records are kept in panels of 64 chunks along x by 16 along z, at 1,920 bytes each, so a chunk that's far from any other costs a whole panel. A chunk that has solid blocks but whose faces all connect has the same fifteen bits as an unloaded one. To tell them apart for a camera that's inside it, a panel that has any such chunk takes 128 bytes more. A `Cells<16>` is 512 bytes.
 

@@ -65,6 +65,12 @@ test "chunks that just touch a side are listed, wherever in the world they are" 
   expect listed.size == 59 and lists_in_order(moved_back, expected, origin)
 }
 
+test "a narrower aim may list a chunk that a wider one lacks" {
+  (degrees, is_listed) = each((70.0, true), (100.0, false))
+  aim = Aim(vec3(7.0, 3.0, 1.0), vec3(-1.0, 0.0, 1.0), along_x.up, degrees, degrees)
+  expect Culler.new().aimed(aim, small_view, 16).has(Chunk(0, 0, -1)) == is_listed
+}
+
 test "up says which angle is which" {
   flat = PlainAim { ..along_x, degrees_high: 20.0 }
   expected = chunks_of(small_view, at => at.y == 0 and at.z.abs() <= at.x)
