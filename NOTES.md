@@ -3,7 +3,7 @@
 ## Open questions
 Each has the answer that the package gives today.
 
-- **Should the cells count while the camera's chunk is unloaded or outdated?** They don't, since rule 2 says that such a chunk hides nothing. So a game that asks between an edit there and the refresh gets the hills for that frame. If rule 2 may give way to cells that are handed over, they could always count, and the culler needn't keep the extra bit that tells an unloaded chunk from a loaded one whose faces all connect.
+- **Does "even when my eye touches a chunk's wall" reopen the settled question about a chunk's edge or corner?** I took it not to. A camera that's stopped by both a wall and a ceiling, each exactly on a chunk's boundary, can be on the edge of a chunk whose two neighbors there are rock too. The room that it looks into is then left out, with the cells or without. Listing it would break rule 9, or need another camera's chunk. A game can avoid it by keeping the eye a little clear of one of the two.
 
 ## Rules that must always hold
 1. A chunk that I could see along a straight line is never left out.
@@ -68,3 +68,6 @@ SPEC.md leaves these open, and the owner has said that each answer stands.
 - **May the list shrink at the refresh that follows digging?** Yes. A marked chunk is open, so more may be listed until it's refreshed. Digging never takes it below what it was when that chunk was last up to date.
 - **Must an aimed list take at most twice as long as the other walk for any camera at all?** No. It does for the benchmark's cameras, at any angle up to 179 degrees. From outside the view, with nothing loaded and nearly all of it in the field, it takes up to 2.4 times as long.
 - **What should an eye that's exactly on an edge or a corner of its chunk see, when it looks diagonally away from that chunk?** Its line has to get out through one of the two or three neighbors at that edge or corner, like any line between blocks that touch there. If they're all rock, the chunk beyond is left out, though the eye touches it. Listing it would break rule 9.
+- **Should the cells count while the camera's chunk is unloaded or outdated?** No, since rule 2 says that such a chunk hides nothing. So a game that asks between an edit there and the refresh gets the hills for that frame. Telling an unloaded chunk from a loaded one whose faces all connect makes unloading the second kind take about 14 ns and not 4, which is accepted.
+- **Should the culler check the cells or the edge that it's given?** No. Giving the true cells, and the same edge in every call, is the game's job.
+- **Should a short list be cheap in a huge view?** Only with a reach. Without one, time and memory go by the view.

@@ -1,4 +1,5 @@
 # Reviews
+The owner has since answered each point that these two reviews raise. NOTES.md has those that stand, as settled.
 
 ## 2027-01-09, at 0b6bbe5
 **I found no bug.**
