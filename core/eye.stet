@@ -53,14 +53,6 @@ internal spec fn Eye.point(self, number: Int) -> Point {
   Point { x, y, z }
 }
 
-internal proof fn Eye.touches_a_corner(self, cell: Point) {
-  require @touches(cell), cell.x >= 0, cell.y >= 0, cell.z >= 0
-  claim any number in 0..corner_count { @point(number) == cell }
-
-  prove @point(Int(cell.x != @x.cell) + 2 * Int(cell.y != @y.cell) + 4 * Int(cell.z != @z.cell))
-    == cell
-}
-
 // Whether the eye touches the chunk that's beyond a face. On a wall between two chunks it's in the
 // higher one, so that's never a high face.
 pub spec fn Eye.is_on(self, face: Face) -> Bool {

@@ -199,7 +199,7 @@ inline fn flood_from_eye(
   var faces: Faces = 0
   proof eye_starts(cube, eye, dry)
   for number in 0..corner_count {
-    invariant are_empty(seeds) and are_whole_pockets(cube, dry)
+    // A cell that's already wet adds no face, since all of its pocket has been flooded.
     invariant is_flooded_from(cube, eye, number, dry, faces)
 
     (x, y, z) = eye.corner(number)

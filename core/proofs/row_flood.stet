@@ -711,7 +711,6 @@ proof fn eye_starts(cube: Cube, eye: Eye, dry: [u64]) {
   require every at in 0..dry.size { is_row_of(cube, at, dry[at]) }
   claim are_whole_pockets(cube, dry) and is_flooded_from(cube, eye, 0, dry, 0)
 
-  search_starts(cube, dry)
   prove every cell: Point { has(cube, dry, cell) == cube.is_air(cell) }
 }
 
@@ -725,8 +724,6 @@ proof fn one_cell_starts(cube: Cube, dry: [u64], x: Int, y: Int, z: Int) {
   claim has(cube, dry, Point { x, y, z }) == ((dry[row] & (u64(1) << x)) != 0)
   claim (u64(1) << x).trailing_zeros() == x
   claim if has(cube, dry, Point { x, y, z }) { is_one_cell_of(u64(1) << x, dry[row]) }
-
-  mask_is_row(n, dry, y, z)
 }
 
 proof fn corner_is_flooded(
@@ -743,10 +740,6 @@ proof fn corner_is_flooded(
   require not has(cube, dry, eye.point(number))
   claim are_whole_pockets(cube, dry)
     and is_flooded_from(cube, eye, number + 1, dry, faces | touched)
-
-  prove every face: Face {
-    has_face(faces | touched, face) == (has_face(faces, face) or has_face(touched, face))
-  }
 }
 
 proof fn corner_is_skipped(cube: Cube, eye: Eye, number: Int, dry: [u64], faces: Faces) {
@@ -761,8 +754,6 @@ proof fn eye_ends(cube: Cube, eye: Eye, dry: [u64], faces: Faces) {
 
   prove every cell: Point {
     if eye.touches(cell) and cube.has(cell) { not has(cube, dry, cell) }
-  } by {
-    eye.touches_a_corner(cell)
   }
 }
 

@@ -809,16 +809,6 @@ spec fn are_seeds_of(cube: Cube, eye: Eye, seeds: Volume) -> Bool {
 proof fn seeds_are_the_eyes(rows: [u16], near: Volume, far: Volume, eye: Eye, seeds: Volume) {
   require are_halves(rows, near, far), is_air_at_eye(near, far, eye, seeds)
   claim are_seeds_of(cube_of(rows), eye, seeds)
-
-  cube = cube_of(rows)
-  prove every at in 0..row_count {
-    every x in 0..edge {
-      has_bit(row_in(seeds, at), x)
-        == (is_eyes_air(cube, eye, cell_at(at, x, 0)) or is_eyes_air(cube, eye, cell_at(at, x, 1)))
-    }
-  } by {
-    halves_have_the_air(rows, near, far, at, x)
-  }
 }
 
 // Water from the eye meets just the faces that the eye's air touches, once it has stopped or has
@@ -827,17 +817,14 @@ proof fn Maze.water_has_exits(self, cube: Cube, eye: Eye, seeds: Volume, wet: Vo
   require @is_of(cube), are_seeds_of(cube, eye, seeds), is_within(seeds, wet), @leads_to(seeds, wet)
   require @encloses(wet) or @are_met(all_pairs, all_pairs, wet)
   claim every face: Face { @meets(wet, face) == cube.touches_from(eye, face) } by {
-    @right_at(cube, 0, 0)
     if not cube.touches_from(eye, face) {
       no_seed_touches(cube, eye, seeds, face)
       @water_touches_as_seeds(cube, seeds, wet, face, false)
       if @meets(wet, face) { @meeting_touches(cube, wet, face, face, false) }
     } else if @encloses(wet) {
-      within_by_bits(seeds, wet)
       prove every cell: Point {
         if eye.touches(cell) and cube.touches(cell, face) { @meets(wet, face) }
       } by {
-        cell_is_at_its_row(cell)
         prove has_bit(row_in(seeds, row_of(cell)), cell.x)
         @meets_what_it_touches(cube, wet, cell, face)
       }
