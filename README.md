@@ -5,7 +5,7 @@ A Stet package that tells a block game which chunks can't be seen through solid 
 It floods each chunk's air once, and keeps fifteen bits that say which pairs of its faces connect. Each frame it walks outward from the camera through those connections, never doubling back along an axis, and lists the chunks that may be visible from near to far. The list can be for every direction, or for just what the camera is pointed at.
 
 ## Using it
-Add it to your program with `stet add PATH/TO/THIS/FOLDER game/caveculler`. Your `stet release` then proves some of its claims again, for the functions that you pass it, which can take a minute or so.
+Add it to your program with `stet add PATH/TO/THIS/FOLDER game/caveculler`. Your `stet release` then proves some of its claims again, for the functions that you pass it, which can take a minute or two the first time.
 
 ```stet
 import game/caveculler { Aim, Cells, Chunk, Culler, Region }
