@@ -1,4 +1,3 @@
-import arrays
 import random
 import ../trial/model { plain_exits, plain_links }
 import ../demo/terrain { Terrain }
@@ -136,11 +135,12 @@ fn exits_from<n>(cells: Cells<n>, x: Size, y: Size, z: Size, walls: Int = 0) -> 
   Set.of(Face.all.filter(face => has_face(exits, face)))
 }
 
-fn has_plain_exits<n>(cells: Cells<n>, x: Size, y: Size, z: Size, walls: Int = 0) -> Bool {
-  eye = arrays.map([(x, 1), (y, 2), (z, 4)], ((cell, bit)) => {
-    F64(cell) + if (walls & bit) != 0 { 0.0 } else { 0.5 }
-  })
+fn position(cell: Size, wall: Int) -> F64 {
+  F64(cell) + if wall != 0 { 0.0 } else { 0.5 }
+}
 
+fn has_plain_exits<n>(cells: Cells<n>, x: Size, y: Size, z: Size, walls: Int = 0) -> Bool {
+  eye = [position(x, walls & 1), position(y, walls & 2), position(z, walls & 4)]
   exits_from(cells, x, y, z, walls) == plain_exits(n, eye, (i, j, k) => cells.is_solid(i, j, k))
 }
 
