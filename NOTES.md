@@ -1,10 +1,5 @@
 # Notes
 
-## Open questions
-Each has the answer that the package gives today.
-
-- **Does "even when my eye touches a chunk's wall" reopen the settled question about a chunk's edge or corner?** I took it not to. A camera that's stopped by both a wall and a ceiling, each exactly on a chunk's boundary, can be on the edge of a chunk whose two neighbors there are rock too. The room that it looks into is then left out, with the cells or without. Listing it would break rule 9, or need another camera's chunk. A game can avoid it by keeping the eye a little clear of one of the two.
-
 ## Rules that must always hold
 1. A chunk that I could see along a straight line is never left out.
 2. A chunk that isn't loaded, or that I've edited since it was last refreshed, hides nothing.
@@ -13,7 +8,7 @@ Each has the answer that the package gives today.
 5. Chunks come near to far.
 6. A chunk is left out if every way to it doubles back along an axis, or crosses a chunk between two faces that air doesn't connect.
 7. A refresh reads only the chunks that I've edited.
-8. An aimed list never leaves out a chunk of the view that a straight line from the eye reaches, within the field and the reach, wherever I stand and look, even if my eye touches a block or a chunk's wall.
+8. An aimed list never leaves out a chunk of the view that a straight line from the eye reaches, within the field and the reach, wherever I stand and look, even if my eye touches a block or a chunk's wall. The one exception is an eye that's exactly on an edge or a corner of its chunk, which doesn't see diagonally between neighbors that are all rock.
 9. An aimed list has no chunk that the list for every direction lacks, for the same camera's chunk and view.
 10. Giving the cells of the camera's chunk never adds a chunk to an aimed list.
 11. A program that has `must only panic explicitly` can make an aim of numbers that it learns as it runs, ask for either aimed list, and be released.
