@@ -123,6 +123,19 @@ test "an eye on a wall sees from the higher chunk, even if it looks the other wa
   expect listed[..2] == [Chunk(1, 0, 0), origin] and listed.count(at => at.x > 0) == 1
 }
 
+test "an eye that's past the last chunk for one edge is in the world for a longer one" {
+  far_out = PlainAim {
+    ..along_x,
+    eye: vec3(34_359_738_368.0, 8.0, 8.0),
+    degrees_across: 120.0,
+    degrees_high: 120.0,
+  }
+
+  expect far_out.checked(16) fails :past_last_chunk
+  edge = each(17, 64)
+  expect Culler.new().aimed(far_out.checked(edge), small_view, edge).is_empty()
+}
+
 const first = i32.min_value()
 const last = i32.max_value()
 const whole_world = Region.between(Chunk(first, first, first), Chunk(last, last, last))

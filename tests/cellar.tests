@@ -148,6 +148,25 @@ test "an eye on an edge of its chunk sees past a neighbor there, with the cells 
   expect not culler.aimed_with_cells(aim, view, rock).has(beyond)
 }
 
+test "among neighbors that are all rock, an eye has to be clear of the edge to see past them" {
+  (rock, beyond) = (Cells<16>.solid(), Chunk(-1, -1, 0))
+  var culler = Culler.new()
+  for at in 0..125 {
+    culler.load(Chunk(i32(at / 25 - 2), i32(at / 5 % 5 - 2), i32(at % 5 - 2)), rock)
+  }
+
+  culler.load(beyond, Cells<16>.air())
+  on_edge = aim_from(vec3(0.0, 0.0, 8.5), vec3(-1.0, -1.0, 0.0))
+  expected = Set.of([origin, Chunk(-1, 0, 0), Chunk(0, -1, 0)])
+  expect lists_in_order(culler.aimed(on_edge, view, 16), expected, origin)
+  expect lists_in_order(culler.aimed_with_cells(on_edge, view, rock), expected, origin)
+
+  clear = aim_from(each(vec3(-0.25, 0.0, 8.5), vec3(0.0, -0.25, 8.5)), vec3(-1.0, -1.0, 0.0))
+  (given, not_given) = (culler.aimed_with_cells(clear, view, rock), culler.aimed(clear, view, 16))
+  expect given.size == 7 and given.has(beyond)
+  expect not_given.size == 10 and not_given.has(beyond)
+}
+
 const with_west_corridor = dug(cellar, (0, 8, 8), (6, 8, 8))
 
 test "an eye on a room's wall, on its edge or in its corner has the room's air" {
@@ -174,6 +193,30 @@ test "a corridor in the largest chunk has to go all the way to the face" {
   expect is_all_ahead(listed_from(eye, dug(Cells<64>.solid(), (32, 32, 32), (63, 32, 32))))
 }
 
+test "so does one in a chunk whose links are found by stretching it" {
+  (eye, (end, count)) = (vec3(7.5, 7.5, 7.5), each((13, 1), (14, 51)))
+  cells = dug(Cells<15>.solid(), (7, 7, 7), (end, 7, 7))
+  listed = listed_from(eye, cells)
+  expect listed.size == count and listed[0] == origin
+  expect loaded_with(cells).aimed(aim_from(eye), view, 15).size == 59
+}
+
+// The lists for the corridor within some reach, with its cells and without.
+fn lists_within(reach: F64) -> (List<Chunk>, List<Chunk>) {
+  (culler, aim) = (loaded_with(with_corridor), Aim(middle, east, up, 120.0, 120.0, reach))
+  (culler.aimed_with_cells(aim, view, with_corridor), culler.aimed(aim, view, 16))
+}
+
+test "a reach and the cells each leave out chunks of their own" {
+  expect lists_within(7.0).0 == [origin] and lists_within(7.0).1 == [origin]
+
+  (given, not_given) = lists_within(7.5)
+  expect given == [origin, Chunk(1, 0, 0)]
+  expect lists_in_order(not_given, Set.of(given + [Chunk(0, 1, 0), Chunk(0, 0, 1)]), origin)
+
+  expect lists_within(20.0).0.size == 10 and lists_within(20.0).1.size == 18
+}
+
 test "the camera's chunk hides nothing while it's outdated or unloaded, even with its cells" {
   (aim, cells) = (aim_from(middle), each(cellar, beside_a_well))
   var culler = Culler.new()
@@ -196,6 +239,22 @@ test "a cellar is closed even if all of its chunk's faces connect" {
     expect culler.links(origin) == Links.open()
     expect culler.aimed_with_cells(aim_from(middle), view, beside_a_well) == [origin]
   }
+}
+
+test "a chunk that's loaded again and again hides just what its current cells do" {
+  var culler = Culler.new()
+  for (cells, count) in [(beside_a_well, 1), (Cells<16>.air(), 59), (cellar, 1)] {
+    culler.load(origin, cells)
+    expect culler.aimed_with_cells(aim_from(middle), view, cells).size == count
+  }
+}
+
+test "a chunk hides nothing once a refresh has got no cells for it" {
+  var culler = loaded_with(beside_a_well)
+  culler.mark_edited(origin)
+  culler.refresh(chunk => Map<Chunk, Cells<16>>().get(chunk))
+  expect culler.outdated_chunks().is_empty()
+  expect culler.aimed_with_cells(aim_from(middle), view, beside_a_well).size == 59
 }
 
 test "two players in one chunk can ask at once, and each sees from their own air" {

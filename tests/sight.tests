@@ -243,6 +243,15 @@ test "a tunnel isn't followed where it doubles back" {
   expect visible.has(Chunk(2, 0, 2)) and not visible.has(Chunk(1, 0, 2))
 }
 
+test "two tunnels that end on the same wall count as joined, even if they miss each other" {
+  (end, count) = each((15, 4), (14, 3))
+  row = List.filled_by(4, x => Chunk(i32(x), 0, 0))
+  var culler = Culler.new()
+  culler.load(row[1], Cells<16>.of((_, y, z) => (y, z) != (2, 2)))
+  culler.load(row[2], Cells<16>.of((x, y, z) => (y, z) != (9, 9) or x > end))
+  expect culler.visible(row[0], Region.between(row[0], row[3])) == row[..count]
+}
+
 test "an unloaded chunk is listed, and so is what's behind it" {
   var world = solid_world()
   expect not world.visible([1, 1, 1]).has(Chunk(2, 0, 0))
