@@ -7,10 +7,11 @@ part proofs/crossing
 
 import ./bits { spread_down, spread_up }
 import ./grid { Strip, panel_width, strip_length }
+import ./headings { Heading, far_face, near_face, rises, rises_along_x, rises_along_z, way_of }
 import ./limits { Limit, Limits }
 import ./links { Face }
 import ./points { opposite }
-import ./slab { Heading, Run, Slab, exit_lane, rises, way_of }
+import ./slab { Run, Slab, exit_lane }
 
 // Each function here has a mask of lanes for each row, from near to far. `along_x` and `along_y`
 // come in with the chunks that sight enters along those axes, and go out with those that it enters
@@ -155,7 +156,7 @@ simd fn cross<heading, aimed>(
       run.slab.is_fed_with(run.start + k, along_x[k], along_y[k])
     }
 
-    at = if (heading & 4) != 0 { row } else { strips.size - 1 - row }
+    at = if rises_along_z(heading) { row } else { strips.size - 1 - row }
     entering = Flow { x: along_x[row], y: along_y[row], z }
     proof run.passes_on(row, strips.size)
 
@@ -200,7 +201,7 @@ inline fn cross_strip<aimed>(
     and result.0.z == slab.mask(:passes(2), row)
 
   // Sight that leaves a chunk along x goes on through each next one that's open from end to end.
-  is_rising = (heading & 1) != 0
+  is_rising = rises_along_x(heading)
   seeds = passing(strip, limit, heading, 0, entering)
   straight = limit.joining(strip, :low_x, :high_x)
     & if aimed == 1 { lanes } else { u64.max_value() }
@@ -231,22 +232,9 @@ inline fn passing(strip: Strip, limit: Limit, heading: Heading, axis: Int, enter
   require 0 <= axis < 3
   claim is_passing(strip, limit, heading, axis, entered, result)
 
-  (back, exit) = (7 - heading, far_face(heading, axis))
+  exit = far_face(heading, axis)
 
-  (entered.x & limit.joining(strip, far_face(back, 0), exit))
-    | (entered.y & limit.joining(strip, far_face(back, 1), exit))
-    | (entered.z & limit.joining(strip, far_face(back, 2), exit))
-}
-
-// The face that sight leaves by along an axis. It enters by that of the opposite heading.
-internal inline fn far_face(heading: Heading, axis: Int) -> Face {
-  require 0 <= axis < 3
-  claim result == way_of(heading, axis)
-
-  is_rising = ((heading >> axis) & 1) == 1
-  match axis {
-    0 => if is_rising { :high_x } else { :low_x }
-    1 => if is_rising { :high_y } else { :low_y }
-    else => if is_rising { :high_z } else { :low_z }
-  }
+  (entered.x & limit.joining(strip, near_face(heading, 0), exit))
+    | (entered.y & limit.joining(strip, near_face(heading, 1), exit))
+    | (entered.z & limit.joining(strip, near_face(heading, 2), exit))
 }

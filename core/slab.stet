@@ -2,25 +2,11 @@
 // None of it runs.
 
 import ./grid { Strip, panel_width, strip_length }
+import ./headings { Heading, rises, way_of }
 import ./limits { Limit, Limits }
 import ./links { Face }
 import ./points { Point, opposite }
 import ./sight { Scene }
-
-// Which way sight goes along each axis. Bits 0, 1 and 2 are set if it rises along x, y and z.
-internal type Heading = Int where 0 <= it < 8
-
-internal spec fn rises(heading: Heading, axis: Int) -> Bool { has_bit(u64(heading), axis) }
-
-internal spec fn way_of(heading: Heading, axis: Int) -> Face {
-  if axis == 0 {
-    if rises(heading, 0) { :high_x } else { :low_x }
-  } else if axis == 1 {
-    if rises(heading, 1) { :high_y } else { :low_y }
-  } else {
-    if rises(heading, 2) { :high_z } else { :low_z }
-  }
-}
 
 // Whether all three of a heading's ways lead from a chunk away from the camera.
 internal spec fn is_in_octant(scene: Scene, heading: Heading, at: Point) -> Bool {

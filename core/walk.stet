@@ -6,12 +6,13 @@
 
 part proofs/aimed, proofs/legs, proofs/walk
 
-import ./crossing { cross_open, cross_strips, far_face, into_next_lane, into_next_strip }
+import ./crossing { cross_open, cross_strips, into_next_lane, into_next_strip }
 import ./field { Field }
 import ./grid {
   Grid, Panel, Strip, is_in_same_panel, open_panel, open_panel_is_open, panel_width, place_in_panel,
   place_in_strip, strip_length,
 }
+import ./headings { Heading, far_face, heading_of, rises, rises_along_x, way_of }
 import ./limits { Limit, Limits, unused_limits }
 import ./links { Face, Faces, Links, has_face }
 import ./listing { list_near_to_far, times_in }
@@ -19,8 +20,8 @@ import ./points { Point, opposite }
 import ./sight { Scene, is_near_to_far, point_of }
 import ./sightings { Sheet, Sightings, Step, along, is_one_run, range_is_one_run }
 import ./slab {
-  Heading, Run, Slab, enters_along, entry_lane, exit_lane, is_entered, is_in_octant,
-  octant_has_three_ways, same_bits_are_equal, rises, way_of,
+  Run, Slab, enters_along, entry_lane, exit_lane, is_entered, is_in_octant, octant_has_three_ways,
+  same_bits_are_equal,
 }
 import ./space { Chunk, Region }
 
@@ -147,7 +148,7 @@ fn Octant.heading(self) -> Heading {
     and rises(result, 1) == (@y.step > 0)
     and rises(result, 2) == (@z.step > 0)
 
-  Int(@x.step > 0) | (Int(@y.step > 0) << 1) | (Int(@z.step > 0) << 2)
+  heading_of(@x.step > 0, @y.step > 0, @z.step > 0)
 }
 
 // The part of the x leg that's in one strip, as masks of its lanes.
@@ -488,7 +489,7 @@ inline fn cross_run(
     )
   } else {
     proof missing_panel_is_open(run, seen.size, corner)
-    cross_open((heading & 1) != 0, lanes, edit along_x, edit along_y, along_z, edit seen, run)
+    cross_open(rises_along_x(heading), lanes, edit along_x, edit along_y, along_z, edit seen, run)
   }
 }
 
@@ -512,7 +513,8 @@ inline fn cross_aimed(
     and lanes == run.slab.lanes()
   claim run.is_crossed(along_x, along_y, result, seen)
 
-  (inside, first, is_rising) = (field.panel(corner), place_in_panel(corner.z), (heading & 1) != 0)
+  (inside, first, is_rising) =
+    (field.panel(corner), place_in_panel(corner.z), rises_along_x(heading))
   panel = grid.find_panel(corner)
 
   // Much of the sky is open, in the field, and entered along y. If its first row is also entered
