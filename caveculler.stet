@@ -21,7 +21,7 @@ import ./core/pockets { Cube }
 import ./core/points { Point }
 import ./core/sight { Scene, point_of, rest_of_view_is_not_listed }
 import ./core/space
-import ./core/walk { walk }
+import ./core/walk { Obstacles, walk }
 
 pub type Aim = aims.Aim
 pub type AimMistake = aims.AimMistake
@@ -175,7 +175,7 @@ pub fn Culler.visible(self, camera: Chunk, view: Region) -> List<Chunk> {
 pub fn Culler.visible_into(self, camera: Chunk, view: Region, edit chunks: List<Chunk>) {
   claim @scene(camera, view).is_listed_in(chunks)
 
-  walk(@grid, camera, view, none, all_faces, edit chunks)
+  walk(Obstacles { grid: @grid }, camera, view, edit chunks)
 }
 
 // Makes `seen()` the list that `visible` would return, which is the quickest way to get one each
@@ -283,7 +283,7 @@ fn Culler.walk_aimed(
 
   field = Field(aim, view, edge)
   if field.in_reach is some(part) {
-    walk(@grid, field.camera, part, field, exits, edit chunks)
+    walk(Obstacles { grid: @grid, field, exits }, field.camera, part, edit chunks)
     proof rest_of_view_is_not_listed(
       @aimed_scene(field.camera, view, field, exits),
       field,

@@ -2,11 +2,11 @@
 // few edits change which of a chunk's faces connect, so most frames can reuse the last one's list.
 
 import ./grid { Grid }
-import ./links { Face, Links, all_faces, faces_of, has_pair, pairs_among }
+import ./links { Face, Links, faces_of, has_pair, pairs_among }
 import ./points { Point, opposite }
 import ./sight { Scene, less_blocked_reaches_more, point_of }
 import ./space { Chunk, Region }
-import ./walk { walk }
+import ./walk { Obstacles, walk }
 
 // Past this many changed chunks, it's quicker to walk again than to keep track of them.
 const most_changes = 64
@@ -77,7 +77,7 @@ pub fn Outlook.update(edit self, grid: Grid, camera: Chunk, view: Region) {
   })
 
   proof if is_current { unusable_pairs_hide_nothing(from, @last_grid, grid, @chunks) }
-  if not is_current { walk(grid, camera, view, none, all_faces, edit @chunks) }
+  if not is_current { walk(Obstacles { grid }, camera, view, edit @chunks) }
   @from = from
   @changed.clear()
   @last_grid = proof_only(grid)

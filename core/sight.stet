@@ -23,10 +23,6 @@ pub spec fn Scene.is_valid(self) -> Bool {
   }
 }
 
-pub spec fn Scene.is_made_of(self, grid: Grid, field: Field?) -> Bool {
-  identical(@grid, grid) and identical(@field, field) and @is_valid()
-}
-
 pub spec fn point_of(chunk: Chunk) -> Point { Point { x: chunk.x, y: chunk.y, z: chunk.z } }
 
 pub spec fn Scene.has(self, at: Point) -> Bool {

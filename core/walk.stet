@@ -14,7 +14,7 @@ import ./grid {
 }
 import ./headings { Heading, far_face, heading_of, rises, rises_along_x, way_of }
 import ./limits { Limit, Limits, unused_limits }
-import ./links { Face, Faces, Links, has_face }
+import ./links { Face, Faces, Links, all_faces, has_face }
 import ./listing { list_near_to_far, times_in }
 import ./points { Point, opposite }
 import ./sight { Scene, is_near_to_far, point_of }
@@ -25,34 +25,40 @@ import ./slab {
 }
 import ./space { Chunk, Region }
 
-// Replaces what's in `chunks` with those of the view that can be reached, from near to far. All
-// that's outside the view is open. With a field, the limits of an aim apply to all that's inside
-// it. If the camera's chunk is inside it, sight leaves that chunk only by `exits`.
-pub fn walk(
-  grid: Grid,
-  camera: Chunk,
-  view: Region,
-  field: Field?,
-  exits: Faces,
-  edit chunks: List<Chunk>,
-) {
-  spec scene = Scene { grid, camera: point_of(camera), view, field, exits }
+// All that can stop sight. The defaults are those of a list for every direction.
+pub data Obstacles {
+  grid: read Grid,
+  // With a field, the two limits of an aim apply too.
+  field: Field? = none,
+  // Sight leaves the camera's chunk only by these faces.
+  exits: Faces = all_faces,
+}
+
+spec fn Obstacles.scene(self, camera: Chunk, view: Region) -> Scene {
+  Scene { grid: @grid, camera: point_of(camera), view, field: @field, exits: @exits }
+}
+
+spec fn Obstacles.are_of(self, scene: Scene) -> Bool {
+  identical(scene.grid, @grid)
+    and identical(scene.field, @field)
+    and scene.exits == @exits
+    and scene.is_valid()
+}
+
+// Replaces what's in `chunks` with those of the view that can be reached, from near to far. The
+// obstacles only count inside the view, and all that's outside it is open.
+pub fn walk(obstacles: Obstacles, camera: Chunk, view: Region, edit chunks: List<Chunk>) {
+  spec scene = obstacles.scene(camera, view)
   proved require scene.is_valid()
   claim scene.is_listed_in(chunks)
 
-  list_near_to_far(find_sightings(grid, camera, view, field, exits), edit chunks)
+  list_near_to_far(find_sightings(obstacles, camera, view), edit chunks)
   proof sightings_are_the_list(scene, chunks)
 }
 
 // Finds each of those chunks once.
-fn find_sightings(
-  grid: Grid,
-  camera: Chunk,
-  view: Region,
-  field: Field?,
-  exits: Faces,
-) -> Sightings {
-  spec scene = Scene { grid, camera: point_of(camera), view, field, exits }
+fn find_sightings(obstacles: Obstacles, camera: Chunk, view: Region) -> Sightings {
+  spec scene = obstacles.scene(camera, view)
   proved require scene.is_valid()
   claim result.center == center_of(scene)
   claim every at: Point { result.times(at) == Int(scene.shows(at)) }
@@ -61,7 +67,10 @@ fn find_sightings(
   ys = legs(camera.y, view.low.y, view.high.y)
   zs = legs(camera.z, view.low.z, view.high.z)
 
-  var found = Sightings.new(view.low, field is not none, proof_only(center_of(scene)))
+  // An aimed list keeps the order of its ties wherever in the world it's moved. The list for every
+  // direction doesn't promise that, and is quicker for it.
+  has_steady_ties = obstacles.field is not none
+  var found = Sightings.new(view.low, has_steady_ties, proof_only(center_of(scene)))
   var light = Light {}
   for i, x in xs {
     invariant has_octants_before(found, scene, xs, ys, zs, (i, 0, 0))
@@ -71,16 +80,7 @@ fn find_sightings(
       for k, z in zs {
         invariant has_octants_before(found, scene, xs, ys, zs, (i, j, k))
 
-        sweep(
-          grid,
-          field,
-          exits,
-          Octant { x, y, z },
-          spans,
-          edit light,
-          edit found,
-          proof_only(scene),
-        )
+        sweep(obstacles, Octant { x, y, z }, spans, edit light, edit found, proof_only(scene))
       }
     }
   }
@@ -196,17 +196,14 @@ data Light {
 
 // Sweeps one octant, a layer of y at a time. `scene` is only for the claims.
 simd fn sweep(
-  grid: Grid,
-  field: Field?,
-  exits: Faces,
+  obstacles: Obstacles,
   octant: Octant,
   spans: [Span],
   edit light: Light,
   edit found: Sightings,
   scene: ProofOnly<Scene>,
 ) {
-  proved require scene.is_made_of(grid, field)
-    and scene.exits == exits
+  proved require obstacles.are_of(scene)
     and octant.is_of(scene)
     and are_spans(spans, octant.x)
     and is_for(found, scene)
@@ -243,9 +240,7 @@ simd fn sweep(
     }
 
     sweep_layer(
-      grid,
-      field,
-      exits,
+      obstacles,
       octant,
       spans,
       layer,
@@ -264,9 +259,7 @@ simd fn sweep(
 
 // Sweeps one layer, a span at a time.
 inline fn sweep_layer(
-  grid: Grid,
-  field: Field?,
-  exits: Faces,
+  obstacles: Obstacles,
   octant: Octant,
   spans: [Span],
   layer: Size,
@@ -277,8 +270,7 @@ inline fn sweep_layer(
   scene: ProofOnly<Scene>,
 ) {
   require layer < octant.y.count, seen.size == octant.z.count, along_x.size == seen.size
-  proved require scene.is_made_of(grid, field)
-    and scene.exits == exits
+  proved require obstacles.are_of(scene)
     and octant.is_of(scene)
     and are_spans(spans, octant.x)
     and is_for(found, scene)
@@ -318,18 +310,7 @@ inline fn sweep_layer(
     }
 
     edit part = along_y[index * depth..(index + 1) * depth]
-    sweep_span(
-      grid,
-      field,
-      exits,
-      octant,
-      layer,
-      span,
-      edit along_x,
-      edit part,
-      edit seen,
-      proof_only(slab),
-    )
+    sweep_span(obstacles, octant, layer, span, edit along_x, edit part, edit seen, proof_only(slab))
     proof {
       span_is_swept(scene, octant, layer, index, spans.size, before, along_x, along_y, seen)
       reporting_is_right(scene, octant, layer, index, span, seen)
@@ -343,9 +324,7 @@ inline fn sweep_layer(
 
 // Sweeps along z through one span of one layer.
 inline fn sweep_span(
-  grid: Grid,
-  field: Field?,
-  exits: Faces,
+  obstacles: Obstacles,
   octant: Octant,
   layer: Size,
   span: Span,
@@ -356,9 +335,7 @@ inline fn sweep_span(
 ) {
   require seen.size == octant.z.count, along_x.size == seen.size, along_y.size == seen.size
   require layer < octant.y.count
-  proved require slab.scene.is_made_of(grid, field)
-    and slab.scene.exits == exits
-    and is_slab_of(slab, octant, layer, span)
+  proved require obstacles.are_of(slab.scene) and is_slab_of(slab, octant, layer, span)
   proved require is_handed(slab, along_x) and is_entering(slab, along_y)
   claim every row in 0..seen.size { is_swept(slab, row, along_x[row], along_y[row], seen[row]) }
 
@@ -373,7 +350,8 @@ inline fn sweep_span(
   // Sight leaves the camera's chunk by its exits, whatever its links are.
   var camera = if has_camera { span.first_lane } else { 0 }
   if has_camera {
-    along_x[0] = into_next_lane(leaving(camera, exits, octant.heading(), 0), is_rising) & span.lanes
+    along_x[0] =
+      into_next_lane(leaving(camera, obstacles.exits, octant.heading(), 0), is_rising) & span.lanes
   }
 
   var along_z = if octant.z.start == :at_side { span.lanes } else { 0 }
@@ -395,8 +373,7 @@ inline fn sweep_span(
     corner = Chunk(x, y, min(octant.z.at(start), octant.z.at(end - 1)))
     prove is_in_one_panel(run, end - start, corner)
     along_z = cross_run(
-      grid,
-      field,
+      obstacles,
       corner,
       octant.heading(),
       span.lanes,
@@ -408,9 +385,9 @@ inline fn sweep_span(
     )
     if camera != 0 {
       proof camera_row_is_swept(slab, xs[0], ys[0], reached[0])
-      xs[0] |= into_next_strip(leaving(camera, exits, octant.heading(), 0), is_rising)
-      ys[0] |= leaving(camera, exits, octant.heading(), 1)
-      along_z |= leaving(camera, exits, octant.heading(), 2)
+      xs[0] |= into_next_strip(leaving(camera, obstacles.exits, octant.heading(), 0), is_rising)
+      ys[0] |= leaving(camera, obstacles.exits, octant.heading(), 1)
+      along_z |= leaving(camera, obstacles.exits, octant.heading(), 2)
       reached[0] |= replace(edit camera, 0)
     } else {
       proof run_is_swept(run, xs, ys, along_z, reached)
@@ -431,8 +408,7 @@ inline fn leaving(camera: u64, exits: Faces, heading: Heading, axis: Int) -> u64
 // Crosses some rows that are in one panel, as crossing.stet describes. `corner` is a chunk of the
 // one that has the lowest z.
 inline fn cross_run(
-  grid: Grid,
-  field: Field?,
+  obstacles: Obstacles,
   corner: Chunk,
   heading: Heading,
   lanes: u64,
@@ -443,7 +419,7 @@ inline fn cross_run(
   run: ProofOnly<Run>,
 ) -> u64 {
   require along_x.size == seen.size, along_y.size == seen.size
-  proved require run.slab.scene.is_made_of(grid, field) and is_in_one_panel(run, seen.size, corner)
+  proved require obstacles.are_of(run.slab.scene) and is_in_one_panel(run, seen.size, corner)
   proved require run.is_fed_with(along_x, along_y, along_z)
     and heading == run.slab.heading
     and lanes == run.slab.lanes()
@@ -459,10 +435,10 @@ inline fn cross_run(
 
     seen.fill(0)
     0
-  } else if field is some(aimed) {
+  } else if obstacles.field is some(field) {
     cross_aimed(
-      grid,
-      aimed,
+      obstacles.grid,
+      field,
       corner,
       heading,
       lanes,
@@ -472,7 +448,7 @@ inline fn cross_run(
       edit seen,
       run,
     )
-  } else if grid.find_panel(corner) is some(panel) {
+  } else if obstacles.grid.find_panel(corner) is some(panel) {
     first = place_in_panel(corner.z)
     proof panel_has_strips(run, seen.size, corner, panel)
     strips = panel.strips[first..first + seen.size]
@@ -507,7 +483,8 @@ inline fn cross_aimed(
   run: ProofOnly<Run>,
 ) -> u64 {
   require along_x.size == seen.size, along_y.size == seen.size
-  proved require run.slab.scene.is_made_of(grid, field) and is_in_one_panel(run, seen.size, corner)
+  proved require identical(run.slab.scene.grid, grid) and is_aimed_by(run.slab.scene, field)
+  proved require is_in_one_panel(run, seen.size, corner)
   proved require run.is_fed_with(along_x, along_y, along_z)
     and heading == run.slab.heading
     and lanes == run.slab.lanes()

@@ -1,11 +1,10 @@
 import random { Rng }
 import ../trial/aims { PlainAim, any_aim }
 import ../trial/model { beyond, lists_in_order, plain_aimed, plain_visible }
-import ./links { Links, all_faces }
 
 fn walked(grid: Grid, camera: Chunk, view: Region) -> List<Chunk> {
   var chunks = List.filled(5, Chunk(7, 7, 7))  // This stands for the last frame's list.
-  walk(grid, camera, view, none, all_faces, edit chunks)
+  walk(Obstacles { grid }, camera, view, edit chunks)
   chunks
 }
 
@@ -127,7 +126,10 @@ fn agrees_with_plain_aimed(grid: Grid, plain: PlainAim, view: Region, exits: Fac
   field = Field(plain.aim(), view, 16)
   camera = field.camera
   var chunks = List<Chunk>()
-  if field.in_reach is some(part) { walk(grid, camera, part, field, exits, edit chunks) }
+  if field.in_reach is some(part) {
+    walk(Obstacles { grid, field, exits }, camera, part, edit chunks)
+  }
+
   expected = plain_aimed(
     camera,
     view,
@@ -175,10 +177,10 @@ test "a wide aim agrees with a plain walk through an almost empty sky" (seed: In
 }
 
 test "a neighbor is listed just if it's behind an exit, on either side of a seam" {
-  camera = each(Chunk(-1, 0, -1), Chunk(0, 0, 0), Chunk(5, 0, 5))
+  (grid, camera) = (Grid.new(), each(Chunk(-1, 0, -1), Chunk(0, 0, 0), Chunk(5, 0, 5)))
   for exits in 0..=all_faces {
     var chunks = List<Chunk>()
-    walk(Grid.new(), camera, Region.around(camera, 1), none, exits, edit chunks)
+    walk(Obstacles { grid, exits }, camera, Region.around(camera, 1), edit chunks)
     expect chunks[0] == camera
     for face in Face.all {
       (x, y, z) = beyond((Int(camera.x), Int(camera.y), Int(camera.z)), face)
