@@ -151,6 +151,15 @@ fn Octant.heading(self) -> Heading {
   heading_of(@x.step > 0, @y.step > 0, @z.step > 0)
 }
 
+// Whether the first row of a span, in some layer, starts at the camera's chunk.
+inline fn Octant.has_camera_in(self, layer: Size, span: Span) -> Bool {
+  layer == 0
+    and span.steps == 0
+    and @x.start != :at_side
+    and @y.start != :at_side
+    and @z.start != :at_side
+}
+
 // The part of the x leg that's in one strip, as masks of its lanes.
 data Span { steps: Size, first_lane: u64, lanes: u64, reported: u64 }
 
@@ -339,33 +348,32 @@ inline fn sweep_span(
   proved require is_handed(slab, along_x) and is_entering(slab, along_y)
   claim every row in 0..seen.size { is_swept(slab, row, along_x[row], along_y[row], seen[row]) }
 
-  (x, y) = (octant.x.at(span.steps), octant.y.at(layer))
-  is_rising = octant.x.step > 0
-  has_camera = layer == 0
-    and span.steps == 0
-    and octant.x.start != :at_side
-    and octant.y.start != :at_side
-    and octant.z.start != :at_side
-
-  // Sight leaves the camera's chunk by its exits, whatever its links are.
-  var camera = if has_camera { span.first_lane } else { 0 }
-  if has_camera {
-    along_x[0] =
-      into_next_lane(leaving(camera, obstacles.exits, octant.heading(), 0), is_rising) & span.lanes
-  }
-
   var along_z = if octant.z.start == :at_side { span.lanes } else { 0 }
   var start: Size = 0
-  proof span_starts(slab, octant, layer, span, old along_x)
+  proof span_starts(slab, octant, layer, span, along_x)
+  if octant.has_camera_in(layer, span) {
+    along_z = sweep_camera_row(
+      obstacles,
+      octant,
+      span,
+      edit along_x[..1],
+      edit along_y[..1],
+      edit seen[..1],
+      slab,
+    )
+    start = 1
+  }
+
+  (x, y) = (octant.x.at(span.steps), octant.y.at(layer))
   while start < seen.size {
     invariant start <= seen.size and along_z == slab.mask(:enters(2), start)
-    invariant camera == if start == 0 and has_camera { span.first_lane } else { 0 }
+    invariant start > 0 or not slab.has_camera_in(0)
 
     // The rows before `start` hold what goes out of them, and the rest what comes in.
     invariant every row in 0..start { is_swept(slab, row, along_x[row], along_y[row], seen[row]) }
     invariant every row in start..seen.size { slab.is_fed_with(row, along_x[row], along_y[row]) }
 
-    end = start + if camera != 0 { 1 } else { octant.z.run_length(start, panel_width) }
+    end = start + octant.z.run_length(start, panel_width)
     edit xs = along_x[start..end]
     edit ys = along_y[start..end]
     edit reached = seen[start..end]
@@ -383,18 +391,55 @@ inline fn sweep_span(
       edit reached,
       proof_only(run),
     )
-    if camera != 0 {
-      proof camera_row_is_swept(slab, xs[0], ys[0], reached[0])
-      xs[0] |= into_next_strip(leaving(camera, obstacles.exits, octant.heading(), 0), is_rising)
-      ys[0] |= leaving(camera, obstacles.exits, octant.heading(), 1)
-      along_z |= leaving(camera, obstacles.exits, octant.heading(), 2)
-      reached[0] |= replace(edit camera, 0)
-    } else {
-      proof run_is_swept(run, xs, ys, along_z, reached)
-    }
-
+    proof run_is_swept(run, xs, ys, along_z, reached)
     start = end
   }
+}
+
+// Sweeps the row that starts at the camera's chunk, and returns what enters the next row. Sight
+// starts in that chunk, so it leaves by the exits, whatever the chunk's links are.
+inline fn sweep_camera_row(
+  obstacles: Obstacles,
+  octant: Octant,
+  span: Span,
+  edit along_x: [u64],
+  edit along_y: [u64],
+  edit seen: [u64],
+  slab: ProofOnly<Slab>,
+) -> u64 {
+  require along_x.size == 1, along_y.size == 1, seen.size == 1
+  proved require obstacles.are_of(slab.scene) and is_slab_of(slab, octant, 0, span)
+  proved require octant.has_camera_in(0, span) and is_handed(slab, along_x)
+  proved require along_y[0] == slab.mask(:enters(1), 0)
+  claim is_swept(slab, 0, along_x[0], along_y[0], seen[0]) and result == slab.mask(:enters(2), 1)
+
+  (camera, heading) = (Chunk(octant.x.first, octant.y.first, octant.z.first), octant.heading())
+  out_x = leaving(span.first_lane, obstacles.exits, heading, 0)
+  out_y = leaving(span.first_lane, obstacles.exits, heading, 1)
+  out_z = leaving(span.first_lane, obstacles.exits, heading, 2)
+
+  // What leaves along x goes on through the rest of the row, like any other sight.
+  proof span_starts(slab, octant, 0, span, along_x)
+  along_x[0] = into_next_lane(out_x, rises_along_x(heading)) & span.lanes
+  spec run = Run { slab, start: 0 }
+  prove is_in_one_panel(run, 1, camera)
+  along_z = cross_run(
+    obstacles,
+    camera,
+    heading,
+    span.lanes,
+    edit along_x,
+    edit along_y,
+    0,
+    edit seen,
+    proof_only(run),
+  )
+
+  proof camera_row_is_swept(slab, along_x[0], along_y[0], seen[0])
+  along_x[0] |= into_next_strip(out_x, rises_along_x(heading))
+  along_y[0] |= out_y
+  seen[0] |= span.first_lane
+  along_z | out_z
 }
 
 // The camera's lane, if sight leaves its chunk along an axis.

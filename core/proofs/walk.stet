@@ -200,12 +200,8 @@ proof fn row_is_fed(slab: Slab, row: Int) {
   slab.is_mask(fed, :is_fed, row)
 }
 
-proof fn span_starts(slab: Slab, octant: Octant, layer: Int, span: Span, along_x: [u64]) {
-  has_camera = layer == 0
-    and span.steps == 0
-    and octant.x.start != :at_side
-    and octant.y.start != :at_side
-    and octant.z.start != :at_side
+proof fn span_starts(slab: Slab, octant: Octant, layer: Size, span: Span, along_x: [u64]) {
+  has_camera = octant.has_camera_in(layer, span)
 
   require is_slab_of(slab, octant, layer, span), is_handed(slab, along_x)
 
