@@ -13,11 +13,11 @@ import ./core/aim as aims { eye_in_chunk }
 import ./core/cells { cube_of }
 import ./core/chunk_set { ChunkSet }
 import ./core/field { Field }
-import ./core/flood { Survey, exits_of, sky_touches_every_face, survey_of }
+import ./core/flood { Survey, exits_of, survey_of }
 import ./core/grid { Grid }
 import ./core/links { Faces, all_faces }
 import ./core/outlook { Outlook }
-import ./core/pockets { Cube }
+import ./core/pockets { Cube, sky_touches_every_face }
 import ./core/points { Point }
 import ./core/sight { Scene, point_of, rest_of_view_is_not_listed }
 import ./core/space

@@ -2,7 +2,7 @@ import random
 import ../trial/model { plain_exits, plain_links }
 import ../demo/terrain { Terrain }
 import ./eye { Place }
-import ./links { Face }
+import ./links { has_face }
 import ./space { Chunk, Region }
 
 fn pairs_in(links: Links) -> Set<(Face, Face)> {

@@ -116,6 +116,50 @@ proof fn Cube.touch_spreads(self, cell: Point, way: Face, face: Face) {
   }
 }
 
+// How many cells are past one, toward a face.
+spec fn cells_past(cube: Cube, cell: Point, face: Face) -> Int {
+  match face {
+    :low_x => cell.x
+    :high_x => cube.edge - 1 - cell.x
+    :low_y => cell.y
+    :high_y => cube.edge - 1 - cell.y
+    :low_z => cell.z
+    :high_z => cube.edge - 1 - cell.z
+  }
+}
+
+// Whether a cell is on the straight line from another toward a face.
+spec fn is_on_line(other: Point, cell: Point, face: Face) -> Bool {
+  match face {
+    :low_x => other.x <= cell.x and other.y == cell.y and other.z == cell.z
+    :high_x => other.x >= cell.x and other.y == cell.y and other.z == cell.z
+    :low_y => other.x == cell.x and other.y <= cell.y and other.z == cell.z
+    :high_y => other.x == cell.x and other.y >= cell.y and other.z == cell.z
+    :low_z => other.x == cell.x and other.y == cell.y and other.z <= cell.z
+    :high_z => other.x == cell.x and other.y == cell.y and other.z >= cell.z
+  }
+}
+
+pub proof fn straight_line_touches(cube: Cube, cell: Point, face: Face) {
+  require cube.has(cell)
+  require every other: Point {
+    if cube.has(other) and is_on_line(other, cell, face) { cube.is_air(other) }
+  }
+
+  decreases cells_past(cube, cell, face)
+  claim cube.touches(cell, face)
+
+  if cube.has(cell.beyond(face)) {
+    straight_line_touches(cube, cell.beyond(face), face)
+    cube.neighbors_touch_alike(cell, face, face)
+  }
+}
+
+pub proof fn sky_touches_every_face(cube: Cube, cell: Point) {
+  require cube.is_all_air(), cube.has(cell)
+  claim every face: Face { cube.touches(cell, face) } by { straight_line_touches(cube, cell, face) }
+}
+
 // Whether some cells have all of the air that's beside their own.
 pub spec fn Cube.is_closed(self, has: fn(Point) -> Bool) -> Bool {
   every cell: Point {

@@ -1,6 +1,6 @@
 // Why the row flood finds just the pairs of faces that air joins.
 
-part of flood
+part of row_flood
 
 // The row at some y and z, or an empty one if that's outside the chunk.
 spec fn mask_at(n: Int, rows: [u64], y: Int, z: Int) -> u64 {

@@ -1,6 +1,6 @@
 // Why the row flood's queue loses no row, and why it empties.
 
-part of flood
+part of row_flood
 
 spec fn are_empty(rows: [u64]) -> Bool {
   every row in rows { row == 0 }
