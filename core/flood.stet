@@ -10,7 +10,7 @@ import ./pockets { Cube, straight_line_touches }
 import ./points { Point }
 import ./row_flood { faces_from_eye_by_rows, links_by_rows }
 import ./stretch { links_when_stretched }
-import ./vector_flood { exits_by_vectors, links_by_vectors }
+import ./vector_flood { faces_from_eye_by_vectors, links_by_vectors }
 
 // Below this edge, a chunk has so few rows that it's quicker to flood them one at a time.
 const least_vector_edge = 5
@@ -56,7 +56,8 @@ pub simd fn links_of<n>(cells: Cells<n>) -> Links {
   }
 }
 
-// Finds the faces by which sight leaves a chunk: those that the eye is on, or that its air touches.
+// Finds the exits, which are the faces by which sight leaves the camera's chunk: those that the eye
+// is on, or that its air touches.
 pub simd fn exits_of<n>(cells: Cells<n>, eye: Eye) -> Faces {
   require 1 <= n <= max_edge, eye.x.cell < n, eye.y.cell < n, eye.z.cell < n
   claim cube_of(cells).lets_out(eye, result)
@@ -64,7 +65,9 @@ pub simd fn exits_of<n>(cells: Cells<n>, eye: Eye) -> Faces {
   claim terminates
 
   if is_in_rock(cells, eye) { return eye.walls() }
-  if n == vector_flood.edge { return eye.walls() | exits_by_vectors(cells.pieces, eye) }
+  if n == vector_flood.edge {
+    return eye.walls() | faces_from_eye_by_vectors(cells.pieces, eye)
+  }
 
   // Links are found for each of thousands of chunks, but the eye's air only once a frame. So rows
   // are quick enough for a small chunk here, and stretching is only proved to keep links.

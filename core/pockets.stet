@@ -53,7 +53,7 @@ pub spec fn Cube.touches(self, cell: Point, face: Face) -> Bool {
 }
 
 // Whether a set has just the faces that a cell's pocket touches. A solid cell is in no pocket.
-pub spec fn Cube.has_exits(self, cell: Point, faces: Faces) -> Bool {
+pub spec fn Cube.touches_just(self, cell: Point, faces: Faces) -> Bool {
   every face: Face { has_face(faces, face) == @touches(cell, face) }
 }
 
@@ -62,7 +62,8 @@ pub spec fn Cube.touches_from(self, eye: Eye, face: Face) -> Bool {
   any cell: Point { eye.touches(cell) and @touches(cell, face) }
 }
 
-// Whether a set has just the faces that the eye's air touches, and those that the eye is on.
+// Whether a set has just the exits, which are the faces that the eye's air touches and those that
+// the eye is on.
 pub spec fn Cube.lets_out(self, eye: Eye, faces: Faces) -> Bool {
   every face: Face {
     has_face(faces, face) == (@touches_from(eye, face) or eye.is_on(face))

@@ -175,7 +175,7 @@ inline fn fill_pocket(
   proved require cube.edge == n and are_empty(seeds) and are_whole_pockets(cube, dry)
   proved require is_one_cell_of(cell, dry[first_row])
   claim are_empty(seeds) and dry_count(dry) < dry_count(old dry)
-  claim is_filled(cube, old dry, dry, result) and cube.has_exits(start, result)
+  claim is_filled(cube, old dry, dry, result) and cube.touches_just(start, result)
   claim not has(cube, dry, start)
 
   // These have a bit for each x, y and z that the pocket has a cell at.

@@ -107,7 +107,7 @@ internal simd fn links_by_vectors(rows: [u16]) -> Links {
 
 // Finds the faces that the eye's air touches. However many pockets that is, they're flooded at
 // once.
-internal simd fn exits_by_vectors(rows: [u16], eye: Eye) -> Faces {
+internal simd fn faces_from_eye_by_vectors(rows: [u16], eye: Eye) -> Faces {
   require rows.size == edge * edge, eye.x.cell < edge, eye.y.cell < edge, eye.z.cell < edge
   claim every face: Face {
     has_face(result, face) == cube_of(rows).touches_from(eye, face)
@@ -123,7 +123,7 @@ internal simd fn exits_by_vectors(rows: [u16], eye: Eye) -> Faces {
 
   spec seeds = wet
   _ = maze.fill(edit wet, all_pairs)
-  proof maze.water_has_exits(cube_of(rows), eye, seeds, wet)
+  proof maze.water_is_the_eyes_air(cube_of(rows), eye, seeds, wet)
   maze.faces_touched(wet)
 }
 

@@ -613,7 +613,7 @@ proof fn filling_ends(
     are_marked(cube, start, first_dry, dry, seeds, xs, ys, zs),
     are_empty(seeds)
   require every face: Face { has_face(faces, face) == is_marked(cube, xs, ys, zs, face) }
-  claim is_filled(cube, first_dry, dry, faces) and cube.has_exits(start, faces)
+  claim is_filled(cube, first_dry, dry, faces) and cube.touches_just(start, faces)
   claim not has(cube, dry, start)
 
   prove every cell: Point { not has(cube, seeds, cell) }
@@ -736,7 +736,7 @@ proof fn corner_is_flooded(
   touched: Faces,
 ) {
   require 0 <= number < corner_count, is_flooded_from(cube, eye, number, before, faces)
-  require is_filled(cube, before, dry, touched), cube.has_exits(eye.point(number), touched)
+  require is_filled(cube, before, dry, touched), cube.touches_just(eye.point(number), touched)
   require not has(cube, dry, eye.point(number))
   claim are_whole_pockets(cube, dry)
     and is_flooded_from(cube, eye, number + 1, dry, faces | touched)

@@ -813,7 +813,7 @@ proof fn seeds_are_the_eyes(rows: [u16], near: Volume, far: Volume, eye: Eye, se
 
 // Water from the eye meets just the faces that the eye's air touches, once it has stopped or has
 // met all six.
-proof fn Maze.water_has_exits(self, cube: Cube, eye: Eye, seeds: Volume, wet: Volume) {
+proof fn Maze.water_is_the_eyes_air(self, cube: Cube, eye: Eye, seeds: Volume, wet: Volume) {
   require @is_of(cube), are_seeds_of(cube, eye, seeds), is_within(seeds, wet), @leads_to(seeds, wet)
   require @encloses(wet) or @are_met(all_pairs, all_pairs, wet)
   claim every face: Face { @meets(wet, face) == cube.touches_from(eye, face) } by {
