@@ -1,8 +1,8 @@
 // Tells a block game which chunks can't be seen through solid ground.
 //
-// Give a Culler each chunk's cells as it loads, and tell it which chunks are edited. It keeps only
-// which faces of each chunk connect through air. Each frame, ask it which chunks may be visible, in
-// every direction or within an aim.
+// Give a Culler each chunk's cells as it loads, and tell it which chunks are edited. It doesn't
+// keep the cells, but only a small record of each chunk, which is mainly which of its faces connect
+// through air. Each frame, ask it which chunks may be visible, in every direction or within an aim.
 
 pub module
 
@@ -31,32 +31,36 @@ pub type Face = links.Face
 pub type Links = links.Links
 pub type Region = space.Region
 
-// What's known of one world. A chunk that's unloaded or outdated is open in the grid, so the walk
-// doesn't have to ask which it is.
+// What's known of one world. Each chunk's record is spread over the first three fields.
 pub type Culler {
+  // Its links. A chunk that's unloaded or outdated is open here, so the walk doesn't have to ask
+  // which it is.
   grid: Grid,
+  // Whether it has been marked since it was last loaded or unloaded.
   outdated: Set<Chunk>,
-  // A porous chunk is open in the grid too, yet may hide things from an eye that's inside it. So
-  // it's noted here, until it's unloaded.
-  porous: ChunkSet,
+  // Whether it has been porous at any time since it was last unloaded. A porous chunk has solid
+  // blocks, yet is open in the grid, so only this says that it may hide things from an eye inside.
+  once_porous: ChunkSet,
+  // The list that `look` keeps.
   outlook: Outlook,
 }
   claim every chunk in @outdated { @grid.get(chunk) == Links.open() }
   claim @outlook.keeps_up_with(@grid)
 
+// The record of a chunk that's unloaded, which is also what a flood finds of one that's all air.
 const blank = Survey { links: Links.open(), is_porous: false }
 
 // A world in which nothing is loaded, so nothing is hidden.
 pub fn Culler.new() -> Culler {
-  claim every chunk: Chunk { result.is_unknown(chunk) }
+  claim every chunk: Chunk { result.hides_nothing(chunk) }
 
-  Culler { grid: Grid.new(), outdated: Set(), porous: ChunkSet(), outlook: Outlook.new() }
+  Culler { grid: Grid.new(), outdated: Set(), once_porous: ChunkSet(), outlook: Outlook.new() }
 }
 
 // Records a chunk's cells as they are now, whether it's new or outdated.
 pub fn Culler.load<n>(edit self, chunk: Chunk, chunk_cells: Cells<n>) {
   require 1 <= n <= cells.max_edge
-  claim @knows(chunk, cube_of(chunk_cells)) and not @outdated.has(chunk)
+  claim @has_record_of(chunk, cube_of(chunk_cells)) and not @outdated.has(chunk)
   claim differ_only_at(old self, self, chunk)
 
   @record(chunk, survey_of(chunk_cells))
@@ -67,7 +71,7 @@ pub fn Culler.load<n>(edit self, chunk: Chunk, chunk_cells: Cells<n>) {
 pub fn Culler.load_all<n>(edit self, chunks: [Chunk], cells_of: pure fn(Chunk) -> Cells<n>) {
   require 1 <= n <= cells.max_edge
   claim every chunk in chunks {
-    @knows(chunk, cube_of(cells_of(chunk))) and not @outdated.has(chunk)
+    @has_record_of(chunk, cube_of(cells_of(chunk))) and not @outdated.has(chunk)
   }
 
   claim every chunk: Chunk { chunks.has(chunk) or agree_at(old self, self, chunk) }
@@ -78,7 +82,7 @@ pub fn Culler.load_all<n>(edit self, chunks: [Chunk], cells_of: pure fn(Chunk) -
   @record_all(chunks, found)
 }
 
-// If a chunk is there twice, the later links are kept.
+// If a chunk is there twice, the later survey is kept.
 fn Culler.record_all(edit self, chunks: [Chunk], found: [Survey]) {
   require found.size == chunks.size
   claim every chunk in chunks {
@@ -93,27 +97,31 @@ fn Culler.record_all(edit self, chunks: [Chunk], found: [Survey]) {
 
 // Forgets a chunk, which is then open.
 pub fn Culler.unload(edit self, chunk: Chunk) {
-  claim @is_unknown(chunk) and not @outdated.has(chunk)
+  claim @hides_nothing(chunk) and not @outdated.has(chunk)
   claim differ_only_at(old self, self, chunk)
 
-  @porous.remove(chunk)
+  @once_porous.remove(chunk)
   @record(chunk, blank)
 }
 
-// Stores a chunk's links as current.
+// Stores what a flood found of a chunk, which is then up to date.
 fn Culler.record(edit self, chunk: Chunk, current: Survey) {
   claim @has_recorded(chunk, current) and not @outdated.has(chunk)
   claim differ_only_at(old self, self, chunk)
 
   @outlook.change(edit @grid, chunk, current.links)
   @outdated.swap_remove(chunk)
-  if current.is_porous { @porous.add(chunk) }
+
+  // A chunk that's no longer porous isn't removed, since every load would pay to look it up. That
+  // changes no list: either its links aren't open, or it's all air and lets sight out by every
+  // face.
+  if current.is_porous { @once_porous.add(chunk) }
 }
 
 // Notes that a chunk's cells have changed. It's open until it's refreshed or loaded again. Its
 // neighbors needn't be marked, even for a block on its side.
 pub fn Culler.mark_edited(edit self, chunk: Chunk) {
-  claim @is_unknown(chunk) and @outdated.has(chunk)
+  claim @hides_nothing(chunk) and @outdated.has(chunk)
   claim differ_only_at(old self, self, chunk)
 
   if @outdated.add(chunk) { @outlook.change(edit @grid, chunk, Links.open()) }
@@ -129,7 +137,7 @@ pub fn Culler.refresh<n, E>(edit self, cells_of: fn(Chunk) -> Cells<n>? fails E)
   }
 
   claim every chunk in old @outdated {
-    @outdated.has(chunk) or (cells_of(chunk) returns given and @has_links_of(chunk, given))
+    @outdated.has(chunk) or (cells_of(chunk) returns given and @is_refreshed_with(chunk, given))
   }
 
   due = @outdated_chunks()
@@ -137,7 +145,7 @@ pub fn Culler.refresh<n, E>(edit self, cells_of: fn(Chunk) -> Cells<n>? fails E)
     invariant every k in 0..at { not @outdated.has(due[k]) }
     invariant every each: Chunk { (old @outdated).has(each) or agree_at(old self, self, each) }
     invariant every each in old @outdated {
-      @outdated.has(each) or (cells_of(each) returns given and @has_links_of(each, given))
+      @outdated.has(each) or (cells_of(each) returns given and @is_refreshed_with(each, given))
     }
 
     @reload(chunk, cells_of(chunk))
@@ -146,7 +154,7 @@ pub fn Culler.refresh<n, E>(edit self, cells_of: fn(Chunk) -> Cells<n>? fails E)
 
 fn Culler.reload<n>(edit self, chunk: Chunk, given: Cells<n>?) {
   require 1 <= n <= cells.max_edge
-  claim @has_links_of(chunk, given) and not @outdated.has(chunk)
+  claim @is_refreshed_with(chunk, given) and not @outdated.has(chunk)
   claim differ_only_at(old self, self, chunk)
 
   if given is some(current) { @load(chunk, current) } else { @unload(chunk) }
@@ -255,8 +263,8 @@ internal fn Culler.exits<n>(self, aim: Aim, camera_cells: Cells<n>) -> Faces {
   spec cube = cube_of(camera_cells)
   spec eye = eye_in_chunk(aim, n)
   claim if @may_hide(camera) { cube.lets_out(eye, result) } else { result == all_faces }
-  claim if @knows(camera, cube) { cube.lets_out(eye, result) }
-  claim if @is_unknown(camera) or @outdated.has(camera) { result == all_faces }
+  claim if @has_record_of(camera, cube) { cube.lets_out(eye, result) }
+  claim if @hides_nothing(camera) or @outdated.has(camera) { result == all_faces }
 
   proof if cube.is_all_air() {
     sky_touches_every_face(cube, Point { x: eye.x.cell, y: eye.y.cell, z: eye.z.cell })
@@ -265,9 +273,11 @@ internal fn Culler.exits<n>(self, aim: Aim, camera_cells: Cells<n>) -> Faces {
   if @may_hide(aim.camera(n)) { exits_of(camera_cells, eye_in_chunk(aim, n)) } else { all_faces }
 }
 
-// A chunk that's unloaded or outdated may not, and one that's all air needn't.
+// Whether a chunk may hide things from an eye that's inside it, so that its cells have to be
+// flooded. That's true of each chunk that's up to date and has a solid block, and never of one
+// that's unloaded or outdated. For one that's all air, either answer gives the same exits.
 fn Culler.may_hide(self, chunk: Chunk) -> Bool {
-  @links(chunk) != Links.open() or (@porous.has(chunk) and not @outdated.has(chunk))
+  @links(chunk) != Links.open() or (@once_porous.has(chunk) and not @outdated.has(chunk))
 }
 
 fn Culler.walk_aimed(
@@ -312,26 +322,34 @@ internal spec fn Culler.aimed_scene(
   Scene { grid: @grid, camera: point_of(camera), view, field, exits }
 }
 
-// All that's recorded of a chunk's cells.
+// A chunk's record, as one value. It may still say that a chunk is porous which only was before.
 spec fn Culler.survey(self, chunk: Chunk) -> Survey {
   opaque
 
-  Survey { links: @links(chunk), is_porous: @porous.has(chunk) and not @outdated.has(chunk) }
+  Survey { links: @links(chunk), is_porous: @once_porous.has(chunk) and not @outdated.has(chunk) }
 }
 
-// Whether a chunk is open, and hides nothing even from an eye that's inside it.
-spec fn Culler.is_unknown(self, chunk: Chunk) -> Bool { @survey(chunk) == blank }
+// Whether a chunk is open, and hides nothing even from an eye that's inside it. That's so while
+// it's unloaded or outdated, and can be so of one that's loaded and all air.
+spec fn Culler.hides_nothing(self, chunk: Chunk) -> Bool { @survey(chunk) == blank }
 
-// Whether a chunk has the links of some cells, and may hide things unless they're all air.
-spec fn Culler.knows(self, chunk: Chunk, cube: Cube) -> Bool { @survey(chunk).is_of(cube) }
+// Whether a chunk's record has the links of some cells, and says that it may hide things unless
+// they're all air.
+spec fn Culler.has_record_of(self, chunk: Chunk, cube: Cube) -> Bool { @survey(chunk).is_of(cube) }
 
+// Whether a chunk's record has all that a flood found. It may be porous where the survey isn't,
+// since `record` leaves a chunk in `once_porous`.
 spec fn Culler.has_recorded(self, chunk: Chunk, survey: Survey) -> Bool {
   @survey(chunk).links == survey.links and (@survey(chunk).is_porous or not survey.is_porous)
 }
 
-// Whether a chunk's record is that of some cells, or open if there are none.
-spec fn Culler.has_links_of<n>(self, chunk: Chunk, given: Cells<n>?) -> Bool {
-  if given is some(current) { @knows(chunk, cube_of(current)) } else { @is_unknown(chunk) }
+// Whether a chunk's record is that of the cells that a refresh was given, or blank if it got none.
+spec fn Culler.is_refreshed_with<n>(self, chunk: Chunk, given: Cells<n>?) -> Bool {
+  if given is some(current) {
+    @has_record_of(chunk, cube_of(current))
+  } else {
+    @hides_nothing(chunk)
+  }
 }
 
 spec fn agree_at(before: Culler, after: Culler, chunk: Chunk) -> Bool {

@@ -128,8 +128,8 @@ test "only a porous chunk takes more than its links, and only until it's unloade
   (sky, porous) = (Chunk(0, 1, 0), Chunk(0, 2, 0))
   culler.load(sky, Cells<4>.air())
   culler.load(porous, Cells<4>.of((x, y, z) => (x, y, z) == (1, 1, 1)))
-  expect [sky, porous, Chunk(0, 0, 0)].filter(chunk => culler.porous.has(chunk)) == [porous]
+  expect [sky, porous, Chunk(0, 0, 0)].filter(chunk => culler.once_porous.has(chunk)) == [porous]
   if each(false, true) { culler.load(porous, rock) }
   culler.unload(porous)
-  expect not culler.porous.has(porous)
+  expect not culler.once_porous.has(porous)
 }
