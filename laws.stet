@@ -6,12 +6,13 @@
 // of list, and one that takes `exits` holds with the camera's cells or without.
 
 import ./caveculler { Aim, Cells, Chunk, Culler, Face, Links, Region }
+import ./core/aim as aims { eye_in_chunk }
 import ./core/cells { cube_of }
 import ./core/eye { Eye }
 import ./core/field { Field }
 import ./core/lines { Spot, World, line_of_sight_is_reached }
 import ./core/links { Faces, all_faces, has_face }
-import ./core/pockets { Cube, more_air_joins_more }
+import ./core/pockets { Cube, more_air_joins_more, more_air_touches_more }
 import ./core/points { Point, opposite }
 import ./core/rays { Ray }
 import ./core/sight { Scene, less_blocked_reaches_more, point_of }
@@ -146,28 +147,20 @@ pub spec fn links_as_much(more: Links, less: Links) -> Bool {
   }
 }
 
+// Whether a scene differs from another only in having more links or more exits, if at all.
+pub spec fn is_as_open_as(more: Scene, less: Scene) -> Bool {
+  more.camera == less.camera
+    and more.view == less.view
+    and identical(more.field, less.field)
+    and (every chunk: Chunk { links_as_much(more.grid.get(chunk), less.grid.get(chunk)) })
+    and every face: Face { has_face(more.exits, face) or not has_face(less.exits, face) }
+}
+
 // Adding links or exits never shrinks the list. So nor does unloading a chunk, or marking it.
-pub proof fn more_links_list_more(
-  before: Culler,
-  after: Culler,
-  camera: Chunk,
-  view: Region,
-  field: Field?,
-  old_exits: Faces,
-  exits: Faces,
-  old_list: [Chunk],
-  new_list: [Chunk],
-) {
-  require before.aimed_scene(camera, view, field, old_exits).is_listed_in(old_list),
-    after.aimed_scene(camera, view, field, exits).is_listed_in(new_list)
-  require every chunk: Chunk { links_as_much(after.links(chunk), before.links(chunk)) }
-  require every face: Face { has_face(exits, face) or not has_face(old_exits, face) }
+pub proof fn more_links_list_more(was: Scene, old_list: [Chunk], now: Scene, new_list: [Chunk]) {
+  require was.is_listed_in(old_list), now.is_listed_in(new_list), is_as_open_as(now, was)
   claim every chunk in old_list { new_list.has(chunk) }
 
-  (was, now) = (
-    before.aimed_scene(camera, view, field, old_exits),
-    after.aimed_scene(camera, view, field, exits),
-  )
   prove every at: Point {
     every came: Face {
       every way: Face {
@@ -183,12 +176,7 @@ pub proof fn more_links_list_more(
 
 // Removing blocks from a chunk, of any edge, takes no link from its record.
 pub proof fn fewer_blocks_link_more(before: Cube, old_links: Links, after: Cube, links: Links) {
-  require before.edge == after.edge,
-    every cell: Point {
-      if before.is_air(cell) { after.is_air(cell) }
-    }
-
-  require before.has_links(old_links), after.has_links(links)
+  require after.has_all_air_of(before), before.has_links(old_links), after.has_links(links)
   claim links_as_much(links, old_links)
 
   prove every a: Face {
@@ -200,137 +188,115 @@ pub proof fn fewer_blocks_link_more(before: Cube, old_links: Links, after: Cube,
   }
 }
 
-// Together, those two say that removing a block never shrinks the list. This shows it for the calls
-// that a game makes, and returns the lists from before, while the chunk is outdated, and after.
+// Nor does it take an exit from an eye that's in that chunk.
+pub proof fn fewer_blocks_let_out_more(
+  before: Cube,
+  old_exits: Faces,
+  after: Cube,
+  exits: Faces,
+  eye: Eye,
+) {
+  require after.has_all_air_of(before), before.lets_out(eye, old_exits), after.lets_out(eye, exits)
+  claim every face: Face { has_face(exits, face) or not has_face(old_exits, face) }
+
+  more_air_touches_more(before, after)
+}
+
+// The three lists that a game can ask for.
+pub type Request = visible(Chunk) | aimed(Aim) | aimed_with_cells(Aim)
+
+// Together, those three laws say that removing a block never shrinks a list. This shows it for the
+// calls that a game makes, and returns the lists from before, while the chunk is outdated, and
+// after. If the request gives the camera's cells, the block has to be in the camera's own chunk.
 pub fn remove_a_block(
   edit culler: Culler,
   edit cells: Cells<16>,
   chunk: Chunk,
   cell: (Int, Int, Int),
-  camera: Chunk,
+  request: Request,
   view: Region,
 ) -> (List<Chunk>, List<Chunk>, List<Chunk>) {
+  require 0 <= cell.0 < 16, 0 <= cell.1 < 16, 0 <= cell.2 < 16, request.is_in_world()
+  require request is not :aimed_with_cells(_) or chunk == request.camera()
+  claim every listed in result.0 { result.1.has(listed) and result.2.has(listed) }
+  claim if view.has(request.camera()) { result.0.has(request.camera()) }
+
+  culler.load(chunk, cells)
+  before = request.ask(culler, view, cells)
+  spec (first, first_links) = (request.scene(culler, view, cells), culler.links(chunk))
+  prove if view.has(request.camera()) { before.has(request.camera()) } by {
+    listed_if_shown(first, before, request.camera())
+  }
+
+  dig(edit cells, cell)
+  culler.mark_edited(chunk)
+  while_outdated = request.ask(culler, view, cells)
+  proof more_links_list_more(first, before, request.scene(culler, view, cells), while_outdated)
+
+  culler.load(chunk, cells)
+  after = request.ask(culler, view, cells)
+  proof {
+    (undug, dug, last) = (cube_of(old cells), cube_of(cells), request.scene(culler, view, cells))
+    fewer_blocks_link_more(undug, first_links, dug, culler.links(chunk))
+    prove every each: Chunk { links_as_much(last.grid.get(each), first.grid.get(each)) }
+    if request is :aimed_with_cells(aim) {
+      fewer_blocks_let_out_more(undug, first.exits, dug, last.exits, eye_in_chunk(aim, 16))
+    }
+
+    more_links_list_more(first, before, last, after)
+  }
+
+  (before, while_outdated, after)
+}
+
+fn dig(edit cells: Cells<16>, cell: (Int, Int, Int)) {
   require 0 <= cell.0 < 16, 0 <= cell.1 < 16, 0 <= cell.2 < 16
-  claim every listed in result.0 { result.1.has(listed) and result.2.has(listed) }
-  claim if view.has(camera) { result.0.has(camera) }
-
-  culler.load(chunk, cells)
-  spec (first, first_cube) = (culler, cube_of(cells))
-  before = culler.visible(camera, view)
+  claim cube_of(cells).has_all_air_of(cube_of(old cells))
 
   cells.set_solid(cell.0, cell.1, cell.2, false)
-  culler.mark_edited(chunk)
-  while_outdated = culler.visible(camera, view)
-  proof more_links_list_more(
-    first, culler, camera, view, none, all_faces, all_faces, before, while_outdated,
-  )
-
-  culler.load(chunk, cells)
-  after = culler.visible(camera, view)
   prove every each: Point {
-    if first_cube.is_air(each) { cube_of(cells).is_air(each) }
+    if cube_of(old cells).is_air(each) { cube_of(cells).is_air(each) }
   } by {
     prove not (old cells).is_solid(each.x, each.y, each.z)
   }
-
-  proof {
-    fewer_blocks_link_more(first_cube, first.links(chunk), cube_of(cells), culler.links(chunk))
-    more_links_list_more(first, culler, camera, view, none, all_faces, all_faces, before, after)
-  }
-
-  (before, while_outdated, after)
 }
 
-// The same for an aimed list, which shows that an aim has the same field each time.
-pub fn remove_a_block_while_aiming(
-  edit culler: Culler,
-  edit cells: Cells<16>,
-  chunk: Chunk,
-  cell: (Int, Int, Int),
-  aim: Aim,
-  view: Region,
-) -> (List<Chunk>, List<Chunk>, List<Chunk>) {
-  require 0 <= cell.0 < 16, 0 <= cell.1 < 16, 0 <= cell.2 < 16, aim.is_in_world(16)
-  claim every listed in result.0 { result.1.has(listed) and result.2.has(listed) }
-  claim if view.has(aim.camera(16)) { result.0.has(aim.camera(16)) }
+fn Request.ask(self, culler: Culler, view: Region, cells: Cells<16>) -> List<Chunk> {
+  require @is_in_world()
+  claim @scene(culler, view, cells).is_listed_in(result)
 
-  (camera, field) = (aim.camera(16), Field(aim, view, 16))
-  culler.load(chunk, cells)
-  spec (first, first_cube) = (culler, cube_of(cells))
-  before = culler.aimed(aim, view, 16)
-
-  cells.set_solid(cell.0, cell.1, cell.2, false)
-  culler.mark_edited(chunk)
-  while_outdated = culler.aimed(aim, view, 16)
-  proof more_links_list_more(
-    first, culler, camera, view, field, all_faces, all_faces, before, while_outdated,
-  )
-
-  culler.load(chunk, cells)
-  after = culler.aimed(aim, view, 16)
-  prove every each: Point {
-    if first_cube.is_air(each) { cube_of(cells).is_air(each) }
-  } by {
-    prove not (old cells).is_solid(each.x, each.y, each.z)
+  match self {
+    :visible(camera) => culler.visible(camera, view)
+    :aimed(aim) => culler.aimed(aim, view, 16)
+    :aimed_with_cells(aim) => culler.aimed_with_cells(aim, view, cells)
   }
-
-  proof {
-    fewer_blocks_link_more(first_cube, first.links(chunk), cube_of(cells), culler.links(chunk))
-    more_links_list_more(first, culler, camera, view, field, all_faces, all_faces, before, after)
-  }
-
-  (before, while_outdated, after)
 }
 
-// And for a list that's given the cells, when the block is in the camera's own chunk.
-pub fn remove_a_block_near_the_eye(
-  edit culler: Culler,
-  edit cells: Cells<16>,
-  cell: (Int, Int, Int),
-  aim: Aim,
-  view: Region,
-) -> (List<Chunk>, List<Chunk>, List<Chunk>) {
-  require 0 <= cell.0 < 16, 0 <= cell.1 < 16, 0 <= cell.2 < 16, aim.is_in_world(16)
-  claim every listed in result.0 { result.1.has(listed) and result.2.has(listed) }
-  claim if view.has(aim.camera(16)) { result.0.has(aim.camera(16)) }
+spec fn Request.scene(self, culler: Culler, view: Region, cells: Cells<16>) -> Scene {
+  require @is_in_world()
 
-  (camera, field) = (aim.camera(16), Field(aim, view, 16))
-  culler.load(camera, cells)
-  spec (first, first_cube, first_exits) = (culler, cube_of(cells), culler.exits(aim, cells))
-  before = culler.aimed_with_cells(aim, view, cells)
-
-  cells.set_solid(cell.0, cell.1, cell.2, false)
-  culler.mark_edited(camera)
-  while_outdated = culler.aimed_with_cells(aim, view, cells)
-  proof more_links_list_more(
-    first, culler, camera, view, field, first_exits, all_faces, before, while_outdated,
-  )
-
-  culler.load(camera, cells)
-  after = culler.aimed_with_cells(aim, view, cells)
-  prove every each: Point {
-    if first_cube.is_air(each) { cube_of(cells).is_air(each) }
-  } by {
-    prove not (old cells).is_solid(each.x, each.y, each.z)
+  match self {
+    :visible(camera) => culler.scene(camera, view)
+    :aimed(aim) => culler.aimed_scene(@camera(), view, Field(aim, view, 16), all_faces)
+    :aimed_with_cells(aim) =>
+      culler.aimed_scene(@camera(), view, Field(aim, view, 16), culler.exits(aim, cells))
   }
+}
 
-  proof {
-    more_air_joins_more(first_cube, cube_of(cells), :low_x, :high_x)
-    fewer_blocks_link_more(first_cube, first.links(camera), cube_of(cells), culler.links(camera))
-    more_links_list_more(
-      first,
-      culler,
-      camera,
-      view,
-      field,
-      first_exits,
-      culler.exits(aim, cells),
-      before,
-      after,
-    )
+fn Request.camera(self) -> Chunk {
+  require @is_in_world()
+
+  match self {
+    :visible(camera) => camera
+    :aimed(aim) | :aimed_with_cells(aim) => aim.camera(16)
   }
+}
 
-  (before, while_outdated, after)
+fn Request.is_in_world(self) -> Bool {
+  match self {
+    :visible(_) => true
+    :aimed(aim) | :aimed_with_cells(aim) => aim.is_in_world(16)
+  }
 }
 
 // Giving the cells never adds a chunk, whatever they are. They make no difference to a camera
@@ -354,7 +320,7 @@ pub proof fn cells_only_leave_out(
   claim every chunk in given { not_given.has(chunk) }
   claim view.has(camera) or every chunk in not_given { given.has(chunk) }
 
-  more_links_list_more(culler, culler, camera, view, field, exits, all_faces, given, not_given)
+  more_links_list_more(narrow, given, wide, not_given)
   if not view.has(camera) {
     prove every chunk in not_given { given.has(chunk) } by {
       less_blocked_reaches_more(wide, narrow, point_of(chunk))

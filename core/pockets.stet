@@ -200,14 +200,24 @@ proof fn Cube.follow(self, has: fn(Point) -> Bool, cell: Point, face: Face, step
   }
 }
 
-// Removing blocks from a chunk parts no faces, and no cell from a face.
-pub proof fn more_air_joins_more(before: Cube, after: Cube, a: Face, b: Face) {
-  require before.edge == after.edge,
-    every cell: Point {
-      if before.is_air(cell) { after.is_air(cell) }
-    }
+// Whether a cube is another with some of its blocks removed, or none.
+pub spec fn Cube.has_all_air_of(self, other: Cube) -> Bool {
+  @edge == other.edge and every cell: Point {
+    if other.is_air(cell) { @is_air(cell) }
+  }
+}
 
+// Removing blocks from a chunk parts no two faces.
+pub proof fn more_air_joins_more(before: Cube, after: Cube, a: Face, b: Face) {
+  require after.has_all_air_of(before)
   claim if before.joins(a, b) { after.joins(a, b) }
+
+  more_air_touches_more(before, after)
+}
+
+// Nor does it part a cell from a face.
+pub proof fn more_air_touches_more(before: Cube, after: Cube) {
+  require after.has_all_air_of(before)
   claim every cell: Point {
     every face: Face {
       if before.touches(cell, face) { after.touches(cell, face) }
@@ -228,12 +238,7 @@ pub proof fn more_air_joins_more(before: Cube, after: Cube, a: Face, b: Face) {
 }
 
 proof fn more_air_leads_further(before: Cube, after: Cube, cell: Point, face: Face, steps: Int) {
-  require before.edge == after.edge,
-    every each: Point {
-      if before.is_air(each) { after.is_air(each) }
-    }
-
-  require before.leads(cell, face, steps)
+  require after.has_all_air_of(before), before.leads(cell, face, steps)
   decreases max(steps, 0)
   claim after.touches(cell, face)
 
