@@ -20,7 +20,7 @@ test "a chunk is open until it's loaded, while it's outdated, and once it's unlo
   expect culler.links(chunk) == Links.open()
 }
 
-test "loading many chunks at once is like loading each in turn" (loads: List<(Place, u8)>) {
+test "loading many chunks at once is like loading each in turn" (loads: List<(RowX, u8)>) {
   var together = sealed_row(), in_turn = sealed_row(), world = Map<Chunk, Cells<2>>()
   for (x, air) in loads {
     world[Chunk(x, 0, 0)] = Cells<2>.of_rows((y, z) => u64(air >> (z * 4 + y * 2)))
@@ -78,8 +78,8 @@ test "a refresh that fails leaves the rest outdated and open" {
 }
 
 // With only three chunks, steps often name the same one.
-type Place = i32 where 0 <= it < 3
-type Step = load(Place) | unload(Place) | mark_edited(Place) | refresh | refresh_without(Place)
+type RowX = i32 where 0 <= it < 3
+type Step = load(RowX) | unload(RowX) | mark_edited(RowX) | refresh | refresh_without(RowX)
 type State = unloaded | current | outdated
 
 test "only current chunks block, and only outdated ones are refreshed" (steps: List<Step>) {

@@ -2,7 +2,7 @@
 
 import vectors { Vec3, vec3 }
 import ./cells { max_edge }
-import ./eye { Eye, Place }
+import ./eye { Eye, Position }
 import ./space { Chunk, is_in_world }
 
 // The pyramid's four sides, and the plane that parts what's ahead of the eye from what's behind.
@@ -108,9 +108,9 @@ pub fn eye_in_chunk(aim: Aim, edge: Int) -> Eye {
   claim result.x.cell < edge and result.y.cell < edge and result.z.cell < edge
 
   Eye {
-    x: Place { cell: aim.cell[0].floor_mod(edge), is_on_wall: aim.eye.x == aim.eye.x.floor() },
-    y: Place { cell: aim.cell[1].floor_mod(edge), is_on_wall: aim.eye.y == aim.eye.y.floor() },
-    z: Place { cell: aim.cell[2].floor_mod(edge), is_on_wall: aim.eye.z == aim.eye.z.floor() },
+    x: Position { cell: aim.cell[0].floor_mod(edge), is_on_wall: aim.eye.x == aim.eye.x.floor() },
+    y: Position { cell: aim.cell[1].floor_mod(edge), is_on_wall: aim.eye.y == aim.eye.y.floor() },
+    z: Position { cell: aim.cell[2].floor_mod(edge), is_on_wall: aim.eye.z == aim.eye.z.floor() },
   }
 }
 

@@ -4,13 +4,13 @@ import ./links { Face, Faces, faces_of, has_face }
 import ./points { Point }
 
 // Along one axis, the cell that holds the eye, and whether the eye is on that cell's low wall.
-pub data Place { cell: Size, is_on_wall: Bool }
+pub data Position { cell: Size, is_on_wall: Bool }
 
 // Its cells are counted from the low corner of its chunk.
-pub data Eye { x: Place, y: Place, z: Place }
+pub data Eye { x: Position, y: Position, z: Position }
 
 // The lowest cell of the chunk that the eye touches.
-internal inline fn Place.first(self) -> Size {
+internal inline fn Position.first(self) -> Size {
   if @is_on_wall and @cell > 0 { @cell - 1 } else { @cell }
 }
 
@@ -34,14 +34,14 @@ internal inline fn Eye.walls(self) -> Faces {
   faces_of(x, false, y, false, z, false)
 }
 
-inline fn Place.is_on_chunk_wall(self) -> Bool { @is_on_wall and @cell == 0 }
+inline fn Position.is_on_chunk_wall(self) -> Bool { @is_on_wall and @cell == 0 }
 
 // Whether the eye is in a cell or on its surface. That cell may be in the next chunk.
 pub spec fn Eye.touches(self, cell: Point) -> Bool {
   @x.touches(cell.x) and @y.touches(cell.y) and @z.touches(cell.z)
 }
 
-spec fn Place.touches(self, cell: Int) -> Bool {
+spec fn Position.touches(self, cell: Int) -> Bool {
   cell == @cell or (@is_on_wall and cell == @cell - 1)
 }
 

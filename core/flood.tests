@@ -1,7 +1,7 @@
 import random
 import ../trial/model { plain_exits, plain_links }
 import ../demo/terrain { Terrain }
-import ./eye { Place }
+import ./eye { Position }
 import ./links { has_face }
 import ./space { Chunk, Region }
 
@@ -126,21 +126,21 @@ test "a passage that winds back and forth is followed to its end" {
 // The eye is in a cell, and on its low wall along each axis whose bit is set in `walls`.
 fn exits_from<n>(cells: Cells<n>, x: Size, y: Size, z: Size, walls: Int = 0) -> Set<Face> {
   eye = Eye {
-    x: Place { cell: x, is_on_wall: (walls & 1) != 0 },
-    y: Place { cell: y, is_on_wall: (walls & 2) != 0 },
-    z: Place { cell: z, is_on_wall: (walls & 4) != 0 },
+    x: Position { cell: x, is_on_wall: (walls & 1) != 0 },
+    y: Position { cell: y, is_on_wall: (walls & 2) != 0 },
+    z: Position { cell: z, is_on_wall: (walls & 4) != 0 },
   }
 
   exits = exits_of(cells, eye)
   Set.of(Face.all.filter(face => has_face(exits, face)))
 }
 
-fn position(cell: Size, wall: Int) -> F64 {
+fn coordinate(cell: Size, wall: Int) -> F64 {
   F64(cell) + if wall != 0 { 0.0 } else { 0.5 }
 }
 
 fn has_plain_exits<n>(cells: Cells<n>, x: Size, y: Size, z: Size, walls: Int = 0) -> Bool {
-  eye = [position(x, walls & 1), position(y, walls & 2), position(z, walls & 4)]
+  eye = [coordinate(x, walls & 1), coordinate(y, walls & 2), coordinate(z, walls & 4)]
   exits_from(cells, x, y, z, walls) == plain_exits(n, eye, (i, j, k) => cells.is_solid(i, j, k))
 }
 

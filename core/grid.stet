@@ -6,8 +6,10 @@ import ./links { Face, Links, pair_count, pair_of }
 import ./space { Chunk }
 
 // A strip is 64 chunks along x, and a panel is 16 strips side by side along z.
-internal const strip_length = 64
-internal const panel_width = 16
+const strip_length_bits = 6
+const panel_width_bits = 4
+internal const strip_length = 1 << strip_length_bits
+internal const panel_width = 1 << panel_width_bits
 
 // Has a word for each pair of faces, and in it a bit for each chunk, so a chunk takes fifteen bits.
 // A bit is set if the pair is *not* connected. That makes zero mean open, like a missing panel.
@@ -85,7 +87,7 @@ pub fn Grid.set(edit self, chunk: Chunk, links: Links) {
 }
 
 internal fn panel_of(chunk: Chunk) -> PanelKey {
-  PanelKey { x: chunk.x >> 6, y: chunk.y, z: chunk.z >> 4 }
+  PanelKey { x: chunk.x >> strip_length_bits, y: chunk.y, z: chunk.z >> panel_width_bits }
 }
 
 internal type Lane = Int where 0 <= it < strip_length

@@ -14,14 +14,15 @@ const no_limit = Limit { inside: u64.max_value(), x: 0, y: 0, z: 0 }
 
 // The same for each strip of a panel, from `first` on.
 internal data Limits {
-  first: Place,
+  first: StripIndex,
   inside: [u64; panel_width],
   x: [u64; panel_width],
   y: [u64; panel_width],
   z: [u64; panel_width],
 }
 
-type Place = Int where 0 <= it < panel_width
+// Which strip of a panel.
+type StripIndex = Int where 0 <= it < panel_width
 
 const no_lanes = [u64(0); panel_width]
 
@@ -78,7 +79,7 @@ internal spec fn Limits.is_right_at(
   camera: Chunk,
   corner: Chunk,
   is_rising: Bool,
-  place: Place,
+  place: StripIndex,
 ) -> Bool {
   dy = (Int(corner.y) - camera.y).abs()
   dz = (Int(corner.z) - place_in_panel(corner.z) + place - camera.z).abs()
@@ -91,10 +92,11 @@ internal spec fn Limits.is_right_at(
   }
 }
 
-type Steps = Int where -(1 << 34) <= it <= 1 << 34
+// A number of lanes along x, which may span the whole world.
+type LaneOffset = Int where -(1 << 34) <= it <= 1 << 34
 
 // The lanes that are at least some steps up, or down, from the camera's.
-inline fn at_least<rising>(steps: Steps, camera_lane: Steps) -> u64 {
+inline fn at_least<rising>(steps: LaneOffset, camera_lane: LaneOffset) -> u64 {
   claim every lane in 0..strip_length {
     has_bit(result, lane)
       == ((if rising == 1 { lane - camera_lane } else { camera_lane - lane }) >= steps)

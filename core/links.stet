@@ -117,7 +117,7 @@ internal inline fn pairs_with(face: Face) -> u16 {
     every b: Face { a == b or has_pair(result, a, b) == (a == face or b == face) }
   }
 
-  all_pairs ^ pairs_among(0b111111 ^ (1 << Int(face)))
+  all_pairs ^ pairs_among(all_faces ^ (1 << Int(face)))
 }
 
 const earlier_faces: List<Face> = Face.all.flat_map(later => Face.all[..Int(later)].list())

@@ -15,7 +15,7 @@ test "two pockets that touch the same face don't connect their other faces" {
   expect not links.connects(:low_x, :low_y)
 }
 
-expect Links.sealed().with_pocket(0b111111) == Links.open()
+expect Links.sealed().with_pocket(all_faces) == Links.open()
 expect Links.open().bits.count_ones() == 15
 
 test "a face is in five pairs, and is the first face of those with a later one" {

@@ -2,7 +2,7 @@
 // few edits change which of a chunk's faces connect, so most frames can reuse the last one's list.
 
 import ./grid { Grid }
-import ./links { Face, Links, faces_of, has_pair, pairs_among }
+import ./links { Face, Links, all_faces, faces_of, has_pair, pairs_among }
 import ./points { Point, opposite }
 import ./sight { Scene, less_blocked_reaches_more, point_of }
 import ./space { Chunk, Region }
@@ -100,7 +100,7 @@ fn usable_pairs(camera: Chunk, chunk: Chunk) -> u16 {
     camera.z < chunk.z,
     camera.z > chunk.z,
   )
-  pairs_among(0b111111) & ~pairs_among(toward) & ~pairs_among(0b111111 ^ toward)
+  pairs_among(all_faces) & ~pairs_among(toward) & ~pairs_among(all_faces ^ toward)
 }
 
 spec fn looks_toward(camera: Chunk, chunk: Chunk, face: Face) -> Bool {

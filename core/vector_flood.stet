@@ -6,10 +6,10 @@
 
 part proofs/vector_flood, proofs/vector_search
 
-import ./eye { Eye, Place }
+import ./eye { Eye, Position }
 import ./links {
-  Face, Faces, Links, faces_of, all_pairs, first_face_of, has_face, has_pair, pairs_among,
-  pairs_with,
+  Face, Faces, Links, all_faces, all_pairs, faces_of, first_face_of, has_face, has_pair,
+  pairs_among, pairs_with,
 }
 import ./pockets { Cube }
 import ./points { Point, opposite }
@@ -64,7 +64,7 @@ internal simd fn links_by_vectors(rows: [u16]) -> Links {
     maze.starts_on_track(rows, near, far, dry)
   }
 
-  var linked: u16 = 0, unsettled: Faces = 0b111111
+  var linked: u16 = 0, unsettled: Faces = all_faces
   for flood in 0..most_single_pockets + 5 {
     invariant linked <= all_pairs and maze.is_on_track(cube, linked, dry, unsettled)
     invariant unsettled.count_ones() <= most_single_pockets + 6 - flood
@@ -141,10 +141,10 @@ inline fn air_at_eye(near: Volume, far: Volume, eye: Eye) -> Volume {
   })
 }
 
-inline fn all_if_touched(place: Place, cell: Int) -> u16 {
-  require place.cell < edge, 0 <= cell < edge
+inline fn all_if_touched(position: Position, cell: Int) -> u16 {
+  require position.cell < edge, 0 <= cell < edge
 
-  if (u16(cell) == u16(place.cell)) | (u16(cell) == u16(place.first())) { 0xffff } else { 0 }
+  if (u16(cell) == u16(position.cell)) | (u16(cell) == u16(position.first())) { 0xffff } else { 0 }
 }
 
 // These pairs aren't linked yet, and the air that's left touches both of their faces.

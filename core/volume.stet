@@ -10,7 +10,7 @@ internal const vectors = 4
 internal const y_step = 1
 internal const z_step = 16
 
-internal type Lane = Int where 0 <= it < lanes
+internal type VectorLane = Int where 0 <= it < lanes
 internal type VectorIndex = Int where 0 <= it < vectors
 
 type Offset = Int where -row_count < it < row_count
@@ -82,7 +82,7 @@ internal inline fn vector_of(row_at: fn(Int) -> u16) -> Vector {
   vector
 }
 
-internal inline fn volume_of(row_at: fn(VectorIndex, Lane) -> u16) -> Volume {
+internal inline fn volume_of(row_at: fn(VectorIndex, VectorLane) -> u16) -> Volume {
   claim every at in 0..row_count { row_in(result, at) == row_at(at / lanes, at % lanes) }
 
   var volume = [[u16(0); lanes]; vectors]

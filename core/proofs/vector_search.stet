@@ -558,7 +558,7 @@ spec fn Maze.is_on_track(self, cube: Cube, linked: u16, dry: Volume, unsettled: 
 proof fn Maze.starts_on_track(self, rows: [u16], near: Volume, far: Volume, dry: Volume) {
   require @is_of(cube_of(rows)), are_halves(rows, near, far)
   require every at in 0..row_count { row_in(dry, at) == row_in(near, at) | row_in(far, at) }
-  claim @is_on_track(cube_of(rows), 0, dry, 0b111111)
+  claim @is_on_track(cube_of(rows), 0, dry, all_faces)
 
   cube = cube_of(rows)
   prove every at in 0..row_count {
