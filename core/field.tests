@@ -1,10 +1,6 @@
 import random { Rng }
 import ../trial/aims { PlainAim, PlainField, any_aim }
-
-const whole_world = Region.between(
-  Chunk(i32.min_value(), i32.min_value(), i32.min_value()),
-  Chunk(i32.max_value(), i32.max_value(), i32.max_value()),
-)
+import ../trial/inputs { whole_world }
 
 fn is_in(field: Field, chunk: Chunk) -> Bool {
   field.in_reach is some(part)

@@ -1,4 +1,5 @@
 import random
+import ../trial/inputs { noise, with_passages }
 import ../trial/model { plain_exits, plain_links }
 import ../demo/terrain { Terrain }
 import ./eye { Position }
@@ -24,7 +25,7 @@ fn agrees_with_plain_flood<n>(cells: Cells<n>) -> Bool {
 fn speckled<n>(seed: Int) -> Cells<n> {
   var rng = random.new(seed)
   air_percent = rng.between(15, 45)
-  Cells<n>.of((_, _, _) => rng.below(100) >= air_percent)
+  noise<n>(edit rng, air_percent)
 }
 
 test "every chunk with an edge of 1 or 2 agrees with a plain flood" {
@@ -52,21 +53,9 @@ test "chunks that are all air, or all but one cell, agree with a plain flood" {
   expect agrees_with_plain_flood(Cells<17>.of((x, _, _) => x >= 17 - hole))
 }
 
-// Thin passages that wander at random. They make a few pockets, some of which nearly touch.
 fn wormy<n>(edit rng: random.Rng) -> Cells<n> {
-  var cells = Cells<n>.solid()
-  for _ in 0..rng.between(1, 12) {
-    var at = [rng.below(n), rng.below(n), rng.below(n)]
-    for _ in 0..rng.between(1, 12) {
-      (axis, step) = (rng.below(3), 2 * rng.below(2) - 1)
-      for _ in 0..rng.below(n) {
-        cells.set_solid(at[0], at[1], at[2], false)
-        at[axis] = (at[axis] + step).clamp(0, n - 1)
-      }
-    }
-  }
-
-  cells
+  count = rng.between(1, 12)
+  with_passages(Cells<n>.solid(), count, edit rng)
 }
 
 test "thin passages agree with a plain flood, and the two floods with each other" (seed: Int) {

@@ -1,5 +1,6 @@
 import random { Rng }
 import ../trial/aims { PlainAim, any_aim }
+import ../trial/inputs { any_chunk, any_view }
 import ../trial/model { beyond, lists_in_order, plain_aimed, plain_visible }
 
 fn walked(grid: Grid, camera: Chunk, view: Region) -> List<Chunk> {
@@ -29,22 +30,12 @@ fn random_grid(edit rng: Rng, view: Region, open_percent: Int) -> Grid {
   grid
 }
 
-fn random_chunk(edit rng: Rng, region: Region, margin: Int) -> Chunk {
-  Chunk(
-    i32(rng.between(region.low.x - margin, region.high.x + margin)),
-    i32(rng.between(region.low.y - margin, region.high.y + margin)),
-    i32(rng.between(region.low.z - margin, region.high.z + margin)),
-  )
-}
-
 // Tries cameras both inside and outside a view of at most the given size.
 fn agrees_on_random_world(seed: Int, largest: Chunk, open_percents: [Int]) -> Bool {
   var rng = random.new(seed)
-  low = random_chunk(edit rng, Region.between(Chunk(-70, -3, -20), Chunk(1, 1, 1)), 0)
-  size = random_chunk(edit rng, Region.between(Chunk(1, 1, 1), largest), 0)
-  view = Region.between(low, Chunk(low.x + size.x - 1, low.y + size.y - 1, low.z + size.z - 1))
+  view = any_view(edit rng, largest)
   grid = random_grid(edit rng, view, open_percents[rng.below(open_percents.size)])
-  [0, 0, 2].all(margin => agrees_with_plain_walk(grid, random_chunk(edit rng, view, margin), view))
+  [0, 0, 2].all(margin => agrees_with_plain_walk(grid, any_chunk(edit rng, view, margin), view))
 }
 
 test "small views agree with a plain walk" (seed: Int) {
@@ -86,9 +77,7 @@ test "views that are higher or deeper than a box of the listing agree with a pla
   var rng = random.new(3)
   view = Region.between(Chunk(0, 0, 0), high)
   var grid = Grid.new()
-  for _ in 0..each(0, 2) {
-    grid.set(random_chunk(edit rng, view, 0), Links { bits: 0x5555 })
-  }
+  for _ in 0..each(0, 2) { grid.set(any_chunk(edit rng, view), Links { bits: 0x5555 }) }
 
   expect walked(grid, camera, view).size > 8192
   expect agrees_with_plain_walk(grid, camera, view)
@@ -144,11 +133,10 @@ test "an aimed walk agrees with a plain one" (seed: Int) {
   set_time_limit(120s)
   var rng = random.new(seed)
   size = [Chunk(9, 9, 9), Chunk(150, 3, 3), Chunk(4, 3, 50), Chunk(12, 5, 36)][rng.below(4)]
-  low = random_chunk(edit rng, Region.between(Chunk(-70, -3, -20), Chunk(1, 1, 1)), 0)
-  view = Region.between(low, Chunk(low.x + size.x - 1, low.y + size.y - 1, low.z + size.z - 1))
+  view = any_view(edit rng, largest: size, smallest: size)
   grid = random_grid(edit rng, view, [40, 70, 98, 100][rng.below(4)])
   for margin in [0, 0, 0, 3] {
-    expect agrees_when_aimed(edit rng, grid, random_chunk(edit rng, view, margin), view)
+    expect agrees_when_aimed(edit rng, grid, any_chunk(edit rng, view, margin), view)
   }
 }
 
@@ -166,9 +154,9 @@ test "a wide aim agrees with a plain walk through an almost empty sky" (seed: In
   set_time_limit(120s)
   var rng = random.new(seed), grid = Grid.new()
   view = Region.between(Chunk(-6, -4, -20), Chunk(6, 4, 20))
-  camera = random_chunk(edit rng, view, 1)
+  camera = any_chunk(edit rng, view, 1)
   for _ in 0..rng.below(6) {
-    grid.set(random_chunk(edit rng, Region.around(camera, 2), 0), Links.sealed())
+    grid.set(any_chunk(edit rng, Region.around(camera, 2)), Links.sealed())
   }
 
   wide = PlainAim { ..any_aim(edit rng, camera, 16), degrees_across: 179.0, degrees_high: 179.0 }

@@ -3,6 +3,7 @@
 import caveculler { Aim, Cells, Chunk, Culler, Region }
 import vectors { vec3 }
 import ../trial/aims { PlainAim }
+import ../trial/inputs { whole_world }
 import ../trial/model { lists_in_order }
 
 const origin = Chunk(0, 0, 0)
@@ -136,10 +137,6 @@ test "an eye that's past the last chunk for one edge is in the world for a longe
   expect Culler.new().aimed(far_out.checked(edge), small_view, edge).is_empty()
 }
 
-const first = i32.min_value()
-const last = i32.max_value()
-const whole_world = Region.between(Chunk(first, first, first), Chunk(last, last, last))
-
 test "with a reach, the view may be the whole world" {
   (reach, count) = each((24.0, 11), (23.0, 10), (0.0, 1))
   listed = Culler.new().aimed(PlainAim { ..along_x, reach }.aim(), whole_world, 16)
@@ -153,7 +150,7 @@ test "with a reach, the view may be the whole world" {
 }
 
 test "a reach that only just gets to a huge view costs only the patch that it takes in" {
-  ground = whole_world.with_heights(first, -1)
+  ground = whole_world.with_heights(i32.min_value(), -1)
   height = 16_000_000.0
   from_above = PlainAim {
     ..along_x,

@@ -2,27 +2,22 @@
 
 import caveculler { Cells, Chunk, Culler, Region }
 import random { Rng }
+import ../trial/inputs { any_chunk, noise }
 
-fn any_cells(edit rng: Rng) -> Cells<3> {
+fn any_noise(edit rng: Rng) -> Cells<3> {
   air_percent = rng.between(0, 60)
-  Cells<3>.of((_, _, _) => rng.below(100) >= air_percent)
+  noise<3>(edit rng, air_percent)
 }
 
-fn any_chunk(edit rng: Rng, radius: Int) -> Chunk {
-  Chunk(
-    i32(rng.between(-radius, radius)),
-    i32(rng.between(-radius, radius)),
-    i32(rng.between(-radius, radius)),
-  )
-}
+fn near_origin(radius: Int) -> Region { Region.around(Chunk(0, 0, 0), i32(radius)) }
 
 fn change_a_chunk(edit culler: Culler, edit rng: Rng) {
-  chunk = any_chunk(edit rng, rng.between(1, 3))
+  chunk = any_chunk(edit rng, near_origin(rng.between(1, 3)))
   match rng.below(8) {
     0 => culler.unload(chunk)
     1 => culler.mark_edited(chunk)
-    2 => culler.refresh(_ => if rng.chance(0.9) { some(any_cells(edit rng)) } else { none })
-    else => culler.load(chunk, any_cells(edit rng))
+    2 => culler.refresh(_ => if rng.chance(0.9) { some(any_noise(edit rng)) } else { none })
+    else => culler.load(chunk, any_noise(edit rng))
   }
 }
 
@@ -33,8 +28,8 @@ test "after any changes, a look sees what a new walk does" (seed: Int) {
     // Most frames change a chunk or two, and a few change more than are kept track of.
     changes = if rng.chance(0.03) { 400 } else { rng.below(3) }
     for _ in 0..changes { change_a_chunk(edit culler, edit rng) }
-    if rng.chance(0.05) { camera = any_chunk(edit rng, rng.between(1, 3)) }
-    if rng.chance(0.03) { view = Region.around(any_chunk(edit rng, 1), 2) }
+    if rng.chance(0.05) { camera = any_chunk(edit rng, near_origin(rng.between(1, 3))) }
+    if rng.chance(0.03) { view = Region.around(any_chunk(edit rng, near_origin(1)), 2) }
 
     culler.look(camera, view)
     expect culler.seen() == culler.visible(camera, view)
@@ -50,7 +45,7 @@ test "so it does in a long view, after each way to change a chunk" (seed: Int) {
     count = if rng.chance(0.05) { rng.between(60, 70) } else { 1 }
     chunks =
       List.filled_by(count, _ => Chunk(i32(rng.between(-72, 72)), 0, i32(rng.between(14, 17))))
-    cells = if rng.chance(0.5) { Cells<3>.air() } else { any_cells(edit rng) }
+    cells = if rng.chance(0.5) { Cells<3>.air() } else { any_noise(edit rng) }
     match rng.below(5) {
       0 => for chunk in chunks { culler.unload(chunk) }
       1 => for chunk in chunks { culler.mark_edited(chunk) }

@@ -5,6 +5,7 @@ import caveculler { Cells, Chunk, Culler, Region }
 import random { Rng }
 import vectors { vec3 }
 import ../trial/aims { PlainAim, any_aim }
+import ../trial/inputs { any_chunk }
 
 // Its chunks are given from the low corner of its view.
 data Setting {
@@ -33,16 +34,13 @@ fn Setting.lists_at(self, corner: Chunk) -> List<List<Chunk>> {
 
 fn moved(chunk: Chunk, by: Chunk) -> Chunk { Chunk(chunk.x + by.x, chunk.y + by.y, chunk.z + by.z) }
 
-fn any_chunk(edit rng: Rng, high: Chunk) -> Chunk {
-  Chunk(i32(rng.between(0, high.x)), i32(rng.between(0, high.y)), i32(rng.between(0, high.z)))
-}
-
 fn Setting.new(edit rng: Rng, high: Chunk, loaded: Size) -> Setting {
+  view = Region.between(Chunk(0, 0, 0), high)
   world = List.filled_by(loaded, _ => {
-    (any_chunk(edit rng, high), Cells<3>.of((_, _, _) => rng.chance(0.7)))
+    (any_chunk(edit rng, view), Cells<3>.of((_, _, _) => rng.chance(0.7)))
   })
 
-  aims = List.filled_by(4, _ => any_aim(edit rng, any_chunk(edit rng, high), 3))
+  aims = List.filled_by(4, _ => any_aim(edit rng, any_chunk(edit rng, view), 3))
   Setting { high, world, aims, camera_cells: Cells<3>.of((_, _, _) => rng.chance(0.5)) }
 }
 
@@ -50,7 +48,7 @@ fn Setting.is_the_same_anywhere(self, edit rng: Rng) -> Bool {
   (first, last) = (i32.min_value(), i32.max_value())
   expected = @lists_at(Chunk(0, 0, 0))
   corners = [
-    moved(any_chunk(edit rng, Chunk(128, 4, 32)), Chunk(-64, -2, -16)),
+    any_chunk(edit rng, Region.between(Chunk(-64, -2, -16), Chunk(64, 2, 16))),
     Chunk(first, first, first),
     Chunk(last - @high.x, last - @high.y, last - @high.z),
   ]

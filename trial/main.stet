@@ -2,9 +2,10 @@
 // and on several cores. It prints how many comparisons agreed, and fails at the first that doesn't.
 
 import caveculler { Cells, Chunk, Culler, Face, Region }
-import random { Rng }
+import random
 import vectors { vec3 }
 import ./aims { PlainAim, PlainField, any_aim }
+import ./inputs { any_chunk, any_view, noise, with_passages }
 import ./model { Point, lists_in_order, plain_aimed, plain_exits, plain_links, plain_visible }
 
 data Disagreement { what: Text, seed: Int }
@@ -100,27 +101,14 @@ fn place_of(position: F64, edge: Int) -> Int {
 fn any_cells<n>(seed: Int) -> Cells<n> {
   var rng = random.new(seed)
   air_percent = if rng.chance(0.5) { 0 } else { rng.between(10, 40) }
-  var cells = Cells<n>.of((_, _, _) => rng.below(100) >= air_percent)
-  for _ in 0..rng.below(12) {
-    var at = [rng.below(n), rng.below(n), rng.below(n)]
-    for _ in 0..rng.between(1, 12) {
-      (axis, step) = (rng.below(3), 2 * rng.below(2) - 1)
-      for _ in 0..rng.below(n) {
-        cells.set_solid(at[0], at[1], at[2], false)
-        at[axis] = (at[axis] + step).clamp(0, n - 1)
-      }
-    }
-  }
-
-  cells
+  cells = noise<n>(edit rng, air_percent)
+  with_passages(cells, rng.below(12), edit rng)
 }
 
 // Fills a view of at most some size, and looks at it from a few places as its chunks are edited.
 fn check_lists(seed: Int, largest: Chunk) -> Size {
   var rng = random.new(seed), culler = Culler.new()
-  low = any_chunk(edit rng, Region.between(Chunk(-70, -3, -20), Chunk(1, 1, 1)), 0)
-  size = any_chunk(edit rng, Region.between(Chunk(1, 1, 1), largest), 0)
-  view = Region.between(low, Chunk(low.x + size.x - 1, low.y + size.y - 1, low.z + size.z - 1))
+  view = any_view(edit rng, largest)
   loaded_percent = [0, 2, 30, 100][rng.below(4)]
   for x in view.low.x..=view.high.x {
     for y in view.low.y..=view.high.y {
@@ -135,7 +123,7 @@ fn check_lists(seed: Int, largest: Chunk) -> Size {
   for margin in margins {
     camera = any_chunk(edit rng, view, margin)
     culler.look(camera, view)
-    culler.load(any_chunk(edit rng, view, 0), any_cells<4>(rng.below(1000)))
+    culler.load(any_chunk(edit rng, view), any_cells<4>(rng.below(1000)))
     culler.look(camera, view)
     expected = plain_visible(camera, view, (chunk, a, b) => culler.links(chunk).connects(a, b))
     if not lists_in_order(culler.seen(), expected, camera)
@@ -177,12 +165,4 @@ fn is_aimed_right(
 
   distinct = Set.of(listed)
   distinct.has_all(least) and most.has_all(distinct) and lists_in_order(listed, distinct, camera)
-}
-
-fn any_chunk(edit rng: Rng, region: Region, margin: Int) -> Chunk {
-  Chunk(
-    i32(rng.between(region.low.x - margin, region.high.x + margin)),
-    i32(rng.between(region.low.y - margin, region.high.y + margin)),
-    i32(rng.between(region.low.z - margin, region.high.z + margin)),
-  )
 }
