@@ -2,14 +2,12 @@
 
 import caveculler { Cells, Chunk, Culler, Region }
 import random { Rng }
-import vectors { vec3 }
-import ../trial/aims { PlainAim, PlainField, Vector, any_aim }
+import ../trial/aims { PlainAim, any_aim }
 import ../trial/model { lists_in_order }
+import ./tracer { Cell, aim_that_grazes, any_direction, line_between, line_from, random_line }
 
 // A game's blocks, and the culler that it keeps informed. Chunks that it lacks are air.
 type World<edge> { chunks: Map<Chunk, Cells<edge>>, culler: Culler, view: Region }
-
-type Cell = [Int; 3]
 
 fn chunk_of(cell: Cell, edge: Int) -> Chunk {
   Chunk(i32(cell[0].floor_div(edge)), i32(cell[1].floor_div(edge)), i32(cell[2].floor_div(edge)))
@@ -78,49 +76,6 @@ fn World.random_cell<edge>(self, edit rng: Rng) -> Cell {
     rng.between(low.y * edge - 3, (high.y + 1) * edge + 2),
     rng.between(low.z * edge - 3, (high.z + 1) * edge + 2),
   ]
-}
-
-// The cells that a straight line crosses, from a random point in one cell to one in another. It's
-// worked out exactly, in eighths of a cell. Where it meets an edge or a corner, it passes on a
-// random side.
-fn line_between(edit rng: Rng, from: Cell, to: Cell) -> List<Cell> {
-  var lengths = [0; 3], to_wall = [0; 3]
-  for axis in 0..3 {
-    to_wall[axis] = rng.between(0, 8)
-    lengths[axis] = max(1, to_wall[axis] + 8 * ((to[axis] - from[axis]).abs() - 1) + rng.below(9))
-  }
-
-  // Each length divides this, so the times at which the line meets a wall are exact.
-  duration = lengths[0] * lengths[1] * lengths[2]
-  var cell = from, line: List<Cell> = [from]
-  loop {
-    var axes = [0, 1, 2].filter(axis => cell[axis] != to[axis])
-    rng.shuffle(edit axes)
-    axis = axes.min_by(each => to_wall[each] * duration / lengths[each]) else return line
-    cell[axis] += (to[axis] - from[axis]).sign()
-    to_wall[axis] += 8
-    line.push(cell)
-  }
-}
-
-// The cells that a straight line crosses, from a random point in the first of them. It's worked out
-// exactly, in eighths of a cell. Where it meets an edge or a corner, it passes on a random side.
-fn random_line(edit rng: Rng, from: Cell) -> List<Cell> {
-  direction = [rng.between(-6, 6), rng.between(-6, 6), rng.between(-6, 6)]
-  var axes = [0, 1, 2].filter(axis => direction[axis] != 0)
-  var to_wall = [rng.between(0, 8), rng.between(0, 8), rng.between(0, 8)]
-  var cell = from, line: List<Cell> = [from]
-  for _ in 0..100 {
-    rng.shuffle(edit axes)
-
-    // Every speed divides 60, so these times are exact.
-    axis = axes.min_by(each => to_wall[each] * 60 / direction[each].abs()) else break
-    cell[axis] += direction[axis].sign()
-    to_wall[axis] += 8
-    line.push(cell)
-  }
-
-  line
 }
 
 // Sight reaches each cell of a line up to the first solid one, and that one too.
@@ -277,66 +232,21 @@ fn World.aimed_with_cells<edge>(self, plain: PlainAim) -> Set<Chunk> {
   distinct
 }
 
-// The cells that a straight line crosses from an eye that's given in eighths of a cell, and how far
-// it has gone when it gets to each. Where it meets an edge or a corner, it passes on a random side.
-fn line_from(edit rng: Rng, eye: Cell, direction: Cell, count: Int) -> List<(Cell, F64)> {
-  var axes = [0, 1, 2].filter(axis => direction[axis] != 0), cell = [0; 3], to_wall = [0; 3]
-  for axis in 0..3 {
-    cell[axis] = eye[axis].floor_div(8)
-    place = eye[axis].floor_mod(8)
-    to_wall[axis] = if direction[axis] > 0 { 8 - place } else { place }
-  }
-
-  // Each speed divides this, so the times at which the line meets a wall are exact.
-  var duration = 1, line: List<(Cell, F64)> = [(cell, 0.0)]
-  for axis in axes { duration *= direction[axis].abs() }
-  for _ in 0..count {
-    rng.shuffle(edit axes)
-    axis = axes.min_by(each => to_wall[each] * duration / direction[each].abs()) else break
-    cell[axis] += direction[axis].sign()
-    line.push(
-      (cell, F64(to_wall[axis]) / 8.0 / F64(direction[axis].abs()) * vector_of(direction).length())
-    )
-    to_wall[axis] += 8
-  }
-
-  line
-}
-
-fn vector_of(cell: Cell) -> Vector { vec3(F64(cell[0]), F64(cell[1]), F64(cell[2])) }
-
-// An aim whose pyramid has a line along one of its edges, so that it only just takes the line in.
-fn aim_that_grazes(edit rng: Rng, eye: Vector, line: Vector) -> PlainAim {
-  aside = Vector.zero().map(_ => rng.float() - 0.5) * line.length()
-  loose = PlainAim { ..any_aim(edit rng, Chunk(0, 0, 0), 1), eye, direction: line + aside }
-  axes = PlainField(loose, 1)
-
-  // A line that's in the middle would need an angle of 0, which is a caller's mistake.
-  angles = [axes.sideways, axes.upward].map(axis => {
-    max(2.0 * line.dot(axis).abs().atan2(line.dot(axes.ahead)).to_degrees(), 1e-300)
-  })
-
-  PlainAim { ..loose, degrees_across: angles[0], degrees_high: angles[1], reach: none }
-}
-
 fn World.check_aimed_lines<edge>(edit self, edit rng: Rng) {
   for _ in 0..6 {
     // Many an eye is on a wall of its cell, or in a corner of its chunk.
-    var eye = @random_cell(edit rng), direction = [0; 3]
+    var eye = @random_cell(edit rng)
     for edit part in eye {
       part = 8 * part + rng.below(8)
       if rng.chance(0.4) { part -= part.floor_mod(8 * edge) + rng.below(2) }
     }
 
     fastest = [1, 3, 40][rng.below(3)]
-    while direction == [0; 3] {
-      for edit part in direction { part = rng.between(-fastest, fastest) }
-    }
-
+    direction = any_direction(edit rng, fastest)
     line = line_from(edit rng, eye, direction, rng.below(30 * edge))
     cells = line.map(step => step.0)
     for cell in cells[..cells.size - 1] { @set_solid(cell, false) }
-    aim = aim_that_grazes(edit rng, vector_of(eye) / 8.0, vector_of(direction))
+    aim = aim_that_grazes(edit rng, eye, direction)
     expect @lists_all_along(cells, @aimed(aim))
     expect @lists_all_along(cells, @aimed_with_cells(aim))
     @refresh()
@@ -391,18 +301,15 @@ fn check_lines_from_walls<edge>(edit rng: Rng) {
   rock = new_world<edge>(edit rng, Region.around(Chunk(0, 0, 0), 2), 0, 0)
   for _ in 0..8 {
     // Along each axis, the eye is on its chunk's wall, on a cell's wall or anywhere.
-    var eye = [0; 3], direction = [0; 3], world = copy rock
+    var eye = [0; 3], world = copy rock
     for edit part in eye {
       part = [0, 8 * rng.below(edge), rng.below(8 * edge)][rng.below(3)]
     }
 
-    while direction == [0; 3] {
-      for edit part in direction { part = rng.between(-5, 5) }
-    }
-
+    direction = any_direction(edit rng, 5)
     line = line_from(edit rng, eye, direction, 4 * edge + 3)
     world.dig_just_along(line)
-    aim = aim_that_grazes(edit rng, vector_of(eye) / 8.0, vector_of(direction))
+    aim = aim_that_grazes(edit rng, eye, direction)
     listed = world.aimed_with_cells(aim)
     for (cell, _) in line {
       chunk = chunk_of(cell, edge)
