@@ -4,17 +4,8 @@
 # takes over a minute.
 set -eu
 
-package=$PWD
-folder=$(mktemp -d)
-trap 'rm -rf "$folder"' EXIT
-cd "$folder"
-
-stet new . tool empty
-rm -f src/*.tests
-stet add "$package" game/caveculler > added 2>&1 || { cat added >&2; exit 1; }
-sed 's|^import caveculler|import game/caveculler|' "$package/trial/engine.stet" > src/main.stet
-stet needs src/main.stet --fix
-stet release
+. test/new_game.sh
+as_game trial/engine.stet | release
 
 check() {
   expected=$1

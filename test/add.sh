@@ -3,22 +3,13 @@
 # there. Both steps prove guards in ways of their own, so they can fail where `stet prove` passes.
 set -eu
 
-package=$PWD
-folder=$(mktemp -d)
-trap 'rm -rf "$folder"' EXIT
-cd "$folder"
-
-stet new . tool empty
-rm -f src/*.tests
-stet add "$package" game/caveculler > added 2>&1 || { cat added >&2; exit 1; }
+. test/new_game.sh
 if grep "unproved guard" added >&2; then exit 1; fi
 
 # Takes the example's number, the edge to give it, and what it should print.
 check() {
   awk -v wanted="$1" '/^```$/ { on = 0 } on; /^```stet$/ { on = (++seen == wanted) }' \
-    "$package/README.md" | sed "s/16/$2/g" > src/main.stet
-  stet needs src/main.stet --fix
-  stet release
+    "$package/README.md" | sed "s/16/$2/g" | release
   actual=$(out/main)
   if [ "$actual" != "$3" ]; then
     echo "with an edge of $2, example $1 printed \"$actual\", and not \"$3\"" >&2

@@ -4,20 +4,13 @@
 # imports only `caveculler`.
 set -eu
 
-package=$PWD
-folder=$(mktemp -d)
-trap 'rm -rf "$folder"' EXIT
-cd "$folder"
-
-stet new . tool empty
-rm -f src/*.tests
-stet add "$package" game/caveculler > added 2>&1 || { cat added >&2; exit 1; }
+. test/new_game.sh
 
 cd "$package"
 files=$(grep -l '^import caveculler' */*.stet */*.tests)
 for file in $files; do
   mkdir -p "$folder/$(dirname "$file")"
-  sed 's|^import caveculler|import game/caveculler|' "$file" > "$folder/$file"
+  as_game "$file" > "$folder/$file"
 done
 
 cd "$folder"
