@@ -106,7 +106,6 @@ pub proof fn aiming_only_leaves_out(
   prove every chunk in aimed {
     all_around.has(chunk) and (chunk == camera or field.has(chunk))
   } by {
-    listed_if_shown(narrow, aimed, chunk)
     less_blocked_reaches_more(narrow, wide, point_of(chunk))
   }
 }
@@ -160,14 +159,6 @@ pub spec fn is_as_open_as(more: Scene, less: Scene) -> Bool {
 pub proof fn more_links_list_more(was: Scene, old_list: [Chunk], now: Scene, new_list: [Chunk]) {
   require was.is_listed_in(old_list), now.is_listed_in(new_list), is_as_open_as(now, was)
   claim every chunk in old_list { new_list.has(chunk) }
-
-  prove every at: Point {
-    every came: Face {
-      every way: Face {
-        if was.lets_through(at, came, way) { now.lets_through(at, came, way) }
-      }
-    }
-  }
 
   prove every chunk in old_list { new_list.has(chunk) } by {
     less_blocked_reaches_more(was, now, point_of(chunk))
@@ -224,9 +215,6 @@ pub fn remove_a_block(
   culler.load(chunk, cells)
   before = request.ask(culler, view, cells)
   spec (first, first_links) = (request.scene(culler, view, cells), culler.links(chunk))
-  prove if view.has(request.camera()) { before.has(request.camera()) } by {
-    listed_if_shown(first, before, request.camera())
-  }
 
   dig(edit cells, cell)
   culler.mark_edited(chunk)
@@ -238,7 +226,6 @@ pub fn remove_a_block(
   proof {
     (undug, dug, last) = (cube_of(old cells), cube_of(cells), request.scene(culler, view, cells))
     fewer_blocks_link_more(undug, first_links, dug, culler.links(chunk))
-    prove every each: Chunk { links_as_much(last.grid.get(each), first.grid.get(each)) }
     if request is :aimed_with_cells(aim) {
       fewer_blocks_let_out_more(undug, first.exits, dug, last.exits, eye_in_chunk(aim, 16))
     }
@@ -254,11 +241,6 @@ fn dig(edit cells: Cells<16>, cell: (Int, Int, Int)) {
   claim cube_of(cells).has_all_air_of(cube_of(old cells))
 
   cells.set_solid(cell.0, cell.1, cell.2, false)
-  prove every each: Point {
-    if cube_of(old cells).is_air(each) { cube_of(cells).is_air(each) }
-  } by {
-    prove not (old cells).is_solid(each.x, each.y, each.z)
-  }
 }
 
 fn Request.ask(self, culler: Culler, view: Region, cells: Cells<16>) -> List<Chunk> {
@@ -354,9 +336,6 @@ pub proof fn neighbor_needs_an_exit(
     scene.enters(point_of(neighbor), came) == (came == face and has_face(exits, face))
   } by {
     scene.entering_is_outward(point_of(neighbor), came)
-    prove every way: Face { not scene.enters(point_of(camera), way) } by {
-      scene.entering_is_outward(point_of(camera), way)
-    }
   }
 }
 

@@ -367,6 +367,8 @@ inline fn sweep_span(
   (x, y) = (octant.x.at(span.steps), octant.y.at(layer))
   while start < seen.size {
     invariant start <= seen.size and along_z == slab.mask(:enters(2), start)
+
+    // The camera's row has been swept, so the rest need no special case.
     invariant start > 0 or not slab.has_camera_in(0)
 
     // The rows before `start` hold what goes out of them, and the rest what comes in.
